@@ -6,6 +6,7 @@
 .account { display: flex; align-items: center; gap: 0.5rem; color: inherit; text-decoration: none }
 .form-dialog { width: 26rem }
 .form-dialog h2 { margin-block-end: 1rem }
+.account-buttons { padding-block-start: 1rem; border-block-start: 1px solid var(--border) }
 
 /* Signing in */
 .sign-in { width: 100%; max-width: 24rem; margin-inline: auto }

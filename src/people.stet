@@ -1,15 +1,18 @@
-// What staff and admins do to other people's accounts. Each can change those of a lower rank, and
-// admins can also demote or disable each other. Nobody can change their own, so an admin is always
-// left.
+// What yardmasters and admins do to other people's accounts. Each can change those of a lower rank,
+// and admins can also demote or disable each other. Nobody can change their own, so an admin is
+// always left.
 //
 // Nothing here sets a password or an address, since whoever can do that can sign in as anyone, and
 // read what's private to them. People choose their own passwords, by a link that's mailed to them.
+import calls { Edit }
+import fields
 import server/backend { After, Staff, Tx }
 import server/members
 import server/password_reset
 import ./account
 import ./account { UserName }
 import ./account_mail
+import ./customers
 import ./roles
 import ./roles { Role }
 import ./state { database, State }
@@ -31,17 +34,24 @@ pub data Person {
   name: Text,
   email: Text,
   role: Role,
+  employer_id: Text?,
+  employer: Text,
   is_invited: Bool,
   is_disabled: Bool,
   may_change: Bool,
 }
 
+pub Person is fields.Fields
+
 export query list(staff: Staff) -> List<Person> {
+  db = database.state()
   database.members().list().items.map(member => Person {
     id: member.id,
-    name: account.name_of(database.state(), member.id),
+    name: account.name_of(db, member.id),
     email: member.name,
     role: roles.with_rank(member.role),
+    employer_id: db.employers.get(member.id),
+    employer: db.employers.get(member.id).map(id => customers.name_of(staff, db, id)) else "",
     is_invited: member.invited,
     is_disabled: member.disabled,
     may_change: member.role < staff.role
@@ -52,12 +62,18 @@ export query list(staff: Staff) -> List<Person> {
 // Adds a member, and mails them a link. Until they've used it, inviting them again sends a new one.
 // Checking the mail settings needs a port, which a transaction can't use. So this returns `After`,
 // and Invitation's `save` is the transaction.
-export mutation invite(_: Staff, name: UserName, email: Text, role: Role) -> After<Invitation, ()> {
+export mutation invite(
+  _: Staff,
+  name: UserName,
+  email: Text,
+  role: Role,
+  customer_id: Text? = none,
+) -> After<Invitation, ()> {
   account_mail.check_can_send()
-  After(Invitation { name, email, role })
+  After(Invitation { name, email, role, customer_id })
 }
 
-data Invitation { name: UserName, email: Text, role: Role }
+data Invitation { name: UserName, email: Text, role: Role, customer_id: Text? }
 
 Invitation is backend.Change {
   fn save(self, staff: Staff, edit db: State, edit tx: Tx) {
@@ -65,13 +81,39 @@ Invitation is backend.Change {
     member = password_reset.invite(edit tx, @email, members.as_staff(staff), database)
     members.set_role(edit tx, member.id, @role.rank(), members.as_staff(staff), database)
     db.names.put(member.id, @name)
+    save_employer(edit db, member.id, @customer_id)
   }
+}
+
+// Says which customer someone works for, and so whose cars they see.
+export mutation set_employer(
+  _: Staff,
+  edit db: State,
+  edit tx: Tx,
+  id: Text,
+  customer_id: Edit<Text?>,
+) -> Text? {
+  if not db.names.has(id) {
+    fail calls.not_found("That person no longer has an account.")
+  }
+
+  chosen = customer_id.over(db.employers.get(id))
+  save_employer(edit db, id, chosen)
+  tx.withhold_stored_responses(id)
+  chosen
+}
+
+fn save_employer(edit db: State, user_id: Str, customer_id: Text?) {
+  id = customer_id else return db.employers.remove(user_id)
+  customers.check_exists(db, id)
+  db.employers.put(user_id, id)
 }
 
 // Removes someone who hasn't accepted, which ends their link and frees their address.
 export mutation withdraw(staff: Staff, edit db: State, edit tx: Tx, id: Text) {
   members.withdraw_invitation(edit tx, id, members.as_staff(staff), database)
   db.names.remove(id)
+  db.employers.remove(id)
 }
 
 export mutation set_role(staff: Staff, edit _db: State, edit tx: Tx, id: Text, role: Role) {

@@ -27,4 +27,7 @@ test "only a yardmaster changes the yard" {
   rule = "only a yardmaster changes the yard"
   expect broken_rule("boss", db => db.tracks.remove("east")) == ""
   expect broken_rule("ann", db => db.tracks.remove("east")) == rule
+  expect broken_rule("ann", db => db.employers.put("ann", "oil")) == rule
+  expect broken_rule("ann", db => db.customers.put("new", Private("new", Customer { name: "New" })))
+    == rule
 }

@@ -1,6 +1,5 @@
 // The yardmaster's list of tracks.
 import calls
-import unicode
 import server/backend { Staff, Tx }
 import ./state { Capacity, State, Track, TrackName }
 
@@ -15,7 +14,7 @@ export mutation add(_: Staff, edit db: State, edit tx: Tx, details: TrackDetails
 }
 
 fn check_name_is_free(db: State, id: Str, name: Str) {
-  (other_id, other) = db.tracks.find(it => it.name, unicode.name_key(name)) else return
+  (other_id, other) = db.tracks.find(it => it.name, state.name_key(name)) else return
   if other_id != id {
     fail calls.invalid("There's already a track called {other.name}.", field: "name")
   }

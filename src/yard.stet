@@ -6,10 +6,14 @@ import ./state { State }
 
 pub data YardTrack { key id: Text, name: Text, capacity: Int }
 
-pub type Home = yard(List<YardTrack>) | waiting
+pub type Home = yard(List<YardTrack>) | customer(Text) | waiting
 
 export query home(user: User, db: State) -> Home {
-  if not access.is_yardmaster(user) { return :waiting }
+  if not access.is_yardmaster(user) {
+    customer_id = access.employer_of(db, user) else return :waiting
+    return :customer(access.viewer(db, user, customer_id).customer_name)
+  }
+
   var tracks = db.tracks.all().map(row => {
     track = row.value()
     YardTrack { id: row.key(), name: track.name, capacity: track.capacity }

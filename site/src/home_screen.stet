@@ -9,6 +9,7 @@ view HomeScreen() at "/" in Shell {
 
   match @home {
     :yard(tracks) => <YardOverview tracks={tracks}/>
+    :customer(name) => <main class="flow"><h1>{name}</h1></main>
     :waiting => <Waiting/>
   }
 }

@@ -34,7 +34,12 @@ pub view Shell(children: view()) in Layout {
       <nav>
         if @is_staff {
           <NavLink href="/" icon={icons.train_track} label="Yard" sections={["", "tracks"]}/>
-          <NavLink href="/people" icon={icons.users} label="People" sections={["people"]}/>
+          <NavLink
+            href="/customers"
+            icon={icons.building_2}
+            label="Customers"
+            sections={["customers", "people"]}
+          />
         }
       </nav>
       <div class="row">

@@ -1,0 +1,63 @@
+// The yardmaster's list of the companies that store cars here.
+import calls { Edit }
+import fields
+import extra/text_order
+import server/backend { Staff, Tx }
+import server/private_rows { Private }
+import ./access
+import ./state { Customer, State }
+
+pub type CustomerName = state.CustomerName
+
+pub data ListedCustomer { key id: Text, name: CustomerName, people: Int }
+
+pub ListedCustomer is fields.Fields
+
+export query list(staff: Staff, db: State) -> List<ListedCustomer> {
+  var listed = db.customers.all().map(row => ListedCustomer {
+    id: row.key(),
+    name: access.staff_read(staff, row.value()).name,
+    people: db.employers.all().values().count(id => id == row.key()),
+  })
+
+  text_order.sort_by(edit listed, customer => customer.name)
+  listed
+}
+
+// Returns the new customer's id.
+export mutation add(_: Staff, edit db: State, edit tx: Tx, name: CustomerName) -> Text {
+  id = tx.new_id()
+  save(edit db, id, name)
+  id
+}
+
+export mutation rename(
+  staff: Staff,
+  edit db: State,
+  id: Text,
+  name: Edit<CustomerName>,
+) -> CustomerName {
+  new_name = name.over(name_of(staff, db, id))
+  save(edit db, id, new_name)
+  new_name
+}
+
+pub fn name_of(staff: Staff, db: State, id: Str) -> CustomerName {
+  stored = db.customers.get(id) else fail calls.not_found("There's no such customer.")
+  access.staff_read(staff, stored).name
+}
+
+pub fn check_exists(db: State, id: Str) {
+  if not db.customers.has(id) {
+    fail calls.invalid("Choose one of the yard's customers.", field: "customer_id")
+  }
+}
+
+fn save(edit db: State, id: Str, name: CustomerName) {
+  if db.customers.find(it => it.name, state.name_key(name)) is some((other_id, _))
+      and other_id != id {
+    fail calls.invalid("There's already a customer with that name.", field: "name")
+  }
+
+  db.customers.put(id, Private(id, Customer { name }))
+}

@@ -1,0 +1,79 @@
+import test_tabs { css }
+import server/scenarios { TestClient, becomes_true }
+import ./account { joined, signed_in }
+import ./main { play }
+import ./people { id_of }
+import ./yard
+
+// A customer, and someone who works for it.
+pub type Firm { pub id: Text, pub clerk: TestClient, pub clerk_id: Text }
+
+pub fn add_firm(boss: TestClient, name: Str, clerk_name: Str) -> Firm {
+  id = boss.send(Server.customers.add(name))
+  clerk = joined(clerk_name)
+  clerk_id = id_of(boss, clerk_name)
+  _ = boss.send(Server.people.set_employer(clerk_id, Edit.of(none, some(id))))
+  Firm { id, clerk, clerk_id }
+}
+
+test "a yardmaster adds a customer, renames it, and says who works for it"
+    with scenarios, test_tabs {
+  play(() => {
+    newcomer = joined("ann").open_tab("/")
+    expect newcomer.is_visible("You're nearly in")
+
+    tab = signed_in("admin").open_tab("/customers")
+    tab.click("Add a customer")
+    tab.type("Company name", "Prairie Gran")
+    tab.click("Add customer")
+    tab.click("Rename Prairie Gran")
+    tab.type("Company name", "Prairie Grain")
+    tab.click("Save")
+
+    tab.visit("/people")
+    expect tab.is_visible("Not set yet")
+    tab.click("Manage ann@example.com")
+    tab.type(css("dialog select"), "Prairie Grain")
+    tab.click("Save")
+    expect not tab.is_visible("Not set yet")
+    expect becomes_true(5s, () => newcomer.has_text(css("main"), "Prairie Grain"))
+
+    tab.visit("/customers")
+    expect tab.texts(css("tbody td"))[..2] == ["Prairie Grain", "1"]
+  })
+}
+
+test "two customers can't share a name" with scenarios {
+  play(() => {
+    boss = signed_in("admin")
+    _ = boss.send(Server.customers.add("Prairie Grain"))
+    other = boss.send(Server.customers.add("Delta Oil"))
+    taken = "There's already a customer with that name."
+    expect boss.send(Server.customers.add("prairie  grain")) fails e and e.message == taken
+    expect boss.send(Server.customers.rename(other, Edit.of("Delta Oil", "Prairie Grain"))) fails e
+      and e.message == taken
+  })
+}
+
+test "nobody chooses their own company, and someone who has left it sees nothing" with scenarios {
+  play(() => {
+    boss = signed_in("admin")
+    (grain, oil) = (add_firm(boss, "Prairie Grain", "ann"), add_firm(boss, "Delta Oil", "bo"))
+    switching = Server.people.set_employer(grain.clerk_id, Edit.of(some(grain.id), some(oil.id)))
+    expect grain.clerk.send(switching) fails e and e.kind is :forbidden
+
+    _ = boss.send(Server.people.set_employer(grain.clerk_id, Edit.of(some(grain.id), none)))
+    expect grain.clerk.send(Server.yard.home()) is :waiting
+  })
+}
+
+test "an invitation can name the person's company" with scenarios {
+  play(() => {
+    boss = signed_in("admin")
+    id = boss.send(Server.customers.add("Prairie Grain"))
+    boss.send(Server.people.invite("Ann", "ann@example.com", :customer, id))
+    expect boss.send(Server.customers.list())[0].people == 1
+    boss.send(Server.people.withdraw(id_of(boss, "ann")))
+    expect boss.send(Server.customers.list())[0].people == 0
+  })
+}
