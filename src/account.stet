@@ -13,7 +13,14 @@ pub fn name_of(db: State, user_id: Str) -> Text { db.names.get(user_id) else "" 
 
 export query my_name(user: User, db: State) -> Text { name_of(db, user.id) }
 
-export query is_staff(user: User) -> Bool { access.is_yardmaster(user) }
+// What someone is here as, which decides their first screen and their links.
+pub type Standing = yardmaster | works_for(customer_id: Text) | waiting
+
+export query standing(user: User, db: State) -> Standing {
+  if access.is_yardmaster(user) { return :yardmaster }
+  :works_for(access.employer_of(db, user) else return :waiting)
+}
+
 export query is_admin(user: User) -> Bool { user.role >= Role.admin.rank() }
 
 // The page calls this twice: the first call mails a code, and the second brings it. Without that, a

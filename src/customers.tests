@@ -3,7 +3,6 @@ import server/scenarios { TestClient, becomes_true }
 import ./account { joined, signed_in }
 import ./main { play }
 import ./people { id_of }
-import ./yard
 
 // A customer, and someone who works for it.
 pub type Firm { pub id: Text, pub clerk: TestClient, pub clerk_id: Text }
@@ -36,7 +35,7 @@ test "a yardmaster adds a customer, renames it, and says who works for it"
     tab.type(css("dialog select"), "Prairie Grain")
     tab.click("Save")
     expect not tab.is_visible("Not set yet")
-    expect becomes_true(5s, () => newcomer.has_text(css("main"), "Prairie Grain"))
+    expect becomes_true(5s, () => not newcomer.is_visible("You're nearly in"))
 
     tab.visit("/customers")
     expect tab.texts(css("tbody td"))[..2] == ["Prairie Grain", "1"]
@@ -63,7 +62,7 @@ test "nobody chooses their own company, and someone who has left it sees nothing
     expect grain.clerk.send(switching) fails e and e.kind is :forbidden
 
     _ = boss.send(Server.people.set_employer(grain.clerk_id, Edit.of(some(grain.id), none)))
-    expect grain.clerk.send(Server.yard.home()) is :waiting
+    expect grain.clerk.send(Server.account.standing()) is :waiting
   })
 }
 

@@ -1,10 +1,13 @@
 // What the server saves. Rows are held in memory, and each change is synced to a log on disk before
 // the reply is sent.
+part rules
+
 import unicode
 import server/members
 import server/private_rows { Private }
 import server/saved_state
 import server/store
+import /share/cars { Car }
 import ./roles { Role }
 
 // A form shows the message that follows each `where`.
@@ -37,12 +40,23 @@ pub type TrackName = Text
 
 pub type Capacity = Int where 1 <= it <= 200, "A track holds from 1 to 200 cars."
 
-pub data Track { name: TrackName, capacity: Capacity }
+// A car's owner is the id of its customer.
+pub type StoredCar = Private<Car>
 
-pub data TrackIndexes { name: store.Index<Text> }
+// `cars` begins with the one at the open end, so a car's index is the number in front of it.
+pub data Track { name: TrackName, capacity: Capacity, cars: List<StoredCar> = [] }
+  where cars.size <= capacity
+
+pub data TrackIndexes { name: store.Index<Text>, mark: store.Index<Text>, owner: store.Index<Text> }
 
 pub TrackIndexes is store.Indexes<Text, Track> {
-  fn add_keys(edit self, _id: Text, track: Track) { @name.add_unique(name_key(track.name)) }
+  fn add_keys(edit self, _id: Text, track: Track) {
+    @name.add_unique(name_key(track.name))
+    for stored in track.cars {
+      @mark.add_unique(stored.read_for_index(@mark).mark)
+      @owner.add(stored.owner)
+    }
+  }
 }
 
 // ## The whole state
@@ -90,5 +104,22 @@ pub State is saved_state.Stored {
     kept_yard =
       tx.keeps_rule("only a yardmaster changes the yard", is_yardmaster or is_yard_unchanged)
     proved require kept_yard
+
+    stays_while_used = tracks.all_changes(before.tracks, (_, old_track, new_track) => {
+      new_track is not none or cars_on(old_track).is_empty()
+    })
+
+    kept_tracks = tx.keeps_rule("a track isn't removed while it holds cars", stays_while_used)
+    proved require kept_tracks
+
+    is_in_track_order = tracks.all_changes(before.tracks, (_, old_track, new_track) => {
+      changes_only_at_the_front(cars_on(old_track), cars_on(new_track))
+    })
+
+    tx.guard_rule("cars come and go in track order", is_in_track_order)
+
+    are_marks_unique =
+      tracks.all_changes(before.tracks, (_, _, track) => has_no_repeated_mark(cars_on(track)))
+    tx.guard_rule("no two cars have the same mark", are_marks_unique)
   }
 }

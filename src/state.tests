@@ -1,10 +1,21 @@
 // These tests break each rule on purpose. The mutations never do, so nothing else would notice if a
 // rule were weakened or removed.
 
+// Grain's cars A1 and A3 are on East, with Oil's B2 between them. West is empty.
 fn sample_state() -> State {
   var sample = State {}
-  sample.tracks.insert("east", Track { name: "East", capacity: 9 })
+  sample.tracks.insert("west", Track { name: "West", capacity: 9 })
+  set_cars(edit sample, "A1 B2 A3")
   sample
+}
+
+// Replaces the cars on East, from the front. Those whose marks begin with A are Grain's.
+fn set_cars(edit db: State, marks: Str) {
+  cars = marks.words().list().map(mark => {
+    Private(if mark.starts_with("A") { "grain" } else { "oil" }, Car { mark, kind: :boxcar })
+  })
+
+  db.tracks.put("east", Track { name: "East", capacity: 9, cars })
 }
 
 // Returns the name of the rule that this edit breaks, or "" if it's allowed. "boss" is a
@@ -25,9 +36,26 @@ test "only a yardmaster sets someone else's name" {
 
 test "only a yardmaster changes the yard" {
   rule = "only a yardmaster changes the yard"
-  expect broken_rule("boss", db => db.tracks.remove("east")) == ""
-  expect broken_rule("ann", db => db.tracks.remove("east")) == rule
+  expect broken_rule("boss", db => db.tracks.remove("west")) == ""
+  expect broken_rule("ann", db => db.tracks.remove("west")) == rule
   expect broken_rule("ann", db => db.employers.put("ann", "oil")) == rule
   expect broken_rule("ann", db => db.customers.put("new", Private("new", Customer { name: "New" })))
     == rule
+}
+
+test "a track isn't removed while it holds cars" {
+  expect broken_rule("boss", db => db.tracks.remove("east"))
+    == "a track isn't removed while it holds cars"
+}
+
+test "cars come and go in track order" {
+  expect broken_rule("boss", db => set_cars(edit db, each("B4 A5 A1 B2 A3", "B2 A3", ""))) == ""
+  out_of_order = each("A1 B2 A3 B4", "A1 B4 B2 A3", "B2 A1 A3", "A1 A3", "A1 B2")
+  expect broken_rule("boss", db => set_cars(edit db, out_of_order))
+    == "cars come and go in track order"
+}
+
+test "no two cars have the same mark" {
+  expect broken_rule("boss", db => set_cars(edit db, "B2 A1 B2 A3"))
+    == "no two cars have the same mark"
 }

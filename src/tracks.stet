@@ -13,6 +13,10 @@ export mutation add(_: Staff, edit db: State, edit tx: Tx, details: TrackDetails
   id
 }
 
+pub fn saved(db: State, id: Str) -> Track {
+  db.tracks.get(id) else fail calls.not_found("There's no such track. It may have been removed.")
+}
+
 fn check_name_is_free(db: State, id: Str, name: Str) {
   (other_id, other) = db.tracks.find(it => it.name, state.name_key(name)) else return
   if other_id != id {

@@ -1,7 +1,11 @@
 import test_tabs { css }
-import server/scenarios
+import server/scenarios { TestClient }
 import ./account { joined, signed_in }
 import ./main { play }
+
+pub fn add_track(boss: TestClient, name: Str, capacity: Int) -> Text {
+  boss.send(Server.tracks.add(TrackDetails { name, capacity }))
+}
 
 test "a yardmaster adds tracks, which are listed as people count" with scenarios, test_tabs {
   play(() => {

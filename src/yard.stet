@@ -1,24 +1,37 @@
-// The first screen, which is the whole yard for a yardmaster.
+// The yard as a yardmaster sees it, with every car named.
 import extra/text_order
-import server/backend { User }
+import server/backend { Staff }
+import /share/cars { Kind }
 import ./access
-import ./state { State }
+import ./customers
+import ./state { State, Track }
+import ./tracks { TrackDetails }
 
-pub data YardTrack { key id: Text, name: Text, capacity: Int }
+pub data YardCar { key mark: Text, kind: Kind, customer_id: Text, customer: Text }
 
-pub type Home = yard(List<YardTrack>) | customer(Text) | waiting
+// `cars` begins with the one at the open end.
+pub data YardTrack { key id: Text, details: TrackDetails, cars: List<YardCar> }
 
-export query home(user: User, db: State) -> Home {
-  if not access.is_yardmaster(user) {
-    customer_id = access.employer_of(db, user) else return :waiting
-    return :customer(access.viewer(db, user, customer_id).customer_name)
-  }
+export query all_tracks(staff: Staff, db: State) -> List<YardTrack> {
+  var listed = db.tracks.all().to_list().map(((id, saved)) => describe(staff, db, id, saved))
+  text_order.sort_by(edit listed, track => track.details.name)
+  listed
+}
 
-  var tracks = db.tracks.all().map(row => {
-    track = row.value()
-    YardTrack { id: row.key(), name: track.name, capacity: track.capacity }
+export query track(staff: Staff, db: State, id: Text) -> YardTrack {
+  describe(staff, db, id, tracks.saved(db, id))
+}
+
+fn describe(staff: Staff, db: State, id: Str, saved: Track) -> YardTrack {
+  cars = saved.cars.map(stored => {
+    car = access.staff_read(staff, stored)
+    YardCar {
+      mark: car.mark,
+      kind: car.kind,
+      customer_id: stored.owner,
+      customer: customers.name_of(staff, db, stored.owner),
+    }
   })
 
-  text_order.sort_by(edit tracks, track => track.name)
-  :yard(tracks)
+  YardTrack { id, details: TrackDetails { name: saved.name, capacity: saved.capacity }, cars }
 }

@@ -1,17 +1,19 @@
-// The first screen, which depends on who has signed in.
+// The first screen sends each person on to their own, once they have one.
 import icons { Icon }
-import ../../src/yard
+import router
+import ../../src/account
 import ./layout { Shell }
-import ./yard_overview { YardOverview }
 
 view HomeScreen() at "/" in Shell {
-  live home = await Server.yard.home()
+  live standing = await Server.account.standing()
 
-  match @home {
-    :yard(tracks) => <YardOverview tracks={tracks}/>
-    :customer(name) => <main class="flow"><h1>{name}</h1></main>
-    :waiting => <Waiting/>
+  task go_on {
+    restart on @standing
+
+    if @standing is :yardmaster { router.replace("/yard") }
   }
+
+  if @standing is :waiting { <Waiting/> }
 }
 
 view Waiting() {

@@ -24,7 +24,7 @@ pub view Layout(children: view()) {
 // Goes around the screens that need an account.
 pub view Shell(children: view()) in Layout {
   live name = await Server.account.my_name()
-  live is_staff = await Server.account.is_staff()
+  live standing = await Server.account.standing()
 
   task live { await Server.follow_changes() }
 
@@ -32,8 +32,13 @@ pub view Shell(children: view()) in Layout {
     <header>
       <a class="brand" href="/"><Icon name={icons.train_track}/>"Storage Yard"</a>
       <nav>
-        if @is_staff {
-          <NavLink href="/" icon={icons.train_track} label="Yard" sections={["", "tracks"]}/>
+        if @standing is :yardmaster {
+          <NavLink
+            href="/yard"
+            icon={icons.train_track}
+            label="Yard"
+            sections={["yard", "tracks"]}
+          />
           <NavLink
             href="/customers"
             icon={icons.building_2}

@@ -1,10 +1,11 @@
 // The yardmaster's first screen.
 import icons { Icon }
 import ../../src/tracks
-import ../../src/yard { YardTrack }
-import ./layout { Field, FormButtons, FormDialog }
+import ../../src/yard
+import ./layout { Field, FormButtons, FormDialog, Shell }
 
-pub view YardOverview(tracks: [YardTrack]) {
+view YardScreen() at "/yard" in Shell {
+  live all_tracks = await Server.yard.all_tracks()
   var is_adding = false
 
   <title>"The yard"</title>
@@ -13,13 +14,15 @@ pub view YardOverview(tracks: [YardTrack]) {
       <h1>"The yard"</h1>
       <button on.click={@is_adding = true}><Icon name={icons.plus}/>"Add a track"</button>
     </header>
-    if tracks.is_empty() {
+    if @all_tracks.is_empty() {
       <p class="empty">
         "There are no tracks yet. Add one, and then record the cars that are on it."
       </p>
     }
     <ul class="list">
-      for track in tracks { <li>"{track.name}: room for {track.capacity}"</li> }
+      for track in @all_tracks {
+        <li>"{track.details.name}: room for {track.details.capacity}"</li>
+      }
     </ul>
   </main>
   if @is_adding { <NewTrack on.close={@is_adding = false}/> }

@@ -1,0 +1,89 @@
+import tasks
+import server/scenarios { TestClient, kill, start }
+import ./account { signed_in }
+import ./main { play }
+import ./tracks { add_track }
+import ./yard
+
+// The marks on a track, from the front.
+pub fn marks_on(boss: TestClient, track_id: Str) -> List<Text> {
+  boss.send(Server.yard.track(track_id)).cars.map(car => copy car.mark)
+}
+
+pub fn bring_in(boss: TestClient, track_id: Str, customer_id: Str, kind: Kind, marks: List<Text>) {
+  front = Seen.of(marks_on(boss, track_id).first().map(mark => copy mark))
+  boss.send(Server.gate.arrive(track_id, front, Arrival { customer_id, kind, marks }))
+}
+
+// Returns a yardmaster, an empty track for three cars, and a customer's id.
+fn small_yard() -> (TestClient, Text, Text) {
+  boss = signed_in("admin")
+  (copy boss, add_track(boss, "East", 3), boss.send(Server.customers.add("Prairie Grain")))
+}
+
+test "the last car in is at the front, and only the front car can leave" with scenarios {
+  play(() => {
+    (boss, east, grain) = small_yard()
+    bring_in(boss, east, grain, :boxcar, ["pg 1", "pg2"])
+    bring_in(boss, east, grain, :tank_car, ["PG 003"])
+    expect marks_on(boss, east) == ["PG 3", "PG 2", "PG 1"]
+
+    expect boss.send(Server.gate.depart(east, Seen.of("PG 2"))) fails e
+      and e.message == front_has_changed
+    for mark in ["PG 3", "PG 2", "PG 1"] { boss.send(Server.gate.depart(east, Seen.of(mark))) }
+    expect boss.send(Server.gate.depart(east, Seen.of("PG 1"))) fails e
+      and e.message == "East is empty."
+  })
+}
+
+test "an arrival with any mistake in it records no car, and says why" with scenarios {
+  play(() => {
+    (boss, east, grain) = small_yard()
+    bring_in(boss, east, grain, :boxcar, ["PG 1"])
+    west = add_track(boss, "West", 2)
+    mistakes: List<(List<Text>, Text)> = [
+      ([], "Enter at least one car's mark."),
+      (["PG 2", "grain"], "“grain” isn't a reporting mark."),
+      (["PG 2", "pg02"], "PG 2 is listed twice."),
+      (["PG 2", "pg-1"], "PG 1 is already on East."),
+      (["PG 2", "PG 3", "PG 4"], "West has room for 2 more cars."),
+    ]
+
+    for (marks, reason) in mistakes {
+      expect bring_in(boss, west, grain, :boxcar, marks) fails e and e.message.starts_with(reason)
+    }
+
+    expect bring_in(boss, west, "nobody", :boxcar, ["PG 2"]) fails e
+      and e.message == "Choose one of the yard's customers."
+    expect marks_on(boss, west).is_empty()
+  })
+}
+
+test "of three arrivals that are recorded at once, two are asked to look again" with scenarios {
+  play(() => {
+    simulate(only: [], () => {
+      (boss, east, grain) = small_yard()
+      replies = tasks.map_index(3, i => {
+        arrival = Arrival { customer_id: grain, kind: :boxcar, marks: ["PG {i}"] }
+        boss.post_call(Server.gate.arrive(east, Seen.of(none), arrival))
+      })
+
+      expect replies.count(reply => reply.status() == 200) == 1
+      expect replies.count(reply => reply.contains(front_has_changed)) == 2
+      expect marks_on(boss, east).size == 1
+    })
+  })
+}
+
+test "a departure that's sent again after a restart takes only one car" with scenarios {
+  play(() => {
+    (boss, east, grain) = small_yard()
+    bring_in(boss, east, grain, :boxcar, ["PG 1", "PG 2", "PG 3"])
+    same_call = boss.with_header("idempotency-key", "k1")
+    same_call.send(Server.gate.depart(east, Seen.of("PG 3")))
+    kill()
+    start([])
+    same_call.send(Server.gate.depart(east, Seen.of("PG 3")))
+    expect marks_on(boss, east) == ["PG 2", "PG 1"]
+  })
+}
