@@ -3,6 +3,23 @@
 /* Boxcar red, on the warm gray of ballast. */
 @palette { color: #a8431f; gray: warm }
 
+/* A yard is wide, so the screens get more of the window than usual. */
+@media (min-width: 60rem) {
+  .shell > main:not(.narrow) { max-width: 90rem; padding-inline: 2rem }
+  .shell > header { padding-inline: max(2rem, 50% - 43rem) }
+}
+
+/* A main column with a panel beside it, which goes first on a narrow screen. */
+.beside { display: grid; gap: 1.5rem; grid-template-columns: minmax(0, 1fr); align-items: start }
+@media (min-width: 60rem) {
+  .beside { grid-template-columns: minmax(0, 1fr) 22rem }
+}
+@media (max-width: 59.99rem) {
+  .beside > aside { order: -1 }
+}
+
+.map-search { width: min(20rem, 100%) }
+.marks-field { display: grid; gap: 0.375rem }
 .account { display: flex; align-items: center; gap: 0.5rem; color: inherit; text-decoration: none }
 .form-dialog { width: 26rem }
 .form-dialog h2 { margin-block-end: 1rem }

@@ -1,4 +1,5 @@
 import tasks
+import test_tabs { css }
 import server/scenarios { TestClient, kill, start }
 import ./account { signed_in }
 import ./main { play }
@@ -85,5 +86,50 @@ test "a departure that's sent again after a restart takes only one car" with sce
     start([])
     same_call.send(Server.gate.depart(east, Seen.of("PG 3")))
     expect marks_on(boss, east) == ["PG 2", "PG 1"]
+  })
+}
+
+// ## Through the page
+
+test "an arrival is drawn where it will stand, and is recorded once if its reply is lost"
+    with scenarios, test_tabs {
+  play(() => {
+    (boss, east, grain) = small_yard()
+    bring_in(boss, east, grain, :boxcar, ["PG 1"])
+    tab = boss.open_tab("/tracks/{east}")
+    tab.type("Whose cars", "Prairie Grain")
+    tab.type("Type of car", "Tank car")
+    tab.paste("Reporting marks", "tilx 2, tilx3,")
+    expect tab.texts(css(".mark")) == ["TILX 3", "TILX 2", "PG 1"]
+
+    tab.set_network(:lost_reply(1))
+    tab.click("Record arrival")
+    test_tabs.wait(10s)
+    expect tab.texts(css(".mark")) == ["TILX 3", "TILX 2", "PG 1"]
+    expect tab.texts(css("tbody td"))[..4] == ["TILX 3", "Tank car", "Prairie Grain", "0"]
+    expect tab.texts(css("tbody td:last-child")) == ["0", "1", "2"]
+
+    tab.paste("Reporting marks", "PG 4,")
+    tab.click("Record arrival")
+    expect tab.is_visible("East has room for 0 more cars.")
+  })
+}
+
+test "the yard's search picks out cars by mark, type or customer" with scenarios, test_tabs {
+  play(() => {
+    (boss, east, grain) = small_yard()
+    bring_in(boss, east, grain, :boxcar, ["PG 1", "PG 2"])
+    bring_in(
+      boss,
+      add_track(boss, "West", 4),
+      boss.send(Server.customers.add("Delta Oil")),
+      :tank_car,
+      ["DO 7"],
+    )
+    tab = boss.open_tab("/yard")
+    expect tab.texts(css(".stats dd"))[..2] == ["3", "4"]
+    expect tab.texts(css(".track-name small")) == ["2 of 3", "1 of 4"]
+    tab.type("Find cars", each("do7", "tank", "delta oil"))
+    expect tab.texts(css("[data-look=plain] .mark")) == ["DO 7"] and tab.is_visible("1 car found")
   })
 }

@@ -1,5 +1,5 @@
 // The yardmaster's list of tracks.
-import calls
+import calls { Edit }
 import server/backend { Staff, Tx }
 import ./state { Capacity, State, Track, TrackName }
 
@@ -11,6 +11,30 @@ export mutation add(_: Staff, edit db: State, edit tx: Tx, details: TrackDetails
   check_name_is_free(db, id, details.name)
   db.tracks.insert(id, Track { name: details.name, capacity: details.capacity })
   id
+}
+
+export mutation change(
+  _: Staff,
+  edit db: State,
+  id: Text,
+  details: Edit<TrackDetails>,
+) -> TrackDetails {
+  track = saved(db, id)
+  TrackDetails { name, capacity } =
+    details.over(TrackDetails { name: track.name, capacity: track.capacity })
+  check_name_is_free(db, id, name)
+  if capacity < track.cars.size {
+    fail calls.invalid("It already holds {track.cars.size} cars.", field: "capacity")
+  }
+
+  db.tracks.put(id, Track { name, capacity, cars: track.cars })
+  TrackDetails { name, capacity }
+}
+
+export mutation remove(_: Staff, edit db: State, id: Text) {
+  track = saved(db, id)
+  if not track.cars.is_empty() { fail calls.invalid("{track.name} still holds cars.") }
+  db.tracks.remove(id)
 }
 
 pub fn saved(db: State, id: Str) -> Track {

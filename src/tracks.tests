@@ -1,7 +1,9 @@
 import test_tabs { css }
 import server/scenarios { TestClient }
 import ./account { joined, signed_in }
+import ./gate { bring_in }
 import ./main { play }
+import ./customers
 
 pub fn add_track(boss: TestClient, name: Str, capacity: Int) -> Text {
   boss.send(Server.tracks.add(TrackDetails { name, capacity }))
@@ -18,7 +20,8 @@ test "a yardmaster adds tracks, which are listed as people count" with scenarios
       tab.click("Add track")
     }
 
-    expect tab.texts(css("li")) == ["Track 2: room for 12", "Track 10: room for 12"]
+    expect tab.texts(css(".track-name a")) == ["Track 2", "Track 10"]
+    expect tab.texts(css(".stats dd")) == ["0", "24"]
   })
 }
 
@@ -30,5 +33,36 @@ test "two tracks can't share a name, and a customer can't add one" with scenario
       and e.message == "There's already a track called East."
     expect joined("ann").send(Server.tracks.add(TrackDetails { name: "West", capacity: 5 })) fails e
       and e.kind is :forbidden
+  })
+}
+
+test "a track can't shrink below its cars, or be removed until it's empty"
+    with scenarios, test_tabs {
+  play(() => {
+    boss = signed_in("admin")
+    east = add_track(boss, "East", 5)
+    bring_in(boss, east, boss.send(Server.customers.add("Prairie Grain")), :boxcar, [
+      "PG 1", "PG 2",
+    ])
+    expect boss.send(Server.tracks.remove(east)) fails e and e.message == "East still holds cars."
+
+    tab = boss.open_tab("/tracks/{east}")
+    expect not tab.is_visible("Remove track")
+    tab.click("Edit track")
+    tab.type("Cars it can hold", "1")
+    tab.click("Save")
+    expect tab.is_visible("It already holds 2 cars.")
+    tab.type("Cars it can hold", "2")
+    tab.click("Save")
+    expect tab.is_visible("2 cars, and room for 0 more")
+
+    for _ in 0..2 {
+      tab.click("Record departure")
+      tab.click("It has left")
+    }
+
+    tab.click("Remove track")
+    tab.click("Remove")
+    expect tab.address() == "/yard" and tab.has_text(css("main"), "There are no tracks yet.")
   })
 }

@@ -90,3 +90,6 @@ pub view FormButtons(save: Str, on.cancel) {
     <button type="button" on.click={on.cancel()}>"Cancel"</button>
   </footer>
 }
+
+// One figure in a <dl class="stats">.
+pub view Stat(label: Str, value: Str) { <div><dt>{label}</dt><dd>{value}</dd></div> }

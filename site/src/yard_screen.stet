@@ -1,44 +1,74 @@
-// The yardmaster's first screen.
+// The yardmaster's first screen, with every track and car.
 import icons { Icon }
-import ../../src/tracks
-import ../../src/yard
-import ./layout { Field, FormButtons, FormDialog, Shell }
+import text_search
+import widgets/tooltips
+import ../../src/yard { YardCar, YardTrack }
+import ./drawing { CarFigure, Look, TrackLine, YardMap }
+import ./layout { Shell, Stat }
+import ./track_forms { NewTrack }
 
-view YardScreen() at "/yard" in Shell {
+view YardScreen(edit search: Text = "") at "/yard" in Shell {
   live all_tracks = await Server.yard.all_tracks()
+  live car_count = @all_tracks.sum(track => track.cars.size)
+  live capacity = @all_tracks.sum(track => Int(track.details.capacity))
+  live found = @all_tracks.sum(track => track.cars.count(car => is_match(car, @search)))
   var is_adding = false
 
   <title>"The yard"</title>
   <main class="flow">
     <header>
-      <h1>"The yard"</h1>
+      <hgroup>
+        <h1>"The yard"</h1>
+        <p>"Open a track to record its arrivals and departures."</p>
+      </hgroup>
       <button on.click={@is_adding = true}><Icon name={icons.plus}/>"Add a track"</button>
     </header>
     if @all_tracks.is_empty() {
       <p class="empty">
         "There are no tracks yet. Add one, and then record the cars that are on it."
       </p>
+    } else {
+      <dl class="stats">
+        <Stat label="Cars stored" value="{@car_count}"/>
+        <Stat label="Room for" value="{@capacity - @car_count}"/>
+      </dl>
+      <div class="row">
+        <input
+          class="map-search"
+          type="search"
+          aria-label="Find cars"
+          placeholder="Find a mark, type or customer"
+          value={edit @search}
+        />
+        <p class="muted" role="status">
+          if not @search.is_blank() { "{@found.with_noun("car", "cars")} found" }
+        </p>
+      </div>
+      <YardMap label="The yard">
+        for track in @all_tracks { <YardLine track={track} search={@search}/> }
+      </YardMap>
     }
-    <ul class="list">
-      for track in @all_tracks {
-        <li>"{track.details.name}: room for {track.details.capacity}"</li>
-      }
-    </ul>
   </main>
+  <tooltips.Tooltips/>
   if @is_adding { <NewTrack on.close={@is_adding = false}/> }
 }
 
-view NewTrack(on.close) {
-  <FormDialog title="New track" on.close={on.close()}>
-    <form
-      on.submit={
-        _ = await Server.tracks.add(form)
-        on.close()
-      }
-    >
-      <Field label="Name" name="name" placeholder="Track 1" required autocomplete="off" autofocus/>
-      <Field label="Cars it can hold" name="capacity" inputmode="numeric" required/>
-      <FormButtons save="Add track" on.cancel={on.close()}/>
-    </form>
-  </FormDialog>
+view YardLine(track: YardTrack, search: Str) {
+  <TrackLine label={track.details.name}>
+    view heading() {
+      <a href="/tracks/{track.id}">{track.details.name}</a>
+      <small>"{track.cars.size} of {track.details.capacity}"</small>
+    }
+    for car in track.cars {
+      look = if is_match(car, search) { Look.plain } else { Look.faded }
+      <li data-tip="{car.kind.label}, {car.customer}">
+        <CarFigure mark={car.mark} kind={car.kind} look={look}/>
+      </li>
+    }
+  </TrackLine>
+}
+
+fn is_match(car: YardCar, search: Str) -> Bool {
+  described = "{car.mark} {car.mark.replace(" ", "")} {car.kind.label} {car.customer}"
+  search.words().list().all(word => text_search.contains(described, word))
 }

@@ -1,0 +1,67 @@
+// The form that records cars as they're pushed onto a track.
+import calls
+import widgets/combobox
+import widgets/toasts
+import ../../share/cars { Kind, parse_mark }
+import ../../src/customers { ListedCustomer }
+import ../../src/gate { Arrival }
+import ../../src/yard { YardTrack }
+import ./customers_screen { CustomerOptions }
+
+// The customer and the type stay as they are after a save, since the next cars are often the same.
+pub view ArrivalForm(
+  track: YardTrack,
+  companies: [ListedCustomer],
+  edit marks: List<combobox.Option>,
+  edit kind: Kind,
+) {
+  live decision = calls.deciding_on(track.cars.first()?.mark)
+  var customer_id = ""
+
+  fn record(arrival: Arrival) {
+    await Server.gate.arrive(track.id, @decision.seen, arrival)
+    @marks = []
+    toasts.show("Recorded {arrival.kind.counted(arrival.marks.size)}.", kind: :success)
+  }
+
+  <form class="card" on.submit={await record(form)}>
+    <h2>"Arrival"</h2>
+    if companies.is_empty() {
+      <p class="alert warning">
+        <span><a href="/customers">"Add a customer"</a>" before you record their cars."</span>
+      </p>
+    }
+    <label>
+      "Whose cars"
+      <select name="customer_id" value={edit @customer_id} required>
+        <CustomerOptions listed={companies} blank="Choose a customer"/>
+      </select>
+    </label>
+    <label>"Type of car" <select name="kind" value={edit @kind}><KindOptions/></select></label>
+    <div class="marks-field">
+      <label for="marks">"Reporting marks"</label>
+      <combobox.MultiSelect
+        id="marks"
+        name="marks"
+        placeholder="TILX 4021"
+        allows_custom={true}
+        options={[]}
+        no_options=""
+        chosen={@marks}
+        on.change={@marks = value}
+      >
+        view chip(typed) {
+          {parse_mark(typed.label) else "{typed.label} (not a mark)"}
+        }
+      </combobox.MultiSelect>
+      <small class="muted">
+        "Type or paste them in the order they went in, with commas between. The last one ends up in front."
+      </small>
+    </div>
+    <button class="primary">"Record arrival"</button>
+  </form>
+}
+
+pub view KindOptions() {
+  for kind in Kind.all { <option value={kind.name}>{kind.label}</option> }
+}

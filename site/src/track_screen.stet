@@ -1,0 +1,109 @@
+// One track, where a yardmaster records what arrives and departs.
+import calls
+import fields
+import icons { Icon }
+import extra/data_table
+import widgets/combobox
+import widgets/dialog
+import ../../share/cars { Kind, parse_mark }
+import ../../src/customers
+import ../../src/gate
+import ../../src/yard { YardCar, YardTrack }
+import ./arrival_form { ArrivalForm }
+import ./drawing { CarFigure, TrackLine, YardMap }
+import ./layout { Shell }
+import ./track_forms { RemoveTrack, TrackEditor }
+
+view TrackScreen(id: Text) at "/tracks/{id}" in Shell {
+  live track = await Server.yard.track(id)
+  live companies = await Server.customers.list()
+  live name = @track.details.name
+  var is_editing = false
+
+  // The arrival that's being typed, which is drawn where it will stand.
+  var marks = List<combobox.Option>()
+  var kind = Kind.boxcar
+
+  <title>{@name}</title>
+  <main class="flow">
+    <header>
+      <hgroup>
+        <h1>{@name}</h1>
+        <p>
+          "{@track.cars.size.with_noun("car", "cars")}, and room for {@track.details.capacity - @track.cars.size} more"
+        </p>
+      </hgroup>
+      if @track.cars.is_empty() { <RemoveTrack track={@track}/> }
+      <button on.click={@is_editing = true}><Icon name={icons.pencil}/>"Edit track"</button>
+    </header>
+    <YardMap label="The track">
+      <TrackLine label={@name}>
+        view heading() { <strong>{@name}</strong> }
+        for typed in @marks.reversed() key typed.value {
+          <li>
+            <CarFigure mark={parse_mark(typed.value) else "?"} kind={@kind} look={:arriving}/>
+          </li>
+        }
+        for car in @track.cars { <li><CarFigure mark={car.mark} kind={car.kind}/></li> }
+      </TrackLine>
+    </YardMap>
+    <div class="beside">
+      <CarsTable track={@track}/>
+      <aside class="stack">
+        <ArrivalForm track={@track} companies={@companies} marks={edit @marks} kind={edit @kind}/>
+        if @track.cars.first() is some(front) { <Departure track_id={id} front={front}/> }
+      </aside>
+    </div>
+  </main>
+  if @is_editing {
+    <TrackEditor track={@track} on.close={@is_editing = false}/>
+  }
+}
+
+view Departure(track_id: Str, front: YardCar) {
+  live decision = calls.deciding_on(front.mark)
+
+  <div class="card stack">
+    <h2>"Departure"</h2>
+    <p class="muted">"Only the front car, {front.mark}, can leave without a request."</p>
+    <button
+      on.click={
+        if await dialog.confirm("Has {front.mark} left the yard?", accept: "It has left") {
+          await Server.gate.depart(track_id, @decision.seen)
+        }
+      }
+    >
+      "Record departure"
+    </button>
+  </div>
+}
+
+data CarRow { in_front: Int, car: YardCar }
+
+CarRow is fields.Fields
+
+view CarsTable(track: YardTrack) {
+  live rows = List.filled_by(track.cars.size, at => CarRow { in_front: at, car: track.cars[at] })
+  live columns = [
+    data_table.column("car.mark", "Car"),
+    data_table.column("car.kind", "Type"),
+    data_table.column("car.customer", "Customer"),
+    data_table.column("in_front", "Cars in front"),
+  ]
+  live table = data_table.table(
+    @rows,
+    row => row.car.mark,
+    @columns,
+    default_sort: "in_front",
+    is_paged: false,
+  )
+
+  <data_table.Table table={@table} label="Cars on this track" empty="This track is empty.">
+    view cell(row, field) {
+      match field {
+        "car.kind" => "{row.car.kind.label}"
+        else => "{@table.cell_text(row, field)}"
+      }
+    }
+  </data_table.Table>
+}
