@@ -24,6 +24,7 @@ pub view ArrivalForm(
     toasts.show("Recorded {arrival.kind.counted(arrival.marks.size)}.", kind: :success)
   }
 
+  // allow(unchecked-edit): this adds cars, and shows nothing that it replaces.
   <form class="card" on.submit={await record(form)}>
     <h2>"Arrival"</h2>
     if companies.is_empty() {
