@@ -27,6 +27,13 @@ pub fn viewer(db: State, user: User, customer_id: Str) -> Viewer {
   Viewer { customer_id, customer_name: customer.name }
 }
 
+// Returns none if the row is another customer's.
+pub fn Viewer.read<T: Copy + Owned>(self, stored: Private<T>) -> T? {
+  claim (result is none) == (stored.owner != @customer_id)
+
+  stored.read(private_rows.read_as(@customer_id))
+}
+
 // The id of the customer that this user works for.
 pub fn employer_of(db: State, user: User) -> Text? { db.employers.get(user.id) }
 

@@ -9,7 +9,7 @@ import ./state { Customer, State }
 
 pub type CustomerName = state.CustomerName
 
-pub data ListedCustomer { key id: Text, name: CustomerName, people: Int }
+pub data ListedCustomer { key id: Text, name: CustomerName, cars: Int, people: Int }
 
 pub ListedCustomer is fields.Fields
 
@@ -17,11 +17,17 @@ export query list(staff: Staff, db: State) -> List<ListedCustomer> {
   var listed = db.customers.all().map(row => ListedCustomer {
     id: row.key(),
     name: access.staff_read(staff, row.value()).name,
+    cars: car_count(db, row.key()),
     people: db.employers.all().values().count(id => id == row.key()),
   })
 
   text_order.sort_by(edit listed, customer => customer.name)
   listed
+}
+
+fn car_count(db: State, id: Str) -> Int {
+  used = db.tracks.all_with_key(it => it.owner, id).values()
+  used.sum(track => track.cars.count(stored => stored.owner == id))
 }
 
 // Returns the new customer's id.

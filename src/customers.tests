@@ -35,10 +35,10 @@ test "a yardmaster adds a customer, renames it, and says who works for it"
     tab.type(css("dialog select"), "Prairie Grain")
     tab.click("Save")
     expect not tab.is_visible("Not set yet")
-    expect becomes_true(5s, () => not newcomer.is_visible("You're nearly in"))
+    expect becomes_true(5s, () => newcomer.texts(css("h1")) == ["Prairie Grain"])
 
     tab.visit("/customers")
-    expect tab.texts(css("tbody td"))[..2] == ["Prairie Grain", "1"]
+    expect tab.texts(css("tbody td"))[..3] == ["Prairie Grain", "0", "1"]
   })
 }
 

@@ -18,7 +18,12 @@ import ./routes
 import ./state { database }
 
 // Nothing else can look inside a customer's rows.
-claim never uses private_rows.read_as except [access.viewer, access.staff_read, state.State.rules]
+claim never uses private_rows.read_as except [
+  access.viewer,
+  access.Viewer.read,
+  access.staff_read,
+  state.State.rules,
+]
 
 fn main() {
   system.private_file_modes()  // so that this machine's other users can't read what it saves

@@ -6,6 +6,7 @@ import ./account_mail
 import ./gate
 import ./customers
 import ./people
+import ./portal
 import ./reset
 import ./state { database }
 import ./tracks
@@ -24,6 +25,7 @@ pub fn add(edit router: backend.Router) {
   gate.add_routes(edit router)
   customers.add_routes(edit router)
   people.add_routes(edit router)
+  portal.add_routes(edit router)
   reset.add_routes(edit router)
   tracks.add_routes(edit router)
   yard.add_routes(edit router)

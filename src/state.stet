@@ -8,6 +8,7 @@ import server/private_rows { Private }
 import server/saved_state
 import server/store
 import /share/cars { Car }
+import /share/money { Rate }
 import ./roles { Role }
 
 // A form shows the message that follows each `where`.
@@ -62,6 +63,7 @@ pub TrackIndexes is store.Indexes<Text, Track> {
 // ## The whole state
 
 pub type State {
+  pub rate: Rate = 75,
   pub names: store.Table<Text, UserName> = store.Table(),  // by user id
 
   // The id of the customer that each user works for.
@@ -92,13 +94,14 @@ pub State is saved_state.Stored {
   // This runs after every change, and if a rule is broken, nothing is saved. A rule that's followed
   // by `proved require` is also proved of every mutation. state.tests breaks each one on purpose.
   fn rules(before: State, after: State, edit tx: saved_state.Tx) {
-    State { names, employers, customers, tracks } = after
+    State { rate, names, employers, customers, tracks } = after
     is_yardmaster = tx.role >= Role.yardmaster.rank()
 
     only_own_name = names.all_changes(before.names, (user_id, _, _) => user_id == tx.user_id)
     tx.guard_rule("only a yardmaster sets someone else's name", is_yardmaster or only_own_name)
 
-    is_yard_unchanged = tracks.all_changes(before.tracks, (_, _, _) => false)
+    is_yard_unchanged = rate == before.rate
+      and tracks.all_changes(before.tracks, (_, _, _) => false)
       and customers.all_changes(before.customers, (_, _, _) => false)
       and employers.all_changes(before.employers, (_, _, _) => false)
     kept_yard =

@@ -38,6 +38,7 @@ test "only a yardmaster changes the yard" {
   rule = "only a yardmaster changes the yard"
   expect broken_rule("boss", db => db.tracks.remove("west")) == ""
   expect broken_rule("ann", db => db.tracks.remove("west")) == rule
+  expect broken_rule("ann", db => { db.rate = 0 }) == rule
   expect broken_rule("ann", db => db.employers.put("ann", "oil")) == rule
   expect broken_rule("ann", db => db.customers.put("new", Private("new", Customer { name: "New" })))
     == rule

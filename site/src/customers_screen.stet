@@ -9,6 +9,7 @@ view CustomersScreen() at "/customers" in Shell {
   live listed = await Server.customers.list()
   live columns = [
     data_table.column("name", "Customer"),
+    data_table.column("cars", "Cars stored"),
     data_table.column("people", "People"),
     data_table.actions_column("Actions", width: 110),
   ]
@@ -35,6 +36,7 @@ view CustomersScreen() at "/customers" in Shell {
     >
       view cell(customer, field) {
         match field {
+          "name" => <a href="/customers/{customer.id}">{customer.name}</a>
           "actions" => <button
             class="ghost small"
             aria-label="Rename {customer.name}"

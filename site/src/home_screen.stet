@@ -10,7 +10,11 @@ view HomeScreen() at "/" in Shell {
   task go_on {
     restart on @standing
 
-    if @standing is :yardmaster { router.replace("/yard") }
+    match @standing {
+      :yardmaster => router.replace("/yard")
+      :works_for(customer_id) => router.replace("/customers/{customer_id}")
+      :waiting => {}
+    }
   }
 
   if @standing is :waiting { <Waiting/> }

@@ -1,9 +1,11 @@
 // What the screens share.
 import avatar { Avatar }
 import icons { Icon }
+import locale
 import router
 import widgets/dialog
 import widgets/toasts
+import ../../share/money { Usd }
 import ../../src/account
 import ./sign_in { SignInAgain }
 
@@ -44,6 +46,13 @@ pub view Shell(children: view()) in Layout {
             icon={icons.building_2}
             label="Customers"
             sections={["customers", "people"]}
+          />
+        } else if @standing is :works_for(customer_id) {
+          <NavLink
+            href="/customers/{customer_id}"
+            icon={icons.train_track}
+            label="Cars"
+            sections={["customers"]}
           />
         }
       </nav>
@@ -93,3 +102,5 @@ pub view FormButtons(save: Str, on.cancel) {
 
 // One figure in a <dl class="stats">.
 pub view Stat(label: Str, value: Str) { <div><dt>{label}</dt><dd>{value}</dd></div> }
+
+pub fn dollars(amount: Usd) -> Text { locale.money(amount, "USD") }

@@ -1,0 +1,44 @@
+// The table of a customer's cars, each with its depth and its fee.
+import fields
+import extra/data_table
+import ../../share/holdings { Holdings }
+import ../../share/money { Usd }
+import ./layout { dollars }
+
+// `fee` is for fetching this car and no other.
+pub data OwnCar { mark: Text, kind: Text, track: Text, in_front: Int, fee: Usd }
+
+pub OwnCar is fields.Fields
+
+pub fn own_cars(stored: Holdings) -> List<OwnCar> {
+  var rows = List<OwnCar>()
+  for track in stored.tracks {
+    for in_front, spot in track.spots {
+      car = spot.car() else continue
+      fee = money.fee(stored.rate, in_front)
+      rows.push(OwnCar { mark: car.mark, kind: car.kind.label, track: track.name, in_front, fee })
+    }
+  }
+
+  rows
+}
+
+pub view OwnCarsTable(rows: List<OwnCar>) {
+  live columns = [
+    data_table.column("mark", "Car"),
+    data_table.column("kind", "Type", filter: true),
+    data_table.column("track", "Track"),
+    data_table.column("in_front", "Cars in front"),
+    data_table.column("fee", "Fee by itself"),
+  ]
+  live table = data_table.table(rows, row => row.mark, @columns, default_sort: "in_front")
+
+  <data_table.DataTable table={@table} label="Your cars">
+    view cell(row, field) {
+      match field {
+        "fee" => "{dollars(row.fee)}"
+        else => "{@table.cell_text(row, field)}"
+      }
+    }
+  </data_table.DataTable>
+}
