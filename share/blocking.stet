@@ -32,15 +32,18 @@ pub fn count(wanted: [Bool]) -> Size {
   // No car is charged twice, or both charged and fetched.
   claim result + wanted.count(it => it) <= wanted.size
 
-  depth = reach(wanted)
+  proof fetched_or_in_the_way(wanted)
+  reach(wanted) - wanted.count(it => it)
+}
 
-  // Each car that comes off the track is either fetched or in the way.
+// Each car that comes off the track is one or the other.
+pub proof fn fetched_or_in_the_way(wanted: [Bool]) {
+  claim cars_in_the_way(wanted) + wanted.count(it => it) == reach(wanted)
+
   prove every n in 0..=wanted.size {
     range_list(0, n).count(at => is_in_the_way(wanted, at))
-      == min(n, depth) - wanted[..n].count(it => it)
+      == min(n, reach(wanted)) - wanted[..n].count(it => it)
   }
-
-  depth - wanted.count(it => it)
 }
 
 expect count([]) == 0 and count([false, false]) == 0 and count([true, false]) == 0
