@@ -18,3 +18,12 @@ pub fn Spot.car(self) -> Car? {
     :own(car) => car
   }
 }
+
+// The cars that the customer can ask for.
+pub fn Holdings.available(self) -> List<Car> {
+  @tracks.flat_map(track => track.spots.filter_map(spot => if spot is :own(car) {
+    some(copy car)
+  } else {
+    none
+  }))
+}
