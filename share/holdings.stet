@@ -3,8 +3,8 @@
 import ./cars { Car }
 import ./money { Rate }
 
-// A place on a track. A space is someone else's car.
-pub type Spot = space | own(Car)
+// A place on a track. A space is someone else's car, and a requested one is in an open request.
+pub type Spot = space | own(Car) | requested(Car)
 
 // `spots` begins at the open end.
 pub data TrackView { key name: Text, spots: List<Spot> }
@@ -15,7 +15,7 @@ pub data Holdings { customer: Text, rate: Rate, tracks: List<TrackView> }
 pub fn Spot.car(self) -> Car? {
   match self {
     :space => none
-    :own(car) => car
+    :own(car) | :requested(car) => car
   }
 }
 

@@ -7,7 +7,7 @@ import calls
 import server/backend { Staff, User }
 import server/private_rows { Private }
 import ./roles { Role }
-import ./state { State }
+import ./state { Request, State }
 
 pub fn is_yardmaster(user: User) -> Bool { user.role >= Role.yardmaster.rank() }
 
@@ -32,6 +32,11 @@ pub fn Viewer.read<T: Copy + Owned>(self, stored: Private<T>) -> T? {
   claim (result is none) == (stored.owner != @customer_id)
 
   stored.read(private_rows.read_as(@customer_id))
+}
+
+pub fn request(db: State, viewer: Viewer, number: Int) -> Request {
+  stored = db.requests.get((viewer.customer_id, number)) else fail calls.not_found()
+  viewer.read(stored) else fail calls.not_found()
 }
 
 // The id of the customer that this user works for.

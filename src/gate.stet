@@ -42,6 +42,7 @@ export mutation depart(staff: Staff, edit db: State, track_id: Text, front: Seen
   var track = tracks.saved(db, track_id)
   mark = front_mark(staff, track) else fail calls.invalid("{track.name} is empty.")
   front.check_unchanged(mark, front_has_changed)
+  check_not_requested(db, mark)
   track.cars = track.cars[1..].list()
   db.tracks.put(track_id, track)
 }
@@ -82,4 +83,10 @@ fn read_mark(typed: Str, field: Str) -> Text {
 fn check_not_in_yard(db: State, mark: Str, field: Str) {
   (_, track) = db.tracks.find(it => it.mark, mark) else return
   fail calls.invalid("{mark} is already on {track.name}.", field: field)
+}
+
+fn check_not_requested(db: State, mark: Str) {
+  if db.is_requested(mark) {
+    fail calls.invalid("{mark} has been asked for. Finish or cancel that request first.")
+  }
 }

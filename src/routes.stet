@@ -7,6 +7,7 @@ import ./gate
 import ./customers
 import ./people
 import ./portal
+import ./requests
 import ./reset
 import ./state { database }
 import ./tracks
@@ -26,6 +27,7 @@ pub fn add(edit router: backend.Router) {
   customers.add_routes(edit router)
   people.add_routes(edit router)
   portal.add_routes(edit router)
+  requests.add_routes(edit router)
   reset.add_routes(edit router)
   tracks.add_routes(edit router)
   yard.add_routes(edit router)

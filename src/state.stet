@@ -1,5 +1,6 @@
 // What the server saves. Rows are held in memory, and each change is synced to a log on disk before
 // the reply is sent.
+part request_rows
 part rules
 
 import unicode
@@ -9,6 +10,7 @@ import server/saved_state
 import server/store
 import /share/cars { Car }
 import /share/money { Rate }
+import /share/quotes { AnyOf, Quote }
 import ./roles { Role }
 
 // A form shows the message that follows each `where`.
@@ -71,6 +73,8 @@ pub type State {
   pub customers: store.Table<Text, Private<Customer>, store.InMemory, CustomerIndexes> =
     store.Table(),
   pub tracks: store.Table<Text, Track, store.InMemory, TrackIndexes> = store.Table(),
+  pub requests: store.Table<RequestKey, Private<Request>, store.InMemory, RequestIndexes> =
+    store.Table(),
 }
 
 pub State is store.Tables
@@ -94,7 +98,7 @@ pub State is saved_state.Stored {
   // This runs after every change, and if a rule is broken, nothing is saved. A rule that's followed
   // by `proved require` is also proved of every mutation. state.tests breaks each one on purpose.
   fn rules(before: State, after: State, edit tx: saved_state.Tx) {
-    State { rate, names, employers, customers, tracks } = after
+    State { rate, names, employers, customers, tracks, requests } = after
     is_yardmaster = tx.role >= Role.yardmaster.rank()
 
     only_own_name = names.all_changes(before.names, (user_id, _, _) => user_id == tx.user_id)
@@ -124,5 +128,27 @@ pub State is saved_state.Stored {
     are_marks_unique =
       tracks.all_changes(before.tracks, (_, _, track) => has_no_repeated_mark(cars_on(track)))
     tx.guard_rule("no two cars have the same mark", are_marks_unique)
+
+    only_own_requests = requests.all_changes(before.requests, ((customer_id, _), _, stored) => {
+      stored?.owner == customer_id
+        and (is_yardmaster or before.employers.get(tx.user_id) == customer_id)
+    })
+
+    kept_requests = tx.keeps_rule(
+      "only its customer or a yardmaster makes or changes a request",
+      only_own_requests,
+    )
+    proved require kept_requests
+
+    is_in_step = requests.all_changes(before.requests, (_, old_row, new_row) => {
+      is_next_step(old_row.map(stored => opened(stored)), new_row.map(stored => opened(stored)))
+    })
+
+    tx.guard_rule("a request keeps its terms, and ends once", is_in_step)
+
+    tx.guard_rule(
+      "a requested car is in the yard, and is that customer's",
+      holds_requested_cars(before, after),
+    )
   }
 }

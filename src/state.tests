@@ -5,6 +5,7 @@
 fn sample_state() -> State {
   var sample = State {}
   sample.tracks.insert("west", Track { name: "West", capacity: 9 })
+  sample.employers.insert("ann", "grain")
   set_cars(edit sample, "A1 B2 A3")
   sample
 }
@@ -59,4 +60,53 @@ test "cars come and go in track order" {
 test "no two cars have the same mark" {
   expect broken_rule("boss", db => set_cars(edit db, "B2 A1 B2 A3"))
     == "no two cars have the same mark"
+}
+
+// ## Requests
+
+// Saves Grain's first request, which is for one car.
+fn set_request(edit db: State, mark: Str, status: Status = :waiting) {
+  quote = Quote { cars: [Car { mark, kind: :boxcar }], moved: 2, rate: 75 }
+  terms = Terms { quote, any_of: none, note: "", asked_by: "ann", asked_at: Moment.epoch() }
+  db.requests.put(("grain", 1), Private("grain", Request { terms, status }))
+}
+
+fn with_request(mark: Str, status: Status = :waiting) -> State {
+  var sample = sample_state()
+  set_request(edit sample, mark, status: status)
+  sample
+}
+
+const canceled = Status.canceled(Cancellation { at: Moment.epoch(), by: "ann", reason: "" })
+
+test "only its customer or a yardmaster makes or changes a request" {
+  rule = "only its customer or a yardmaster makes or changes a request"
+  expect broken_rule(each("ann", "boss"), db => set_request(edit db, "A3")) == ""
+  expect broken_rule("bo", db => set_request(edit db, "A3")) == rule
+  expect broken_rule(
+    "bo",
+    db => set_request(edit db, "A3", status: canceled),
+    before: with_request("A3"),
+  ) == rule
+}
+
+test "a request keeps its terms, and ends once" {
+  rule = "a request keeps its terms, and ends once"
+  expect broken_rule(
+    "ann",
+    db => set_request(edit db, "A3", status: canceled),
+    before: with_request("A3"),
+  ) == ""
+  expect broken_rule("ann", db => set_request(edit db, "A3", status: canceled)) == rule
+  expect broken_rule("ann", db => set_request(edit db, "A1"), before: with_request("A3")) == rule
+  expect broken_rule("ann", db => set_request(edit db, "A3"), before: with_request("A3", canceled))
+    == rule
+}
+
+test "a requested car is in the yard, and is that customer's" {
+  rule = "a requested car is in the yard, and is that customer's"
+  expect broken_rule("ann", db => set_request(edit db, each("B2", "A9"))) == rule
+  expect broken_rule("boss", db => set_cars(edit db, "B2 A3"), before: with_request("A1")) == rule
+  expect broken_rule("boss", db => set_cars(edit db, "B2 A3"), before: with_request("A1", canceled))
+    == ""
 }

@@ -1,0 +1,38 @@
+// What's saved of a request, from when it's made until it has ended.
+part of state
+
+pub type Note = Text where it.char_count() <= 300, "Keep this to 300 characters."
+
+// The customer's id, and the request's number. Each customer's requests count from 1, so their
+// numbers say nothing about anyone else's.
+pub type RequestKey = (Text, Int)
+
+// What the customer agreed to, which never changes. `asked_by` is a user's id.
+pub data Terms { quote: Quote, any_of: AnyOf?, note: Note, asked_by: Text, asked_at: Moment }
+
+pub data Cancellation { at: Moment, by: Text, reason: Note }
+
+pub type Status = waiting | canceled(Cancellation)
+
+pub data Request { terms: Terms, status: Status = :waiting }
+
+pub fn Request.is_open(self) -> Bool { @status is :waiting }
+
+// These have only the requests that are open.
+pub data RequestIndexes {
+  asked_at: store.Index<Moment>,
+  customer: store.Index<Text>,
+  mark: store.Index<Text>,
+}
+
+pub RequestIndexes is store.Indexes<RequestKey, Private<Request>> {
+  fn add_keys(edit self, _key: RequestKey, stored: Private<Request>) {
+    request = stored.read_for_index(@mark)
+    if not request.is_open() { return }
+    @asked_at.add(request.terms.asked_at)
+    @customer.add(stored.owner)
+    for car in request.terms.quote.cars { @mark.add_unique(car.mark) }
+  }
+}
+
+pub fn State.is_requested(self, mark: Str) -> Bool { @requests.count_by(it => it.mark, mark) > 0 }

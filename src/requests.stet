@@ -1,0 +1,124 @@
+// A customer's requests for their cars. A yardmaster can do all of this on a customer's behalf.
+import calls { Seen }
+import server/backend { Tx, User }
+import server/private_rows { Private }
+import /share/quotes { AnyOf, Order, Quote }
+import ./access { Viewer }
+import ./account
+import ./portal
+import ./state { Cancellation, Request, State, Terms }
+
+pub type Note = state.Note
+
+// `by` is a person's name.
+pub type Progress = waiting | canceled(at: Moment, by: Text, reason: Text)
+
+pub data ShownRequest {
+  customer_id: Text,
+  customer: Text,
+  number: Int,
+  quote: Quote,
+  any_of: AnyOf?,
+  note: Text,
+  asked_by: Text,
+  asked_at: Moment,
+  progress: Progress,
+}
+
+// `older` is what to pass as `before` for the next page of `ended`, if there is one.
+pub data RequestList {
+  customer: Text,
+  open: List<ShownRequest>,
+  ended: List<ShownRequest>,
+  older: Text?,
+}
+
+const page_size = 20
+
+export query list(user: User, db: State, customer_id: Text, before: Text?) -> RequestList {
+  viewer = access.viewer(db, user, customer_id)
+  open_keys = db.requests.all_with_key(it => it.customer, customer_id).keys()
+  open =
+    open_keys.map(((_, number)) => shown(db, viewer, number, access.request(db, viewer, number)))
+  newest_first = db.requests.all().under(customer_id).reversed()
+  ended = newest_first.page(before else "", page_size, ((_, number), stored) => {
+    request = try viewer.read(stored)
+    if request.is_open() { none } else { shown(db, viewer, number, request) }
+  })
+
+  RequestList { customer: viewer.customer_name, open, ended: ended.items, older: ended.next }
+}
+
+pub fn shown(db: State, viewer: Viewer, number: Int, request: Request) -> ShownRequest {
+  Terms { quote, any_of, note, asked_by, asked_at } = request.terms
+  ShownRequest {
+    customer_id: viewer.customer_id,
+    customer: viewer.customer_name,
+    number,
+    quote,
+    any_of,
+    note,
+    asked_by: account.name_of(db, asked_by),
+    asked_at,
+    progress: match request.status {
+      :waiting => :waiting
+      :canceled(Cancellation { at, by, reason }) => :canceled(at, account.name_of(db, by), reason)
+    },
+  }
+}
+
+// The quote is worked out afresh, and `agreed` is only compared with it. Returns the request's
+// number.
+export mutation place(
+  user: User,
+  edit db: State,
+  edit tx: Tx,
+  customer_id: Text,
+  order: Order,
+  agreed: Seen<Quote>,
+  note: Note,
+) -> Int {
+  viewer = access.viewer(db, user, customer_id)
+  plan = quotes.plan(portal.holdings_of(db, viewer), order) catch problem {
+    fail calls.invalid(problem.message())
+  }
+
+  agreed.check_unchanged(
+    plan.quote,
+    "The cars or the fee have just changed. Check them, and ask again.",
+  )
+
+  number = db.requests.count_under(customer_id) + 1
+  terms = Terms {
+    quote: plan.quote,
+    any_of: order.any_of,
+    note,
+    asked_by: user.id,
+    asked_at: tx.now,
+  }
+
+  db.requests.insert((customer_id, number), Private(customer_id, Request { terms }))
+  number
+}
+
+export mutation cancel(
+  user: User,
+  edit db: State,
+  edit tx: Tx,
+  customer_id: Text,
+  number: Int,
+  reason: Note,
+) {
+  var request = access.request(db, access.viewer(db, user, customer_id), number)
+  if request.status is not :waiting { fail too_late(request) }
+  request.status = :canceled(Cancellation { at: tx.now, by: user.id, reason })
+  db.requests.put((customer_id, number), Private(customer_id, request))
+}
+
+// The refusal for a step that doesn't follow from where the request is now.
+pub fn too_late(request: Request) -> calls.CallError {
+  calls.invalid(match request.status {
+    :waiting => "Work on that request hasn't started."
+    :canceled(_) => "That request has been canceled."
+  })
+}
