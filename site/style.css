@@ -18,6 +18,10 @@
   .beside > aside { order: -1 }
 }
 
+.cards { display: grid; gap: 0.75rem; padding: 0; list-style: none }
+.cards:empty { display: none }
+.pickable { display: block; border-radius: 0.375rem }
+.pickable:hover { background: var(--muted) }
 .map-search { width: min(20rem, 100%) }
 .marks-field { display: grid; gap: 0.375rem }
 .account { display: flex; align-items: center; gap: 0.5rem; color: inherit; text-decoration: none }

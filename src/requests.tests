@@ -1,5 +1,6 @@
 import tasks
-import server/scenarios { TestClient }
+import test_tabs { BrowserTab, css }
+import server/scenarios { TestClient, wait }
 import /share/cars
 import ./customers { Firm }
 import ./gate { bring_in }
@@ -128,5 +129,86 @@ test "ended requests come a page at a time, and an old open one is always listed
     expect first.open.size == 1 and first.ended.size == 20 and first.ended[0].number == 23
     expect grain.clerk.send(Server.requests.list(grain.id, first.older)).ended.map(it => it.number)
       == [3, 2]
+  })
+}
+
+// ## Through the page
+
+// The cars that the panel names, and its total.
+fn quoted(tab: BrowserTab) -> Text {
+  "{tab.texts(css(".chosen strong")).join(", ")} for {tab.texts(css(".total strong")).join("")}"
+}
+
+test "the panel names the cheapest hoppers, and the drawing shows what's in their way"
+    with scenarios, test_tabs {
+  play(() => {
+    tab = sample_yard().grain.clerk.open_tab("/")
+    tab.click("Any covered hopper")
+    expect quoted(tab) == "PG 11 for $75.00" and tab.is_visible("Track 1, behind 1")
+    expect tab.count(css("[aria-label='Track 1'] [data-look=blocking]")) == 1
+
+    tab.click("One more")
+    expect quoted(tab) == "PG 21, PG 22 for $150.00" and tab.is_visible("2 cars moved × $75.00")
+    expect tab.texts(css("[data-look=fetched] .mark")) == ["PG 21", "PG 22"]
+    expect tab.count(css(".map [data-look=blocking]")) == 2
+
+    tab.type("How many covered hoppers", "4")
+    expect quoted(tab) == "PG 11, PG 21, PG 22, PG 23 for $225.00" and tab.is_disabled("One more")
+    tab.type("How many covered hoppers", "5")
+    expect tab.is_visible("You have 4 covered hoppers left to ask for.")
+  })
+}
+
+test "a customer's own car in the way is charged unless it's fetched too"
+    with scenarios, test_tabs {
+  play(() => {
+    tab = sample_yard().grain.clerk.open_tab("/")
+    tab.click("Pick PG 12")
+    expect quoted(tab) == "PG 12 for $225.00"
+    tab.click("PG 11, Covered hopper")
+    expect quoted(tab) == "PG 12, PG 11 for $150.00"
+    tab.click("Leave out PG 12")
+    expect quoted(tab) == "PG 11 for $75.00"
+  })
+}
+
+test "a customer asks for two types at once, and then cancels" with scenarios, test_tabs {
+  play(() => {
+    tab = sample_yard().grain.clerk.open_tab("/")
+    tab.click("Any covered hopper")
+    tab.click("Keep these, and add another type")
+    tab.click("Any boxcar")
+    tab.type("Note for the yardmaster", "For Tuesday")
+    tab.click("Request 2 cars")
+    expect tab.is_visible("Fetch PG 11 and PG 41 for $75.00?")
+    tab.set_network(each(:ok, :lost_reply(1)))
+    tab.click("Send request")
+    wait(10s)
+    expect tab.texts(css("h3")) == ["Request 1"] and tab.texts(css(".mark")) == ["PG 11", "PG 41"]
+    expect tab.texts(css(".fee > *")) == ["$75.00", "At most, for 1 car in the way"]
+    expect tab.is_visible("“For Tuesday”")
+
+    tab.click("Cars")
+    expect tab.texts(css("[data-look=requested] .mark")) == ["PG 11", "PG 41"]
+    expect not tab.is_visible("Pick PG 11")
+
+    tab.click("Requests")
+    tab.click("Cancel request 1")
+    tab.click("Cancel it")
+    expect tab.is_visible("No request is open.") and tab.is_visible("No charge")
+  })
+}
+
+test "a fee that rises while the question is open isn't agreed to" with scenarios, test_tabs {
+  play(() => {
+    sample = sample_yard()
+    tab = sample.grain.clerk.open_tab("/")
+    tab.click("Pick PG 41")
+    tab.click("Request 1 car")
+    bring_in(sample.boss, sample.tracks[3], sample.oil.id, :tank_car, ["DO 6"])
+    wait(3s)
+    tab.click("Send request")
+    expect tab.is_visible("The cars or the fee have just changed. Check them, and ask again.")
+    expect quoted(tab) == "PG 41 for $75.00" and requests_of(sample.grain).open.is_empty()
   })
 }

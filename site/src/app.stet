@@ -8,6 +8,7 @@ import ./cars_screen
 import ./customers_screen
 import ./home_screen
 import ./people_screen
+import ./requests_screen
 import ./reset_screens
 import ./sign_in { SignInForm }
 import ./track_screen

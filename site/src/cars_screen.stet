@@ -1,13 +1,30 @@
 // A customer's cars, with how deep each is buried. A yardmaster can open this for any customer.
-import ../../share/holdings { Holdings, TrackView }
+import icons { Icon }
+import ../../share/blocking
+import ../../share/holdings { Spot, TrackView }
+import ../../share/quotes { Order }
+import ../../src/account
 import ../../src/portal
-import ./drawing { CarFigure, Space, TrackLine, YardMap }
-import ./layout { Shell, Stat, dollars }
+import ./drawing { CarFigure, Legend, Look, Space, TrackLine, YardMap }
+import ./layout { Shell, dollars }
+import ./order_panel { OrderPanel, outcome_of }
 import ./own_cars_table { OwnCarsTable, own_cars }
 
 view CarsScreen(customer_id: Text) at "/customers/{customer_id}" in Shell {
   live stored = await Server.portal.view_of(customer_id)
+  live standing = await Server.account.standing()
   live rows = own_cars(@stored)
+  var order = Order {}
+  live outcome = outcome_of(@stored, @order)
+  live wanted = if @outcome is :planned(plan) { copy plan.wanted } else { [] }
+
+  fn toggle(mark: Str) {
+    if @order.picks.has(mark) {
+      @order.picks.retain(other => other != mark)
+    } else {
+      @order.picks.push(mark)
+    }
+  }
 
   <title>"{@stored.customer}'s cars"</title>
   <main class="flow">
@@ -15,36 +32,80 @@ view CarsScreen(customer_id: Text) at "/customers/{customer_id}" in Shell {
       <hgroup>
         <h1>{@stored.customer}</h1>
         <p>
-          "Fetching a car costs {dollars(@stored.rate)} for each car that has to be moved out of its way."
+          "{@rows.size.with_noun("car", "cars")} in the yard. A fetch costs {dollars(@stored.rate)} for each car that has to be moved out of the way."
         </p>
       </hgroup>
+      if @standing is :yardmaster {
+        <a class="button" href="/customers/{customer_id}/requests">
+          <Icon name={icons.clipboard_list}/>"Their requests"
+        </a>
+      }
     </header>
     if @rows.is_empty() {
       <p class="empty">"You have no cars in the yard. They'll appear here as they arrive."</p>
     } else {
-      <dl class="stats">
-        <Stat label="Cars stored" value="{@rows.size}"/>
-        <Stat label="At the front" value="{@rows.count(row => row.in_front == 0)}"/>
-      </dl>
-      <YardMap label="Your tracks">
-        for track in @stored.tracks { <OwnLine track={track}/> }
-      </YardMap>
-      <OwnCarsTable rows={@rows}/>
+      <div class="beside">
+        <div class="stack">
+          <YardMap label="Your tracks">
+            for t, track in @stored.tracks {
+              <OwnLine
+                track={track}
+                wanted={@wanted.get(t) else []}
+                picks={@order.picks}
+                on.toggle={toggle(value)}
+              />
+            }
+          </YardMap>
+          <Legend
+            entries={[
+              (:fetched, "Would be fetched"),
+              (:blocking, "Moved aside and put back"),
+              (:requested, "Already requested"),
+            ]}
+          />
+          <OwnCarsTable rows={@rows} picks={@order.picks} on.toggle={toggle(value)}/>
+        </div>
+        <aside>
+          <OrderPanel
+            customer_id={customer_id}
+            stored={@stored}
+            outcome={@outcome}
+            order={edit @order}
+          />
+        </aside>
+      </div>
     }
   </main>
 }
 
-view OwnLine(track: TrackView) {
+// `wanted` is empty while there's no quote.
+view OwnLine(track: TrackView, wanted: [Bool], picks: [Text], on.toggle: Text) {
   <TrackLine label={track.name}>
     view heading() { {track.name} }
     for at, spot in track.spots key at {
+      look = look_of(spot, wanted, at)
       <li>
-        if spot.car() is some(car) {
-          <CarFigure mark={car.mark} kind={car.kind}/>
-        } else {
-          <Space/>
+        match spot {
+          :space => <Space look={look}/>
+          :requested(car) => <CarFigure mark={car.mark} kind={car.kind} look={look}/>
+          :own(car) => <button
+            class="plain pickable"
+            aria-label="{car.mark}, {car.kind.label}"
+            aria-pressed={picks.has(car.mark)}
+            on.click={on.toggle(car.mark)}
+          >
+            <CarFigure mark={car.mark} kind={car.kind} look={look}/>
+          </button>
         }
       </li>
     }
   </TrackLine>
+}
+
+fn look_of(spot: Spot, wanted: [Bool], at: Int) -> Look {
+  if at < blocking.reach(wanted) {
+    return if wanted[at] { :fetched } else { :blocking }
+  }
+
+  if spot is :requested(_) { :requested } else { :plain }
 }

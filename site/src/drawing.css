@@ -4,7 +4,12 @@
   overflow-x: auto;
   border: 1px solid var(--border);
   border-radius: var(--radius);
-  background: var(--ground);
+
+  /* The shadow shows while there's more to scroll to, and the first layer covers it at the end. */
+  background:
+    linear-gradient(var(--ground) 0 0) right / 1.5rem 100% no-repeat local,
+    linear-gradient(to left, rgb(0 0 0 / 0.18), transparent) right / 1.5rem 100% no-repeat,
+    var(--ground);
 }
 .map-tracks { width: max-content; min-width: 100%; padding-block: 0.5rem }
 .map-exit { margin: 0; padding-inline-start: var(--name-width); color: var(--muted-foreground); font-size: 0.75rem }
@@ -51,7 +56,7 @@
 .track ol > :global(li) { margin: 0; padding: 0 }
 
 .car { display: grid; justify-items: center; align-content: start; gap: 0.5rem; width: 5rem; height: 3.75rem; padding-top: 0.375rem; border-radius: 0.375rem }
-.car svg { width: 4.5rem; height: 1.875rem; fill: light-dark(#3a3531, #b9b1a8) }
+svg { flex: none; width: 4.5rem; height: 1.875rem; fill: light-dark(#3a3531, #b9b1a8) }
 .body { fill: var(--paint) }
 .lines { fill: none; stroke: var(--seam, rgb(255 255 255 / 0.45)) }
 .frame { stroke: light-dark(#3a3531, #b9b1a8); stroke-width: 2 }

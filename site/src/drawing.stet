@@ -23,15 +23,18 @@ pub view TrackLine(label: Str, heading: view(), children: view()) {
 }
 
 pub view CarFigure(mark: Str, kind: Kind, look: Look = :plain) {
-  <span class="car {kind.name}" data-look={look.name}>
-    <svg viewBox="0 0 72 30" aria-hidden="true">
-      <path class="body" d={outline(kind)}/>
-      <path class="lines" d={lines(kind)}/>
-      <path class="frame" d="M0 23h72"/>
-      for x in [10, 18, 54, 62] { <circle cx={x} cy="26.5" r="3"/> }
-    </svg>
-    <span class="mark">{mark}</span>
+  <span class="car" data-look={look.name}>
+    <Silhouette kind={kind}/><span class="mark">{mark}</span>
   </span>
+}
+
+pub view Silhouette(kind: Kind) {
+  <svg class={kind.name} viewBox="0 0 72 30" aria-hidden="true">
+    <path class="body" d={outline(kind)}/>
+    <path class="lines" d={lines(kind)}/>
+    <path class="frame" d="M0 23h72"/>
+    for x in [10, 18, 54, 62] { <circle cx={x} cy="26.5" r="3"/> }
+  </svg>
 }
 
 // Someone else's car, which is drawn the same whatever it is.

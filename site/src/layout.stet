@@ -34,26 +34,10 @@ pub view Shell(children: view()) in Layout {
     <header>
       <a class="brand" href="/"><Icon name={icons.train_track}/>"Storage Yard"</a>
       <nav>
-        if @standing is :yardmaster {
-          <NavLink
-            href="/yard"
-            icon={icons.train_track}
-            label="Yard"
-            sections={["yard", "tracks"]}
-          />
-          <NavLink
-            href="/customers"
-            icon={icons.building_2}
-            label="Customers"
-            sections={["customers", "people"]}
-          />
-        } else if @standing is :works_for(customer_id) {
-          <NavLink
-            href="/customers/{customer_id}"
-            icon={icons.train_track}
-            label="Cars"
-            sections={["customers"]}
-          />
+        match @standing {
+          :yardmaster => <YardmasterLinks/>
+          :works_for(customer_id) => <CustomerLinks id={customer_id}/>
+          :waiting => {}
         }
       </nav>
       <div class="row">
@@ -72,11 +56,42 @@ pub view Shell(children: view()) in Layout {
 pub view Narrow(children: view()) in Shell { <main class="flow narrow">children()</main> }
 pub view Outside(children: view()) in Layout { <main class="flow narrow">children()</main> }
 
-// The link is marked as current while the address begins with one of `sections`.
-view NavLink(href: Href, icon: icons.Drawing, label: Str, sections: [Str]) {
-  live is_current = sections.has(router.segments().first() else "")
+view YardmasterLinks() {
+  live section = router.segments().first() else ""
 
-  <a href={href} aria-current={if @is_current { "page" }}>
+  <NavLink
+    href="/yard"
+    icon={icons.train_track}
+    label="Yard"
+    is_current={@section is "yard" | "tracks"}
+  />
+  <NavLink
+    href="/customers"
+    icon={icons.building_2}
+    label="Customers"
+    is_current={@section is "customers" | "people"}
+  />
+}
+
+view CustomerLinks(id: Str) {
+  live section = router.segments().last() else ""
+
+  <NavLink
+    href="/customers/{id}"
+    icon={icons.train_track}
+    label="Cars"
+    is_current={@section == id}
+  />
+  <NavLink
+    href="/customers/{id}/requests"
+    icon={icons.clipboard_list}
+    label="Requests"
+    is_current={@section == "requests"}
+  />
+}
+
+view NavLink(href: Href, icon: icons.Drawing, label: Str, is_current: Bool) {
+  <a href={href} aria-current={if is_current { "page" }}>
     <Icon name={icon}/>{label}
   </a>
 }

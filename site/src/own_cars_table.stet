@@ -6,7 +6,7 @@ import ../../share/money { Usd }
 import ./layout { dollars }
 
 // `fee` is for fetching this car and no other.
-pub data OwnCar { mark: Text, kind: Text, track: Text, in_front: Int, fee: Usd }
+pub data OwnCar { mark: Text, kind: Text, track: Text, in_front: Int, fee: Usd, is_requested: Bool }
 
 pub OwnCar is fields.Fields
 
@@ -16,20 +16,28 @@ pub fn own_cars(stored: Holdings) -> List<OwnCar> {
     for in_front, spot in track.spots {
       car = spot.car() else continue
       fee = money.fee(stored.rate, in_front)
-      rows.push(OwnCar { mark: car.mark, kind: car.kind.label, track: track.name, in_front, fee })
+      rows.push(OwnCar {
+        mark: car.mark,
+        kind: car.kind.label,
+        track: track.name,
+        in_front,
+        fee,
+        is_requested: spot is :requested(_),
+      })
     }
   }
 
   rows
 }
 
-pub view OwnCarsTable(rows: List<OwnCar>) {
+pub view OwnCarsTable(rows: List<OwnCar>, picks: [Text], on.toggle: Text) {
   live columns = [
     data_table.column("mark", "Car"),
     data_table.column("kind", "Type", filter: true),
-    data_table.column("track", "Track"),
+    data_table.column("track", "Track", cell_class: "wide-only"),
     data_table.column("in_front", "Cars in front"),
     data_table.column("fee", "Fee by itself"),
+    data_table.actions_column("Fetch", width: 120),
   ]
   live table = data_table.table(rows, row => row.mark, @columns, default_sort: "in_front")
 
@@ -37,6 +45,14 @@ pub view OwnCarsTable(rows: List<OwnCar>) {
     view cell(row, field) {
       match field {
         "fee" => "{dollars(row.fee)}"
+        "actions" => if row.is_requested {
+          <span class="muted">"Requested"</span>
+        } else {
+          verb = if picks.has(row.mark) { "Unpick" } else { "Pick" }
+          <button class="small" aria-label="{verb} {row.mark}" on.click={on.toggle(row.mark)}>
+            {verb}
+          </button>
+        }
         else => "{@table.cell_text(row, field)}"
       }
     }

@@ -1,0 +1,21 @@
+.kinds { display: grid; gap: 0.375rem }
+.kinds button {
+  display: flex;
+  align-items: center;
+  justify-content: start;
+  gap: 0.75rem;
+  padding: 0.375rem 0.625rem;
+  border: 1px solid var(--border);
+  border-radius: var(--radius);
+}
+.kinds button:hover { background: var(--muted) }
+.kinds button[aria-pressed=true] { border-color: var(--primary); box-shadow: inset 0 0 0 1px var(--primary) }
+.kinds span { display: grid; font-weight: 600; line-height: 1.3 }
+.kinds small { color: var(--muted-foreground); font-weight: 400 }
+
+.how-many { --gap: 0.25rem; flex-wrap: nowrap }
+.how-many input { flex: none; width: 3.25rem; text-align: center }
+.order > .link { justify-self: start; align-self: start }
+
+.total { display: flex; align-items: baseline; justify-content: space-between; padding-block-start: 0.75rem; border-block-start: 2px solid var(--foreground) }
+.total strong { font-size: 1.5rem; font-variant-numeric: tabular-nums }

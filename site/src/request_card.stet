@@ -1,0 +1,77 @@
+// One request, as both its customer and the yardmaster see it.
+import locale
+import widgets/relative_time { RelativeTime }
+import ../../src/requests { Progress, ShownRequest }
+import ./drawing { CarFigure }
+import ./layout { Field, FormDialog, dollars }
+
+// `children` are its buttons.
+pub view RequestCard(request: ShownRequest, title: Str, children: view()) {
+  <li class="card request">
+    <div class="stack">
+      <div>
+        <div class="row"><h3>{title}</h3><ProgressBadge progress={request.progress}/></div>
+        <p class="muted">
+          "Asked for by {request.asked_by} · "
+          <RelativeTime at={request.asked_at} is_past={true}/>
+          if request.any_of is some(any_of) {
+            " · Any {any_of.kind.counted(any_of.count)}"
+          }
+        </p>
+      </div>
+      <div class="request-cars">
+        for car in request.quote.cars { <CarFigure mark={car.mark} kind={car.kind}/> }
+      </div>
+      if not request.note.is_blank() { <p>"“{request.note}”"</p> }
+    </div>
+    <div class="stack request-fee">
+      <Fee request={request}/>
+      <div class="row">children()</div>
+    </div>
+  </li>
+}
+
+pub view ProgressBadge(progress: Progress) {
+  match progress {
+    :waiting => <span class="badge warning">"Waiting"</span>
+    :canceled(_, _, _) => <span class="badge">"Canceled"</span>
+  }
+}
+
+view Fee(request: ShownRequest) {
+  live quote = request.quote
+
+  <p class="fee">
+    match request.progress {
+      :waiting => {
+        <strong>{dollars(@quote.fee())}</strong>
+        <small>"At most, for {@quote.moved.with_noun("car", "cars")} in the way"</small>
+      }
+      :canceled(at, by, reason) => {
+        <strong>"No charge"</strong>
+        <small>"Canceled by {by}, {locale.date_time(at)}"</small>
+        if not reason.is_blank() { <small>"“{reason}”"</small> }
+      }
+    }
+  </p>
+}
+
+pub view CancelButton(request: ShownRequest) {
+  var is_asking = false
+
+  <button aria-label="Cancel request {request.number}" on.click={@is_asking = true}>
+    "Cancel request"
+  </button>
+  if @is_asking {
+    <FormDialog title="Cancel request {request.number}?" on.close={@is_asking = false}>
+      <form on.submit={await Server.requests.cancel(request.customer_id, request.number, form)}>
+        <p class="muted">"The cars stay where they are, and there's no charge."</p>
+        <Field label="Reason" name="reason" placeholder="Optional" autocomplete="off" autofocus/>
+        <footer>
+          <button class="danger">"Cancel it"</button>
+          <button type="button" on.click={@is_asking = false}>"Keep it"</button>
+        </footer>
+      </form>
+    </FormDialog>
+  }
+}
