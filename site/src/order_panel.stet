@@ -49,6 +49,7 @@ pub view OrderPanel(customer_id: Str, stored: Holdings, outcome: Outcome, edit o
     </div>
     if @order.any_of is some(any_of) {
       <HowMany
+        key={any_of.kind}
         any_of={any_of}
         available={@unpicked.count(car => car.kind == any_of.kind)}
         on.change={@order.any_of = value}
@@ -92,8 +93,11 @@ pub view OrderPanel(customer_id: Str, stored: Holdings, outcome: Outcome, edit o
 }
 
 view HowMany(any_of: AnyOf, available: Int, on.change: AnyOf) {
-  fn ask_for(count: Int) {
-    on.change(AnyOf { kind: any_of.kind, count: CarCount.of(count) else return })
+  var count = any_of.count
+
+  fn ask_for(number: Int) {
+    @count = CarCount.of(number) else return
+    on.change(AnyOf { kind: any_of.kind, count: @count })
   }
 
   <div class="row how-many">
@@ -106,7 +110,7 @@ view HowMany(any_of: AnyOf, available: Int, on.change: AnyOf) {
     >
       <Icon name={icons.minus}/>
     </button>
-    <input id="count" inputmode="numeric" value={Int(any_of.count)} on.input={ask_for(value)}/>
+    <input id="count" inputmode="numeric" value={edit @count} on.input={ask_for(@count)}/>
     <button
       class="icon"
       aria-label="One more"
@@ -132,7 +136,6 @@ view Place(stored: Holdings, mark: Str) {
 }
 
 view SendForm(customer_id: Str, order: Order, quote: Quote) {
-  // The quote may change while the question is open, so this sends the one that it asked about.
   fn send(note: Note) {
     (asked, agreed) = (copy order, copy quote)
     marks = locale.list(agreed.cars.map(car => copy car.mark))
@@ -142,6 +145,7 @@ view SendForm(customer_id: Str, order: Order, quote: Quote) {
       detail: detail,
       accept: "Send request",
     ) {
+      // allow(unchecked-edit): this is the quote that the question named, even if it has changed since.
       _ = await Server.requests.place(customer_id, asked, Seen.of(agreed), note)
       router.push("/customers/{customer_id}/requests")
     }
