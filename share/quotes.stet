@@ -18,6 +18,16 @@ pub data Quote { cars: List<Car>, moved: Size, rate: Rate }
 
 pub fn Quote.fee(self) -> Usd { money.fee(@rate, @moved) }
 
+// What's charged once the work is done, by when more or fewer cars may have been in the way.
+pub fn Quote.fee_after(self, really_moved: Size) -> Usd {
+  claim result.units == @rate.units * min(@moved, really_moved)
+
+  // Nobody pays more than they agreed to, or for a car that wasn't moved.
+  claim 0 <= result <= @fee() and result.units <= @rate.units * really_moved
+
+  money.fee(@rate, min(@moved, really_moved))
+}
+
 // `wanted` says which spots the quote's cars are in, for each of the customer's tracks.
 pub data Plan { quote: Quote, wanted: List<List<Bool>> }
 

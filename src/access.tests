@@ -50,8 +50,8 @@ fn set_up_users(name: Str) -> Customer {
     people: [firm.clerk],
     staff: [copy admin, copy clerk],  // They may see every user's data.
     staff_only: [
-      "/_calls/gate/*", "/_calls/yard/*", "/_calls/customers/*", "/_calls/people/*",
-      "/_calls/tracks/*",
+      "/_calls/gate/*", "/_calls/work/*", "/_calls/yard/*", "/_calls/customers/*",
+      "/_calls/people/*", "/_calls/tracks/*",
     ],
     refused: [(signed_out, "/_calls/account/my_name"), (clerk, only_for_admins)],
     leavers: [(leaver, admin.new_call(Server.people.set_disabled(leaver_id, true)))],

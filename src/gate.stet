@@ -22,6 +22,7 @@ export mutation arrive(
   arrival: Arrival,
 ) {
   var track = tracks.saved(db, track_id)
+  tracks.check_not_worked(db, track_id)
   customers.check_exists(db, arrival.customer_id)
   front.check_unchanged(front_mark(staff, track), front_has_changed)
   marks = new_marks(db, arrival.marks)
@@ -40,6 +41,7 @@ export mutation arrive(
 
 export mutation depart(staff: Staff, edit db: State, track_id: Text, front: Seen<Text>) {
   var track = tracks.saved(db, track_id)
+  tracks.check_not_worked(db, track_id)
   mark = front_mark(staff, track) else fail calls.invalid("{track.name} is empty.")
   front.check_unchanged(mark, front_has_changed)
   check_not_requested(db, mark)

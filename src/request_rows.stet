@@ -12,17 +12,24 @@ pub data Terms { quote: Quote, any_of: AnyOf?, note: Note, asked_by: Text, asked
 
 pub data Cancellation { at: Moment, by: Text, reason: Note }
 
-pub type Status = waiting | canceled(Cancellation)
+// A crew has these tracks to itself.
+pub data Work { started_at: Moment, track_ids: List<Text>, moves_done: Size = 0 }
+
+// `moved` is how many cars the crew set aside.
+pub data Receipt { at: Moment, moved: Size, fee: Usd }
+
+pub type Status = waiting | working(Work) | done(Receipt) | canceled(Cancellation)
 
 pub data Request { terms: Terms, status: Status = :waiting }
 
-pub fn Request.is_open(self) -> Bool { @status is :waiting }
+pub fn Request.is_open(self) -> Bool { @status is :waiting | :working(_) }
 
 // These have only the requests that are open.
 pub data RequestIndexes {
   asked_at: store.Index<Moment>,
   customer: store.Index<Text>,
   mark: store.Index<Text>,
+  worked_track: store.Index<Text>,
 }
 
 pub RequestIndexes is store.Indexes<RequestKey, Private<Request>> {
@@ -32,7 +39,14 @@ pub RequestIndexes is store.Indexes<RequestKey, Private<Request>> {
     @asked_at.add(request.terms.asked_at)
     @customer.add(stored.owner)
     for car in request.terms.quote.cars { @mark.add_unique(car.mark) }
+    if request.status is :working(work) {
+      for id in work.track_ids { @worked_track.add_unique(id) }
+    }
   }
 }
 
 pub fn State.is_requested(self, mark: Str) -> Bool { @requests.count_by(it => it.mark, mark) > 0 }
+
+pub fn State.is_worked(self, track_id: Str) -> Bool {
+  @requests.count_by(it => it.worked_track, track_id) > 0
+}

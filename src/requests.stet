@@ -2,6 +2,7 @@
 import calls { Seen }
 import server/backend { Tx, User }
 import server/private_rows { Private }
+import /share/money { Usd }
 import /share/quotes { AnyOf, Order, Quote }
 import ./access { Viewer }
 import ./account
@@ -11,7 +12,11 @@ import ./state { Cancellation, Request, State, Terms }
 pub type Note = state.Note
 
 // `by` is a person's name.
-pub type Progress = waiting | canceled(at: Moment, by: Text, reason: Text)
+pub type Progress =
+  | waiting
+  | working
+  | done(at: Moment, moved: Int, fee: Usd)
+  | canceled(at: Moment, by: Text, reason: Text)
 
 pub data ShownRequest {
   customer_id: Text,
@@ -62,6 +67,8 @@ pub fn shown(db: State, viewer: Viewer, number: Int, request: Request) -> ShownR
     asked_at,
     progress: match request.status {
       :waiting => :waiting
+      :working(_) => :working
+      :done(receipt) => :done(receipt.at, receipt.moved, receipt.fee)
       :canceled(Cancellation { at, by, reason }) => :canceled(at, account.name_of(db, by), reason)
     },
   }
@@ -110,15 +117,17 @@ export mutation cancel(
   reason: Note,
 ) {
   var request = access.request(db, access.viewer(db, user, customer_id), number)
-  if request.status is not :waiting { fail too_late(request) }
+  if request.status is not :waiting { fail wrong_step(request) }
   request.status = :canceled(Cancellation { at: tx.now, by: user.id, reason })
   db.requests.put((customer_id, number), Private(customer_id, request))
 }
 
 // The refusal for a step that doesn't follow from where the request is now.
-pub fn too_late(request: Request) -> calls.CallError {
+pub fn wrong_step(request: Request) -> calls.CallError {
   calls.invalid(match request.status {
     :waiting => "Work on that request hasn't started."
+    :working(_) => "Work on that request has already started."
+    :done(_) => "That request is already done."
     :canceled(_) => "That request has been canceled."
   })
 }

@@ -9,6 +9,16 @@ fn changes_only_at_the_front(before: [StoredCar], after: [StoredCar]) -> Bool {
   after.ends_with(before) or before.ends_with(after)
 }
 
+// What a track that was being worked should now hold. That's the same cars in the same order, less
+// the fetched ones if the request is now done.
+fn left_by_crew(before: State, after: State, track_id: Str) -> List<StoredCar> {
+  cars = cars_on(before.tracks.get(track_id))
+  (key, _) = before.requests.find(it => it.worked_track, track_id) else return cars
+  request = opened(after.requests.get(key) else return cars)
+  if request.status is not :done(_) { return cars }
+  cars.filter(stored => not request.terms.quote.cars.has(opened(stored)))
+}
+
 // The index keeps a mark off two tracks, but not off one track twice.
 fn has_no_repeated_mark(cars: [StoredCar]) -> Bool {
   Set.of(cars.map(stored => opened(stored).mark)).size == cars.size
@@ -17,7 +27,24 @@ fn has_no_repeated_mark(cars: [StoredCar]) -> Bool {
 fn is_next_step(before: Request?, after: Request?) -> Bool {
   request = after else return false
   previous = before else return request.status is :waiting
-  request.terms == previous.terms and previous.is_open()
+  request.terms == previous.terms and may_follow(previous.status, request.status)
+}
+
+table may_follow(before: Status, after: Status) -> Bool {
+  :waiting    | :working(_) or :canceled(_)         => true
+  :working(_) | :working(_) or :waiting or :done(_) => true
+  _           | _                                   => false
+}
+
+fn has_work(row: Private<Request>?) -> Bool {
+  opened(row else return false).status is :working(_) | :done(_)
+}
+
+fn is_fair(row: Private<Request>?) -> Bool {
+  request = opened(row else return true)
+  :done(receipt) = request.status else return true
+  quote = request.terms.quote
+  0 <= receipt.fee <= quote.fee() and receipt.fee.units <= quote.rate.units * receipt.moved
 }
 
 // This can be broken from either side, by saving a request or by changing a track.

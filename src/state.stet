@@ -9,7 +9,7 @@ import server/private_rows { Private }
 import server/saved_state
 import server/store
 import /share/cars { Car }
-import /share/money { Rate }
+import /share/money { Rate, Usd }
 import /share/quotes { AnyOf, Quote }
 import ./roles { Role }
 
@@ -119,7 +119,8 @@ pub State is saved_state.Stored {
     kept_tracks = tx.keeps_rule("a track isn't removed while it holds cars", stays_while_used)
     proved require kept_tracks
 
-    is_in_track_order = tracks.all_changes(before.tracks, (_, old_track, new_track) => {
+    is_in_track_order = tracks.all_changes(before.tracks, (id, old_track, new_track) => {
+      if before.is_worked(id) { return cars_on(new_track) == left_by_crew(before, after, id) }
       changes_only_at_the_front(cars_on(old_track), cars_on(new_track))
     })
 
@@ -145,6 +146,18 @@ pub State is saved_state.Stored {
     })
 
     tx.guard_rule("a request keeps its terms, and ends once", is_in_step)
+
+    is_work_untouched = requests.all_changes(before.requests, (_, old_row, new_row) => {
+      not has_work(old_row) and not has_work(new_row)
+    })
+
+    tx.guard_rule("only a yardmaster works a request", is_yardmaster or is_work_untouched)
+
+    are_fees_fair = requests.all_changes(before.requests, (_, _, row) => is_fair(row))
+    tx.guard_rule(
+      "nobody pays more than their quote, or for a car that wasn't moved",
+      are_fees_fair,
+    )
 
     tx.guard_rule(
       "a requested car is in the yard, and is that customer's",

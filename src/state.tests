@@ -110,3 +110,51 @@ test "a requested car is in the yard, and is that customer's" {
   expect broken_rule("boss", db => set_cars(edit db, "B2 A3"), before: with_request("A1", canceled))
     == ""
 }
+
+// ## Work
+
+const working = Status.working(Work { started_at: Moment.epoch(), track_ids: ["east"] })
+
+// Finishes the request for A3, which was quoted at $150, and leaves these cars on East.
+fn finish(edit db: State, left: Str, moved: Size = 2, fee: Usd = 150) {
+  set_request(edit db, "A3", status: :done(Receipt { at: Moment.epoch(), moved, fee }))
+  set_cars(edit db, left)
+}
+
+test "a worked track loses only the fetched cars, and the rest keep their order" {
+  (rule, before) = ("cars come and go in track order", with_request("A3", working))
+  expect broken_rule("boss", db => finish(edit db, "A1 B2"), before: before) == ""
+  expect broken_rule("boss", db => finish(edit db, each("B2 A1", "B2", "B4 A1 B2")), before: before)
+    == rule
+  expect broken_rule("boss", db => set_cars(edit db, each("B4 A1 B2 A3", "B2 A3")), before: before)
+    == rule
+}
+
+test "work that has started can't be canceled, and work that hasn't can't be finished" {
+  rule = "a request keeps its terms, and ends once"
+  expect broken_rule(
+    "boss",
+    db => set_request(edit db, "A3", status: canceled),
+    before: with_request("A3", working),
+  ) == rule
+  expect broken_rule("boss", db => finish(edit db, "A1 B2 A3"), before: with_request("A3")) == rule
+}
+
+test "only a yardmaster works a request" {
+  rule = "only a yardmaster works a request"
+  expect broken_rule(
+    "ann",
+    db => set_request(edit db, "A3", status: working),
+    before: with_request("A3"),
+  ) == rule
+  expect broken_rule("ann", db => set_request(edit db, "A3"), before: with_request("A3", working))
+    == rule
+}
+
+test "nobody pays more than their quote, or for a car that wasn't moved" {
+  rule = "nobody pays more than their quote, or for a car that wasn't moved"
+  before = with_request("A3", working)
+  expect broken_rule("boss", db => finish(edit db, "A1 B2", moved: 3, fee: 225), before: before)
+    == rule
+  expect broken_rule("boss", db => finish(edit db, "A1 B2", moved: 1), before: before) == rule
+}

@@ -41,6 +41,12 @@ pub fn saved(db: State, id: Str) -> Track {
   db.tracks.get(id) else fail calls.not_found("There's no such track. It may have been removed.")
 }
 
+pub fn check_not_worked(db: State, id: Str) {
+  if db.is_worked(id) {
+    fail calls.invalid("A crew is working {saved(db, id).name}. Finish or stop that request first.")
+  }
+}
+
 fn check_name_is_free(db: State, id: Str, name: Str) {
   (other_id, other) = db.tracks.find(it => it.name, state.name_key(name)) else return
   if other_id != id {

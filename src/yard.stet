@@ -22,7 +22,7 @@ export query track(staff: Staff, db: State, id: Text) -> YardTrack {
   describe(staff, db, id, tracks.saved(db, id))
 }
 
-fn describe(staff: Staff, db: State, id: Str, saved: Track) -> YardTrack {
+pub fn describe(staff: Staff, db: State, id: Str, saved: Track) -> YardTrack {
   cars = saved.cars.map(stored => {
     car = access.staff_read(staff, stored)
     YardCar {

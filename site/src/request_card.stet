@@ -32,6 +32,8 @@ pub view RequestCard(request: ShownRequest, title: Str, children: view()) {
 pub view ProgressBadge(progress: Progress) {
   match progress {
     :waiting => <span class="badge warning">"Waiting"</span>
+    :working => <span class="badge hue-1">"Being fetched"</span>
+    :done(_, _, _) => <span class="badge success">"Done"</span>
     :canceled(_, _, _) => <span class="badge">"Canceled"</span>
   }
 }
@@ -41,9 +43,17 @@ view Fee(request: ShownRequest) {
 
   <p class="fee">
     match request.progress {
-      :waiting => {
+      :waiting | :working => {
         <strong>{dollars(@quote.fee())}</strong>
         <small>"At most, for {@quote.moved.with_noun("car", "cars")} in the way"</small>
+      }
+      :done(at, moved, fee) => {
+        <strong>{dollars(fee)}</strong>
+        <small>
+          "{moved.with_noun("car", "cars")} moved"
+          if moved != @quote.moved { ", and {@quote.moved} quoted" }
+        </small>
+        <small>"Fetched {locale.date_time(at)}"</small>
       }
       :canceled(at, by, reason) => {
         <strong>"No charge"</strong>

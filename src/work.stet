@@ -1,0 +1,102 @@
+// The yardmaster's side of a request. Starting one holds its tracks still, so that its list of
+// moves stays true until it's finished or stopped.
+import calls
+import server/backend { Staff, Tx, User }
+import server/private_rows { Private }
+import ./access
+import ./requests { ShownRequest, wrong_step }
+import ./state { Receipt, Request, State, Work }
+import ./switch_list { TrackWork }
+import ./tracks
+
+pub data Queued { request: ShownRequest, tracks: List<Text>, move_count: Int }
+
+// The open requests, oldest first.
+export query queue(staff: Staff, db: State) -> List<Queued> {
+  db.requests.all_by(it => it.asked_at).keys().map(((customer_id, number)) => {
+    Sheet { request, list, .. } = sheet(staff, db, customer_id, number)
+    Queued {
+      request,
+      tracks: list.map(work => copy work.track.details.name),
+      move_count: switch_list.move_count(list),
+    }
+  })
+}
+
+// One try at a request. A late tick or finish from an earlier try mustn't count, since the tracks
+// may have changed between the two.
+pub data Attempt { customer_id: Text, number: Int, started_at: Moment }
+
+// `attempt` is there while the request is being worked.
+pub data Sheet { request: ShownRequest, list: List<TrackWork>, attempt: Attempt?, moves_done: Int }
+
+export query sheet(staff: Staff, db: State, customer_id: Text, number: Int) -> Sheet {
+  viewer = access.viewer(db, User.of_staff(staff), customer_id)
+  request = access.request(db, viewer, number)
+  work = if request.status is :working(under_way) { some(copy under_way) } else { none }
+  Sheet {
+    request: requests.shown(db, viewer, number, request),
+    list: switch_list.for_request(staff, db, request),
+    attempt: work.map(it => Attempt { customer_id, number, started_at: it.started_at }),
+    moves_done: work?.moves_done else 0,
+  }
+}
+
+export mutation start(staff: Staff, edit db: State, edit tx: Tx, customer_id: Text, number: Int) {
+  var request = load(staff, db, customer_id, number)
+  if request.status is not :waiting { fail wrong_step(request) }
+  track_ids = switch_list.for_request(staff, db, request).map(work => copy work.track.id)
+  for id in track_ids { tracks.check_not_worked(db, id) }
+  request.status = :working(Work { started_at: tx.now, track_ids })
+  db.requests.put((customer_id, number), Private(customer_id, request))
+}
+
+// Saves how far the crew has got, so that whoever takes over can see it.
+export mutation tick(staff: Staff, edit db: State, attempt: Attempt, moves_done: Size) {
+  (request, work) = resume(staff, db, attempt)
+  if moves_done > switch_list.move_count(switch_list.for_request(staff, db, request)) {
+    fail calls.invalid("The list doesn't have that many moves.")
+  }
+
+  save(edit db, attempt, Request { ..request, status: :working(Work { ..work, moves_done }) })
+}
+
+// Puts the request back in the queue, with every car where it was.
+export mutation stop(staff: Staff, edit db: State, attempt: Attempt) {
+  (request, _) = resume(staff, db, attempt)
+  save(edit db, attempt, Request { ..request, status: :waiting })
+}
+
+// Takes the fetched cars off their tracks, and charges the customer.
+export mutation finish(staff: Staff, edit db: State, edit tx: Tx, attempt: Attempt) {
+  (request, _) = resume(staff, db, attempt)
+  list = switch_list.for_request(staff, db, request)
+  for work in list {
+    var track = tracks.saved(db, work.track.id)
+    track.cars.retain(stored => not request.terms.quote.cars.has(access.staff_read(staff, stored)))
+    db.tracks.put(work.track.id, track)
+  }
+
+  moved = switch_list.set_aside_count(list)
+  receipt = Receipt { at: tx.now, moved, fee: request.terms.quote.fee_after(moved) }
+  save(edit db, attempt, Request { ..request, status: :done(receipt) })
+}
+
+fn load(staff: Staff, db: State, customer_id: Str, number: Int) -> Request {
+  access.staff_read(staff, db.requests.get((customer_id, number)) else fail calls.not_found())
+}
+
+// Finds the work that `attempt` is about, and refuses if it's over.
+fn resume(staff: Staff, db: State, attempt: Attempt) -> (Request, Work) {
+  request = load(staff, db, attempt.customer_id, attempt.number)
+  :working(work) = request.status else fail wrong_step(request)
+  if work.started_at != attempt.started_at {
+    fail calls.invalid("That work was stopped and started again. Check the new list of moves.")
+  }
+
+  (copy request, copy work)
+}
+
+fn save(edit db: State, attempt: Attempt, request: Request) {
+  db.requests.put((attempt.customer_id, attempt.number), Private(attempt.customer_id, request))
+}
