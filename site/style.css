@@ -22,6 +22,14 @@
 .cards:empty { display: none }
 .pickable { display: block; border-radius: 0.375rem }
 .pickable:hover { background: var(--muted) }
+.shell nav a { position: relative }
+.count { min-width: 1.25rem; padding-inline: 0.3rem; border-radius: 1rem; background: var(--primary); color: var(--primary-foreground); font-size: 0.75rem; font-weight: 600; line-height: 1.25rem; text-align: center }
+@media (max-width: 40rem) {
+  .count { position: absolute; top: 0; left: calc(50% + 0.5rem) }
+}
+@media print {
+  .screen-only { display: none }
+}
 .map-search { width: min(20rem, 100%) }
 .marks-field { display: grid; gap: 0.375rem }
 .account { display: flex; align-items: center; gap: 0.5rem; color: inherit; text-decoration: none }

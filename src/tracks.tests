@@ -21,7 +21,7 @@ test "a yardmaster adds tracks, which are listed as people count" with scenarios
     }
 
     expect tab.texts(css(".track-name a")) == ["Track 2", "Track 10"]
-    expect tab.texts(css(".stats dd")) == ["0", "24"]
+    expect tab.texts(css(".stats dd")) == ["0", "24", "0"]
   })
 }
 

@@ -23,6 +23,10 @@ export query queue(staff: Staff, db: State) -> List<Queued> {
   })
 }
 
+export query open_count(_: Staff, db: State) -> Int {
+  db.requests.all_by(it => it.asked_at).count()
+}
+
 // One try at a request. A late tick or finish from an earlier try mustn't count, since the tracks
 // may have changed between the two.
 pub data Attempt { customer_id: Text, number: Int, started_at: Moment }

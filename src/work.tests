@@ -1,5 +1,6 @@
 import tasks
-import server/scenarios { kill }
+import test_tabs { css }
+import server/scenarios { becomes_true, kill, wait }
 import /share/money { Usd }
 import ./customers { Firm }
 import ./gate { bring_in, marks_on }
@@ -136,5 +137,75 @@ test "a request is finished whole, and once, even if the server crashes or its d
     same_call.send(finishing)
     expect charges(sample.grain) == [(1, 75)]
     expect marks_on(sample.boss, sample.tracks[0]) == ["DO 1", "DO 2", "PG 12"]
+  })
+}
+
+// ## Through the page
+
+test "a yardmaster works through the list of moves, and the customer sees it happen"
+    with scenarios, test_tabs {
+  play(() => {
+    sample = sample_yard()
+    _ = ask_for(sample.grain, ["PG 41", "PG 11", "PG 12"])
+    _ = ask_for(sample.oil, ["DO 4"])
+    customer =
+      sample.grain.clerk.open_tab("/customers/{sample.grain.id}/requests", browser: "office")
+    tab = sample.boss.open_tab("/work")
+    expect tab.texts(css("h3")) == ["Prairie Grain, request 1", "Delta Oil, request 1"]
+    expect tab.texts(css(".count")) == ["2"] and tab.is_visible("3 moves on Track 2")
+
+    tab.click("7 moves on 2 tracks")
+    expect tab.texts(css(".moves .order")) == [
+      "Set aside DO 1", "Pull out PG 11", "Set aside DO 2", "Pull out PG 12", "Put back DO 2",
+      "Put back DO 1", "Pull out PG 41",
+    ]
+    expect tab.texts(css("[data-look=blocking] .mark")) == ["DO 1", "DO 2"]
+
+    tab.click("Start work")
+    expect becomes_true(5s, () => customer.is_visible("Being fetched"))
+    expect not customer.is_visible("Cancel request 1")
+    tab.click("Move 5 is made")
+    expect tab.texts(css(".stats dd")) == ["3", "2", "5 of 7", "$150.00"]
+    expect tab.texts(css("[data-look=faded] .mark")) == ["DO 1", "PG 11", "PG 12"]
+    tab.click("Move 7 is made")
+    tab.click("Move 7 is made")
+    expect tab.is_visible("6 of 7")
+
+    tab.click("Finish request")
+    expect tab.is_visible("This records 3 departures, and charges Prairie Grain $150.00.")
+    tab.click("Finish")
+    expect tab.texts(css("h3")) == ["Delta Oil, request 1"]
+    expect becomes_true(5s, () => customer.is_visible("Done"))
+    expect customer.texts(css(".fee > *"))[..2] == ["$150.00", "2 cars moved"]
+  })
+}
+
+test "the list follows the track until work starts, and the fee keeps to the quote"
+    with scenarios, test_tabs {
+  play(() => {
+    sample = sample_yard()
+    _ = ask_for(sample.grain, ["PG 11"])
+    tab = sample.boss.open_tab("/tracks/{sample.tracks[0]}")
+    tab.type("Whose cars", "Delta Oil")
+    tab.paste("Reporting marks", "DO 6,")
+    expect tab.has_text(css("form"), "This buries 1 requested car.")
+    tab.click("Record arrival")
+
+    tab.visit("/work/{sample.grain.id}/1")
+    expect tab.texts(css(".stats dd")) == ["1", "2", "0 of 5", "$75.00"]
+    tab.click("Start work")
+    tab.visit("/yard")
+    expect tab.count(css(".badge", text: "Crew at work")) == 1
+    expect tab.texts(css(".stats dd")) == ["12", "20", "1"]
+    expect tab.texts(css("[data-look=requested] .mark")) == ["PG 11"]
+
+    tab.visit("/work/{sample.grain.id}/1")
+    tab.click("Stop work")
+    tab.click("Stop")
+    wait(1s)
+    tab.click("Cancel request 1")
+    tab.type("Reason", "Bad wheel")
+    tab.click("Cancel it")
+    expect requests_of(sample.grain).ended[0].progress is :canceled(_, "Admin", "Bad wheel")
   })
 }

@@ -7,10 +7,16 @@ import ./customers
 import ./state { State, Track }
 import ./tracks { TrackDetails }
 
-pub data YardCar { key mark: Text, kind: Kind, customer_id: Text, customer: Text }
+pub data YardCar {
+  key mark: Text,
+  kind: Kind,
+  customer_id: Text,
+  customer: Text,
+  is_requested: Bool,
+}
 
 // `cars` begins with the one at the open end.
-pub data YardTrack { key id: Text, details: TrackDetails, cars: List<YardCar> }
+pub data YardTrack { key id: Text, details: TrackDetails, cars: List<YardCar>, is_worked: Bool }
 
 export query all_tracks(staff: Staff, db: State) -> List<YardTrack> {
   var listed = db.tracks.all().to_list().map(((id, saved)) => describe(staff, db, id, saved))
@@ -30,8 +36,14 @@ pub fn describe(staff: Staff, db: State, id: Str, saved: Track) -> YardTrack {
       kind: car.kind,
       customer_id: stored.owner,
       customer: customers.name_of(staff, db, stored.owner),
+      is_requested: db.is_requested(car.mark),
     }
   })
 
-  YardTrack { id, details: TrackDetails { name: saved.name, capacity: saved.capacity }, cars }
+  YardTrack {
+    id,
+    details: TrackDetails { name: saved.name, capacity: saved.capacity },
+    cars,
+    is_worked: db.is_worked(id),
+  }
 }

@@ -8,8 +8,10 @@ import ./cars_screen
 import ./customers_screen
 import ./home_screen
 import ./people_screen
+import ./queue_screen
 import ./requests_screen
 import ./reset_screens
+import ./sheet_screen
 import ./sign_in { SignInForm }
 import ./track_screen
 import ./yard_screen

@@ -16,6 +16,7 @@ pub view ArrivalForm(
   edit kind: Kind,
 ) {
   live decision = calls.deciding_on(track.cars.first()?.mark)
+  live buried = track.cars.count(car => car.is_requested)
   var customer_id = ""
 
   fn record(arrival: Arrival) {
@@ -59,7 +60,12 @@ pub view ArrivalForm(
         "Type or paste them in the order they went in, with commas between. The last one ends up in front."
       </small>
     </div>
-    <button class="primary">"Record arrival"</button>
+    if @buried > 0 and not @marks.is_empty() {
+      <p class="alert warning">
+        "This buries {@buried.with_noun("requested car", "requested cars")}. The yard can't charge more than it quoted."
+      </p>
+    }
+    <button class="primary" disabled={track.is_worked}>"Record arrival"</button>
   </form>
 }
 

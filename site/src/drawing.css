@@ -74,7 +74,7 @@ svg { flex: none; width: 4.5rem; height: 1.875rem; fill: light-dark(#3a3531, #b9
 
 [data-look=fetched] { background: rgb(34 160 90 / 0.16); box-shadow: inset 0 0 0 2px #229a58 }
 [data-look=blocking] { background: repeating-linear-gradient(135deg, rgb(235 160 20 / 0.34) 0 5px, rgb(235 160 20 / 0.12) 5px 10px) }
-[data-look=requested] { background: rgb(60 120 220 / 0.18) }
+[data-look=requested] { background: rgb(60 120 220 / 0.18); box-shadow: inset 0 0 0 1px rgb(80 140 235 / 0.7) }
 [data-look=arriving] { background: rgb(34 160 90 / 0.1); outline: 2px dashed #229a58; outline-offset: -2px }
 [data-look=faded] { opacity: 0.2 }
 

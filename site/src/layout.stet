@@ -2,11 +2,11 @@
 import avatar { Avatar }
 import icons { Icon }
 import locale
-import router
 import widgets/dialog
 import widgets/toasts
 import ../../share/money { Usd }
 import ../../src/account
+import ./links { CustomerLinks, YardmasterLinks }
 import ./sign_in { SignInAgain }
 
 // Goes around every screen, including the sign-in form.
@@ -55,46 +55,6 @@ pub view Shell(children: view()) in Layout {
 // One column, for a screen that's mostly a form. `Outside` is the same for a visitor.
 pub view Narrow(children: view()) in Shell { <main class="flow narrow">children()</main> }
 pub view Outside(children: view()) in Layout { <main class="flow narrow">children()</main> }
-
-view YardmasterLinks() {
-  live section = router.segments().first() else ""
-
-  <NavLink
-    href="/yard"
-    icon={icons.train_track}
-    label="Yard"
-    is_current={@section is "yard" | "tracks"}
-  />
-  <NavLink
-    href="/customers"
-    icon={icons.building_2}
-    label="Customers"
-    is_current={@section is "customers" | "people"}
-  />
-}
-
-view CustomerLinks(id: Str) {
-  live section = router.segments().last() else ""
-
-  <NavLink
-    href="/customers/{id}"
-    icon={icons.train_track}
-    label="Cars"
-    is_current={@section == id}
-  />
-  <NavLink
-    href="/customers/{id}/requests"
-    icon={icons.clipboard_list}
-    label="Requests"
-    is_current={@section == "requests"}
-  />
-}
-
-view NavLink(href: Href, icon: icons.Drawing, label: Str, is_current: Bool) {
-  <a href={href} aria-current={if is_current { "page" }}>
-    <Icon name={icon}/>{label}
-  </a>
-}
 
 // An input and its label. If what's typed is refused, Stet puts the reason after the label, inside
 // the div.

@@ -45,7 +45,9 @@ view Fee(request: ShownRequest) {
     match request.progress {
       :waiting | :working => {
         <strong>{dollars(@quote.fee())}</strong>
-        <small>"At most, for {@quote.moved.with_noun("car", "cars")} in the way"</small>
+        if @quote.moved > 0 {
+          <small>"At most, for {@quote.moved.with_noun("car", "cars")} in the way"</small>
+        }
       }
       :done(at, moved, fee) => {
         <strong>{dollars(fee)}</strong>

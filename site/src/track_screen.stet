@@ -13,6 +13,7 @@ import ./arrival_form { ArrivalForm }
 import ./drawing { CarFigure, TrackLine, YardMap }
 import ./layout { Shell }
 import ./track_forms { RemoveTrack, TrackEditor }
+import ./yard_screen { usual_look }
 
 view TrackScreen(id: Text) at "/tracks/{id}" in Shell {
   live track = await Server.yard.track(id)
@@ -44,14 +45,27 @@ view TrackScreen(id: Text) at "/tracks/{id}" in Shell {
             <CarFigure mark={parse_mark(typed.value) else "?"} kind={@kind} look={:arriving}/>
           </li>
         }
-        for car in @track.cars { <li><CarFigure mark={car.mark} kind={car.kind}/></li> }
+        for car in @track.cars {
+          <li><CarFigure mark={car.mark} kind={car.kind} look={usual_look(car)}/></li>
+        }
       </TrackLine>
     </YardMap>
     <div class="beside">
       <CarsTable track={@track}/>
       <aside class="stack">
+        if @track.is_worked {
+          <p class="alert warning">
+            <span>
+              "A crew is working this track. Nothing can arrive or depart until "
+              <a href="/work">"that request"</a>
+              " is finished or stopped."
+            </span>
+          </p>
+        }
         <ArrivalForm track={@track} companies={@companies} marks={edit @marks} kind={edit @kind}/>
-        if @track.cars.first() is some(front) { <Departure track_id={id} front={front}/> }
+        if @track.cars.first() is some(front) and not (front.is_requested or @track.is_worked) {
+          <Departure track_id={id} front={front}/>
+        }
       </aside>
     </div>
   </main>

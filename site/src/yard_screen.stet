@@ -3,7 +3,7 @@ import icons { Icon }
 import text_search
 import widgets/tooltips
 import ../../src/yard { YardCar, YardTrack }
-import ./drawing { CarFigure, Look, TrackLine, YardMap }
+import ./drawing { CarFigure, Legend, Look, TrackLine, YardMap }
 import ./layout { Shell, Stat }
 import ./track_forms { NewTrack }
 
@@ -31,6 +31,10 @@ view YardScreen(edit search: Text = "") at "/yard" in Shell {
       <dl class="stats">
         <Stat label="Cars stored" value="{@car_count}"/>
         <Stat label="Room for" value="{@capacity - @car_count}"/>
+        <Stat
+          label="Cars requested"
+          value="{@all_tracks.sum(track => track.cars.count(car => car.is_requested))}"
+        />
       </dl>
       <div class="row">
         <input
@@ -47,6 +51,7 @@ view YardScreen(edit search: Text = "") at "/yard" in Shell {
       <YardMap label="The yard">
         for track in @all_tracks { <YardLine track={track} search={@search}/> }
       </YardMap>
+      <Legend entries={[(:requested, "Requested")]}/>
     }
   </main>
   <tooltips.Tooltips/>
@@ -58,14 +63,19 @@ view YardLine(track: YardTrack, search: Str) {
     view heading() {
       <a href="/tracks/{track.id}">{track.details.name}</a>
       <small>"{track.cars.size} of {track.details.capacity}"</small>
+      if track.is_worked { <span class="badge hue-1">"Crew at work"</span> }
     }
     for car in track.cars {
-      look = if is_match(car, search) { Look.plain } else { Look.faded }
+      look = if is_match(car, search) { usual_look(car) } else { Look.faded }
       <li data-tip="{car.kind.label}, {car.customer}">
         <CarFigure mark={car.mark} kind={car.kind} look={look}/>
       </li>
     }
   </TrackLine>
+}
+
+pub fn usual_look(car: YardCar) -> Look {
+  if car.is_requested { :requested } else { :plain }
 }
 
 fn is_match(car: YardCar, search: Str) -> Bool {

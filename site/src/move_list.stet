@@ -1,0 +1,72 @@
+// The moves on one track, under a drawing of how far they've got.
+import ../../src/moves { Step }
+import ../../src/switch_list { TrackWork }
+import ../../src/work { Attempt }
+import ./drawing { CarFigure, Look, TrackLine, YardMap }
+
+// The moves are numbered through the whole request, and `earlier` of them are on other tracks.
+pub view TrackMoves(work: TrackWork, earlier: Int, moves_done: Int, attempt: Attempt?) {
+  live name = work.track.details.name
+  live done_here = (moves_done - earlier).clamp(0, work.moves.size)
+
+  fn tick(number: Int, is_made: Bool) {
+    await Server.work.tick(attempt else return, if is_made { number } else { number - 1 })
+  }
+
+  <div class="stack track-moves">
+    <YardMap label="{@name}, with the cars to move">
+      <TrackLine label={@name}>
+        view heading() { <a href="/tracks/{work.track.id}">{@name}</a> }
+        for at, car in work.track.cars {
+          <li><CarFigure mark={car.mark} kind={car.kind} look={look_of(work, at, @done_here)}/></li>
+        }
+      </TrackLine>
+    </YardMap>
+    <ol class="moves" aria-label="Moves on {@name}">
+      for i, move in work.moves key i {
+        (number, car) = (earlier + i + 1, work.track.cars[move.car])
+        <li aria-current={if attempt is not none and number == moves_done + 1 { "step" }}>
+          <label class.made={number <= moves_done}>
+            if attempt is not none {
+              <input
+                type="checkbox"
+                aria-label="Move {number} is made"
+                checked={number <= moves_done}
+                on.change={await tick(number, checked)}
+              />
+            }
+            <span class="move-number">"{number}"</span>
+            <span class="order">
+              <b class={move.step.name}>{verb(move.step)}</b>" "<strong>{car.mark}</strong>
+            </span>
+            <small>"{destination(move.step, @name)} · {car.kind.label}, {car.customer}"</small>
+          </label>
+        </li>
+      }
+    </ol>
+  </div>
+}
+
+// A car fades while it's off the track.
+fn look_of(work: TrackWork, at: Int, done: Int) -> Look {
+  if work.moves[..done].last_where(move => move.car == at) is some(last) {
+    return if last.step is :put_back { :plain } else { :faded }
+  }
+
+  if work.wanted[at] { return :fetched }
+  if work.moves.any(move => move.car == at) { :blocking } else { :plain }
+}
+
+table verb(step: Step) -> Str {
+  :set_aside => "Set aside"
+  :pull_out  => "Pull out"
+  :put_back  => "Put back"
+}
+
+fn destination(step: Step, track: Str) -> Text {
+  match step {
+    :set_aside => "To the lead"
+    :pull_out => "For departure"
+    :put_back => "To {track}"
+  }
+}

@@ -1,0 +1,105 @@
+// One request's list of moves, which a yardmaster starts, ticks off and finishes.
+import browser
+import icons { Icon }
+import router
+import widgets/dialog
+import widgets/toasts
+import ../../src/work { Attempt, Sheet }
+import ./layout { Shell, Stat, dollars }
+import ./move_list { TrackMoves }
+import ./request_card { CancelButton, ProgressBadge, RequestCard }
+
+view SheetScreen(customer_id: Text, number: Int) at "/work/{customer_id}/{number}" in Shell {
+  live sheet = await Server.work.sheet(customer_id, number)
+  live request = @sheet.request
+  live title = "{@request.customer}, request {number}"
+
+  <title>{@title}</title>
+  <main class="flow">
+    <header>
+      <hgroup>
+        <h1>{@title}</h1>
+        <p class="row">
+          <ProgressBadge progress={@request.progress}/>"Asked for by {@request.asked_by}"
+        </p>
+      </hgroup>
+      <div class="row screen-only">
+        if @sheet.attempt is some(attempt) {
+          <WorkButtons attempt={attempt} sheet={@sheet}/>
+        } else if @request.progress is :waiting {
+          <CancelButton request={@request}/>
+          <button class="primary" on.click={await Server.work.start(customer_id, number)}>
+            "Start work"
+          </button>
+        }
+      </div>
+    </header>
+    if @sheet.list.is_empty() {
+      <ul class="cards"><RequestCard request={@request} title="Request {number}"></RequestCard></ul>
+    } else {
+      <OpenSheet sheet={@sheet}/>
+    }
+  </main>
+}
+
+view OpenSheet(sheet: Sheet) {
+  live quote = sheet.request.quote
+  live moved = cars_set_aside(sheet)
+
+  if not sheet.request.note.is_blank() { <p class="alert">"“{sheet.request.note}”"</p> }
+  if sheet.attempt is none {
+    <p class="muted">
+      "These moves are for the tracks as they are now. Start work before the crew goes out, so that nothing else changes them."
+    </p>
+  }
+  <dl class="stats">
+    <Stat label="Cars to fetch" value="{@quote.cars.size}"/>
+    <Stat label="Cars to move aside" value="{@moved}"/>
+    <Stat
+      label="Moves made"
+      value="{sheet.moves_done} of {sheet.list.sum(work => work.moves.size)}"
+    />
+    <Stat
+      label={if @moved == @quote.moved { "Fee" } else { "Fee (quoted at {dollars(@quote.fee())})" }}
+      value={dollars(@quote.fee_after(@moved))}
+    />
+  </dl>
+  for i, work in sheet.list key work.track.id {
+    <TrackMoves
+      work={work}
+      earlier={sheet.list[..i].sum(it => it.moves.size)}
+      moves_done={sheet.moves_done}
+      attempt={sheet.attempt}
+    />
+  }
+}
+
+fn cars_set_aside(sheet: Sheet) -> Size {
+  sheet.list.sum(work => work.moves.count(move => move.step is :set_aside))
+}
+
+// Each question is about the attempt that was on the screen when it was asked.
+view WorkButtons(attempt: Attempt, sheet: Sheet) {
+  fn stop() {
+    asked = copy attempt
+    detail = "Only do this if every car is back where it was. The request will wait in the queue."
+    if await dialog.confirm("Stop work?", detail: detail, accept: "Stop") {
+      await Server.work.stop(asked)
+    }
+  }
+
+  fn finish() {
+    (asked, request) = (copy attempt, copy sheet.request)
+    fee = dollars(request.quote.fee_after(cars_set_aside(sheet)))
+    detail = "This records {request.quote.cars.size.with_noun("departure", "departures")}, and charges {request.customer} {fee}."
+    if await dialog.confirm("Have all the moves been made?", detail: detail, accept: "Finish") {
+      await Server.work.finish(asked)
+      toasts.show("{request.customer} was charged {fee}.", kind: :success)
+      router.push("/work")
+    }
+  }
+
+  <button class="ghost" on.click={window.print()}><Icon name={icons.printer}/>"Print"</button>
+  <button on.click={await stop()}>"Stop work"</button>
+  <button class="primary" on.click={await finish()}>"Finish request"</button>
+}
