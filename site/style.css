@@ -30,6 +30,7 @@
 @media print {
   .screen-only { display: none }
 }
+.month-switch strong { min-width: 8rem; text-align: center }
 .map-search { width: min(20rem, 100%) }
 .marks-field { display: grid; gap: 0.375rem }
 .account { display: flex; align-items: center; gap: 0.5rem; color: inherit; text-decoration: none }

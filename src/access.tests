@@ -50,7 +50,8 @@ fn set_up_users(name: Str) -> Customer {
     people: [firm.clerk],
     staff: [copy admin, copy clerk],  // They may see every user's data.
     staff_only: [
-      "/_calls/gate/*", "/_calls/work/*", "/_calls/yard/*", "/_calls/customers/*",
+      "/_calls/gate/*", "/_calls/charges/of_yard", "/_calls/charges/rate",
+      "/_calls/charges/set_rate", "/_calls/work/*", "/_calls/yard/*", "/_calls/customers/*",
       "/_calls/people/*", "/_calls/tracks/*",
     ],
     refused: [(signed_out, "/_calls/account/my_name"), (clerk, only_for_admins)],

@@ -24,17 +24,26 @@ pub data Request { terms: Terms, status: Status = :waiting }
 
 pub fn Request.is_open(self) -> Bool { @status is :waiting | :working(_) }
 
-// These have only the requests that are open.
 pub data RequestIndexes {
+  // These have only the requests that are open.
   asked_at: store.Index<Moment>,
   customer: store.Index<Text>,
   mark: store.Index<Text>,
   worked_track: store.Index<Text>,
+
+  // These have only those that are done.
+  done_at: store.Index<Moment>,
+  customer_done_at: store.Index<(Text, Moment)>,
 }
 
 pub RequestIndexes is store.Indexes<RequestKey, Private<Request>> {
   fn add_keys(edit self, _key: RequestKey, stored: Private<Request>) {
     request = stored.read_for_index(@mark)
+    if request.status is :done(receipt) {
+      @done_at.add(receipt.at)
+      @customer_done_at.add((stored.owner, receipt.at))
+    }
+
     if not request.is_open() { return }
     @asked_at.add(request.terms.asked_at)
     @customer.add(stored.owner)

@@ -4,6 +4,7 @@ import server/http
 import ./account
 import ./account_mail
 import ./gate
+import ./charges
 import ./customers
 import ./people
 import ./portal
@@ -24,6 +25,7 @@ pub fn config() -> http.Config {
 // A file's add_routes serves its queries and mutations.
 pub fn add(edit router: backend.Router) {
   account.add_routes(edit router)
+  charges.add_routes(edit router)
   gate.add_routes(edit router)
   customers.add_routes(edit router)
   people.add_routes(edit router)

@@ -5,6 +5,7 @@ import site
 import ./layout { Layout }
 import ./account_screen
 import ./cars_screen
+import ./charges_screens
 import ./customers_screen
 import ./home_screen
 import ./people_screen

@@ -26,6 +26,7 @@ pub view YardmasterLinks() {
     label="Customers"
     is_current={@section is "customers" | "people"}
   />
+  <NavLink href="/charges" icon={icons.receipt} label="Charges" is_current={@section == "charges"}/>
 }
 
 pub view CustomerLinks(id: Str) {
@@ -42,6 +43,12 @@ pub view CustomerLinks(id: Str) {
     icon={icons.clipboard_list}
     label="Requests"
     is_current={@section == "requests"}
+  />
+  <NavLink
+    href="/customers/{id}/charges"
+    icon={icons.receipt}
+    label="Charges"
+    is_current={@section == "charges"}
   />
 }
 

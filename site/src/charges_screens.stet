@@ -1,0 +1,136 @@
+// A month's charges, for one customer or for the whole yard.
+import editing { Draft }
+import locale
+import time { YearMonth }
+import extra/data_table
+import ../../share/money { Rate }
+import ../../src/charges { Charge }
+import ./layout { Field, FormButtons, FormDialog, Shell, Stat, dollars }
+import ./month_switch { MonthSwitch }
+
+view CustomerCharges(
+  customer_id: Text,
+  edit month: YearMonth? = none,
+) at "/customers/{customer_id}/charges" in Shell {
+  live statement = await Server.charges.of_customer(customer_id, @month)
+
+  <title>"Charges"</title>
+  <main class="flow">
+    <header>
+      <hgroup>
+        <h1>"Charges"</h1>
+        <p>"You pay for each car that was moved aside, and never more than your quote."</p>
+      </hgroup>
+      <MonthSwitch page={@statement.page} on.change={@month = value}/>
+    </header>
+    <Totals rows={@statement.charges}/>
+    <ChargesTable rows={@statement.charges} shows_customers={false}/>
+  </main>
+}
+
+view YardCharges(edit month: YearMonth? = none) at "/charges" in Shell {
+  live statement = await Server.charges.of_yard(@month)
+  live rate = await Server.charges.rate()
+  var is_editing = false
+
+  <title>"Charges"</title>
+  <main class="flow">
+    <header>
+      <hgroup>
+        <h1>"Charges"</h1>
+        <p>
+          "The fee is {dollars(@rate)} for each car that's moved aside. "
+          <button class="link" on.click={@is_editing = true}>"Change the fee"</button>
+        </p>
+      </hgroup>
+      <MonthSwitch page={@statement.page} on.change={@month = value}/>
+    </header>
+    <Totals rows={@statement.charges}/>
+    <div class="beside">
+      <ChargesTable rows={@statement.charges} shows_customers={true}/>
+      if not @statement.charges.is_empty() { <ToBill rows={@statement.charges}/> }
+    </div>
+  </main>
+  if @is_editing {
+    <RateEditor rate={@rate} on.close={@is_editing = false}/>
+  }
+}
+
+view Totals(rows: [Charge]) {
+  <dl class="stats">
+    <Stat label="Total for the month" value={dollars(rows.sum(row => row.fee))}/>
+    <Stat label="Requests done" value="{rows.size}"/>
+    <Stat label="Cars moved aside" value="{rows.sum(row => row.moved)}"/>
+  </dl>
+}
+
+view ToBill(rows: [Charge]) {
+  <aside class="card">
+    <h2>"To bill"</h2>
+    <ul class="list">
+      for customer, theirs in rows
+          .sorted_by(row => copy row.customer)
+          .group_by(row => copy row.customer) {
+        <li>
+          <div>{customer}</div><strong class="number">{dollars(theirs.sum(row => row.fee))}</strong>
+        </li>
+      }
+    </ul>
+  </aside>
+}
+
+view ChargesTable(rows: List<Charge>, shows_customers: Bool) {
+  live columns = [
+    data_table.column("day", "Date"),
+    data_table.column("customer", "Customer", filter: true),
+    data_table.column("number", "Request"),
+    data_table.column("cars", "Cars fetched", cell_class: "wrap"),
+    data_table.column("moved", "Moved"),
+    data_table.column("rate", "Per move"),
+    data_table.column("fee", "Charged"),
+  ].filter(column => shows_customers or column.field != "customer")
+  live table = data_table.table(rows, row => "{row.customer_id} {row.number}", @columns)
+
+  <div class="stack">
+    <data_table.DataTable table={@table} label="Charges" empty="Nothing was fetched in this month.">
+      view cell(row, field) {
+        match field {
+          "day" => "{locale.date(row.day)}"
+          "rate" => "{dollars(row.rate)}"
+          "fee" => {
+            "{dollars(row.fee)}"
+            if row.fee < row.rate * row.moved { <small class="muted">" (as quoted)"</small> }
+          }
+          else => "{@table.cell_text(row, field)}"
+        }
+      }
+    </data_table.DataTable>
+  </div>
+}
+
+view RateEditor(rate: Rate, on.close) {
+  var draft = Draft.of(rate)
+
+  <FormDialog title="The fee" on.close={on.close()}>
+    <form
+      edits={edit @draft}
+      key={1}
+      on.submit={
+        await Server.charges.set_rate(form)
+        on.close()
+      }
+    >
+      <Field
+        label="Dollars for each car moved aside"
+        value={edit @draft}
+        inputmode="decimal"
+        required
+        autofocus
+      />
+      <p class="muted">
+        "Requests that have already been made keep the fee that they were quoted."
+      </p>
+      <FormButtons save="Save" on.cancel={on.close()}/>
+    </form>
+  </FormDialog>
+}

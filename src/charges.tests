@@ -1,0 +1,59 @@
+import test_tabs { css }
+import server/scenarios { wait }
+import ./account { signed_in }
+import ./gate { bring_in }
+import ./main { play }
+import ./portal { column }
+import ./requests { ask_for }
+import ./sample_yard { sample_yard }
+import ./work { carry_out }
+
+test "each month's charges add up, for the yard and for each customer" with scenarios, test_tabs {
+  play(() => {
+    sample = sample_yard()
+    (grain, oil) = (sample.grain, sample.oil)
+    (early, canceled, _) =
+      (ask_for(grain, ["PG 11"]), ask_for(grain, ["PG 41"]), ask_for(oil, ["DO 5"]))
+    grain.clerk.send(Server.requests.cancel(grain.id, canceled, ""))
+    bring_in(sample.boss, sample.tracks[0], oil.id, :tank_car, ["DO 6"])
+    carry_out(sample, grain, early)
+
+    tab = sample.boss.open_tab("/charges")
+    tab.click("Change the fee")
+    tab.type("Dollars for each car moved aside", "-1")
+    tab.click("Save")
+    expect tab.is_visible("Enter a fee from 0 to 10,000 dollars.")
+    tab.type("Dollars for each car moved aside", "80.25")
+    tab.click("Save")
+    carry_out(sample, grain, ask_for(grain, ["PG 21", "PG 22"]))
+    carry_out(sample, oil, ask_for(oil, ["DO 4"]))
+
+    tab.reload()
+    expect tab.texts(css(".stats dd")) == ["$315.75", "3", "5"]
+    expect column(tab, 7) == ["$75.00 (as quoted)", "$160.50", "$80.25"]
+    expect tab.texts(css("aside li > *")) == ["Delta Oil", "$80.25", "Prairie Grain", "$235.50"]
+
+    own = grain.clerk.open_tab("/", browser: "office")
+    own.click("Charges")
+    expect own.texts(css(".stats dd")) == ["$235.50", "2", "4"]
+    expect column(own, 3) == ["PG 11", "PG 21, PG 22"] and own.is_disabled("Next month")
+    own.click("Previous month")
+    expect own.is_visible("February 2027") and own.is_visible("Nothing was fetched in this month.")
+  })
+}
+
+test "a request keeps its rate, and is charged in the month that it's done" with scenarios {
+  play(() => {
+    var sample = sample_yard()
+    number = ask_for(sample.grain, ["PG 11"])
+    expect sample.grain.clerk.send(Server.charges.set_rate(Edit.of(75, 0))) fails e
+      and e.kind is :forbidden
+    _ = sample.boss.send(Server.charges.set_rate(Edit.of(75, 500)))
+    wait(24h * 31)
+    sample.boss = signed_in("admin")
+    carry_out(sample, sample.grain, number)
+    expect sample.boss.send(Server.charges.of_yard(YearMonth.parse("2027-03"))).charges.is_empty()
+    april = sample.boss.send(Server.charges.of_customer(sample.grain.id, none)).charges
+    expect april.map(row => "{row.day} {row.fee}") == ["2027-04-01 75.00"]
+  })
+}
