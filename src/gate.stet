@@ -1,10 +1,11 @@
 // The yardmaster's record of which cars have come and gone.
 import calls { Seen }
-import server/backend { Staff }
+import server/backend { Staff, Tx }
 import server/private_rows { Private }
 import /share/cars { Car, Kind, parse_mark }
 import ./access
 import ./customers
+import ./logbook
 import ./state { State, Track }
 import ./tracks
 
@@ -17,6 +18,7 @@ pub data Arrival { customer_id: Text, kind: Kind, marks: List<Text> }
 export mutation arrive(
   staff: Staff,
   edit db: State,
+  edit tx: Tx,
   track_id: Text,
   front: Seen<Text?>,
   arrival: Arrival,
@@ -35,17 +37,27 @@ export mutation arrive(
   }
 
   arriving = marks.map(mark => Private(arrival.customer_id, Car { mark, kind: arrival.kind }))
+  for stored in arriving {
+    logbook.write(staff, edit db, edit tx, :arrived, stored, track.name)
+  }
+
   track.cars = arriving.reversed() + track.cars
   db.tracks.put(track_id, track)
 }
 
-export mutation depart(staff: Staff, edit db: State, track_id: Text, front: Seen<Text>) {
+export mutation depart(
+  staff: Staff,
+  edit db: State,
+  edit tx: Tx,
+  track_id: Text,
+  front: Seen<Text>,
+) {
   var track = tracks.saved(db, track_id)
   tracks.check_not_worked(db, track_id)
   mark = front_mark(staff, track) else fail calls.invalid("{track.name} is empty.")
   front.check_unchanged(mark, front_has_changed)
   check_not_requested(db, mark)
-  track.cars = track.cars[1..].list()
+  logbook.write(staff, edit db, edit tx, :departed, track.cars.remove(0), track.name)
   db.tracks.put(track_id, track)
 }
 

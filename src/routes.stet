@@ -6,6 +6,7 @@ import ./account_mail
 import ./gate
 import ./charges
 import ./customers
+import ./logbook
 import ./people
 import ./portal
 import ./requests
@@ -28,6 +29,7 @@ pub fn add(edit router: backend.Router) {
   charges.add_routes(edit router)
   gate.add_routes(edit router)
   customers.add_routes(edit router)
+  logbook.add_routes(edit router)
   people.add_routes(edit router)
   portal.add_routes(edit router)
   requests.add_routes(edit router)

@@ -62,6 +62,28 @@ pub TrackIndexes is store.Indexes<Text, Track> {
   }
 }
 
+// ## The log
+
+// `change` is what it does to the number of cars in the yard.
+pub table Event | label: Str | change: Int {
+  arrived       | "Arrived"  | 1
+  departed      | "Departed" | -1
+  fetched       | "Fetched"  | -1
+}
+
+// `track` is the name that the track had then, and `by` is a user's id.
+pub data Entry { at: Moment, event: Event, car: Car, track: Text, by: Text }
+
+pub data EntryIndexes { at: store.Index<Moment>, customer_at: store.Index<(Text, Moment)> }
+
+pub EntryIndexes is store.Indexes<Text, Private<Entry>> {
+  fn add_keys(edit self, _id: Text, stored: Private<Entry>) {
+    at = stored.read_for_index(@at).at
+    @at.add(at)
+    @customer_at.add((stored.owner, at))
+  }
+}
+
 // ## The whole state
 
 pub type State {
@@ -75,6 +97,7 @@ pub type State {
   pub tracks: store.Table<Text, Track, store.InMemory, TrackIndexes> = store.Table(),
   pub requests: store.Table<RequestKey, Private<Request>, store.InMemory, RequestIndexes> =
     store.Table(),
+  pub log: store.Table<Text, Private<Entry>, store.InMemory, EntryIndexes> = store.Table(),
 }
 
 pub State is store.Tables
@@ -98,7 +121,7 @@ pub State is saved_state.Stored {
   // This runs after every change, and if a rule is broken, nothing is saved. A rule that's followed
   // by `proved require` is also proved of every mutation. state.tests breaks each one on purpose.
   fn rules(before: State, after: State, edit tx: saved_state.Tx) {
-    State { rate, names, employers, customers, tracks, requests } = after
+    State { rate, names, employers, customers, tracks, requests, log } = after
     is_yardmaster = tx.role >= Role.yardmaster.rank()
 
     only_own_name = names.all_changes(before.names, (user_id, _, _) => user_id == tx.user_id)
@@ -108,6 +131,7 @@ pub State is saved_state.Stored {
       and tracks.all_changes(before.tracks, (_, _, _) => false)
       and customers.all_changes(before.customers, (_, _, _) => false)
       and employers.all_changes(before.employers, (_, _, _) => false)
+      and log.all_changes(before.log, (_, _, _) => false)
     kept_yard =
       tx.keeps_rule("only a yardmaster changes the yard", is_yardmaster or is_yard_unchanged)
     proved require kept_yard
@@ -129,6 +153,13 @@ pub State is saved_state.Stored {
     are_marks_unique =
       tracks.all_changes(before.tracks, (_, _, track) => has_no_repeated_mark(cars_on(track)))
     tx.guard_rule("no two cars have the same mark", are_marks_unique)
+
+    kept_log = tx.keeps_rule("the log is never edited", log.all_old_rows(before.log, _ => false))
+    proved require kept_log
+
+    is_logged = tracks.total_change(before.tracks, track => track.cars.size)
+      == log.total_change(before.log, stored => opened(stored).event.change)
+    tx.guard_rule("the log accounts for the number of cars", is_logged)
 
     only_own_requests = requests.all_changes(before.requests, ((customer_id, _), _, stored) => {
       stored?.owner == customer_id

@@ -16,7 +16,24 @@ fn set_cars(edit db: State, marks: Str) {
     Private(if mark.starts_with("A") { "grain" } else { "oil" }, Car { mark, kind: :boxcar })
   })
 
+  added = cars.size - cars_on(db.tracks.get("east")).size
+  for _ in 0..added.abs() {
+    set_entry(edit db, "{db.log.size()}", if added > 0 { :arrived } else { :departed })
+  }
+
   db.tracks.put("east", Track { name: "East", capacity: 9, cars })
+}
+
+fn set_entry(edit db: State, id: Str, event: Event, mark: Str = "A1") {
+  entry = Entry {
+    at: Moment.epoch(),
+    event,
+    car: Car { mark, kind: :boxcar },
+    track: "East",
+    by: "boss",
+  }
+
+  db.log.put(id, Private("grain", entry))
 }
 
 // Returns the name of the rule that this edit breaks, or "" if it's allowed. "boss" is a
@@ -60,6 +77,16 @@ test "cars come and go in track order" {
 test "no two cars have the same mark" {
   expect broken_rule("boss", db => set_cars(edit db, "B2 A1 B2 A3"))
     == "no two cars have the same mark"
+}
+
+test "the log is never edited, and accounts for the number of cars" {
+  expect broken_rule("boss", db => set_entry(edit db, "0", :arrived, mark: "A9"))
+    == "the log is never edited"
+  expect broken_rule("boss", db => db.log.remove("0")) == "the log is never edited"
+  rule = "the log accounts for the number of cars"
+  expect broken_rule("boss", db => set_entry(edit db, "new", :departed)) == rule
+  expect broken_rule("boss", db => db.tracks.put("east", Track { name: "East", capacity: 9 }))
+    == rule
 }
 
 // ## Requests

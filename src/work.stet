@@ -4,8 +4,9 @@ import calls
 import server/backend { Staff, Tx, User }
 import server/private_rows { Private }
 import ./access
+import ./logbook
 import ./requests { ShownRequest, wrong_step }
-import ./state { Receipt, Request, State, Work }
+import ./state { Receipt, Request, State, StoredCar, Track, Work }
 import ./switch_list { TrackWork }
 import ./tracks
 
@@ -75,15 +76,24 @@ export mutation stop(staff: Staff, edit db: State, attempt: Attempt) {
 export mutation finish(staff: Staff, edit db: State, edit tx: Tx, attempt: Attempt) {
   (request, _) = resume(staff, db, attempt)
   list = switch_list.for_request(staff, db, request)
-  for work in list {
-    var track = tracks.saved(db, work.track.id)
-    track.cars.retain(stored => not request.terms.quote.cars.has(access.staff_read(staff, stored)))
-    db.tracks.put(work.track.id, track)
-  }
-
+  for work in list { take_out(staff, edit db, edit tx, work) }
   moved = switch_list.set_aside_count(list)
   receipt = Receipt { at: tx.now, moved, fee: request.terms.quote.fee_after(moved) }
   save(edit db, attempt, Request { ..request, status: :done(receipt) })
+}
+
+fn take_out(staff: Staff, edit db: State, edit tx: Tx, work: TrackWork) {
+  track = tracks.saved(db, work.track.id)
+  var staying = List<StoredCar>()
+  for at, stored in track.cars {
+    if work.wanted[at] {
+      logbook.write(staff, edit db, edit tx, :fetched, stored, track.name)
+    } else {
+      staying.push(stored)
+    }
+  }
+
+  db.tracks.put(work.track.id, Track { ..track, cars: staying })
 }
 
 fn load(staff: Staff, db: State, customer_id: Str, number: Int) -> Request {

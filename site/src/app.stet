@@ -8,6 +8,7 @@ import ./cars_screen
 import ./charges_screens
 import ./customers_screen
 import ./home_screen
+import ./log_screens
 import ./people_screen
 import ./queue_screen
 import ./requests_screen

@@ -27,6 +27,7 @@ pub view YardmasterLinks() {
     is_current={@section is "customers" | "people"}
   />
   <NavLink href="/charges" icon={icons.receipt} label="Charges" is_current={@section == "charges"}/>
+  <NavLink href="/log" icon={icons.history} label="Log" is_current={@section == "log"}/>
 }
 
 pub view CustomerLinks(id: Str) {
@@ -49,6 +50,12 @@ pub view CustomerLinks(id: Str) {
     icon={icons.receipt}
     label="Charges"
     is_current={@section == "charges"}
+  />
+  <NavLink
+    href="/customers/{id}/log"
+    icon={icons.history}
+    label="Log"
+    is_current={@section == "log"}
   />
 }
 
