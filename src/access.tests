@@ -51,8 +51,9 @@ fn set_up_users(name: Str) -> Customer {
     staff: [copy admin, copy clerk],  // They may see every user's data.
     staff_only: [
       "/_calls/gate/*", "/_calls/charges/of_yard", "/_calls/charges/rate",
-      "/_calls/charges/set_rate", "/_calls/logbook/of_yard", "/_calls/work/*", "/_calls/yard/*",
-      "/_calls/customers/*", "/_calls/people/*", "/_calls/tracks/*",
+      "/_calls/charges/set_rate", "/_calls/logbook/of_yard", "/_calls/corrections/*",
+      "/_calls/work/*", "/_calls/yard/*", "/_calls/customers/*", "/_calls/people/*",
+      "/_calls/tracks/*",
     ],
     refused: [(signed_out, "/_calls/account/my_name"), (clerk, only_for_admins)],
     leavers: [(leaver, admin.new_call(Server.people.set_disabled(leaver_id, true)))],

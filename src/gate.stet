@@ -6,7 +6,7 @@ import /share/cars { Car, Kind, parse_mark }
 import ./access
 import ./customers
 import ./logbook
-import ./state { State, Track }
+import ./state { Event, State, Track }
 import ./tracks
 
 // One customer's cars, of one type. `marks` are in the order that they went in, so the last of them
@@ -52,12 +52,23 @@ export mutation depart(
   track_id: Text,
   front: Seen<Text>,
 ) {
+  remove_front(staff, edit db, edit tx, track_id, front, :departed)
+}
+
+pub fn remove_front(
+  staff: Staff,
+  edit db: State,
+  edit tx: Tx,
+  track_id: Str,
+  front: Seen<Text>,
+  event: Event,
+) {
   var track = tracks.saved(db, track_id)
   tracks.check_not_worked(db, track_id)
   mark = front_mark(staff, track) else fail calls.invalid("{track.name} is empty.")
   front.check_unchanged(mark, front_has_changed)
   check_not_requested(db, mark)
-  logbook.write(staff, edit db, edit tx, :departed, track.cars.remove(0), track.name)
+  logbook.write(staff, edit db, edit tx, event, track.cars.remove(0), track.name)
   db.tracks.put(track_id, track)
 }
 
@@ -87,19 +98,19 @@ fn new_marks(db: State, typed: [Text]) -> List<Text> {
   marks.keys()
 }
 
-fn read_mark(typed: Str, field: Str) -> Text {
+pub fn read_mark(typed: Str, field: Str) -> Text {
   parse_mark(typed) else fail calls.invalid(
     "“{typed.first_bytes(40)}” isn't a reporting mark. Write 2 to 4 letters and up to 6 digits, as in TILX 4021.",
     field: field,
   )
 }
 
-fn check_not_in_yard(db: State, mark: Str, field: Str) {
+pub fn check_not_in_yard(db: State, mark: Str, field: Str) {
   (_, track) = db.tracks.find(it => it.mark, mark) else return
   fail calls.invalid("{mark} is already on {track.name}.", field: field)
 }
 
-fn check_not_requested(db: State, mark: Str) {
+pub fn check_not_requested(db: State, mark: Str) {
   if db.is_requested(mark) {
     fail calls.invalid("{mark} has been asked for. Finish or cancel that request first.")
   }

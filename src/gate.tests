@@ -107,7 +107,7 @@ test "an arrival is drawn where it will stand, and is recorded once if its reply
     test_tabs.wait(10s)
     expect tab.texts(css(".mark")) == ["TILX 3", "TILX 2", "PG 1"]
     expect tab.texts(css("tbody td"))[..4] == ["TILX 3", "Tank car", "Prairie Grain", "0"]
-    expect tab.texts(css("tbody td:last-child")) == ["0", "1", "2"]
+    expect tab.texts(css("tbody td:nth-child(4)")) == ["0", "1", "2"]
 
     tab.paste("Reporting marks", "PG 4,")
     tab.click("Record arrival")

@@ -5,6 +5,7 @@ import ./account
 import ./account_mail
 import ./gate
 import ./charges
+import ./corrections
 import ./customers
 import ./logbook
 import ./people
@@ -28,6 +29,7 @@ pub fn add(edit router: backend.Router) {
   account.add_routes(edit router)
   charges.add_routes(edit router)
   gate.add_routes(edit router)
+  corrections.add_routes(edit router)
   customers.add_routes(edit router)
   logbook.add_routes(edit router)
   people.add_routes(edit router)

@@ -9,6 +9,11 @@ fn changes_only_at_the_front(before: [StoredCar], after: [StoredCar]) -> Bool {
   after.ends_with(before) or before.ends_with(after)
 }
 
+fn corrects_one_car(before: [StoredCar], after: [StoredCar]) -> Bool {
+  unchanged = before.common_prefix(after).size + before.common_suffix(after).size
+  after.size == before.size and unchanged + 1 == before.size
+}
+
 // What a track that was being worked should now hold. That's the same cars in the same order, less
 // the fetched ones if the request is now done.
 fn left_by_crew(before: State, after: State, track_id: Str) -> List<StoredCar> {

@@ -65,10 +65,12 @@ pub TrackIndexes is store.Indexes<Text, Track> {
 // ## The log
 
 // `change` is what it does to the number of cars in the yard.
-pub table Event | label: Str | change: Int {
-  arrived       | "Arrived"  | 1
-  departed      | "Departed" | -1
-  fetched       | "Fetched"  | -1
+pub table Event | label: Str                | change: Int {
+  arrived       | "Arrived"                 | 1
+  departed      | "Departed"                | -1
+  fetched       | "Fetched"                 | -1
+  struck_out    | "Struck out"              | -1
+  entered       | "Entered as a correction" | 1
 }
 
 // `track` is the name that the track had then, and `by` is a user's id.
@@ -145,7 +147,8 @@ pub State is saved_state.Stored {
 
     is_in_track_order = tracks.all_changes(before.tracks, (id, old_track, new_track) => {
       if before.is_worked(id) { return cars_on(new_track) == left_by_crew(before, after, id) }
-      changes_only_at_the_front(cars_on(old_track), cars_on(new_track))
+      (old_cars, new_cars) = (cars_on(old_track), cars_on(new_track))
+      changes_only_at_the_front(old_cars, new_cars) or corrects_one_car(old_cars, new_cars)
     })
 
     tx.guard_rule("cars come and go in track order", is_in_track_order)

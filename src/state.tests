@@ -68,8 +68,11 @@ test "a track isn't removed while it holds cars" {
 }
 
 test "cars come and go in track order" {
-  expect broken_rule("boss", db => set_cars(edit db, each("B4 A5 A1 B2 A3", "B2 A3", ""))) == ""
-  out_of_order = each("A1 B2 A3 B4", "A1 B4 B2 A3", "B2 A1 A3", "A1 A3", "A1 B2")
+  expect broken_rule(
+    "boss",
+    db => set_cars(edit db, each("B4 A5 A1 B2 A3", "B2 A3", "", "A1 A4 A3")),
+  ) == ""
+  out_of_order = each("A1 B2 A3 B4", "A1 B4 B2 A3", "B2 A1 A3", "A3 B2 A1", "A1 A3", "A1 B2")
   expect broken_rule("boss", db => set_cars(edit db, out_of_order))
     == "cars come and go in track order"
 }

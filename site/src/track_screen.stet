@@ -6,10 +6,12 @@ import extra/data_table
 import widgets/combobox
 import widgets/dialog
 import ../../share/cars { Kind, parse_mark }
+import ../../src/corrections
 import ../../src/customers
 import ../../src/gate
 import ../../src/yard { YardCar, YardTrack }
 import ./arrival_form { ArrivalForm }
+import ./correction_form { CorrectionForm }
 import ./drawing { CarFigure, TrackLine, YardMap }
 import ./layout { Shell }
 import ./track_forms { RemoveTrack, TrackEditor }
@@ -20,6 +22,7 @@ view TrackScreen(id: Text) at "/tracks/{id}" in Shell {
   live companies = await Server.customers.list()
   live name = @track.details.name
   var is_editing = false
+  var corrected_mark: Text? = none
 
   // The arrival that's being typed, which is drawn where it will stand.
   var marks = List<combobox.Option>()
@@ -51,7 +54,7 @@ view TrackScreen(id: Text) at "/tracks/{id}" in Shell {
       </TrackLine>
     </YardMap>
     <div class="beside">
-      <CarsTable track={@track}/>
+      <CarsTable track={@track} on.correct={@corrected_mark = value}/>
       <aside class="stack">
         if @track.is_worked {
           <p class="alert warning">
@@ -72,23 +75,44 @@ view TrackScreen(id: Text) at "/tracks/{id}" in Shell {
   if @is_editing {
     <TrackEditor track={@track} on.close={@is_editing = false}/>
   }
+  if @track.cars.first_where(car => car.mark == @corrected_mark) is some(car) {
+    <CorrectionForm
+      track_id={id}
+      car={car}
+      companies={@companies}
+      on.close={@corrected_mark = none}
+    />
+  }
 }
 
 view Departure(track_id: Str, front: YardCar) {
   live decision = calls.deciding_on(front.mark)
 
+  fn depart() {
+    if await dialog.confirm("Has {front.mark} left the yard?", accept: "It has left") {
+      await Server.gate.depart(track_id, @decision.seen)
+    }
+  }
+
+  fn strike_out() {
+    detail = "It comes off the track, and the log shows that its arrival was a mistake."
+    if await dialog.confirm(
+      "Strike out {front.mark}?",
+      detail: detail,
+      accept: "Strike it out",
+      is_destructive: true,
+    ) {
+      await Server.corrections.strike_out(track_id, @decision.seen)
+    }
+  }
+
   <div class="card stack">
     <h2>"Departure"</h2>
     <p class="muted">"Only the front car, {front.mark}, can leave without a request."</p>
-    <button
-      on.click={
-        if await dialog.confirm("Has {front.mark} left the yard?", accept: "It has left") {
-          await Server.gate.depart(track_id, @decision.seen)
-        }
-      }
-    >
-      "Record departure"
-    </button>
+    <div class="row">
+      <button on.click={await depart()}>"Record departure"</button>
+      <button class="ghost" on.click={await strike_out()}>"Recorded by mistake"</button>
+    </div>
   </div>
 }
 
@@ -96,13 +120,14 @@ data CarRow { in_front: Int, car: YardCar }
 
 CarRow is fields.Fields
 
-view CarsTable(track: YardTrack) {
+view CarsTable(track: YardTrack, on.correct: Text) {
   live rows = List.filled_by(track.cars.size, at => CarRow { in_front: at, car: track.cars[at] })
   live columns = [
     data_table.column("car.mark", "Car"),
     data_table.column("car.kind", "Type"),
     data_table.column("car.customer", "Customer"),
     data_table.column("in_front", "Cars in front"),
+    data_table.actions_column("Actions", width: 120),
   ]
   live table = data_table.table(
     @rows,
@@ -116,6 +141,17 @@ view CarsTable(track: YardTrack) {
     view cell(row, field) {
       match field {
         "car.kind" => "{row.car.kind.label}"
+        "actions" => if row.car.is_requested {
+          <span class="muted">"Requested"</span>
+        } else if not track.is_worked {
+          <button
+            class="ghost small"
+            aria-label="Correct {row.car.mark}"
+            on.click={on.correct(row.car.mark)}
+          >
+            "Correct"
+          </button>
+        }
         else => "{@table.cell_text(row, field)}"
       }
     }

@@ -1,0 +1,64 @@
+import test_tabs { css }
+import server/scenarios
+import ./gate { marks_on }
+import ./logbook
+import ./main { play }
+import ./portal { column, drawn }
+import ./requests { ask_for }
+import ./sample_yard { sample_yard }
+import ./work { begin }
+
+test "a car that was put down to the wrong customer goes to the right one, in its place"
+    with scenarios, test_tabs {
+  play(() => {
+    sample = sample_yard()
+    tab = sample.boss.open_tab("/tracks/{sample.tracks[0]}")
+    tab.click("Correct DO 2")
+    tab.type("Its mark", "pg 11")
+    tab.click("Save")
+    expect tab.is_visible("PG 11 is already on Track 1.")
+    tab.type("Its mark", "pg 13")
+    tab.type("Its type", "Gondola")
+    tab.type("Its customer", "Prairie Grain")
+    tab.click("Save")
+    expect column(tab, 2) == ["Tank car", "Covered hopper", "Gondola", "Boxcar"]
+      and tab.count(css("dialog")) == 0
+
+    expect drawn(sample.grain.clerk.open_tab("/", browser: "office"), "Track 1")
+      == ["", "PG 11", "PG 13", "PG 12"]
+    last = copy sample.oil.clerk.send(Server.logbook.of_customer(sample.oil.id, none)).lines
+      .reversed()[0]
+    expect (last.event, last.mark) == ("Struck out", "DO 2")
+  })
+}
+
+test "a front car that was never there is struck out, and isn't logged as departed"
+    with scenarios, test_tabs {
+  play(() => {
+    sample = sample_yard()
+    tab = sample.boss.open_tab("/tracks/{sample.tracks[0]}")
+    tab.click("Recorded by mistake")
+    tab.click("Strike it out")
+    expect marks_on(sample.boss, sample.tracks[0]) == ["PG 11", "DO 2", "PG 12"]
+    tab.click("Log")
+    expect column(tab, 2)[0] == "Struck out"
+  })
+}
+
+test "a car isn't corrected while it's requested, or its track is worked" with scenarios {
+  play(() => {
+    sample = sample_yard()
+    was = CarDetails { mark: "DO 1", kind: :tank_car, customer_id: sample.oil.id }
+    correcting = Server.corrections.correct(sample.tracks[0], "DO 1", Edit.of(was, CarDetails {
+      ..was,
+      kind: :reefer,
+    }))
+
+    number = ask_for(sample.oil, ["DO 1"])
+    expect sample.boss.send(correcting) fails e
+      and e.message.starts_with("DO 1 has been asked for.")
+    _ = begin(sample, sample.oil, number)
+    expect sample.boss.send(correcting) fails e
+      and e.message.starts_with("A crew is working Track 1.")
+  })
+}
