@@ -1,24 +1,69 @@
+import calls { Edit, Seen }
 import server/access_test { Customer }
-import server/scenarios { anonymous }
+import server/scenarios { TestClient, anonymous }
 import server/two_worlds
+import /share/quotes { AnyOf, Order }
 import ./account { joined, signed_in }
-import ./customers { add_firm }
+import ./corrections { CarDetails }
+import ./customers { Firm, add_firm }
+import ./gate { Arrival, bring_in }
 import ./main { play }
 import ./people { invited }
+import ./requests { any_hoppers, ask_for, placing }
+import ./sample_yard { sample_yard }
+import ./tracks { add_track }
+import ./work { begin }
 
-// This fails if a user can see or change what's another's, or use what's only for staff. It finds
-// each export by itself.
-test "each route keeps users apart" with scenarios {
+// This fails if a customer can see or change what's another's, or use what's only for yardmasters.
+// It finds each export by itself.
+test "each route keeps customers apart" with scenarios {
   set_time_limit(5m)
-  access_test.run(play, set_up_users, [
+  access_test.run(play, set_up_customer, [
     :shared("/_calls/account/join"),
     :shared("/_calls/reset/*"),
   ])
 }
 
-// The test above lets a `:shared` route send anything. This one plays a scene twice, changing only
-// a secret, and fails if any route then sends an outsider something different. Copy it for each
-// thing that your app hides, such as a private title or a bid.
+// Each of the next three plays a scene twice, changing only a secret, and fails if any route then
+// sends an outsider something different.
+test "a customer can't tell the mark, type or owner of the car in front of theirs" with scenarios {
+  set_time_limit(5m)
+  two_worlds.run(play, worlds => {
+    sample = sample_yard()
+    (boss, grain, track_id) = (sample.boss, sample.grain, sample.tracks[3])
+    lumber_id = boss.send(Server.customers.add("Northwoods Lumber"))
+    (oil_car, lumber_car) = (
+      Arrival { customer_id: sample.oil.id, kind: :tank_car, marks: ["DO 6"] },
+      Arrival { customer_id: lumber_id, kind: :boxcar, marks: ["NW 7"] },
+    )
+    _ = worlds.secretly_either(
+      owner: boss,
+      outsiders: [copy grain.clerk, joined("mal"), anonymous()],
+      () => boss.post_call(Server.gate.arrive(track_id, Seen.of("PG 41"), oil_car)),
+      () => boss.post_call(Server.gate.arrive(track_id, Seen.of("PG 41"), lumber_car)),
+    )
+
+    any_boxcar = Order { any_of: AnyOf { kind: :boxcar, count: 1 } }
+    _ = grain.clerk.send(placing(grain, any_boxcar))
+    guess = Seen.of(quotes.Quote { cars: [], moved: 0, rate: 75 })
+    _ = grain.clerk.post_call(Server.requests.place(grain.id, Order { picks: ["DO 6"] }, guess, ""))
+  })
+}
+
+test "a customer can't tell that another has asked for a car" with scenarios {
+  set_time_limit(5m)
+  two_worlds.run(play, worlds => {
+    sample = sample_yard()
+    asking = placing(sample.oil, Order { picks: ["DO 1"] })
+    _ = worlds.secretly(
+      owner: sample.oil.clerk,
+      outsiders: [copy sample.grain.clerk],
+      () => sample.oil.clerk.post_call(asking),
+    )
+    _ = ask_for(sample.grain, ["PG 11"])
+  })
+}
+
 test "only staff can tell what a member's email address is" with scenarios {
   set_time_limit(5m)
   two_worlds.run(play, worlds => {
@@ -32,30 +77,56 @@ test "only staff can tell what a member's email address is" with scenarios {
   })
 }
 
-// List what a lower role may use after `except`, so that a route that's added later is refused too.
+// A lower role may use only what's after `except`, so a route that's added later is refused too.
 const only_for_admins = """
   /_calls/people/* except /_calls/people/list /_calls/people/invite /_calls/people/withdraw
   /_calls/people/set_disabled /_calls/people/set_employer
   """
 
-// This is called for each of two users, on one server. If the test can't make an export work, it
-// prints a line to add here, and a release waits for that.
-fn set_up_users(name: Str) -> Customer {
+const only_for_yardmasters: List<Text> = [
+  "/_calls/charges/of_yard", "/_calls/charges/rate", "/_calls/charges/set_rate",
+  "/_calls/corrections/*", "/_calls/customers/*", "/_calls/gate/*", "/_calls/logbook/of_yard",
+  "/_calls/people/*", "/_calls/tracks/*", "/_calls/work/*", "/_calls/yard/*",
+]
+
+// This is called for each of two customers, on one server.
+fn set_up_customer(name: Str) -> Customer {
   (signed_out, admin) = (joined("old-{name}"), signed_in("admin"))
-  firm = add_firm(admin, "{name} Freight", name)
   expect signed_out.post("/_calls/sign_out", "").status() == 204
-  ((clerk, _), (leaver, leaver_id)) =
-    (invited("clerk-{name}", :yardmaster), invited("left-{name}", :yardmaster))
+  ((yardmaster, _), (leaver, leaver_id)) =
+    (invited("master-{name}", :yardmaster), invited("left-{name}", :yardmaster))
+  firm = add_firm(admin, "{name} Freight", name)
+  use_the_yard(admin, firm, name)
   Customer {
     people: [firm.clerk],
-    staff: [copy admin, copy clerk],  // They may see every user's data.
-    staff_only: [
-      "/_calls/gate/*", "/_calls/charges/of_yard", "/_calls/charges/rate",
-      "/_calls/charges/set_rate", "/_calls/logbook/of_yard", "/_calls/corrections/*",
-      "/_calls/work/*", "/_calls/yard/*", "/_calls/customers/*", "/_calls/people/*",
-      "/_calls/tracks/*",
-    ],
-    refused: [(signed_out, "/_calls/account/my_name"), (clerk, only_for_admins)],
+    staff: [copy admin, copy yardmaster],
+    staff_only: only_for_yardmasters,
+    refused: [(signed_out, "/_calls/account/my_name"), (yardmaster, only_for_admins)],
     leavers: [(leaver, admin.new_call(Server.people.set_disabled(leaver_id, true)))],
   }
+}
+
+// Takes the firm's cars through every state, so that the tests have a working call of each kind.
+fn use_the_yard(boss: TestClient, firm: Firm, name: Str) {
+  track_id = add_track(boss, "{name} track", 8)
+  marks: List<Text> =
+    [1, 2, 3, 4, 5, 6, 7].map(number => "{name.first_bytes(4).upper_ascii()} {number}")
+  bring_in(boss, track_id, firm.id, :covered_hopper, marks)
+  boss.send(Server.gate.depart(track_id, Seen.of(marks[6])))
+  boss.send(Server.corrections.strike_out(track_id, Seen.of(marks[5])))
+  was = CarDetails { mark: marks[0], kind: :covered_hopper, customer_id: firm.id }
+  _ = boss.send(Server.corrections.correct(track_id, marks[0], Edit.of(was, CarDetails {
+    ..was,
+    kind: :reefer,
+  })))
+
+  done = ask_for(firm, [copy marks[3]])
+  boss.send(Server.work.stop(begin(boss, firm, done)))
+  attempt = begin(boss, firm, done)
+  boss.send(Server.work.tick(attempt, 1))
+  boss.send(Server.work.finish(attempt))
+  firm.clerk.send(
+    Server.requests.cancel(firm.id, ask_for(firm, [copy marks[0]]), "{name} changed plans")
+  )
+  _ = firm.clerk.send(placing(firm, any_hoppers(1)))
 }

@@ -16,7 +16,7 @@ test "each month's charges add up, for the yard and for each customer" with scen
       (ask_for(grain, ["PG 11"]), ask_for(grain, ["PG 41"]), ask_for(oil, ["DO 5"]))
     grain.clerk.send(Server.requests.cancel(grain.id, canceled, ""))
     bring_in(sample.boss, sample.tracks[0], oil.id, :tank_car, ["DO 6"])
-    carry_out(sample, grain, early)
+    carry_out(sample.boss, grain, early)
 
     tab = sample.boss.open_tab("/charges")
     tab.click("Change the fee")
@@ -25,8 +25,8 @@ test "each month's charges add up, for the yard and for each customer" with scen
     expect tab.is_visible("Enter a fee from 0 to 10,000 dollars.")
     tab.type("Dollars for each car moved aside", "80.25")
     tab.click("Save")
-    carry_out(sample, grain, ask_for(grain, ["PG 21", "PG 22"]))
-    carry_out(sample, oil, ask_for(oil, ["DO 4"]))
+    carry_out(sample.boss, grain, ask_for(grain, ["PG 21", "PG 22"]))
+    carry_out(sample.boss, oil, ask_for(oil, ["DO 4"]))
 
     tab.reload()
     expect tab.texts(css(".stats dd")) == ["$315.75", "3", "5"]
@@ -51,7 +51,7 @@ test "a request keeps its rate, and is charged in the month that it's done" with
     _ = sample.boss.send(Server.charges.set_rate(Edit.of(75, 500)))
     wait(24h * 31)
     sample.boss = signed_in("admin")
-    carry_out(sample, sample.grain, number)
+    carry_out(sample.boss, sample.grain, number)
     expect sample.boss.send(Server.charges.of_yard(YearMonth.parse("2027-03"))).charges.is_empty()
     april = sample.boss.send(Server.charges.of_customer(sample.grain.id, none)).charges
     expect april.map(row => "{row.day} {row.fee}") == ["2027-04-01 75.00"]

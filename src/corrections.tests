@@ -57,7 +57,7 @@ test "a car isn't corrected while it's requested, or its track is worked" with s
     number = ask_for(sample.oil, ["DO 1"])
     expect sample.boss.send(correcting) fails e
       and e.message.starts_with("DO 1 has been asked for.")
-    _ = begin(sample, sample.oil, number)
+    _ = begin(sample.boss, sample.oil, number)
     expect sample.boss.send(correcting) fails e
       and e.message.starts_with("A crew is working Track 1.")
   })

@@ -12,7 +12,7 @@ test "the log has each car that came or went, and a customer sees only their own
     with scenarios, test_tabs {
   play(() => {
     sample = sample_yard()
-    carry_out(sample, sample.oil, ask_for(sample.oil, ["DO 2"]))
+    carry_out(sample.boss, sample.oil, ask_for(sample.oil, ["DO 2"]))
     sample.boss.send(Server.gate.depart(sample.tracks[3], Seen.of("PG 41")))
 
     tab = sample.boss.open_tab("/log")

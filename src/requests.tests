@@ -12,7 +12,8 @@ pub fn any_hoppers(count: Int) -> Order { Order { any_of: AnyOf { kind: :covered
 // The call that the firm's page would send for this order, as the yard is now.
 pub fn placing(firm: Firm, order: Order) -> calls.ExportCall<Int> {
   stored = firm.clerk.send(Server.portal.view_of(firm.id))
-  Server.requests.place(firm.id, order, Seen.of(quotes.plan(stored, order).quote), "")
+  plan = quotes.plan(stored, order) catch problem { fail calls.invalid(problem.message()) }
+  Server.requests.place(firm.id, order, Seen.of(plan.quote), "")
 }
 
 pub fn ask_for(firm: Firm, picks: List<Text>) -> Int {
