@@ -13,6 +13,7 @@
 .beside { display: grid; gap: 1.5rem; grid-template-columns: minmax(0, 1fr); align-items: start }
 @media (min-width: 60rem) {
   .beside { grid-template-columns: minmax(0, 1fr) 22rem }
+  .beside > .follows { position: sticky; top: 4.5rem; max-height: calc(100dvh - 5.5rem); overflow-y: auto }
 }
 @media (max-width: 59.99rem) {
   .beside > aside { order: -1 }
@@ -31,6 +32,8 @@
   .screen-only { display: none }
 }
 .month-switch strong { min-width: 8rem; text-align: center }
+.shell nav:empty { display: none }
+.stats { margin-block-end: 1.5rem }
 .map-search { width: min(20rem, 100%) }
 .marks-field { display: grid; gap: 0.375rem }
 .account { display: flex; align-items: center; gap: 0.5rem; color: inherit; text-decoration: none }

@@ -29,7 +29,7 @@ test "a yardmaster adds a customer, renames it, and says who works for it"
     tab.type("Company name", "Prairie Grain")
     tab.click("Save")
 
-    tab.visit("/people")
+    tab.click("1 person is waiting")
     expect tab.is_visible("Not set yet")
     tab.click("Manage ann@example.com")
     tab.type(css("dialog select"), "Prairie Grain")

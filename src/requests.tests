@@ -144,6 +144,7 @@ test "the panel names the cheapest hoppers, and the drawing shows what's in thei
     with scenarios, test_tabs {
   play(() => {
     tab = sample_yard().grain.clerk.open_tab("/")
+    expect tab.texts(css(".kinds small")) == ["2 available, from $0.00", "4 available, from $75.00"]
     tab.click("Any covered hopper")
     expect quoted(tab) == "PG 11 for $75.00" and tab.is_visible("Track 1, behind 1")
     expect tab.count(css("[aria-label='Track 1'] [data-look=blocking]")) == 1

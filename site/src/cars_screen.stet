@@ -65,7 +65,7 @@ view CarsScreen(customer_id: Text) at "/customers/{customer_id}" in Shell {
           />
           <OwnCarsTable rows={@rows} picks={@order.picks} on.toggle={toggle(value)}/>
         </div>
-        <aside>
+        <aside class="follows">
           <OrderPanel
             customer_id={customer_id}
             stored={@stored}

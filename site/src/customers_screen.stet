@@ -3,10 +3,14 @@ import editing { Draft }
 import icons { Icon }
 import extra/data_table
 import ../../src/customers { ListedCustomer }
+import ../../src/people
 import ./layout { Field, FormButtons, FormDialog, Shell }
 
 view CustomersScreen() at "/customers" in Shell {
   live listed = await Server.customers.list()
+  live everyone = await Server.people.list()
+  live waiting =
+    @everyone.count(it => it.role is :customer and it.employer_id is none and not it.is_disabled)
   live columns = [
     data_table.column("name", "Customer"),
     data_table.column("cars", "Cars stored"),
@@ -29,6 +33,14 @@ view CustomersScreen() at "/customers" in Shell {
         <Icon name={icons.plus}/>"Add a customer"
       </button>
     </header>
+    if @waiting > 0 {
+      <p class="alert warning">
+        <span>
+          <a href="/people">{@waiting.with_noun("person is", "people are")}" waiting"</a>
+          " for you to say who they work for."
+        </span>
+      </p>
+    }
     <data_table.DataTable
       table={@table}
       label="Customers"

@@ -40,7 +40,9 @@ pub view Silhouette(kind: Kind) {
 // Someone else's car, which is drawn the same whatever it is.
 pub view Space(look: Look = :plain) {
   <span class="car space" data-look={look.name} role="img" aria-label="Someone else's car">
-    <svg viewBox="0 0 72 30"><rect x="3" y="6" width="66" height="21" rx="4"/></svg>
+    <svg viewBox="0 0 72 30" preserveAspectRatio="none">
+      <rect x="3" y="6" width="66" height="21" rx="4"/>
+    </svg>
   </span>
 }
 

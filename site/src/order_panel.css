@@ -16,6 +16,3 @@
 .how-many { --gap: 0.25rem; flex-wrap: nowrap }
 .how-many input { flex: none; width: 3.25rem; text-align: center }
 .order > .link { justify-self: start; align-self: start }
-
-.total { display: flex; align-items: baseline; justify-content: space-between; padding-block-start: 0.75rem; border-block-start: 2px solid var(--foreground) }
-.total strong { font-size: 1.5rem; font-variant-numeric: tabular-nums }

@@ -1,15 +1,11 @@
 // Where a customer says which cars they want, sees the fee, and sends the request.
-import calls { Seen }
 import icons { Icon }
-import locale
-import router
-import widgets/dialog
 import ../../share/cars { Kind }
 import ../../share/holdings { Holdings }
-import ../../share/quotes { AnyOf, CarCount, Order, Plan, Problem, Quote }
-import ../../src/requests { Note }
+import ../../share/quotes { AnyOf, CarCount, Order, Plan, Problem }
 import ./drawing { Silhouette }
-import ./layout { Field, dollars }
+import ./layout { dollars }
+import ./send_form { SendForm }
 
 pub type Outcome = planned(Plan) | refused(Problem)
 
@@ -19,11 +15,13 @@ pub fn outcome_of(stored: Holdings, order: Order) -> Outcome {
 
 pub view OrderPanel(customer_id: Str, stored: Holdings, outcome: Outcome, edit order: Order) {
   live unpicked = stored.available().filter(car => not @order.picks.has(car.mark))
-  live named = if outcome is :planned(plan) {
-    plan.quote.cars.filter(car => not @order.picks.has(car.mark))
+  live fetched = if outcome is :planned(plan) {
+    plan.quote.cars.map(car => copy car.mark)
   } else {
     []
   }
+
+  live named = @fetched.filter(mark => not @order.picks.has(mark))
 
   <div class="card stack order">
     <h2>"Fetch cars"</h2>
@@ -32,19 +30,12 @@ pub view OrderPanel(customer_id: Str, stored: Holdings, outcome: Outcome, edit o
     </p>
     <div class="kinds" role="group" aria-label="Any car of a type">
       for kind in Kind.all {
-        available = @unpicked.count(car => car.kind == kind)
-        is_chosen = @order.any_of?.kind == kind
-        if available > 0 or is_chosen {
-          <button
-            class="plain"
-            aria-label="Any {kind.label.lower_ascii()}"
-            aria-pressed={is_chosen}
-            on.click={@order.any_of = if is_chosen { none } else { AnyOf { kind, count: 1 } }}
-          >
-            <Silhouette kind={kind}/>
-            <span>{kind.label}<small>"{available} available"</small></span>
-          </button>
-        }
+        <KindButton
+          stored={stored}
+          kind={kind}
+          available={@unpicked.count(car => car.kind == kind)}
+          order={edit @order}
+        />
       }
     </div>
     if @order.any_of is some(any_of) {
@@ -55,32 +46,9 @@ pub view OrderPanel(customer_id: Str, stored: Holdings, outcome: Outcome, edit o
         on.change={@order.any_of = value}
       />
     }
-    if not (@named.is_empty() and @order.picks.is_empty()) {
-      <ul class="list chosen" aria-label="Cars to fetch">
-        for mark in @order.picks {
-          <li>
-            <Place stored={stored} mark={mark}/>
-            <button
-              class="ghost icon small"
-              aria-label="Leave out {mark}"
-              on.click={@order.picks.retain(other => other != mark)}
-            >
-              <Icon name={icons.x}/>
-            </button>
-          </li>
-        }
-        for car in @named {
-          <li>
-            <Place stored={stored} mark={car.mark}/><span class="badge success">"Cheapest"</span>
-          </li>
-        }
-      </ul>
-    }
+    <ChosenCars stored={stored} named={@named} picks={edit @order.picks}/>
     if not @named.is_empty() and @unpicked.any(car => car.kind != @order.any_of?.kind) {
-      <button
-        class="link"
-        on.click={@order = Order { picks: @order.picks + @named.map(car => copy car.mark) }}
-      >
+      <button class="link" on.click={@order = Order { picks: @order.picks + @named }}>
         "Keep these, and add another type"
       </button>
     }
@@ -90,6 +58,54 @@ pub view OrderPanel(customer_id: Str, stored: Holdings, outcome: Outcome, edit o
       :refused(problem) => <p class="alert warning" role="status">{problem.message()}</p>
     }
   </div>
+}
+
+view KindButton(stored: Holdings, kind: Kind, available: Int, edit order: Order) {
+  live is_chosen = @order.any_of?.kind == kind
+  live just_one = AnyOf { kind, count: 1 }
+
+  if available == 0 and not @is_chosen { return }
+  <button
+    class="plain"
+    aria-label="Any {kind.label.lower_ascii()}"
+    aria-pressed={@is_chosen}
+    on.click={@order.any_of = if @is_chosen { none } else { @just_one }}
+  >
+    <Silhouette kind={kind}/>
+    <span>
+      {kind.label}
+      <small>
+        "{available} available"
+        // Once cars are picked, this wouldn't be what one more costs.
+        if @order.picks.is_empty()
+            and outcome_of(stored, Order { any_of: @just_one }) is :planned(plan) {
+          ", from {dollars(plan.quote.fee())}"
+        }
+      </small>
+    </span>
+  </button>
+}
+
+// `named` are the marks of the cars that the app has chosen.
+view ChosenCars(stored: Holdings, named: [Text], edit picks: List<Text>) {
+  if named.is_empty() and @picks.is_empty() { return }
+  <ul class="list chosen" aria-label="Cars to fetch">
+    for mark in @picks {
+      <li>
+        <Place stored={stored} mark={mark}/>
+        <button
+          class="ghost icon small"
+          aria-label="Leave out {mark}"
+          on.click={@picks.retain(other => other != mark)}
+        >
+          <Icon name={icons.x}/>
+        </button>
+      </li>
+    }
+    for mark in named {
+      <li><Place stored={stored} mark={mark}/><span class="badge success">"Cheapest"</span></li>
+    }
+  </ul>
 }
 
 view HowMany(any_of: AnyOf, available: Int, on.change: AnyOf) {
@@ -133,36 +149,4 @@ view Place(stored: Holdings, mark: Str) {
       </small>
     }
   </div>
-}
-
-view SendForm(customer_id: Str, order: Order, quote: Quote) {
-  fn send(note: Note) {
-    (asked, agreed) = (copy order, copy quote)
-    marks = locale.list(agreed.cars.map(car => copy car.mark))
-    detail = "You'll pay less if fewer cars turn out to be in the way, and never more."
-    if await dialog.confirm(
-      "Fetch {marks} for {dollars(agreed.fee())}?",
-      detail: detail,
-      accept: "Send request",
-    ) {
-      // allow(unchecked-edit): this is the quote that the question named, even if it has changed since.
-      _ = await Server.requests.place(customer_id, asked, Seen.of(agreed), note)
-      router.push("/customers/{customer_id}/requests")
-    }
-  }
-
-  <form on.submit={await send(form)}>
-    <p class="total" role="status">
-      <span>
-        if quote.moved == 0 {
-          "Nothing is in the way"
-        } else {
-          "{quote.moved.with_noun("car", "cars")} moved × {dollars(quote.rate)}"
-        }
-      </span>
-      <strong>{dollars(quote.fee())}</strong>
-    </p>
-    <Field label="Note for the yardmaster" name="note" placeholder="Optional" autocomplete="off"/>
-    <button class="primary">"Request {quote.cars.size.with_noun("car", "cars")}"</button>
-  </form>
 }

@@ -64,6 +64,7 @@ view PeopleScreen() at "/people" in Shell {
           <EmployerForm person={person} companies={@companies} on.close={@managed_id = none}/>
         }
         <AccountButtons person={person} is_admin={@is_admin}/>
+        if person.role is not :customer { <button on.click={@managed_id = none}>"Close"</button> }
       </div>
     </FormDialog>
   }

@@ -149,7 +149,7 @@ view CarsTable(track: YardTrack, on.correct: Text) {
             aria-label="Correct {row.car.mark}"
             on.click={on.correct(row.car.mark)}
           >
-            "Correct"
+            <Icon name={icons.pencil}/>"Correct"
           </button>
         }
         else => "{@table.cell_text(row, field)}"
