@@ -1,0 +1,77 @@
+#!/usr/bin/env python3
+"""Fills the built server with 10,000 cars, and works the largest request that it takes by type."""
+import json, os, subprocess, tempfile, time, urllib.error, urllib.request, uuid
+
+URL = os.environ["URL"]
+TRACKS, LENGTH, WANTED = 50, 200, 200
+browser = urllib.request.build_opener(urllib.request.ProxyHandler({}))
+cookie = ""
+
+
+def call(path, **arguments):
+    global cookie
+    headers = {"Content-Type": "application/json", "Idempotency-Key": str(uuid.uuid4()), "Origin": URL, "Cookie": cookie}
+    request = urllib.request.Request(f"{URL}/_calls/{path}", json.dumps(arguments).encode(), headers)
+    try:
+        with browser.open(request, timeout=60) as reply:
+            cookie = (reply.headers["Set-Cookie"] or cookie).split(";")[0]
+            return json.loads(reply.read() or "null")
+    except urllib.error.HTTPError as refusal:
+        raise SystemExit(f"{path} got {refusal.code}: {refusal.read().decode()}")
+
+
+def timed(path, **arguments):
+    began = time.monotonic()
+    result = call(path, **arguments)
+    print(f"{path}: {time.monotonic() - began:.2f} s")
+    return result
+
+
+def wait_for_server():
+    for _ in range(300):
+        try:
+            return browser.open(f"{URL}/healthz", timeout=5).close()
+        except OSError:
+            time.sleep(0.1)
+    raise SystemExit("the server didn't start")
+
+
+def fill_track(number, grain, oil):
+    """Leaves Oil's tank cars in front of Grain's hoppers. The higher the number, the fewer."""
+    track_id = call("tracks/add", details={"name": f"Track {number}", "capacity": LENGTH})
+    blockers = TRACKS + 1 - number
+    hoppers = [f"PG {number * 1000 + i}" for i in range(LENGTH - blockers)]
+    tanks = [f"DO {number * 1000 + i}" for i in range(blockers)]
+    call("gate/arrive", track_id=track_id, front=None, arrival={"customer_id": grain, "kind": "covered_hopper", "marks": hoppers})
+    call("gate/arrive", track_id=track_id, front=hoppers[-1], arrival={"customer_id": oil, "kind": "tank_car", "marks": tanks})
+    return hoppers[::-1]
+
+
+def check():
+    call("account/sign_in", email="admin@example.com", password="a-long-password")
+    grain, oil = call("customers/add", name="Grain"), call("customers/add", name="Oil")
+    hoppers = [fill_track(number, grain, oil) for number in range(1, TRACKS + 1)]
+    assert sum(len(track["cars"]) for track in timed("yard/all_tracks")) == TRACKS * LENGTH
+    timed("portal/view_of", customer_id=grain)
+
+    # No track has 200 hoppers, so the best is the last two, which have three cars in the way.
+    cars = [{"mark": mark, "kind": "covered_hopper"} for mark in hoppers[-2] + hoppers[-1][:2]]
+    order = {"any_of": {"kind": "covered_hopper", "count": WANTED}}
+    number = timed("requests/place", customer_id=grain, order=order, agreed={"cars": cars, "moved": 3, "rate": 75}, note="")
+    call("work/start", customer_id=grain, number=number)
+    sheet = timed("work/sheet", customer_id=grain, number=number)
+    assert sum(len(track["moves"]) for track in sheet["list"]) == WANTED + 2 * 3
+    timed("work/finish", attempt=sheet["attempt"])
+    assert sum(len(track["cars"]) for track in call("yard/all_tracks")) == TRACKS * LENGTH - WANTED
+    timed("logbook/of_yard", month=None)
+
+
+with tempfile.TemporaryDirectory() as folder:
+    settings = {"DATA": f"{folder}/data", "ADMIN_EMAIL": "admin@example.com", "ADMIN_PASSWORD": "a-long-password"}
+    server = subprocess.Popen([os.environ["PROGRAM"]], env={**os.environ, **settings}, stderr=subprocess.DEVNULL)
+    try:
+        wait_for_server()
+        check()
+    finally:
+        server.terminate()
+        server.wait()
