@@ -23,7 +23,7 @@ pub fn Quote.fee_after(self, really_moved: Size) -> Usd {
   claim result.units == @rate.units * min(@moved, really_moved)
 
   // Nobody pays more than they agreed to, or for a car that wasn't moved.
-  claim 0 <= result <= @fee() and result.units <= @rate.units * really_moved
+  claim 0 <= result.units <= @rate.units * @moved and result.units <= @rate.units * really_moved
 
   money.fee(@rate, min(@moved, really_moved))
 }

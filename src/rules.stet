@@ -4,6 +4,12 @@ part of state
 
 fn cars_on(track: Track?) -> List<StoredCar> { track?.cars else [] }
 
+fn keeps_track_order(before: State, after: State, id: Str) -> Bool {
+  (old_cars, new_cars) = (cars_on(before.tracks.get(id)), cars_on(after.tracks.get(id)))
+  if before.is_worked(id) { return new_cars == left_by_crew(before, after, id) }
+  changes_only_at_the_front(old_cars, new_cars) or corrects_one_car(old_cars, new_cars)
+}
+
 // Cars go in and out at the open end, which is the start of the list.
 fn changes_only_at_the_front(before: [StoredCar], after: [StoredCar]) -> Bool {
   after.ends_with(before) or before.ends_with(after)
@@ -29,9 +35,9 @@ fn has_no_repeated_mark(cars: [StoredCar]) -> Bool {
   Set.of(cars.map(stored => opened(stored).mark)).size == cars.size
 }
 
-fn is_next_step(before: Request?, after: Request?) -> Bool {
-  request = after else return false
-  previous = before else return request.status is :waiting
+fn is_next_step(before: Private<Request>?, after: Private<Request>?) -> Bool {
+  request = opened(after else return false)
+  previous = opened(before else return request.status is :waiting)
   request.terms == previous.terms and may_follow(previous.status, request.status)
 }
 

@@ -126,6 +126,8 @@ pub State is saved_state.Stored {
     State { rate, names, employers, customers, tracks, requests, log } = after
     is_yardmaster = tx.role >= Role.yardmaster.rank()
 
+    // ## Who may do what
+
     only_own_name = names.all_changes(before.names, (user_id, _, _) => user_id == tx.user_id)
     tx.guard_rule("only a yardmaster sets someone else's name", is_yardmaster or only_own_name)
 
@@ -138,32 +140,6 @@ pub State is saved_state.Stored {
       tx.keeps_rule("only a yardmaster changes the yard", is_yardmaster or is_yard_unchanged)
     proved require kept_yard
 
-    stays_while_used = tracks.all_changes(before.tracks, (_, old_track, new_track) => {
-      new_track is not none or cars_on(old_track).is_empty()
-    })
-
-    kept_tracks = tx.keeps_rule("a track isn't removed while it holds cars", stays_while_used)
-    proved require kept_tracks
-
-    is_in_track_order = tracks.all_changes(before.tracks, (id, old_track, new_track) => {
-      if before.is_worked(id) { return cars_on(new_track) == left_by_crew(before, after, id) }
-      (old_cars, new_cars) = (cars_on(old_track), cars_on(new_track))
-      changes_only_at_the_front(old_cars, new_cars) or corrects_one_car(old_cars, new_cars)
-    })
-
-    tx.guard_rule("cars come and go in track order", is_in_track_order)
-
-    are_marks_unique =
-      tracks.all_changes(before.tracks, (_, _, track) => has_no_repeated_mark(cars_on(track)))
-    tx.guard_rule("no two cars have the same mark", are_marks_unique)
-
-    kept_log = tx.keeps_rule("the log is never edited", log.all_old_rows(before.log, _ => false))
-    proved require kept_log
-
-    is_logged = tracks.total_change(before.tracks, track => track.cars.size)
-      == log.total_change(before.log, stored => opened(stored).event.change)
-    tx.guard_rule("the log accounts for the number of cars", is_logged)
-
     only_own_requests = requests.all_changes(before.requests, ((customer_id, _), _, stored) => {
       stored?.owner == customer_id
         and (is_yardmaster or before.employers.get(tx.user_id) == customer_id)
@@ -175,27 +151,55 @@ pub State is saved_state.Stored {
     )
     proved require kept_requests
 
-    is_in_step = requests.all_changes(before.requests, (_, old_row, new_row) => {
-      is_next_step(old_row.map(stored => opened(stored)), new_row.map(stored => opened(stored)))
-    })
+    is_work_untouched = requests.all_changes(
+      before.requests,
+      (_, old_row, new_row) => not has_work(old_row) and not has_work(new_row),
+    )
+    kept_work =
+      tx.keeps_rule("only a yardmaster works a request", is_yardmaster or is_work_untouched)
+    proved require kept_work
 
-    tx.guard_rule("a request keeps its terms, and ends once", is_in_step)
+    // ## Tracks
 
-    is_work_untouched = requests.all_changes(before.requests, (_, old_row, new_row) => {
-      not has_work(old_row) and not has_work(new_row)
-    })
+    stays_while_used = tracks.all_changes(
+      before.tracks,
+      (_, old_track, new_track) => new_track is not none or cars_on(old_track).is_empty(),
+    )
+    kept_tracks = tx.keeps_rule("a track isn't removed while it holds cars", stays_while_used)
+    proved require kept_tracks
 
-    tx.guard_rule("only a yardmaster works a request", is_yardmaster or is_work_untouched)
+    is_in_order =
+      tracks.all_changes(before.tracks, (id, _, _) => keeps_track_order(before, after, id))
+    tx.guard_rule("cars come and go in track order", is_in_order)
+
+    are_marks_unique =
+      tracks.all_changes(before.tracks, (_, _, track) => has_no_repeated_mark(cars_on(track)))
+    tx.guard_rule("no two cars have the same mark", are_marks_unique)
+
+    // ## The log
+
+    kept_log = tx.keeps_rule("the log is never edited", log.all_old_rows(before.log, _ => false))
+    proved require kept_log
+
+    is_logged = tracks.total_change(before.tracks, track => track.cars.size)
+      == log.total_change(before.log, stored => opened(stored).event.change)
+    tx.guard_rule("the log accounts for the number of cars", is_logged)
+
+    // ## Requests
+
+    is_in_step =
+      requests.all_changes(before.requests, (_, old_row, new_row) => is_next_step(old_row, new_row))
+    kept_steps = tx.keeps_rule("a request keeps its terms, and ends once", is_in_step)
+    proved require kept_steps
 
     are_fees_fair = requests.all_changes(before.requests, (_, _, row) => is_fair(row))
-    tx.guard_rule(
+    kept_fees = tx.keeps_rule(
       "nobody pays more than their quote, or for a car that wasn't moved",
       are_fees_fair,
     )
+    proved require kept_fees
 
-    tx.guard_rule(
-      "a requested car is in the yard, and is that customer's",
-      holds_requested_cars(before, after),
-    )
+    are_cars_held = holds_requested_cars(before, after)
+    tx.guard_rule("a requested car is in the yard, and is that customer's", are_cars_held)
   }
 }
