@@ -30,6 +30,7 @@ test "each month's charges add up, for the yard and for each customer" with scen
 
     tab.reload()
     expect tab.texts(css(".stats dd")) == ["$315.75", "3", "5"]
+    expect column(tab, 6) == ["$75.00", "$80.25", "$80.25"]
     expect column(tab, 7) == ["$75.00 (as quoted)", "$160.50", "$80.25"]
     expect tab.texts(css("aside li > *")) == ["Delta Oil", "$80.25", "Prairie Grain", "$235.50"]
 
@@ -45,6 +46,7 @@ test "each month's charges add up, for the yard and for each customer" with scen
 test "a request keeps its rate, and is charged in the month that it's done" with scenarios {
   play(() => {
     var sample = sample_yard()
+    carry_out(sample.boss, sample.grain, ask_for(sample.grain, ["PG 21"]))
     number = ask_for(sample.grain, ["PG 11"])
     expect sample.grain.clerk.send(Server.charges.set_rate(Edit.of(75, 0))) fails e
       and e.kind is :forbidden
@@ -52,8 +54,13 @@ test "a request keeps its rate, and is charged in the month that it's done" with
     wait(24h * 31)
     sample.boss = signed_in("admin")
     carry_out(sample.boss, sample.grain, number)
-    expect sample.boss.send(Server.charges.of_yard(YearMonth.parse("2027-03"))).charges.is_empty()
-    april = sample.boss.send(Server.charges.of_customer(sample.grain.id, none)).charges
-    expect april.map(row => "{row.day} {row.fee}") == ["2027-04-01 75.00"]
+    for (month, expected) in [
+      (YearMonth.parse("2027-03"), "2027-03-01 150.00"),
+      (none, "2027-04-01 75.00"),
+    ] {
+      statement = sample.boss.send(Server.charges.of_yard(month))
+      expect statement.charges.map(row => "{row.day} {row.fee}") == [expected]
+      expect sample.boss.send(Server.charges.of_customer(sample.grain.id, month)) == statement
+    }
   })
 }

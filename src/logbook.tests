@@ -1,6 +1,7 @@
 import calls { Seen }
 import test_tabs { css }
-import server/scenarios
+import server/scenarios { wait }
+import ./account { signed_in }
 import ./main { play }
 import ./portal { column }
 import ./requests { ask_for }
@@ -28,5 +29,18 @@ test "the log has each car that came or went, and a customer sees only their own
     expect own.is_visible("No car came or went in this month.")
     expect sample.oil.clerk.send(Server.logbook.of_customer(sample.grain.id, none)) fails e
       and e.kind is :not_found
+  })
+}
+
+test "a new month's log starts empty" with scenarios {
+  play(() => {
+    sample = sample_yard()
+    wait(24h * 31)
+    boss = signed_in("admin")
+    boss.send(Server.gate.depart(sample.tracks[3], Seen.of("PG 41")))
+    april = boss.send(Server.logbook.of_yard(none))
+    expect april.lines.map(line => "{line.day} {line.mark}") == ["2027-04-01 PG 41"]
+    expect boss.send(Server.logbook.of_customer(sample.grain.id, none)) == april
+    expect boss.send(Server.logbook.of_yard(april.page.previous)).lines.size == 11
   })
 }

@@ -210,3 +210,21 @@ test "the list follows the track until work starts, and the fee keeps to the quo
     expect requests_of(sample.grain).ended[0].progress is :canceled(_, "Admin", "Bad wheel")
   })
 }
+
+test "a fee that has fallen since the quote is shown as it's charged" with scenarios, test_tabs {
+  play(() => {
+    sample = sample_yard()
+    _ = ask_for(sample.grain, ["PG 21"])
+    sample.boss.send(Server.gate.depart(sample.tracks[1], calls.Seen.of("DO 3")))
+    tab = sample.boss.open_tab("/work/{sample.grain.id}/1")
+    expect tab.is_visible("Fee (quoted at $150.00)") and tab.texts(css(".stats dd"))[3] == "$75.00"
+    tab.click("Start work")
+    wait(1s)
+    tab.click("Finish request")
+    expect tab.is_visible("This records 1 departure, and charges Prairie Grain $75.00.")
+    tab.click("Finish")
+    expect tab.is_visible("Nobody is waiting for a car.")
+    tab.visit("/customers/{sample.grain.id}/requests")
+    expect tab.texts(css(".fee > *"))[..2] == ["$75.00", "1 car moved, and 2 quoted"]
+  })
+}
