@@ -89,7 +89,7 @@ pub EntryIndexes is store.Indexes<Text, Private<Entry>> {
 // ## The whole state
 
 pub type State {
-  pub rate: Rate = 75,
+  pub rate: Rate = 75,                                     // for new requests
   pub names: store.Table<Text, UserName> = store.Table(),  // by user id
 
   // The id of the customer that each user works for.

@@ -188,8 +188,8 @@ test "the list follows the track until work starts, and the fee keeps to the quo
     _ = ask_for(sample.grain, ["PG 11"])
     tab = sample.boss.open_tab("/tracks/{sample.tracks[0]}")
     tab.type("Whose cars", "Delta Oil")
-    tab.paste("Reporting marks", "DO 6,")
-    expect tab.has_text(css("form"), "This buries 1 requested car.")
+    tab.type("Reporting marks", "DO 6")
+    expect tab.has_text(css("form"), "An arrival here buries 1 requested car.")
     tab.click("Record arrival")
 
     tab.visit("/work/{sample.grain.id}/1")

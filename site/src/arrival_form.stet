@@ -60,9 +60,9 @@ pub view ArrivalForm(
         "Type or paste them in the order they went in, with commas between. The last one ends up in front."
       </small>
     </div>
-    if @buried > 0 and not @marks.is_empty() {
+    if @buried > 0 {
       <p class="alert warning">
-        "This buries {@buried.with_noun("requested car", "requested cars")}. The yard can't charge more than it quoted."
+        "An arrival here buries {@buried.with_noun("requested car", "requested cars")}. The yard can't charge more than it quoted."
       </p>
     }
     <button class="primary" disabled={track.is_worked}>"Record arrival"</button>
