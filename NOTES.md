@@ -14,7 +14,10 @@ The brief leaves these open. Each says what the app does today.
 4. **Is "any car of a type" chosen again if a cheaper one arrives?** No. The cars that the app named
    are the ones that are fetched, since the customer may have paperwork for them.
 5. **Is there always room to set cars aside?** The app assumes that the lead can hold all the cars of
-   one track. Tracks are worked one at a time, and each is put back before the next.
+   one track. A request's tracks are worked one at a time, and each is put back before the next.
+6. **Should a buried car that was never really there be removable?** Today only the front car can be
+   struck out, and a missed car can't be slipped in. The cars in front have to be struck out and
+   recorded again.
 
 ## Who may see and do what
 | Person | Sees | Does |
@@ -22,13 +25,14 @@ The brief leaves these open. Each says what the app does today.
 | A visitor | The sign-in form | Joins |
 | Someone who has joined | Their own account | Waits for a yardmaster to say which customer they work for |
 | A customer's people | That customer's cars, requests, charges and log, and the tracks that its cars are on | Ask for cars, and cancel a request until work on it starts |
-| A yardmaster | Everything | Keeps the tracks and the customers, records arrivals and departures, works requests, sets the fee, invites people, and does anything that a customer can on their behalf |
+| A yardmaster | Everything | Keeps the tracks and the customers, records arrivals, departures and corrections, works requests, sets the fee, invites people, and does anything that a customer can on their behalf |
 | An admin | Everything | All that a yardmaster does, and gives out roles |
 
 ## Rules that always hold
 **Tracks**
 - Cars arrive at the open end of a track, in front of those that are there.
-- A car leaves only from the front, or by a request that moves the cars in front of it.
+- A car leaves only from the front, or by a request that moves the cars in front of it. A
+  correction changes one car's record, and leaves it in its place.
 - Cars that are moved aside go back in their original order.
 - A track never holds more cars than it has room for, and isn't removed while it holds any.
 - No two cars in the yard have the same reporting mark.
@@ -47,3 +51,28 @@ The brief leaves these open. Each says what the app does today.
 - A car is in at most one open request, and stays in the yard, as mine, until that ends.
 - Only a yardmaster changes the tracks, the customers or the fee, or starts or finishes work.
 - The log is never edited.
+
+## Other rules that a user would notice
+- The fee starts at $75 for each car moved aside, and can be from $0 to $10,000. It's in US dollars.
+  A request keeps the rate that it was quoted at.
+- A customer's own car is charged like any other if it's in the way and isn't in the request.
+- A request names any number of cars, and may also ask for 1 to 200 more of one type. For several
+  types, the customer keeps the cars named for one and then asks for the next. Each answer is the
+  cheapest given the cars already kept, though another mix of them all might be cheaper.
+- If two choices cost the same, the one that takes fewer from the later tracks wins. Tracks go in
+  the order of their names, with Track 2 before Track 10.
+- A request is refused if its cars or fee have changed since the customer saw them.
+- Requests are listed oldest first, but a yardmaster may work them in any order.
+- Ticking a move ticks all those before it, and a request can be finished with none ticked. Stopping
+  work clears the ticks and puts the request back in the queue.
+- A front car that departs without a request costs nothing.
+- A car can't be corrected while it's requested or its track is being worked.
+- A reporting mark is 2 to 4 letters and up to 6 digits. Capitals, spaces, hyphens and leading zeros
+  make no difference.
+- There are eight types of car. A track holds 1 to 200 cars, whatever their lengths.
+- Two tracks, or two customers, can't have names that differ only in capitals or spaces.
+- A customer can be renamed but not removed. A person works for one customer at most.
+- A customer sees only the tracks that its cars are on, but all the spaces on them, including those
+  behind its cars. It also sees the name of the yardmaster who recorded each of its cars.
+- A charge belongs to the month in which its request was finished. The charges and the log go by the
+  yard's clock, and the times on a request go by the reader's.
