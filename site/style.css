@@ -19,24 +19,43 @@
   .beside > aside { order: -1 }
 }
 
-.cards { display: grid; gap: 0.75rem; padding: 0; list-style: none }
-.cards:empty { display: none }
-.pickable { display: block; border-radius: 0.375rem }
-.pickable:hover { background: var(--muted) }
+/* The top bar, whose links move to the bottom of a narrow screen */
+.shell nav:empty { display: none }
 .shell nav a { position: relative }
-.count { min-width: 1.25rem; padding-inline: 0.3rem; border-radius: 1rem; background: var(--primary); color: var(--primary-foreground); font-size: 0.75rem; font-weight: 600; line-height: 1.25rem; text-align: center }
-@media (max-width: 40rem) {
+.account { display: flex; align-items: center; gap: 0.5rem; color: inherit; text-decoration: none }
+.count {
+  min-width: 1.25rem;
+  padding-inline: 0.3rem;
+  border-radius: 1rem;
+  background: var(--primary);
+  color: var(--primary-foreground);
+  font-size: 0.75rem;
+  font-weight: 600;
+  line-height: 1.25rem;
+  text-align: center;
+}
+.account .wide-only { max-width: 12rem; overflow: hidden; text-overflow: ellipsis; white-space: nowrap }
+@media (48rem < width < 66rem) {
+  .shell nav svg, .account .wide-only { display: none }
+}
+@media (max-width: 48rem) {
   .count { position: absolute; top: 0; left: calc(50% + 0.5rem) }
 }
 @media print {
-  .screen-only { display: none }
+  .screen-only, .shell > header { display: none }
 }
-.month-switch strong { min-width: 8rem; text-align: center }
-.shell nav:empty { display: none }
+
+/* Parts of screens */
+.cards { display: grid; gap: 0.75rem; padding: 0; list-style: none }
+.cards:empty { display: none }
 .stats { margin-block-end: 1.5rem }
+.month-switch strong { min-width: 8rem; text-align: center }
 .map-search { width: min(20rem, 100%) }
+.pickable { display: block; border-radius: 0.375rem }
+.pickable:hover { background: var(--muted) }
+
+/* Forms */
 .marks-field { display: grid; gap: 0.375rem }
-.account { display: flex; align-items: center; gap: 0.5rem; color: inherit; text-decoration: none }
 .form-dialog { width: 26rem }
 .form-dialog h2 { margin-block-end: 1rem }
 .account-buttons { padding-block-start: 1rem; border-block-start: 1px solid var(--border) }
