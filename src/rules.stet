@@ -76,6 +76,23 @@ fn holds(db: State, stored: StoredCar) -> Bool {
   db.tracks.find(it => it.mark, opened(stored).mark) is some((_, track)) and track.cars.has(stored)
 }
 
+fn has_its_tracks(db: State, row: Private<Request>?) -> Bool {
+  request = opened(row else return true)
+  :working(work) = request.status else return true
+  work.track_ids.sorted() == tracks_with(db, request.terms.quote.cars).sorted()
+}
+
+// The id of each track that has any of these cars, once.
+fn tracks_with(db: State, cars: [Car]) -> List<Text> {
+  Set.of(cars.filter_map(car => db.tracks.find(it => it.mark, car.mark)?.0)).keys()
+}
+
+fn has_left(db: State, row: Private<Request>?) -> Bool {
+  request = opened(row else return true)
+  request.status is not :done(_)
+    or request.terms.quote.cars.all(car => db.tracks.count_by(it => it.mark, car.mark) == 0)
+}
+
 // Only the rules may call this, as the claim in main.stet says.
 fn opened<T: Copy + Owned>(stored: Private<T>) -> T {
   stored.read(private_rows.read_as(stored.owner)) else panic("its owner can read it")

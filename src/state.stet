@@ -201,5 +201,14 @@ pub State is saved_state.Stored {
 
     are_cars_held = holds_requested_cars(before, after)
     tx.guard_rule("a requested car is in the yard, and is that customer's", are_cars_held)
+
+    // ## Work
+
+    are_tracks_held =
+      requests.all_changes(before.requests, (_, _, row) => has_its_tracks(after, row))
+    tx.guard_rule("a crew holds just the tracks that its cars are on", are_tracks_held)
+
+    have_cars_left = requests.all_changes(before.requests, (_, _, row) => has_left(after, row))
+    tx.guard_rule("a finished request's cars have left the yard", have_cars_left)
   }
 }

@@ -1,27 +1,29 @@
 // These tests break each rule on purpose. The mutations never do, so nothing else would notice if a
 // rule were weakened or removed.
 
-// Grain's cars A1 and A3 are on East, with Oil's B2 between them. West is empty.
+// Grain's cars A1 and A3 are on East, with Oil's B2 between them. Its A7 is on North, between B6
+// and B8. West is empty.
 fn sample_state() -> State {
   var sample = State {}
   sample.tracks.insert("west", Track { name: "West", capacity: 9 })
   sample.employers.insert("ann", "grain")
   set_cars(edit sample, "A1 B2 A3")
+  set_cars(edit sample, "B6 A7 B8", track: "north")
   sample
 }
 
-// Replaces the cars on East, from the front. Those whose marks begin with A are Grain's.
-fn set_cars(edit db: State, marks: Str) {
+// Replaces the cars on a track, from the front. Those whose marks begin with A are Grain's.
+fn set_cars(edit db: State, marks: Str, track: Str = "east") {
   cars = marks.words().list().map(mark => {
     Private(if mark.starts_with("A") { "grain" } else { "oil" }, Car { mark, kind: :boxcar })
   })
 
-  added = cars.size - cars_on(db.tracks.get("east")).size
+  added = cars.size - cars_on(db.tracks.get(track)).size
   for _ in 0..added.abs() {
     set_entry(edit db, "{db.log.size()}", if added > 0 { :arrived } else { :departed })
   }
 
-  db.tracks.put("east", Track { name: "East", capacity: 9, cars })
+  db.tracks.put(track, Track { name: track, capacity: 9, cars })
 }
 
 fn set_entry(edit db: State, id: Str, event: Event, mark: Str = "A1") {
@@ -94,16 +96,17 @@ test "the log is never edited, and accounts for the number of cars" {
 
 // ## Requests
 
-// Saves Grain's first request, which is for one car.
-fn set_request(edit db: State, mark: Str, status: Status = :waiting) {
-  quote = Quote { cars: [Car { mark, kind: :boxcar }], moved: 2, rate: 75 }
+// Saves Grain's first request, which is quoted at two cars moved.
+fn set_request(edit db: State, marks: Str, status: Status = :waiting) {
+  cars = marks.words().list().map(mark => Car { mark, kind: :boxcar })
+  quote = Quote { cars, moved: 2, rate: 75 }
   terms = Terms { quote, any_of: none, note: "", asked_by: "ann", asked_at: Moment.epoch() }
   db.requests.put(("grain", 1), Private("grain", Request { terms, status }))
 }
 
-fn with_request(mark: Str, status: Status = :waiting) -> State {
+fn with_request(marks: Str, status: Status = :waiting) -> State {
   var sample = sample_state()
-  set_request(edit sample, mark, status: status)
+  set_request(edit sample, marks, status: status)
   sample
 }
 
@@ -143,11 +146,17 @@ test "a requested car is in the yard, and is that customer's" {
 
 // ## Work
 
-const working = Status.working(Work { started_at: Moment.epoch(), track_ids: ["east"] })
+fn working_on(track_ids: List<Text>) -> Status {
+  :working(Work { started_at: Moment.epoch(), track_ids })
+}
+
+const working = working_on(["east"])
+
+fn done(moved: Size, fee: Usd) -> Status { :done(Receipt { at: Moment.epoch(), moved, fee }) }
 
 // Finishes the request for A3, which was quoted at $150, and leaves these cars on East.
 fn finish(edit db: State, left: Str, moved: Size = 2, fee: Usd = 150) {
-  set_request(edit db, "A3", status: :done(Receipt { at: Moment.epoch(), moved, fee }))
+  set_request(edit db, "A3", status: done(moved, fee))
   set_cars(edit db, left)
 }
 
@@ -187,4 +196,38 @@ test "nobody pays more than their quote, or for a car that wasn't moved" {
   expect broken_rule("boss", db => finish(edit db, "A1 B2", moved: 3, fee: 225), before: before)
     == rule
   expect broken_rule("boss", db => finish(edit db, "A1 B2", moved: 1), before: before) == rule
+}
+
+// The rule that's broken by starting work on a request for A1 and A7, with these tracks.
+fn broken_by_start(track_ids: Str) -> Text {
+  status = working_on(track_ids.words().list().map(id => "{id}"))
+  broken_rule(
+    "boss",
+    db => set_request(edit db, "A1 A7", status: status),
+    before: with_request("A1 A7"),
+  )
+}
+
+test "a crew holds just the tracks that its cars are on" {
+  expect broken_by_start(each("east north", "north east")) == ""
+  expect broken_by_start(
+    each("", "east", "east west", "east north west", "east north east", "east north gone")
+  ) == "a crew holds just the tracks that its cars are on"
+}
+
+test "a crew can't let go of a track partway" {
+  expect broken_rule(
+    "boss",
+    db => set_request(edit db, "A1 A7", status: working),
+    before: with_request("A1 A7", working_on(["east", "north"])),
+  ) == "a crew holds just the tracks that its cars are on"
+}
+
+test "a finished request's cars have left the yard" {
+  (rule, before) = ("a finished request's cars have left the yard", with_request("A3", working))
+  expect broken_rule("boss", db => finish(edit db, "A1 B2 A3"), before: before) == rule
+  expect broken_rule("boss", db => {
+    finish(edit db, "A1 B2")
+    set_cars(edit db, "A3", track: "west")
+  }, before: before) == rule
 }
