@@ -93,6 +93,31 @@ fn has_left(db: State, row: Private<Request>?) -> Bool {
     or request.terms.quote.cars.all(car => db.tracks.count_by(it => it.mark, car.mark) == 0)
 }
 
+fn is_quoted_right(db: State, row: Private<Request>?) -> Bool {
+  quote = opened(row else return true).terms.quote
+  quote.rate == db.rate and quote.moved == blockers_on(db, tracks_with(db, quote.cars), quote.cars)
+}
+
+// `db` has the tracks as the crew found them.
+fn is_billed_right(db: State, before: Private<Request>?, after: Private<Request>?) -> Bool {
+  request = opened(after else return true)
+  :done(receipt) = request.status else return true
+  :working(work) = opened(before else return false).status else return false
+  quote = request.terms.quote
+  receipt.moved == blockers_on(db, work.track_ids, quote.cars)
+    and receipt.fee.units == quote.rate.units * min(quote.moved, receipt.moved)
+}
+
+// How many other cars stand in front of any of `fetched`, on these tracks.
+fn blockers_on(db: State, track_ids: [Text], fetched: [Car]) -> Int {
+  marks = Set.of(fetched.map(car => copy car.mark))
+  track_ids.sum(id => {
+    wanted = cars_on(db.tracks.get(id)).map(stored => marks.has(opened(stored).mark))
+    deepest = wanted.find_last_where(it => it) else return 0
+    wanted[..deepest].count(it => not it)
+  })
+}
+
 // Only the rules may call this, as the claim in main.stet says.
 fn opened<T: Copy + Owned>(stored: Private<T>) -> T {
   stored.read(private_rows.read_as(stored.owner)) else panic("its owner can read it")

@@ -202,6 +202,15 @@ pub State is saved_state.Stored {
     are_cars_held = holds_requested_cars(before, after)
     tx.guard_rule("a requested car is in the yard, and is that customer's", are_cars_held)
 
+    are_quotes_right = requests.all_changes(
+      before.requests,
+      (_, old_row, new_row) => old_row is not none or is_quoted_right(after, new_row),
+    )
+    tx.guard_rule(
+      "a quote counts the cars that are in the way, at the yard's rate",
+      are_quotes_right,
+    )
+
     // ## Work
 
     are_tracks_held =
@@ -210,5 +219,14 @@ pub State is saved_state.Stored {
 
     have_cars_left = requests.all_changes(before.requests, (_, _, row) => has_left(after, row))
     tx.guard_rule("a finished request's cars have left the yard", have_cars_left)
+
+    are_receipts_right = requests.all_changes(
+      before.requests,
+      (_, old_row, new_row) => is_billed_right(before, old_row, new_row),
+    )
+    tx.guard_rule(
+      "a receipt counts the cars that were in the way, and charges for them up to the quote",
+      are_receipts_right,
+    )
   }
 }

@@ -96,10 +96,10 @@ test "the log is never edited, and accounts for the number of cars" {
 
 // ## Requests
 
-// Saves Grain's first request, which is quoted at two cars moved.
-fn set_request(edit db: State, marks: Str, status: Status = :waiting) {
+// Saves Grain's first request. `quoted` is how many cars its quote charges for.
+fn set_request(edit db: State, marks: Str, status: Status = :waiting, quoted: Size = 2) {
   cars = marks.words().list().map(mark => Car { mark, kind: :boxcar })
-  quote = Quote { cars, moved: 2, rate: 75 }
+  quote = Quote { cars, moved: quoted, rate: 75 }
   terms = Terms { quote, any_of: none, note: "", asked_by: "ann", asked_at: Moment.epoch() }
   db.requests.put(("grain", 1), Private("grain", Request { terms, status }))
 }
@@ -142,6 +142,18 @@ test "a requested car is in the yard, and is that customer's" {
   expect broken_rule("boss", db => set_cars(edit db, "B2 A3"), before: with_request("A1")) == rule
   expect broken_rule("boss", db => set_cars(edit db, "B2 A3"), before: with_request("A1", canceled))
     == ""
+}
+
+test "a quote counts the cars that are in the way, at the yard's rate" {
+  rule = "a quote counts the cars that are in the way, at the yard's rate"
+  (marks, blockers) = each(("A1", 0), ("A3", 2), ("A1 A3", 1), ("A7", 1), ("A3 A7", 3))
+  quoted = each(0..=4)
+  expect broken_rule("ann", db => set_request(edit db, marks, quoted: quoted))
+    == if quoted == blockers { "" } else { rule }
+
+  var cheaper = sample_state()
+  cheaper.rate = 50
+  expect broken_rule("ann", db => set_request(edit db, "A3"), before: cheaper) == rule
 }
 
 // ## Work
@@ -230,4 +242,37 @@ test "a finished request's cars have left the yard" {
     finish(edit db, "A1 B2")
     set_cars(edit db, "A3", track: "west")
   }, before: before) == rule
+}
+
+const billing =
+  "a receipt counts the cars that were in the way, and charges for them up to the quote"
+
+test "a receipt counts the cars that were in the way, and charges for them up to the quote" {
+  (moved, fee): (Size, Usd) = each((9, 150), (3, 150), (1, 75), (2, 0), (2, 149.99))
+  expect broken_rule(
+    "boss",
+    db => finish(edit db, "A1 B2", moved: moved, fee: fee),
+    before: with_request("A3", working),
+  ) == billing
+}
+
+// Only B2 and B6 are in the way, though B2 is behind one of the request's cars and B8 is behind
+// all.
+test "a receipt counts each track, and no car that's fetched or that stays where it is" {
+  quoted: Size = each(1, 2, 4)
+  var before = sample_state()
+  set_request(edit before, "A1 A3 A7", status: working_on(["east", "north"]), quoted: quoted)
+  moved: Size = each(0..=4)
+  broken = broken_rule("boss", db => {
+    set_request(
+      edit db,
+      "A1 A3 A7",
+      status: done(moved, Usd(75) * min(moved, quoted)),
+      quoted: quoted,
+    )
+    set_cars(edit db, "B2")
+    set_cars(edit db, "B6 B8", track: "north")
+  }, before: before)
+
+  expect broken == if moved == 2 { "" } else { billing }
 }
