@@ -31,6 +31,7 @@ pub spec fn meets(tracks: [List<Part>], count: Int, choice: [List<Bool>]) -> Boo
 // Says which cars to fetch from each track, or gives none if there are too few candidates.
 pub fn choose(tracks: [List<Part>], count: Size) -> List<List<Bool>>? {
   claim if result is some(choice) { meets(tracks, count, choice) }
+  claim (result is none) == (count > tracks.sum(track => track.count(part => part is :candidate)))
 
   // If there's any way to meet the request, this finds one that moves no more cars.
   claim every rival: List<List<Bool>> {

@@ -35,9 +35,14 @@ pub spec fn is_cheapest(costs: [List<Size>], track_count: Int, total: Int, best:
   }
 }
 
+// The most cars that can be taken from these tracks.
+pub spec fn most_from(costs: [List<Size>]) -> Int { costs.sum(track => track.size - 1) }
+
 // Of splits that cost the same, this gives the one that takes the fewest from the later tracks.
 pub fn cheapest(costs: [List<Size>], total: Size) -> Split? {
+  spec may_skip_any = every track in costs { track.size > 0 }
   claim is_cheapest(costs, costs.size, total, result)
+  claim if may_skip_any { (result is none) == (total > most_from(costs)) }
 
   // The best way to take each number of cars from the tracks so far.
   var best =
@@ -45,6 +50,9 @@ pub fn cheapest(costs: [List<Size>], total: Size) -> Split? {
   for track in 0..costs.size {
     invariant best.size == total + 1
     invariant every n in 0..=total { is_cheapest(costs, track, n, best[n]) }
+    invariant if may_skip_any {
+      every n in 0..=total { (best[n] is none) == (n > most_from(costs[..track])) }
+    }
 
     best = List.filled_by(total + 1, n => with_one_more_track(costs, track, best, n))
   }
@@ -57,6 +65,8 @@ fn with_one_more_track(costs: [List<Size>], track: Size, earlier: [Split?], tota
   proved require track < costs.size and total < earlier.size
   proved require every n in 0..=total { is_cheapest(costs, track, n, earlier[n]) }
   claim is_cheapest(costs, track + 1, total, result)
+  claim (result is none)
+    == every count in 0..min(total + 1, costs[track].size) { earlier[total - count] is none }
 
   var best: Split? = none
   for count in 0..min(total + 1, costs[track].size) {
