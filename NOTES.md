@@ -66,7 +66,8 @@ The brief leaves these open. Each says what the app does today.
 - Ticking a move ticks all those before it, and a request can be finished with none ticked. Stopping
   work clears the ticks and puts the request back in the queue.
 - A front car that departs without a request costs nothing.
-- A car can't be corrected while it's requested or its track is being worked.
+- A car can't be corrected while it's requested or its track is being worked. Nor can a track's name
+  or capacity be edited while it's worked.
 - A reporting mark is 2 to 4 letters and up to 6 digits. Capitals, spaces, hyphens and leading zeros
   make no difference.
 - There are eight types of car. A track holds 1 to 200 cars, whatever their lengths.

@@ -217,6 +217,15 @@ pub State is saved_state.Stored {
       requests.all_changes(before.requests, (_, _, row) => has_its_tracks(after, row))
     tx.guard_rule("a crew holds just the tracks that its cars are on", are_tracks_held)
 
+    are_details_held = tracks.all_changes(before.tracks, (id, old_track, new_track) => {
+      not before.is_worked(id)
+        or old_track is none
+        or (new_track?.name == old_track?.name and new_track?.capacity == old_track?.capacity)
+    })
+
+    kept_details = tx.keeps_rule("a worked track keeps its name and capacity", are_details_held)
+    proved require kept_details
+
     have_cars_left = requests.all_changes(before.requests, (_, _, row) => has_left(after, row))
     tx.guard_rule("a finished request's cars have left the yard", have_cars_left)
 

@@ -235,6 +235,17 @@ test "a crew can't let go of a track partway" {
   ) == "a crew holds just the tracks that its cars are on"
 }
 
+test "a worked track keeps its name and capacity" {
+  (name, capacity): (TrackName, Capacity) = each(("South", 9), ("east", 8))
+  edited = Track { name, capacity, cars: cars_on(sample_state().tracks.get("east")) }
+  expect broken_rule("boss", db => db.tracks.put("east", edited), before: with_request("A3")) == ""
+  expect broken_rule(
+    "boss",
+    db => db.tracks.put("east", edited),
+    before: with_request("A3", working),
+  ) == "a worked track keeps its name and capacity"
+}
+
 test "a finished request's cars have left the yard" {
   (rule, before) = ("a finished request's cars have left the yard", with_request("A3", working))
   expect broken_rule("boss", db => finish(edit db, "A1 B2 A3"), before: before) == rule

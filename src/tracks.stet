@@ -20,6 +20,7 @@ export mutation change(
   details: Edit<TrackDetails>,
 ) -> TrackDetails {
   track = saved(db, id)
+  check_not_worked(db, id)  // The crew's list goes by the tracks' names.
   TrackDetails { name, capacity } =
     details.over(TrackDetails { name: track.name, capacity: track.capacity })
   check_name_is_free(db, id, name)
@@ -33,6 +34,7 @@ export mutation change(
 
 export mutation remove(_: Staff, edit db: State, id: Text) {
   track = saved(db, id)
+  check_not_worked(db, id)
   if not track.cars.is_empty() { fail calls.invalid("{track.name} still holds cars.") }
   db.tracks.remove(id)
 }

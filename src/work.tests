@@ -68,6 +68,31 @@ test "nothing else happens on a track while it's worked" with scenarios {
   })
 }
 
+// The list goes by the tracks' names, so a new name would put other moves under the crew's ticks.
+test "a track isn't renamed while it's worked" with scenarios, test_tabs {
+  play(() => {
+    sample = sample_yard()
+    boss = sample.boss
+    attempt = begin(boss, sample.grain, ask_for(sample.grain, ["PG 11", "PG 41"]))
+    boss.send(Server.work.tick(attempt, 1))
+    sheet = boss.send(Server.work.sheet(sample.grain.id, 1))
+    was = tracks.TrackDetails { name: "Track 1", capacity: 8 }
+    renaming = Server.tracks.change(sample.tracks[0], calls.Edit.of(was, tracks.TrackDetails {
+      ..was,
+      name: "Track 9",
+    }))
+
+    reply = boss.post_call(renaming)
+    expect boss.send(Server.work.sheet(sample.grain.id, 1)).list.map(it => copy it.moves)
+      == sheet.list.map(it => copy it.moves)
+    expect reply.contains("A crew is working Track 1.")
+    expect boss.open_tab("/tracks/{sample.tracks[0]}").is_disabled("Edit track")
+
+    boss.send(Server.work.finish(attempt))
+    expect boss.send(renaming).name == "Track 9"
+  })
+}
+
 test "a finish from before the work was stopped doesn't count" with scenarios {
   play(() => {
     sample = sample_yard()
