@@ -10,9 +10,7 @@ pub data Move { step: Step, car: Size }
 
 // `wanted` says of each car on the track whether it's being fetched.
 pub fn for_track(wanted: [Bool]) -> List<Move> {
-  // A crew can make every move. The wanted cars are then out, and the rest are back in their order.
-  claim after_moves(wanted.size, result)
-    == Ground { track: staying(wanted, wanted.size), lead: [], out: leaving(wanted, wanted.size) }
+  claim do_the_job(result, wanted)
 
   // The cars that are set aside are as many as the fee counts.
   claim result.count(move => move.step is :set_aside) == blocking.cars_in_the_way(wanted)
@@ -56,6 +54,12 @@ pub fn for_track(wanted: [Bool]) -> List<Move> {
 // Where the cars stand. `track` begins at the open end, and `lead` ends with the last car put
 // there.
 pub spec data Ground { track: [Int], lead: [Int], out: [Int] }
+
+// A crew can make every move. The wanted cars are then out, and the rest are back in their order.
+pub spec fn do_the_job(moves: [Move], wanted: [Bool]) -> Bool {
+  after_moves(wanted.size, moves)
+    == Ground { track: staying(wanted, wanted.size), lead: [], out: leaving(wanted, wanted.size) }
+}
 
 // Plays the moves on a track of `size` cars. It's none if one of them can't be made.
 pub spec fn after_moves(size: Int, moves: [Move]) -> Ground? {

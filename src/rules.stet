@@ -108,14 +108,29 @@ fn is_billed_right(db: State, before: Private<Request>?, after: Private<Request>
     and receipt.fee.units == quote.rate.units * min(quote.moved, receipt.moved)
 }
 
-// How many other cars stand in front of any of `fetched`, on these tracks.
 fn blockers_on(db: State, track_ids: [Text], fetched: [Car]) -> Int {
+  claim result == db.blockers(track_ids, fetched)
+
   marks = Set.of(fetched.map(car => copy car.mark))
-  track_ids.sum(id => {
-    wanted = cars_on(db.tracks.get(id)).map(stored => marks.has(opened(stored).mark))
-    deepest = wanted.find_last_where(it => it) else return 0
-    wanted[..deepest].count(it => not it)
-  })
+  track_ids.sum(
+    id => blockers_among(cars_on(db.tracks.get(id)).map(stored => marks.has(opened(stored).mark)))
+  )
+}
+
+fn blockers_among(wanted: [Bool]) -> Size {
+  claim result == blocking.cars_in_the_way(wanted)
+
+  deepest = wanted.find_last_where(it => it) else return 0
+  wanted[..deepest].count(it => not it)
+}
+
+// How many other cars stand in front of any of `fetched`, on these tracks.
+pub spec fn State.blockers(self, track_ids: [Text], fetched: [Car]) -> Int {
+  track_ids.sum(id => blocking.cars_in_the_way(wanted_on(@tracks.row(id)?.cars else [], fetched)))
+}
+
+pub spec fn wanted_on(cars: [StoredCar], fetched: [Car]) -> [Bool] {
+  cars.map(stored => any car in fetched { car.mark == opened(stored).mark })
 }
 
 // Only the rules may call this, as the claim in main.stet says.

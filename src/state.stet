@@ -8,6 +8,7 @@ import server/members
 import server/private_rows { Private }
 import server/saved_state
 import server/store
+import /share/blocking
 import /share/cars { Car }
 import /share/money { Rate, Usd }
 import /share/quotes { AnyOf, Quote }
@@ -233,9 +234,10 @@ pub State is saved_state.Stored {
       before.requests,
       (_, old_row, new_row) => is_billed_right(before, old_row, new_row),
     )
-    tx.guard_rule(
+    kept_receipts = tx.keeps_rule(
       "a receipt counts the cars that were in the way, and charges for them up to the quote",
       are_receipts_right,
     )
+    proved require kept_receipts
   }
 }

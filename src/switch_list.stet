@@ -1,6 +1,8 @@
 // A request's moves, worked out from the tracks as they are now.
 import extra/text_order
 import server/backend { Staff }
+import /share/blocking
+import /share/cars { Car }
 import ./moves { Move }
 import ./state { Request, State }
 import ./tracks
@@ -11,17 +13,48 @@ pub data TrackWork { track: YardTrack, wanted: List<Bool>, moves: List<Move> }
 
 // The tracks are worked one after another, in this order. There are none once a request has ended.
 pub fn for_request(staff: Staff, db: State, request: Request) -> List<TrackWork> {
-  if not request.is_open() { return [] }
-  marks = Set.of(request.terms.quote.cars.map(car => copy car.mark))
-  track_ids = Set.of(marks.keys().map(mark => track_of(db, mark)))
-  var list = track_ids.keys().map(id => {
+  cars = request.terms.quote.cars
+  match request.status {
+    :waiting => on_tracks(staff, db, tracks_for(db, cars), cars)
+    :working(work) => on_tracks(staff, db, work.track_ids, cars)
+    else => []
+  }
+}
+
+// The ids of the tracks that these cars are on, in the order of their names.
+pub fn tracks_for(db: State, cars: [Car]) -> List<Text> {
+  var ids = Set.of(cars.map(car => track_of(db, car.mark))).keys()
+  text_order.sort_by(edit ids, id => db.tracks.get(id)?.name else panic("it was just found"))
+  ids
+}
+
+pub fn on_tracks(staff: Staff, db: State, ids: [Text], cars: [Car]) -> List<TrackWork> {
+  claim if succeeds {
+    result.size == ids.size and every i in 0..ids.size { is_work_on(db, ids[i], cars, result[i]) }
+  }
+
+  marks = Set.of(cars.map(car => copy car.mark))
+  var list = List<TrackWork>()
+  for id in ids {
+    invariant every i in 0..list.size { is_work_on(db, ids[i], cars, list[i]) }
+
     track = yard.describe(staff, db, id, tracks.saved(db, id))
     wanted = track.cars.map(car => marks.has(car.mark))
-    TrackWork { track, moves: moves.for_track(wanted), wanted }
-  })
+    prove wanted == state.wanted_on(db.tracks.row(id)?.cars else [], cars)
+    list.push(TrackWork { track, moves: moves.for_track(wanted), wanted })
+  }
 
-  text_order.sort_by(edit list, work => work.track.details.name)
   list
+}
+
+// Whether `work` shows this track as it's saved, with the moves that get just these cars off it.
+pub spec fn is_work_on(db: State, id: Str, cars: [Car], work: TrackWork) -> Bool {
+  saved = db.tracks.row(id) else return false
+  work.track.id == id
+    and yard.shows(work.track, saved)
+    and work.wanted == state.wanted_on(saved.cars, cars)
+    and moves.do_the_job(work.moves, work.wanted)
+    and work.moves.count(move => move.step is :set_aside) == blocking.cars_in_the_way(work.wanted)
 }
 
 fn track_of(db: State, mark: Str) -> Text {

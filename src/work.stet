@@ -50,7 +50,7 @@ export query sheet(staff: Staff, db: State, customer_id: Text, number: Int) -> S
 export mutation start(staff: Staff, edit db: State, edit tx: Tx, customer_id: Text, number: Int) {
   var request = load(staff, db, customer_id, number)
   if request.status is not :waiting { fail wrong_step(request) }
-  track_ids = switch_list.for_request(staff, db, request).map(work => copy work.track.id)
+  track_ids = switch_list.tracks_for(db, request.terms.quote.cars)
   for id in track_ids { tracks.check_not_worked(db, id) }
   request.status = :working(Work { started_at: tx.now, track_ids })
   db.requests.put((customer_id, number), Private(customer_id, request))
@@ -74,10 +74,11 @@ export mutation stop(staff: Staff, edit db: State, attempt: Attempt) {
 
 // Takes the fetched cars off their tracks, and charges the customer.
 export mutation finish(staff: Staff, edit db: State, edit tx: Tx, attempt: Attempt) {
-  (request, _) = resume(staff, db, attempt)
-  list = switch_list.for_request(staff, db, request)
-  for work in list { take_out(staff, edit db, edit tx, work) }
+  (request, crew) = resume(staff, db, attempt)
+  list = switch_list.on_tracks(staff, db, crew.track_ids, request.terms.quote.cars)
   moved = switch_list.set_aside_count(list)
+  prove moved == db.blockers(crew.track_ids, request.terms.quote.cars)
+  for work in list { take_out(staff, edit db, edit tx, work) }
   receipt = Receipt { at: tx.now, moved, fee: request.terms.quote.fee_after(moved) }
   save(edit db, attempt, Request { ..request, status: :done(receipt) })
 }

@@ -1,7 +1,8 @@
 // The yard as a yardmaster sees it, with every car named.
 import extra/text_order
 import server/backend { Staff }
-import /share/cars { Kind }
+import server/private_rows { Private }
+import /share/cars { Car, Kind }
 import ./access
 import ./customers
 import ./state { State, Track }
@@ -29,6 +30,8 @@ export query track(staff: Staff, db: State, id: Text) -> YardTrack {
 }
 
 pub fn describe(staff: Staff, db: State, id: Str, saved: Track) -> YardTrack {
+  claim if succeeds { result.id == id and shows(result, saved) }
+
   cars = saved.cars.map(stored => {
     car = access.staff_read(staff, stored)
     YardCar {
@@ -45,5 +48,13 @@ pub fn describe(staff: Staff, db: State, id: Str, saved: Track) -> YardTrack {
     details: TrackDetails { name: saved.name, capacity: saved.capacity },
     cars,
     is_worked: db.is_worked(id),
+  }
+}
+
+// Whether `shown` has the same cars as `saved`, in the same order.
+pub spec fn shows(shown: YardTrack, saved: Track) -> Bool {
+  shown.cars.size == saved.cars.size and every at in 0..saved.cars.size {
+    car = shown.cars[at]
+    saved.cars[at] == Private(car.customer_id, Car { mark: car.mark, kind: car.kind })
   }
 }

@@ -38,7 +38,9 @@ view TrackScreen(id: Text) at "/tracks/{id}" in Shell {
         </p>
       </hgroup>
       if @track.cars.is_empty() { <RemoveTrack track={@track}/> }
-      <button disabled={@track.is_worked} on.click={@is_editing = true}><Icon name={icons.pencil}/>"Edit track"</button>
+      <button disabled={@track.is_worked} on.click={@is_editing = true}>
+        <Icon name={icons.pencil}/>"Edit track"
+      </button>
     </header>
     <YardMap label="The track">
       <TrackLine label={@name}>
