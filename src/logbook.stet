@@ -20,6 +20,12 @@ pub fn write(
   db.log.insert(tx.new_id(), Private(stored.owner, entry))
 }
 
+pub spec fn only_grows(before: State, after: State) -> Bool {
+  every id: Text {
+    before.log.row(id) is none or identical(after.log.row(id), before.log.row(id))
+  }
+}
+
 // `number` counts through the month's lines, and `day` and `time` are by the yard's clock.
 pub data Line {
   number: Int,

@@ -38,6 +38,12 @@ pub data RequestIndexes {
 
 pub RequestIndexes is store.Indexes<RequestKey, Private<Request>> {
   fn add_keys(edit self, _key: RequestKey, stored: Private<Request>) {
+    claim every id: Text {
+      @worked_track.has(id)
+        == ((old self).worked_track.has(id)
+          or (opened(stored).status is :working(crew) and crew.track_ids.has(id)))
+    }
+
     request = stored.read_for_index(@mark)
     if request.status is :done(receipt) {
       @done_at.add(receipt.at)

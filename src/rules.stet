@@ -27,7 +27,14 @@ fn left_by_crew(before: State, after: State, track_id: Str) -> List<StoredCar> {
   (key, _) = before.requests.find(it => it.worked_track, track_id) else return cars
   request = opened(after.requests.get(key) else return cars)
   if request.status is not :done(_) { return cars }
-  cars.filter(stored => not request.terms.quote.cars.has(opened(stored)))
+  others_than(cars, request.terms.quote.cars)
+}
+
+fn others_than(cars: [StoredCar], fetched: [Car]) -> List<StoredCar> {
+  claim result == without(cars, fetched)
+
+  marks = Set.of(fetched.map(car => copy car.mark))
+  cars.filter(stored => not marks.has(opened(stored).mark))
 }
 
 // The index keeps a mark off two tracks, but not off one track twice.
@@ -129,8 +136,16 @@ pub spec fn State.blockers(self, track_ids: [Text], fetched: [Car]) -> Int {
   track_ids.sum(id => blocking.cars_in_the_way(wanted_on(@tracks.row(id)?.cars else [], fetched)))
 }
 
+pub spec fn is_fetched(stored: StoredCar, fetched: [Car]) -> Bool {
+  any car in fetched { car.mark == opened(stored).mark }
+}
+
 pub spec fn wanted_on(cars: [StoredCar], fetched: [Car]) -> [Bool] {
-  cars.map(stored => any car in fetched { car.mark == opened(stored).mark })
+  cars.map(stored => is_fetched(stored, fetched))
+}
+
+pub spec fn without(cars: [StoredCar], fetched: [Car]) -> [StoredCar] {
+  cars.filter(stored => not is_fetched(stored, fetched))
 }
 
 // Only the rules may call this, as the claim in main.stet says.

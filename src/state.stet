@@ -130,7 +130,9 @@ pub State is saved_state.Stored {
     // ## Who may do what
 
     only_own_name = names.all_changes(before.names, (user_id, _, _) => user_id == tx.user_id)
-    tx.guard_rule("only a yardmaster sets someone else's name", is_yardmaster or only_own_name)
+    kept_names =
+      tx.keeps_rule("only a yardmaster sets someone else's name", is_yardmaster or only_own_name)
+    proved require kept_names
 
     is_yard_unchanged = rate == before.rate
       and tracks.all_changes(before.tracks, (_, _, _) => false)
@@ -171,7 +173,8 @@ pub State is saved_state.Stored {
 
     is_in_order =
       tracks.all_changes(before.tracks, (id, _, _) => keeps_track_order(before, after, id))
-    tx.guard_rule("cars come and go in track order", is_in_order)
+    kept_order = tx.keeps_rule("cars come and go in track order", is_in_order)
+    proved require kept_order
 
     are_marks_unique =
       tracks.all_changes(before.tracks, (_, _, track) => has_no_repeated_mark(cars_on(track)))

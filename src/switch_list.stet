@@ -28,7 +28,7 @@ pub fn tracks_for(db: State, cars: [Car]) -> List<Text> {
   ids
 }
 
-pub fn on_tracks(staff: Staff, db: State, ids: [Text], cars: [Car]) -> List<TrackWork> {
+fn on_tracks(staff: Staff, db: State, ids: [Text], cars: [Car]) -> List<TrackWork> {
   claim if succeeds {
     result.size == ids.size and every i in 0..ids.size { is_work_on(db, ids[i], cars, result[i]) }
   }
@@ -48,7 +48,7 @@ pub fn on_tracks(staff: Staff, db: State, ids: [Text], cars: [Car]) -> List<Trac
 }
 
 // Whether `work` shows this track as it's saved, with the moves that get just these cars off it.
-pub spec fn is_work_on(db: State, id: Str, cars: [Car], work: TrackWork) -> Bool {
+spec fn is_work_on(db: State, id: Str, cars: [Car], work: TrackWork) -> Bool {
   saved = db.tracks.row(id) else return false
   work.track.id == id
     and yard.shows(work.track, saved)
@@ -65,6 +65,9 @@ fn track_of(db: State, mark: Str) -> Text {
 
 pub fn move_count(list: [TrackWork]) -> Size { list.sum(work => work.moves.size) }
 
-pub fn set_aside_count(list: [TrackWork]) -> Size {
-  list.sum(work => work.moves.count(move => move.step is :set_aside))
+// How many cars the moves on these tracks set aside.
+pub fn set_aside_on(staff: Staff, db: State, ids: [Text], cars: [Car]) -> Size {
+  claim if succeeds { result == db.blockers(ids, cars) }
+
+  on_tracks(staff, db, ids, cars).sum(work => work.moves.count(move => move.step is :set_aside))
 }

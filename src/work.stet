@@ -3,6 +3,7 @@
 import calls
 import server/backend { Staff, Tx, User }
 import server/private_rows { Private }
+import /share/cars { Car }
 import ./access
 import ./logbook
 import ./requests { ShownRequest, wrong_step }
@@ -75,26 +76,73 @@ export mutation stop(staff: Staff, edit db: State, attempt: Attempt) {
 // Takes the fetched cars off their tracks, and charges the customer.
 export mutation finish(staff: Staff, edit db: State, edit tx: Tx, attempt: Attempt) {
   (request, crew) = resume(staff, db, attempt)
-  list = switch_list.on_tracks(staff, db, crew.track_ids, request.terms.quote.cars)
-  moved = switch_list.set_aside_count(list)
-  prove moved == db.blockers(crew.track_ids, request.terms.quote.cars)
-  for work in list { take_out(staff, edit db, edit tx, work) }
-  receipt = Receipt { at: tx.now, moved, fee: request.terms.quote.fee_after(moved) }
+  quote = request.terms.quote
+  moved = switch_list.set_aside_on(staff, db, crew.track_ids, quote.cars)
+  take_out(staff, edit db, edit tx, crew.track_ids, quote.cars)
+  receipt = Receipt { at: tx.now, moved, fee: quote.fee_after(moved) }
   save(edit db, attempt, Request { ..request, status: :done(receipt) })
 }
 
-fn take_out(staff: Staff, edit db: State, edit tx: Tx, work: TrackWork) {
-  track = tracks.saved(db, work.track.id)
-  var staying = List<StoredCar>()
-  for at, stored in track.cars {
-    if work.wanted[at] {
+fn take_out(staff: Staff, edit db: State, edit tx: Tx, track_ids: [Text], cars: [Car]) {
+  spec was = (old db).tracks
+  claim if succeeds {
+    every id: Text {
+      is_cleared(was.row(id), db.tracks.row(id), track_ids.has(id), cars)
+    }
+  }
+
+  claim if succeeds { logbook.only_grows((old db), db) }
+
+  for done, id in track_ids {
+    invariant every other: Text {
+      is_cleared(was.row(other), db.tracks.row(other), track_ids[..done].has(other), cars)
+    }
+
+    invariant logbook.only_grows((old db), db)
+
+    track = tracks.saved(db, id)
+    (fetched, staying) = sort_out(staff, track.cars, cars)
+    for stored in fetched {
+      invariant logbook.only_grows((old db), db)
+
       logbook.write(staff, edit db, edit tx, :fetched, stored, track.name)
+    }
+
+    proof filter_all(staying, stored => not state.is_fetched(stored, cars))
+    db.tracks.put(id, Track { ..track, cars: staying })
+  }
+}
+
+// Splits a track's cars into those that are fetched and those that stay.
+fn sort_out(
+  staff: Staff,
+  standing: [StoredCar],
+  cars: [Car],
+) -> (List<StoredCar>, List<StoredCar>) {
+  claim identical(result.1, state.without(standing, cars))
+
+  marks = Set.of(cars.map(car => copy car.mark))
+  var fetched = List<StoredCar>(), staying = List<StoredCar>()
+  for at, stored in standing {
+    invariant identical(staying, state.without(standing[..at], cars))
+
+    if marks.has(access.staff_read(staff, stored).mark) {
+      fetched.push(stored)
     } else {
       staying.push(stored)
     }
   }
 
-  db.tracks.put(work.track.id, Track { ..track, cars: staying })
+  (fetched, staying)
+}
+
+spec fn is_cleared(before: Track?, after: Track?, is_worked: Bool, cars: [Car]) -> Bool {
+  if not is_worked { return identical(after, before) }
+  before is some(was)
+    and after is some(now)
+    and now.name == was.name
+    and now.capacity == was.capacity
+    and identical(now.cars, state.without(was.cars, cars))
 }
 
 fn load(staff: Staff, db: State, customer_id: Str, number: Int) -> Request {
