@@ -56,6 +56,7 @@ pub fn choose(tracks: [List<Part>], count: Size) -> List<List<Bool>>? {
     split.cost_of(costs, counts[..n]) == choice[..n].sum(cars_in_the_way)
   }
 
+  prove best is some(found) and found.cost == choice.sum(cars_in_the_way)
   choice
 }
 

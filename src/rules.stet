@@ -83,10 +83,77 @@ fn holds(db: State, stored: StoredCar) -> Bool {
   db.tracks.find(it => it.mark, opened(stored).mark) is some((_, track)) and track.cars.has(stored)
 }
 
-fn has_its_tracks(db: State, row: Private<Request>?) -> Bool {
-  request = opened(row else return true)
+fn takes_its_tracks(db: State, before: Private<Request>?, after: Private<Request>?) -> Bool {
+  request = opened(after else return true)
   :working(work) = request.status else return true
-  work.track_ids.sorted() == tracks_with(db, request.terms.quote.cars).sorted()
+  if before is some(row) and opened(row).status is :working(earlier) {
+    return work.track_ids == earlier.track_ids
+  }
+
+  are_tracks_of(db, work.track_ids, request.terms.quote.cars)
+}
+
+fn are_tracks_of(db: State, track_ids: [Text], cars: [Car]) -> Bool {
+  claim result == db.are_tracks_for(track_ids, cars)
+
+  marks = Set.of(cars.map(car => copy car.mark))
+  var found = Set<Text>()
+  for done, id in track_ids {
+    invariant every mark: Text {
+      found.has(mark) == any i in 0..done { db.has_on(track_ids[i], mark) }
+    }
+
+    invariant every i in 0..done {
+      any car in cars { db.has_on(track_ids[i], car.mark) }
+    }
+
+    standing = marks_on(db, id)
+    if not standing.any(mark => marks.has(mark)) { return false }
+    found.extend(standing)
+  }
+
+  Set.of(track_ids).size == track_ids.size and cars.all(car => found.has(car.mark))
+}
+
+fn marks_on(db: State, track_id: Str) -> List<Text> {
+  claim every mark: Text { result.has(mark) == db.has_on(track_id, mark) }
+
+  cars_on(db.tracks.get(track_id)).map(stored => opened(stored).mark)
+}
+
+// Whether each of these cars is on one of the tracks, and each track is listed once and has one.
+pub spec fn State.are_tracks_for(self, track_ids: [Text], cars: [Car]) -> Bool {
+  (every car in cars {
+    any id in track_ids { @has_on(id, car.mark) }
+  })
+    and (every id in track_ids {
+      any car in cars { @has_on(id, car.mark) }
+    })
+    and track_ids.all_distinct(id => id)
+}
+
+pub spec fn State.has_on(self, track_id: Str, mark: Str) -> Bool {
+  @tracks.row(track_id) is some(track) and any stored in track.cars { opened(stored).mark == mark }
+}
+
+fn clears_its_tracks(db: State, before: Private<Request>?, after: Private<Request>?) -> Bool {
+  request = opened(after else return true)
+  if request.status is not :done(_) { return true }
+  :working(work) = opened(before else return false).status else return false
+  are_clear_of(db, work.track_ids, request.terms.quote.cars)
+}
+
+fn are_clear_of(db: State, track_ids: [Text], cars: [Car]) -> Bool {
+  claim result == db.are_clear(track_ids, cars)
+
+  marks = Set.of(cars.map(car => copy car.mark))
+  track_ids.all(id => not marks_on(db, id).any(mark => marks.has(mark)))
+}
+
+pub spec fn State.are_clear(self, track_ids: [Text], cars: [Car]) -> Bool {
+  every id in track_ids {
+    every car in cars { not @has_on(id, car.mark) }
+  }
 }
 
 // The id of each track that has any of these cars, once.

@@ -55,6 +55,11 @@ pub data TrackIndexes { name: store.Index<Text>, mark: store.Index<Text>, owner:
 
 pub TrackIndexes is store.Indexes<Text, Track> {
   fn add_keys(edit self, _id: Text, track: Track) {
+    claim every key: Text {
+      @mark.has(key)
+        == ((old self).mark.has(key) or any car in track.cars { opened(car).mark == key })
+    }
+
     @name.add_unique(name_key(track.name))
     for stored in track.cars {
       @mark.add_unique(stored.read_for_index(@mark).mark)
@@ -217,9 +222,12 @@ pub State is saved_state.Stored {
 
     // ## Work
 
-    are_tracks_held =
-      requests.all_changes(before.requests, (_, _, row) => has_its_tracks(after, row))
-    tx.guard_rule("a crew holds just the tracks that its cars are on", are_tracks_held)
+    are_tracks_held = requests.all_changes(
+      before.requests,
+      (_, old_row, new_row) => takes_its_tracks(after, old_row, new_row),
+    )
+    kept_crews = tx.keeps_rule("a crew holds just the tracks that its cars are on", are_tracks_held)
+    proved require kept_crews
 
     are_details_held = tracks.all_changes(before.tracks, (id, old_track, new_track) => {
       not before.is_worked(id)
@@ -229,6 +237,14 @@ pub State is saved_state.Stored {
 
     kept_details = tx.keeps_rule("a worked track keeps its name and capacity", are_details_held)
     proved require kept_details
+
+    are_tracks_cleared = requests.all_changes(
+      before.requests,
+      (_, old_row, new_row) => clears_its_tracks(after, old_row, new_row),
+    )
+    kept_fetches =
+      tx.keeps_rule("finishing takes a request's cars off its crew's tracks", are_tracks_cleared)
+    proved require kept_fetches
 
     have_cars_left = requests.all_changes(before.requests, (_, _, row) => has_left(after, row))
     tx.guard_rule("a finished request's cars have left the yard", have_cars_left)

@@ -247,12 +247,13 @@ test "a worked track keeps its name and capacity" {
 }
 
 test "a finished request's cars have left the yard" {
-  (rule, before) = ("a finished request's cars have left the yard", with_request("A3", working))
-  expect broken_rule("boss", db => finish(edit db, "A1 B2 A3"), before: before) == rule
+  before = with_request("A3", working)
+  expect broken_rule("boss", db => finish(edit db, "A1 B2 A3"), before: before)
+    == "finishing takes a request's cars off its crew's tracks"
   expect broken_rule("boss", db => {
     finish(edit db, "A1 B2")
     set_cars(edit db, "A3", track: "west")
-  }, before: before) == rule
+  }, before: before) == "a finished request's cars have left the yard"
 }
 
 const billing =

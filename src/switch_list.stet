@@ -23,9 +23,20 @@ pub fn for_request(staff: Staff, db: State, request: Request) -> List<TrackWork>
 
 // The ids of the tracks that these cars are on, in the order of their names.
 pub fn tracks_for(db: State, cars: [Car]) -> List<Text> {
-  var ids = Set.of(cars.map(car => track_of(db, car.mark))).keys()
-  text_order.sort_by(edit ids, id => db.tracks.get(id)?.name else panic("it was just found"))
+  claim db.are_tracks_for(result, cars)
+
+  found = cars.map(car => track_of(db, car.mark))
+  prove every i in 0..cars.size { db.has_on(found[i], cars[i].mark) }
+  ids = in_name_order(db, Set.of(found).keys())
+  prove every id: Text { ids.has(id) == found.has(id) }
   ids
+}
+
+fn in_name_order(db: State, ids: [Text]) -> List<Text> {
+  claim every id: Text { result.has(id) == ids.has(id) }
+  claim if ids.all_distinct(id => id) { result.all_distinct(id => id) }
+
+  ids.sorted_by(id => text_order.sort_key(db.tracks.get(id)?.name else panic("it was just found")))
 }
 
 fn on_tracks(staff: Staff, db: State, ids: [Text], cars: [Car]) -> List<TrackWork> {
@@ -58,6 +69,8 @@ spec fn is_work_on(db: State, id: Str, cars: [Car], work: TrackWork) -> Bool {
 }
 
 fn track_of(db: State, mark: Str) -> Text {
+  claim db.has_on(result, mark)
+
   (id, _) =
     db.tracks.find(it => it.mark, mark) else panic("the rules keep a requested car in the yard")
   id

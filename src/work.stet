@@ -91,6 +91,7 @@ fn take_out(staff: Staff, edit db: State, edit tx: Tx, track_ids: [Text], cars: 
     }
   }
 
+  claim if succeeds { db.are_clear(track_ids, cars) }
   claim if succeeds { logbook.only_grows((old db), db) }
 
   for done, id in track_ids {
