@@ -59,8 +59,9 @@ The brief leaves these open. Each says what the app does today.
 - A request names any number of cars, and may also ask for 1 to 200 more of one type. For several
   types, the customer keeps the cars named for one and then asks for the next. Each answer is the
   cheapest given the cars already kept, though another mix of them all might be cheaper.
-- If two choices cost the same, the one that takes fewer from the later tracks wins. Tracks go in
-  the order of their names, with Track 2 before Track 10.
+- If two choices cost the same, the one that takes fewer from the later tracks wins, and then the
+  cars that are nearest the front. Tracks go in the order of their names, with Track 2 before
+  Track 10.
 - A request is refused if its cars or fee have changed since the customer saw them.
 - Requests are listed oldest first, but a yardmaster may work them in any order.
 - Ticking a move ticks all those before it, and a request can be finished with none ticked. Stopping

@@ -1,46 +1,57 @@
-// Plays generated days against the server and against a yard that's kept on paper, which shares no
-// code with it. They have to refuse the same steps, and agree on every track and every dollar.
+// Plays generated days against the server and against a yard that's kept on paper, which shares
+// only types with it. They have to refuse the same steps, and agree on all that each person sees.
 import calls { Edit, Seen }
 import server/scenarios { TestClient }
+import /share/cars { Car, Kind }
+import /share/holdings { Holdings, Spot, TrackView }
 import /share/money
-import /share/quotes { Order }
+import /share/quotes { AnyOf, Order, Quote }
 import ./account { signed_in }
 import ./charges
 import ./customers { Firm, add_firm }
-import ./gate { bring_in, marks_on }
+import ./gate { bring_in }
 import ./main { play }
-import ./requests { placing }
+import ./requests { requests_of }
 import ./tracks { add_track }
 import ./work
+import ./yard
+import ./portal
 
-// There are two tracks and two customers.
+// There are two customers, three tracks and three types of car.
 type OneOfTwo = Int where 0 <= it <= 1
+type OneOfThree = Int where 0 <= it <= 2
+type Few = Int where 1 <= it <= 3
 type Action = start | stop | finish | cancel
 
-// The bits of `cars` choose from the customer's cars, and `which` chooses a request.
+// The bits of `cars` choose from the customer's cars. `also` chooses from anyone's, and `which`
+// chooses a request.
 type Step =
-  | arrive(track: OneOfTwo, firm: OneOfTwo)
-  | depart(track: OneOfTwo)
+  | arrive(track: OneOfThree, firm: OneOfTwo, kind: OneOfThree)
+  | depart(track: OneOfThree)
   | ask(firm: OneOfTwo, cars: u8)
+  | ask_any(firm: OneOfTwo, kind: OneOfThree, count: Few, also: u8?)
   | act(which: u8, action: Action)
   | set_rate(dollars: u8)
 
-const capacity = 6
+const capacity = 7
+const firm_names: List<Text> = ["Grain", "Oil"]
+const track_names: List<Text> = ["Track 2", "Track 9", "Track 10"]
+const kinds: List<Kind> = [:boxcar, :tank_car, :gondola]
 
-data PaperCar { mark: Text, firm: Int }
-type Stage = waiting | working | ended
+data PaperCar { mark: Text, kind: Kind, firm: Int }
 
-data PaperRequest {
-  firm: Int,
-  number: Int,
-  marks: List<Text>,
-  rate: Int,
-  quoted: Int,
-  stage: Stage = :waiting,
-}
+fn PaperCar.shown(self) -> Car { Car { mark: @mark, kind: @kind } }
+
+type Stage = waiting | working | done(moved: Int, dollars: Int) | canceled
+
+data PaperRequest { firm: Int, number: Int, quote: Quote, rate: Int, stage: Stage = :waiting }
+
+fn PaperRequest.marks(self) -> List<Text> { @quote.cars.map(car => copy car.mark) }
+
+fn PaperRequest.is_open(self) -> Bool { @stage is :waiting | :working }
 
 type Paper {
-  tracks: List<List<PaperCar>> = [[], []],
+  tracks: List<List<PaperCar>> = [[], [], []],
   requests: List<PaperRequest> = [],
   rate: Int = 75,
   owed: List<Int> = [0, 0],
@@ -49,8 +60,10 @@ type Paper {
 
 type Real { boss: TestClient, firms: List<Firm>, tracks: List<Text> }
 
+// ## The yard on paper
+
 fn Paper.is_requested(self, mark: Str) -> Bool {
-  @requests.any(request => request.stage != :ended and request.marks.has(mark))
+  @requests.any(request => request.is_open() and request.marks().has(mark))
 }
 
 fn Paper.has_any(self, track: Int, marks: [Text]) -> Bool {
@@ -58,14 +71,14 @@ fn Paper.has_any(self, track: Int, marks: [Text]) -> Bool {
 }
 
 fn Paper.is_worked(self, track: Int) -> Bool {
-  @requests.any(request => request.stage == :working and @has_any(track, request.marks))
+  @requests.any(request => request.stage == :working and @has_any(track, request.marks()))
 }
 
 // Takes cars off each track until none of these is left on it, and puts the others back. Returns
 // how many others there were.
 fn Paper.fetch(edit self, marks: [Text]) -> Int {
   var moved = 0
-  for track in 0..2 {
+  for track in 0..@tracks.size {
     var lead = List<PaperCar>()
     while @has_any(track, marks) {
       car = @tracks[track].remove(0)
@@ -79,6 +92,36 @@ fn Paper.fetch(edit self, marks: [Text]) -> Int {
   moved
 }
 
+fn Paper.in_the_way(self, marks: [Text]) -> Int {
+  var trial = Paper { tracks: @tracks }
+  trial.fetch(marks)
+}
+
+// The cars that a customer can ask for.
+fn Paper.free_cars(self, firm: Int) -> List<PaperCar> {
+  @tracks.flatten().filter(car => car.firm == firm and not @is_requested(car.mark))
+}
+
+// Every way of choosing `count` of these, with those that take the earliest ones first.
+fn choices(marks: [Text], count: Int) -> List<List<Text>> {
+  if count == 0 { return [[]] }
+  first = marks.first() else return []
+  choices(marks[1..], count - 1).map(rest => [copy first] + rest) + choices(marks[1..], count)
+}
+
+// Tries every way of adding `count` of `others` to the picks. A tie goes to the one with fewer from
+// the later tracks, and then to the cars that are nearest the front.
+fn Paper.cheapest(self, picks: [Text], others: [Text], count: Int) -> List<Text> {
+  ranked = choices(others, count).map(more => more + picks).sorted_by(marks => {
+    taken = @tracks.map(track => track.count(car => marks.has(car.mark)))
+    (@in_the_way(marks), taken[2], taken[1])
+  })
+
+  copy ranked[0]
+}
+
+// ## The steps
+
 // Makes the call, and expects a refusal in words unless the paper allows it.
 fn goes_through(is_allowed: Bool, call: fn() fails calls.CallError) -> Bool {
   call() catch refusal {
@@ -90,15 +133,15 @@ fn goes_through(is_allowed: Bool, call: fn() fails calls.CallError) -> Bool {
   true
 }
 
-fn Paper.arrive(edit self, real: Real, track: Int, firm: Int) {
+fn Paper.arrive(edit self, real: Real, track: Int, firm: Int, kind: Kind) {
   @arrivals += 1
   mark: Text = "CAR {@arrivals}"
   has_room = @tracks[track].size < capacity and not @is_worked(track)
   if goes_through(
     has_room,
-    () => bring_in(real.boss, real.tracks[track], real.firms[firm].id, :boxcar, [copy mark]),
+    () => bring_in(real.boss, real.tracks[track], real.firms[firm].id, kind, [copy mark]),
   ) {
-    @tracks[track].insert(0, PaperCar { mark, firm })
+    @tracks[track].insert(0, PaperCar { mark, kind, firm })
   }
 }
 
@@ -113,16 +156,32 @@ fn Paper.depart(edit self, real: Real, track: Int) {
   }
 }
 
-fn Paper.ask(edit self, real: Real, firm: Int, bits: u8) {
-  var marks = List<Text>()
-  for i, car in @tracks.flatten().filter(it => it.firm == firm and not @is_requested(it.mark)) {
-    if (bits >> (i % 8)) & 1 == 1 { marks.push(car.mark) }
+// The server is sent the paper's own quote, and so has to come to the same cars and fee. For an
+// order that can't be met, it's the quote that a careless server would give.
+fn Paper.ask(edit self, real: Real, firm: Int, order: Order) {
+  free = @free_cars(firm)
+  others = free
+    .filter(car => order.any_of?.kind == car.kind and not order.picks.has(car.mark))
+    .map(car => copy car.mark)
+  count = order.any_of?.count else 0
+  marks = @cheapest(order.picks, others, min(count, others.size))
+  quote = Quote {
+    cars: @tracks.flatten().filter(car => marks.has(car.mark)).map(car => car.shown()),
+    moved: @in_the_way(marks),
+    rate: in_dollars(@rate),
   }
 
-  if marks.is_empty() { return }
-  number = real.firms[firm].clerk.send(placing(real.firms[firm], Order { picks: marks }))
-  var trial = copy self
-  @requests.push(PaperRequest { firm, number, rate: @rate, quoted: trial.fetch(marks), marks })
+  can_be_met = not marks.is_empty()
+    and count <= others.size
+    and order.picks.all(mark => free.any(car => car.mark == mark))
+  number = @requests.count(request => request.firm == firm) + 1
+  placing = Server.requests.place(real.firms[firm].id, order, Seen.of(quote), "")
+  if goes_through(can_be_met, () => {
+    given = real.firms[firm].clerk.send(placing)
+    expect given == number
+  }) {
+    @requests.push(PaperRequest { firm, number, quote, rate: @rate })
+  }
 }
 
 fn Paper.act(edit self, real: Real, at: Int, action: Action) {
@@ -130,7 +189,7 @@ fn Paper.act(edit self, real: Real, at: Int, action: Action) {
   (boss, id, number) = (real.boss, real.firms[request.firm].id, request.number)
   attempt = boss.send(Server.work.sheet(id, number)).attempt
     else work.Attempt { customer_id: id, number, started_at: Moment.epoch() }
-  is_clear = [0, 1].all(track => not (@has_any(track, request.marks) and @is_worked(track)))
+  is_clear = [0, 1, 2].all(track => not (@has_any(track, request.marks()) and @is_worked(track)))
   (is_waiting, is_working) = (request.stage == :waiting, request.stage == :working)
   is_done = match action {
     :start => goes_through(is_waiting and is_clear, () => boss.send(Server.work.start(id, number)))
@@ -143,20 +202,38 @@ fn Paper.act(edit self, real: Real, at: Int, action: Action) {
   @requests[at].stage = match action {
     :start => :working
     :stop => :waiting
-    else => :ended
-  }
-
-  if action == :finish {
-    moved = @fetch(request.marks)
-    @owed[request.firm] += request.rate * min(request.quoted, moved)
+    :cancel => :canceled
+    :finish => {
+      moved = @fetch(request.marks())
+      dollars = request.rate * min(request.quote.moved, moved)
+      @owed[request.firm] += dollars
+      :done(moved, dollars)
+    }
   }
 }
 
 fn Paper.apply(edit self, real: Real, step: Step) {
   match step {
-    :arrive(track, firm) => @arrive(real, track, firm)
+    :arrive(track, firm, kind) => @arrive(real, track, firm, kinds[kind])
     :depart(track) => @depart(real, track)
-    :ask(firm, bits) => @ask(real, firm, bits)
+    :ask(firm, bits) => {
+      var picks = List<Text>()
+      for i, car in @free_cars(firm) {
+        if (bits >> (i % 8)) & 1 == 1 { picks.push(car.mark) }
+      }
+
+      @ask(real, firm, Order { picks })
+    }
+    :ask_any(firm, kind, count, also) => {
+      standing = @tracks.flatten()
+      picks: List<Text> = if also is some(which) and not standing.is_empty() {
+        [copy standing[Int(which) % standing.size].mark]
+      } else {
+        []
+      }
+
+      @ask(real, firm, Order { picks, any_of: AnyOf { kind: kinds[kind], count } })
+    }
     :act(which, action) => if not @requests.is_empty() {
       @act(real, Int(which) % @requests.size, action)
     }
@@ -169,29 +246,79 @@ fn Paper.apply(edit self, real: Real, step: Step) {
 
 fn in_dollars(amount: Int) -> money.Rate { money.Usd.units(amount * 100) }
 
+// ## What each person sees
+
 fn Paper.compare(self, real: Real) {
-  for i in 0..2 {
-    expect marks_on(real.boss, real.tracks[i]) == @tracks[i].map(car => copy car.mark)
-    statement = real.boss.send(Server.charges.of_customer(real.firms[i].id, none))
-    expect statement.charges.sum(charge => charge.fee).units == @owed[i] * 100
+  expect real.boss.send(Server.yard.all_tracks()).map(
+    track => (
+      track.is_worked,
+      track.cars.map(car => PaperCar {
+        mark: car.mark,
+        kind: car.kind,
+        firm: real.firms.find_where(firm => firm.id == car.customer_id) else -1,
+      }),
+    )
+  ) == [0, 1, 2].map(track => (@is_worked(track), copy @tracks[track]))
+
+  for at, firm in real.firms {
+    expect firm.clerk.send(Server.portal.view_of(firm.id)) == @view_of(at)
+    statement = firm.clerk.send(Server.charges.of_customer(firm.id, none))
+    expect statement.charges.sum(charge => charge.fee).units == @owed[at] * 100
+    compare_requests(firm, @requests.filter(request => request.firm == at))
   }
 }
 
-test "the server agrees with a yard that's kept on paper" (steps: [Step; 30]) with scenarios {
+fn Paper.view_of(self, firm: Int) -> Holdings {
+  var views = List<TrackView>()
+  for at, track in @tracks {
+    spots = track.map(car => if car.firm != firm {
+      Spot.space
+    } else if @is_requested(car.mark) {
+      Spot.requested(car.shown())
+    } else {
+      Spot.own(car.shown())
+    })
+
+    if spots.any(spot => spot != :space) { views.push(TrackView { name: track_names[at], spots }) }
+  }
+
+  Holdings { customer: firm_names[firm], rate: in_dollars(@rate), tracks: views }
+}
+
+// The open ones come first, from the oldest, and then a page of the rest, from the newest.
+fn compare_requests(firm: Firm, made: [PaperRequest]) {
+  listed = requests_of(firm)
+  ended = made.filter(request => not request.is_open()).reversed()
+  expected = made.filter(request => request.is_open()) + ended[..min(ended.size, 20)]
+  expect (listed.open + listed.ended).map(
+    shown => (shown.number, copy shown.quote, stage_of(shown.progress))
+  ) == expected.map(request => (request.number, copy request.quote, request.stage))
+}
+
+fn stage_of(progress: requests.Progress) -> Stage {
+  match progress {
+    :waiting => :waiting
+    :working => :working
+    :done(_, moved, fee) => :done(moved, fee.units / 100)
+    :canceled(..) => :canceled
+  }
+}
+
+test "the server agrees with a yard that's kept on paper" (steps: [Step; 40]) with scenarios {
   set_time_limit(2m)
   play(() => {
     boss = signed_in("admin")
-    firms: List<Firm> = [add_firm(boss, "Grain", "ann"), add_firm(boss, "Oil", "bo")]
-    real = Real {
-      tracks: [add_track(boss, "East", capacity), add_track(boss, "West", capacity)],
-      firms,
-      boss,
-    }
+    firms: List<Firm> = [add_firm(boss, firm_names[0], "ann"), add_firm(boss, firm_names[1], "bo")]
 
+    // The last track is added first, so that only their names can put them in order.
+    track_ids = track_names.reversed().map(name => add_track(boss, name, capacity)).reversed()
+    real = Real { tracks: track_ids, firms, boss }
     var paper = Paper {}
-    for i in 0..8 { paper.arrive(real, i % 2, i / 2 % 2) }
-    for step in steps { paper.apply(real, step) }
-    paper.compare(real)
+    for i in 0..15 { paper.arrive(real, i % 3, i / 2 % 2, kinds[i % 5 / 2]) }
+    for step in steps {
+      paper.apply(real, step)
+      paper.compare(real)
+    }
 
     // Every request that's still open is then worked, so that each quote is checked.
     for at in 0..paper.requests.size { paper.act(real, at, :finish) }
