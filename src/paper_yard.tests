@@ -8,6 +8,7 @@ import /share/money
 import /share/quotes { AnyOf, Order, Quote }
 import ./account { signed_in }
 import ./charges
+import ./corrections { CarDetails }
 import ./customers { Firm, add_firm }
 import ./gate { bring_in }
 import ./main { play }
@@ -16,6 +17,7 @@ import ./tracks { add_track }
 import ./work
 import ./yard
 import ./portal
+import ./logbook
 
 // There are two customers, three tracks and three types of car.
 type OneOfTwo = Int where 0 <= it <= 1
@@ -23,11 +25,16 @@ type OneOfThree = Int where 0 <= it <= 2
 type Few = Int where 1 <= it <= 3
 type Action = start | stop | finish | cancel
 
-// The bits of `cars` choose from the customer's cars. `also` chooses from anyone's, and `which`
-// chooses a request.
+// A corrected car keeps its mark, gets a new one, or is given that of some car in the yard.
+type Marking = same | fresh | like(car: u8)
+
+// The bits of `cars` choose from the customer's cars. `also` chooses from anyone's, `place` from a
+// track's, and `which` chooses a request.
 type Step =
   | arrive(track: OneOfThree, firm: OneOfTwo, kind: OneOfThree)
   | depart(track: OneOfThree)
+  | strike_out(track: OneOfThree)
+  | correct(track: OneOfThree, place: u8, marking: Marking, firm: OneOfTwo, kind: OneOfThree)
   | ask(firm: OneOfTwo, cars: u8)
   | ask_any(firm: OneOfTwo, kind: OneOfThree, count: Few, also: u8?)
   | act(which: u8, action: Action)
@@ -50,12 +57,15 @@ fn PaperRequest.marks(self) -> List<Text> { @quote.cars.map(car => copy car.mark
 
 fn PaperRequest.is_open(self) -> Bool { @stage is :waiting | :working }
 
+data PaperLine { event: Text, mark: Text, kind: Text, track: Text, customer: Text }
+
 type Paper {
   tracks: List<List<PaperCar>> = [[], [], []],
   requests: List<PaperRequest> = [],
+  log: List<PaperLine> = [],
   rate: Int = 75,
   owed: List<Int> = [0, 0],
-  arrivals: Int = 0,
+  marks_used: Int = 0,
 }
 
 type Real { boss: TestClient, firms: List<Firm>, tracks: List<Text> }
@@ -74,6 +84,27 @@ fn Paper.is_worked(self, track: Int) -> Bool {
   @requests.any(request => request.stage == :working and @has_any(track, request.marks()))
 }
 
+fn Paper.new_mark(edit self) -> Text {
+  @marks_used += 1
+  "CAR {@marks_used}"
+}
+
+// The mark of some car in the yard, whoever's it is.
+fn Paper.some_mark(self, which: u8) -> Text? {
+  standing = @tracks.flatten()
+  if standing.is_empty() { none } else { copy standing[Int(which) % standing.size].mark }
+}
+
+fn Paper.note(edit self, event: Str, car: PaperCar, track: Int) {
+  @log.push(PaperLine {
+    event,
+    mark: car.mark,
+    kind: car.kind.label,
+    track: track_names[track],
+    customer: firm_names[car.firm],
+  })
+}
+
 // Takes cars off each track until none of these is left on it, and puts the others back. Returns
 // how many others there were.
 fn Paper.fetch(edit self, marks: [Text]) -> Int {
@@ -82,7 +113,7 @@ fn Paper.fetch(edit self, marks: [Text]) -> Int {
     var lead = List<PaperCar>()
     while @has_any(track, marks) {
       car = @tracks[track].remove(0)
-      if not marks.has(car.mark) { lead.push(car) }
+      if marks.has(car.mark) { @note("Fetched", car, track) } else { lead.push(car) }
     }
 
     moved += lead.size
@@ -134,26 +165,49 @@ fn goes_through(is_allowed: Bool, call: fn() fails calls.CallError) -> Bool {
 }
 
 fn Paper.arrive(edit self, real: Real, track: Int, firm: Int, kind: Kind) {
-  @arrivals += 1
-  mark: Text = "CAR {@arrivals}"
+  mark = @new_mark()
   has_room = @tracks[track].size < capacity and not @is_worked(track)
   if goes_through(
     has_room,
     () => bring_in(real.boss, real.tracks[track], real.firms[firm].id, kind, [copy mark]),
   ) {
     @tracks[track].insert(0, PaperCar { mark, kind, firm })
+    @note("Arrived", copy @tracks[track][0], track)
   }
 }
 
-fn Paper.depart(edit self, real: Real, track: Int) {
-  mark = @tracks[track].first()?.mark else ""
-  is_free = mark != "" and not @is_requested(mark) and not @is_worked(track)
-  if goes_through(
-    is_free,
-    () => real.boss.send(Server.gate.depart(real.tracks[track], Seen.of(mark))),
-  ) {
-    _ = @tracks[track].remove(0)
+fn Paper.remove_front(edit self, real: Real, track: Int, was_there: Bool) {
+  mark: Text = @tracks[track].first()?.mark else ""
+  (id, front) = (real.tracks[track], Seen.of(mark))
+  call = if was_there {
+    Server.gate.depart(id, front)
+  } else {
+    Server.corrections.strike_out(id, front)
   }
+
+  is_free = mark != "" and not @is_requested(mark) and not @is_worked(track)
+  if goes_through(is_free, () => real.boss.send(call)) {
+    car = @tracks[track].remove(0)
+    @note(if was_there { "Departed" } else { "Struck out" }, car, track)
+  }
+}
+
+fn Paper.correct(edit self, real: Real, track: Int, at: Int, right: PaperCar) {
+  wrong = copy @tracks[track][at]
+  is_taken = right.mark != wrong.mark and @tracks.flatten().any(car => car.mark == right.mark)
+  is_free = not @is_requested(wrong.mark) and not @is_worked(track)
+  change = Edit.of(real.details(wrong), real.details(right))
+  call = Server.corrections.correct(real.tracks[track], wrong.mark, change)
+  if goes_through(right == wrong or (is_free and not is_taken), () => { _ = real.boss.send(call) })
+      and right != wrong {
+    @note("Struck out", wrong, track)
+    @note("Entered as a correction", right, track)
+    @tracks[track][at] = right
+  }
+}
+
+fn Real.details(self, car: PaperCar) -> CarDetails {
+  CarDetails { mark: car.mark, kind: car.kind, customer_id: @firms[car.firm].id }
 }
 
 // The server is sent the paper's own quote, and so has to come to the same cars and fee. For an
@@ -215,7 +269,18 @@ fn Paper.act(edit self, real: Real, at: Int, action: Action) {
 fn Paper.apply(edit self, real: Real, step: Step) {
   match step {
     :arrive(track, firm, kind) => @arrive(real, track, firm, kinds[kind])
-    :depart(track) => @depart(real, track)
+    :depart(track) => @remove_front(real, track, was_there: true)
+    :strike_out(track) => @remove_front(real, track, was_there: false)
+    :correct(track, place, marking, firm, kind) => if not @tracks[track].is_empty() {
+      at = Int(place) % @tracks[track].size
+      mark = match marking {
+        :same => copy @tracks[track][at].mark
+        :fresh => @new_mark()
+        :like(which) => @some_mark(which) else panic("this track has a car")
+      }
+
+      @correct(real, track, at, PaperCar { mark, kind: kinds[kind], firm })
+    }
     :ask(firm, bits) => {
       var picks = List<Text>()
       for i, car in @free_cars(firm) {
@@ -225,9 +290,8 @@ fn Paper.apply(edit self, real: Real, step: Step) {
       @ask(real, firm, Order { picks })
     }
     :ask_any(firm, kind, count, also) => {
-      standing = @tracks.flatten()
-      picks: List<Text> = if also is some(which) and not standing.is_empty() {
-        [copy standing[Int(which) % standing.size].mark]
+      picks: List<Text> = if also is some(which) and @some_mark(which) is some(mark) {
+        [copy mark]
       } else {
         []
       }
@@ -260,12 +324,26 @@ fn Paper.compare(self, real: Real) {
     )
   ) == [0, 1, 2].map(track => (@is_worked(track), copy @tracks[track]))
 
+  expect lines_of(real.boss.send(Server.logbook.of_yard(none))) == @log
+
   for at, firm in real.firms {
+    expect lines_of(firm.clerk.send(Server.logbook.of_customer(firm.id, none)))
+      == @log.filter(line => line.customer == firm_names[at])
     expect firm.clerk.send(Server.portal.view_of(firm.id)) == @view_of(at)
     statement = firm.clerk.send(Server.charges.of_customer(firm.id, none))
     expect statement.charges.sum(charge => charge.fee).units == @owed[at] * 100
     compare_requests(firm, @requests.filter(request => request.firm == at))
   }
+}
+
+fn lines_of(page: logbook.LogPage) -> List<PaperLine> {
+  page.lines.map(it => PaperLine {
+    event: it.event,
+    mark: it.mark,
+    kind: it.kind,
+    track: it.track,
+    customer: it.customer,
+  })
 }
 
 fn Paper.view_of(self, firm: Int) -> Holdings {
@@ -304,7 +382,7 @@ fn stage_of(progress: requests.Progress) -> Stage {
   }
 }
 
-test "the server agrees with a yard that's kept on paper" (steps: [Step; 40]) with scenarios {
+test "the server agrees with a yard that's kept on paper" (steps: [Step; 50]) with scenarios {
   set_time_limit(2m)
   play(() => {
     boss = signed_in("admin")
