@@ -2,6 +2,7 @@ import calls { Edit, Seen }
 import server/access_test { Customer }
 import server/scenarios { TestClient, anonymous }
 import server/two_worlds
+import /share/cars { Car }
 import /share/quotes { AnyOf, Order }
 import ./account { joined, signed_in }
 import ./corrections { CarDetails }
@@ -10,9 +11,9 @@ import ./gate { Arrival, bring_in }
 import ./main { play }
 import ./people { invited }
 import ./requests { any_hoppers, ask_for, placing }
-import ./sample_yard { sample_yard }
+import ./sample_yard { Sample, sample_yard }
 import ./tracks { add_track }
-import ./work { begin }
+import ./work { begin, carry_out }
 
 // This fails if a customer can see or change what's another's, or use what's only for yardmasters.
 // It finds each export by itself.
@@ -24,8 +25,8 @@ test "each route keeps customers apart" with scenarios {
   ])
 }
 
-// Each of the next three plays a scene twice, changing only a secret, and fails if any route then
-// sends an outsider something different.
+// Each test of what someone can tell plays a scene twice, changing only a secret, and fails if any
+// route then sends an outsider something different.
 test "a customer can't tell the mark, type or owner of the car in front of theirs" with scenarios {
   set_time_limit(5m)
   two_worlds.run(play, worlds => {
@@ -45,23 +46,100 @@ test "a customer can't tell the mark, type or owner of the car in front of their
 
     any_boxcar = Order { any_of: AnyOf { kind: :boxcar, count: 1 } }
     _ = grain.clerk.send(placing(grain, any_boxcar))
-    guess = Seen.of(quotes.Quote { cars: [], moved: 0, rate: 75 })
-    _ = grain.clerk.post_call(Server.requests.place(grain.id, Order { picks: ["DO 6"] }, guess, ""))
+    pry(sample, track_id, "DO 6")
   })
 }
 
-test "a customer can't tell that another has asked for a car" with scenarios {
+type Stage = waiting | worked | canceled
+
+// Oil's DO 2 is between two of Grain's cars, so the crew sets one of those aside.
+test "a customer can't tell that another's request is waiting, being worked or canceled"
+    with scenarios {
+  set_time_limit(5m)
+  stage: Stage = each(:waiting, :worked, :canceled)
+  two_worlds.run(play, worlds => {
+    sample = sample_yard()
+    (boss, oil) = (sample.boss, sample.oil)
+    asking = placing(oil, Order { picks: ["DO 1", "DO 2"] })
+    _ = worlds.secretly(owner: oil.clerk, outsiders: [copy sample.grain.clerk], () => {
+      asked = oil.clerk.post_call(asking)
+      match stage {
+        :waiting => {}
+        :worked => boss.send(Server.work.tick(begin(boss, oil, 1), 2))
+        :canceled => oil.clerk.send(Server.requests.cancel(oil.id, 1, "Sold elsewhere"))
+      }
+
+      asked
+    })
+
+    pry(sample, sample.tracks[0], "DO 1")
+  })
+}
+
+// Either way, one of the two spaces at the front of Track 2 goes. Only the fetch has a fee.
+test "a customer can't tell whether another's car was fetched, or another departed or was struck out"
+    with scenarios {
+  set_time_limit(5m)
+  was_there = each(true, false)
+  two_worlds.run(play, worlds => {
+    sample = sample_yard()
+    (boss, oil, track_id) = (sample.boss, sample.oil, sample.tracks[1])
+    _ = worlds.secretly_either(
+      owner: oil.clerk,
+      outsiders: [copy sample.grain.clerk],
+      () => boss.post_call(Server.work.finish(begin(boss, oil, ask_for(oil, ["DO 4"])))),
+      () => boss.post_call(
+        if was_there {
+          Server.gate.depart(track_id, Seen.of("DO 3"))
+        } else {
+          Server.corrections.strike_out(track_id, Seen.of("DO 3"))
+        }
+      ),
+    )
+
+    pry(sample, track_id, "DO 3")
+    carry_out(boss, sample.grain, ask_for(sample.grain, ["PG 22"]))
+  })
+}
+
+test "a customer can't tell that another's car was given a new mark, type and owner"
+    with scenarios {
   set_time_limit(5m)
   two_worlds.run(play, worlds => {
     sample = sample_yard()
-    asking = placing(sample.oil, Order { picks: ["DO 1"] })
+    (boss, track_id) = (sample.boss, sample.tracks[0])
+    lumber_id = boss.send(Server.customers.add("Northwoods Lumber"))
+    change = Edit.of(
+      CarDetails { mark: "DO 1", kind: :tank_car, customer_id: sample.oil.id },
+      CarDetails { mark: "NW 7", kind: :covered_hopper, customer_id: lumber_id },
+    )
     _ = worlds.secretly(
       owner: sample.oil.clerk,
       outsiders: [copy sample.grain.clerk],
-      () => sample.oil.clerk.post_call(asking),
+      () => boss.post_call(Server.corrections.correct(track_id, "DO 1", change)),
     )
-    _ = ask_for(sample.grain, ["PG 11"])
+
+    pry(sample, track_id, "NW 7")
+    carry_out(boss, sample.grain, ask_for(sample.grain, ["PG 12"]))
   })
+}
+
+// Grain's clerk goes after a car that may be at the front of this track, and after Oil's first
+// request. Then they make and cancel a request of their own, and leave another waiting.
+fn pry(sample: Sample, track_id: Str, mark: Text) {
+  (grain, clerk) = (sample.grain, sample.grain.clerk)
+  guess = Seen.of(quotes.Quote { cars: [Car { mark, kind: :tank_car }], moved: 0, rate: 75 })
+  for customer_id in [copy grain.id, copy sample.oil.id] {
+    _ = clerk.post_call(Server.requests.place(customer_id, Order { picks: [copy mark] }, guess, ""))
+  }
+
+  _ = clerk.post_call(Server.requests.cancel(sample.oil.id, 1, ""))
+  _ = clerk.post_call(Server.gate.depart(track_id, Seen.of(mark)))
+  _ = clerk.post_call(Server.corrections.strike_out(track_id, Seen.of(mark)))
+
+  number = clerk.send(placing(grain, any_hoppers(2)))
+  clerk.send(Server.requests.cancel(grain.id, number, ""))
+  _ = ask_for(grain, ["PG 11"])
 }
 
 test "only staff can tell what a member's email address is" with scenarios {
