@@ -21,10 +21,17 @@ pub fn viewer(db: State, user: User, customer_id: Str) -> Viewer {
       and (user.role >= Role.yardmaster.rank() or db.employers.row(user.id) == customer_id)
   }
 
+  claim succeeds == may_view(db, user, customer_id)
+
   if not is_yardmaster(user) and employer_of(db, user) != customer_id { fail calls.not_found() }
   stored = db.customers.get(customer_id) else fail calls.not_found()
   customer = stored.read(private_rows.read_as(customer_id)) else fail calls.not_found()
   Viewer { customer_id, customer_name: customer.name }
+}
+
+pub spec fn may_view(db: State, user: User, customer_id: Str) -> Bool {
+  db.customers.row(customer_id)?.owner == customer_id
+    and (user.role >= Role.yardmaster.rank() or db.employers.row(user.id) == customer_id)
 }
 
 // Returns none if the row is another customer's.

@@ -60,6 +60,10 @@ pub TrackIndexes is store.Indexes<Text, Track> {
         == ((old self).mark.has(key) or any car in track.cars { opened(car).mark == key })
     }
 
+    claim every key: Text {
+      @owner.has(key) == ((old self).owner.has(key) or any car in track.cars { car.owner == key })
+    }
+
     @name.add_unique(name_key(track.name))
     for stored in track.cars {
       @mark.add_unique(stored.read_for_index(@mark).mark)
