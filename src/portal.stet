@@ -55,11 +55,11 @@ pub spec fn shows_yard(db: State, customer_id: Str, shown: Holdings) -> Bool {
     }
 }
 
-spec fn is_used_by(track: Track, customer_id: Str) -> Bool {
+pub spec fn is_used_by(track: Track, customer_id: Str) -> Bool {
   any stored in track.cars { stored.owner == customer_id }
 }
 
-spec fn shows_track(db: State, customer_id: Str, track: Track, view: TrackView) -> Bool {
+pub spec fn shows_track(db: State, customer_id: Str, track: Track, view: TrackView) -> Bool {
   view.name == track.name
     and view.spots.size == track.cars.size
     and every at in 0..track.cars.size {
@@ -70,7 +70,7 @@ spec fn shows_track(db: State, customer_id: Str, track: Track, view: TrackView) 
 spec fn shows_car(db: State, customer_id: Str, stored: StoredCar, spot: Spot) -> Bool {
   match spot {
     :space => stored.owner != customer_id
-    :own(car) => stored == Private(customer_id, car) and not db.is_requested(car.mark)
-    :requested(car) => stored == Private(customer_id, car) and db.is_requested(car.mark)
+    :own(car) => stored == Private(customer_id, car) and not db.is_asked_for(car.mark)
+    :requested(car) => stored == Private(customer_id, car) and db.is_asked_for(car.mark)
   }
 }

@@ -44,6 +44,10 @@ pub RequestIndexes is store.Indexes<RequestKey, Private<Request>> {
           or (opened(stored).status is :working(crew) and crew.track_ids.has(id)))
     }
 
+    claim every mark: Text {
+      @mark.has(mark) == ((old self).mark.has(mark) or asks_for(opened(stored), mark))
+    }
+
     request = stored.read_for_index(@mark)
     if request.status is :done(receipt) {
       @done_at.add(receipt.at)
@@ -60,7 +64,23 @@ pub RequestIndexes is store.Indexes<RequestKey, Private<Request>> {
   }
 }
 
-pub fn State.is_requested(self, mark: Str) -> Bool { @requests.count_by(it => it.mark, mark) > 0 }
+pub fn State.is_requested(self, mark: Str) -> Bool {
+  claim result == @is_asked_for(mark)
+
+  @requests.count_by(it => it.mark, mark) > 0
+}
+
+// Whether any open request names this car.
+pub spec fn State.is_asked_for(self, mark: Str) -> Bool {
+  any key: RequestKey {
+    @requests.row(key) is some(stored) and asks_for(opened(stored), mark)
+  }
+}
+
+spec fn asks_for(request: Request, mark: Str) -> Bool {
+  request.status is :waiting | :working(_)
+    and any car in request.terms.quote.cars { car.mark == mark }
+}
 
 pub fn State.is_worked(self, track_id: Str) -> Bool {
   @requests.count_by(it => it.worked_track, track_id) > 0

@@ -2,6 +2,7 @@
 import calls { Seen }
 import server/backend { Tx, User }
 import server/private_rows { Private }
+import /share/holdings { Holdings }
 import /share/money { Usd }
 import /share/quotes { AnyOf, Order, Quote }
 import ./access { Viewer }
@@ -85,6 +86,19 @@ export mutation place(
   agreed: Seen<Quote>,
   note: Note,
 ) -> Int {
+  // What's saved is the quote that the customer saw.
+  claim if succeeds {
+    db.requests.row((customer_id, result)) is some(stored)
+      and state.quote_in(stored) == agreed.value
+  }
+
+  // It fills their order from the cars that they have in the yard, as cheaply as can be.
+  claim if succeeds {
+    any shown: Holdings {
+      portal.shows_yard((old db), customer_id, shown) and quotes.is_best(shown, order, agreed.value)
+    }
+  }
+
   viewer = access.viewer(db, user, customer_id)
   plan = quotes.plan(portal.holdings_of(db, viewer), order) catch problem {
     fail calls.invalid(problem.message())

@@ -215,6 +215,8 @@ pub spec fn without(cars: [StoredCar], fetched: [Car]) -> [StoredCar] {
   cars.filter(stored => not is_fetched(stored, fetched))
 }
 
+pub spec fn quote_in(stored: Private<Request>) -> Quote { opened(stored).terms.quote }
+
 // Only the rules may call this, as the claim in main.stet says.
 fn opened<T: Copy + Owned>(stored: Private<T>) -> T {
   stored.read(private_rows.read_as(stored.owner)) else panic("its owner can read it")
