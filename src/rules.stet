@@ -42,6 +42,30 @@ fn has_no_repeated_mark(cars: [StoredCar]) -> Bool {
   Set.of(cars.map(stored => opened(stored).mark)).size == cars.size
 }
 
+// Whether each track has gained and lost just the cars that the new entries say it has.
+fn is_logged(before: State, after: State) -> Bool {
+  var unlogged = Map<(Text, Text, Car), Int>()  // by the track's name, the owner and the car
+  _ = after.tracks.all_changes(before.tracks, (_, old_track, new_track) => {
+    name = new_track?.name else ""
+    for (track, change) in [(old_track, -1), (new_track, 1)] {
+      for stored in cars_on(track) {
+        unlogged.get_or_insert((name, stored.owner, opened(stored)), 0) += change
+      }
+    }
+
+    true
+  })
+
+  _ = after.log.all_changes(before.log, (_, _, row) => {
+    stored = row else return true
+    entry = opened(stored)
+    unlogged.get_or_insert((entry.track, stored.owner, entry.car), 0) -= entry.event.change
+    true
+  })
+
+  unlogged.values().all(count => count == 0)
+}
+
 fn is_next_step(before: Private<Request>?, after: Private<Request>?) -> Bool {
   request = opened(after else return false)
   previous = opened(before else return request.status is :waiting)

@@ -194,9 +194,10 @@ pub State is saved_state.Stored {
     kept_log = tx.keeps_rule("the log is never edited", log.all_old_rows(before.log, _ => false))
     proved require kept_log
 
-    is_logged = tracks.total_change(before.tracks, track => track.cars.size)
-      == log.total_change(before.log, stored => opened(stored).event.change)
-    tx.guard_rule("the log accounts for the number of cars", is_logged)
+    tx.guard_rule(
+      "the log names each car that comes or goes, and its track",
+      is_logged(before, after),
+    )
 
     // ## Requests
 

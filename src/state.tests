@@ -12,30 +12,25 @@ fn sample_state() -> State {
   sample
 }
 
-// Replaces the cars on a track, from the front. Those whose marks begin with A are Grain's.
+// A boxcar, which is Grain's if its mark begins with A.
+fn car_marked(mark: Str) -> StoredCar {
+  Private(if mark.starts_with("A") { "grain" } else { "oil" }, Car { mark, kind: :boxcar })
+}
+
+// Replaces the cars on a track, from the front, and logs that.
 fn set_cars(edit db: State, marks: Str, track: Str = "east") {
-  cars = marks.words().list().map(mark => {
-    Private(if mark.starts_with("A") { "grain" } else { "oil" }, Car { mark, kind: :boxcar })
-  })
-
-  added = cars.size - cars_on(db.tracks.get(track)).size
-  for _ in 0..added.abs() {
-    set_entry(edit db, "{db.log.size()}", if added > 0 { :arrived } else { :departed })
-  }
-
+  cars = marks.words().list().map(car_marked)
+  for stored in cars_on(db.tracks.get(track)) { add_entry(edit db, :departed, stored, track) }
+  for stored in cars { add_entry(edit db, :arrived, stored, track) }
   db.tracks.put(track, Track { name: track, capacity: 9, cars })
 }
 
-fn set_entry(edit db: State, id: Str, event: Event, mark: Str = "A1") {
-  entry = Entry {
-    at: Moment.epoch(),
-    event,
-    car: Car { mark, kind: :boxcar },
-    track: "East",
-    by: "boss",
-  }
+fn entry_for(event: Event, stored: StoredCar, track: Str) -> Private<Entry> {
+  Private(stored.owner, Entry { at: Moment.epoch(), event, car: opened(stored), track, by: "boss" })
+}
 
-  db.log.put(id, Private("grain", entry))
+fn add_entry(edit db: State, event: Event, stored: StoredCar, track: Str) {
+  db.log.insert("{db.log.size()}", entry_for(event, stored, track))
 }
 
 // Returns the name of the rule that this edit breaks, or "" if it's allowed. "boss" is a
@@ -84,13 +79,38 @@ test "no two cars have the same mark" {
     == "no two cars have the same mark"
 }
 
-test "the log is never edited, and accounts for the number of cars" {
-  expect broken_rule("boss", db => set_entry(edit db, "0", :arrived, mark: "A9"))
+test "the log is never edited" {
+  expect broken_rule("boss", db => db.log.put("0", entry_for(:arrived, car_marked("A9"), "east")))
     == "the log is never edited"
   expect broken_rule("boss", db => db.log.remove("0")) == "the log is never edited"
-  rule = "the log accounts for the number of cars"
-  expect broken_rule("boss", db => set_entry(edit db, "new", :departed)) == rule
-  expect broken_rule("boss", db => db.tracks.put("east", Track { name: "East", capacity: 9 }))
+}
+
+// The rule that's broken if A1 leaves East, and this is what's logged.
+fn broken_by_entry(event: Event, stored: StoredCar, track: Str) -> Text {
+  broken_rule("boss", db => {
+    db.tracks.put("east", Track {
+      name: "east",
+      capacity: 9,
+      cars: [car_marked("B2"), car_marked("A3")],
+    })
+
+    add_entry(edit db, event, stored, track)
+  })
+}
+
+test "the log names each car that comes or goes, and its track" {
+  (rule, gone) = ("the log names each car that comes or goes, and its track", car_marked("A1"))
+  expect broken_by_entry(:departed, gone, "east") == ""
+  expect broken_by_entry(:arrived, gone, "east") == rule
+  expect broken_by_entry(:departed, gone, "north") == rule
+  another = each(
+    car_marked("A3"),
+    Private("oil", opened(gone)),
+    Private("grain", Car { mark: "A1", kind: :reefer }),
+  )
+  expect broken_by_entry(:departed, another, "east") == rule
+  expect broken_rule("boss", db => add_entry(edit db, :departed, gone, "east")) == rule
+  expect broken_rule("boss", db => db.tracks.put("east", Track { name: "east", capacity: 9 }))
     == rule
 }
 
