@@ -24,6 +24,7 @@ claim never uses private_rows.read_as except [
   access.Viewer.read,
   access.staff_read,
   state.State.rules,
+  state.State.invariants,
 ]
 
 fn main() {

@@ -1,5 +1,5 @@
-// The tests that `State.rules` applies to each changed row. They describe what may happen in a
-// yard, and share no code with the mutations that they check.
+// The tests that State's `rules` and `invariants` apply to each changed row. They describe what may
+// happen in a yard, and share no code with the mutations that they check.
 part of state
 
 fn cars_on(track: Track?) -> List<StoredCar> { track?.cars else [] }

@@ -171,6 +171,14 @@ pub State is saved_state.Stored {
       tx.keeps_rule("only a yardmaster works a request", is_yardmaster or is_work_untouched)
     proved require kept_work
 
+    // ## Customers
+
+    are_customers_kept =
+      customers.all_changes(before.customers, (id, _, stored) => stored?.owner == id)
+    kept_customers =
+      tx.keeps_rule("a customer isn't removed, and can read its own name", are_customers_kept)
+    proved require kept_customers
+
     // ## Tracks
 
     stays_while_used = tracks.all_changes(
@@ -184,10 +192,6 @@ pub State is saved_state.Stored {
       tracks.all_changes(before.tracks, (id, _, _) => keeps_track_order(before, after, id))
     kept_order = tx.keeps_rule("cars come and go in track order", is_in_order)
     proved require kept_order
-
-    are_marks_unique =
-      tracks.all_changes(before.tracks, (_, _, track) => has_no_repeated_mark(cars_on(track)))
-    tx.guard_rule("no two cars have the same mark", are_marks_unique)
 
     // ## The log
 
@@ -212,9 +216,6 @@ pub State is saved_state.Stored {
       are_fees_fair,
     )
     proved require kept_fees
-
-    are_cars_held = holds_requested_cars(before, after)
-    tx.guard_rule("a requested car is in the yard, and is that customer's", are_cars_held)
 
     are_quotes_right = requests.all_changes(
       before.requests,
@@ -263,5 +264,23 @@ pub State is saved_state.Stored {
       are_receipts_right,
     )
     proved require kept_receipts
+  }
+
+  // These run after every change too, and on all the rows that another release has saved.
+  fn invariants(before: State, after: State, edit checks: saved_state.Checks) {
+    State { customers, tracks, .. } = after
+
+    are_marks_unique =
+      tracks.all_changes(before.tracks, (_, _, track) => has_no_repeated_mark(cars_on(track)))
+    checks.guard_rule("no two cars have the same mark", are_marks_unique)
+
+    are_owners_known = tracks.all_changes(
+      before.tracks,
+      (_, _, track) => cars_on(track).all(stored => customers.has(stored.owner)),
+    )
+    checks.guard_rule("each car is one of the customers'", are_owners_known)
+
+    are_cars_held = holds_requested_cars(before, after)
+    checks.guard_rule("a requested car is in the yard, and is that customer's", are_cars_held)
   }
 }

@@ -6,6 +6,10 @@
 fn sample_state() -> State {
   var sample = State {}
   sample.tracks.insert("west", Track { name: "West", capacity: 9 })
+  for id in ["grain", "oil"] {
+    sample.customers.insert(id, Private(id, Customer { name: id }))
+  }
+
   sample.employers.insert("ann", "grain")
   set_cars(edit sample, "A1 B2 A3")
   set_cars(edit sample, "B6 A7 B8", track: "north")
@@ -59,6 +63,22 @@ test "only a yardmaster changes the yard" {
     == rule
 }
 
+test "a customer isn't removed, and can read its own name" {
+  (rule, renamed) =
+    ("a customer isn't removed, and can read its own name", Customer { name: "Corn" })
+  expect broken_rule("boss", db => db.customers.put("grain", Private("grain", renamed))) == ""
+  expect broken_rule("boss", db => db.customers.put("grain", Private("oil", renamed))) == rule
+  expect broken_rule("boss", db => db.customers.remove("grain")) == rule
+}
+
+test "each car is one of the customers'" {
+  stray = Private("nobody", Car { mark: "C1", kind: :boxcar })
+  expect broken_rule("boss", db => {
+    add_entry(edit db, :arrived, stray, "West")
+    db.tracks.put("west", Track { name: "West", capacity: 9, cars: [copy stray] })
+  }) == "each car is one of the customers'"
+}
+
 test "a track isn't removed while it holds cars" {
   expect broken_rule("boss", db => db.tracks.remove("east"))
     == "a track isn't removed while it holds cars"
@@ -77,6 +97,15 @@ test "cars come and go in track order" {
 test "no two cars have the same mark" {
   expect broken_rule("boss", db => set_cars(edit db, "B2 A1 B2 A3"))
     == "no two cars have the same mark"
+
+  // The store refuses a change that leaves two rows with a unique key.
+  tracks = sample_state().tracks
+  expect tracks.has_conflict("west", Track { name: "West", capacity: 9, cars: [car_marked("A1")] })
+  expect not tracks.has_conflict("west", Track {
+    name: "West",
+    capacity: 9,
+    cars: [car_marked("A9")],
+  })
 }
 
 test "the log is never edited" {
@@ -116,12 +145,17 @@ test "the log names each car that comes or goes, and its track" {
 
 // ## Requests
 
-// Saves Grain's first request. `quoted` is how many cars its quote charges for.
-fn set_request(edit db: State, marks: Str, status: Status = :waiting, quoted: Size = 2) {
+// A request of Grain's. `quoted` is how many cars its quote charges for.
+fn request_for(marks: Str, status: Status, quoted: Size = 2) -> Private<Request> {
   cars = marks.words().list().map(mark => Car { mark, kind: :boxcar })
   quote = Quote { cars, moved: quoted, rate: 75 }
   terms = Terms { quote, any_of: none, note: "", asked_by: "ann", asked_at: Moment.epoch() }
-  db.requests.put(("grain", 1), Private("grain", Request { terms, status }))
+  Private("grain", Request { terms, status })
+}
+
+// Saves Grain's first request.
+fn set_request(edit db: State, marks: Str, status: Status = :waiting, quoted: Size = 2) {
+  db.requests.put(("grain", 1), request_for(marks, status, quoted: quoted))
 }
 
 fn with_request(marks: Str, status: Status = :waiting) -> State {
@@ -158,7 +192,8 @@ test "a request keeps its terms, and ends once" {
 
 test "a requested car is in the yard, and is that customer's" {
   rule = "a requested car is in the yard, and is that customer's"
-  expect broken_rule("ann", db => set_request(edit db, each("B2", "A9"))) == rule
+  (mark, blockers): (Str, Size) = each(("B2", 1), ("A9", 0))
+  expect broken_rule("ann", db => set_request(edit db, mark, quoted: blockers)) == rule
   expect broken_rule("boss", db => set_cars(edit db, "B2 A3"), before: with_request("A1")) == rule
   expect broken_rule("boss", db => set_cars(edit db, "B2 A3"), before: with_request("A1", canceled))
     == ""
@@ -245,6 +280,18 @@ test "a crew holds just the tracks that its cars are on" {
   expect broken_by_start(
     each("", "east", "east west", "east north west", "east north east", "east north gone")
   ) == "a crew holds just the tracks that its cars are on"
+}
+
+// Whether the store would refuse a second request, beside one for A3.
+fn clashes(first: Status, marks: Str, second: Status) -> Bool {
+  with_request("A3", first).requests.has_conflict(("grain", 2), request_for(marks, second))
+}
+
+test "a car is in one open request, and a track has one crew" {
+  expect clashes(each(:waiting, working), "A1 A3", :waiting)
+  expect not clashes(each(canceled, done(2, 150)), "A1 A3", :waiting)
+  expect clashes(working, "A1", working)
+  expect not clashes(working, "A1", :waiting) and not clashes(working, "A7", working_on(["north"]))
 }
 
 test "a crew can't let go of a track partway" {
