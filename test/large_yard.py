@@ -1,5 +1,5 @@
 #!/usr/bin/env python3
-"""Fills the built server with 10,000 cars, and works the largest request that it takes by type."""
+"""Fills the built server with 10,000 cars, and works the largest request by type, and then one for all the rest."""
 import json, os, subprocess, tempfile, time, urllib.error, urllib.request, uuid
 
 URL = os.environ["URL"]
@@ -63,6 +63,18 @@ def check():
     assert sum(len(track["moves"]) for track in sheet["list"]) == WANTED + 2 * 3
     timed("work/finish", attempt=sheet["attempt"])
     assert sum(len(track["cars"]) for track in call("yard/all_tracks")) == TRACKS * LENGTH - WANTED
+
+    # Every hopper that's left is picked, so each tank car that's in front of one is moved.
+    gone = {car["mark"] for car in cars}
+    picks = [mark for track in hoppers for mark in track if mark not in gone]
+    tank_cars = TRACKS * (TRACKS + 1) // 2
+    moved = tank_cars - 2  # The last track but one has no hoppers left behind its two.
+    agreed = {"cars": [{"mark": mark, "kind": "covered_hopper"} for mark in picks], "moved": moved, "rate": 75}
+    number = timed("requests/place", customer_id=grain, order={"picks": picks}, agreed=agreed, note="")
+    timed("work/start", customer_id=grain, number=number)
+    timed("work/finish", attempt=timed("work/sheet", customer_id=grain, number=number)["attempt"])
+    assert sum(len(track["cars"]) for track in call("yard/all_tracks")) == tank_cars
+    assert [charge["moved"] for charge in call("charges/of_yard", month=None)["charges"]][-1] == moved
     timed("logbook/of_yard", month=None)
 
 
