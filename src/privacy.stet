@@ -1,4 +1,5 @@
-// Proves that a customer's view of the yard doesn't depend on anyone else's cars. Nothing calls this.
+// Proves that a customer's view of the yard doesn't depend on anyone else's cars. Nothing calls
+// this.
 import server/backend { User }
 import /share/holdings { Holdings, TrackView }
 import ./portal

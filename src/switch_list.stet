@@ -13,6 +13,17 @@ pub data TrackWork { track: YardTrack, wanted: List<Bool>, moves: List<Move> }
 
 // The tracks are worked one after another, in this order. There are none once a request has ended.
 pub fn for_request(staff: Staff, db: State, request: Request) -> List<TrackWork> {
+  claim if succeeds and request.status is :working(crew) {
+    is_list_for(db, crew.track_ids, request.terms.quote.cars, result)
+  }
+
+  claim if succeeds and request.status is :waiting {
+    any ids: List<Text> {
+      db.are_tracks_for(ids, request.terms.quote.cars)
+        and is_list_for(db, ids, request.terms.quote.cars, result)
+    }
+  }
+
   cars = request.terms.quote.cars
   match request.status {
     :waiting => on_tracks(staff, db, tracks_for(db, cars), cars)
@@ -40,9 +51,7 @@ fn in_name_order(db: State, ids: [Text]) -> List<Text> {
 }
 
 fn on_tracks(staff: Staff, db: State, ids: [Text], cars: [Car]) -> List<TrackWork> {
-  claim if succeeds {
-    result.size == ids.size and every i in 0..ids.size { is_work_on(db, ids[i], cars, result[i]) }
-  }
+  claim if succeeds { is_list_for(db, ids, cars, result) }
 
   marks = Set.of(cars.map(car => copy car.mark))
   var list = List<TrackWork>()
@@ -56,6 +65,10 @@ fn on_tracks(staff: Staff, db: State, ids: [Text], cars: [Car]) -> List<TrackWor
   }
 
   list
+}
+
+spec fn is_list_for(db: State, ids: [Text], cars: [Car], list: [TrackWork]) -> Bool {
+  list.size == ids.size and every i in 0..ids.size { is_work_on(db, ids[i], cars, list[i]) }
 }
 
 // Whether `work` shows this track as it's saved, with the moves that get just these cars off it.
