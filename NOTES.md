@@ -37,6 +37,7 @@ The brief leaves these open. Each says what the app does today.
 - A track never holds more cars than it has room for, and isn't removed while it holds any.
 - No two cars in the yard have the same reporting mark.
 - While a crew works a track, nothing else changes it, and no other crew works it.
+- A crew holds just the tracks that its request's cars are on. When it's done, those cars have left.
 
 **Fees**
 - A blocking car is charged once per request, and never if it's also being fetched.
@@ -50,7 +51,7 @@ The brief leaves these open. Each says what the app does today.
 - Only my own people and the yardmasters can ask for my cars, or see or cancel my requests.
 - A car is in at most one open request, and stays in the yard, as mine, until that ends.
 - Only a yardmaster changes the tracks, the customers or the fee, or starts or finishes work.
-- The log is never edited.
+- The log names each car that comes or goes, and is never edited.
 
 ## Other rules that a user would notice
 - The fee starts at $75 for each car moved aside, and can be from $0 to $10,000. It's in US dollars.

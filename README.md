@@ -20,31 +20,56 @@ Open http://127.0.0.1:8081 and sign in as that admin. Add a track and a customer
     stet accept             # records the saved types, after they change
 
 ## What's proved
-About the calculations, for every yard:
+The proofs are about calls that return, and take Stet's libraries on trust, including the store and its indexes. None is about the page.
+
+**Quotes,** for every yard and order:
 - A quote counts each car that's in the way once, and never counts one that's being fetched.
-- When a customer asks for any cars of a type, no other choice of their available cars would move fewer, given the cars that they also picked.
-- On each track, a crew can make every move in the list. That takes out just the wanted cars, and leaves the rest in their original order.
-- The charge is the quoted rate times the cars quoted or the cars moved, whichever is fewer.
+- It names each car that was picked, as many more of the type as were asked for, and no others. They're all the customer's own, and in no open request.
+- No other choice of the customer's available cars would move fewer, given the cars that they picked. Which one wins a tie is only tested.
+- An order gets a quote unless it's empty or asks for cars that aren't available. That the server then accepts the request is only tested.
+- A request is saved with the quote that the customer agreed to, and that's the cheapest for the tracks as they stand.
 
-Those proofs speak of positions on a track. The code around them is only tested: finding the customer's tracks, accepting a valid order, turning positions into marks, passing a request's cars to the list of moves, and saving the right charge.
+**The list of moves.** On each of a request's tracks, a crew can make every move. That takes out just the request's cars, and leaves the rest in their original order. Putting that list on the crew's sheet, the order of its tracks and the ticks are only tested.
 
-About saved data, for every mutation:
+**Saved data,** for every mutation:
 - Only a yardmaster or an admin changes the tracks, the customers, who works for them or the rate, or works a request.
 - Only they and a customer's own people make or cancel that customer's requests.
 - A request's cars and price never change, it can't be canceled while it's being worked, and once it has ended it stays as it is.
-- No charge is more than its quote, or than the rate times the number of moved cars that's saved with it. That this number is right is only tested.
-- A track isn't removed while it holds cars, and the log is never edited.
+- Cars come and go at the front of a track, or one car's record is replaced where it stands.
+- A crew takes the tracks that its request's cars are on, and no others, and holds them until it stops or finishes.
+- A worked track stays as it is until the request is finished. It then loses just the request's cars, and the rest keep their order.
+- A receipt counts the other cars that stood in front of the request's cars on those tracks, each once. The charge is the quoted rate times that count or the quoted one, whichever is less. Listing the charges by month is only tested.
+- A track isn't removed while it holds cars, a customer isn't removed, and the log is never edited.
 
-About privacy: on a customer's tracks, another's car always becomes a space, and only a yardmaster, an admin or one of a customer's own people gets a view of that customer. The compiler checks that only src/access.stet and the rules can look inside a customer's rows. That doesn't cover the indexes, which hold copies of marks and customers' names.
+A server that refused everything would keep those rules too. That valid arrivals, corrections and work are accepted, and do what was asked, is only tested.
 
-## What's checked as it runs, and what's only tested
-These are checked at every save, which is refused if one is broken: cars come and go in track order, a worked track loses only the fetched cars, no track is over its capacity or has two crews, no mark is in the yard twice, and a requested car is its customer's, stays in the yard and is in one open request.
+**Privacy:**
+- A customer's view of the yard is given to a yardmaster, an admin or one of its own people, and to nobody else.
+- It has the tracks that the customer has a car on, with each of their cars in its place, and a space for every other car.
+- Giving another's car a different mark, type or owner changes none of the tracks in that view, nor a refusal of it.
 
-Everything else is only tested, including all that the page shows. The tests compare quotes with a search of every set of cars, and the server with a yard that's kept on paper. They check that no reply to a customer depends on another's marks, types or requests. They also try stale screens, races, lost replies, crashes and a yard of 10,000 cars.
+Those leave out the order of the view's tracks, that none is listed twice, and how long a reply takes. That no other reply gives a secret away is only tested. The compiler checks that only src/access.stet and the rules can look inside a customer's rows, but that doesn't cover the indexes, which hold copies of marks and customers' names.
+
+## What's checked as it runs
+These aren't proved. They're checked at every save, which is refused if one is broken:
+- No mark is in the yard twice. That's what makes "the tracks that its cars are on" above mean all of them.
+- No track is over its capacity or has two crews, and each car's customer exists.
+- A requested car is its customer's, stays in the yard and is in one open request. Once that's finished, the car is nowhere in the yard.
+- A new quote's count of cars in the way agrees with a second count from the tracks, and is at the yard's rate.
+- The log names each car that comes or goes, with its customer and track. Whether it says departed, fetched or struck out is only tested.
+
+The proofs don't cover rows that another release saved. A new release checks those for repeated marks, unknown customers and missing requested cars, and won't start if it finds one.
+
+## What's only tested
+Everything else, including all that the page shows.
+- Generated days are played against a yard that's kept on paper, which tries every choice of cars. They have arrivals, departures, corrections, requests by mark and by type, and their work. After each step, the two have to agree on the tracks, the log, and each customer's view, requests and charges.
+- Scenes are played twice, and a customer has to get the same replies in both. They differ in another's car, which arrives, is corrected or is struck out, or in another's request, which waits or is worked, finished or canceled on a shared track. These don't try the password reset, and for some yardmasters' routes it's only tested that a customer is refused.
+- Each rule about saved data is broken on purpose, to see that it refuses.
+- Other tests try stale screens, races, lost replies, crashes and a yard of 10,000 cars.
 
 ## Finding your way
 - share/ has the calculations, which the page and the server both run. Start at quotes.stet.
-- src/ is the server. state.stet has the data and its rules, access.stet says who may see what, and moves.stet makes the list of moves.
+- src/ is the server. state.stet has the data and its rules, access.stet says who may see what, privacy.stet proves that a view keeps secrets, and moves.stet makes the list of moves.
 - site/ is the page, which starts in site/src/app.stet.
 
 The page uses Stet's look, data tables, dialogs, toasts, tooltips and MultiSelect. It leaves out extra/sortable, since cars mustn't be reordered, and an arrival's order is the order of typing. It leaves out extra/zoomable too, since the yard's drawing has to keep the tracks' names in view as it scrolls.
