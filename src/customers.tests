@@ -2,7 +2,8 @@ import test_tabs { css }
 import server/scenarios { TestClient, becomes_true }
 import ./account { joined, signed_in }
 import ./main { play }
-import ./people { id_of }
+import ./people { id_of, invited }
+import ./portal
 
 // A customer, and someone who works for it.
 pub type Firm { pub id: Text, pub clerk: TestClient, pub clerk_id: Text }
@@ -74,5 +75,33 @@ test "an invitation can name the person's company" with scenarios {
     expect boss.send(Server.customers.list())[0].people == 1
     boss.send(Server.people.withdraw(id_of(boss, "ann")))
     expect boss.send(Server.customers.list())[0].people == 0
+  })
+}
+
+test "a yardmaster can't give themselves a company, to keep once they're demoted" with scenarios {
+  play(() => {
+    (boss, (cy, cy_id)) = (signed_in("admin"), invited("cy", :yardmaster))
+    oil = boss.send(Server.customers.add("Delta Oil"))
+    reply = cy.post_call(Server.people.set_employer(cy_id, Edit.of(none, some(oil))))
+    boss.send(Server.people.set_role(cy_id, :customer))
+    expect cy.send(Server.portal.view_of(oil)) fails e and e.kind is :not_found
+    expect reply.contains("Only a customer's people have a company.")
+  })
+}
+
+test "a yardmaster has no company, whether they were invited or promoted" with scenarios {
+  play(() => {
+    boss = signed_in("admin")
+    grain = add_firm(boss, "Prairie Grain", "ann")
+    boss.send(Server.people.set_role(grain.clerk_id, :customer))
+    expect boss.send(Server.customers.list())[0].people == 1
+
+    boss.send(Server.people.set_role(grain.clerk_id, :yardmaster))
+    reply = boss.post_call(Server.people.invite("Cy", "cy@example.com", :yardmaster, grain.id))
+    expect boss.send(Server.customers.list())[0].people == 0
+    expect reply.contains("Only a customer's people have a company.")
+
+    boss.send(Server.people.set_role(grain.clerk_id, :customer))
+    expect grain.clerk.send(Server.account.standing()) is :waiting
   })
 }
