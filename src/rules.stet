@@ -2,6 +2,11 @@
 // happen in a yard, and share no code with the mutations that they check.
 part of state
 
+// Nobody is both the yard's and a customer's.
+fn has_one_side(db: State, people: members.Members, id: Str) -> Bool {
+  not db.employers.has(id) or (people.get(id)?.role else 0) < Role.yardmaster.rank()
+}
+
 fn cars_on(track: Track?) -> List<StoredCar> { track?.cars else [] }
 
 fn keeps_track_order(before: State, after: State, id: Str) -> Bool {

@@ -179,6 +179,11 @@ pub State is saved_state.Stored {
       tx.keeps_rule("a customer isn't removed, and can read its own name", are_customers_kept)
     proved require kept_customers
 
+    // A company would do nothing for them until they were demoted, and would then let them back in.
+    are_staff_unattached = tx.members.new_roles().all(it => has_one_side(after, tx.members, it.id))
+      and employers.all_changes(before.employers, (id, _, _) => has_one_side(after, tx.members, id))
+    tx.guard_rule("no yardmaster or admin works for a customer", are_staff_unattached)
+
     // ## Tracks
 
     stays_while_used = tracks.all_changes(

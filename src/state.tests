@@ -43,6 +43,10 @@ fn broken_rule(user_id: Str, make_edit: fn(edit State), before: State = sample_s
   role = if user_id == "boss" { Role.yardmaster } else { Role.customer }
   var after = copy before, tx = saved_state.fake_tx(user_id, Moment.epoch(), role.rank())
   make_edit(edit after)
+  rule_between(before, after, edit tx)
+}
+
+fn rule_between(before: State, after: State, edit tx: saved_state.Tx) -> Text {
   saved_state.run_rules(before, after, edit tx)
   if tx.broken_rule is some(rule) { "{rule.text()}" } else { "" }
 }
@@ -69,6 +73,18 @@ test "a customer isn't removed, and can read its own name" {
   expect broken_rule("boss", db => db.customers.put("grain", Private("grain", renamed))) == ""
   expect broken_rule("boss", db => db.customers.put("grain", Private("oil", renamed))) == rule
   expect broken_rule("boss", db => db.customers.remove("grain")) == rule
+}
+
+test "no yardmaster or admin works for a customer" {
+  (role, had_company) = (each(Role.all), each(true, false))
+  var tx = saved_state.fake_tx("boss", Moment.epoch(), Role.admin.rank())
+  id = members.add_account(edit tx, "cy@example.com", members.no_password(), database).id
+  members.set_role(edit tx, id, role.rank(), members.allowed_by_app(), database)
+  var after = sample_state()
+  after.employers.put(id, "oil")
+  before = if had_company { copy after } else { sample_state() }
+  expect rule_between(before, after, edit tx)
+    == if role is :customer { "" } else { "no yardmaster or admin works for a customer" }
 }
 
 test "each car is one of the customers'" {
