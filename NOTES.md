@@ -51,6 +51,7 @@ The brief leaves these open. Each says what the app does today.
 - Only my own people and the yardmasters can ask for my cars, or see or cancel my requests.
 - A car is in at most one open request, and stays in the yard, as mine, until that ends.
 - Only a yardmaster changes the tracks, the customers or the fee, or starts or finishes work.
+- No yardmaster or admin works for a customer, so one who is demoted sees nobody's cars.
 - The log names each car that comes or goes, and is never edited.
 
 ## Other rules that a user would notice
@@ -74,7 +75,8 @@ The brief leaves these open. Each says what the app does today.
   make no difference.
 - There are eight types of car. A track holds 1 to 200 cars, whatever their lengths.
 - Two tracks, or two customers, can't have names that differ only in capitals or spaces.
-- A customer can be renamed but not removed. A person works for one customer at most.
+- A customer can be renamed but not removed. A person works for one customer at most, and for
+  none after a change of role.
 - A customer sees only the tracks that its cars are on, but all the spaces on them, including those
   behind its cars. It also sees the name of the yardmaster who recorded each of its cars.
 - A charge belongs to the month in which its request was finished. The charges and the log go by the

@@ -56,6 +56,7 @@ These aren't proved. They're checked at every save, which is refused if one is b
 - No track is over its capacity or has two crews, and each car's customer exists.
 - A requested car is its customer's, stays in the yard and is in one open request. Once that's finished, the car is nowhere in the yard.
 - A new quote's count of cars in the way agrees with a second count from the tracks, and is at the yard's rate.
+- No yardmaster or admin is given a company, or keeps one when they're promoted.
 - The log names each car that comes or goes, with its customer and track. Whether it says departed, fetched or struck out is only tested.
 
 The proofs don't cover rows that another release saved. A new release checks those for repeated marks, unknown customers and missing requested cars, and won't start if it finds one.

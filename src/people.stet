@@ -81,7 +81,7 @@ Invitation is backend.Change {
     member = password_reset.invite(edit tx, @email, members.as_staff(staff), database)
     members.set_role(edit tx, member.id, @role.rank(), members.as_staff(staff), database)
     db.names.put(member.id, @name)
-    save_employer(edit db, member.id, @customer_id)
+    save_employer(edit db, tx, member.id, @customer_id)
   }
 }
 
@@ -98,13 +98,17 @@ export mutation set_employer(
   }
 
   chosen = customer_id.over(db.employers.get(id))
-  save_employer(edit db, id, chosen)
+  save_employer(edit db, tx, id, chosen)
   tx.withhold_stored_responses(id)
   chosen
 }
 
-fn save_employer(edit db: State, user_id: Str, customer_id: Text?) {
+fn save_employer(edit db: State, tx: Tx, user_id: Str, customer_id: Text?) {
   id = customer_id else return db.employers.remove(user_id)
+  if tx.members.get(user_id)?.role != Role.customer.rank() {
+    fail calls.invalid("Only a customer's people have a company.", field: "customer_id")
+  }
+
   customers.check_exists(db, id)
   db.employers.put(user_id, id)
 }
@@ -116,8 +120,10 @@ export mutation withdraw(staff: Staff, edit db: State, edit tx: Tx, id: Text) {
   db.employers.remove(id)
 }
 
-export mutation set_role(staff: Staff, edit _db: State, edit tx: Tx, id: Text, role: Role) {
+// Someone whose role changes starts with no company.
+export mutation set_role(staff: Staff, edit db: State, edit tx: Tx, id: Text, role: Role) {
   roles.check_at_least(staff.role, :admin)
+  if role is not :customer or tx.members.get(id)?.role != role.rank() { db.employers.remove(id) }
   members.set_role(edit tx, id, role.rank(), members.as_staff(staff), database)
 }
 
