@@ -1,6 +1,6 @@
 import test_tabs { css }
 import server/scenarios
-import ./gate { marks_on }
+import ./gate { bring_in, marks_on }
 import ./logbook
 import ./main { play }
 import ./portal { column, drawn }
@@ -42,6 +42,24 @@ test "a front car that was never there is struck out, and isn't logged as depart
     expect marks_on(sample.boss, sample.tracks[0]) == ["PG 11", "DO 2", "PG 12"]
     tab.click("Log")
     expect column(tab, 2)[0] == "Struck out"
+  })
+}
+
+test "a customer's log doesn't name another's car that was put down to them by mistake"
+    with scenarios, test_tabs {
+  play(() => {
+    sample = sample_yard()
+    (boss, grain, track_id) = (sample.boss, sample.grain, sample.tracks[3])
+    bring_in(boss, track_id, grain.id, :tank_car, ["DO 6"])
+    was = CarDetails { mark: "DO 6", kind: :tank_car, customer_id: grain.id }
+    change = Edit.of(was, CarDetails { ..was, customer_id: sample.oil.id })
+    _ = boss.send(Server.corrections.correct(track_id, "DO 6", change))
+
+    tab = grain.clerk.open_tab("/customers/{grain.id}/log", browser: "office")
+    expect column(tab, 1)[..3] == ["Recorded by mistake", "Recorded by mistake", "PG 41"]
+    expect column(tab, 2)[..3] == ["Struck out", "Arrived", "Arrived"]
+    expect column(tab, 4)[..3] == ["", "", "Boxcar"]
+    expect column(boss.open_tab("/log"), 1)[..4] == ["DO 6", "DO 6", "DO 6", "PG 41"]
   })
 }
 
