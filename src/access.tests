@@ -1,6 +1,6 @@
 import calls { Edit, Seen }
 import server/access_test { Customer }
-import server/scenarios { TestClient, anonymous }
+import server/scenarios { Reply, TestClient, anonymous }
 import server/two_worlds
 import /share/cars { Car }
 import /share/quotes { AnyOf, Order }
@@ -122,6 +122,30 @@ test "a customer can't tell that another's car was given a new mark, type and ow
     pry(sample, track_id, "NW 7")
     carry_out(boss, sample.grain, ask_for(sample.grain, ["PG 12"]))
   })
+}
+
+test "a customer can't tell which car was put down to them by mistake, once that's put right"
+    with scenarios {
+  set_time_limit(5m)
+  two_worlds.run(play, worlds => {
+    sample = sample_yard()
+    _ = worlds.secretly_either(
+      owner: sample.oil.clerk,
+      outsiders: [copy sample.grain.clerk],
+      () => record_wrongly(sample, Car { mark: "DO 6", kind: :tank_car }),
+      () => record_wrongly(sample, Car { mark: "DO 7", kind: :gondola }),
+    )
+
+    pry(sample, sample.tracks[3], "DO 6")
+  })
+}
+
+// Puts one of Oil's cars down to Grain, and corrects that.
+fn record_wrongly(sample: Sample, car: Car) -> Reply {
+  bring_in(sample.boss, sample.tracks[3], sample.grain.id, car.kind, [copy car.mark])
+  was = CarDetails { mark: car.mark, kind: car.kind, customer_id: sample.grain.id }
+  change = Edit.of(was, CarDetails { ..was, customer_id: sample.oil.id })
+  sample.boss.post_call(Server.corrections.correct(sample.tracks[3], car.mark, change))
 }
 
 // Grain's clerk goes after a car that may be at the front of this track, and after Oil's first

@@ -327,8 +327,7 @@ fn Paper.compare(self, real: Real) {
   expect lines_of(real.boss.send(Server.logbook.of_yard(none))) == @log
 
   for at, firm in real.firms {
-    expect lines_of(firm.clerk.send(Server.logbook.of_customer(firm.id, none)))
-      == @log.filter(line => line.customer == firm_names[at])
+    expect lines_of(firm.clerk.send(Server.logbook.of_customer(firm.id, none))) == @log_of(at)
     expect firm.clerk.send(Server.portal.view_of(firm.id)) == @view_of(at)
     statement = firm.clerk.send(Server.charges.of_customer(firm.id, none))
     expect statement.charges.sum(charge => charge.fee).units == @owed[at] * 100
@@ -344,6 +343,19 @@ fn lines_of(page: logbook.LogPage) -> List<PaperLine> {
     track: it.track,
     customer: it.customer,
   })
+}
+
+// A customer is told only about cars that are theirs today, or that went on to leave as theirs.
+fn Paper.log_of(self, firm: Int) -> List<PaperLine> {
+  var theirs = Set.of(@tracks.flatten().filter(car => car.firm == firm).map(car => copy car.mark))
+  var lines = List<PaperLine>()
+  for line in @log.reversed().filter(it => it.customer == firm_names[firm]) {
+    if line.event is "Departed" | "Fetched" { theirs.add(line.mark) }
+    unnamed = PaperLine { ..line, mark: "Recorded by mistake", kind: "" }
+    lines.push(if theirs.has(line.mark) { line } else { unnamed })
+  }
+
+  lines.reversed()
 }
 
 fn Paper.view_of(self, firm: Int) -> Holdings {
