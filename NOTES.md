@@ -18,6 +18,10 @@ The brief leaves these open. Each says what the app does today.
 6. **Should a buried car that was never really there be removable?** Today only the front car can be
    struck out, and a missed car can't be slipped in. The cars in front have to be struck out and
    recorded again.
+7. **What may a customer still see of a car that was put down to them by mistake?** Their log keeps
+   its lines, but with no mark or type, since it may be another's. So a car of their own that's
+   struck out in error loses its name there too, and so does a car that's sold, if the sale is
+   entered as a correction. A request that they made for it, and that was canceled, still names it.
 
 ## Who may see and do what
 | Person | Sees | Does |
@@ -79,5 +83,7 @@ The brief leaves these open. Each says what the app does today.
   none after a change of role.
 - A customer sees only the tracks that its cars are on, but all the spaces on them, including those
   behind its cars. It also sees the name of the yardmaster who recorded each of its cars.
+- A customer's log names a car only if it's theirs now, or went on to leave as theirs. Its other
+  lines say "Recorded by mistake". The yardmasters' log names every car.
 - A charge belongs to the month in which its request was finished. The charges and the log go by the
   yard's clock, and the times on a request go by the reader's.

@@ -64,7 +64,7 @@ The proofs don't cover rows that another release saved. A new release checks tho
 ## What's only tested
 Everything else, including all that the page shows.
 - Generated days are played against a yard that's kept on paper, which tries every choice of cars. They have arrivals, departures, corrections, requests by mark and by type, and their work. After each step, the two have to agree on the tracks, the log, and each customer's view, requests and charges.
-- Scenes are played twice, and a customer has to get the same replies in both. They differ in another's car, which arrives, is corrected or is struck out, or in another's request, which waits or is worked, finished or canceled on a shared track. These don't try the password reset, and for some yardmasters' routes it's only tested that a customer is refused.
+- Scenes are played twice, and a customer has to get the same replies in both. They differ in another's car, which arrives, is corrected, is struck out or was put down to them by mistake, or in another's request, which waits or is worked, finished or canceled on a shared track. These don't try the password reset, and for some yardmasters' routes it's only tested that a customer is refused.
 - Each rule about saved data is broken on purpose, to see that it refuses.
 - Other tests try stale screens, races, lost replies, crashes and a yard of 10,000 cars.
 

@@ -28,7 +28,7 @@ test "a car that was put down to the wrong customer goes to the right one, in it
       == ["", "PG 11", "PG 13", "PG 12"]
     last = copy sample.oil.clerk.send(Server.logbook.of_customer(sample.oil.id, none)).lines
       .reversed()[0]
-    expect (last.event, last.mark) == ("Struck out", "DO 2")
+    expect (last.event, last.mark) == ("Struck out", "Recorded by mistake")
   })
 }
 
@@ -60,6 +60,26 @@ test "a customer's log doesn't name another's car that was put down to them by m
     expect column(tab, 2)[..3] == ["Struck out", "Arrived", "Arrived"]
     expect column(tab, 4)[..3] == ["", "", "Boxcar"]
     expect column(boss.open_tab("/log"), 1)[..4] == ["DO 6", "DO 6", "DO 6", "PG 41"]
+  })
+}
+
+test "a mistake doesn't take a car's earlier stay, or one with a wrong type, out of the log"
+    with scenarios {
+  play(() => {
+    sample = sample_yard()
+    (boss, oil, track_id) = (sample.boss, sample.oil, sample.tracks[2])
+    was = CarDetails { mark: "DO 5", kind: :tank_car, customer_id: oil.id }
+    change = Edit.of(was, CarDetails { ..was, kind: :reefer })
+    _ = boss.send(Server.corrections.correct(track_id, "DO 5", change))
+    boss.send(Server.gate.depart(track_id, Seen.of("DO 5")))
+    bring_in(boss, track_id, oil.id, :reefer, ["DO 5"])
+    boss.send(Server.corrections.strike_out(track_id, Seen.of("DO 5")))
+
+    lines = oil.clerk.send(Server.logbook.of_customer(oil.id, none)).lines
+    expect lines[4..].map(line => "{line.event}: {line.mark}") == [
+      "Arrived: DO 5", "Struck out: DO 5", "Entered as a correction: DO 5", "Departed: DO 5",
+      "Arrived: Recorded by mistake", "Struck out: Recorded by mistake",
+    ]
   })
 }
 

@@ -6,6 +6,7 @@ import server/private_rows { Private }
 import ./access { Viewer }
 import ./account
 import ./months { MonthPage }
+import ./portal
 import ./state { Entry, Event, State, StoredCar }
 
 pub fn write(
@@ -57,9 +58,26 @@ export query of_customer(
     .all_by(it => it.customer_at)
     .from((customer_id, span.start))
     .before((customer_id, span.end))
+  spots = portal.holdings_of(db, viewer).tracks.flat_map(track => copy track.spots)
+  standing = Set.of(spots.filter_map(spot => spot.car()?.mark))
   var lines = List<Line>()
-  for stored in rows.values() { lines.push(line(db, viewer, zone, lines.size, stored)) }
+  for (id, stored) in rows.to_list() {
+    named = line(db, viewer, zone, lines.size, stored)
+
+    // Any other car was struck out, and so may be someone else's.
+    is_theirs = standing.has(named.mark) or has_left_since(db, viewer, named.mark, id)
+    lines.push(
+      if is_theirs { named } else { Line { ..named, mark: "Recorded by mistake", kind: "" } }
+    )
+  }
+
   LogPage { page: span.page, lines }
+}
+
+// Whether this entry or a later one has the car leaving as this customer's.
+fn has_left_since(db: State, viewer: Viewer, mark: Text, entry_id: Text) -> Bool {
+  departures = db.log.all_with_key(it => it.left, (viewer.customer_id, mark))
+  departures.reversed().limit(1).keys().any(id => id >= entry_id)
 }
 
 export query of_yard(

@@ -86,13 +86,18 @@ pub table Event | label: Str                | change: Int {
 // `track` is the name that the track had then, and `by` is a user's id.
 pub data Entry { at: Moment, event: Event, car: Car, track: Text, by: Text }
 
-pub data EntryIndexes { at: store.Index<Moment>, customer_at: store.Index<(Text, Moment)> }
+pub data EntryIndexes {
+  at: store.Index<Moment>,
+  customer_at: store.Index<(Text, Moment)>,
+  left: store.Index<(Text, Text)>,  // the customer and the mark, of a car that really left
+}
 
 pub EntryIndexes is store.Indexes<Text, Private<Entry>> {
   fn add_keys(edit self, _id: Text, stored: Private<Entry>) {
-    at = stored.read_for_index(@at).at
-    @at.add(at)
-    @customer_at.add((stored.owner, at))
+    entry = stored.read_for_index(@at)
+    @at.add(entry.at)
+    @customer_at.add((stored.owner, entry.at))
+    if entry.event is :departed | :fetched { @left.add((stored.owner, entry.car.mark)) }
   }
 }
 
