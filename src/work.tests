@@ -206,6 +206,23 @@ test "a yardmaster works through the list of moves, and the customer sees it hap
   })
 }
 
+test "a tick or an untick that arrives late doesn't wipe a colleague's ticks"
+    with scenarios, test_tabs {
+  play(() => {
+    sample = sample_yard()
+    attempt = begin(sample.boss, sample.grain, ask_for(sample.grain, ["PG 12"]))
+    sample.boss.send(Server.work.tick(attempt, 1))
+    tab = sample.boss.open_tab("/work/{sample.grain.id}/1")
+    tab.set_network(:late_request(5s))
+    tab.click(each("Move 2 is made", "Move 1 is made"))
+    tab.set_network(:ok)
+    sample.boss.send(Server.work.tick(attempt, 4))
+    wait(20s)
+    expect tab.texts(css(".stats dd"))[2] == "4 of 7"
+    expect tab.is_checked("Move 1 is made") and tab.is_checked("Move 4 is made")
+  })
+}
+
 test "the list follows the track until work starts, and the fee keeps to the quote"
     with scenarios, test_tabs {
   play(() => {
