@@ -246,6 +246,10 @@ pub spec fn without(cars: [StoredCar], fetched: [Car]) -> [StoredCar] {
 
 pub spec fn quote_in(stored: Private<Request>) -> Quote { opened(stored).terms.quote }
 
+pub spec fn ticks_in(stored: Private<Request>) -> Int {
+  if opened(stored).status is :working(work) { work.moves_done } else { 0 }
+}
+
 // Only the rules may call this, as the claim in main.stet says.
 fn opened<T: Copy + Owned>(stored: Private<T>) -> T {
   stored.read(private_rows.read_as(stored.owner)) else panic("its owner can read it")

@@ -59,12 +59,20 @@ export mutation start(staff: Staff, edit db: State, edit tx: Tx, customer_id: Te
 
 // Saves how far the crew has got, so that whoever takes over can see it.
 export mutation tick(staff: Staff, edit db: State, attempt: Attempt, moves_done: Size) {
+  // However late it comes, it ticks these moves and takes nobody's tick away.
+  claim if succeeds { ticks(db, attempt) == max(ticks((old db), attempt), moves_done) }
+
   (request, work) = resume(staff, db, attempt)
   if moves_done > switch_list.move_count(switch_list.for_request(staff, db, request)) {
     fail calls.invalid("The list doesn't have that many moves.")
   }
 
   save(edit db, attempt, Request { ..request, status: :working(Work { ..work, moves_done }) })
+}
+
+spec fn ticks(db: State, attempt: Attempt) -> Int {
+  stored = db.requests.row((attempt.customer_id, attempt.number)) else return 0
+  state.ticks_in(stored)
 }
 
 // Puts the request back in the queue, with every car where it was.
