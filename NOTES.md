@@ -70,8 +70,10 @@ The brief leaves these open. Each says what the app does today.
   Track 10.
 - A request is refused if its cars or fee have changed since the customer saw them.
 - Requests are listed oldest first, but a yardmaster may work them in any order.
-- Ticking a move ticks all those before it, and a request can be finished with none ticked. Stopping
-  work clears the ticks and puts the request back in the queue.
+- Ticking a move ticks all those before it, and never unticks one. Unticking a move unticks those
+  after it, and is refused if the ticks have changed since they were shown.
+- A request can be finished with no move ticked. Stopping work clears the ticks and puts the request
+  back in the queue.
 - A front car that departs without a request costs nothing.
 - A car can't be corrected while it's requested or its track is being worked. Nor can a track's name
   or capacity be edited while it's worked.

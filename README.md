@@ -29,7 +29,7 @@ The proofs are about calls that return, and take Stet's libraries on trust, incl
 - An order gets a quote unless it's empty or asks for cars that aren't available. That the server then accepts the request is only tested.
 - A request is saved with the quote that the customer agreed to, and that's the cheapest for the tracks as they stand.
 
-**The list of moves.** On each of a request's tracks, a crew can make every move. That takes out just the request's cars, and leaves the rest in their original order. Putting that list on the crew's sheet, the order of its tracks and the ticks are only tested.
+**The list of moves.** On each of a request's tracks, a crew can make every move. That takes out just the request's cars, and leaves the rest in their original order. Ticking a move never unticks another, and an untick goes through only if the person saw the ticks as they're saved. Putting the list and its ticks on the crew's sheet, and the order of its tracks, are only tested.
 
 **Saved data,** for every mutation:
 - Only a yardmaster or an admin changes the tracks, the customers, who works for them or the rate, or works a request.

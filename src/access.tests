@@ -226,6 +226,7 @@ fn use_the_yard(boss: TestClient, firm: Firm, name: Str) {
   boss.send(Server.work.stop(begin(boss, firm, done)))
   attempt = begin(boss, firm, done)
   boss.send(Server.work.tick(attempt, 1))
+  boss.send(Server.work.untick(attempt, Seen.of(1), 0))
   boss.send(Server.work.finish(attempt))
   firm.clerk.send(
     Server.requests.cancel(firm.id, ask_for(firm, [copy marks[0]]), "{name} changed plans")

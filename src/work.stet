@@ -1,6 +1,6 @@
 // The yardmaster's side of a request. Starting one holds its tracks still, so that its list of
 // moves stays true until it's finished or stopped.
-import calls
+import calls { Seen }
 import server/backend { Staff, Tx, User }
 import server/private_rows { Private }
 import /share/cars { Car }
@@ -60,14 +60,36 @@ export mutation start(staff: Staff, edit db: State, edit tx: Tx, customer_id: Te
 // Saves how far the crew has got, so that whoever takes over can see it.
 export mutation tick(staff: Staff, edit db: State, attempt: Attempt, moves_done: Size) {
   // However late it comes, it ticks these moves and takes nobody's tick away.
-  claim if succeeds { ticks(db, attempt) == max(ticks((old db), attempt), moves_done) }
+  claim if succeeds {
+    ticks(db, attempt) == max(ticks((old db), attempt), moves_done)
+  }
 
   (request, work) = resume(staff, db, attempt)
   if moves_done > switch_list.move_count(switch_list.for_request(staff, db, request)) {
     fail calls.invalid("The list doesn't have that many moves.")
   }
 
-  save(edit db, attempt, Request { ..request, status: :working(Work { ..work, moves_done }) })
+  ticked = Work { ..work, moves_done: max(work.moves_done, moves_done) }
+  save(edit db, attempt, Request { ..request, status: :working(ticked) })
+}
+
+// Goes back to `moves_done`, from the number that the screen showed as made.
+export mutation untick(
+  staff: Staff,
+  edit db: State,
+  attempt: Attempt,
+  shown: Seen<Int>,
+  moves_done: Size,
+) {
+  // It takes away only ticks that the person saw.
+  claim if succeeds {
+    ticks((old db), attempt) == shown.value and ticks(db, attempt) == min(shown.value, moves_done)
+  }
+
+  (request, work) = resume(staff, db, attempt)
+  shown.check_unchanged(work.moves_done, "The ticks have just changed. Check them, and try again.")
+  unticked = Work { ..work, moves_done: min(work.moves_done, moves_done) }
+  save(edit db, attempt, Request { ..request, status: :working(unticked) })
 }
 
 spec fn ticks(db: State, attempt: Attempt) -> Int {

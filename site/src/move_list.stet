@@ -1,4 +1,5 @@
 // The moves on one track, under a drawing of how far they've got.
+import calls { Seen }
 import ../../src/moves { Step }
 import ../../src/switch_list { TrackWork }
 import ../../src/work { Attempt }
@@ -10,7 +11,12 @@ pub view TrackMoves(work: TrackWork, earlier: Int, moves_done: Int, attempt: Att
   live done_here = (moves_done - earlier).clamp(0, work.moves.size)
 
   fn tick(number: Int, is_made: Bool) {
-    await Server.work.tick(attempt else return, if is_made { number } else { number - 1 })
+    current = copy (attempt else return)
+    if is_made {
+      await Server.work.tick(current, number)
+    } else {
+      await Server.work.untick(current, Seen.of(moves_done), number - 1)
+    }
   }
 
   <div class="stack track-moves">
