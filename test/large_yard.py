@@ -8,6 +8,10 @@ browser = urllib.request.build_opener(urllib.request.ProxyHandler({}))
 cookie = ""
 
 
+class Refused(Exception):
+    pass
+
+
 def call(path, **arguments):
     global cookie
     headers = {"Content-Type": "application/json", "Idempotency-Key": str(uuid.uuid4()), "Origin": URL, "Cookie": cookie}
@@ -17,7 +21,7 @@ def call(path, **arguments):
             cookie = (reply.headers["Set-Cookie"] or cookie).split(";")[0]
             return json.loads(reply.read() or "null")
     except urllib.error.HTTPError as refusal:
-        raise SystemExit(f"{path} got {refusal.code}: {refusal.read().decode()}")
+        raise Refused(f"{path} got {refusal.code}: {refusal.read().decode()}") from None
 
 
 def timed(path, **arguments):
@@ -47,12 +51,36 @@ def fill_track(number, grain, oil):
     return hoppers[::-1]
 
 
+def time_to_refuse(customer_id, picks, reason):
+    """The best of three tries, so that a busy machine doesn't count."""
+    times = []
+    for _ in range(3):
+        began = time.monotonic()
+        try:
+            call("requests/place", customer_id=customer_id, order={"picks": picks}, agreed={"cars": [], "moved": 0, "rate": 75}, note="")
+        except Refused as refusal:
+            assert reason in str(refusal), refusal
+            times.append(time.monotonic() - began)
+    assert len(times) == 3
+    return min(times)
+
+
+def check_padded_order(customer_id, mark):
+    """Every other change waits for a quote, so the longest order mustn't take much longer to quote than to read."""
+    picks = [mark] * 170_000
+    reading = time_to_refuse(customer_id, picks + ["XX 1"], "isn't one of your cars")
+    quoting = time_to_refuse(customer_id, picks, "have just changed")
+    print(f"a padded order: {reading:.2f} s to read, and {quoting:.2f} s to quote")
+    assert quoting < 10 * reading
+
+
 def check():
     call("account/sign_in", email="admin@example.com", password="a-long-password")
     grain, oil = call("customers/add", name="Grain"), call("customers/add", name="Oil")
     hoppers = [fill_track(number, grain, oil) for number in range(1, TRACKS + 1)]
     assert sum(len(track["cars"]) for track in timed("yard/all_tracks")) == TRACKS * LENGTH
     timed("portal/view_of", customer_id=grain)
+    check_padded_order(grain, hoppers[0][0])
 
     # No track has 200 hoppers, so the best is the last two, which have three cars in the way.
     cars = [{"mark": mark, "kind": "covered_hopper"} for mark in hoppers[-2] + hoppers[-1][:2]]
