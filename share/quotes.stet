@@ -99,20 +99,21 @@ fn check_picks(stored: Holdings, picks: [Text]) fails Problem {
 fn parts_of(stored: Holdings, order: Order) -> List<List<Part>> {
   claim are_parts_of(stored, order, result)
 
-  stored.tracks.map(track => track.spots.map(spot => part_of(spot, order)))
+  picks = Set.of(order.picks)
+  stored.tracks.map(track => track.spots.map(spot => part_of(spot, picks, order.any_of?.kind)))
 }
 
-fn part_of(spot: Spot, order: Order) -> Part {
+fn part_of(spot: Spot, picks: Set<Text>, kind: Kind?) -> Part {
   // Nobody is ever offered a car that isn't theirs to ask for.
   claim if result is not :other { spot is :own(_) }
   claim if spot is :own(own) {
-    (result is :picked) == order.picks.has(own.mark)
-      and (result is :candidate) == (result is not :picked and order.any_of?.kind == own.kind)
+    (result is :picked) == picks.has(own.mark)
+      and (result is :candidate) == (result is not :picked and kind == own.kind)
   }
 
   :own(car) = spot else return :other
-  if order.picks.has(car.mark) { return :picked }
-  if order.any_of?.kind == car.kind { :candidate } else { :other }
+  if picks.has(car.mark) { return :picked }
+  if kind == car.kind { :candidate } else { :other }
 }
 
 fn cars_at(stored: Holdings, wanted: [List<Bool>]) -> List<Car> {
