@@ -65,12 +65,12 @@ export mutation tick(staff: Staff, edit db: State, attempt: Attempt, moves_done:
   }
 
   (request, work) = resume(staff, db, attempt)
+  if moves_done <= work.moves_done { return }
   if moves_done > switch_list.move_count(switch_list.for_request(staff, db, request)) {
     fail calls.invalid("The list doesn't have that many moves.")
   }
 
-  ticked = Work { ..work, moves_done: max(work.moves_done, moves_done) }
-  save(edit db, attempt, Request { ..request, status: :working(ticked) })
+  save(edit db, attempt, Request { ..request, status: :working(Work { ..work, moves_done }) })
 }
 
 // Goes back to `moves_done`, from the number that the screen showed as made.

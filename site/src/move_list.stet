@@ -15,6 +15,7 @@ pub view TrackMoves(work: TrackWork, earlier: Int, moves_done: Int, attempt: Att
     if is_made {
       await Server.work.tick(current, number)
     } else {
+      // allow(unchecked-edit): the ticks are meant to change as the yardmaster watches.
       await Server.work.untick(current, Seen.of(moves_done), number - 1)
     }
   }
