@@ -170,14 +170,18 @@ pub spec fn fills(stored: Holdings, order: Order, named: [Car]) -> Bool {
 
 // Whether `quote` fills the order, counts its own cars' blockers, and has no cheaper rival.
 pub spec fn is_best(stored: Holdings, order: Order, quote: Quote) -> Bool {
-  (tracks, count) = (parts_of(stored, order), order.any_of?.count else 0)
-  fills(stored, order, quote.cars)
-    and quote.rate == stored.rate
-    and (any wanted: List<List<Bool>> {
-      cheapest.meets(tracks, count, wanted)
-        and quote.cars == cars_in(stored.tracks, wanted, stored.tracks.size)
-        and quote.moved == wanted.sum(blocking.cars_in_the_way)
-    })
+  fills(stored, order, quote.cars) and quote.rate == stored.rate and any tracks: List<List<Part>> {
+    are_parts_of(stored, order, tracks)
+      and moves_fewest(stored, tracks, order.any_of?.count else 0, quote)
+  }
+}
+
+spec fn moves_fewest(stored: Holdings, tracks: [List<Part>], count: Int, quote: Quote) -> Bool {
+  (any wanted: List<List<Bool>> {
+    cheapest.meets(tracks, count, wanted)
+      and quote.cars == cars_in(stored.tracks, wanted, stored.tracks.size)
+      and quote.moved == wanted.sum(blocking.cars_in_the_way)
+  })
     and every rival: List<List<Bool>> {
       if cheapest.meets(tracks, count, rival) { quote.moved <= rival.sum(blocking.cars_in_the_way) }
     }
