@@ -115,6 +115,36 @@ test "an arrival is drawn where it will stand, and is recorded once if its reply
   })
 }
 
+test "a mark that's entered while an arrival is being saved is kept for the next"
+    with scenarios, test_tabs {
+  play(() => {
+    (boss, east, _) = small_yard()
+    tab = boss.open_tab("/tracks/{east}")
+    tab.type("Whose cars", "Prairie Grain")
+    tab.paste("Reporting marks", "PG 1,")
+    tab.set_network(:late_request(5s))
+    tab.click("Record arrival")
+    tab.paste("Reporting marks", "PG 2,")
+    test_tabs.wait(10s)
+    expect marks_on(boss, east) == ["PG 1"] and tab.texts(css(".mark")) == ["PG 2", "PG 1"]
+  })
+}
+
+test "a link asks before it throws away marks that aren't recorded" with scenarios, test_tabs {
+  play(() => {
+    (boss, east, _) = small_yard()
+    tab = boss.open_tab("/tracks/{east}")
+    tab.type("Whose cars", "Prairie Grain")
+    tab.paste("Reporting marks", "PG 1, PG 2,")
+    tab.click("Log")  // A test's tab says no to the question.
+    expect tab.texts(css(".mark")) == ["PG 2", "PG 1"]
+
+    tab.click("Record arrival")
+    tab.click("Log")
+    expect tab.address() == "/log"
+  })
+}
+
 test "the yard's search picks out cars by mark, type or customer" with scenarios, test_tabs {
   play(() => {
     (boss, east, grain) = small_yard()
