@@ -145,6 +145,39 @@ test "a link asks before it throws away marks that aren't recorded" with scenari
   })
 }
 
+type Gesture = enter | record | record_slowly | pause | leave
+
+test "each mark that's entered ends up on the track, in order" (gestures: [Gesture; 10])
+    with scenarios, test_tabs {
+  set_time_limit(2m)
+  play(() => {
+    (boss, _, _) = small_yard()
+    west = add_track(boss, "West", 10)
+    tab = boss.open_tab("/tracks/{west}")
+    tab.type("Whose cars", "Prairie Grain")
+    var entered = List<Text>()
+    for gesture in gestures {
+      is_unrecorded = tab.count(css("[data-look=arriving]")) > 0
+      may_record = is_unrecorded and tab.count(css("form[aria-busy]")) == 0
+      tab.set_network(if gesture is :record_slowly { :late_request(5s) } else { :ok })
+      match gesture {
+        :enter => {
+          entered.push("PG {entered.size + 1}")
+          tab.paste("Reporting marks", "PG {entered.size},")
+        }
+        :record | :record_slowly => if may_record { tab.click("Record arrival") }
+        :pause => test_tabs.wait(10s)
+        :leave => if may_record { tab.click("Log") }
+      }
+    }
+
+    tab.set_network(:ok)
+    test_tabs.wait(10s)
+    if tab.count(css("[data-look=arriving]")) > 0 { tab.click("Record arrival") }
+    expect marks_on(boss, west) == entered.reversed()
+  })
+}
+
 test "the yard's search picks out cars by mark, type or customer" with scenarios, test_tabs {
   play(() => {
     (boss, east, grain) = small_yard()
