@@ -74,6 +74,7 @@ The brief leaves these open. Each says what the app does today.
   after it, and is refused if the ticks have changed since they were shown.
 - A request can be finished with no move ticked. Stopping work clears the ticks and puts the request
   back in the queue.
+- The page asks before it leaves an arrival whose marks haven't been recorded.
 - A front car that departs without a request costs nothing.
 - A car can't be corrected while it's requested or its track is being worked. Nor can a track's name
   or capacity be edited while it's worked.

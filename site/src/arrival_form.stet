@@ -1,5 +1,6 @@
 // The form that records cars as they're pushed onto a track.
 import calls
+import router
 import widgets/combobox
 import widgets/toasts
 import ../../share/cars { Kind, parse_mark }
@@ -19,9 +20,16 @@ pub view ArrivalForm(
   live buried = track.cars.count(car => car.is_requested)
   var customer_id = ""
 
+  // The page keeps typed text by itself, but not the marks that it has turned into.
+  task guard_marks {
+    run while not @marks.is_empty()
+
+    await router.ask_before_leaving("Leave without recording these cars?")
+  }
+
   fn record(arrival: Arrival) {
     await Server.gate.arrive(track.id, @decision.seen, arrival)
-    @marks = []
+    @marks.retain(typed => not arrival.marks.has(typed.value))  // More may have been entered since.
     toasts.show("Recorded {arrival.kind.counted(arrival.marks.size)}.", kind: :success)
   }
 
