@@ -214,3 +214,26 @@ test "a fee that rises while the question is open isn't agreed to" with scenario
     expect quoted(tab) == "PG 41 for $75.00" and requests_of(sample.grain).open.is_empty()
   })
 }
+
+test "a note stays while the customer changes their mind about the cars" with scenarios, test_tabs {
+  play(() => {
+    tab = sample_yard().grain.clerk.open_tab("/")
+    tab.click("Pick PG 41")
+    tab.type("Note for the yardmaster", "For Tuesday")
+    tab.click("Unpick PG 41")
+    tab.click("Pick PG 11")
+    expect tab.value("Note for the yardmaster") == "For Tuesday"
+  })
+}
+
+test "a number of cars that can't be asked for isn't taken for the one before it"
+    with scenarios, test_tabs {
+  play(() => {
+    tab = sample_yard().grain.clerk.open_tab("/")
+    tab.click("Any covered hopper")
+    tab.type("How many covered hoppers", "3")
+    tab.type("How many covered hoppers", "300")
+    expect tab.is_visible("Ask for 1 to 200 cars.") and not tab.is_visible("Request 3 cars")
+    expect quoted(tab) == " for "
+  })
+}
