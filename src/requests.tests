@@ -237,3 +237,43 @@ test "a number of cars that can't be asked for isn't taken for the one before it
     expect quoted(tab) == " for "
   })
 }
+
+// Each of these leaves the order without a quote for a while.
+type Detour = other_type | no_type | too_many | unreadable | taken_by_colleague
+
+test "what's sent is the note and the number that are in the fields" with scenarios, test_tabs {
+  (detour, typed): (Detour, Text) = (each(Detour.all), each("2", "0", "201", "", "two"))
+  play(() => {
+    grain = sample_yard().grain
+    (tab, how_many) = (grain.clerk.open_tab("/"), "How many covered hoppers")
+    tab.click("Any covered hopper")
+    tab.type("Note for the yardmaster", "For Tuesday")
+    match detour {
+      :other_type | :no_type => {
+        tab.type(how_many, "")
+        tab.click(if detour is :no_type { "Any covered hopper" } else { "Any boxcar" })
+        tab.click("Any covered hopper")
+        expect tab.value(how_many) == "1" and tab.is_visible("Request 1 car")
+      }
+      :too_many => tab.type(how_many, "5")
+      :unreadable => tab.type(how_many, "x")
+      :taken_by_colleague => {
+        tab.click("Pick PG 41")
+        _ = ask_for(grain, ["PG 41"])
+        wait(3s)
+        tab.click("Leave out PG 41")
+      }
+    }
+
+    tab.type(how_many, typed)
+    if typed != "2" {
+      expect tab.is_visible("Ask for 1 to 200 cars.") and tab.count(css(".order form")) == 0
+      return
+    }
+
+    tab.click("Request 2 cars")
+    tab.click("Send request")
+    sent = copy requests_of(grain).open.reversed()[0]
+    expect (sent.note, sent.quote.cars.size) == ("For Tuesday", 2)
+  })
+}
