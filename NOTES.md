@@ -68,6 +68,7 @@ The brief leaves these open. Each says what the app does today.
 - If two choices cost the same, the one that takes fewer from the later tracks wins, and then the
   cars that are nearest the front. Tracks go in the order of their names, with Track 2 before
   Track 10.
+- There's no quote while "How many" holds anything but 1 to 200.
 - A request is refused if its cars or fee have changed since the customer saw them.
 - Requests are listed oldest first, but a yardmaster may work them in any order.
 - Ticking a move ticks all those before it, and never unticks one. Unticking a move unticks those

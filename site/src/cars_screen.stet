@@ -2,27 +2,26 @@
 import icons { Icon }
 import ../../share/blocking
 import ../../share/holdings { Spot, TrackView }
-import ../../share/quotes { Order }
 import ../../src/account
 import ../../src/portal
 import ./drawing { CarFigure, Legend, Look, Space, TrackLine, YardMap }
 import ./layout { Shell, dollars }
-import ./order_panel { OrderPanel, outcome_of }
+import ./order_panel { Choice, OrderPanel, outcome_of }
 import ./own_cars_table { OwnCarsTable, own_cars }
 
 view CarsScreen(customer_id: Text) at "/customers/{customer_id}" in Shell {
   live stored = await Server.portal.view_of(customer_id)
   live standing = await Server.account.standing()
   live rows = own_cars(@stored)
-  var order = Order {}
-  live outcome = outcome_of(@stored, @order)
-  live wanted = if @outcome is :planned(plan) { copy plan.wanted } else { [] }
+  var choice = Choice {}
+  live outcome = outcome_of(@stored, @choice)
+  live wanted = if @outcome is :planned(_, plan) { copy plan.wanted } else { [] }
 
   fn toggle(mark: Str) {
-    if @order.picks.has(mark) {
-      @order.picks.retain(other => other != mark)
+    if @choice.picks.has(mark) {
+      @choice.picks.retain(other => other != mark)
     } else {
-      @order.picks.push(mark)
+      @choice.picks.push(mark)
     }
   }
 
@@ -51,7 +50,7 @@ view CarsScreen(customer_id: Text) at "/customers/{customer_id}" in Shell {
               <OwnLine
                 track={track}
                 wanted={@wanted.get(t) else []}
-                picks={@order.picks}
+                picks={@choice.picks}
                 on.toggle={toggle(value)}
               />
             }
@@ -63,14 +62,14 @@ view CarsScreen(customer_id: Text) at "/customers/{customer_id}" in Shell {
               (:requested, "Already requested"),
             ]}
           />
-          <OwnCarsTable rows={@rows} picks={@order.picks} on.toggle={toggle(value)}/>
+          <OwnCarsTable rows={@rows} picks={@choice.picks} on.toggle={toggle(value)}/>
         </div>
         <aside class="follows">
           <OrderPanel
             customer_id={customer_id}
             stored={@stored}
             outcome={@outcome}
-            order={edit @order}
+            choice={edit @choice}
           />
         </aside>
       </div>

@@ -7,21 +7,35 @@ import ./drawing { Silhouette }
 import ./layout { dollars }
 import ./send_form { SendForm }
 
-pub type Outcome = planned(Plan) | refused(Problem)
-
-pub fn outcome_of(stored: Holdings, order: Order) -> Outcome {
-  :planned(quotes.plan(stored, order) catch problem { return :refused(problem) })
+// All that the customer has entered. `count` is none while its field holds anything else.
+pub data Choice {
+  picks: List<Text> = [],
+  kind: Kind? = none,
+  count: CarCount? = 1,
+  note: Text = "",
 }
 
-pub view OrderPanel(customer_id: Str, stored: Holdings, outcome: Outcome, edit order: Order) {
-  live unpicked = stored.available().filter(car => not @order.picks.has(car.mark))
-  live fetched = if outcome is :planned(plan) {
+pub type Outcome = planned(Order, Plan) | refused(Problem) | no_count
+
+pub fn outcome_of(stored: Holdings, choice: Choice) -> Outcome {
+  var order = Order { picks: choice.picks }
+  if choice.kind is some(kind) {
+    order.any_of = AnyOf { kind, count: choice.count else return :no_count }
+  }
+
+  plan = quotes.plan(stored, order) catch problem { return :refused(problem) }
+  :planned(order, plan)
+}
+
+pub view OrderPanel(customer_id: Str, stored: Holdings, outcome: Outcome, edit choice: Choice) {
+  live unpicked = stored.available().filter(car => not @choice.picks.has(car.mark))
+  live fetched = if outcome is :planned(_, plan) {
     plan.quote.cars.map(car => copy car.mark)
   } else {
     []
   }
 
-  live named = @fetched.filter(mark => not @order.picks.has(mark))
+  live named = @fetched.filter(mark => not @choice.picks.has(mark))
 
   <div class="card stack order">
     <h2>"Fetch cars"</h2>
@@ -34,42 +48,50 @@ pub view OrderPanel(customer_id: Str, stored: Holdings, outcome: Outcome, edit o
           stored={stored}
           kind={kind}
           available={@unpicked.count(car => car.kind == kind)}
-          order={edit @order}
+          choice={edit @choice}
         />
       }
     </div>
-    if @order.any_of is some(any_of) {
+    if @choice.kind is some(kind) {
       <HowMany
-        key={any_of.kind}
-        any_of={any_of}
-        available={@unpicked.count(car => car.kind == any_of.kind)}
-        on.change={@order.any_of = value}
+        key={kind}
+        kind={kind}
+        available={@unpicked.count(car => car.kind == kind)}
+        count={edit @choice.count}
       />
     }
-    <ChosenCars stored={stored} named={@named} picks={edit @order.picks}/>
-    if not @named.is_empty() and @unpicked.any(car => car.kind != @order.any_of?.kind) {
-      <button class="link" on.click={@order = Order { picks: @order.picks + @named }}>
+    <ChosenCars stored={stored} named={@named} picks={edit @choice.picks}/>
+    if not @named.is_empty() and @unpicked.any(car => car.kind != @choice.kind) {
+      <button
+        class="link"
+        on.click={@choice = Choice { picks: @choice.picks + @named, note: @choice.note }}
+      >
         "Keep these, and add another type"
       </button>
     }
     match outcome {
-      :planned(plan) => <SendForm customer_id={customer_id} order={@order} quote={plan.quote}/>
+      :planned(order, plan) => <SendForm
+        customer_id={customer_id}
+        order={order}
+        quote={plan.quote}
+        note={edit @choice.note}
+      />
       :refused(:nothing_asked) => {}
       :refused(problem) => <p class="alert warning" role="status">{problem.message()}</p>
+      :no_count => <p class="alert warning" role="status">"Ask for 1 to 200 cars."</p>
     }
   </div>
 }
 
-view KindButton(stored: Holdings, kind: Kind, available: Int, edit order: Order) {
-  live is_chosen = @order.any_of?.kind == kind
-  live just_one = AnyOf { kind, count: 1 }
+view KindButton(stored: Holdings, kind: Kind, available: Int, edit choice: Choice) {
+  live is_chosen = @choice.kind == kind
 
   if available == 0 and not @is_chosen { return }
   <button
     class="plain"
     aria-label="Any {kind.label.lower_ascii()}"
     aria-pressed={@is_chosen}
-    on.click={@order.any_of = if @is_chosen { none } else { @just_one }}
+    on.click={@choice = Choice { ..@choice, kind: if @is_chosen { none } else { kind }, count: 1 }}
   >
     <Silhouette kind={kind}/>
     <span>
@@ -77,8 +99,7 @@ view KindButton(stored: Holdings, kind: Kind, available: Int, edit order: Order)
       <small>
         "{available} available"
         // Once cars are picked, this wouldn't be what one more costs.
-        if @order.picks.is_empty()
-            and outcome_of(stored, Order { any_of: @just_one }) is :planned(plan) {
+        if @choice.picks.is_empty() and outcome_of(stored, Choice { kind }) is :planned(_, plan) {
           ", from {dollars(plan.quote.fee())}"
         }
       </small>
@@ -108,30 +129,26 @@ view ChosenCars(stored: Holdings, named: [Text], edit picks: List<Text>) {
   </ul>
 }
 
-view HowMany(any_of: AnyOf, available: Int, on.change: AnyOf) {
-  var count = any_of.count
-
-  fn ask_for(number: Int) {
-    @count = CarCount.of(number) else return
-    on.change(AnyOf { kind: any_of.kind, count: @count })
-  }
+view HowMany(kind: Kind, available: Int, edit count: CarCount?) {
+  live fewer = CarCount.of((@count else 0) - 1)
+  live more = CarCount.of((@count else 0) + 1)
 
   <div class="row how-many">
-    <label for="count">"How many {any_of.kind.plural}"</label>
+    <label for="count">"How many {kind.plural}"</label>
     <button
       class="icon end"
       aria-label="One fewer"
-      disabled={any_of.count == 1}
-      on.click={ask_for(any_of.count - 1)}
+      disabled={@fewer is none}
+      on.click={@count = @fewer}
     >
       <Icon name={icons.minus}/>
     </button>
-    <input id="count" inputmode="numeric" value={edit @count} on.input={ask_for(@count)}/>
+    <input id="count" inputmode="numeric" value={edit @count}/>
     <button
       class="icon"
       aria-label="One more"
-      disabled={any_of.count >= available}
-      on.click={ask_for(any_of.count + 1)}
+      disabled={@more is none or (@count else 0) >= available}
+      on.click={@count = @more}
     >
       <Icon name={icons.plus}/>
     </button>

@@ -7,7 +7,8 @@ import ../../share/quotes { Order, Quote }
 import ../../src/requests { Note }
 import ./layout { Field, dollars }
 
-pub view SendForm(customer_id: Str, order: Order, quote: Quote) {
+// The caller keeps the note, since this form goes whenever the order has no quote.
+pub view SendForm(customer_id: Str, order: Order, quote: Quote, edit note: Text) {
   fn send(note: Note) {
     (asked, agreed) = (copy order, copy quote)
     marks = locale.list(agreed.cars.map(car => copy car.mark))
@@ -34,7 +35,13 @@ pub view SendForm(customer_id: Str, order: Order, quote: Quote) {
       </span>
       <strong>{dollars(quote.fee())}</strong>
     </p>
-    <Field label="Note for the yardmaster" name="note" placeholder="Optional" autocomplete="off"/>
+    <Field
+      label="Note for the yardmaster"
+      name="note"
+      value={edit @note}
+      placeholder="Optional"
+      autocomplete="off"
+    />
     <button class="primary">"Request {quote.cars.size.with_noun("car", "cars")}"</button>
   </form>
 }
