@@ -7,13 +7,8 @@ import ./drawing { Silhouette }
 import ./layout { dollars }
 import ./send_form { SendForm }
 
-// All that the customer has entered. `count` is none while its field holds anything else.
-pub data Choice {
-  picks: List<Text> = [],
-  kind: Kind? = none,
-  count: CarCount? = 1,
-  note: Text = "",
-}
+// What the customer has chosen so far. `count` is none if its field holds anything else.
+pub data Choice { picks: List<Text> = [], kind: Kind? = none, count: CarCount? = 1 }
 
 pub type Outcome = planned(Order, Plan) | refused(Problem) | no_count
 
@@ -36,6 +31,7 @@ pub view OrderPanel(customer_id: Str, stored: Holdings, outcome: Outcome, edit c
   }
 
   live named = @fetched.filter(mark => not @choice.picks.has(mark))
+  var note = ""
 
   <div class="card stack order">
     <h2>"Fetch cars"</h2>
@@ -62,10 +58,7 @@ pub view OrderPanel(customer_id: Str, stored: Holdings, outcome: Outcome, edit c
     }
     <ChosenCars stored={stored} named={@named} picks={edit @choice.picks}/>
     if not @named.is_empty() and @unpicked.any(car => car.kind != @choice.kind) {
-      <button
-        class="link"
-        on.click={@choice = Choice { picks: @choice.picks + @named, note: @choice.note }}
-      >
+      <button class="link" on.click={@choice = Choice { picks: @choice.picks + @named }}>
         "Keep these, and add another type"
       </button>
     }
@@ -74,7 +67,7 @@ pub view OrderPanel(customer_id: Str, stored: Holdings, outcome: Outcome, edit c
         customer_id={customer_id}
         order={order}
         quote={plan.quote}
-        note={edit @choice.note}
+        note={edit @note}
       />
       :refused(:nothing_asked) => {}
       :refused(problem) => <p class="alert warning" role="status">{problem.message()}</p>
