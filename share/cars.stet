@@ -32,6 +32,9 @@ pub fn parse_mark(typed: Str) -> Text? {
 const letters = ascii_set_where(c => c is 'A'..='Z')
 
 expect parse_mark(each("TILX 4021", " tilx4021 ", "Tilx-004021")) == "TILX 4021"
+
+// A mark that's pasted from a mail or a web page may have a space or a hyphen that doesn't break.
+expect parse_mark(each("TILX\u{a0}4021", "TILX\u{2011}4021", "\u{feff}TILX 4021")) == "TILX 4021"
 expect parse_mark("UP 999999") == "UP 999999"
 
 expect parse_mark(
