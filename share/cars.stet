@@ -20,7 +20,11 @@ pub data Car { key mark: Text, kind: Kind }
 // Reads two to four letters and a number of up to six digits. Every way of typing one car's mark
 // gives the same text, so that the car can't be recorded twice.
 pub fn parse_mark(typed: Str) -> Text? {
-  compact = typed.trim().replace(" ", "").replace("-", "").upper_ascii()
+  var compact = ""
+  for c in typed.upper_ascii().chars {
+    if not "{c}".is_blank() and c is not '-' | '\u{2010}' | '\u{2011}' { compact.push_char(c) }
+  }
+
   letter_count = compact.bytes.skip(0, letters)
   if not 2 <= letter_count <= 4 { return none }
   digits = compact.bytes[letter_count..]
