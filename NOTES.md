@@ -5,7 +5,10 @@ The brief leaves these open. Each says what the app does today.
 
 1. **Does "also being fetched" reach across requests?** It's read as "in the same request". If a
    customer's car blocks one request and is wanted by another, it's charged only if it's still there
-   and has to be moved. To be sure of not paying, they ask for both cars together.
+   and has to be moved. To be sure of not paying, they ask for both cars together. Otherwise the bill
+   depends on which request the yardmaster works first: two neighbors behind two other cars cost
+   $300 or $375, and $150 if they're asked for together. The other reading would make a car free to
+   move while its customer has asked for it, and canceling that request would then dodge the fee.
 2. **What if the yard changes between the quote and the work?** The customer pays for the cars that
    were really moved, and never more than they were quoted. So the yard bears the cost of burying a
    car that has been asked for.
@@ -22,6 +25,12 @@ The brief leaves these open. Each says what the app does today.
    its lines, but with no mark or type, since it may be another's. So a car of their own that's
    struck out in error loses its name there too, and so does a car that's sold, if the sale is
    entered as a correction. A request that they made for it, and that was canceled, still names it.
+8. **Should an order for several types be the cheapest as a whole?** It isn't. The customer keeps the
+   cars named for one type and then asks for the next, and each answer is the cheapest given those
+   that are kept. So a tank car and a boxcar can cost $300 or $150, by which is asked for first.
+9. **Should there be a limit on a customer's requests?** There's none, and a canceled one is free
+   and is kept for good. Someone whom a yardmaster has let in could fill the server's memory by
+   asking and canceling, at about 50 bytes for each car named, and nothing could then be added.
 
 ## Who may see and do what
 | Person | Sees | Does |
@@ -62,9 +71,7 @@ The brief leaves these open. Each says what the app does today.
 - The fee starts at $75 for each car moved aside, and can be from $0 to $10,000. It's in US dollars.
   A request keeps the rate that it was quoted at.
 - A customer's own car is charged like any other if it's in the way and isn't in the request.
-- A request names any number of cars, and may also ask for 1 to 200 more of one type. For several
-  types, the customer keeps the cars named for one and then asks for the next. Each answer is the
-  cheapest given the cars already kept, though another mix of them all might be cheaper.
+- A request names any number of cars, and may also ask for 1 to 200 more of one type.
 - If two choices cost the same, the one that takes fewer from the later tracks wins, and then the
   cars that are nearest the front. Tracks go in the order of their names, with Track 2 before
   Track 10.

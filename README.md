@@ -48,7 +48,7 @@ A server that refused everything would keep those rules too. That valid arrivals
 - It has the tracks that the customer has a car on, with each of their cars in its place, and a space for every other car.
 - Giving another's car a different mark, type or owner changes none of the tracks in that view, nor a refusal of it.
 
-Those leave out the order of the view's tracks, that none is listed twice, and how long a reply takes. That no other reply gives a secret away is only tested. The compiler checks that only src/access.stet and the rules can look inside a customer's rows, but that doesn't cover the indexes, which hold copies of marks and customers' names.
+Those leave out the order of the view's tracks, that none is listed twice, and how long a reply takes. That no other reply gives a secret away is only tested, and that includes which cars a customer's log names. The compiler checks that only src/access.stet and the rules can look inside a customer's rows, but that doesn't cover the indexes, which hold copies of marks and customers' names.
 
 ## What's checked as it runs
 These aren't proved. They're checked at every save, which is refused if one is broken:
@@ -65,6 +65,7 @@ The proofs don't cover rows that another release saved. A new release checks tho
 Everything else, including all that the page shows.
 - Generated days are played against a yard that's kept on paper, which tries every choice of cars. They have arrivals, departures, corrections, requests by mark and by type, and their work. After each step, the two have to agree on the tracks, the log, and each customer's view, requests and charges.
 - Scenes are played twice, and a customer has to get the same replies in both. They differ in another's car, which arrives, is corrected, is struck out or was put down to them by mistake, or in another's request, which waits or is worked, finished or canceled on a shared track. These don't try the password reset, and for some yardmasters' routes it's only tested that a customer is refused.
+- Generated runs of the arrival form have to record each mark that's entered, in order, even on a slow connection.
 - Each rule about saved data is broken on purpose, to see that it refuses.
 - Other tests try stale screens, races, lost replies, crashes and a yard of 10,000 cars.
 
