@@ -3,10 +3,11 @@ import server/scenarios
 import ./gate { bring_in, marks_on }
 import ./logbook
 import ./main { play }
+import ./mixed_yard { mixed_yard }
 import ./portal { column, drawn }
 import ./requests { ask_for }
-import ./sample_yard { sample_yard }
-import ./work { begin }
+import ./sample_yard { Sample, sample_yard }
+import ./work { begin, carry_out }
 
 test "a car that was put down to the wrong customer goes to the right one, in its place"
     with scenarios, test_tabs {
@@ -80,6 +81,37 @@ test "a mistake doesn't take a car's earlier stay, or one with a wrong type, out
       "Arrived: DO 5", "Struck out: DO 5", "Entered as a correction: DO 5", "Departed: DO 5",
       "Arrived: Recorded by mistake", "Struck out: Recorded by mistake",
     ]
+  })
+}
+
+// Corrects one of Grain's tank cars, in the mixed yard, to Oil.
+fn give_to_oil(sample: Sample, track: Int, mark: Text) {
+  was = CarDetails { mark, kind: :tank_car, customer_id: sample.grain.id }
+  change = Edit.of(was, CarDetails { ..was, customer_id: sample.oil.id })
+  _ = sample.boss.send(Server.corrections.correct(sample.tracks[track], mark, change))
+}
+
+test "a canceled request doesn't name a car that turned out to be another's"
+    with scenarios, test_tabs {
+  play(() => {
+    sample = mixed_yard()
+    (boss, grain) = (sample.boss, sample.grain)
+    number = ask_for(grain, ["TILX 1", "BOX 1"])
+    grain.clerk.send(Server.requests.cancel(grain.id, number, ""))
+    give_to_oil(sample, 0, "TILX 1")
+
+    reply = grain.clerk.post_call(Server.requests.list(grain.id, none))
+    expect reply.contains("BOX 1") and not reply.contains("TILX 1") and not reply.contains("tank")
+    tab = grain.clerk.open_tab("/customers/{grain.id}/requests", browser: "office")
+    expect tab.texts(css(".request-cars .car")) == ["BOX 1", "Recorded by mistake"]
+    expect tab.count(css("svg.tank_car")) == 0
+    sheet = boss.open_tab("/work/{grain.id}/{number}")
+    expect sheet.texts(css(".request-cars .car")) == ["TILX 1", "BOX 1"]
+
+    carry_out(boss, grain, ask_for(grain, ["BOX 1"]))
+    tab.reload()
+    expect tab.texts(css("h3")) == ["Request 2", "Request 1"]
+    expect tab.texts(css(".request-cars .car")) == ["BOX 1", "BOX 1", "Recorded by mistake"]
   })
 }
 
