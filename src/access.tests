@@ -140,9 +140,13 @@ test "a customer can't tell which car was put down to them by mistake, once that
   })
 }
 
-// Puts one of Oil's cars down to Grain, and corrects that.
+// Puts one of Oil's cars down to Grain, asks for it on their behalf, cancels, and corrects the car.
 fn record_wrongly(sample: Sample, car: Car) -> Reply {
   bring_in(sample.boss, sample.tracks[3], sample.grain.id, car.kind, [copy car.mark])
+  on_behalf = Firm { ..sample.grain, clerk: sample.boss }
+  number =
+    sample.boss.send(placing(on_behalf, Order { any_of: AnyOf { kind: car.kind, count: 1 } }))
+  sample.boss.send(Server.requests.cancel(sample.grain.id, number, ""))
   was = CarDetails { mark: car.mark, kind: car.kind, customer_id: sample.grain.id }
   change = Edit.of(was, CarDetails { ..was, customer_id: sample.oil.id })
   sample.boss.post_call(Server.corrections.correct(sample.tracks[3], car.mark, change))

@@ -51,7 +51,15 @@ fn PaperCar.shown(self) -> Car { Car { mark: @mark, kind: @kind } }
 
 type Stage = waiting | working | done(moved: Int, dollars: Int) | canceled
 
-data PaperRequest { firm: Int, number: Int, quote: Quote, rate: Int, stage: Stage = :waiting }
+// `logged` is how many lines the log had when it was made.
+data PaperRequest {
+  firm: Int,
+  number: Int,
+  quote: Quote,
+  rate: Int,
+  logged: Int,
+  stage: Stage = :waiting,
+}
 
 fn PaperRequest.marks(self) -> List<Text> { @quote.cars.map(car => copy car.mark) }
 
@@ -234,7 +242,7 @@ fn Paper.ask(edit self, real: Real, firm: Int, order: Order) {
     given = real.firms[firm].clerk.send(placing)
     expect given == number
   }) {
-    @requests.push(PaperRequest { firm, number, quote, rate: @rate })
+    @requests.push(PaperRequest { firm, number, quote, rate: @rate, logged: @log.size })
   }
 }
 
@@ -331,7 +339,7 @@ fn Paper.compare(self, real: Real) {
     expect firm.clerk.send(Server.portal.view_of(firm.id)) == @view_of(at)
     statement = firm.clerk.send(Server.charges.of_customer(firm.id, none))
     expect statement.charges.sum(charge => charge.fee).units == @owed[at] * 100
-    compare_requests(firm, @requests.filter(request => request.firm == at))
+    @compare_requests(firm, @requests.filter(request => request.firm == at))
   }
 }
 
@@ -346,16 +354,27 @@ fn lines_of(page: logbook.LogPage) -> List<PaperLine> {
 }
 
 // A customer is told only about cars that are theirs today, or that went on to leave as theirs.
+// `since` is a line of the log.
+fn Paper.may_name(self, firm: Int, mark: Str, since: Int) -> Bool {
+  @tracks.flatten().any(car => car.firm == firm and car.mark == mark) or @log[since..].any(line => {
+    line.customer == firm_names[firm] and line.mark == mark and line.event is "Departed" | "Fetched"
+  })
+}
+
 fn Paper.log_of(self, firm: Int) -> List<PaperLine> {
-  var theirs = Set.of(@tracks.flatten().filter(car => car.firm == firm).map(car => copy car.mark))
   var lines = List<PaperLine>()
-  for line in @log.reversed().filter(it => it.customer == firm_names[firm]) {
-    if line.event is "Departed" | "Fetched" { theirs.add(line.mark) }
+  for at, line in @log {
+    if line.customer != firm_names[firm] { continue }
     unnamed = PaperLine { ..line, mark: "Recorded by mistake", kind: "" }
-    lines.push(if theirs.has(line.mark) { line } else { unnamed })
+    lines.push(if @may_name(firm, line.mark, at) { line } else { unnamed })
   }
 
-  lines.reversed()
+  lines
+}
+
+fn Paper.quote_shown(self, request: PaperRequest) -> Quote {
+  cars = request.quote.cars.filter(car => @may_name(request.firm, car.mark, request.logged))
+  Quote { ..request.quote, cars }
 }
 
 fn Paper.view_of(self, firm: Int) -> Holdings {
@@ -376,13 +395,13 @@ fn Paper.view_of(self, firm: Int) -> Holdings {
 }
 
 // The open ones come first, from the oldest, and then a page of the rest, from the newest.
-fn compare_requests(firm: Firm, made: [PaperRequest]) {
+fn Paper.compare_requests(self, firm: Firm, made: [PaperRequest]) {
   listed = requests_of(firm)
   ended = made.filter(request => not request.is_open()).reversed()
   expected = made.filter(request => request.is_open()) + ended[..min(ended.size, 20)]
   expect (listed.open + listed.ended).map(
     shown => (shown.number, copy shown.quote, stage_of(shown.progress))
-  ) == expected.map(request => (request.number, copy request.quote, request.stage))
+  ) == expected.map(request => (request.number, @quote_shown(request), request.stage))
 }
 
 fn stage_of(progress: requests.Progress) -> Stage {
