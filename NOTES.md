@@ -21,10 +21,10 @@ The brief leaves these open. Each says what the app does today.
 6. **Should a buried car that was never really there be removable?** Today only the front car can be
    struck out, and a missed car can't be slipped in. The cars in front have to be struck out and
    recorded again.
-7. **What may a customer still see of a car that was put down to them by mistake?** Their log keeps
-   its lines, but with no mark or type, since it may be another's. So a car of their own that's
-   struck out in error loses its name there too, and so does a car that's sold, if the sale is
-   entered as a correction. A request that they made for it, and that was canceled, still names it.
+7. **Should a canceled request show a type that was asked for, if its car was a mistake?** "Any 1
+   tank car" beside one car that's "Recorded by mistake" gives that car's type. So a type and its
+   number are left out once the cars that are still named don't make up that number. A note or a
+   reason for canceling is shown as it was typed, even if it has the mark in it.
 8. **Should an order for several types be the cheapest as a whole?** It isn't. The customer keeps the
    cars named for one type and then asks for the next, and each answer is the cheapest given those
    that are kept. So a tank car and a boxcar can cost $300 or $150, by which is asked for first.
@@ -60,7 +60,8 @@ The brief leaves these open. Each says what the app does today.
 - A request's cars and price never change, and nor does a request that has ended.
 
 **Customers**
-- I see other people's cars only as unnamed spaces: no mark, no type and no owner.
+- I see other people's cars only as unnamed spaces: no mark, no type and no owner. That goes for my
+  log and my old requests too.
 - Only my own people and the yardmasters can ask for my cars, or see or cancel my requests.
 - A car is in at most one open request, and stays in the yard, as mine, until that ends.
 - Only a yardmaster changes the tracks, the customers or the fee, or starts or finishes work.
@@ -94,7 +95,10 @@ The brief leaves these open. Each says what the app does today.
   none after a change of role.
 - A customer sees only the tracks that its cars are on, but all the spaces on them, including those
   behind its cars. It also sees the name of the yardmaster who recorded each of its cars.
-- A customer's log names a car only if it's theirs now, or went on to leave as theirs. Its other
-  lines say "Recorded by mistake". The yardmasters' log names every car.
+- A customer's log and requests name a car only if it's theirs now, or went on to leave as theirs.
+  Any other is "Recorded by mistake", even one of their own that was struck out in error, or sold by
+  a correction. A request shows those after its named cars.
+- The yardmasters' log, and their own screen for a request, name every car. A yardmaster who opens a
+  customer's list of requests sees what the customer does.
 - A charge belongs to the month in which its request was finished. The charges and the log go by the
   yard's clock, and the times on a request go by the reader's.

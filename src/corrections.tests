@@ -1,11 +1,12 @@
 import test_tabs { css }
 import server/scenarios
+import /share/quotes { AnyOf, Order }
 import ./gate { bring_in, marks_on }
 import ./logbook
 import ./main { play }
 import ./mixed_yard { mixed_yard }
 import ./portal { column, drawn }
-import ./requests { ask_for }
+import ./requests { ask_for, placing, requests_of }
 import ./sample_yard { Sample, sample_yard }
 import ./work { begin, carry_out }
 
@@ -112,6 +113,34 @@ test "a canceled request doesn't name a car that turned out to be another's"
     tab.reload()
     expect tab.texts(css("h3")) == ["Request 2", "Request 1"]
     expect tab.texts(css(".request-cars .car")) == ["BOX 1", "BOX 1", "Recorded by mistake"]
+  })
+}
+
+test "a car's earlier stay doesn't let a later request name it" with scenarios {
+  play(() => {
+    sample = mixed_yard()
+    (boss, grain) = (sample.boss, sample.grain)
+    boss.send(Server.requests.cancel(grain.id, ask_for(grain, ["TILX 1"]), ""))
+    carry_out(boss, grain, ask_for(grain, ["TILX 1"]))
+    bring_in(boss, sample.tracks[0], grain.id, :tank_car, ["TILX 1"])
+    boss.send(Server.requests.cancel(grain.id, ask_for(grain, ["TILX 1"]), ""))
+    give_to_oil(sample, 0, "TILX 1")
+    expect requests_of(grain).ended.map(it => (it.number, it.quote.cars.size, it.mistakes))
+      == [(3, 0, 1), (2, 1, 0), (1, 1, 0)]
+  })
+}
+
+test "a canceled request shows the type that was asked for, unless that gives a mistake's away"
+    with scenarios {
+  play(() => {
+    sample = mixed_yard()
+    grain = sample.grain
+    order = Order { picks: ["TILX 1"], any_of: AnyOf { kind: :tank_car, count: 1 } }
+    grain.clerk.send(Server.requests.cancel(grain.id, grain.clerk.send(placing(grain, order)), ""))
+    give_to_oil(sample, 0, "TILX 1")
+    expect requests_of(grain).ended[0].any_of == order.any_of
+    give_to_oil(sample, 1, "TILX 2")
+    expect not grain.clerk.post_call(Server.requests.list(grain.id, none)).contains("tank")
   })
 }
 

@@ -58,8 +58,7 @@ export query of_customer(
     .all_by(it => it.customer_at)
     .from((customer_id, span.start))
     .before((customer_id, span.end))
-  spots = portal.holdings_of(db, viewer).tracks.flat_map(track => copy track.spots)
-  standing = Set.of(spots.filter_map(spot => spot.car()?.mark))
+  standing = portal.marks_of(db, viewer)
   var lines = List<Line>()
   for (id, stored) in rows.to_list() {
     named = line(db, viewer, zone, lines.size, stored)
@@ -76,8 +75,19 @@ export query of_customer(
 
 // Whether this entry or a later one has the car leaving as this customer's.
 fn has_left_since(db: State, viewer: Viewer, mark: Text, entry_id: Text) -> Bool {
+  last_departure(db, viewer, mark) is some(id) and id >= entry_id
+}
+
+// The same, for something that has a time but no place in the log.
+pub fn has_left_after(db: State, viewer: Viewer, mark: Text, at: Moment) -> Bool {
+  id = last_departure(db, viewer, mark) else return false
+  db.log.get(id) is some(stored) and viewer.read(stored) is some(entry) and entry.at > at
+}
+
+// The id of the last entry that has the car leaving as this customer's.
+fn last_departure(db: State, viewer: Viewer, mark: Text) -> Text? {
   departures = db.log.all_with_key(it => it.left, (viewer.customer_id, mark))
-  departures.reversed().limit(1).keys().any(id => id >= entry_id)
+  departures.reversed().limit(1).keys().first().map(id => copy id)
 }
 
 export query of_yard(

@@ -400,8 +400,12 @@ fn Paper.compare_requests(self, firm: Firm, made: [PaperRequest]) {
   ended = made.filter(request => not request.is_open()).reversed()
   expected = made.filter(request => request.is_open()) + ended[..min(ended.size, 20)]
   expect (listed.open + listed.ended).map(
-    shown => (shown.number, copy shown.quote, stage_of(shown.progress))
-  ) == expected.map(request => (request.number, @quote_shown(request), request.stage))
+    shown => (shown.number, copy shown.quote, shown.mistakes, stage_of(shown.progress))
+  )
+    == expected.map(request => {
+      quote = @quote_shown(request)
+      (request.number, copy quote, request.quote.cars.size - quote.cars.size, request.stage)
+    })
 }
 
 fn stage_of(progress: requests.Progress) -> Stage {

@@ -7,6 +7,7 @@ import /share/money { Usd }
 import /share/quotes { AnyOf, Order, Quote }
 import ./access { Viewer }
 import ./account
+import ./logbook
 import ./portal
 import ./state { Cancellation, Request, State, Terms }
 
@@ -19,11 +20,13 @@ pub type Progress =
   | done(at: Moment, moved: Int, fee: Usd)
   | canceled(at: Moment, by: Text, reason: Text)
 
+// `mistakes` counts the cars that are left out of `quote`, since they may be someone else's.
 pub data ShownRequest {
   customer_id: Text,
   customer: Text,
   number: Int,
   quote: Quote,
+  mistakes: Int = 0,
   any_of: AnyOf?,
   note: Text,
   asked_by: Text,
@@ -52,9 +55,39 @@ export query list(user: User, db: State, customer_id: Text, before: Text?) -> Re
     if request.is_open() { none } else { shown(db, viewer, number, request) }
   })
 
-  RequestList { customer: viewer.customer_name, open, ended: ended.items, older: ended.next }
+  RequestList {
+    customer: viewer.customer_name,
+    open,
+    ended: without_mistakes(db, viewer, ended.items),
+    older: ended.next,
+  }
 }
 
+// As in the log, a car is named only if it's the customer's now, or went on to leave as theirs. The
+// rules see to that for every request but a canceled one.
+fn without_mistakes(
+  db: State,
+  viewer: Viewer,
+  take ended: List<ShownRequest>,
+) -> List<ShownRequest> {
+  if not ended.any(request => request.progress is :canceled(..)) { return ended }
+  standing = portal.marks_of(db, viewer)
+  ended.map(request => {
+    if request.progress is not :canceled(..) { return copy request }
+    cars = request.quote.cars.filter(car => {
+      standing.has(car.mark) or logbook.has_left_after(db, viewer, car.mark, request.asked_at)
+    })
+
+    // "Any 1 tank car" would give the type of a car that's left out.
+    is_named =
+      request.any_of is some(asked) and cars.count(car => car.kind == asked.kind) >= asked.count
+    any_of = if is_named { copy request.any_of } else { none }
+    mistakes = request.quote.cars.size - cars.size
+    ShownRequest { ..request, quote: Quote { ..request.quote, cars }, mistakes, any_of }
+  })
+}
+
+// This names every car, so a customer gets an ended request only by way of `without_mistakes`.
 pub fn shown(db: State, viewer: Viewer, number: Int, request: Request) -> ShownRequest {
   Terms { quote, any_of, note, asked_by, asked_at } = request.terms
   ShownRequest {

@@ -61,7 +61,8 @@ svg { flex: none; width: 4.5rem; height: 1.875rem; fill: light-dark(#3a3531, #b9
 .lines { fill: none; stroke: var(--seam, rgb(255 255 255 / 0.45)) }
 .frame { stroke: light-dark(#3a3531, #b9b1a8); stroke-width: 2 }
 .mark { font-size: 0.6875rem; font-weight: 600; font-variant-numeric: tabular-nums; letter-spacing: -0.01em; line-height: 1; white-space: nowrap }
-.space rect { fill: light-dark(#eeeae5, #35302c); stroke: light-dark(#aaa198, #6d655d); stroke-dasharray: 3 3; vector-effect: non-scaling-stroke }
+.mistake .mark { color: var(--muted-foreground); text-align: center; white-space: normal }
+.space rect, .mistake rect { fill: light-dark(#eeeae5, #35302c); stroke: light-dark(#aaa198, #6d655d); stroke-dasharray: 3 3; vector-effect: non-scaling-stroke }
 
 .boxcar { --paint: #a8431f }
 .covered_hopper { --paint: #6f8fa3 }

@@ -40,10 +40,19 @@ pub view Silhouette(kind: Kind) {
 // Someone else's car, which is drawn the same whatever it is.
 pub view Space(look: Look = :plain) {
   <span class="car space" data-look={look.name} role="img" aria-label="Someone else's car">
-    <svg viewBox="0 0 72 30" preserveAspectRatio="none">
-      <rect x="3" y="6" width="66" height="21" rx="4"/>
-    </svg>
+    <Blank/>
   </span>
+}
+
+// A car that was put down to the customer, and may be someone else's.
+pub view Mistake() {
+  <span class="car mistake"><Blank/><span class="mark">"Recorded by mistake"</span></span>
+}
+
+view Blank() {
+  <svg viewBox="0 0 72 30" preserveAspectRatio="none" aria-hidden="true">
+    <rect x="3" y="6" width="66" height="21" rx="4"/>
+  </svg>
 }
 
 pub view Legend(entries: [(Look, Str)]) {

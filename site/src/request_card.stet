@@ -2,7 +2,7 @@
 import locale
 import widgets/relative_time { RelativeTime }
 import ../../src/requests { Progress, ShownRequest }
-import ./drawing { CarFigure }
+import ./drawing { CarFigure, Mistake }
 import ./layout { Field, FormDialog, dollars }
 
 // `children` are its buttons.
@@ -19,6 +19,7 @@ pub view RequestCard(request: ShownRequest, title: Str, children: view()) {
       </div>
       <div class="request-cars">
         for car in request.quote.cars { <CarFigure mark={car.mark} kind={car.kind}/> }
+        for i in 0..request.mistakes key i { <Mistake/> }
       </div>
       if not request.note.is_blank() { <p>"“{request.note}”"</p> }
     </div>
