@@ -3,10 +3,11 @@ import server/scenarios { wait }
 import ./account { signed_in }
 import ./gate { bring_in }
 import ./main { play }
+import ./mixed_yard { mixed_yard }
 import ./portal { column }
 import ./requests { ask_for }
 import ./sample_yard { sample_yard }
-import ./work { carry_out }
+import ./work { begin, carry_out }
 
 test "each month's charges add up, for the yard and for each customer" with scenarios, test_tabs {
   play(() => {
@@ -62,5 +63,27 @@ test "a request keeps its rate, and is charged in the month that it's done" with
       expect statement.charges.map(row => "{row.day} {row.fee}") == [expected]
       expect sample.boss.send(Server.charges.of_customer(sample.grain.id, month)) == statement
     }
+  })
+}
+
+// The yard is six hours behind UTC, where it's February all along.
+test "work that runs past a month's end is charged in the new month" with scenarios {
+  play(() => {
+    scenarios.start(["TZ=CST6"])
+    ten_to_midnight = time.parse("2028-01-31T23:50:00-06:00") else panic("that's a time")
+    wait(ten_to_midnight - Clock.now())
+    sample = mixed_yard()
+    (boss, grain) = (sample.boss, sample.grain)
+    attempt = begin(boss, grain, ask_for(grain, ["TILX 1"]))
+    expect ten_to_midnight <= attempt.started_at < ten_to_midnight + 1m
+    wait(20m)
+    boss.send(Server.work.finish(attempt))
+
+    (january, february) = (YearMonth.parse("2028-01"), YearMonth.parse("2028-02"))
+    statement = grain.clerk.send(Server.charges.of_customer(grain.id, february))
+    expect statement.charges.map(row => "{row.day} {row.fee}") == ["2028-02-01 150.00"]
+    expect boss.send(Server.charges.of_yard(february)) == statement
+    expect grain.clerk.send(Server.charges.of_customer(grain.id, january)).charges.is_empty()
+    expect boss.send(Server.charges.of_yard(january)).charges.is_empty()
   })
 }
