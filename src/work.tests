@@ -5,6 +5,8 @@ import /share/money { Usd }
 import ./customers { Firm }
 import ./gate { bring_in, marks_on }
 import ./main { play }
+import ./mixed_yard { mixed_yard }
+import ./people { invited }
 import ./requests { ask_for, requests_of }
 import ./sample_yard { sample_yard }
 
@@ -203,6 +205,27 @@ test "a yardmaster works through the list of moves, and the customer sees it hap
     expect tab.texts(css("h3")) == ["Delta Oil, request 1"]
     expect becomes_true(5s, () => customer.is_visible("Done"))
     expect customer.texts(css(".fee > *"))[..2] == ["$150.00", "2 cars moved"]
+  })
+}
+
+test "a request shows who asked for it, wherever it's shown" with scenarios, test_tabs {
+  play(() => {
+    grain = mixed_yard().grain
+    (yardmaster, _) = invited("cy", :yardmaster)
+    _ = ask_for(grain, ["TILX 1"])
+    _ = ask_for(Firm { ..grain, clerk: yardmaster }, ["BOX 1"])
+
+    own = grain.clerk.open_tab("/customers/{grain.id}/requests", browser: "office")
+    tab = yardmaster.open_tab("/work")
+    for lines in [own.texts(css(".request .muted")), tab.texts(css(".request .muted"))] {
+      expect lines.map(line => "{line.cut_text(" · ").0}")
+        == ["Asked for by ann", "Asked for by cy"]
+    }
+
+    for (number, name) in [(1, "ann"), (2, "cy")] {
+      tab.visit("/work/{grain.id}/{number}")
+      expect tab.texts(css("hgroup p"))[0].ends_with("Asked for by {name}")
+    }
   })
 }
 
