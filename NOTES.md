@@ -58,6 +58,9 @@ The brief leaves these open. Each says what the app does today.
 - I never pay more than the fee that I saw when I asked, or for a car that wasn't moved.
 - A request is charged once, when it's done. One that's canceled costs nothing.
 - A request's cars and price never change, and nor does a request that has ended.
+- A charge belongs to the month in which its request was finished.
+- A request names the person who made it, even a yardmaster who did so on a customer's behalf, and
+  the one who canceled it. It has the times at which it was made and ended.
 
 **Customers**
 - I see other people's cars only as unnamed spaces: no mark, no type and no owner. That goes for my
@@ -100,5 +103,4 @@ The brief leaves these open. Each says what the app does today.
   a correction. A request shows those after its named cars.
 - The yardmasters' log, and their own screen for a request, name every car. A yardmaster who opens a
   customer's list of requests sees what the customer does.
-- A charge belongs to the month in which its request was finished. The charges and the log go by the
-  yard's clock, and the times on a request go by the reader's.
+- The charges and the log go by the yard's clock, and the times on a request go by the reader's.

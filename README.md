@@ -35,6 +35,7 @@ The proofs are about calls that return, and take Stet's libraries on trust, incl
 - Only a yardmaster or an admin changes the tracks, the customers, who works for them or the rate, or works a request.
 - Only they and a customer's own people make or cancel that customer's requests.
 - A request's cars and price never change, it can't be canceled while it's being worked, and once it has ended it stays as it is.
+- A request is saved with the user who made it and the time, and likewise when it's canceled. A receipt has the time at which its request was finished. Showing those names and times is only tested.
 - Cars come and go at the front of a track, or one car's record is replaced where it stands.
 - A crew takes the tracks that its request's cars are on, and no others, and holds them until it stops or finishes.
 - A worked track stays as it is until the request is finished. It then loses just the request's cars, and the rest keep their order.

@@ -83,6 +83,25 @@ table may_follow(before: Status, after: Status) -> Bool {
   _           | _                                   => false
 }
 
+// Whether a request that this change makes or ends has the change's own user and time.
+fn is_signed(
+  before: Private<Request>?,
+  after: Private<Request>?,
+  user_id: Str,
+  now: Moment,
+) -> Bool {
+  request = opened(after else return true)
+  if before is none {
+    return request.terms.asked_by == user_id and request.terms.asked_at == now
+  }
+
+  match request.status {
+    :done(receipt) => receipt.at == now
+    :canceled(cancellation) => cancellation.by == user_id and cancellation.at == now
+    :waiting | :working(_) => true
+  }
+}
+
 fn has_work(row: Private<Request>?) -> Bool {
   opened(row else return false).status is :working(_) | :done(_)
 }

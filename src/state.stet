@@ -220,6 +220,16 @@ pub State is saved_state.Stored {
     kept_steps = tx.keeps_rule("a request keeps its terms, and ends once", is_in_step)
     proved require kept_steps
 
+    are_steps_signed = requests.all_changes(
+      before.requests,
+      (_, old_row, new_row) => is_signed(old_row, new_row, tx.user_id, tx.now),
+    )
+    kept_signatures = tx.keeps_rule(
+      "a request says who made or canceled it, and when it was made and ended",
+      are_steps_signed,
+    )
+    proved require kept_signatures
+
     are_fees_fair = requests.all_changes(before.requests, (_, _, row) => is_fair(row))
     kept_fees = tx.keeps_rule(
       "nobody pays more than their quote, or for a car that wasn't moved",

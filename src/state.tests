@@ -180,11 +180,18 @@ fn with_request(marks: Str, status: Status = :waiting) -> State {
   sample
 }
 
+// Saves a new request for A3, which says that it was made by this person at this time.
+fn sign_request(edit db: State, asked_by: Text, asked_at: Moment) {
+  terms = Terms { ..opened(request_for("A3", :waiting)).terms, asked_by, asked_at }
+  db.requests.put(("grain", 1), Private("grain", Request { terms }))
+}
+
 const canceled = Status.canceled(Cancellation { at: Moment.epoch(), by: "ann", reason: "" })
 
 test "only its customer or a yardmaster makes or changes a request" {
   rule = "only its customer or a yardmaster makes or changes a request"
-  expect broken_rule(each("ann", "boss"), db => set_request(edit db, "A3")) == ""
+  asker: Text = each("ann", "boss")
+  expect broken_rule(asker, db => sign_request(edit db, asker, Moment.epoch())) == ""
   expect broken_rule("bo", db => set_request(edit db, "A3")) == rule
   expect broken_rule(
     "bo",
@@ -204,6 +211,26 @@ test "a request keeps its terms, and ends once" {
   expect broken_rule("ann", db => set_request(edit db, "A1"), before: with_request("A3")) == rule
   expect broken_rule("ann", db => set_request(edit db, "A3"), before: with_request("A3", canceled))
     == rule
+}
+
+test "a request says who made or canceled it, and when it was made and ended" {
+  rule = "a request says who made or canceled it, and when it was made and ended"
+  other_time = Moment.epoch() + each(-1ms, 1ms)
+  (by, at): (Text, Moment) =
+    each(("grain", Moment.epoch()), ("boss", Moment.epoch()), ("ann", other_time))
+  expect broken_rule("ann", db => sign_request(edit db, by, at)) == rule
+
+  cancellation = Status.canceled(Cancellation { at, by, reason: "" })
+  expect broken_rule(
+    "ann",
+    db => set_request(edit db, "A3", status: cancellation),
+    before: with_request("A3"),
+  ) == rule
+
+  expect broken_rule("boss", db => {
+    set_request(edit db, "A3", status: :done(Receipt { at: other_time, moved: 2, fee: 150 }))
+    set_cars(edit db, "A1 B2")
+  }, before: with_request("A3", working)) == rule
 }
 
 test "a requested car is in the yard, and is that customer's" {
