@@ -2,10 +2,13 @@ import tasks
 import test_tabs { BrowserTab, css }
 import server/scenarios { TestClient, wait }
 import /share/cars
+import ./charges
 import ./customers { Firm }
 import ./gate { bring_in }
 import ./main { play }
+import ./mixed_yard { mixed_yard }
 import ./sample_yard { sample_yard }
+import ./work { carry_out }
 
 pub fn any_hoppers(count: Int) -> Order { Order { any_of: AnyOf { kind: :covered_hopper, count } } }
 
@@ -158,6 +161,27 @@ test "the panel names the cheapest hoppers, and the drawing shows what's in thei
     expect quoted(tab) == "PG 11, PG 21, PG 22, PG 23 for $225.00" and tab.is_disabled("One more")
     tab.type("How many covered hoppers", "5")
     expect tab.is_visible("You have 4 covered hoppers left to ask for.")
+  })
+}
+
+test "two types are quoted as a whole, whichever comes first, and charged so"
+    with scenarios, test_tabs {
+  tank_car_first = each(true, false)
+  play(() => {
+    sample = mixed_yard()
+    tab = sample.grain.clerk.open_tab("/")
+    tab.click(if tank_car_first { "Any tank car" } else { "Any boxcar" })
+    expect quoted(tab) == if tank_car_first { "TILX 1 for $150.00" } else { "BOX 1 for $150.00" }
+    tab.click(if tank_car_first { "Any boxcar" } else { "Any tank car" })
+    expect quoted(tab) == "BOX 1, TILX 2 for $150.00"
+
+    tab.click("Request 2 cars")
+    tab.click("Send request")
+    asked = if tank_car_first { "1 tank car and 1 boxcar" } else { "1 boxcar and 1 tank car" }
+    expect tab.texts(css(".request .muted"))[0].ends_with(" · Any {asked}")
+    carry_out(sample.boss, sample.grain, 1)
+    charges = sample.grain.clerk.send(Server.charges.of_customer(sample.grain.id, none)).charges
+    expect charges.map(charge => "{charge.cars} for {charge.fee}") == ["BOX 1, TILX 2 for 150.00"]
   })
 }
 
