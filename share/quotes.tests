@@ -1,7 +1,7 @@
 import ./holdings { TrackView }
 
-// Each text is a track, from the front. A dot is someone else's car, and a mark that begins with T
-// is a tank car. The rest are boxcars.
+// Each text is a track, from the front. A dot is someone else's car. A mark that begins with T is a
+// tank car, one with F is a flatcar, and the rest are boxcars.
 fn yard(tracks: [Str]) -> Holdings {
   views =
     tracks.map(track => TrackView { name: track, spots: track.words().list().map(spot_named) })
@@ -10,7 +10,11 @@ fn yard(tracks: [Str]) -> Holdings {
 
 fn spot_named(mark: Str) -> Spot {
   if mark == "." { return :space }
-  :own(Car { mark, kind: if mark.starts_with("T") { :tank_car } else { :boxcar } })
+  :own(Car { mark, kind: kind_of(mark) })
+}
+
+fn kind_of(mark: Str) -> Kind {
+  if mark.starts_with("T") { :tank_car } else if mark.starts_with("F") { :flatcar } else { :boxcar }
 }
 
 fn any_tanks(count: CarCount, picks: List<Text> = []) -> Order {
@@ -98,4 +102,54 @@ test "the named cars are the cheapest of all that would do" (
   quote = plan(stored, any_tanks(count, picks)).quote
   named = quote.cars.map(car => copy car.mark).sorted()
   expect choices.has(named) and quote.moved == least and moved_by_hand(stored, named) == least
+}
+
+type OneOfThree = Int where 0 <= it < 3
+type Standing = space | free(letter: OneOfThree) | picked(letter: OneOfThree)
+
+const letters: List<Text> = ["T", "B", "F"]
+
+// The quote that a customer ends up with, if they choose these types one after another.
+fn quote_for(stored: Holdings, picks: List<Text>, asked: [AnyOf]) -> Quote {
+  var kept = picks
+  for any_of in asked {
+    kept = plan(stored, Order { picks: kept, any_of }).quote.cars.map(car => copy car.mark)
+  }
+
+  plan(stored, Order { picks: kept }).quote
+}
+
+// `shares` draws how many of each type to ask for, from none to all that there are.
+test "several types cost the least that they can, in whichever order they're chosen" (
+  drawn: [(TrackNumber, Standing); 12],
+  shares: [u8; 3],
+) {
+  var tracks: List<Text> = ["", "", ""], picks = List<Text>(), free = List<Text>()
+  for i, (t, spot) in drawn {
+    mark: Text = if spot is :free(at) | :picked(at) { "{letters[at]}{i}" } else { "." }
+    tracks[t].add(" {mark}")
+    if spot is :picked(_) { picks.push(mark) } else if spot is :free(_) { free.push(mark) }
+  }
+
+  var asked = List<AnyOf>()
+  for i, letter in letters {
+    count = Int(shares[i]) % (free.count(mark => mark.starts_with(letter)) + 1)
+    if count > 0 { asked.push(AnyOf { kind: kind_of(letter), count }) }
+  }
+
+  if asked.is_empty() { return }
+  stored = yard(tracks.map(track => track[..]))
+  choices = subsets(free)
+    .filter(choice => choice.size == asked.sum(it => it.count))
+    .filter(choice => asked.all(it => choice.count(mark => kind_of(mark) == it.kind) == it.count))
+    .map(choice => (choice + picks).sorted())
+  quote = quote_for(stored, picks, asked)
+  named = quote.cars.map(car => copy car.mark).sorted()
+  expect choices.has(named) and quote.moved == moved_by_hand(stored, named)
+  expect choices.map(choice => moved_by_hand(stored, choice)).min() == quote.moved
+  for first in 0..asked.size {
+    turned = asked[first..] + asked[..first]
+    expect quote_for(stored, picks, turned) == quote
+    expect quote_for(stored, picks, turned.reversed()) == quote
+  }
 }
