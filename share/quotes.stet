@@ -5,6 +5,7 @@ import ./cars { Car, Kind }
 import ./cheapest { Part }
 import ./holdings { Holdings, Spot, TrackView }
 import ./money { Rate, Usd }
+import ./needs { Counts }
 
 pub type CarCount = Int where 1 <= it <= 200, "Ask for 1 to 200 cars."
 
@@ -43,15 +44,15 @@ pub fn Problem.message(self) -> Text {
 }
 
 pub fn plan(stored: Holdings, order: Order) -> Plan fails Problem {
-  spec tracks = parts_of(stored, order)
-  spec count = order.any_of?.count else 0
+  spec counts = counts_of(order)
+  spec tracks = parts_of(stored, order.picks, counts)
 
   // An order is refused if it's empty or asks for cars that aren't available, and never otherwise.
   claim succeeds == can_be_met(stored, order)
 
   // The quote charges for just the cars that are in the way, at the yard's rate.
   claim if succeeds {
-    cheapest.meets(tracks, count, result.wanted)
+    cheapest.meets(tracks, counts, result.wanted)
       and result.quote.moved == result.wanted.sum(blocking.cars_in_the_way)
       and result.quote.rate == stored.rate
   }
@@ -67,7 +68,7 @@ pub fn plan(stored: Holdings, order: Order) -> Plan fails Problem {
   // No other choice of the customer's cars would cost less.
   claim if succeeds {
     every rival: List<List<Bool>> {
-      if cheapest.meets(tracks, count, rival) {
+      if cheapest.meets(tracks, counts, rival) {
         result.quote.moved <= rival.sum(blocking.cars_in_the_way)
       }
     }
@@ -75,15 +76,12 @@ pub fn plan(stored: Holdings, order: Order) -> Plan fails Problem {
 
   if order.picks.is_empty() and order.any_of is none { fail Problem.nothing_asked }
   check_picks(stored, order.picks)
-  parts = parts_of(stored, order)
+  asked = counts_of(order)
+  parts = parts_of(stored, order.picks, asked)
   proof candidates_would_do(stored, order, parts)
-  wanted = cheapest.choose(parts, order.any_of?.count else 0) else {
-    kind = order.any_of?.kind else panic("picks alone can always be met")
-    fail Problem.too_few(kind, parts.sum(track => track.count(part => part is :candidate)))
-  }
-
+  wanted = cheapest.choose(parts, asked) else fail shortage(parts, asked)
   moved = wanted.sum(track => Int(blocking.count(track)))
-  proof choice_fills_order(stored, order, parts, wanted)
+  proof choice_fills_order(stored, order, asked, parts, wanted)
   Plan { quote: Quote { cars: cars_at(stored, wanted), moved, rate: stored.rate }, wanted }
 }
 
@@ -96,24 +94,44 @@ fn check_picks(stored: Holdings, picks: [Text]) fails Problem {
   }
 }
 
-fn parts_of(stored: Holdings, order: Order) -> List<List<Part>> {
-  claim are_parts_of(stored, order, result)
+fn counts_of(order: Order) -> Counts {
+  claim are_counts_of(order, result)
 
-  picks = Set.of(order.picks)
-  stored.tracks.map(track => track.spots.map(spot => part_of(spot, picks, order.any_of?.kind)))
+  any_of = order.any_of else return Counts {}
+  Counts {}.with_count(any_of.kind, any_of.count)
 }
 
-fn part_of(spot: Spot, picks: Set<Text>, kind: Kind?) -> Part {
+fn parts_of(stored: Holdings, picks: [Text], asked: Counts) -> List<List<Part>> {
+  claim every order: Order {
+    if order.picks == picks and are_counts_of(order, asked) { are_parts_of(stored, order, result) }
+  }
+
+  marks = Set.of(picks)
+  stored.tracks.map(track => track.spots.map(spot => part_of(spot, marks, asked)))
+}
+
+fn part_of(spot: Spot, picks: Set<Text>, asked: Counts) -> Part {
   // Nobody is ever offered a car that isn't theirs to ask for.
   claim if result is not :other { spot is :own(_) }
   claim if spot is :own(own) {
     (result is :picked) == picks.has(own.mark)
-      and (result is :candidate) == (result is not :picked and kind == own.kind)
+      and (result is :candidate(_)) == (result is not :picked and asked.of(own.kind) > 0)
+      and if result is :candidate(kind) { kind == own.kind }
   }
 
   :own(car) = spot else return :other
   if picks.has(car.mark) { return :picked }
-  if kind == car.kind { :candidate } else { :other }
+  if asked.of(car.kind) > 0 { :candidate(car.kind) } else { :other }
+}
+
+// Names the first type that has too few candidates.
+fn shortage(parts: [List<Part>], asked: Counts) -> Problem {
+  for kind in Kind.all {
+    available = parts.sum(track => track.count(part => part == :candidate(kind)))
+    if available < asked.of(kind) { return :too_few(kind, available) }
+  }
+
+  panic("with enough of each type, there's a choice")
 }
 
 fn cars_at(stored: Holdings, wanted: [List<Bool>]) -> List<Car> {
@@ -142,48 +160,67 @@ pub spec fn is_available(stored: Holdings, mark: Str) -> Bool {
   }
 }
 
-// Whether this car would count toward the order's `any_of`.
-pub spec fn would_do(order: Order, car: Car) -> Bool {
-  order.any_of?.kind == car.kind and not order.picks.has(car.mark)
+// How many cars of this type the order asks for, on top of its picks.
+pub spec fn asked_for(order: Order, kind: Kind) -> Int {
+  if order.any_of is some(any_of) and any_of.kind == kind { any_of.count } else { 0 }
+}
+
+spec fn are_counts_of(order: Order, counts: Counts) -> Bool {
+  every kind: Kind { counts.of(kind) == asked_for(order, kind) }
+}
+
+// Whether this car would count toward what the order asks for of this type.
+pub spec fn would_do(order: Order, car: Car, kind: Kind) -> Bool {
+  car.kind == kind and asked_for(order, kind) > 0 and not order.picks.has(car.mark)
+}
+
+spec fn to_choose_from(stored: Holdings, order: Order, kind: Kind) -> Int {
+  stored.tracks.sum(
+    track => track.spots.count(spot => spot is :own(car) and would_do(order, car, kind))
+  )
 }
 
 pub spec fn can_be_met(stored: Holdings, order: Order) -> Bool {
-  to_choose_from = stored.tracks.sum(
-    track => track.spots.count(spot => spot is :own(car) and would_do(order, car))
-  )
   (order.picks.size > 0 or order.any_of is not none)
     and (every mark in order.picks { is_available(stored, mark) })
-    and (order.any_of?.count else 0) <= to_choose_from
+    and every kind: Kind {
+      asked_for(order, kind) <= to_choose_from(stored, order, kind)
+    }
 }
 
-// Whether `named` has each picked car, as many others as `any_of` asks for, and nothing else.
+// Whether `named` has each picked car, as many others of each type as asked for, and nothing else.
 pub spec fn fills(stored: Holdings, order: Order, named: [Car]) -> Bool {
   (every mark in order.picks {
     any car in named { car.mark == mark }
   })
-    and named.count(car => would_do(order, car)) == (order.any_of?.count else 0)
+    and (every kind: Kind {
+      named.count(car => would_do(order, car, kind)) == asked_for(order, kind)
+    })
     and every car in named {
-      (order.picks.has(car.mark) or would_do(order, car))
+      (order.picks.has(car.mark) or would_do(order, car, car.kind))
         and any track in stored.tracks { track.spots.has(:own(car)) }
     }
 }
 
 // Whether `quote` fills the order, counts its own cars' blockers, and has no cheaper rival.
 pub spec fn is_best(stored: Holdings, order: Order, quote: Quote) -> Bool {
-  fills(stored, order, quote.cars) and quote.rate == stored.rate and any tracks: List<List<Part>> {
-    are_parts_of(stored, order, tracks)
-      and moves_fewest(stored, tracks, order.any_of?.count else 0, quote)
-  }
+  fills(stored, order, quote.cars)
+    and quote.rate == stored.rate
+    and any tracks: List<List<Part>>, asked: Counts {
+      are_parts_of(stored, order, tracks)
+        and are_counts_of(order, asked)
+        and moves_fewest(stored, tracks, asked, quote)
+    }
 }
 
-spec fn moves_fewest(stored: Holdings, tracks: [List<Part>], count: Int, quote: Quote) -> Bool {
+spec fn moves_fewest(stored: Holdings, tracks: [List<Part>], asked: Counts, quote: Quote) -> Bool {
   (any wanted: List<List<Bool>> {
-    cheapest.meets(tracks, count, wanted)
+    cheapest.meets(tracks, asked, wanted)
       and quote.cars == cars_in(stored.tracks, wanted, stored.tracks.size)
       and quote.moved == wanted.sum(blocking.cars_in_the_way)
   })
     and every rival: List<List<Bool>> {
-      if cheapest.meets(tracks, count, rival) { quote.moved <= rival.sum(blocking.cars_in_the_way) }
+      if cheapest.meets(tracks, asked, rival) { quote.moved <= rival.sum(blocking.cars_in_the_way) }
     }
 }
 
@@ -214,19 +251,23 @@ spec fn are_parts_of(stored: Holdings, order: Order, parts: [List<Part>]) -> Boo
 spec fn are_parts_on(spots: [Spot], order: Order, parts: [Part]) -> Bool {
   parts.size == spots.size and every at in 0..parts.size {
     (parts[at] is :picked) == (spots[at] is :own(car) and order.picks.has(car.mark))
-      and (parts[at] is :candidate) == (spots[at] is :own(other) and would_do(order, other))
+      and every kind: Kind {
+        (parts[at] == :candidate(kind))
+          == (spots[at] is :own(other) and would_do(order, other, kind))
+      }
   }
 }
 
 proof fn candidates_would_do(stored: Holdings, order: Order, parts: [List<Part>]) {
   require are_parts_of(stored, order, parts)
-  claim parts.sum(track => track.count(part => part is :candidate)) == stored.tracks.sum(
-    track => track.spots.count(spot => spot is :own(car) and would_do(order, car))
-  )
+  claim every kind: Kind {
+    parts.sum(track => track.count(part => part == :candidate(kind)))
+      == to_choose_from(stored, order, kind)
+  }
 
-  prove every t in 0..parts.size {
-    parts[t].count(part => part is :candidate)
-      == stored.tracks[t].spots.count(spot => spot is :own(car) and would_do(order, car))
+  prove every t in 0..parts.size, kind: Kind {
+    parts[t].count(part => part == :candidate(kind))
+      == stored.tracks[t].spots.count(spot => spot is :own(car) and would_do(order, car, kind))
   }
 }
 
@@ -240,10 +281,13 @@ proof fn track_is_filled(spots: [Spot], order: Order, parts: [Part], wanted: [Bo
     if spots[at] is :own(car) and order.picks.has(car.mark) { named.has(car) }
   }
 
-  claim named.count(car => would_do(order, car))
-    == range_list(0, end).count(at => parts[at] is :candidate and wanted.get(at) == true)
+  claim every kind: Kind {
+    named.count(car => would_do(order, car, kind))
+      == range_list(0, end).count(at => parts[at] == :candidate(kind) and wanted.get(at) == true)
+  }
+
   claim every car in named {
-    (order.picks.has(car.mark) or would_do(order, car)) and spots.has(:own(car))
+    (order.picks.has(car.mark) or would_do(order, car, car.kind)) and spots.has(:own(car))
   }
 
   if end > 0 { track_is_filled(spots, order, parts, wanted, end - 1) }
@@ -268,10 +312,13 @@ proof fn tracks_are_filled(
     }
   }
 
-  claim named.count(car => would_do(order, car))
-    == range_list(0, end).sum(t => cheapest.candidates_taken(parts[t], wanted[t]))
+  claim every kind: Kind {
+    named.count(car => would_do(order, car, kind))
+      == cheapest.taken_on_first(parts, wanted, end, kind)
+  }
+
   claim every car in named {
-    (order.picks.has(car.mark) or would_do(order, car))
+    (order.picks.has(car.mark) or would_do(order, car, car.kind))
       and any track in stored.tracks { track.spots.has(:own(car)) }
   }
 
@@ -290,11 +337,12 @@ proof fn tracks_are_filled(
 proof fn choice_fills_order(
   stored: Holdings,
   order: Order,
+  asked: Counts,
   parts: [List<Part>],
   wanted: [List<Bool>],
 ) {
-  require are_parts_of(stored, order, parts)
-    and cheapest.meets(parts, order.any_of?.count else 0, wanted)
+  require are_parts_of(stored, order, parts) and are_counts_of(order, asked)
+  require cheapest.meets(parts, asked, wanted)
   require every mark in order.picks { is_available(stored, mark) }
   claim fills(stored, order, cars_in(stored.tracks, wanted, stored.tracks.size))
 
