@@ -12,7 +12,11 @@ pub type CarCount = Int where 1 <= it <= 200, "Ask for 1 to 200 cars."
 pub data AnyOf { kind: Kind, count: CarCount }
 
 // `picks` are the marks of particular cars, and `any_of` is on top of those.
-pub data Order { picks: List<Text> = [], any_of: AnyOf? = none }
+pub data Order { picks: List<Text> = [], any_of: List<AnyOf> = [] }
+
+// The search grows with the product of the types' numbers, so several types allow fewer cars.
+pub const max_types = 3
+pub const max_of_several = 30
 
 // The cars that would be fetched, and how many others would be moved to reach them.
 pub data Quote { cars: List<Car>, moved: Size, rate: Rate }
@@ -32,12 +36,21 @@ pub fn Quote.fee_after(self, really_moved: Size) -> Usd {
 // `wanted` says which spots the quote's cars are in, for each of the customer's tracks.
 pub data Plan { quote: Quote, wanted: List<List<Bool>> }
 
-pub type Problem = nothing_asked | unavailable(mark: Text) | too_few(kind: Kind, available: Int)
+pub type Problem =
+  | nothing_asked
+  | too_many_types
+  | repeated_type
+  | too_many_cars
+  | unavailable(mark: Text)
+  | too_few(kind: Kind, available: Int)
 
 // A car that's someone else's gets the same words as one that isn't here.
 pub fn Problem.message(self) -> Text {
   match self {
     :nothing_asked => "Choose at least one car."
+    :too_many_types => "Ask for up to {max_types} types at once."
+    :repeated_type => "Ask for each type only once."
+    :too_many_cars => "Two or three types allow {max_of_several} cars in all, not counting picks."
     :unavailable(mark) => "{mark.first_bytes(20)} isn't one of your cars that can be asked for."
     :too_few(kind, available) => "You have {kind.counted(available)} left to ask for."
   }
@@ -47,8 +60,9 @@ pub fn plan(stored: Holdings, order: Order) -> Plan fails Problem {
   spec counts = counts_of(order)
   spec tracks = parts_of(stored, order.picks, counts)
 
-  // An order is refused if it's empty or asks for cars that aren't available, and never otherwise.
-  claim succeeds == can_be_met(stored, order)
+  // An order is refused if it's empty, breaks a limit or asks for cars that aren't available, and
+  // never otherwise.
+  claim succeeds == (is_within_limits(order) and can_be_met(stored, order))
 
   // The quote charges for just the cars that are in the way, at the yard's rate.
   claim if succeeds {
@@ -74,7 +88,8 @@ pub fn plan(stored: Holdings, order: Order) -> Plan fails Problem {
     }
   }
 
-  if order.picks.is_empty() and order.any_of is none { fail Problem.nothing_asked }
+  if order.picks.is_empty() and order.any_of.is_empty() { fail Problem.nothing_asked }
+  check_limits(order.any_of)
   check_picks(stored, order.picks)
   asked = counts_of(order)
   parts = parts_of(stored, order.picks, asked)
@@ -83,6 +98,12 @@ pub fn plan(stored: Holdings, order: Order) -> Plan fails Problem {
   moved = wanted.sum(track => Int(blocking.count(track)))
   proof choice_fills_order(stored, order, asked, parts, wanted)
   Plan { quote: Quote { cars: cars_at(stored, wanted), moved, rate: stored.rate }, wanted }
+}
+
+fn check_limits(any_of: [AnyOf]) fails Problem {
+  if any_of.size > max_types { fail Problem.too_many_types }
+  if Kind.all.any(kind => any_of.count(it => it.kind == kind) > 1) { fail Problem.repeated_type }
+  if any_of.size > 1 and any_of.sum(it => it.count) > max_of_several { fail Problem.too_many_cars }
 }
 
 fn check_picks(stored: Holdings, picks: [Text]) fails Problem {
@@ -97,8 +118,16 @@ fn check_picks(stored: Holdings, picks: [Text]) fails Problem {
 fn counts_of(order: Order) -> Counts {
   claim are_counts_of(order, result)
 
-  any_of = order.any_of else return Counts {}
-  Counts {}.with_count(any_of.kind, any_of.count)
+  var counts = Counts {}
+  for at, AnyOf { kind, count } in order.any_of {
+    invariant every other: Kind {
+      counts.of(other) == order.any_of[..at].sum(it => if it.kind == other { it.count } else { 0 })
+    }
+
+    counts = counts.with_count(kind, counts.of(kind) + count)
+  }
+
+  counts
 }
 
 fn parts_of(stored: Holdings, picks: [Text], asked: Counts) -> List<List<Part>> {
@@ -152,6 +181,33 @@ fn cars_at(stored: Holdings, wanted: [List<Bool>]) -> List<Car> {
   found
 }
 
+// ## The order of the types
+
+// The same types in another sequence get the same cars and fee, or no quote either way. Nothing
+// calls this.
+pub fn sequence_changes_no_quote(
+  stored: Holdings,
+  order: Order,
+  turned: List<AnyOf>,
+) -> ProofOnly<Bool> fails nothing {
+  proved require is_permutation(order.any_of, turned)
+  claim result
+
+  other = Order { ..order, any_of: turned }
+  prove every kind: Kind { asked_for(order, kind) == asked_for(other, kind) } by {
+    permutation_sum(order.any_of, turned, it => if it.kind == kind { it.count } else { 0 })
+  }
+
+  prove identical(counts_of(order), counts_of(other))
+  prove is_within_limits(order) == is_within_limits(other)
+  prove can_be_met(stored, order) == can_be_met(stored, other)
+  first = some(plan(stored, order)) catch _ { none }
+  second = some(plan(stored, other)) catch _ { none }
+  prove (first is none) == (second is none)
+  prove first?.wanted == second?.wanted
+  proof_only(first == second)
+}
+
 // ## What an order means
 
 pub spec fn is_available(stored: Holdings, mark: Str) -> Bool {
@@ -162,7 +218,20 @@ pub spec fn is_available(stored: Holdings, mark: Str) -> Bool {
 
 // How many cars of this type the order asks for, on top of its picks.
 pub spec fn asked_for(order: Order, kind: Kind) -> Int {
-  if order.any_of is some(any_of) and any_of.kind == kind { any_of.count } else { 0 }
+  order.any_of.sum(it => if it.kind == kind { it.count } else { 0 })
+}
+
+// The owner's limits, in figures, so that a slip in the constants doesn't change them too.
+spec fn is_within_limits(order: Order) -> Bool {
+  match order.any_of {
+    [] | [_] => true
+    [a, b] => a.kind != b.kind and a.count + b.count <= 30
+    [a, b, c] => a.kind != b.kind
+      and a.kind != c.kind
+      and b.kind != c.kind
+      and a.count + b.count + c.count <= 30
+    else => false
+  }
 }
 
 spec fn are_counts_of(order: Order, counts: Counts) -> Bool {
@@ -181,7 +250,7 @@ spec fn to_choose_from(stored: Holdings, order: Order, kind: Kind) -> Int {
 }
 
 pub spec fn can_be_met(stored: Holdings, order: Order) -> Bool {
-  (order.picks.size > 0 or order.any_of is not none)
+  (order.picks.size > 0 or order.any_of.size > 0)
     and (every mark in order.picks { is_available(stored, mark) })
     and every kind: Kind {
       asked_for(order, kind) <= to_choose_from(stored, order, kind)

@@ -18,7 +18,7 @@ fn kind_of(mark: Str) -> Kind {
 }
 
 fn any_tanks(count: CarCount, picks: List<Text> = []) -> Order {
-  Order { picks, any_of: AnyOf { kind: :tank_car, count } }
+  Order { picks, any_of: [AnyOf { kind: :tank_car, count }] }
 }
 
 fn quoted(stored: Holdings, order: Order) -> Text {
@@ -46,6 +46,34 @@ test "an order that can't be met says why" {
   expect plan(stored, Order { picks: ["T9"] }) fails e and e == :unavailable("T9")
   expect plan(stored, any_tanks(2, picks: ["T1"])) fails e
     and e.message() == "You have 1 tank car left to ask for."
+}
+
+fn asking(types: [(Kind, Int)]) -> Order {
+  Order { any_of: types.map(((kind, count)) => AnyOf { kind, count }) }
+}
+
+test "one type allows 200 cars, and two or three allow 30 besides the picks" {
+  stored = yard(
+    ["T", "B", "F"]
+      .map(letter => List.filled_by(200, n => "{letter}{n}").join(" "))
+      .map(track => track[..])
+  )
+  expect plan(stored, any_tanks(200)).quote.cars.size == 200
+  for (tanks, boxcars) in [(1, 28), (10, 10)] {
+    order = asking([(:tank_car, tanks), (:boxcar, boxcars), (:flatcar, 30 - tanks - boxcars)])
+    expect plan(stored, Order { ..order, picks: ["T0", "F0"] }).quote.cars.size == 32
+  }
+
+  expect plan(stored, asking([(:tank_car, 10), (:boxcar, 10), (:flatcar, 11)])) fails :too_many_cars
+  expect plan(stored, asking([(:tank_car, 30), (:boxcar, 1)])) fails :too_many_cars
+  expect plan(stored, asking([(:tank_car, 1), (:boxcar, 1), (:tank_car, 1)])) fails :repeated_type
+}
+
+test "a tie for several types stops soonest on the last track, and takes all that it can there" {
+  order = asking([(:tank_car, 1), (:boxcar, 1)])
+  expect quoted(yard([". T1 B1", ". T2 B2"]), order) == "T1 B1 for 10.00"
+  expect quoted(yard([". B1", "T2 . B2", "T3"]), order) == "B1 T2 for 10.00"
+  expect quoted(yard(["T1", "T2 B2"]), order) == "T2 B2 for 0.00"
 }
 
 // ## Against a search of every set of cars
@@ -109,16 +137,6 @@ type Standing = space | free(letter: OneOfThree) | picked(letter: OneOfThree)
 
 const letters: List<Text> = ["T", "B", "F"]
 
-// The quote that a customer ends up with, if they choose these types one after another.
-fn quote_for(stored: Holdings, picks: List<Text>, asked: [AnyOf]) -> Quote {
-  var kept = picks
-  for any_of in asked {
-    kept = plan(stored, Order { picks: kept, any_of }).quote.cars.map(car => copy car.mark)
-  }
-
-  plan(stored, Order { picks: kept }).quote
-}
-
 // `shares` draws how many of each type to ask for, from none to all that there are.
 test "several types cost the least that they can, in whichever order they're chosen" (
   drawn: [(TrackNumber, Standing); 12],
@@ -143,13 +161,13 @@ test "several types cost the least that they can, in whichever order they're cho
     .filter(choice => choice.size == asked.sum(it => it.count))
     .filter(choice => asked.all(it => choice.count(mark => kind_of(mark) == it.kind) == it.count))
     .map(choice => (choice + picks).sorted())
-  quote = quote_for(stored, picks, asked)
+  quote = plan(stored, Order { picks, any_of: asked }).quote
   named = quote.cars.map(car => copy car.mark).sorted()
   expect choices.has(named) and quote.moved == moved_by_hand(stored, named)
   expect choices.map(choice => moved_by_hand(stored, choice)).min() == quote.moved
   for first in 0..asked.size {
     turned = asked[first..] + asked[..first]
-    expect quote_for(stored, picks, turned) == quote
-    expect quote_for(stored, picks, turned.reversed()) == quote
+    expect plan(stored, Order { picks, any_of: turned }).quote == quote
+    expect plan(stored, Order { picks, any_of: turned.reversed() }).quote == quote
   }
 }

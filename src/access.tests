@@ -44,7 +44,7 @@ test "a customer can't tell the mark, type or owner of the car in front of their
       () => boss.post_call(Server.gate.arrive(track_id, Seen.of("PG 41"), lumber_car)),
     )
 
-    any_boxcar = Order { any_of: AnyOf { kind: :boxcar, count: 1 } }
+    any_boxcar = Order { any_of: [AnyOf { kind: :boxcar, count: 1 }] }
     _ = grain.clerk.send(placing(grain, any_boxcar))
     pry(sample, track_id, "DO 6")
   })
@@ -145,7 +145,7 @@ fn record_wrongly(sample: Sample, car: Car) -> Reply {
   bring_in(sample.boss, sample.tracks[3], sample.grain.id, car.kind, [copy car.mark])
   on_behalf = Firm { ..sample.grain, clerk: sample.boss }
   number =
-    sample.boss.send(placing(on_behalf, Order { any_of: AnyOf { kind: car.kind, count: 1 } }))
+    sample.boss.send(placing(on_behalf, Order { any_of: [AnyOf { kind: car.kind, count: 1 }] }))
   sample.boss.send(Server.requests.cancel(sample.grain.id, number, ""))
   was = CarDetails { mark: car.mark, kind: car.kind, customer_id: sample.grain.id }
   change = Edit.of(was, CarDetails { ..was, customer_id: sample.oil.id })

@@ -135,7 +135,7 @@ test "a canceled request shows the type that was asked for, unless that gives a 
   play(() => {
     sample = mixed_yard()
     grain = sample.grain
-    order = Order { picks: ["TILX 1"], any_of: AnyOf { kind: :tank_car, count: 1 } }
+    order = Order { picks: ["TILX 1"], any_of: [AnyOf { kind: :tank_car, count: 1 }] }
     grain.clerk.send(Server.requests.cancel(grain.id, grain.clerk.send(placing(grain, order)), ""))
     give_to_oil(sample, 0, "TILX 1")
     expect requests_of(grain).ended[0].any_of == order.any_of

@@ -29,7 +29,7 @@ type Action = start | stop | finish | cancel
 type Marking = same | fresh | like(car: u8)
 
 // The bits of `cars` choose from the customer's cars. `also` chooses from anyone's, `place` from a
-// track's, and `which` chooses a request.
+// track's, and `which` chooses a request. `counts` are for the types in turn, from `first`.
 type Step =
   | arrive(track: OneOfThree, firm: OneOfTwo, kind: OneOfThree)
   | depart(track: OneOfThree)
@@ -37,6 +37,7 @@ type Step =
   | correct(track: OneOfThree, place: u8, marking: Marking, firm: OneOfTwo, kind: OneOfThree)
   | ask(firm: OneOfTwo, cars: u8)
   | ask_any(firm: OneOfTwo, kind: OneOfThree, count: Few, also: u8?)
+  | ask_several(firm: OneOfTwo, first: OneOfThree, counts: [OneOfThree; 3], also: u8?)
   | act(which: u8, action: Action)
   | set_rate(dollars: u8)
 
@@ -103,6 +104,10 @@ fn Paper.some_mark(self, which: u8) -> Text? {
   if standing.is_empty() { none } else { copy standing[Int(which) % standing.size].mark }
 }
 
+fn Paper.pick(self, also: u8?) -> List<Text> {
+  if also is some(which) and @some_mark(which) is some(mark) { [copy mark] } else { [] }
+}
+
 fn Paper.note(edit self, event: Str, car: PaperCar, track: Int) {
   @log.push(PaperLine {
     event,
@@ -148,15 +153,32 @@ fn choices(marks: [Text], count: Int) -> List<List<Text>> {
   choices(marks[1..], count - 1).map(rest => [copy first] + rest) + choices(marks[1..], count)
 }
 
-// Tries every way of adding `count` of `others` to the picks. A tie goes to the one with fewer from
-// the later tracks, and then to the cars that are nearest the front.
-fn Paper.cheapest(self, picks: [Text], others: [Text], count: Int) -> List<Text> {
-  ranked = choices(others, count).map(more => more + picks).sorted_by(marks => {
-    taken = @tracks.map(track => track.count(car => marks.has(car.mark)))
-    (@in_the_way(marks), taken[2], taken[1])
+// The marks of the cars that could be named for this part of an order.
+fn Paper.would_do(self, firm: Int, order: Order, kind: Kind) -> List<Text> {
+  others = @free_cars(firm).filter(car => car.kind == kind and not order.picks.has(car.mark))
+  others.map(car => copy car.mark)
+}
+
+// Tries every way of filling as much of the order as there are cars for. NOTES.md's rules settle a
+// tie, and leave it last to the cars that are nearest the front.
+fn Paper.cheapest(self, firm: Int, order: Order) -> List<Text> {
+  var ways: List<List<Text>> = [[]]
+  for asked in order.any_of {
+    others = @would_do(firm, order, asked.kind)
+    ways = ways.flat_map(way => choices(others, min(asked.count, others.size)).map(it => way + it))
+  }
+
+  ranked = ways.sorted_by(named => {
+    by_track = @tracks.reversed().map(track => {
+      taken = track.count(car => named.has(car.mark))
+      deepest = track.find_last_where(car => named.has(car.mark)) else -1
+      if order.any_of.size == 1 { (taken, 0) } else { (deepest, -taken) }
+    })
+
+    (@in_the_way(named + order.picks), by_track)
   })
 
-  copy ranked[0]
+  ranked[0] + order.picks
 }
 
 // ## The steps
@@ -222,11 +244,7 @@ fn Real.details(self, car: PaperCar) -> CarDetails {
 // order that can't be met, it's the quote that a careless server would give.
 fn Paper.ask(edit self, real: Real, firm: Int, order: Order) {
   free = @free_cars(firm)
-  others = free
-    .filter(car => order.any_of?.kind == car.kind and not order.picks.has(car.mark))
-    .map(car => copy car.mark)
-  count = order.any_of?.count else 0
-  marks = @cheapest(order.picks, others, min(count, others.size))
+  marks = @cheapest(firm, order)
   quote = Quote {
     cars: @tracks.flatten().filter(car => marks.has(car.mark)).map(car => car.shown()),
     moved: @in_the_way(marks),
@@ -234,7 +252,7 @@ fn Paper.ask(edit self, real: Real, firm: Int, order: Order) {
   }
 
   can_be_met = not marks.is_empty()
-    and count <= others.size
+    and order.any_of.all(asked => asked.count <= @would_do(firm, order, asked.kind).size)
     and order.picks.all(mark => free.any(car => car.mark == mark))
   number = @requests.count(request => request.firm == firm) + 1
   placing = Server.requests.place(real.firms[firm].id, order, Seen.of(quote), "")
@@ -298,13 +316,13 @@ fn Paper.apply(edit self, real: Real, step: Step) {
       @ask(real, firm, Order { picks })
     }
     :ask_any(firm, kind, count, also) => {
-      picks: List<Text> = if also is some(which) and @some_mark(which) is some(mark) {
-        [copy mark]
-      } else {
-        []
-      }
-
-      @ask(real, firm, Order { picks, any_of: AnyOf { kind: kinds[kind], count } })
+      @ask(real, firm, Order { picks: @pick(also), any_of: [AnyOf { kind: kinds[kind], count }] })
+    }
+    :ask_several(firm, first, counts, also) => {
+      any_of = [0, 1, 2]
+        .filter(i => counts[i] > 0)
+        .map(i => AnyOf { kind: kinds[(first + i) % 3], count: counts[i] })
+      @ask(real, firm, Order { picks: @pick(also), any_of })
     }
     :act(which, action) => if not @requests.is_empty() {
       @act(real, Int(which) % @requests.size, action)

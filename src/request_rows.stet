@@ -8,7 +8,27 @@ pub type Note = Text where it.char_count() <= 300, "Keep this to 300 characters.
 pub type RequestKey = (Text, Int)
 
 // What the customer agreed to, which never changes. `asked_by` is a user's id.
-pub data Terms { quote: Quote, any_of: AnyOf?, note: Note, asked_by: Text, asked_at: Moment }
+pub data Terms { quote: Quote, any_of: List<AnyOf>, note: Note, asked_by: Text, asked_at: Moment }
+
+pub Terms is store.Row {
+  version = 2
+
+  fn upgrade(take old: TermsV1) -> Terms {
+    any_of: List<AnyOf> = if old.any_of is some(only) { [copy only] } else { [] }
+    Terms {
+      quote: old.quote,
+      any_of,
+      note: old.note,
+      asked_by: old.asked_by,
+      asked_at: old.asked_at,
+    }
+  }
+}
+
+// These were saved when an order could ask for only one type.
+data TermsV1 { quote: Quote, any_of: AnyOf?, note: Note, asked_by: Text, asked_at: Moment }
+
+pub TermsV1 is store.Row
 
 pub data Cancellation { at: Moment, by: Text, reason: Note }
 

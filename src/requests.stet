@@ -27,7 +27,7 @@ pub data ShownRequest {
   number: Int,
   quote: Quote,
   mistakes: Int = 0,
-  any_of: AnyOf?,
+  any_of: List<AnyOf>,
   note: Text,
   asked_by: Text,
   asked_at: Moment,
@@ -79,9 +79,8 @@ fn without_mistakes(
     })
 
     // "Any 1 tank car" would give the type of a car that's left out.
-    is_named =
-      request.any_of is some(asked) and cars.count(car => car.kind == asked.kind) >= asked.count
-    any_of = if is_named { copy request.any_of } else { none }
+    any_of =
+      request.any_of.filter(asked => cars.count(car => car.kind == asked.kind) >= asked.count)
     mistakes = request.quote.cars.size - cars.size
     ShownRequest { ..request, quote: Quote { ..request.quote, cars }, mistakes, any_of }
   })

@@ -1,16 +1,19 @@
 import tasks
 import test_tabs { BrowserTab, css }
 import server/scenarios { TestClient, wait }
-import /share/cars
+import /share/cars { Kind }
 import ./charges
 import ./customers { Firm }
 import ./gate { bring_in }
 import ./main { play }
 import ./mixed_yard { mixed_yard }
-import ./sample_yard { sample_yard }
+import ./sample_yard { Sample, sample_yard }
+import ./tracks { add_track }
 import ./work { carry_out }
 
-pub fn any_hoppers(count: Int) -> Order { Order { any_of: AnyOf { kind: :covered_hopper, count } } }
+pub fn any_hoppers(count: Int) -> Order {
+  Order { any_of: [AnyOf { kind: :covered_hopper, count }] }
+}
 
 // The call that the firm's page would send for this order, as the yard is now.
 pub fn placing(firm: Firm, order: Order) -> calls.ExportCall<Int> {
@@ -45,6 +48,65 @@ test "asking for any hopper again and again gets the next cheapest, until none i
       == ["1: PG 11 for 75.00", "2: PG 21 for 150.00"]
     expect sample.grain.clerk.send(too_many) fails e
       and e.message == "You have 2 covered hoppers left to ask for."
+  })
+}
+
+fn asking(types: [(Kind, Int)]) -> Order {
+  Order { any_of: types.map(((kind, count)) => AnyOf { kind, count }) }
+}
+
+test "a tie between sets is settled the same way whichever type comes first" with scenarios {
+  order = asking(each([(:tank_car, 1), (:boxcar, 1)], [(:boxcar, 1), (:tank_car, 1)]))
+  play(() => {
+    grain = mixed_yard().grain
+    _ = ask_for(grain, ["TILX 2"])
+    _ = grain.clerk.send(placing(grain, order))
+    expect summary(requests_of(grain).open[1]) == "2: TILX 1, BOX 1 for 300.00"
+  })
+}
+
+// The mixed yard, and a track on which Grain has 40 tank cars in front of 40 boxcars and a reefer.
+fn with_long_track() -> Sample {
+  sample = mixed_yard()
+  track_id = add_track(sample.boss, "Track 4", 81)
+  for (kind, letters, count) in [
+    (Kind.reefer, "COLD", 1),
+    (:boxcar, "BOX", 40),
+    (:tank_car, "TILX", 40),
+  ] {
+    marks = List.filled_by(count, n => "{letters} {100 + n}")
+    bring_in(sample.boss, track_id, sample.grain.id, kind, marks)
+  }
+
+  sample
+}
+
+test "the server refuses an order that's past a limit, is short or gives a type twice"
+    with scenarios {
+  play(() => {
+    grain = with_long_track().grain
+    refusals: List<(Order, Text)> = [
+      (
+        asking([(:tank_car, 20), (:boxcar, 11)]),
+        "Two or three types allow 30 cars in all, not counting picks.",
+      ),
+      (
+        asking([(:tank_car, 1), (:boxcar, 1), (:flatcar, 1), (:reefer, 1)]),
+        "Ask for up to 3 types at once.",
+      ),
+      (asking([(:tank_car, 1), (:tank_car, 1)]), "Ask for each type only once."),
+      (asking([(:tank_car, 1), (:flatcar, 2)]), "You have 1 flatcar left to ask for."),
+    ]
+
+    agreed = Seen.of(Quote { cars: [], moved: 0, rate: 75 })
+    for (order, message) in refusals {
+      expect grain.clerk.send(Server.requests.place(grain.id, order, agreed, "")) fails e
+        and e.message == message
+    }
+
+    // The boxcars are behind all 40 tank cars, of which 20 are fetched.
+    _ = grain.clerk.send(placing(grain, asking([(:tank_car, 20), (:boxcar, 10)])))
+    expect requests_of(grain).open.map(it => (it.quote.cars.size, it.quote.moved)) == [(30, 20)]
   })
 }
 

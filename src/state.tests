@@ -165,7 +165,7 @@ test "the log names each car that comes or goes, and its track" {
 fn request_for(marks: Str, status: Status, quoted: Size = 2) -> Private<Request> {
   cars = marks.words().list().map(mark => Car { mark, kind: :boxcar })
   quote = Quote { cars, moved: quoted, rate: 75 }
-  terms = Terms { quote, any_of: none, note: "", asked_by: "ann", asked_at: Moment.epoch() }
+  terms = Terms { quote, any_of: [], note: "", asked_by: "ann", asked_at: Moment.epoch() }
   Private("grain", Request { terms, status })
 }
 
@@ -198,6 +198,15 @@ test "only its customer or a yardmaster makes or changes a request" {
     db => set_request(edit db, "A3", status: canceled),
     before: with_request("A3"),
   ) == rule
+}
+
+test "a request that was saved with one type or none reads as it did" {
+  terms = opened(request_for("A3", :waiting)).terms
+  boxcars = AnyOf { kind: :boxcar, count: 200 }
+  (saved, any_of): (AnyOf?, List<AnyOf>) = each((none, []), (boxcars, [boxcars]))
+  asked_at = Moment.epoch() + 1h
+  old_terms = TermsV1 { quote: terms.quote, any_of: saved, note: "Soon", asked_by: "ann", asked_at }
+  expect Terms.upgrade(old_terms) == Terms { ..terms, any_of, note: "Soon", asked_at }
 }
 
 test "a request keeps its terms, and ends once" {

@@ -84,7 +84,7 @@ def check():
 
     # No track has 200 hoppers, so the best is the last two, which have three cars in the way.
     cars = [{"mark": mark, "kind": "covered_hopper"} for mark in hoppers[-2] + hoppers[-1][:2]]
-    order = {"any_of": {"kind": "covered_hopper", "count": WANTED}}
+    order = {"any_of": [{"kind": "covered_hopper", "count": WANTED}]}
     number = timed("requests/place", customer_id=grain, order=order, agreed={"cars": cars, "moved": 3, "rate": 75}, note="")
     call("work/start", customer_id=grain, number=number)
     sheet = timed("work/sheet", customer_id=grain, number=number)

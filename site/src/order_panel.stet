@@ -15,7 +15,7 @@ pub type Outcome = planned(Order, Plan) | refused(Problem) | no_count
 pub fn outcome_of(stored: Holdings, choice: Choice) -> Outcome {
   var order = Order { picks: choice.picks }
   if choice.kind is some(kind) {
-    order.any_of = AnyOf { kind, count: choice.count else return :no_count }
+    order.any_of.push(AnyOf { kind, count: choice.count else return :no_count })
   }
 
   plan = quotes.plan(stored, order) catch problem { return :refused(problem) }

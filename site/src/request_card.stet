@@ -14,7 +14,9 @@ pub view RequestCard(request: ShownRequest, title: Str, children: view()) {
         <p class="muted">
           "Asked for by {request.asked_by} · "
           <RelativeTime at={request.asked_at} is_past={true}/>
-          if request.any_of is some(any_of) { " · Any {any_of.kind.counted(any_of.count)}" }
+          if not request.any_of.is_empty() {
+            " · Any {locale.list(request.any_of.map(it => it.kind.counted(it.count)))}"
+          }
         </p>
       </div>
       <div class="request-cars">
