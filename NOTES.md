@@ -25,9 +25,6 @@ The brief leaves these open. Each says what the app does today.
    tank car" beside one car that's "Recorded by mistake" gives that car's type. So a type and its
    number are left out once the cars that are still named don't make up that number. A note or a
    reason for canceling is shown as it was typed, even if it has the mark in it.
-8. **Should an order for several types be the cheapest as a whole?** It isn't. The customer keeps the
-   cars named for one type and then asks for the next, and each answer is the cheapest given those
-   that are kept. So a tank car and a boxcar can cost $300 or $150, by which is asked for first.
 9. **Should there be a limit on a customer's requests?** There's none, and a canceled one is free
    and is kept for good. Someone whom a yardmaster has let in could fill the server's memory by
    asking and canceling, at about 50 bytes for each car named, and nothing could then be added.
@@ -54,7 +51,9 @@ The brief leaves these open. Each says what the app does today.
 
 **Fees**
 - A blocking car is charged once per request, and never if it's also being fetched.
-- When I ask for any cars of a type, no other choice of my cars would cost less.
+- No other choice of my available cars that fills my order would cost less, given the cars that I
+  picked.
+- The cars and fee that I'm quoted don't depend on the order in which I chose the types.
 - I never pay more than the fee that I saw when I asked, or for a car that wasn't moved.
 - A request is charged once, when it's done. One that's canceled costs nothing.
 - A request's cars and price never change, and nor does a request that has ended.
@@ -75,11 +74,16 @@ The brief leaves these open. Each says what the app does today.
 - The fee starts at $75 for each car moved aside, and can be from $0 to $10,000. It's in US dollars.
   A request keeps the rate that it was quoted at.
 - A customer's own car is charged like any other if it's in the way and isn't in the request.
-- A request names any number of cars, and may also ask for 1 to 200 more of one type.
-- If two choices cost the same, the one that takes fewer from the later tracks wins, and then the
-  cars that are nearest the front. Tracks go in the order of their names, with Track 2 before
-  Track 10.
-- There's no quote while "How many" holds anything but 1 to 200.
+- If two choices for one type cost the same, the one that takes fewer from the later tracks wins,
+  and then the cars that are nearest the front. Tracks go in the order of their names, with Track 2
+  before Track 10.
+- If two sets for several types cost the same, the last track decides, then the one before it, and
+  so on. On a track, and leaving picks aside, it's best to take nothing, and otherwise to have the
+  deepest car nearest the front. After that, the set that takes more there wins, and then the cars
+  that are nearest the front.
+- There's no quote while any "How many" holds anything but 1 to 200. If several types are short, the
+  panel names the first in its list.
+- A request shows its types in the order that they were chosen. Cars that were kept count as picks.
 - A request is refused if its cars or fee have changed since the customer saw them.
 - Requests are listed oldest first, but a yardmaster may work them in any order.
 - Ticking a move ticks all those before it, and never unticks one. Unticking a move unticks those

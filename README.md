@@ -2,11 +2,15 @@
 
 A portal for a rail storage yard. Cars stand on dead-end tracks, so one can leave only after those in front of it are moved.
 
-- **Customers** see their own cars among unnamed spaces, with each one's depth and fee. They pick cars, or ask for any number of a type, and the app names the set that's cheapest to reach.
+- **Customers** see their own cars among unnamed spaces, with each one's depth and fee. They pick cars, or ask for any cars of up to three types, and the app names the set that's cheapest as a whole.
 - **Yardmasters** record arrivals and departures in track order. Each request gives them a list of moves to tick off or print, and finishing it charges the customer.
 - Both have monthly charges and a log, and every screen follows changes as they happen.
 
 NOTES.md has the rules, and the questions that the brief leaves open.
+
+## Limits
+- An order can pick any number of cars by hand. On top of those, it can ask for 1 to 200 of one type, or for 30 in all of two or three types. It can't give a type twice.
+- For a larger order, the customer keeps the cars named so far and goes on. Those then count as picks and aren't chosen again, so this can cost more.
 
 ## Starting it
 It needs Stet, and Node 22.15 or later.
@@ -24,9 +28,10 @@ The proofs are about calls that return, and take Stet's libraries on trust, incl
 
 **Quotes,** for every yard and order:
 - A quote counts each car that's in the way once, and never counts one that's being fetched.
-- It names each car that was picked, as many more of the type as were asked for, and no others. They're all the customer's own, and in no open request.
-- No other choice of the customer's available cars would move fewer, given the cars that they picked. Which one wins a tie is only tested.
-- An order gets a quote unless it's empty or asks for cars that aren't available. That the server then accepts the request is only tested.
+- It names each car that was picked, as many more of each type as were asked for, and no others. They're all the customer's own, and in no open request.
+- No other choice of the customer's available cars that fills the order would move fewer, given the cars that they picked. Which one wins a tie is only tested.
+- The same types in another order get the same cars and fee.
+- An order gets a quote unless it's empty, gives a type twice, is past the limits or asks for cars that aren't available. The reason that's given is only tested, and so is that the server then accepts the request.
 - A request is saved with the quote that the customer agreed to, and that's the cheapest for the tracks as they stand.
 
 **The list of moves.** On each of a request's tracks, a crew can make every move. That takes out just the request's cars, and leaves the rest in their original order. Ticking a move never unticks another, and an untick goes through only if the person saw the ticks as they're saved. Putting the list and its ticks on the crew's sheet, and the order of its tracks, are only tested.

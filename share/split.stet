@@ -50,9 +50,9 @@ pub spec fn is_split(tracks: [List<Part>], asked: Counts, digs: [Dig]) -> Bool {
 }
 
 pub spec fn is_dig_of(track: [Part], dig: Dig) -> Bool {
-  dig.end <= track.size and dig.cost == cost_to(track, dig.end) and every kind: Kind {
-    dig.counts.of(kind) <= found_in(track, dig.end, kind)
-  }
+  dig.end <= track.size
+    and dig.cost == cost_to(track, dig.end)
+    and every kind: Kind { dig.counts.of(kind) <= found_in(track, dig.end, kind) }
 }
 
 // ## The search
@@ -62,8 +62,7 @@ pub fn cheapest(tracks: [List<Part>], asked: Counts) -> List<Dig>? {
   claim if result is some(digs) { is_split(tracks, asked, digs) }
   claim every rival: List<Size> {
     if finds(tracks, rival, tracks.size, asked) {
-      result is some(digs)
-        and digs.sum(dig => dig.cost) <= cost_of(tracks, rival, tracks.size)
+      result is some(digs) and digs.sum(dig => dig.cost) <= cost_of(tracks, rival, tracks.size)
     }
   }
 
@@ -86,8 +85,9 @@ fn costs_by_track(tracks: [List<Part>], all: [Need]) -> List<Costs> {
   proved require are_linked(all)
   claim are_costs(tracks, all, result, tracks.size)
 
-  var costs: List<Costs> =
-    [Frozen.of(all.map(need => if need.counts == Counts {} { some(Size(0)) } else { none }))]
+  var costs: List<Costs> = [
+    Frozen.of(all.map(need => if need.counts == Counts {} { some(Size(0)) } else { none })),
+  ]
 
   // These tracks can't lower the latest costs. In a yard of many short tracks, most are alike.
   var no_help = Set<List<Part>>()
@@ -130,7 +130,12 @@ fn trace_back(tracks: [List<Part>], all: [Need], costs: [Costs]) -> List<Dig> {
 
     reach = picked_reach(tracks[t])
     stop = best_stop(tracks[t], reach, all, costs[t].value, need) else panic("it has a cost")
-    digs.push(Dig { end: stop.end, cost: max(0, stop.end - reach), counts: all[need].counts.less(all[stop.left].counts) })
+    digs.push(Dig {
+      end: stop.end,
+      cost: max(0, stop.end - reach),
+      counts: all[need].counts.less(all[stop.left].counts),
+    })
+
     need = stop.left
   }
 
@@ -179,7 +184,14 @@ spec fn left_by(track: [Part], all: [Need], need: Size, end: Int) -> Size {
 }
 
 // Whether `best` is a real stop, and none up to `last` is cheaper. It's none if none will do.
-spec fn is_best(track: [Part], all: [Need], earlier: [Size?], need: Size, best: Stop?, last: Int) -> Bool {
+spec fn is_best(
+  track: [Part],
+  all: [Need],
+  earlier: [Size?],
+  need: Size,
+  best: Stop?,
+  last: Int,
+) -> Bool {
   require are_linked(all) and need < all.size and earlier.size == all.size and last <= track.size
 
   is_real = if best is some(stop) {
@@ -202,7 +214,9 @@ spec fn follows(track: [Part], all: [Need], earlier: [Size?], next: [Size?]) -> 
   require are_linked(all)
 
   earlier.size == all.size and next.size == all.size and every need in 0..all.size {
-    any best: Stop? { is_best(track, all, earlier, need, best, track.size) and next[need] == best?.cost }
+    any best: Stop? {
+      is_best(track, all, earlier, need, best, track.size) and next[need] == best?.cost
+    }
   }
 }
 

@@ -247,6 +247,67 @@ test "two types are quoted as a whole, whichever comes first, and charged so"
   })
 }
 
+test "dropping a type or changing its number chooses the whole set again"
+    with scenarios, test_tabs {
+  play(() => {
+    tab = mixed_yard().grain.clerk.open_tab("/")
+    for label in ["Any flatcar", "Any tank car", "Any boxcar"] { tab.click(label) }
+    expect quoted(tab) == "FLAT 1, TILX 3, BOX 2 for $225.00"
+    expect tab.texts(css(".kinds small")) == ["2 available", "3 available", "1 available"]
+    tab.click(each("Leave out flatcars", "Any flatcar"))
+    expect quoted(tab) == "BOX 1, TILX 2 for $150.00"
+    tab.click(css("[aria-label='tank cars'] [aria-label='One more']"))
+    expect quoted(tab) == "TILX 1, BOX 1, TILX 2 for $300.00"
+    expect (tab.value("How many tank cars"), tab.value("How many boxcars")) == ("2", "1")
+
+    tab.type("How many tank cars", "1")
+    tab.type("How many boxcars", "3")
+    expect tab.is_visible("You have 2 boxcars left to ask for.") and quoted(tab) == " for "
+    tab.type("How many boxcars", each("", "300"))
+    expect tab.is_visible("Ask for 1 or more of each type, and up to 30 in all.")
+    tab.click("Leave out tank cars")
+    expect tab.is_visible("Ask for 1 to 200 cars.") and quoted(tab) == " for "
+  })
+}
+
+test "several types are chosen around the cars that were picked" with scenarios, test_tabs {
+  play(() => {
+    tab = mixed_yard().grain.clerk.open_tab("/")
+    for label in ["Pick FLAT 1", "Any tank car", "Any boxcar"] { tab.click(label) }
+    expect quoted(tab) == "FLAT 1, TILX 3, BOX 2 for $225.00"
+  })
+}
+
+test "the panel gives the limits, and says that going past them can cost more"
+    with scenarios, test_tabs {
+  play(() => {
+    tab = with_long_track().grain.clerk.open_tab("/")
+    tab.click("Any tank car")
+    tab.type("How many tank cars", "40")
+    expect tab.is_visible("Request 40 cars") and quoted(tab).ends_with(" for $0.00")
+
+    advice =
+      "For a larger order, ask for part of it, keep those cars and go on. That can cost more."
+    for label in ["Any boxcar", "Any flatcar", "Any reefer"] { tab.click(label) }
+    tab.type("How many tank cars", "1")
+    expect tab.is_visible("Ask for up to 3 types at once. {advice}") and quoted(tab) == " for "
+    for label in ["Any flatcar", "Any reefer"] { tab.click(label) }
+    tab.type("How many tank cars", "20")
+    tab.type("How many boxcars", "11")
+    expect tab.is_visible("Two or three types allow 30 cars in all, not counting picks. {advice}")
+    expect quoted(tab) == " for "
+
+    tab.type("How many boxcars", "10")
+    expect tab.is_visible("Request 30 cars") and quoted(tab).ends_with(" for $1,500.00")
+    expect tab.is_visible(
+      "For a larger order. Kept cars aren't chosen again, so this can cost more."
+    )
+    tab.click("Keep these, and add more")
+    tab.click("Any boxcar")
+    expect tab.is_visible("Request 31 cars") and quoted(tab).ends_with(" for $1,500.00")
+  })
+}
+
 test "a customer's own car in the way is charged unless it's fetched too"
     with scenarios, test_tabs {
   play(() => {
@@ -260,11 +321,12 @@ test "a customer's own car in the way is charged unless it's fetched too"
   })
 }
 
-test "a customer asks for two types at once, and then cancels" with scenarios, test_tabs {
+test "a customer keeps one type's car and adds another's, and then cancels"
+    with scenarios, test_tabs {
   play(() => {
     tab = sample_yard().grain.clerk.open_tab("/")
     tab.click("Any covered hopper")
-    tab.click("Keep these, and add another type")
+    tab.click("Keep these, and add more")
     tab.click("Any boxcar")
     tab.type("Note for the yardmaster", "For Tuesday")
     tab.click("Request 2 cars")
@@ -337,8 +399,10 @@ test "what's sent is the note and the number that are in the fields" with scenar
     match detour {
       :other_type | :no_type => {
         tab.type(how_many, "")
-        tab.click(if detour is :no_type { "Any covered hopper" } else { "Any boxcar" })
+        if detour is :other_type { tab.click("Any boxcar") }
         tab.click("Any covered hopper")
+        tab.click("Any covered hopper")
+        if detour is :other_type { tab.click("Any boxcar") }
         expect tab.value(how_many) == "1" and tab.is_visible("Request 1 car")
       }
       :too_many => tab.type(how_many, "5")

@@ -15,4 +15,4 @@
 
 .how-many { --gap: 0.25rem; flex-wrap: nowrap }
 .how-many input { flex: none; width: 3.25rem; text-align: center }
-.order > .link { justify-self: start; align-self: start }
+.keep { display: grid; justify-items: start }

@@ -7,15 +7,18 @@ import ./drawing { Silhouette }
 import ./layout { dollars }
 import ./send_form { SendForm }
 
-// What the customer has chosen so far. `count` is none if its field holds anything else.
-pub data Choice { picks: List<Text> = [], kind: Kind? = none, count: CarCount? = 1 }
+// A type that the customer has chosen. `count` is none if its field holds anything else.
+pub data ChosenType { key kind: Kind, count: CarCount? = 1 }
+
+// What the customer has chosen so far.
+pub data Choice { picks: List<Text> = [], types: List<ChosenType> = [] }
 
 pub type Outcome = planned(Order, Plan) | refused(Problem) | no_count
 
 pub fn outcome_of(stored: Holdings, choice: Choice) -> Outcome {
   var order = Order { picks: choice.picks }
-  if choice.kind is some(kind) {
-    order.any_of.push(AnyOf { kind, count: choice.count else return :no_count })
+  for chosen in choice.types {
+    order.any_of.push(AnyOf { kind: chosen.kind, count: chosen.count else return :no_count })
   }
 
   plan = quotes.plan(stored, order) catch problem { return :refused(problem) }
@@ -36,7 +39,7 @@ pub view OrderPanel(customer_id: Str, stored: Holdings, outcome: Outcome, edit c
   <div class="card stack order">
     <h2>"Fetch cars"</h2>
     <p class="muted">
-      "Choose a type, and we'll name the cheapest to reach. Or pick cars on the tracks."
+      "Choose up to {quotes.max_types} types, and we'll name the cheapest set to reach. Or pick cars on the tracks."
     </p>
     <div class="kinds" role="group" aria-label="Any car of a type">
       for kind in Kind.all {
@@ -48,19 +51,24 @@ pub view OrderPanel(customer_id: Str, stored: Holdings, outcome: Outcome, edit c
         />
       }
     </div>
-    if @choice.kind is some(kind) {
+    for i, chosen in @choice.types {
       <HowMany
-        key={kind}
-        kind={kind}
-        available={@unpicked.count(car => car.kind == kind)}
-        count={edit @choice.count}
+        kind={chosen.kind}
+        available={@unpicked.count(car => car.kind == chosen.kind)}
+        count={edit @choice.types[i].count}
+        on.drop={@choice.types.retain(other => other.kind != chosen.kind)}
       />
     }
     <ChosenCars stored={stored} named={@named} picks={edit @choice.picks}/>
-    if not @named.is_empty() and @unpicked.any(car => car.kind != @choice.kind) {
-      <button class="link" on.click={@choice = Choice { picks: @choice.picks + @named }}>
-        "Keep these, and add another type"
-      </button>
+    if 0 < @named.size < @unpicked.size {
+      <div class="keep">
+        <button class="link" on.click={@choice = Choice { picks: @choice.picks + @named }}>
+          "Keep these, and add more"
+        </button>
+        <small class="muted">
+          "For a larger order. Kept cars aren't chosen again, so this can cost more."
+        </small>
+      </div>
     }
     match outcome {
       :planned(order, plan) => <SendForm
@@ -70,29 +78,48 @@ pub view OrderPanel(customer_id: Str, stored: Holdings, outcome: Outcome, edit c
         note={edit @note}
       />
       :refused(:nothing_asked) => {}
-      :refused(problem) => <p class="alert warning" role="status">{problem.message()}</p>
-      :no_count => <p class="alert warning" role="status">"Ask for 1 to 200 cars."</p>
+      :refused(problem) => <p class="alert warning" role="status">
+        {problem.message()}
+        if problem is :too_many_types | :too_many_cars {
+          " For a larger order, ask for part of it, keep those cars and go on. That can cost more."
+        }
+      </p>
+      :no_count => <p class="alert warning" role="status">
+        if @choice.types.size == 1 {
+          "Ask for 1 to 200 cars."
+        } else {
+          "Ask for 1 or more of each type, and up to {quotes.max_of_several} in all."
+        }
+      </p>
     }
   </div>
 }
 
 view KindButton(stored: Holdings, kind: Kind, available: Int, edit choice: Choice) {
-  live is_chosen = @choice.kind == kind
+  live is_chosen = @choice.types.any(chosen => chosen.kind == kind)
+  live is_alone = @choice.picks.is_empty() and @choice.types.all(chosen => chosen.kind == kind)
 
   if available == 0 and not @is_chosen { return }
   <button
     class="plain"
     aria-label="Any {kind.label.lower_ascii()}"
     aria-pressed={@is_chosen}
-    on.click={@choice = Choice { ..@choice, kind: if @is_chosen { none } else { kind }, count: 1 }}
+    on.click={
+      if @is_chosen {
+        @choice.types.retain(chosen => chosen.kind != kind)
+      } else {
+        @choice.types.push(ChosenType { kind })
+      }
+    }
   >
     <Silhouette kind={kind}/>
     <span>
       {kind.label}
       <small>
         "{available} available"
-        // Once cars are picked, this wouldn't be what one more costs.
-        if @choice.picks.is_empty() and outcome_of(stored, Choice { kind }) is :planned(_, plan) {
+        // Beside other cars, this wouldn't be what one more costs.
+        if @is_alone
+            and outcome_of(stored, Choice { types: [ChosenType { kind }] }) is :planned(_, plan) {
           ", from {dollars(plan.quote.fee())}"
         }
       </small>
@@ -122,12 +149,12 @@ view ChosenCars(stored: Holdings, named: [Text], edit picks: List<Text>) {
   </ul>
 }
 
-view HowMany(kind: Kind, available: Int, edit count: CarCount?) {
+view HowMany(kind: Kind, available: Int, edit count: CarCount?, on.drop) {
   live fewer = CarCount.of((@count else 0) - 1)
   live more = CarCount.of((@count else 0) + 1)
 
-  <div class="row how-many">
-    <label for="count">"How many {kind.plural}"</label>
+  <div class="row how-many" role="group" aria-label={kind.plural}>
+    <label for="count-{kind.name}">"How many {kind.plural}"</label>
     <button
       class="icon end"
       aria-label="One fewer"
@@ -136,7 +163,7 @@ view HowMany(kind: Kind, available: Int, edit count: CarCount?) {
     >
       <Icon name={icons.minus}/>
     </button>
-    <input id="count" inputmode="numeric" value={edit @count}/>
+    <input id="count-{kind.name}" inputmode="numeric" value={edit @count}/>
     <button
       class="icon"
       aria-label="One more"
@@ -144,6 +171,9 @@ view HowMany(kind: Kind, available: Int, edit count: CarCount?) {
       on.click={@count = @more}
     >
       <Icon name={icons.plus}/>
+    </button>
+    <button class="ghost icon small" aria-label="Leave out {kind.plural}" on.click={on.drop()}>
+      <Icon name={icons.x}/>
     </button>
   </div>
 }
