@@ -1,6 +1,9 @@
 #!/usr/bin/env python3
-"""Fills the built server with 10,000 cars, and works the largest request by type, and then one for all the rest."""
-import json, os, subprocess, tempfile, time, urllib.error, urllib.request, uuid
+"""Fills the built server with 10,000 cars, and works the largest request by type, and then one for all the rest.
+
+Then it fills the yard again, with short tracks of mixed cars, and makes the largest request for several types.
+"""
+import itertools, json, os, random, subprocess, tempfile, time, urllib.error, urllib.request, uuid
 
 URL = os.environ["URL"]
 TRACKS, LENGTH, WANTED = 50, 200, 200
@@ -51,13 +54,13 @@ def fill_track(number, grain, oil):
     return hoppers[::-1]
 
 
-def time_to_refuse(customer_id, picks, reason):
+def time_to_refuse(customer_id, order, reason):
     """The best of three tries, so that a busy machine doesn't count."""
     times = []
     for _ in range(3):
         began = time.monotonic()
         try:
-            call("requests/place", customer_id=customer_id, order={"picks": picks}, agreed={"cars": [], "moved": 0, "rate": 75}, note="")
+            call("requests/place", customer_id=customer_id, order=order, agreed={"cars": [], "moved": 0, "rate": 75}, note="")
         except Refused as refusal:
             assert reason in str(refusal), refusal
             times.append(time.monotonic() - began)
@@ -68,10 +71,39 @@ def time_to_refuse(customer_id, picks, reason):
 def check_padded_order(customer_id, mark):
     """Every other change waits for a quote, so the longest order mustn't take much longer to quote than to read."""
     picks = [mark] * 170_000
-    reading = time_to_refuse(customer_id, picks + ["XX 1"], "isn't one of your cars")
-    quoting = time_to_refuse(customer_id, picks, "have just changed")
+    reading = time_to_refuse(customer_id, {"picks": picks + ["XX 1"]}, "isn't one of your cars")
+    quoting = time_to_refuse(customer_id, {"picks": picks}, "have just changed")
     print(f"a padded order: {reading:.2f} s to read, and {quoting:.2f} s to quote")
     assert quoting < 10 * reading
+
+
+def fill_mixed_track(name, customer_id, cars):
+    """`cars` begins at the open end."""
+    track_id, front = call("tracks/add", details={"name": name, "capacity": len(cars)}), None
+    for kind, run in itertools.groupby(reversed(cars), key=lambda car: car["kind"]):
+        marks = [car["mark"] for car in run]
+        call("gate/arrive", track_id=track_id, front=front, arrival={"customer_id": customer_id, "kind": kind, "marks": marks})
+        front = marks[-1]
+
+
+def check_several_types():
+    """The search is slowest on many short tracks that differ. Each has a reefer in front, so only the one long track costs a single move."""
+    mill, kinds, chance = call("customers/add", name="Mill"), ["boxcar", "flatcar", "gondola"], random.Random(1)
+    layouts = [chance.choices(kinds, k=9) for _ in range(1_000)]
+    layouts[500] = kinds * 10
+    numbers = itertools.count(1)
+    tracks = [[{"mark": f"MILL {next(numbers)}", "kind": kind} for kind in ["reefer"] + layout] for layout in layouts]
+    for number, cars in enumerate(tracks):
+        fill_mixed_track(f"Siding {number}", mill, cars)
+
+    order = {"any_of": [{"kind": kind, "count": 10} for kind in kinds]}
+    reading = time_to_refuse(mill, {"picks": ["XX 1"]}, "isn't one of your cars")
+    quoting = time_to_refuse(mill, order, "have just changed")
+    print(f"ten each of three types: {reading:.3f} s to read the yard, and {quoting:.3f} s to quote")
+    assert quoting < 50 * reading
+    number = timed("requests/place", customer_id=mill, order=order, agreed={"cars": tracks[500][1:], "moved": 1, "rate": 75}, note="")
+    call("requests/cancel", customer_id=mill, number=number, reason="")
+    assert timed("requests/list", customer_id=mill, before=None)["ended"][0]["any_of"] == order["any_of"]
 
 
 def check():
@@ -112,6 +144,7 @@ with tempfile.TemporaryDirectory() as folder:
     try:
         wait_for_server()
         check()
+        check_several_types()
     finally:
         server.terminate()
         server.wait()
