@@ -1,33 +1,12 @@
 # Notes
 
 ## Open questions
-The brief leaves these open. Each says what the app does today.
+Each says what the app does today.
 
-1. **Does "also being fetched" reach across requests?** It's read as "in the same request". If a
-   customer's car blocks one request and is wanted by another, it's charged only if it's still there
-   and has to be moved. To be sure of not paying, they ask for both cars together. Otherwise the bill
-   depends on which request the yardmaster works first: two neighbors behind two other cars cost
-   $300 or $375, and $150 if they're asked for together. The other reading would make a car free to
-   move while its customer has asked for it, and canceling that request would then dodge the fee.
-2. **What if the yard changes between the quote and the work?** The customer pays for the cars that
-   were really moved, and never more than they were quoted. So the yard bears the cost of burying a
-   car that has been asked for.
-3. **Is there a fee for the fetched car itself?** No. The brief charges only for blocking cars, so a
-   car at the front is free. There's no storage fee either.
-4. **Is "any car of a type" chosen again if a cheaper one arrives?** No. The cars that the app named
-   are the ones that are fetched, since the customer may have paperwork for them.
-5. **Is there always room to set cars aside?** The app assumes that the lead can hold all the cars of
-   one track. A request's tracks are worked one at a time, and each is put back before the next.
-6. **Should a buried car that was never really there be removable?** Today only the front car can be
-   struck out, and a missed car can't be slipped in. The cars in front have to be struck out and
-   recorded again.
-7. **Should a canceled request show a type that was asked for, if its car was a mistake?** "Any 1
+1. **Should a canceled request show a type that was asked for, if its car was a mistake?** "Any 1
    tank car" beside one car that's "Recorded by mistake" gives that car's type. So a type and its
    number are left out once the cars that are still named don't make up that number. A note or a
    reason for canceling is shown as it was typed, even if it has the mark in it.
-9. **Should there be a limit on a customer's requests?** There's none, and a canceled one is free
-   and is kept for good. Someone whom a yardmaster has let in could fill the server's memory by
-   asking and canceling, at about 50 bytes for each car named, and nothing could then be added.
 
 ## Who may see and do what
 | Person | Sees | Does |
@@ -50,7 +29,7 @@ The brief leaves these open. Each says what the app does today.
 - A crew holds just the tracks that its request's cars are on. When it's done, those cars have left.
 
 **Fees**
-- A blocking car is charged once per request, and never if it's also being fetched.
+- A blocking car is charged once per request, and never if it's also being fetched in that request.
 - No other choice of my available cars that fills my order would cost less, given the cars that I
   picked.
 - The cars and fee that I'm quoted don't depend on the order in which I chose the types.
@@ -73,7 +52,13 @@ The brief leaves these open. Each says what the app does today.
 ## Other rules that a user would notice
 - The fee starts at $75 for each car moved aside, and can be from $0 to $10,000. It's in US dollars.
   A request keeps the rate that it was quoted at.
-- A customer's own car is charged like any other if it's in the way and isn't in the request.
+- There's no fee for the fetched car itself, so one at the front is free. Nor is there one for storage.
+- A customer's own car is charged like any other if it's in the way and isn't in the request, even
+  if another request asks for it. So the bill for two requests can depend on which is worked first,
+  and to be sure of not paying, a customer asks for both cars together.
+- If the yard changes between the quote and the work, the customer pays for the cars that were really
+  moved, up to the quote. So the yard bears the cost of burying a car that has been asked for.
+- The cars that the app named are the ones that are fetched, even if a cheaper one arrives.
 - If two choices for one type cost the same, the one that takes fewer from the later tracks wins,
   and then the cars that are nearest the front. Tracks go in the order of their names, with Track 2
   before Track 10.
@@ -86,12 +71,16 @@ The brief leaves these open. Each says what the app does today.
 - A request shows its types in the order that they were chosen. Cars that were kept count as picks.
 - A request is refused if its cars or fee have changed since the customer saw them.
 - Requests are listed oldest first, but a yardmaster may work them in any order.
+- The lead is taken to have room for all the cars of one track. A request's tracks are worked one at
+  a time, and each is put back before the next.
 - Ticking a move ticks all those before it, and never unticks one. Unticking a move unticks those
   after it, and is refused if the ticks have changed since they were shown.
 - A request can be finished with no move ticked. Stopping work clears the ticks and puts the request
   back in the queue.
 - The page asks before it leaves an arrival whose marks haven't been recorded.
 - A front car that departs without a request costs nothing.
+- Only the front car can be struck out, and a missed car can't be slipped in. The cars in front have
+  to be struck out and recorded again.
 - A car can't be corrected while it's requested or its track is being worked. Nor can a track's name
   or capacity be edited while it's worked.
 - A reporting mark is 2 to 4 letters and up to 6 digits. Capitals, spaces, hyphens and leading zeros

@@ -6,11 +6,12 @@ A portal for a rail storage yard. Cars stand on dead-end tracks, so one can leav
 - **Yardmasters** record arrivals and departures in track order. Each request gives them a list of moves to tick off or print, and finishing it charges the customer.
 - Both have monthly charges and a log, and every screen follows changes as they happen.
 
-NOTES.md has the rules, and the questions that the brief leaves open.
+NOTES.md has the rules, and any question that's still open.
 
 ## Limits
 - An order can pick any number of cars by hand. On top of those, it can ask for 1 to 200 of one type, or for 30 in all of two or three types. It can't give a type twice.
 - For a larger order, the customer keeps the cars named so far and goes on. Those then count as picks and aren't chosen again, so this can cost more.
+- There's no limit on a customer's requests, and canceled ones are kept for good. The yardmaster chooses who gets in, and can shut out anyone who abuses that.
 
 ## Starting it
 It needs Stet, and Node 22.15 or later.
@@ -54,7 +55,7 @@ A server that refused everything would keep those rules too. That valid arrivals
 - It has the tracks that the customer has a car on, with each of their cars in its place, and a space for every other car.
 - Giving another's car a different mark, type or owner changes none of the tracks in that view, nor a refusal of it.
 
-Those leave out the order of the view's tracks, that none is listed twice, and how long a reply takes. That no other reply gives a secret away is only tested, and that includes which cars a customer's log names. The compiler checks that only src/access.stet and the rules can look inside a customer's rows, but that doesn't cover the indexes, which hold copies of marks and customers' names.
+Those leave out the order of the view's tracks, that none is listed twice, and how long a reply takes. That no other reply gives a secret away is only tested, and that includes which cars a customer's log and canceled requests name. The compiler checks that only src/access.stet and the rules can look inside a customer's rows, but that doesn't cover the indexes, which hold copies of marks and customers' names.
 
 ## What's checked as it runs
 These aren't proved. They're checked at every save, which is refused if one is broken:
@@ -69,8 +70,8 @@ The proofs don't cover rows that another release saved. A new release checks tho
 
 ## What's only tested
 Everything else, including all that the page shows.
-- Generated days are played against a yard that's kept on paper, which tries every choice of cars. They have arrivals, departures, corrections, requests by mark and by type, and their work. After each step, the two have to agree on the tracks, the log, and each customer's view, requests and charges.
-- Scenes are played twice, and a customer has to get the same replies in both. They differ in another's car, which arrives, is corrected, is struck out or was put down to them by mistake, or in another's request, which waits or is worked, finished or canceled on a shared track. These don't try the password reset, and for some yardmasters' routes it's only tested that a customer is refused.
+- Generated days are played against a yard that's kept on paper, which tries every choice of cars. They have arrivals, departures, corrections, requests by mark and for one or several types, and their work. After each step, the two have to agree on the tracks, the log, and each customer's view, requests and charges.
+- Scenes are played twice, and a customer has to get the same replies in both. They differ in another's car, which arrives, is corrected, is struck out or was put down to them by mistake and asked for, or in another's request, which waits or is worked, finished or canceled on a shared track. These don't try the password reset, and for some yardmasters' routes it's only tested that a customer is refused.
 - Generated runs of the arrival form have to record each mark that's entered, in order, even on a slow connection.
 - Each rule about saved data is broken on purpose, to see that it refuses.
 - Other tests try stale screens, races, lost replies, crashes and a yard of 10,000 cars.
@@ -88,7 +89,7 @@ Stet's pages are experimental, and `stet doc KNOWN.pages` lists their known bugs
 For a hosting service, run `stet release --verify --target x86_64-linux-gnu` and then `stet deploy docker`, which adds a Dockerfile and out/backup. Ship everything in out/, and give it these settings. `stet doc DEPLOY BACKUPS` has the rest.
 - HOST=0.0.0.0 serves other machines, and PORT is 8080 by default. HOSTS lists the names that people call it by, separated by commas, such as notes.example.com or a router's nas.lan or nas.fritz.box. The server refuses any other, apart from an address or a local name such as localhost.
 - STET_BEHIND_PROXY=https says that a proxy in front of it handles TLS. With no proxy, as on a local network, set it to `none`. Passwords and cookies then travel unencrypted.
-- DATA is the folder that it saves in, which has to be on a disk that lasts. After the first start, set DATA_THERE=1, so that it won't start empty if that disk is missing. Back it up with `out/backup --from FOLDER --to NEW_FOLDER`, and never with cp.
+- DATA is the folder that it saves in, which has to be on a disk that lasts. After the first start, set DATA_THERE=1, so that it won't start empty if that disk is missing. Back it up with `out/backup --from FOLDER --to NEW_FOLDER`, and never with cp. Take a backup before each upgrade, since a release whose orders have only one type won't start on this one's data.
 - ADMIN_EMAIL and ADMIN_PASSWORD add an admin. Use an address that's yours, since its mail can reset the password. If no admin can sign in, a new address adds another. Admins give roles, and can demote or disable each other.
 - TZ is the yard's time zone, such as America/Chicago. It decides which day and month a charge or a log entry falls in.
 - SMTP is the mail relay's HOST:PORT, and SMTP_LOGIN is user:password@HOST if it needs a login. MAIL_FROM is the sender's address, and SITE_URL is where a mail's links lead.
