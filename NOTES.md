@@ -52,12 +52,12 @@ Each says what the app does today.
 ## Other rules that a user would notice
 - The fee starts at $75 for each car moved aside, and can be from $0 to $10,000. It's in US dollars.
   A request keeps the rate that it was quoted at.
-- There's no fee for the fetched car itself, so one at the front is free. Nor is there one for storage.
+- There's no fee for the fetched car itself, so one at the front is free. Storage is free too.
 - A customer's own car is charged like any other if it's in the way and isn't in the request, even
   if another request asks for it. So the bill for two requests can depend on which is worked first,
   and to be sure of not paying, a customer asks for both cars together.
-- If the yard changes between the quote and the work, the customer pays for the cars that were really
-  moved, up to the quote. So the yard bears the cost of burying a car that has been asked for.
+- If the yard changes between the quote and the work, the customer pays for the cars that were
+  really moved, up to the quote. So the yard bears the cost of burying a car that has been asked for.
 - The cars that the app named are the ones that are fetched, even if a cheaper one arrives.
 - If two choices for one type cost the same, the one that takes fewer from the later tracks wins,
   and then the cars that are nearest the front. Tracks go in the order of their names, with Track 2

@@ -80,7 +80,7 @@ pub fn choose(tracks: [List<Part>], asked: Counts) -> List<List<Bool>>? {
     if meets(tracks, asked, rival) { choice.sum(cars_in_the_way) <= rival.sum(cars_in_the_way) }
   } by {
     moves_follow_cost(tracks, asked, choice)
-    moves_follow_cost(tracks, asked, rival)
+    moves_follow_cost(tracks, asked, rival)  // Both differ from their costs by the same amount.
   }
 
   choice
@@ -97,8 +97,6 @@ fn from_the_front(track: [Part], dig: Dig) -> List<Bool> {
     invariant every kind: Kind {
       left.of(kind) == max(0, dig.counts.of(kind) - found_in(track, at, kind))
     }
-
-    invariant every i in 0..at { wanted[i] == is_in_front(track, dig.counts, i) }
 
     if part is :candidate(kind) and left.of(kind) > 0 {
       left = left.with_count(kind, left.of(kind) - 1)

@@ -56,11 +56,7 @@ pub fn all_from(asked: Counts) -> List<Need> {
   }
 
   var places = Map<Counts, Size>()
-  for place, counts in all {
-    invariant every key, at in places { at < all.size and all[at] == key }
-
-    places[counts] = place
-  }
+  for place, counts in all { places[counts] = place }
 
   List.filled_by(all.size, place => linked(all, places, place))
 }

@@ -119,11 +119,7 @@ fn counts_of(order: Order) -> Counts {
   claim are_counts_of(order, result)
 
   var counts = Counts {}
-  for at, AnyOf { kind, count } in order.any_of {
-    invariant every other: Kind {
-      counts.of(other) == order.any_of[..at].sum(it => if it.kind == other { it.count } else { 0 })
-    }
-
+  for AnyOf { kind, count } in order.any_of {
     counts = counts.with_count(kind, counts.of(kind) + count)
   }
 
@@ -194,12 +190,8 @@ pub fn sequence_changes_no_quote(
   claim result
 
   other = Order { ..order, any_of: turned }
-  prove every kind: Kind { asked_for(order, kind) == asked_for(other, kind) } by {
-    permutation_sum(order.any_of, turned, it => if it.kind == kind { it.count } else { 0 })
-  }
-
+  prove every kind: Kind { asked_for(order, kind) == asked_for(other, kind) }
   prove identical(counts_of(order), counts_of(other))
-  prove is_within_limits(order) == is_within_limits(other)
   prove can_be_met(stored, order) == can_be_met(stored, other)
   first = some(plan(stored, order)) catch _ { none }
   second = some(plan(stored, other)) catch _ { none }
@@ -332,11 +324,6 @@ proof fn candidates_would_do(stored: Holdings, order: Order, parts: [List<Part>]
   claim every kind: Kind {
     parts.sum(track => track.count(part => part == :candidate(kind)))
       == to_choose_from(stored, order, kind)
-  }
-
-  prove every t in 0..parts.size, kind: Kind {
-    parts[t].count(part => part == :candidate(kind))
-      == stored.tracks[t].spots.count(spot => spot is :own(car) and would_do(order, car, kind))
   }
 }
 

@@ -7,7 +7,8 @@ import ./cars { Kind }
 import ./cheapest { Part, found_in }
 import ./needs { Counts, Need, are_linked }
 
-// `counts` says what to take from among a track's first `end` cars.
+// `counts` says what to take from among a track's first `end` cars, and `cost` is that of digging
+// so far.
 pub data Dig { end: Size, cost: Size, counts: Counts }
 
 // The least that it costs to meet each need from some tracks, or none if they have too few cars.
