@@ -1,12 +1,7 @@
 # Notes
 
 ## Open questions
-Each says what the app does today.
-
-1. **Should a canceled request show a type that was asked for, if its car was a mistake?** "Any 1
-   tank car" beside one car that's "Recorded by mistake" gives that car's type. So a type and its
-   number are left out once the cars that are still named don't make up that number. A note or a
-   reason for canceling is shown as it was typed, even if it has the mark in it.
+There are none.
 
 ## Who may see and do what
 | Person | Sees | Does |
@@ -14,7 +9,7 @@ Each says what the app does today.
 | A visitor | The sign-in form | Joins |
 | Someone who has joined | Their own account | Waits for a yardmaster to say which customer they work for |
 | A customer's people | That customer's cars, requests, charges and log, and the tracks that its cars are on | Ask for cars, and cancel a request until work on it starts |
-| A yardmaster | Everything | Keeps the tracks and the customers, records arrivals, departures and corrections, works requests, sets the fee, invites people, and does anything that a customer can on their behalf |
+| A yardmaster | Everything | Keeps the tracks and the customers, records arrivals, departures and corrections, works requests alone or in pulls, sets the fee, invites people, and does anything that a customer can on their behalf |
 | An admin | Everything | All that a yardmaster does, and gives out roles |
 
 ## Rules that always hold
@@ -26,7 +21,21 @@ Each says what the app does today.
 - A track never holds more cars than it has room for, and isn't removed while it holds any.
 - No two cars in the yard have the same reporting mark.
 - While a crew works a track, nothing else changes it, and no other crew works it.
-- A crew holds just the tracks that its request's cars are on. When it's done, those cars have left.
+- A crew holds just the tracks that its request's cars are on, or its pull's. When it's done, those
+  cars have left.
+
+**Pulls**
+- A pull is two or more requests, of any customers, that one crew works together.
+- It starts, stops and finishes whole or not at all. Once it has started, no request joins it, and
+  none is canceled, stopped or finished alone.
+- It takes out just its requests' cars, sets no car aside twice, and leaves the rest in their
+  original order.
+- Nobody pays for a car that the pull fetches. One that's set aside counts once for each customer
+  with a fetched car behind it, on the oldest of their requests that has one.
+- A request pays its own quoted rate times its count or its quoted count, whichever is less. What's
+  over the quote doesn't pass to another request.
+- No request costs more in a pull than if the same requests were worked one by one, in any order,
+  from the same tracks. Within a pull, I never pay twice for one car.
 
 **Fees**
 - A blocking car is charged once per request, and never if it's also being fetched in that request.
@@ -43,6 +52,8 @@ Each says what the app does today.
 **Customers**
 - I see other people's cars only as unnamed spaces: no mark, no type and no owner. That goes for my
   log and my old requests too.
+- I never see anyone else's requests, even when we share a pull. Beyond my own fee and the spaces
+  that are gone, I learn nothing of them, not even how many there were.
 - Only my own people and the yardmasters can ask for my cars, or see or cancel my requests.
 - A car is in at most one open request, and stays in the yard, as mine, until that ends.
 - Only a yardmaster changes the tracks, the customers or the fee, or starts or finishes work.
@@ -54,8 +65,8 @@ Each says what the app does today.
   A request keeps the rate that it was quoted at.
 - There's no fee for the fetched car itself, so one at the front is free. Storage is free too.
 - A customer's own car is charged like any other if it's in the way and isn't in the request, even
-  if another request asks for it. So the bill for two requests can depend on which is worked first,
-  and to be sure of not paying, a customer asks for both cars together.
+  if another request asks for it, unless the two are in one pull. So the bill for two requests can
+  depend on how they're worked, and to be sure of not paying, a customer asks for both cars together.
 - If the yard changes between the quote and the work, the customer pays for the cars that were
   really moved, up to the quote. So the yard bears the cost of burying a car that has been asked for.
 - The cars that the app named are the ones that are fetched, even if a cheaper one arrives.
@@ -71,12 +82,21 @@ Each says what the app does today.
 - A request shows its types in the order that they were chosen. Cars that were kept count as picks.
 - A request is refused if its cars or fee have changed since the customer saw them.
 - Requests are listed oldest first, but a yardmaster may work them in any order.
-- The lead is taken to have room for all the cars of one track. A request's tracks are worked one at
-  a time, and each is put back before the next.
+- The queue shows which waiting requests share a track. Taking a request with those that are linked
+  to it adds them all to the choice. A request that's being worked links nothing.
+- Choosing requests for a pull holds nothing. Its moves and fees follow the yard until it starts,
+  and so does the count of cars that working them one by one, oldest first, would set aside.
+- A start is refused, and says why, if a request isn't waiting or is listed twice, or a crew holds
+  one of the tracks.
+- A request's cars moved, in a pull, are its own count. A car can count for several customers, so a
+  month's "Cars moved aside" for the whole yard can be more than the crews moved.
+- A done request names its customer's own other requests in that pull.
+- The lead is taken to have room for all the cars of one track. A request's or a pull's tracks are
+  worked one at a time, and each is put back before the next.
 - Ticking a move ticks all those before it, and never unticks one. Unticking a move unticks those
   after it, and is refused if the ticks have changed since they were shown.
-- A request can be finished with no move ticked. Stopping work clears the ticks and puts the request
-  back in the queue.
+- A request or a pull can be finished with no move ticked. Stopping work clears the ticks and puts
+  each request back in its place in the queue. A late tick or finish from an earlier try is refused.
 - The page asks before it leaves an arrival whose marks haven't been recorded.
 - A front car that departs without a request costs nothing.
 - Only the front car can be struck out, and a missed car can't be slipped in. The cars in front have
@@ -94,6 +114,9 @@ Each says what the app does today.
 - A customer's log and requests name a car only if it's theirs now, or went on to leave as theirs.
   Any other is "Recorded by mistake", even one of their own that was struck out in error, or sold by
   a correction. A request shows those after its named cars.
+- "Any 1 tank car" would give such a car's type away. So a canceled request leaves out a type and
+  its number once the cars that are still named don't make up that number. A note or a reason for
+  canceling is shown as it was typed, even if it has the mark in it.
 - The yardmasters' log, and their own screen for a request, name every car. A yardmaster who opens a
   customer's list of requests sees what the customer does.
 - The charges and the log go by the yard's clock, and the times on a request go by the reader's.
