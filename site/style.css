@@ -13,7 +13,7 @@
 .beside { display: grid; gap: 1.5rem; grid-template-columns: minmax(0, 1fr); align-items: start }
 @media (min-width: 60rem) {
   .beside { grid-template-columns: minmax(0, 1fr) 22rem }
-  .beside > .follows { position: sticky; top: 4.5rem; max-height: calc(100dvh - 5.5rem); overflow-y: auto }
+  .beside > .follows { position: sticky; top: 4.5rem }
 }
 @media (max-width: 59.99rem) {
   .beside > aside { order: -1 }

@@ -247,6 +247,29 @@ test "two types are quoted as a whole, whichever comes first, and charged so"
   })
 }
 
+test "the fee and its button stay in the window while types are chosen" with scenarios, test_tabs {
+  has_every_type = each(false, true)
+  play(() => {
+    sample = mixed_yard()
+    if has_every_type {
+      track_id = add_track(sample.boss, "Track 4", 8)
+      for i, kind in Kind.all {
+        bring_in(sample.boss, track_id, sample.grain.id, kind, ["PG {i}"])
+      }
+    }
+
+    tab = sample.grain.clerk.open_tab("/")
+    tab.resize(1280, 800)
+    for kind in ["tank car", "boxcar", "flatcar"] {
+      tab.click("Any {kind}")
+      for part in [css(".total strong"), css("aside button.primary")] {
+        box = tab.bounding_box(part)
+        expect 0.0 < box.y and box.y + box.height <= 800.0
+      }
+    }
+  })
+}
+
 test "dropping a type or changing its number chooses the whole set again"
     with scenarios, test_tabs {
   play(() => {

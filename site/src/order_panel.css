@@ -1,3 +1,15 @@
+.order { display: flex; flex-direction: column; padding: 0 }
+.choices { --gap: 0.625rem; padding: 1.25rem 1.25rem 0.75rem }
+.outcome { padding: 0 1.25rem 1.25rem; border-radius: inherit; background: var(--card) }
+.outcome:empty { display: none }
+
+/* Beside the tracks, only the choices scroll. The fee and its button stay above the window's edge. */
+@media (min-width: 60rem) {
+  .order { max-height: calc(100dvh - 11rem) }
+  .choices { overflow-y: auto }
+  .outcome { position: sticky; bottom: 0 }
+}
+
 .kinds { display: grid; gap: 0.375rem }
 .kinds button {
   display: flex;

@@ -36,62 +36,66 @@ pub view OrderPanel(customer_id: Str, stored: Holdings, outcome: Outcome, edit c
   live named = @fetched.filter(mark => not @choice.picks.has(mark))
   var note = ""
 
-  <div class="card stack order">
-    <h2>"Fetch cars"</h2>
-    <p class="muted">
-      "Choose up to {quotes.max_types} types, and we'll name the cheapest set to reach. Or pick cars on the tracks."
-    </p>
-    <div class="kinds" role="group" aria-label="Any car of a type">
-      for kind in Kind.all {
-        <KindButton
-          stored={stored}
-          kind={kind}
-          available={@unpicked.count(car => car.kind == kind)}
-          choice={edit @choice}
+  <div class="card order">
+    <div class="stack choices">
+      <h2>"Fetch cars"</h2>
+      <p class="muted">
+        "Choose up to {quotes.max_types} types, and we'll name the cheapest set to reach. Or pick cars on the tracks."
+      </p>
+      <div class="kinds" role="group" aria-label="Any car of a type">
+        for kind in Kind.all {
+          <KindButton
+            stored={stored}
+            kind={kind}
+            available={@unpicked.count(car => car.kind == kind)}
+            choice={edit @choice}
+          />
+        }
+      </div>
+      for i, chosen in @choice.types {
+        <HowMany
+          kind={chosen.kind}
+          available={@unpicked.count(car => car.kind == chosen.kind)}
+          count={edit @choice.types[i].count}
+          on.drop={@choice.types.retain(other => other.kind != chosen.kind)}
         />
       }
+      <ChosenCars stored={stored} named={@named} picks={edit @choice.picks}/>
+      if 0 < @named.size < @unpicked.size {
+        <div class="keep">
+          <button class="link" on.click={@choice = Choice { picks: @choice.picks + @named }}>
+            "Keep these, and add more"
+          </button>
+          <small class="muted">
+            "For a larger order. Kept cars aren't chosen again, so this can cost more."
+          </small>
+        </div>
+      }
     </div>
-    for i, chosen in @choice.types {
-      <HowMany
-        kind={chosen.kind}
-        available={@unpicked.count(car => car.kind == chosen.kind)}
-        count={edit @choice.types[i].count}
-        on.drop={@choice.types.retain(other => other.kind != chosen.kind)}
-      />
-    }
-    <ChosenCars stored={stored} named={@named} picks={edit @choice.picks}/>
-    if 0 < @named.size < @unpicked.size {
-      <div class="keep">
-        <button class="link" on.click={@choice = Choice { picks: @choice.picks + @named }}>
-          "Keep these, and add more"
-        </button>
-        <small class="muted">
-          "For a larger order. Kept cars aren't chosen again, so this can cost more."
-        </small>
-      </div>
-    }
-    match outcome {
-      :planned(order, plan) => <SendForm
-        customer_id={customer_id}
-        order={order}
-        quote={plan.quote}
-        note={edit @note}
-      />
-      :refused(:nothing_asked) => {}
-      :refused(problem) => <p class="alert warning" role="status">
-        {problem.message()}
-        if problem is :too_many_types | :too_many_cars {
-          " For a larger order, ask for part of it, keep those cars and go on. That can cost more."
-        }
-      </p>
-      :no_count => <p class="alert warning" role="status">
-        if @choice.types.size == 1 {
-          "Ask for 1 to 200 cars."
-        } else {
-          "Ask for 1 or more of each type, and up to {quotes.max_of_several} in all."
-        }
-      </p>
-    }
+    <div class="outcome">
+      match outcome {
+        :planned(order, plan) => <SendForm
+          customer_id={customer_id}
+          order={order}
+          quote={plan.quote}
+          note={edit @note}
+        />
+        :refused(:nothing_asked) => {}
+        :refused(problem) => <p class="alert warning" role="status">
+          {problem.message()}
+          if problem is :too_many_types | :too_many_cars {
+            " For a larger order, ask for part of it, keep those cars and go on. That can cost more."
+          }
+        </p>
+        :no_count => <p class="alert warning" role="status">
+          if @choice.types.size == 1 {
+            "Ask for 1 to 200 cars."
+          } else {
+            "Ask for 1 or more of each type, and up to {quotes.max_of_several} in all."
+          }
+        </p>
+      }
+    </div>
   </div>
 }
 
