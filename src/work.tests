@@ -182,7 +182,9 @@ test "a yardmaster works through the list of moves, and the customer sees it hap
     expect tab.texts(css("h3")) == ["Prairie Grain, request 1", "Delta Oil, request 1"]
     expect tab.texts(css(".count")) == ["2"] and tab.is_visible("3 moves on Track 2")
 
-    tab.click("7 moves on 2 tracks")
+    expect tab.is_visible("7 moves on 2 tracks")
+    expect tab.texts(css(".request a")) == ["Open request", "Open request"]
+    tab.click("Open Prairie Grain, request 1")
     expect tab.texts(css(".moves .order")) == [
       "Set aside DO 1", "Pull out PG 11", "Set aside DO 2", "Pull out PG 12", "Put back DO 2",
       "Put back DO 1", "Pull out PG 41",

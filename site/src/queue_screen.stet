@@ -1,4 +1,5 @@
 // The yardmaster's queue of open requests.
+import icons { Icon }
 import ../../src/work
 import ./layout { Shell }
 import ./request_card { RequestCard }
@@ -17,10 +18,14 @@ view QueueScreen() at "/work" in Shell {
     <ul class="cards" aria-label="Open requests">
       for queued in @queue key (queued.request.customer_id, queued.request.number) {
         request = queued.request
-        <RequestCard request={request} title="{request.customer}, request {request.number}">
-          <a class="button" href="/work/{request.customer_id}/{request.number}">
-            "{queued.move_count.with_noun("move", "moves")} on {tracks_in_brief(queued.tracks)}"
+        title = "{request.customer}, request {request.number}"
+        <RequestCard request={request} title={title}>
+          <a class="button way-in" href="/work/{request.customer_id}/{request.number}" aria-label="Open {title}">
+            "Open request"<Icon name={icons.arrow_right}/>
           </a>
+          <small>
+            "{queued.move_count.with_noun("move", "moves")} on {tracks_in_brief(queued.tracks)}"
+          </small>
         </RequestCard>
       }
     </ul>
