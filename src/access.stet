@@ -7,7 +7,7 @@ import calls
 import server/backend { Staff, User }
 import server/private_rows { Private }
 import ./roles { Role }
-import ./state { Request, State }
+import ./state { Request, RequestKey, State }
 
 pub fn is_yardmaster(user: User) -> Bool { user.role >= Role.yardmaster.rank() }
 
@@ -51,4 +51,8 @@ pub fn employer_of(db: State, user: User) -> Text? { db.employers.get(user.id) }
 
 pub fn staff_read<T: Copy + Owned>(_: Staff, stored: Private<T>) -> T {
   stored.read(private_rows.read_as(stored.owner)) else panic("its owner can read it")
+}
+
+pub fn staff_request(staff: Staff, db: State, key: RequestKey) -> Request {
+  staff_read(staff, db.requests.get(key) else fail calls.not_found())
 }

@@ -192,7 +192,7 @@ const only_for_admins = """
 const only_for_yardmasters: List<Text> = [
   "/_calls/charges/of_yard", "/_calls/charges/rate", "/_calls/charges/set_rate",
   "/_calls/corrections/*", "/_calls/customers/*", "/_calls/gate/*", "/_calls/logbook/of_yard",
-  "/_calls/people/*", "/_calls/tracks/*", "/_calls/work/*", "/_calls/yard/*",
+  "/_calls/people/*", "/_calls/pulls/*", "/_calls/tracks/*", "/_calls/work/*", "/_calls/yard/*",
 ]
 
 // This is called for each of two customers, on one server.

@@ -10,6 +10,7 @@ import ./customers
 import ./logbook
 import ./people
 import ./portal
+import ./pulls
 import ./requests
 import ./reset
 import ./state { database }
@@ -34,6 +35,7 @@ pub fn add(edit router: backend.Router) {
   logbook.add_routes(edit router)
   people.add_routes(edit router)
   portal.add_routes(edit router)
+  pulls.add_routes(edit router)
   requests.add_routes(edit router)
   reset.add_routes(edit router)
   tracks.add_routes(edit router)

@@ -50,7 +50,7 @@ fn in_name_order(db: State, ids: [Text]) -> List<Text> {
   ids.sorted_by(id => text_order.sort_key(db.tracks.get(id)?.name else panic("it was just found")))
 }
 
-fn on_tracks(staff: Staff, db: State, ids: [Text], cars: [Car]) -> List<TrackWork> {
+pub fn on_tracks(staff: Staff, db: State, ids: [Text], cars: [Car]) -> List<TrackWork> {
   claim if succeeds { is_list_for(db, ids, cars, result) }
 
   marks = Set.of(cars.map(car => copy car.mark))
@@ -67,7 +67,7 @@ fn on_tracks(staff: Staff, db: State, ids: [Text], cars: [Car]) -> List<TrackWor
   list
 }
 
-spec fn is_list_for(db: State, ids: [Text], cars: [Car], list: [TrackWork]) -> Bool {
+pub spec fn is_list_for(db: State, ids: [Text], cars: [Car], list: [TrackWork]) -> Bool {
   list.size == ids.size and every i in 0..ids.size { is_work_on(db, ids[i], cars, list[i]) }
 }
 

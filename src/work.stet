@@ -49,7 +49,7 @@ export query sheet(staff: Staff, db: State, customer_id: Text, number: Int) -> S
 }
 
 export mutation start(staff: Staff, edit db: State, edit tx: Tx, customer_id: Text, number: Int) {
-  var request = load(staff, db, customer_id, number)
+  var request = access.staff_request(staff, db, (customer_id, number))
   if request.status is not :waiting { fail wrong_step(request) }
   track_ids = switch_list.tracks_for(db, request.terms.quote.cars)
   for id in track_ids { tracks.check_not_worked(db, id) }
@@ -176,13 +176,9 @@ spec fn is_cleared(before: Track?, after: Track?, is_worked: Bool, cars: [Car]) 
     and identical(now.cars, state.without(was.cars, cars))
 }
 
-fn load(staff: Staff, db: State, customer_id: Str, number: Int) -> Request {
-  access.staff_read(staff, db.requests.get((customer_id, number)) else fail calls.not_found())
-}
-
 // Finds the work that `attempt` is about, and refuses if it's over.
 fn resume(staff: Staff, db: State, attempt: Attempt) -> (Request, Work) {
-  request = load(staff, db, attempt.customer_id, attempt.number)
+  request = access.staff_request(staff, db, (attempt.customer_id, attempt.number))
   :working(work) = request.status else fail wrong_step(request)
   if work.started_at != attempt.started_at {
     fail calls.invalid("That work was stopped and started again. Check the new list of moves.")

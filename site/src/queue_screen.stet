@@ -20,7 +20,11 @@ view QueueScreen() at "/work" in Shell {
         request = queued.request
         title = "{request.customer}, request {request.number}"
         <RequestCard request={request} title={title}>
-          <a class="button way-in" href="/work/{request.customer_id}/{request.number}" aria-label="Open {title}">
+          <a
+            class="button way-in"
+            href="/work/{request.customer_id}/{request.number}"
+            aria-label="Open {title}"
+          >
             "Open request"<Icon name={icons.arrow_right}/>
           </a>
           <small>
