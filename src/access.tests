@@ -14,6 +14,7 @@ import ./requests { any_hoppers, ask_for, placing }
 import ./sample_yard { Sample, sample_yard }
 import ./tracks { add_track }
 import ./work { begin, carry_out }
+import ./pulls
 
 // This fails if a customer can see or change what's another's, or use what's only for yardmasters.
 // It finds each export by itself.
@@ -235,5 +236,8 @@ fn use_the_yard(boss: TestClient, firm: Firm, name: Str) {
   firm.clerk.send(
     Server.requests.cancel(firm.id, ask_for(firm, [copy marks[0]]), "{name} changed plans")
   )
+  chosen = [1, 2].map(i => (copy firm.id, ask_for(firm, [copy marks[i]])))
+  _ = boss.send(Server.pulls.preview(chosen))
+  boss.send(Server.pulls.stop(boss.send(Server.pulls.start(chosen))))
   _ = firm.clerk.send(placing(firm, any_hoppers(1)))
 }

@@ -1,11 +1,13 @@
 // Working several requests as one pull, which digs each of their tracks only once.
 import calls
-import server/backend { Staff }
+import server/backend { Staff, Tx }
+import server/private_rows { Private }
 import ./access
 import ./customers
 import ./pull_sheet { PullSheet }
-import ./state { State }
+import ./state { Request, State, Status, Work }
 import ./switch_list
+import ./tracks
 
 pub type RequestKey = state.RequestKey
 
@@ -22,6 +24,39 @@ export query preview(staff: Staff, db: State, chosen: List<RequestKey>) -> Previ
 
   track_ids = switch_list.tracks_for(db, pull_sheet.cars_of(staff, db, chosen))
   :ready(pull_sheet.for_requests(staff, db, chosen, track_ids))
+}
+
+// Takes all the requests and their tracks, or nothing. Returns the pull's id.
+export mutation start(staff: Staff, edit db: State, edit tx: Tx, chosen: List<RequestKey>) -> Text {
+  check_choice(staff, db, chosen)
+  for key in chosen {
+    if why_not_waiting(staff, db, key) is some(reason) { fail calls.invalid(reason) }
+  }
+
+  id = tx.new_id()
+  set_statuses(staff, edit db, chosen, :in_pull(id))
+  track_ids = switch_list.tracks_for(db, pull_sheet.cars_of(staff, db, db.requests_in(id)))
+  for track_id in track_ids { tracks.check_not_worked(db, track_id) }
+  db.pulls.insert(id, Work { started_at: tx.now, track_ids })
+  id
+}
+
+// Puts each request back in its place in the queue, with every car where it was.
+export mutation stop(staff: Staff, edit db: State, id: Text) {
+  _ = resume(db, id)
+  set_statuses(staff, edit db, db.requests_in(id), :waiting)
+  db.pulls.remove(id)
+}
+
+fn resume(db: State, id: Str) -> Work {
+  db.pulls.get(id) else fail calls.invalid("That pull has already been stopped or finished.")
+}
+
+fn set_statuses(staff: Staff, edit db: State, keys: [RequestKey], status: Status) {
+  for key in keys {
+    request = access.staff_request(staff, db, key)
+    db.requests.put(key, Private(key.0, Request { ..request, status }))
+  }
 }
 
 fn check_choice(staff: Staff, db: State, chosen: [RequestKey]) {
@@ -43,7 +78,7 @@ fn check_choice(staff: Staff, db: State, chosen: [RequestKey]) {
 fn why_not_waiting(staff: Staff, db: State, key: RequestKey) -> Text? {
   reason = match access.staff_request(staff, db, key).status {
     :waiting => return none
-    :working(_) => "is already being worked"
+    :working(_) | :in_pull(_) => "is already being worked"
     :done(_) => "is already done"
     :canceled(_) => "has been canceled"
   }

@@ -1,10 +1,13 @@
-import calls { Edit }
+import calls { Edit, Seen }
+import tasks
 import server/scenarios
 import ./charges
 import ./gate { bring_in }
 import ./main { play }
 import ./pull_yard { PullYard, at_first, pull_yard, the_four }
 import ./requests { ask_for }
+import ./work { begin, carry_out }
+import ./yard
 
 fn previewed(yard: PullYard, chosen: Str) -> PullSheet {
   :ready(sheet) =
@@ -25,6 +28,26 @@ fn moves_of(sheet: PullSheet) -> List<Text> {
 fn set_aside(sheet: PullSheet) -> List<Text> {
   moves_of(sheet).filter_map(move => "{try move.strip_prefix("set_aside ")}")
 }
+
+pub fn started(yard: PullYard, chosen: Str) -> Text {
+  yard.boss.send(Server.pulls.start(yard.keys(chosen)))
+}
+
+// The queue, with a star on each request that's being worked.
+pub fn queued(yard: PullYard) -> Text {
+  yard.boss.send(Server.work.queue())
+    .map(it => {
+      star = if it.request.progress is :working { "*" } else { "" }
+      "{it.request.customer.first_bytes(1)}{it.request.number}{star}"
+    })
+    .join(" ")
+}
+
+fn held(yard: PullYard) -> List<Bool> {
+  yard.boss.send(Server.yard.all_tracks()).map(track => track.is_worked)
+}
+
+const all_waiting = "G1 G2 O1 O2 G3"
 
 const fees_of_the_four: List<Text> = [
   "Grain 1: 150.00 for 2",
@@ -79,12 +102,14 @@ test "a car counts for a customer's oldest request, whichever was chosen first" 
   })
 }
 
-test "a preview says which request has been canceled" with scenarios {
+test "a start that names a canceled request takes nothing, and says which" with scenarios {
   play(() => {
     yard = pull_yard()
     yard.oil.clerk.send(Server.requests.cancel(yard.oil.id, 2, ""))
     expect yard.boss.send(Server.pulls.preview(yard.keys(the_four)))
       == :outdated(["Oil, request 2 has been canceled."], yard.keys("G1 G2 O1"))
+    expect started(yard, the_four) fails e and e.message == "Oil, request 2 has been canceled."
+    expect queued(yard) == "G1 G2 O1 G3" and held(yard) == [false, false, false]
   })
 }
 
@@ -99,9 +124,77 @@ test "a pull is two or more different requests, and only a yardmaster's" with sc
       ("G1 L1", "There's no such request."),
     ] {
       expect yard.boss.send(Server.pulls.preview(yard.keys(chosen))) fails e and e.message == why
+      expect started(yard, chosen) fails e and e.message == why
     }
 
     own = yard.keys("G1 G2")
     expect yard.grain.clerk.send(Server.pulls.preview(own)) fails e and e.kind is :forbidden
+    expect yard.grain.clerk.send(Server.pulls.start(own)) fails e and e.kind is :forbidden
+    expect queued(yard) == all_waiting
+  })
+}
+
+test "a start takes nothing if a crew has one of its tracks or requests" with scenarios {
+  play(() => {
+    yard = pull_yard()
+    _ = begin(yard.boss, yard.oil, 2)
+    expect started(yard, "G1 G2") fails e
+      and e.message == "A crew is working Track 2. Finish or stop that request first."
+    expect started(yard, "G1 O2") fails e and e.message == "Oil, request 2 is already being worked."
+    expect queued(yard) == "G1 G2 O1 O2* G3" and held(yard) == [false, true, false]
+    bring_in(yard.boss, yard.tracks[0], yard.lumber.id, :flatcar, ["LUM 7"])
+  })
+}
+
+test "a pull holds just its tracks, and its requests go back together" with scenarios {
+  play(() => {
+    yard = pull_yard()
+    (boss, grain) = (yard.boss, yard.grain)
+    alone = begin(boss, grain, 1)
+    boss.send(Server.work.stop(alone))
+    id = started(yard, "O2 G1 O1 G2")
+    expect queued(yard) == "G1* G2* O1* O2* G3" and held(yard) == [true, true, false]
+    for i in 0..2 {
+      expect bring_in(boss, yard.tracks[i], yard.lumber.id, :flatcar, ["LUM 7"]) fails e
+        and e.message == "A crew is working Track {i + 1}. Finish or stop that pull first."
+    }
+
+    expect grain.clerk.send(Server.requests.cancel(grain.id, 1, "")) fails e
+      and e.message == "Work on that request has already started."
+    for call in [Server.work.finish(alone), Server.work.stop(alone), Server.work.tick(alone, 1)] {
+      expect boss.send(call) fails e
+        and e.message == "That request is in a pull, and can't be worked alone."
+    }
+
+    expect started(yard, "G3 G1") fails e
+      and e.message == "Grain, request 1 is already being worked."
+    late = ask_for(yard.lumber, ["LUM 4"])
+    expect begin(boss, yard.lumber, late) fails e
+      and e.message.starts_with("A crew is working Track 1.")
+    expect started(yard, "G3 L1") fails e and e.message.starts_with("A crew is working Track 1.")
+    other_crew = begin(boss, grain, 3)
+
+    boss.send(Server.pulls.stop(id))
+    expect queued(yard) == "G1 G2 O1 O2 G3* L1" and held(yard) == [false, false, true]
+    expect yard.standing() == at_first and boss.send(Server.charges.of_yard(none)).charges == []
+    boss.send(Server.work.finish(other_crew))
+  })
+}
+
+test "of two pulls, a lone start and a cancel at the same moment, only one happens" with scenarios {
+  play(() => {
+    simulate(only: [], () => {
+      yard = pull_yard()
+      outcomes = ["G1* G2* O1 O2 G3", "G1* G2 O1* O2 G3", "G1* G2 O1 O2 G3", "G2 O1 O2 G3"]
+      replies = tasks.map_index(4, i => match i {
+        0 => yard.boss.post_call(Server.pulls.start(yard.keys("G1 G2")))
+        1 => yard.boss.post_call(Server.pulls.start(yard.keys("O1 G1")))
+        2 => yard.boss.post_call(Server.work.start(yard.grain.id, 1))
+        else => yard.grain.clerk.post_call(Server.requests.cancel(yard.grain.id, 1, ""))
+      })
+
+      expect replies.map(reply => reply.status() == 200) == outcomes.map(it => it == queued(yard))
+      expect outcomes.has(queued(yard))
+    })
   })
 }

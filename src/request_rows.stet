@@ -38,11 +38,12 @@ pub data Work { started_at: Moment, track_ids: List<Text>, moves_done: Size = 0 
 // `moved` is how many cars the crew set aside.
 pub data Receipt { at: Moment, moved: Size, fee: Usd }
 
-pub type Status = waiting | working(Work) | done(Receipt) | canceled(Cancellation)
+// A request that's worked alone has its own Work. One that's in a pull has the id of the pull's.
+pub type Status = waiting | working(Work) | in_pull(Text) | done(Receipt) | canceled(Cancellation)
 
 pub data Request { terms: Terms, status: Status = :waiting }
 
-pub fn Request.is_open(self) -> Bool { @status is :waiting | :working(_) }
+pub fn Request.is_open(self) -> Bool { @status is :waiting | :working(_) | :in_pull(_) }
 
 pub data RequestIndexes {
   // These have only the requests that are open.
@@ -50,6 +51,7 @@ pub data RequestIndexes {
   customer: store.Index<Text>,
   mark: store.Index<Text>,
   worked_track: store.Index<Text>,
+  pull: store.Index<Text>,
 
   // These have only those that are done.
   done_at: store.Index<Moment>,
@@ -68,6 +70,10 @@ pub RequestIndexes is store.Indexes<RequestKey, Private<Request>> {
       @mark.has(mark) == ((old self).mark.has(mark) or asks_for(opened(stored), mark))
     }
 
+    claim every id: Text {
+      @pull.has(id) == ((old self).pull.has(id) or opened(stored).status == :in_pull(id))
+    }
+
     request = stored.read_for_index(@mark)
     if request.status is :done(receipt) {
       @done_at.add(receipt.at)
@@ -77,11 +83,29 @@ pub RequestIndexes is store.Indexes<RequestKey, Private<Request>> {
     if not request.is_open() { return }
     @asked_at.add(request.terms.asked_at)
     @customer.add(stored.owner)
+    if request.status is :in_pull(id) { @pull.add(id) }
     for car in request.terms.quote.cars { @mark.add_unique(car.mark) }
     if request.status is :working(work) {
       for id in work.track_ids { @worked_track.add_unique(id) }
     }
   }
+}
+
+pub data PullIndexes { worked_track: store.Index<Text> }
+
+pub PullIndexes is store.Indexes<Text, Work> {
+  fn add_keys(edit self, _id: Text, work: Work) {
+    claim every id: Text {
+      @worked_track.has(id) == ((old self).worked_track.has(id) or work.track_ids.has(id))
+    }
+
+    for id in work.track_ids { @worked_track.add_unique(id) }
+  }
+}
+
+// The requests of a pull that's under way.
+pub fn State.requests_in(self, pull_id: Text) -> List<RequestKey> {
+  @requests.all_with_key(it => it.pull, pull_id).keys()
 }
 
 pub fn State.is_requested(self, mark: Str) -> Bool {
@@ -98,10 +122,14 @@ pub spec fn State.is_asked_for(self, mark: Str) -> Bool {
 }
 
 spec fn asks_for(request: Request, mark: Str) -> Bool {
-  request.status is :waiting | :working(_)
+  request.status is :waiting | :working(_) | :in_pull(_)
     and any car in request.terms.quote.cars { car.mark == mark }
 }
 
 pub fn State.is_worked(self, track_id: Str) -> Bool {
-  @requests.count_by(it => it.worked_track, track_id) > 0
+  @requests.count_by(it => it.worked_track, track_id) > 0 or @is_pulled(track_id)
+}
+
+pub fn State.is_pulled(self, track_id: Str) -> Bool {
+  @pulls.count_by(it => it.worked_track, track_id) > 0
 }

@@ -100,7 +100,7 @@ pub fn shown(db: State, viewer: Viewer, number: Int, request: Request) -> ShownR
     asked_at,
     progress: match request.status {
       :waiting => :waiting
-      :working(_) => :working
+      :working(_) | :in_pull(_) => :working
       :done(receipt) => :done(receipt.at, receipt.moved, receipt.fee)
       :canceled(Cancellation { at, by, reason }) => :canceled(at, account.name_of(db, by), reason)
     },
@@ -172,7 +172,7 @@ export mutation cancel(
 pub fn wrong_step(request: Request) -> calls.CallError {
   calls.invalid(match request.status {
     :waiting => "Work on that request hasn't started."
-    :working(_) => "Work on that request has already started."
+    :working(_) | :in_pull(_) => "Work on that request has already started."
     :done(_) => "That request is already done."
     :canceled(_) => "That request has been canceled."
   })

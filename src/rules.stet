@@ -78,8 +78,9 @@ fn is_next_step(before: Private<Request>?, after: Private<Request>?) -> Bool {
 }
 
 table may_follow(before: Status, after: Status) -> Bool {
-  :waiting    | :working(_) or :canceled(_)         => true
+  :waiting    | :working(_) or :in_pull(_) or :canceled(_) => true
   :working(_) | :working(_) or :waiting or :done(_) => true
+  :in_pull(_) | :waiting                            => true
   _           | _                                   => false
 }
 
@@ -98,12 +99,12 @@ fn is_signed(
   match request.status {
     :done(receipt) => receipt.at == now
     :canceled(cancellation) => cancellation.by == user_id and cancellation.at == now
-    :waiting | :working(_) => true
+    :waiting | :working(_) | :in_pull(_) => true
   }
 }
 
 fn has_work(row: Private<Request>?) -> Bool {
-  opened(row else return false).status is :working(_) | :done(_)
+  opened(row else return false).status is :working(_) | :in_pull(_) | :done(_)
 }
 
 fn is_fair(row: Private<Request>?) -> Bool {

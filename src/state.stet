@@ -1,5 +1,6 @@
 // What the server saves. Rows are held in memory, and each change is synced to a log on disk before
 // the reply is sent.
+part pull_rules
 part request_rows
 part rules
 
@@ -114,6 +115,10 @@ pub type State {
   pub tracks: store.Table<Text, Track, store.InMemory, TrackIndexes> = store.Table(),
   pub requests: store.Table<RequestKey, Private<Request>, store.InMemory, RequestIndexes> =
     store.Table(),
+
+  // The pulls that are under way. Each try has a new id, so a late call about an earlier one
+  // misses.
+  pub pulls: store.Table<Text, Work, store.InMemory, PullIndexes> = store.Table(),
   pub log: store.Table<Text, Private<Entry>, store.InMemory, EntryIndexes> = store.Table(),
 }
 
@@ -138,7 +143,7 @@ pub State is saved_state.Stored {
   // This runs after every change, and if a rule is broken, nothing is saved. A rule that's followed
   // by `proved require` is also proved of every mutation. state.tests breaks each one on purpose.
   fn rules(before: State, after: State, edit tx: saved_state.Tx) {
-    State { rate, names, employers, customers, tracks, requests, log } = after
+    State { rate, names, employers, customers, tracks, requests, pulls, log } = after
     is_yardmaster = tx.role >= Role.yardmaster.rank()
 
     // ## Who may do what
@@ -171,7 +176,7 @@ pub State is saved_state.Stored {
     is_work_untouched = requests.all_changes(
       before.requests,
       (_, old_row, new_row) => not has_work(old_row) and not has_work(new_row),
-    )
+    ) and pulls.all_changes(before.pulls, (_, _, _) => false)
     kept_work =
       tx.keeps_rule("only a yardmaster works a request", is_yardmaster or is_work_untouched)
     proved require kept_work
@@ -248,12 +253,25 @@ pub State is saved_state.Stored {
 
     // ## Work
 
+    are_pulls_whole = requests.all_changes(
+      before.requests,
+      (_, old_row, new_row) => keeps_with_its_pull(before, after, old_row, new_row),
+    ) and pulls.all_changes(before.pulls, (id, _, _) => is_whole(before, after, id))
+    kept_pulls = tx.keeps_rule("a pull starts, stops and finishes whole", are_pulls_whole)
+    proved require kept_pulls
+
     are_tracks_held = requests.all_changes(
       before.requests,
       (_, old_row, new_row) => takes_its_tracks(after, old_row, new_row),
     )
+      and pulls.all_changes(
+        before.pulls,
+        (id, old_work, new_work) => pull_takes_its_tracks(after, id, old_work, new_work),
+      )
     kept_crews = tx.keeps_rule("a crew holds just the tracks that its cars are on", are_tracks_held)
     proved require kept_crews
+
+    tx.guard_rule("a track has one crew", keeps_crews_apart(before, after))
 
     are_details_held = tracks.all_changes(before.tracks, (id, old_track, new_track) => {
       not before.is_worked(id)

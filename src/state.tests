@@ -407,3 +407,101 @@ test "a receipt counts each track, and no car that's fetched or that stays where
 
   expect broken == if moved == 2 { "" } else { billing }
 }
+
+// ## Pulls
+
+// Grain's first request is for A3 and its second for A1 and A7, and Oil's first is for B8. Each was
+// quoted for two cars.
+const three_keys: List<RequestKey> = [("grain", 1), ("grain", 2), ("oil", 1)]
+
+fn set_statuses(edit db: State, statuses: [Status]) {
+  for i, marks in ["A3", "A1 A7", "B8"] {
+    db.requests.put(
+      three_keys[i],
+      Private(three_keys[i].0, opened(request_for(marks, statuses[i]))),
+    )
+  }
+}
+
+fn set_pull(edit db: State, track_ids: Str = "east north", moves_done: Size = 0) {
+  ids = track_ids.words().list().map(id => "{id}")
+  db.pulls.put("p", Work { started_at: Moment.epoch(), track_ids: ids, moves_done })
+}
+
+const pulled = Status.in_pull("p")
+
+fn with_statuses(statuses: [Status], track_ids: Str = "east north") -> State {
+  var sample = sample_state()
+  set_statuses(edit sample, statuses)
+  if statuses.has(pulled) { set_pull(edit sample, track_ids: track_ids) }
+  sample
+}
+
+// The rule that's broken by going from one set of statuses to another. The pull then holds these
+// tracks, or has ended if there are none.
+fn broken_by_step(was: [Status], now: [Status], track_ids: Str, user_id: Str = "boss") -> Text {
+  broken_rule(user_id, db => {
+    set_statuses(edit db, now)
+    if track_ids == "" { db.pulls.remove("p") } else { set_pull(edit db, track_ids: track_ids) }
+  }, before: with_statuses(was))
+}
+
+const waiting = Status.waiting
+const all_waiting = [waiting, waiting, waiting]
+const two_pulled = [pulled, pulled, waiting]
+const all_pulled = [pulled, pulled, pulled]
+
+test "a pull starts and stops whole" {
+  rule = "a pull starts, stops and finishes whole"
+  expect broken_by_step(all_waiting, each(two_pulled, all_pulled), "east north") == ""
+  expect broken_by_step(all_pulled, all_waiting, "") == ""
+
+  expect broken_by_step(all_waiting, each(all_waiting, [waiting, pulled, waiting]), "east north")
+    == rule
+  expect broken_by_step(all_waiting, all_pulled, "") == rule
+  expect broken_by_step(two_pulled, all_pulled, "east north") == rule
+  expect broken_by_step(all_pulled, two_pulled, each("east north", "")) == rule
+  expect broken_by_step(all_pulled, all_pulled, "") == rule
+}
+
+test "a request in a pull isn't canceled or worked alone" {
+  expect broken_by_step(all_pulled, [each(canceled, working), waiting, waiting], "")
+    == "a request keeps its terms, and ends once"
+}
+
+test "only a yardmaster works a pull" {
+  rule = "only a yardmaster works a request"
+  expect broken_by_step(all_waiting, two_pulled, "east north", user_id: "ann") == rule
+  expect broken_by_step(two_pulled, all_waiting, "", user_id: "ann") == rule
+  for (user_id, broken) in [("ann", rule), ("boss", "")] {
+    expect broken_rule(
+      user_id,
+      db => set_pull(edit db, moves_done: 1),
+      before: with_statuses(two_pulled),
+    ) == broken
+  }
+}
+
+test "a pull holds just the tracks that its cars are on, until it ends" {
+  expect broken_by_step(
+    each(all_waiting, all_pulled),
+    all_pulled,
+    each("east", "east north west", "east north east"),
+  ) == "a crew holds just the tracks that its cars are on"
+  expect broken_rule(
+    "boss",
+    db => set_cars(edit db, "B4 A1 B2 A3"),
+    before: with_statuses(all_pulled),
+  ) == "cars come and go in track order"
+}
+
+test "a pull doesn't share a track with another crew" {
+  lone = working_on(["north"])
+  both = [pulled, pulled, lone]
+  expect broken_by_step(each(two_pulled, [waiting, waiting, lone]), both, "east north")
+    == "a track has one crew"
+
+  pulls = with_statuses(two_pulled).pulls
+  expect pulls.has_conflict("q", Work { started_at: Moment.epoch(), track_ids: ["north"] })
+  expect not pulls.has_conflict("q", Work { started_at: Moment.epoch(), track_ids: ["west"] })
+}

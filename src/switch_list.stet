@@ -11,7 +11,8 @@ import ./yard { YardTrack }
 // `wanted` says which of the track's cars are being fetched.
 pub data TrackWork { track: YardTrack, wanted: List<Bool>, moves: List<Move> }
 
-// The tracks are worked one after another, in this order. There are none once a request has ended.
+// The tracks are worked one after another, in this order. There are none once a request has ended,
+// or while it's in a pull, which has one list for all its requests.
 pub fn for_request(staff: Staff, db: State, request: Request) -> List<TrackWork> {
   claim if succeeds and request.status is :working(crew) {
     is_list_for(db, crew.track_ids, request.terms.quote.cars, result)

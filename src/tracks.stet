@@ -45,7 +45,8 @@ pub fn saved(db: State, id: Str) -> Track {
 
 pub fn check_not_worked(db: State, id: Str) {
   if db.is_worked(id) {
-    fail calls.invalid("A crew is working {saved(db, id).name}. Finish or stop that request first.")
+    job = if db.is_pulled(id) { "pull" } else { "request" }
+    fail calls.invalid("A crew is working {saved(db, id).name}. Finish or stop that {job} first.")
   }
 }
 

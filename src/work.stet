@@ -33,8 +33,8 @@ export query open_count(_: Staff, db: State) -> Int {
 // may have changed between the two.
 pub data Attempt { customer_id: Text, number: Int, started_at: Moment }
 
-// `attempt` is there while the request is being worked.
-pub data Sheet { request: ShownRequest, list: List<TrackWork>, attempt: Attempt?, moves_done: Int }
+// `attempt` is there while the request is being worked alone, and `pull_id` while it's in a pull.
+pub data Sheet { request: ShownRequest, list: List<TrackWork>, attempt: Attempt?, moves_done: Int, pull_id: Text? }
 
 export query sheet(staff: Staff, db: State, customer_id: Text, number: Int) -> Sheet {
   viewer = access.viewer(db, User.of_staff(staff), customer_id)
@@ -45,6 +45,7 @@ export query sheet(staff: Staff, db: State, customer_id: Text, number: Int) -> S
     list: switch_list.for_request(staff, db, request),
     attempt: work.map(it => Attempt { customer_id, number, started_at: it.started_at }),
     moves_done: work?.moves_done else 0,
+    pull_id: if request.status is :in_pull(id) { some(copy id) } else { none },
   }
 }
 
@@ -179,6 +180,10 @@ spec fn is_cleared(before: Track?, after: Track?, is_worked: Bool, cars: [Car]) 
 // Finds the work that `attempt` is about, and refuses if it's over.
 fn resume(staff: Staff, db: State, attempt: Attempt) -> (Request, Work) {
   request = access.staff_request(staff, db, (attempt.customer_id, attempt.number))
+  if request.status is :in_pull(_) {
+    fail calls.invalid("That request is in a pull, and can't be worked alone.")
+  }
+
   :working(work) = request.status else fail wrong_step(request)
   if work.started_at != attempt.started_at {
     fail calls.invalid("That work was stopped and started again. Check the new list of moves.")
