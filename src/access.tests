@@ -239,5 +239,6 @@ fn use_the_yard(boss: TestClient, firm: Firm, name: Str) {
   chosen = [1, 2].map(i => (copy firm.id, ask_for(firm, [copy marks[i]])))
   _ = boss.send(Server.pulls.preview(chosen))
   boss.send(Server.pulls.stop(boss.send(Server.pulls.start(chosen))))
+  boss.send(Server.pulls.finish(boss.send(Server.pulls.start(chosen))))
   _ = firm.clerk.send(placing(firm, any_hoppers(1)))
 }

@@ -5,9 +5,10 @@ import server/private_rows { Private }
 import ./access
 import ./customers
 import ./pull_sheet { PullSheet }
-import ./state { Request, State, Status, Work }
+import ./state { Receipt, Request, State, Status, Work }
 import ./switch_list
 import ./tracks
+import ./work
 
 pub type RequestKey = state.RequestKey
 
@@ -48,9 +49,33 @@ export mutation stop(staff: Staff, edit db: State, id: Text) {
   db.pulls.remove(id)
 }
 
-fn resume(db: State, id: Str) -> Work {
-  db.pulls.get(id) else fail calls.invalid("That pull has already been stopped or finished.")
+// Takes the fetched cars off their tracks, and gives each request its own charge.
+export mutation finish(staff: Staff, edit db: State, edit tx: Tx, id: Text) {
+  (crew, keys) = (resume(db, id), db.requests_in(id))
+  lines = pull_sheet.lines_on(staff, db, keys, crew.track_ids)
+  work.take_out(staff, edit db, edit tx, crew.track_ids, pull_sheet.cars_of(staff, db, keys))
+  for key in keys {
+    request = access.staff_request(staff, db, key)
+    moved = pull_sheet.count(lines, key)
+    receipt = Receipt { at: tx.now, moved, fee: request.terms.quote.fee_after(moved), pull_id: id }
+    db.requests.put(key, Private(key.0, Request { ..request, status: :done(receipt) }))
+  }
+
+  db.pulls.remove(id)
 }
+
+// Finds the pull's work, and refuses if it's over.
+fn resume(db: State, id: Text) -> Work {
+  db.pulls.get(id) else fail calls.invalid(
+    if was_finished(db, id) {
+      "That pull is already done."
+    } else {
+      "That pull was stopped. Check the queue."
+    }
+  )
+}
+
+fn was_finished(db: State, id: Text) -> Bool { db.requests.count_by(it => it.done_in_pull, id) > 0 }
 
 fn set_statuses(staff: Staff, edit db: State, keys: [RequestKey], status: Status) {
   for key in keys {

@@ -1,11 +1,13 @@
 import calls { Edit, Seen }
 import tasks
-import server/scenarios
+import time { YearMonth }
+import server/scenarios { wait }
 import ./charges
 import ./gate { bring_in }
+import ./logbook
 import ./main { play }
 import ./pull_yard { PullYard, at_first, pull_yard, the_four }
-import ./requests { ask_for }
+import ./requests { ask_for, requests_of }
 import ./work { begin, carry_out }
 import ./yard
 
@@ -47,6 +49,30 @@ fn held(yard: PullYard) -> List<Bool> {
   yard.boss.send(Server.yard.all_tracks()).map(track => track.is_worked)
 }
 
+pub fn work_together(yard: PullYard, chosen: Str) {
+  yard.boss.send(Server.pulls.finish(started(yard, chosen)))
+}
+
+fn charged(yard: PullYard, month: YearMonth? = none) -> List<Text> {
+  charges = yard.boss.send(Server.charges.of_yard(month)).charges
+  charges.map(it => "{it.customer} {it.number}: {it.fee} for {it.moved}").sorted()
+}
+
+fn fetched(yard: PullYard) -> List<Text> {
+  lines = yard.boss.send(Server.logbook.of_yard(none)).lines.filter(line => line.event == "Fetched")
+  lines.map(line => "{line.customer}'s {line.mark} from {line.track}")
+}
+
+const the_five: List<Text> = [
+  "Grain's GR 1 from Track 1",
+  "Grain's GR 2 from Track 1",
+  "Oil's OIL 2 from Track 1",
+  "Oil's OIL 3 from Track 2",
+  "Grain's GR 3 from Track 2",
+]
+
+const without_the_five: List<Text> = ["LUM 1, LUM 2, OIL 1, LUM 3, LUM 4", "LUM 5", "LUM 6, GR 4"]
+
 const all_waiting = "G1 G2 O1 O2 G3"
 
 const fees_of_the_four: List<Text> = [
@@ -68,6 +94,11 @@ test "a pull digs each track once, and nobody pays for a car that it fetches" wi
     ]
     expect sheet.one_by_one == 11 and fees(sheet) == fees_of_the_four
     expect sheet.requests.map(it => it.quoted_fee) == [150, 375, 450, 75]
+
+    work_together(yard, chosen)
+    expect charged(yard) == fees_of_the_four and fetched(yard) == the_five
+    expect yard.standing() == without_the_five
+    expect queued(yard) == "G3" and held(yard) == [false, false, false]
   })
 }
 
@@ -77,6 +108,12 @@ test "a car in a request outside the pull is an ordinary blocker" with scenarios
     sheet = previewed(yard, "G2 O1")
     expect set_aside(sheet) == ["LUM 1", "LUM 2", "GR 1", "OIL 1", "LUM 3", "LUM 5", "OIL 3"]
     expect fees(sheet) == ["Grain 2: 375.00 for 5", "Oil 1: 375.00 for 5"]
+
+    work_together(yard, "G2 O1")
+    expect charged(yard) == fees(sheet) and queued(yard) == "G1 O2 G3"
+    expect yard.standing()[..2] == ["LUM 1, LUM 2, GR 1, OIL 1, LUM 3, LUM 4", "LUM 5, OIL 3"]
+    carry_out(yard.boss, yard.grain, 1)
+    expect charged(yard)[0] == "Grain 1: 150.00 for 2"
   })
 }
 
@@ -89,6 +126,8 @@ test "a choice holds nothing, and what's over one quote doesn't pass to another"
     sheet = previewed(yard, "G1 G2")
     expect set_aside(sheet).size == 6
     expect fees(sheet) == ["Grain 1: 150.00 for 4", "Grain 2: 150.00 for 2"]
+    work_together(yard, "G1 G2")
+    expect charged(yard) == fees(sheet)
   })
 }
 
@@ -99,6 +138,8 @@ test "a car counts for a customer's oldest request, whichever was chosen first" 
     sheet = previewed(yard, "O3 O1")
     expect set_aside(sheet).size == 5 and sheet.requests[1].quoted_fee == 300
     expect fees(sheet) == ["Oil 1: 375.00 for 5", "Oil 3: 0.00 for 0"]
+    work_together(yard, "O3 O1")
+    expect charged(yard) == fees(sheet)
   })
 }
 
@@ -196,5 +237,61 @@ test "of two pulls, a lone start and a cancel at the same moment, only one happe
       expect replies.map(reply => reply.status() == 200) == outcomes.map(it => it == queued(yard))
       expect outcomes.has(queued(yard))
     })
+  })
+}
+
+// The yard is six hours behind UTC, where it's February all along.
+test "two people who finish a pull at once charge once, in the month that it ends" with scenarios {
+  play(() => {
+    scenarios.start(["TZ=CST6"])
+    wait((time.parse("2028-01-31T23:50:00-06:00") else panic("that's a time")) - Clock.now())
+    yard = pull_yard()
+    id = started(yard, the_four)
+    wait(20m)
+    replies = tasks.map_index(2, _ => yard.boss.post_call(Server.pulls.finish(id)))
+    expect replies.count(reply => reply.status() == 200) == 1
+    expect replies.count(reply => reply.contains("That pull is already done.")) == 1
+    expect charged(yard, month: YearMonth.parse("2028-02")) == fees_of_the_four
+    expect charged(yard, month: YearMonth.parse("2028-01")) == [] and fetched(yard) == the_five
+
+    ended = requests_of(yard.grain).ended + requests_of(yard.oil).ended
+    times = ended.filter_map(it => if it.progress is :done(at, _, _) { some(at) } else { none })
+    expect times == List.filled(4, times[0])
+  })
+}
+
+test "of a finish and a stop at the same moment, only one happens" with scenarios {
+  play(() => {
+    simulate(only: [], () => {
+      yard = pull_yard()
+      id = started(yard, the_four)
+      ends = [Server.pulls.finish(id), Server.pulls.stop(id)]
+      replies = tasks.map_index(2, i => yard.boss.post_call(ends[i]))
+      expect replies.count(reply => reply.status() == 200) == 1
+      expect (queued(yard), yard.standing())
+        == if replies[0].status() == 200 {
+          ("G3", without_the_five)
+        } else {
+          (all_waiting, at_first)
+        }
+    })
+  })
+}
+
+test "a pull is finished whole or not at all, even if the server crashes or its disk fails"
+    with scenarios {
+  play(() => {
+    yard = pull_yard()
+    finishing = Server.pulls.finish(started(yard, the_four))
+    same_call = yard.boss.with_header("idempotency-key", "finish")
+    _ = simulate(() => same_call.post_call(finishing))
+    if queued(yard) != "G3" {
+      expect queued(yard) == "G1* G2* O1* O2* G3" and yard.standing() == at_first
+      expect charged(yard) == [] and fetched(yard) == []
+      same_call.send(finishing)
+    }
+
+    expect queued(yard) == "G3" and yard.standing() == without_the_five
+    expect charged(yard) == fees_of_the_four and fetched(yard) == the_five
   })
 }

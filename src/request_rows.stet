@@ -35,8 +35,9 @@ pub data Cancellation { at: Moment, by: Text, reason: Note }
 // A crew has these tracks to itself.
 pub data Work { started_at: Moment, track_ids: List<Text>, moves_done: Size = 0 }
 
-// `moved` is how many cars the crew set aside.
-pub data Receipt { at: Moment, moved: Size, fee: Usd }
+// `moved` is how many cars the crew set aside, or in a pull, how many of those count for this
+// request.
+pub data Receipt { at: Moment, moved: Size, fee: Usd, pull_id: Text? = none }
 
 // A request that's worked alone has its own Work. One that's in a pull has the id of the pull's.
 pub type Status = waiting | working(Work) | in_pull(Text) | done(Receipt) | canceled(Cancellation)
@@ -56,6 +57,7 @@ pub data RequestIndexes {
   // These have only those that are done.
   done_at: store.Index<Moment>,
   customer_done_at: store.Index<(Text, Moment)>,
+  done_in_pull: store.Index<Text>,
 }
 
 pub RequestIndexes is store.Indexes<RequestKey, Private<Request>> {
@@ -78,6 +80,7 @@ pub RequestIndexes is store.Indexes<RequestKey, Private<Request>> {
     if request.status is :done(receipt) {
       @done_at.add(receipt.at)
       @customer_done_at.add((stored.owner, receipt.at))
+      if receipt.pull_id is some(id) { @done_in_pull.add(id) }
     }
 
     if not request.is_open() { return }

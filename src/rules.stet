@@ -26,9 +26,14 @@ fn corrects_one_car(before: [StoredCar], after: [StoredCar]) -> Bool {
 }
 
 // What a track that was being worked should now hold. That's the same cars in the same order, less
-// the fetched ones if the request is now done.
+// the fetched ones if the request or the pull is now done.
 fn left_by_crew(before: State, after: State, track_id: Str) -> List<StoredCar> {
   cars = cars_on(before.tracks.get(track_id))
+  if before.pulls.find(it => it.worked_track, track_id) is some((id, _))
+      and is_finished(before, after, id) {
+    return others_than(cars, cars_asked_in(before, before.requests_in(id)))
+  }
+
   (key, _) = before.requests.find(it => it.worked_track, track_id) else return cars
   request = opened(after.requests.get(key) else return cars)
   if request.status is not :done(_) { return cars }
@@ -80,7 +85,7 @@ fn is_next_step(before: Private<Request>?, after: Private<Request>?) -> Bool {
 table may_follow(before: Status, after: Status) -> Bool {
   :waiting    | :working(_) or :in_pull(_) or :canceled(_) => true
   :working(_) | :working(_) or :waiting or :done(_) => true
-  :in_pull(_) | :waiting                            => true
+  :in_pull(_) | :waiting or :done(_)                => true
   _           | _                                   => false
 }
 
@@ -187,7 +192,7 @@ pub spec fn State.has_on(self, track_id: Str, mark: Str) -> Bool {
 
 fn clears_its_tracks(db: State, before: Private<Request>?, after: Private<Request>?) -> Bool {
   request = opened(after else return true)
-  if request.status is not :done(_) { return true }
+  if request.status is not :done(_) or pull_of(before) is not none { return true }
   :working(work) = opened(before else return false).status else return false
   are_clear_of(db, work.track_ids, request.terms.quote.cars)
 }
@@ -221,10 +226,11 @@ fn is_quoted_right(db: State, row: Private<Request>?) -> Bool {
   quote.rate == db.rate and quote.moved == blockers_on(db, tracks_with(db, quote.cars), quote.cars)
 }
 
-// `db` has the tracks as the crew found them.
+// `db` has the tracks as the crew found them. A pull's receipts are tested together, in pull_rules.
 fn is_billed_right(db: State, before: Private<Request>?, after: Private<Request>?) -> Bool {
   request = opened(after else return true)
   :done(receipt) = request.status else return true
+  if pull_of(before) is not none { return true }
   :working(work) = opened(before else return false).status else return false
   quote = request.terms.quote
   receipt.moved == blockers_on(db, work.track_ids, quote.cars)

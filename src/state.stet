@@ -285,7 +285,7 @@ pub State is saved_state.Stored {
     are_tracks_cleared = requests.all_changes(
       before.requests,
       (_, old_row, new_row) => clears_its_tracks(after, old_row, new_row),
-    )
+    ) and pulls.all_changes(before.pulls, (id, _, _) => pull_clears_its_tracks(before, after, id))
     kept_fetches =
       tx.keeps_rule("finishing takes a request's cars off its crew's tracks", are_tracks_cleared)
     proved require kept_fetches
@@ -302,6 +302,11 @@ pub State is saved_state.Stored {
       are_receipts_right,
     )
     proved require kept_receipts
+
+    tx.guard_rule(
+      "a car that a pull sets aside counts for each customer's oldest request behind it",
+      pulls.all_changes(before.pulls, (id, _, _) => is_pull_billed_right(before, after, id)),
+    )
   }
 
   // These run after every change too, and on all the rows that another release has saved.

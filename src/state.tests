@@ -505,3 +505,46 @@ test "a pull doesn't share a track with another crew" {
   expect pulls.has_conflict("q", Work { started_at: Moment.epoch(), track_ids: ["north"] })
   expect not pulls.has_conflict("q", Work { started_at: Moment.epoch(), track_ids: ["west"] })
 }
+
+fn done_in_pull(moved: Size, fee: Usd, pull_id: Text? = "p") -> Status {
+  :done(Receipt { at: Moment.epoch(), moved, fee, pull_id })
+}
+
+// B2 is in front of Grain's first request. B6 is in front of its second, and of Oil's.
+const one_each = done_in_pull(1, 75)
+
+// The rule that's broken by ending the pull of all three like this, with these cars left on East.
+fn broken_by_finish(statuses: [Status], left: Str = "B2") -> Text {
+  broken_rule("boss", db => {
+    set_statuses(edit db, statuses)
+    db.pulls.remove("p")
+    set_cars(edit db, left)
+    set_cars(edit db, "B6", track: "north")
+  }, before: with_statuses(all_pulled))
+}
+
+test "a pull finishes whole, and each receipt names it" {
+  rule = "a pull starts, stops and finishes whole"
+  expect broken_by_finish([one_each, one_each, one_each]) == ""
+  last =
+    each(waiting, pulled, done_in_pull(1, 75, pull_id: none), done_in_pull(1, 75, pull_id: "q"))
+  expect broken_by_finish([one_each, one_each, last]) == rule
+  expect broken_by_step(all_pulled, [one_each, pulled, pulled], "east north") == rule
+}
+
+test "a pull takes out just its requests' cars" {
+  all_done = [one_each, one_each, one_each]
+  expect broken_by_finish(all_done, left: each("", "B2 A3", "B4 B2"))
+    == "cars come and go in track order"
+  expect broken_by_finish(all_waiting) == "cars come and go in track order"
+  expect broken_by_step(all_pulled, all_done, "")
+    == "finishing takes a request's cars off its crew's tracks"
+}
+
+test "a car that a pull sets aside counts for each customer's oldest request behind it" {
+  var statuses = [one_each, one_each, one_each]
+  (moved, fee): (Size, Usd) = each((0, 0), (2, 150), (2, 75), (1, 0))
+  statuses[each(0..3)] = done_in_pull(moved, fee)
+  expect broken_by_finish(statuses)
+    == "a car that a pull sets aside counts for each customer's oldest request behind it"
+}

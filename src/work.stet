@@ -34,7 +34,13 @@ export query open_count(_: Staff, db: State) -> Int {
 pub data Attempt { customer_id: Text, number: Int, started_at: Moment }
 
 // `attempt` is there while the request is being worked alone, and `pull_id` while it's in a pull.
-pub data Sheet { request: ShownRequest, list: List<TrackWork>, attempt: Attempt?, moves_done: Int, pull_id: Text? }
+pub data Sheet {
+  request: ShownRequest,
+  list: List<TrackWork>,
+  attempt: Attempt?,
+  moves_done: Int,
+  pull_id: Text?,
+}
 
 export query sheet(staff: Staff, db: State, customer_id: Text, number: Int) -> Sheet {
   viewer = access.viewer(db, User.of_staff(staff), customer_id)
@@ -114,7 +120,7 @@ export mutation finish(staff: Staff, edit db: State, edit tx: Tx, attempt: Attem
   save(edit db, attempt, Request { ..request, status: :done(receipt) })
 }
 
-fn take_out(staff: Staff, edit db: State, edit tx: Tx, track_ids: [Text], cars: [Car]) {
+pub fn take_out(staff: Staff, edit db: State, edit tx: Tx, track_ids: [Text], cars: [Car]) {
   spec was = (old db).tracks
   claim if succeeds {
     every id: Text {
@@ -168,7 +174,7 @@ fn sort_out(
   (fetched, staying)
 }
 
-spec fn is_cleared(before: Track?, after: Track?, is_worked: Bool, cars: [Car]) -> Bool {
+pub spec fn is_cleared(before: Track?, after: Track?, is_worked: Bool, cars: [Car]) -> Bool {
   if not is_worked { return identical(after, before) }
   before is some(was)
     and after is some(now)
