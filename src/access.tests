@@ -204,6 +204,7 @@ fn set_up_customer(name: Str) -> Customer {
     (invited("master-{name}", :yardmaster), invited("left-{name}", :yardmaster))
   firm = add_firm(admin, "{name} Freight", name)
   use_the_yard(admin, firm, name)
+  use_pulls(admin, firm, name)
   Customer {
     people: [firm.clerk],
     staff: [copy admin, copy yardmaster],
@@ -236,9 +237,21 @@ fn use_the_yard(boss: TestClient, firm: Firm, name: Str) {
   firm.clerk.send(
     Server.requests.cancel(firm.id, ask_for(firm, [copy marks[0]]), "{name} changed plans")
   )
-  chosen = [1, 2].map(i => (copy firm.id, ask_for(firm, [copy marks[i]])))
-  _ = boss.send(Server.pulls.preview(chosen))
-  boss.send(Server.pulls.stop(boss.send(Server.pulls.start(chosen))))
-  boss.send(Server.pulls.finish(boss.send(Server.pulls.start(chosen))))
   _ = firm.clerk.send(placing(firm, any_hoppers(1)))
+}
+
+// Leaves one pull finished, one under way and one ready to start, each on a track of its own.
+fn use_pulls(boss: TestClient, firm: Firm, name: Str) {
+  choices = [1, 2, 3].map(track => {
+    marks: List<Text> = [1, 2].map(car => "{name.first_bytes(4).upper_ascii()} {track}{car}")
+    bring_in(boss, add_track(boss, "{name} siding {track}", 20), firm.id, :boxcar, marks)
+    marks.map(mark => (copy firm.id, ask_for(firm, [copy mark])))
+  })
+
+  boss.send(Server.pulls.finish(boss.send(Server.pulls.start(choices[0]))))
+  id = boss.send(Server.pulls.start(choices[1]))
+  boss.send(Server.pulls.tick(id, 1))
+  boss.send(Server.pulls.untick(id, Seen.of(1), 0))
+  _ = boss.send(Server.pulls.preview(choices[2]))
+  boss.send(Server.pulls.stop(boss.send(Server.pulls.start(choices[2]))))
 }

@@ -1,5 +1,5 @@
 // Working several requests as one pull, which digs each of their tracks only once.
-import calls
+import calls { Seen }
 import server/backend { Staff, Tx }
 import server/private_rows { Private }
 import ./access
@@ -41,6 +41,48 @@ export mutation start(staff: Staff, edit db: State, edit tx: Tx, chosen: List<Re
   db.pulls.insert(id, Work { started_at: tx.now, track_ids })
   id
 }
+
+// It's none once the pull has ended.
+export query sheet(staff: Staff, db: State, id: Text) -> PullSheet? {
+  crew = try db.pulls.get(id)
+  pull_sheet.for_requests(staff, db, db.requests_in(id), crew.track_ids)
+}
+
+pub type Stage = working(moves_done: Int) | stopped | finished
+
+// This is apart from the sheet, so that a tick doesn't make the page read a long list again.
+export query stage(_: Staff, db: State, id: Text) -> Stage {
+  if db.pulls.get(id) is some(crew) { return :working(crew.moves_done) }
+  if was_finished(db, id) { :finished } else { :stopped }
+}
+
+export mutation tick(staff: Staff, edit db: State, id: Text, moves_done: Size) {
+  // However late it comes, it ticks these moves and takes nobody's tick away.
+  claim if succeeds { ticks(db, id) == max(ticks((old db), id), moves_done) }
+
+  crew = resume(db, id)
+  if moves_done <= crew.moves_done { return }
+  cars = pull_sheet.cars_of(staff, db, db.requests_in(id))
+  if moves_done > switch_list.move_count(switch_list.on_tracks(staff, db, crew.track_ids, cars)) {
+    fail calls.invalid("The list doesn't have that many moves.")
+  }
+
+  db.pulls.put(id, Work { ..crew, moves_done })
+}
+
+// Goes back to `moves_done`, from the number that the screen showed as made.
+export mutation untick(_: Staff, edit db: State, id: Text, shown: Seen<Int>, moves_done: Size) {
+  // It takes away only ticks that the person saw.
+  claim if succeeds {
+    ticks((old db), id) == shown.value and ticks(db, id) == min(shown.value, moves_done)
+  }
+
+  crew = resume(db, id)
+  shown.check_unchanged(crew.moves_done, "The ticks have just changed. Check them, and try again.")
+  db.pulls.put(id, Work { ..crew, moves_done: min(crew.moves_done, moves_done) })
+}
+
+spec fn ticks(db: State, id: Text) -> Int { db.pulls.row(id)?.moves_done else 0 }
 
 // Puts each request back in its place in the queue, with every car where it was.
 export mutation stop(staff: Staff, edit db: State, id: Text) {

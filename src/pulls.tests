@@ -1,7 +1,7 @@
 import calls { Edit, Seen }
 import tasks
 import time { YearMonth }
-import server/scenarios { wait }
+import server/scenarios { kill, wait }
 import ./charges
 import ./gate { bring_in }
 import ./logbook
@@ -237,6 +237,52 @@ test "of two pulls, a lone start and a cancel at the same moment, only one happe
       expect replies.map(reply => reply.status() == 200) == outcomes.map(it => it == queued(yard))
       expect outcomes.has(queued(yard))
     })
+  })
+}
+
+test "ticks outlast a restart but not a stop, and nothing from an earlier try counts"
+    with scenarios {
+  play(() => {
+    yard = pull_yard()
+    (boss, shown) = (yard.boss, previewed(yard, the_four))
+    first = started(yard, the_four)
+    for moves_done in [6, 2] { boss.send(Server.pulls.tick(first, moves_done)) }
+    kill()
+    scenarios.start([])
+    expect boss.send(Server.pulls.stage(first)) == :working(6)
+    expect boss.send(Server.pulls.sheet(first))?.requests == shown.requests
+    expect moves_of(boss.send(Server.pulls.sheet(first)) else panic("it's on")) == moves_of(shown)
+    boss.send(Server.pulls.stop(first))
+    expect queued(yard) == all_waiting and charged(yard) == []
+
+    second = started(yard, the_four)
+    for late in [
+      Server.pulls.finish(first),
+      Server.pulls.stop(first),
+      Server.pulls.tick(first, 7),
+      Server.pulls.untick(first, Seen.of(0), 0),
+    ] {
+      expect boss.send(late) fails e and e.message == "That pull was stopped. Check the queue."
+    }
+
+    expect boss.send(Server.pulls.stage(second)) == :working(0) and yard.standing() == at_first
+    boss.send(Server.pulls.finish(second))
+    expect [first, second].map(id => boss.send(Server.pulls.stage(id))) == [:stopped, :finished]
+  })
+}
+
+test "a tick stays within the list, and an untick takes only the ticks that were seen"
+    with scenarios {
+  play(() => {
+    yard = pull_yard()
+    (boss, id) = (yard.boss, started(yard, the_four))
+    expect boss.send(Server.pulls.tick(id, 16)) fails e
+      and e.message == "The list doesn't have that many moves."
+    boss.send(Server.pulls.tick(id, 15))
+    expect boss.send(Server.pulls.untick(id, Seen.of(14), 3)) fails e
+      and e.message.starts_with("The ticks have just changed.")
+    boss.send(Server.pulls.untick(id, Seen.of(15), 3))
+    expect boss.send(Server.pulls.stage(id)) == :working(3)
   })
 }
 
