@@ -2,7 +2,7 @@ import calls { Edit, Seen }
 import server/access_test { Customer }
 import server/scenarios { Reply, TestClient, anonymous }
 import server/two_worlds
-import /share/cars { Car }
+import /share/cars { Car, Kind }
 import /share/quotes { AnyOf, Order }
 import ./account { joined, signed_in }
 import ./corrections { CarDetails }
@@ -10,6 +10,7 @@ import ./customers { Firm, add_firm }
 import ./gate { Arrival, bring_in }
 import ./main { play }
 import ./people { invited }
+import ./pull_yard { PullYard, pull_yard }
 import ./requests { any_hoppers, ask_for, placing }
 import ./sample_yard { Sample, sample_yard }
 import ./tracks { add_track }
@@ -101,6 +102,59 @@ test "a customer can't tell whether another's car was fetched, or another depart
     pry(sample, track_id, "DO 3")
     carry_out(boss, sample.grain, ask_for(sample.grain, ["PG 22"]))
   })
+}
+
+test "a customer can't tell how many others' requests are in their pull" with scenarios {
+  set_time_limit(5m)
+  two_worlds.run(play, worlds => {
+    yard = pull_yard()
+    _ = worlds.secretly_either(
+      owner: yard.oil.clerk,
+      outsiders: [copy yard.grain.clerk],
+      () => yard.boss.post_call(Server.pulls.start(yard.keys("G1 G2"))),
+      () => yard.boss.post_call(Server.pulls.start(yard.keys("G1 G2 O1 O2"))),
+    )
+
+    pry_at_pull(yard)
+  })
+}
+
+// Either way, the same spaces are gone and Grain's fees are the same.
+test "a customer can't tell whether another's cars left in their pull or after it" with scenarios {
+  set_time_limit(5m)
+  two_worlds.run(play, worlds => {
+    yard = pull_yard()
+    _ = ask_for(yard.oil, ["OIL 1"])
+    _ = worlds.secretly_either(
+      owner: yard.oil.clerk,
+      outsiders: [copy yard.grain.clerk],
+      () => pull_and_then_fetch(yard, "G1 G3", [1, 3]),
+      () => pull_and_then_fetch(yard, "G1 G3 O1", [3]),
+    )
+
+    pry_at_pull(yard)
+  })
+}
+
+fn pull_and_then_fetch(yard: PullYard, chosen: Str, oils: [Int]) -> Reply {
+  finished = yard.boss.post_call(Server.pulls.finish(pulls.started(yard, chosen)))
+  for number in oils { carry_out(yard.boss, yard.oil, number) }
+  finished
+}
+
+// Grain's clerk goes after their own first request, and Oil's requests and cars.
+fn pry_at_pull(yard: PullYard) {
+  (grain, clerk) = (yard.grain, yard.grain.clerk)
+  for (customer_id, number) in yard.keys("G1 O1 O2") {
+    _ = clerk.post_call(Server.requests.cancel(customer_id, number, ""))
+  }
+
+  _ = clerk.post_call(Server.pulls.preview(yard.keys("G1 O1")))
+  _ = clerk.post_call(Server.pulls.start(yard.keys("G3 O1")))
+  _ = clerk.post_call(Server.gate.depart(yard.tracks[0], Seen.of("LUM 1")))
+  _ = clerk.post_call(Server.corrections.strike_out(yard.tracks[0], Seen.of("LUM 1")))
+  guess = Seen.of(quotes.Quote { cars: [Car { mark: "OIL 2", kind: :boxcar }], moved: 6, rate: 75 })
+  _ = clerk.post_call(Server.requests.place(grain.id, Order { picks: ["OIL 2"] }, guess, ""))
 }
 
 test "a customer can't tell that another's car was given a new mark, type and owner"
@@ -243,9 +297,12 @@ fn use_the_yard(boss: TestClient, firm: Firm, name: Str) {
 // Leaves one pull finished, one under way and one ready to start, each on a track of its own.
 fn use_pulls(boss: TestClient, firm: Firm, name: Str) {
   choices = [1, 2, 3].map(track => {
-    marks: List<Text> = [1, 2].map(car => "{name.first_bytes(4).upper_ascii()} {track}{car}")
-    bring_in(boss, add_track(boss, "{name} siding {track}", 20), firm.id, :boxcar, marks)
-    marks.map(mark => (copy firm.id, ask_for(firm, [copy mark])))
+    track_id = add_track(boss, "{name} siding {track}", 20)
+    [0, 1].map(car => {
+      mark = "{name.first_bytes(4).upper_ascii()} {track}{car}"
+      bring_in(boss, track_id, firm.id, Kind.all[2 * track + car], [copy mark])
+      (copy firm.id, ask_for(firm, [mark]))
+    })
   })
 
   boss.send(Server.pulls.finish(boss.send(Server.pulls.start(choices[0]))))

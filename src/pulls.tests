@@ -1,8 +1,10 @@
 import calls { Edit, Seen }
 import tasks
+import test_tabs { css }
 import time { YearMonth }
-import server/scenarios { kill, wait }
+import server/scenarios { becomes_true, kill, wait }
 import ./charges
+import ./customers { Firm }
 import ./gate { bring_in }
 import ./logbook
 import ./main { play }
@@ -61,6 +63,11 @@ fn charged(yard: PullYard, month: YearMonth? = none) -> List<Text> {
 fn fetched(yard: PullYard) -> List<Text> {
   lines = yard.boss.send(Server.logbook.of_yard(none)).lines.filter(line => line.event == "Fetched")
   lines.map(line => "{line.customer}'s {line.mark} from {line.track}")
+}
+
+// For each of the firm's ended requests, from the newest, the others that it was pulled with.
+fn pulled_with(firm: Firm) -> List<Text> {
+  requests_of(firm).ended.map(it => "{it.number}: {it.pulled_with.map(n => "{n}").join(" ")}")
 }
 
 const the_five: List<Text> = [
@@ -140,6 +147,7 @@ test "a car counts for a customer's oldest request, whichever was chosen first" 
     expect fees(sheet) == ["Oil 1: 375.00 for 5", "Oil 3: 0.00 for 0"]
     work_together(yard, "O3 O1")
     expect charged(yard) == fees(sheet)
+    expect pulled_with(yard.oil) == ["3: 1", "1: 3"]
   })
 }
 
@@ -339,5 +347,48 @@ test "a pull is finished whole or not at all, even if the server crashes or its 
 
     expect queued(yard) == "G3" and yard.standing() == without_the_five
     expect charged(yard) == fees_of_the_four and fetched(yard) == the_five
+  })
+}
+
+test "a done request names only its customer's other requests in the same pull" with scenarios {
+  play(() => {
+    yard = pull_yard()
+    _ = ask_for(yard.oil, ["OIL 1"])
+    yard.boss.send(Server.pulls.stop(started(yard, the_four)))
+    work_together(yard, "G1 G3 O1")
+    work_together(yard, "G2 O2 O3")
+    expect pulled_with(yard.grain) == ["3: 1", "2: ", "1: 3"]
+    expect pulled_with(yard.oil) == ["3: 2", "2: 3", "1: "]
+  })
+}
+
+// ## Through the page
+
+test "a customer sees their own part of a pull, and nothing of anyone else's"
+    with scenarios, test_tabs {
+  play(() => {
+    yard = pull_yard()
+    tab = yard.grain.clerk.open_tab("/customers/{yard.grain.id}/requests")
+    id = started(yard, the_four)
+    expect becomes_true(
+      5s,
+      () => tab.texts(css(".badge")) == ["Being fetched", "Being fetched", "Waiting"],
+    )
+    expect tab.texts(css(".request button")) == ["Cancel request"]
+
+    yard.boss.send(Server.pulls.finish(id))
+    expect becomes_true(5s, () => tab.texts(css(".badge")) == ["Waiting", "Done", "Done"])
+    lines = tab.texts(css("[aria-label='Earlier requests'] .fee > *"))
+    expect lines.filter(line => not line.starts_with("Fetched")) == [
+      "$75.00", "1 car moved, and 5 quoted", "Pulled with request 1",
+      "$150.00", "2 cars moved", "Pulled with request 2",
+    ]
+
+    for screen in ["Cars", "Charges", "Log"] { tab.click(screen) }
+    received = tab.received_text()
+    expect received.contains("GR 3")
+    for secret in ["Oil", "OIL ", "Lumber", "LUM ", yard.oil.id[..], id[..]] {
+      expect not received.contains(secret)
+    }
   })
 }

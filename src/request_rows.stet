@@ -58,6 +58,7 @@ pub data RequestIndexes {
   done_at: store.Index<Moment>,
   customer_done_at: store.Index<(Text, Moment)>,
   done_in_pull: store.Index<Text>,
+  customer_done_in_pull: store.Index<(Text, Text)>,
 }
 
 pub RequestIndexes is store.Indexes<RequestKey, Private<Request>> {
@@ -80,7 +81,10 @@ pub RequestIndexes is store.Indexes<RequestKey, Private<Request>> {
     if request.status is :done(receipt) {
       @done_at.add(receipt.at)
       @customer_done_at.add((stored.owner, receipt.at))
-      if receipt.pull_id is some(id) { @done_in_pull.add(id) }
+      if receipt.pull_id is some(id) {
+        @done_in_pull.add(id)
+        @customer_done_in_pull.add((stored.owner, copy id))
+      }
     }
 
     if not request.is_open() { return }

@@ -21,6 +21,7 @@ pub type Progress =
   | canceled(at: Moment, by: Text, reason: Text)
 
 // `mistakes` counts the cars that are left out of `quote`, since they may be someone else's.
+// `pulled_with` has the numbers of the customer's own other requests that were done in its pull.
 pub data ShownRequest {
   customer_id: Text,
   customer: Text,
@@ -32,6 +33,7 @@ pub data ShownRequest {
   asked_by: Text,
   asked_at: Moment,
   progress: Progress,
+  pulled_with: List<Int> = [],
 }
 
 // `older` is what to pass as `before` for the next page of `ended`, if there is one.
@@ -104,7 +106,15 @@ pub fn shown(db: State, viewer: Viewer, number: Int, request: Request) -> ShownR
       :done(receipt) => :done(receipt.at, receipt.moved, receipt.fee)
       :canceled(Cancellation { at, by, reason }) => :canceled(at, account.name_of(db, by), reason)
     },
+    pulled_with: done_together(db, viewer, request).filter(other => other != number),
   }
+}
+
+fn done_together(db: State, viewer: Viewer, request: Request) -> List<Int> {
+  :done(receipt) = request.status else return []
+  id = receipt.pull_id else return []
+  own = db.requests.all_with_key(it => it.customer_done_in_pull, (viewer.customer_id, id))
+  own.keys().map(((_, number)) => number)
 }
 
 // The quote is worked out afresh, and `agreed` is only compared with it. Returns the request's

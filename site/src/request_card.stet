@@ -59,6 +59,12 @@ view Fee(request: ShownRequest) {
           if moved != @quote.moved { ", and {@quote.moved} quoted" }
         </small>
         <small>"Fetched {locale.date_time(at)}"</small>
+        if not request.pulled_with.is_empty() {
+          noun = if request.pulled_with.size == 1 { "request" } else { "requests" }
+          <small>
+            "Pulled with {noun} {locale.list(request.pulled_with.map(number => "{number}"))}"
+          </small>
+        }
       }
       :canceled(at, by, reason) => {
         <strong>"No charge"</strong>
