@@ -18,6 +18,7 @@ import ./work
 import ./yard
 import ./portal
 import ./logbook
+import ./pulls
 
 // There are two customers, three tracks and three types of car.
 type OneOfTwo = Int where 0 <= it <= 1
@@ -29,7 +30,8 @@ type Action = start | stop | finish | cancel
 type Marking = same | fresh | like(car: u8)
 
 // The bits of `cars` choose from the customer's cars. `also` chooses from anyone's, `place` from a
-// track's, and `which` chooses a request. `counts` are for the types in turn, from `first`.
+// track's, and `which` chooses a request. `counts` are for the types in turn, from `first`. The
+// bits of `open` choose from the open requests, and `extra` adds any request to those.
 type Step =
   | arrive(track: OneOfThree, firm: OneOfTwo, kind: OneOfThree)
   | depart(track: OneOfThree)
@@ -39,6 +41,9 @@ type Step =
   | ask_any(firm: OneOfTwo, kind: OneOfThree, count: Few, also: u8?)
   | ask_several(firm: OneOfTwo, first: OneOfThree, counts: [OneOfThree; 3], also: u8?)
   | act(which: u8, action: Action)
+  | ask_one(car: u8)
+  | pull(open: u8, extra: u8?)
+  | end_pull(which: u8, is_finished: Bool)
   | set_rate(dollars: u8)
 
 const capacity = 7
@@ -52,7 +57,8 @@ fn PaperCar.shown(self) -> Car { Car { mark: @mark, kind: @kind } }
 
 type Stage = waiting | working | done(moved: Int, dollars: Int) | canceled
 
-// `logged` is how many lines the log had when it was made.
+// `logged` is how many lines the log had when it was made. `pull` is the one that it's in, or was
+// done in.
 data PaperRequest {
   firm: Int,
   number: Int,
@@ -60,17 +66,21 @@ data PaperRequest {
   rate: Int,
   logged: Int,
   stage: Stage = :waiting,
+  pull: Text? = none,
 }
 
 fn PaperRequest.marks(self) -> List<Text> { @quote.cars.map(car => copy car.mark) }
 
 fn PaperRequest.is_open(self) -> Bool { @stage is :waiting | :working }
 
+fn PaperRequest.dollars(self, moved: Int) -> Int { @rate * min(@quote.moved, moved) }
+
 data PaperLine { event: Text, mark: Text, kind: Text, track: Text, customer: Text }
 
 type Paper {
   tracks: List<List<PaperCar>> = [[], [], []],
   requests: List<PaperRequest> = [],
+  pulls: List<Text> = [],  // every one that was ever started
   log: List<PaperLine> = [],
   rate: Int = 75,
   owed: List<Int> = [0, 0],
@@ -139,6 +149,37 @@ fn Paper.fetch(edit self, marks: [Text]) -> Int {
 fn Paper.in_the_way(self, marks: [Text]) -> Int {
   var trial = Paper { tracks: @tracks }
   trial.fetch(marks)
+}
+
+fn Paper.marks_of(self, members: [Int]) -> List<Text> {
+  members.flat_map(at => @requests[at].marks())
+}
+
+// For each car that stays, each customer's oldest request with a car behind it gets one more.
+// `members` are places in `requests`, oldest first.
+fn Paper.counts(self, members: [Int]) -> List<Int> {
+  var counts = members.map(_ => 0)
+  for track in @tracks {
+    for place, car in track {
+      if @marks_of(members).has(car.mark) { continue }
+      for firm in 0..2 {
+        payer = members.find_where(at => {
+          @requests[at].firm == firm
+            and track[place..].any(it => @requests[at].marks().has(it.mark))
+        })
+
+        if payer is some(i) { counts[i] += 1 }
+      }
+    }
+  }
+
+  counts
+}
+
+// How many cars each of these would have set aside, if they were worked one by one in this order.
+fn Paper.one_by_one(self, members: [Int]) -> List<Int> {
+  var trial = Paper { tracks: @tracks }
+  members.map(at => trial.fetch(@requests[at].marks()))
 }
 
 // The cars that a customer can ask for.
@@ -270,7 +311,8 @@ fn Paper.act(edit self, real: Real, at: Int, action: Action) {
   attempt = boss.send(Server.work.sheet(id, number)).attempt
     else work.Attempt { customer_id: id, number, started_at: Moment.epoch() }
   is_clear = [0, 1, 2].all(track => not (@has_any(track, request.marks()) and @is_worked(track)))
-  (is_waiting, is_working) = (request.stage == :waiting, request.stage == :working)
+  (is_waiting, is_working) =
+    (request.stage == :waiting, request.stage == :working and request.pull is none)
   is_done = match action {
     :start => goes_through(is_waiting and is_clear, () => boss.send(Server.work.start(id, number)))
     :stop => goes_through(is_working, () => boss.send(Server.work.stop(attempt)))
@@ -285,11 +327,76 @@ fn Paper.act(edit self, real: Real, at: Int, action: Action) {
     :cancel => :canceled
     :finish => {
       moved = @fetch(request.marks())
-      dollars = request.rate * min(request.quote.moved, moved)
+      dollars = request.dollars(moved)
       @owed[request.firm] += dollars
       :done(moved, dollars)
     }
   }
+}
+
+fn Paper.start_pull(edit self, real: Real, chosen: [Int]) {
+  keys = chosen.map(at => (copy real.firms[@requests[at].firm].id, @requests[at].number))
+  is_pull = chosen.size >= 2
+    and Set.of(chosen).size == chosen.size
+    and chosen.all(at => @requests[at].stage == :waiting)
+  if is_pull {
+    @check_preview(real.boss.send(Server.pulls.preview(keys)), chosen.sorted())
+  }
+
+  is_clear = [0, 1, 2].all(track => not (@has_any(track, @marks_of(chosen)) and @is_worked(track)))
+  var id = ""
+  if goes_through(is_pull and is_clear, () => { id = real.boss.send(Server.pulls.start(keys)) }) {
+    for at in chosen {
+      @requests[at].stage = :working
+      @requests[at].pull = id
+    }
+
+    @pulls.push(id)
+  }
+}
+
+fn Paper.check_preview(self, preview: pulls.Preview, members: [Int]) {
+  :ready(sheet) = preview else panic("they're all waiting")
+  counts = @counts(members)
+  expect sheet.requests.map(it => (copy it.customer, it.number, it.moved, it.fee.units / 100))
+    == List.filled_by(members.size, i => {
+      request = @requests[members[i]]
+      (copy firm_names[request.firm], request.number, counts[i], request.dollars(counts[i]))
+    })
+
+  set_aside = sheet.list.sum(track => track.work.moves.count(move => move.step is :set_aside))
+  expect set_aside == @in_the_way(@marks_of(members))
+  expect sheet.one_by_one == @one_by_one(members).sum()
+
+  // Nobody is worse off for the pull, whichever request would have gone first.
+  for first in 0..members.size {
+    alone = @one_by_one(members[first..] + members[..first])
+    expect every i in 0..members.size { counts[(first + i) % members.size] <= alone[i] }
+  }
+}
+
+fn Paper.end_pull(edit self, real: Real, id: Text, is_finished: Bool) {
+  members = List
+    .filled_by(@requests.size, at => at)
+    .filter(at => @requests[at].pull == id and @requests[at].stage == :working)
+  call = if is_finished { Server.pulls.finish(id) } else { Server.pulls.stop(id) }
+  if not goes_through(not members.is_empty(), () => real.boss.send(call)) { return }
+  counts = @counts(members)
+  if is_finished { _ = @fetch(@marks_of(members)) }
+  for i, at in members {
+    if is_finished {
+      dollars = @requests[at].dollars(counts[i])
+      @owed[@requests[at].firm] += dollars
+      @requests[at].stage = :done(counts[i], dollars)
+    } else {
+      @requests[at].stage = :waiting
+      @requests[at].pull = none
+    }
+  }
+}
+
+fn Paper.open_requests(self) -> List<Int> {
+  List.filled_by(@requests.size, at => at).filter(at => @requests[at].is_open())
 }
 
 fn Paper.apply(edit self, real: Real, step: Step) {
@@ -326,6 +433,22 @@ fn Paper.apply(edit self, real: Real, step: Step) {
     }
     :act(which, action) => if not @requests.is_empty() {
       @act(real, Int(which) % @requests.size, action)
+    }
+    :ask_one(which) => if @some_mark(which) is some(mark) {
+      owner = @tracks.flatten().first_where(car => car.mark == mark)?.firm else panic("it's here")
+      @ask(real, owner, Order { picks: [copy mark] })
+    }
+    :pull(bits, extra) => if not @requests.is_empty() {
+      var chosen = List<Int>()
+      for i, at in @open_requests().reversed() {
+        if (bits >> (i % 8)) & 1 == 0 { chosen.push(at) }
+      }
+
+      if extra is some(which) { chosen.push(Int(which) % @requests.size) }
+      @start_pull(real, chosen)
+    }
+    :end_pull(which, is_finished) => if not @pulls.is_empty() {
+      @end_pull(real, copy @pulls.reversed()[Int(which) % @pulls.size], is_finished)
     }
     :set_rate(dollars) => {
       _ = real.boss.send(Server.charges.set_rate(Edit.of(in_dollars(@rate), in_dollars(dollars))))
@@ -424,6 +547,12 @@ fn Paper.compare_requests(self, firm: Firm, made: [PaperRequest]) {
       quote = @quote_shown(request)
       (request.number, copy quote, request.quote.cars.size - quote.cars.size, request.stage)
     })
+
+  expect listed.ended.map(shown => copy shown.pulled_with)
+    == expected[listed.open.size..].map(request => {
+      together = made.filter(other => request.pull is not none and other.pull == request.pull)
+      together.map(other => other.number).filter(number => number != request.number)
+    })
 }
 
 fn stage_of(progress: requests.Progress) -> Stage {
@@ -435,7 +564,8 @@ fn stage_of(progress: requests.Progress) -> Stage {
   }
 }
 
-test "the server agrees with a yard that's kept on paper" (steps: [Step; 50]) with scenarios {
+test "the server agrees with a yard that's kept on paper" (steps: [Step; 66], last_pull: [u8; 6]?)
+    with scenarios {
   set_time_limit(2m)
   play(() => {
     boss = signed_in("admin")
@@ -453,6 +583,13 @@ test "the server agrees with a yard that's kept on paper" (steps: [Step; 50]) wi
 
     // Every request that's still open is then worked, so that each quote is checked.
     for at in 0..paper.requests.size { paper.act(real, at, :finish) }
+    for id in copy paper.pulls { paper.end_pull(real, id, is_finished: true) }
+    if last_pull is some(cars) {
+      for car in cars { paper.apply(real, :ask_one(car)) }
+      paper.start_pull(real, paper.open_requests())
+      for id in copy paper.pulls { paper.end_pull(real, id, is_finished: true) }
+    }
+
     for at in 0..paper.requests.size {
       for action in [Action.start, Action.finish] { paper.act(real, at, action) }
     }
