@@ -10,6 +10,7 @@ import ./customers_screen
 import ./home_screen
 import ./log_screens
 import ./people_screen
+import ./pull_screen
 import ./queue_screen
 import ./requests_screen
 import ./reset_screens

@@ -17,7 +17,7 @@ pub view YardmasterLinks() {
     href="/work"
     icon={icons.clipboard_list}
     label="Requests"
-    is_current={@section == "work"}
+    is_current={@section is "work" | "pulls"}
     count={@open_count else 0}
   />
   <NavLink

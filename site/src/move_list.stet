@@ -1,24 +1,22 @@
 // The moves on one track, under a drawing of how far they've got.
-import calls { Seen }
 import ../../src/moves { Step }
 import ../../src/switch_list { TrackWork }
-import ../../src/work { Attempt }
 import ./drawing { CarFigure, Look, TrackLine, YardMap }
 
-// The moves are numbered through the whole request, and `earlier` of them are on other tracks.
-pub view TrackMoves(work: TrackWork, earlier: Int, moves_done: Int, attempt: Attempt?) {
+// The moves are numbered through the whole list, and `earlier` of them are on other tracks.
+// `moves_done` is none until work starts, and each handler gets the number of moves to leave ticked.
+// In a pull, `numbers` says which request fetches each car.
+pub view TrackMoves(
+  work: TrackWork,
+  earlier: Int,
+  moves_done: Int?,
+  on.tick: Size,
+  on.untick: Size,
+  numbers: [Int?] = [],
+) {
   live name = work.track.details.name
-  live done_here = (moves_done - earlier).clamp(0, work.moves.size)
-
-  fn tick(number: Int, is_made: Bool) {
-    current = copy (attempt else return)
-    if is_made {
-      await Server.work.tick(current, number)
-    } else {
-      // allow(unchecked-edit): the ticks are meant to change as the yardmaster watches.
-      await Server.work.untick(current, Seen.of(moves_done), number - 1)
-    }
-  }
+  live done = moves_done else 0
+  live done_here = (@done - earlier).clamp(0, work.moves.size)
 
   <div class="stack track-moves">
     <YardMap label="{@name}, with the cars to move">
@@ -32,21 +30,24 @@ pub view TrackMoves(work: TrackWork, earlier: Int, moves_done: Int, attempt: Att
     <ol class="moves" aria-label="Moves on {@name}">
       for i, move in work.moves key i {
         (number, car) = (earlier + i + 1, work.track.cars[move.car])
-        <li aria-current={if attempt is not none and number == moves_done + 1 { "step" }}>
-          <label class.made={number <= moves_done}>
-            if attempt is not none {
+        <li aria-current={if moves_done is not none and number == @done + 1 { "step" }}>
+          <label class.made={number <= @done}>
+            if moves_done is not none {
               <input
                 type="checkbox"
                 aria-label="Move {number} is made"
-                checked={number <= moves_done}
-                on.change={await tick(number, checked)}
+                checked={number <= @done}
+                on.change={if checked { await on.tick(number) } else { await on.untick(number - 1) }}
               />
             }
             <span class="move-number">"{number}"</span>
             <span class="order">
               <b class={move.step.name}>{verb(move.step)}</b>" "<strong>{car.mark}</strong>
             </span>
-            <small>"{destination(move.step, @name)} · {car.kind.label}, {car.customer}"</small>
+            <small>
+              "{destination(move.step, @name)} · {car.kind.label}, {car.customer}"
+              if numbers.get(move.car) is some(some(request)) { ", request {request}" }
+            </small>
           </label>
         </li>
       }

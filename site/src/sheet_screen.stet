@@ -1,5 +1,6 @@
 // One request's list of moves, which a yardmaster starts, ticks off and finishes.
 import browser
+import calls { Seen }
 import icons { Icon }
 import router
 import widgets/dialog
@@ -26,6 +27,8 @@ view SheetScreen(customer_id: Text, number: Int) at "/work/{customer_id}/{number
       <div class="row screen-only">
         if @sheet.attempt is some(attempt) {
           <WorkButtons attempt={attempt} sheet={@sheet}/>
+        } else if @sheet.pull_id is some(id) {
+          <a class="button primary" href="/pulls/{id}">"Open the pull"</a>
         } else if @request.progress is :waiting {
           <CancelButton request={@request}/>
           <button class="primary" on.click={await Server.work.start(customer_id, number)}>
@@ -34,6 +37,9 @@ view SheetScreen(customer_id: Text, number: Int) at "/work/{customer_id}/{number
         }
       </div>
     </header>
+    if @sheet.pull_id is not none {
+      <p class="muted">"This request is in a pull, which has one list of moves, and is stopped or finished as a whole."</p>
+    }
     if @sheet.list.is_empty() {
       <ul class="cards"><RequestCard request={@request} title="Request {number}"></RequestCard></ul>
     } else {
@@ -68,8 +74,12 @@ view OpenSheet(sheet: Sheet) {
     <TrackMoves
       work={work}
       earlier={sheet.list[..i].sum(it => it.moves.size)}
-      moves_done={sheet.moves_done}
-      attempt={sheet.attempt}
+      moves_done={sheet.attempt.map(_ => sheet.moves_done)}
+      on.tick={await Server.work.tick(sheet.attempt else return, value)}
+      on.untick={
+        // allow(unchecked-edit): the ticks are meant to change as the yardmaster watches.
+        await Server.work.untick(sheet.attempt else return, Seen.of(sheet.moves_done), value)
+      }
     />
   }
 }

@@ -62,7 +62,7 @@ view TrackScreen(id: Text) at "/tracks/{id}" in Shell {
           <p class="alert warning">
             <span>
               "A crew is working this track. Nothing can arrive or depart until "
-              <a href="/work">"that request"</a>
+              <a href="/work">"that work"</a>
               " is finished or stopped."
             </span>
           </p>

@@ -1,0 +1,84 @@
+// A pull, as a yardmaster works it through the page.
+import calls
+import test_tabs { BrowserTab, css }
+import server/scenarios { becomes_true, wait }
+import /share/cars
+import /share/quotes
+import ./main { play }
+import ./pull_yard { pull_yard, the_four }
+import ./pulls { queued, started }
+import ./requests
+
+fn fee_rows(tab: BrowserTab) -> List<Text> {
+  tab.texts(css("tbody td")).chunks(5).map(cells => cells.join(" | "))
+}
+
+const rows_of_the_four: List<Text> = [
+  "Grain, request 1 | 1 | 2 | $150.00 | $150.00",
+  "Grain, request 2 | 2 | 1 | $375.00 | $75.00",
+  "Oil, request 1 | 1 | 4 | $450.00 | $300.00",
+  "Oil, request 2 | 1 | 1 | $75.00 | $75.00",
+]
+
+const moves_of_the_four: List<Text> = [
+  "Set aside LUM 1", "Set aside LUM 2", "Pull out GR 1", "Pull out GR 2", "Set aside OIL 1",
+  "Set aside LUM 3", "Pull out OIL 2", "Put back LUM 3", "Put back OIL 1", "Put back LUM 2",
+  "Put back LUM 1", "Set aside LUM 5", "Pull out OIL 3", "Pull out GR 3", "Put back LUM 5",
+]
+
+test "a request's screen leads to its pull, which is ticked off and finished"
+    with scenarios, test_tabs {
+  play(() => {
+    yard = pull_yard()
+    id = started(yard, the_four)
+    tab = yard.boss.open_tab("/work/{yard.oil.id}/2")
+    expect tab.texts(css("main button")) == []
+    tab.click("Open the pull")
+    expect tab.address() == "/pulls/{id}" and tab.is_visible("A pull of 4 requests")
+    expect fee_rows(tab) == rows_of_the_four
+      and tab.texts(css(".moves .order")) == moves_of_the_four
+    expect tab.texts(css(".moves small")).filter(line => line.contains("request")) == [
+      "For departure · Boxcar, Grain, request 1",
+      "For departure · Boxcar, Grain, request 2",
+      "For departure · Boxcar, Oil, request 1",
+      "For departure · Boxcar, Oil, request 2",
+      "For departure · Boxcar, Grain, request 2",
+    ]
+
+    tab.click("Move 13 is made")
+    expect tab.texts(css(".stats dd")) == ["5", "5", "11", "13 of 15", "$600.00"]
+    tab.click("Move 7 is made")
+    expect tab.is_visible("6 of 15") and not tab.is_checked("Move 12 is made")
+
+    colleague = yard.boss.open_tab("/pulls/{id}", browser: "shed")
+    tab.click("Finish pull")
+    expect tab.is_visible("This records 5 departures, and charges 4 requests $600.00 in all.")
+    tab.click("Finish")
+    expect tab.texts(css("h3")) == ["Grain, request 3"]
+    expect becomes_true(
+      5s,
+      () => colleague.is_visible("This pull is done, and each of its requests has been charged."),
+    )
+  })
+}
+
+test "a pull's sheet has its customers' notes, and stopping it goes back to the queue"
+    with scenarios, test_tabs {
+  play(() => {
+    yard = pull_yard()
+    quote = quotes.Quote { cars: [cars.Car { mark: "LUM 6", kind: :boxcar }], moved: 0, rate: 75 }
+    order = quotes.Order { picks: ["LUM 6"] }
+    _ = yard.lumber.clerk.send(
+      Server.requests.place(yard.lumber.id, order, calls.Seen.of(quote), "Mind the load")
+    )
+    id = started(yard, "L1 G3")
+    tab = yard.boss.open_tab("/pulls/{id}")
+    expect tab.is_visible("Mind the load")
+      and tab.texts(css(".stats dd")) == ["2", "0", "1", "0 of 2", "$0.00"]
+    tab.click("Stop pull")
+    tab.click("Stop")
+    expect tab.address() == "/work" and queued(yard) == "G1 G2 O1 O2 G3 L1"
+    tab.visit("/pulls/{id}")
+    expect tab.is_visible("This pull was stopped, and its requests went back to the queue.")
+  })
+}
