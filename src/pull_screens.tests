@@ -4,10 +4,12 @@ import test_tabs { BrowserTab, css }
 import server/scenarios { becomes_true, wait }
 import /share/cars
 import /share/quotes
+import ./gate { bring_in }
 import ./main { play }
 import ./pull_yard { pull_yard, the_four }
 import ./pulls { queued, started }
 import ./requests
+import ./work
 
 fn fee_rows(tab: BrowserTab) -> List<Text> {
   tab.texts(css("tbody td")).chunks(5).map(cells => cells.join(" | "))
@@ -80,5 +82,105 @@ test "a pull's sheet has its customers' notes, and stopping it goes back to the 
     expect tab.address() == "/work" and queued(yard) == "G1 G2 O1 O2 G3 L1"
     tab.visit("/pulls/{id}")
     expect tab.is_visible("This pull was stopped, and its requests went back to the queue.")
+  })
+}
+
+fn chosen(tab: BrowserTab) -> List<Text> { tab.texts(css(".request:has(:checked) h3")) }
+
+test "a request is taken with all that are linked to it, seen as a pull and started"
+    with scenarios, test_tabs {
+  play(() => {
+    yard = pull_yard()
+    tab = yard.boss.open_tab("/work")
+    expect tab.texts(css(".sharing li")) == [
+      "Shares Track 1 with Grain request 2 and Oil request 1",
+      "Shares Track 1 with Grain request 1 and Oil request 1",
+      "Shares Track 2 with Oil request 2",
+      "Shares Track 1 with Grain request 1 and Grain request 2",
+      "Shares Track 2 with Grain request 2",
+    ]
+
+    tab.click("Choose with all that are linked to Grain, request 1")
+    expect chosen(tab)
+      == ["Grain, request 1", "Grain, request 2", "Oil, request 1", "Oil, request 2"]
+    tab.click("See the pull")
+    expect tab.texts(css(".stats dd")) == ["5", "5", "11", "0 of 15", "$600.00"]
+    expect fee_rows(tab) == rows_of_the_four
+      and tab.texts(css(".moves .order")) == moves_of_the_four
+    expect tab.count(css(".moves input")) == 0 and queued(yard) == "G1 G2 O1 O2 G3"
+
+    tab.click("Start pull")
+    expect tab.is_visible("Being fetched") and queued(yard) == "G1* G2* O1* O2* G3"
+    pull = tab.address()
+    tab.click(css("nav a[href='/work']"))
+    expect tab.count(css("input")) == 1 and tab.count(css(".sharing, .choice-bar")) == 0
+    tab.click("Open the pull of Oil, request 1")
+    expect tab.address() == pull
+  })
+}
+
+test "requests are chosen singly, and the pull follows the yard until it starts"
+    with scenarios, test_tabs {
+  play(() => {
+    yard = pull_yard()
+    tab = yard.boss.open_tab("/work")
+    tab.click("Choose Grain, request 2")
+    expect tab.is_visible("1 request chosen") and tab.is_disabled("See the pull")
+    for title in ["Oil, request 1", "Grain, request 1", "Oil, request 1"] {
+      tab.click("Choose {title}")
+    }
+
+    tab.click("See the pull")
+    expect tab.texts(css(".stats dd")) == ["3", "4", "6", "0 of 11", "$300.00"]
+
+    bring_in(yard.boss, yard.tracks[0], yard.lumber.id, :flatcar, ["LUM 7", "LUM 8"])
+    expect becomes_true(
+      5s,
+      () => tab.texts(css(".stats dd")) == ["3", "6", "10", "0 of 15", "$300.00"],
+    )
+    _ = work.begin(yard.boss, yard.oil, 2)
+    expect becomes_true(
+      5s,
+      () => tab.is_visible("A crew is working Track 2, so this pull can't start yet."),
+    )
+    wait(1s)
+    tab.click("Start pull")
+    expect tab.screen().contains("A crew is working Track 2. Finish or stop that request first.")
+
+    tab.click("Change the choice")
+    expect chosen(tab) == ["Grain, request 1", "Grain, request 2"]
+    tab.click("Clear")
+    expect chosen(tab) == []
+  })
+}
+
+test "a request that's being worked links nothing" with scenarios, test_tabs {
+  play(() => {
+    yard = pull_yard()
+    _ = work.begin(yard.boss, yard.grain, 2)
+    tab = yard.boss.open_tab("/work")
+    expect tab.texts(css(".sharing li"))
+      == ["Shares Track 1 with Oil request 1", "Shares Track 1 with Grain request 1"]
+    tab.click("Choose Grain, request 3")
+    tab.click("Choose with all that are linked to Oil, request 1")
+    expect chosen(tab) == ["Grain, request 1", "Oil, request 1", "Grain, request 3"]
+  })
+}
+
+test "a chosen request that's canceled is named, and left out only when the yardmaster says so"
+    with scenarios, test_tabs {
+  play(() => {
+    yard = pull_yard()
+    tab = yard.boss.open_tab("/work")
+    tab.click("Choose with all that are linked to Oil, request 2")
+    tab.click("See the pull")
+    yard.oil.clerk.send(Server.requests.cancel(yard.oil.id, 2, ""))
+    expect becomes_true(5s, () => tab.is_visible("Oil, request 2 has been canceled."))
+    expect tab.is_disabled("Start pull")
+    wait(1s)
+    tab.click("Leave it out")
+    expect tab.texts(css(".stats dd")) == ["4", "6", "10", "0 of 16", "$600.00"]
+    tab.click("Start pull")
+    expect queued(yard) == "G1* G2* O1* G3"
   })
 }

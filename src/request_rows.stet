@@ -46,6 +46,10 @@ pub data Request { terms: Terms, status: Status = :waiting }
 
 pub fn Request.is_open(self) -> Bool { @status is :waiting | :working(_) | :in_pull(_) }
 
+pub fn Request.pull_id(self) -> Text? {
+  if @status is :in_pull(id) { copy id } else { none }
+}
+
 pub data RequestIndexes {
   // These have only the requests that are open.
   asked_at: store.Index<Moment>,

@@ -3,6 +3,7 @@ import extra/text_order
 import server/backend { Staff }
 import /share/blocking
 import /share/cars { Car }
+import ./access
 import ./moves { Move }
 import ./state { Request, State }
 import ./tracks
@@ -97,4 +98,35 @@ pub fn set_aside_on(staff: Staff, db: State, ids: [Text], cars: [Car]) -> Size {
   claim if succeeds { result == db.blockers(ids, cars) }
 
   on_tracks(staff, db, ids, cars).sum(work => work.moves.count(move => move.step is :set_aside))
+}
+
+// Where a car stands: its track's name, and how many cars are in front of it.
+pub data Place { track: Text, depth: Size }
+
+// By each car's mark.
+pub fn places(staff: Staff, db: State) -> Map<Text, Place> {
+  var found = Map<Text, Place>()
+  for track in db.tracks.all().values() {
+    for depth, stored in track.cars {
+      found[access.staff_read(staff, stored).mark] = Place { track: track.name, depth }
+    }
+  }
+
+  found
+}
+
+// The names of the tracks that these cars are on, in order, and how many moves would fetch them.
+pub fn in_brief(places: Map<Text, Place>, cars: [Car]) -> (List<Text>, Size) {
+  var wanted = Map<Text, List<Bool>>()
+  for car in cars {
+    Place { track, depth } = places[car.mark]
+    edit line = wanted.get_or_insert(track, [])
+    if depth >= line.size { line.grow_by(depth + 1 - line.size, false) }
+    line[depth] = true
+  }
+
+  (
+    wanted.keys().sorted_by(text_order.sort_key),
+    wanted.values().sum(line => moves.for_track(line).size),
+  )
 }

@@ -11,16 +11,22 @@ import ./state { Receipt, Request, State, StoredCar, Track, Work }
 import ./switch_list { TrackWork }
 import ./tracks
 
-pub data Queued { request: ShownRequest, tracks: List<Text>, move_count: Int }
+// `tracks` and `move_count` are for working the request alone.
+pub data Queued { request: ShownRequest, tracks: List<Text>, move_count: Int, pull_id: Text? }
 
-// The open requests, oldest first.
+// The open requests, oldest first. This runs after every change while the queue is on a screen, so
+// it reads each track once, however many requests share it.
 export query queue(staff: Staff, db: State) -> List<Queued> {
+  places = switch_list.places(staff, db)
   db.requests.all_by(it => it.asked_at).keys().map(((customer_id, number)) => {
-    Sheet { request, list, .. } = sheet(staff, db, customer_id, number)
+    viewer = access.viewer(db, User.of_staff(staff), customer_id)
+    request = access.request(db, viewer, number)
+    (tracks, move_count) = switch_list.in_brief(places, request.terms.quote.cars)
     Queued {
-      request,
-      tracks: list.map(work => copy work.track.details.name),
-      move_count: switch_list.move_count(list),
+      request: requests.shown(db, viewer, number, request),
+      tracks,
+      move_count,
+      pull_id: request.pull_id(),
     }
   })
 }
@@ -51,7 +57,7 @@ export query sheet(staff: Staff, db: State, customer_id: Text, number: Int) -> S
     list: switch_list.for_request(staff, db, request),
     attempt: work.map(it => Attempt { customer_id, number, started_at: it.started_at }),
     moves_done: work?.moves_done else 0,
-    pull_id: if request.status is :in_pull(id) { some(copy id) } else { none },
+    pull_id: request.pull_id(),
   }
 }
 

@@ -9,6 +9,7 @@ import ./charges_screens
 import ./customers_screen
 import ./home_screen
 import ./log_screens
+import ./new_pull_screen
 import ./people_screen
 import ./pull_screen
 import ./queue_screen

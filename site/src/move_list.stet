@@ -4,8 +4,8 @@ import ../../src/switch_list { TrackWork }
 import ./drawing { CarFigure, Look, TrackLine, YardMap }
 
 // The moves are numbered through the whole list, and `earlier` of them are on other tracks.
-// `moves_done` is none until work starts, and each handler gets the number of moves to leave ticked.
-// In a pull, `numbers` says which request fetches each car.
+// `moves_done` is none until work starts, and each handler gets the number of moves to leave
+// ticked. In a pull, `numbers` says which request fetches each car.
 pub view TrackMoves(
   work: TrackWork,
   earlier: Int,
@@ -37,7 +37,9 @@ pub view TrackMoves(
                 type="checkbox"
                 aria-label="Move {number} is made"
                 checked={number <= @done}
-                on.change={if checked { await on.tick(number) } else { await on.untick(number - 1) }}
+                on.change={
+                  if checked { await on.tick(number) } else { await on.untick(number - 1) }
+                }
               />
             }
             <span class="move-number">"{number}"</span>

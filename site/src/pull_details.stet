@@ -5,7 +5,8 @@ import ../../src/pull_sheet { PullSheet, PulledRequest }
 import ./layout { Stat, dollars }
 import ./move_list { TrackMoves }
 
-// `moves_done` is none until the pull has started. Each handler gets the number of moves to leave ticked.
+// `moves_done` is none until the pull has started. Each handler gets the number of moves to leave
+// ticked.
 pub view PullDetails(sheet: PullSheet, moves_done: Int?, on.tick: Size, on.untick: Size) {
   live starts = moves_before_each(sheet)
   live set_aside = sheet.list.sum(track => track.work.moves.count(move => move.step is :set_aside))
@@ -52,12 +53,15 @@ view FeesTable(rows: List<PulledRequest>) {
     data_table.column("quoted_fee", "Quoted"),
     data_table.column("fee", "Fee"),
   ].filter(column => column.field != "note" or rows.any(row => not row.note.is_blank()))
-  live table = data_table.table(rows, row => "{row.customer_id} {row.number}", @columns, is_paged: false)
+  live table =
+    data_table.table(rows, row => "{row.customer_id} {row.number}", @columns, is_paged: false)
 
   <data_table.Table table={@table} label="Requests in the pull">
     view cell(row, field) {
       match field {
-        "customer" => <a href="/work/{row.customer_id}/{row.number}">"{row.customer}, request {row.number}"</a>
+        "customer" => <a href="/work/{row.customer_id}/{row.number}">
+          "{row.customer}, request {row.number}"
+        </a>
         "quoted_fee" => "{dollars(row.quoted_fee)}"
         "fee" => "{dollars(row.fee)}"
         else => "{@table.cell_text(row, field)}"

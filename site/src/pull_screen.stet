@@ -14,7 +14,11 @@ view PullScreen(id: Text) at "/pulls/{id}" in Shell {
   live sheet = await Server.pulls.sheet(id)
   live stage = await Server.pulls.stage(id)
   live moves_done = if @stage is :working(done) { done } else { 0 }
-  live title = if @sheet is some(sheet) { "A pull of {sheet.requests.size} requests" } else { "A pull" }
+  live title = if @sheet is some(sheet) {
+    "A pull of {sheet.requests.size} requests"
+  } else {
+    "A pull"
+  }
 
   <title>{@title}</title>
   <main class="flow">
@@ -59,7 +63,8 @@ view PullButtons(id: Text, sheet: PullSheet) {
 
   fn finish() {
     (count, fees) = (sheet.requests.size, dollars(total_fee(sheet)))
-    detail = "This records {cars_fetched(sheet)} departures, and charges {count} requests {fees} in all."
+    detail =
+      "This records {cars_fetched(sheet)} departures, and charges {count} requests {fees} in all."
     if await dialog.confirm("Have all the moves been made?", detail: detail, accept: "Finish") {
       await Server.pulls.finish(id)
       toasts.show("{count} requests were charged {fees} in all.", kind: :success)

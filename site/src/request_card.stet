@@ -6,7 +6,12 @@ import ./drawing { CarFigure, Mistake }
 import ./layout { Field, FormDialog, dollars }
 
 // `children` are its buttons.
-pub view RequestCard(request: ShownRequest, title: Str, children: view()) {
+pub view RequestCard(
+  request: ShownRequest,
+  title: Str,
+  children: view(),
+  footer: view() = view() {},
+) {
   <li class="card request">
     <div class="stack">
       <div>
@@ -29,6 +34,7 @@ pub view RequestCard(request: ShownRequest, title: Str, children: view()) {
       <Fee request={request}/>
       <div class="row">children()</div>
     </div>
+    footer()
   </li>
 }
 

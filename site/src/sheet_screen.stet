@@ -38,7 +38,9 @@ view SheetScreen(customer_id: Text, number: Int) at "/work/{customer_id}/{number
       </div>
     </header>
     if @sheet.pull_id is not none {
-      <p class="muted">"This request is in a pull, which has one list of moves, and is stopped or finished as a whole."</p>
+      <p class="muted">
+        "This request is in a pull, which has one list of moves, and is stopped or finished as a whole."
+      </p>
     }
     if @sheet.list.is_empty() {
       <ul class="cards"><RequestCard request={@request} title="Request {number}"></RequestCard></ul>
