@@ -7,8 +7,9 @@ import /share/quotes
 import ./gate { bring_in }
 import ./main { play }
 import ./pull_yard { pull_yard, the_four }
-import ./pulls { queued, started }
-import ./requests
+import ./pulls { queued, started, work_together }
+import ./requests { ask_for }
+import ./tracks { add_track }
 import ./work
 
 fn fee_rows(tab: BrowserTab) -> List<Text> {
@@ -182,5 +183,34 @@ test "a chosen request that's canceled is named, and left out only when the yard
     expect tab.texts(css(".stats dd")) == ["4", "6", "10", "0 of 16", "$600.00"]
     tab.click("Start pull")
     expect queued(yard) == "G1* G2* O1* G3"
+  })
+}
+
+// Each of Lumber's seven requests has a car on each of twelve more tracks, behind three of Oil's.
+test "a long pull is drawn a part at a time, and printed whole" with scenarios, test_tabs {
+  set_time_limit(2m)
+  play(() => {
+    yard = pull_yard()
+    for track in 10..22 {
+      id = add_track(yard.boss, "Track {track}", 10)
+      bring_in(yard.boss, id, yard.lumber.id, :flatcar, List.filled_by(7, i => "LUM {track}{i}"))
+      bring_in(yard.boss, id, yard.oil.id, :tank_car, List.filled_by(3, i => "OIL {track}{i}"))
+    }
+
+    for i in 0..7 {
+      _ = ask_for(yard.lumber, List.filled_by(12, track => "LUM {10 + track}{i}"))
+    }
+
+    work_together(yard, "G1 G2 G3 O1 O2")
+    tab = yard.boss.open_tab("/work")
+    lines = tab.texts(css(".sharing li"))
+    expect lines[0].starts_with("Shares Track 10 with Lumber request 2, Lumber request 3,")
+    expect lines[0].ends_with("Lumber request 6, and 1 more") and lines[5] == "Shares 7 more tracks"
+
+    tab.visit("/pulls/{started(yard, "L1 L2 L3 L4 L5 L6 L7")}")
+    expect tab.is_visible("0 of 156") and tab.count(css(".moves li")) < 156
+    tab.set_printing(true)
+    expect tab.texts(css(".move-number")) == List.filled_by(156, i => "{i + 1}")
+    expect fee_rows(tab).size == 7
   })
 }

@@ -1,9 +1,10 @@
 #!/usr/bin/env python3
 """Fills the built server with 10,000 cars, and works the largest request by type, and then one for all the rest.
 
-Then it fills the yard again, with short tracks of mixed cars, and makes the largest request for several types.
+Then it fills the yard again, and works a pull of 200 requests while other changes are made.
+Last, it adds short tracks of mixed cars, and makes the largest request for several types.
 """
-import itertools, json, os, random, subprocess, tempfile, time, urllib.error, urllib.request, uuid
+import itertools, json, os, random, subprocess, tempfile, threading, time, urllib.error, urllib.request, uuid
 
 URL = os.environ["URL"]
 TRACKS, LENGTH, WANTED = 50, 200, 200
@@ -106,6 +107,63 @@ def check_several_types():
     assert timed("requests/list", customer_id=mill, before=None)["ended"][0]["any_of"] == order["any_of"]
 
 
+def fill_for_pull(blockers):
+    """Each track has that many cars that stay, and then a run of cars for each of four firms. Returns 200 requests, each on many tracks."""
+    stays, *firms = [call("customers/add", name=f"Firm {number}") for number in range(5)]
+    run, wanted = (LENGTH - blockers) // 4, [[] for _ in range(200)]
+    for number in range(TRACKS):
+        track_id, front = call("tracks/add", details={"name": f"Ladder {number}", "capacity": LENGTH}), None
+        runs = [(stays, range(blockers))] + [(firm, range(blockers + i * run, blockers + (i + 1) * run)) for i, firm in enumerate(firms)]
+        for firm, depths in reversed([(firm, depths) for firm, depths in runs if depths]):
+            marks = [f"PULL {number * 1000 + depth}" for depth in reversed(depths)]
+            call("gate/arrive", track_id=track_id, front=front, arrival={"customer_id": firm, "kind": "boxcar", "marks": marks})
+            front = marks[-1]
+        for i, depth in itertools.product(range(4), range(run)):
+            wanted[i * 50 + (number + depth) % 50].append((number, blockers + i * run + depth))
+
+    keys = []
+    for at, places in enumerate(wanted):
+        firm, marks = firms[at // 50], [f"PULL {number * 1000 + depth}" for number, depth in places]
+        agreed = {"cars": [{"mark": mark, "kind": "boxcar"} for mark in marks], "moved": sum(depth for _, depth in places), "rate": 75}
+        keys.append([firm, call("requests/place", customer_id=firm, order={"picks": marks}, agreed=agreed, note="")])
+    return keys
+
+
+def check_pull(blockers=100):
+    keys, waits, is_over = fill_for_pull(blockers), [], threading.Event()
+
+    def make_other_changes():
+        while not is_over.wait(0.01):
+            began = time.monotonic()
+            call("customers/add", name=f"Bystander {len(waits)}")
+            waits.append(time.monotonic() - began)
+
+    bystander = threading.Thread(target=make_other_changes)
+    bystander.start()
+    try:
+        assert len(timed("work/queue")) == 200
+        shown = timed("pulls/preview", chosen=keys)["ready"]
+        move_count = sum(len(track["work"]["moves"]) for track in shown["list"])
+        assert move_count == TRACKS * (LENGTH + blockers)
+        timed("pulls/stop", id=timed("pulls/start", chosen=keys))
+        pull = call("pulls/start", chosen=keys)
+        timed("pulls/tick", id=pull, moves_done=move_count)
+        assert timed("pulls/sheet", id=pull)["requests"] == shown["requests"]
+        timed("pulls/finish", id=pull)
+    finally:
+        is_over.set()
+        bystander.join()
+
+    # Each firm pays once for each car that stays.
+    for firm, _ in keys[::50]:
+        charges = call("charges/of_customer", customer_id=firm, month=None)["charges"]
+        assert len(charges) == 50 and sum(charge["moved"] for charge in charges) == TRACKS * blockers
+        assert [charge["fee"] for charge in charges] == [it["fee"] for it in shown["requests"] if it["customer_id"] == firm]
+    assert timed("requests/list", customer_id=firm, before=None)["ended"][0]["pulled_with"] == list(range(1, 50))
+    print(f"the longest of {len(waits)} other changes took {max(waits):.2f} s")
+    assert max(waits) < 2
+
+
 def check():
     call("account/sign_in", email="admin@example.com", password="a-long-password")
     grain, oil = call("customers/add", name="Grain"), call("customers/add", name="Oil")
@@ -144,6 +202,7 @@ with tempfile.TemporaryDirectory() as folder:
     try:
         wait_for_server()
         check()
+        check_pull()
         check_several_types()
     finally:
         server.terminate()

@@ -20,6 +20,8 @@ pub view PullDetails(sheet: PullSheet, moves_done: Int?, on.tick: Size, on.untic
   </dl>
   <FeesTable rows={sheet.requests}/>
   <div>
+    // Only the tracks near the window are drawn. A row is a whole track, and not a move, since a
+    // printout gets at most 10,000 rows.
     for i, track in sheet.list key track.work.track.id row_height 1000 {
       <TrackMoves
         work={track.work}
