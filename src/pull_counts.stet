@@ -1,6 +1,7 @@
 // Who pays for the cars that a pull sets aside on one track. Throughout, `line` has each car on the
 // track, from the open end, as the request in the pull that fetches it, or as none if it stays.
 import /share/blocking
+import /share/quotes { Quote }
 import ./state { RequestKey }
 
 // How many of the track's cars count for this request.
@@ -9,7 +10,16 @@ pub fn count(line: [RequestKey?], key: RequestKey) -> Size {
 
   deepest = line.find_last_where(fetcher => fetcher == key) else return 0
   paid_for = line.find_last_where(fetcher => fetcher is some(other) and is_older(other, key)) else 0
+  prove every at in 0..line.size {
+    counts_for(line, key, at) == (paid_for <= at < deepest and line[at] is none)
+  }
+
   if paid_for > deepest { return 0 }
+  prove every n in 0..=line.size {
+    range_list(0, n).count(at => counts_for(line, key, at))
+      == line[paid_for..n.clamp(paid_for, deepest)].count(fetcher => fetcher is none)
+  }
+
   line[paid_for..deepest].count(fetcher => fetcher is none)
 }
 
@@ -60,11 +70,60 @@ pub proof fn nobody_pays_twice(line: [RequestKey?], one: RequestKey, other: Requ
   }
 }
 
-// Whichever of the other requests had been worked before it, this one would count at least as many
-// cars if it were worked alone.
-pub proof fn no_dearer_than_alone(line: [RequestKey?], key: RequestKey, earlier: [RequestKey]) {
+// Whichever of the other requests had been worked before it, this one would cost at least as much
+// if it were worked alone.
+pub proof fn no_dearer_than_alone(
+  lines: [List<RequestKey?>],
+  key: RequestKey,
+  earlier: [RequestKey],
+  quote: Quote,
+) {
+  require not earlier.has(key)
+
+  spec in_pull = lines.sum(line => cars_counted(line, key))
+  spec alone = lines.sum(line => blocking.cars_in_the_way(wanted_after(line, key, earlier)))
+  claim quote.rate.units * min(quote.moved, in_pull) <= quote.rate.units * min(quote.moved, alone)
+
+  prove every line in lines {
+    cars_counted(line, key) <= blocking.cars_in_the_way(wanted_after(line, key, earlier))
+  } by {
+    no_more_than_alone(line, key, earlier)
+  }
+
+  prove in_pull <= alone
+}
+
+proof fn no_more_than_alone(line: [RequestKey?], key: RequestKey, earlier: [RequestKey]) {
   require not earlier.has(key)
   claim cars_counted(line, key) <= blocking.cars_in_the_way(wanted_after(line, key, earlier))
+
+  deepest = line.find_last_where(it => it == key) else return
+  prove every n in 0..=line.size {
+    range_list(0, n).count(at => counts_for(line, key, at))
+      <= line[..min(n, deepest)].count(it => it is none)
+  }
+
+  // The cars that the pull leaves in front of its deepest one would all still be there.
+  (front, back) = (line[..deepest], line[deepest + 1..])
+  those_that_stay_are_there(front, key, earlier)
+  prove line == front + [some(key)] + back
+  prove wanted_after(line, key, earlier)
+    == wanted_after(front, key, earlier) + [true] + wanted_after(back, key, earlier)
+  all_in_front_block(wanted_after(line, key, earlier), wanted_after(front, key, earlier).size)
+}
+
+proof fn those_that_stay_are_there(line: [RequestKey?], key: RequestKey, earlier: [RequestKey]) {
+  claim line.count(it => it is none) <= wanted_after(line, key, earlier).count(it => not it)
+}
+
+proof fn all_in_front_block(wanted: [Bool], depth: Int) {
+  require 0 <= depth < wanted.size and wanted[depth]
+  claim wanted[..depth].count(it => not it) <= blocking.cars_in_the_way(wanted)
+
+  prove every n in 0..=wanted.size {
+    wanted[..min(n, depth)].count(it => not it)
+      <= range_list(0, n).count(at => blocking.is_in_the_way(wanted, at))
+  }
 }
 
 // The track once the `earlier` requests' cars have left, with this request's cars as the wanted

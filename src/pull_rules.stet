@@ -42,6 +42,8 @@ fn is_finished(before: State, after: State, id: Text) -> Bool {
 fn status_of(db: State, key: RequestKey) -> Status? { opened(try db.requests.get(key)).status }
 
 fn cars_asked_in(db: State, keys: [RequestKey]) -> List<Car> {
+  claim identical(result, db.cars_of(keys))
+
   keys.flat_map(key => db.requests.get(key).map(stored => opened(stored).terms.quote.cars) else [])
 }
 

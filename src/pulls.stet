@@ -4,6 +4,7 @@ import server/backend { Staff, Tx }
 import server/private_rows { Private }
 import ./access
 import ./customers
+import ./pull_counts
 import ./pull_sheet { PullSheet }
 import ./state { Receipt, Request, State, Status, Work }
 import ./switch_list
@@ -29,14 +30,32 @@ export query preview(staff: Staff, db: State, chosen: List<RequestKey>) -> Previ
 
 // Takes all the requests and their tracks, or nothing. Returns the pull's id.
 export mutation start(staff: Staff, edit db: State, edit tx: Tx, chosen: List<RequestKey>) -> Text {
-  check_choice(staff, db, chosen)
-  for key in chosen {
-    if why_not_waiting(staff, db, key) is some(reason) { fail calls.invalid(reason) }
+  // Each chosen request was waiting and is now in the pull, which has no ticks. No other changes.
+  claim if succeeds {
+    ticks(db, result) == 0
+      and every key in chosen { (old db).request(key)?.status == some(:waiting) }
   }
 
+  claim if succeeds { are_set((old db), db, chosen, :in_pull(result)) }
+
+  // The pull is new, and holds just the tracks that its requests' cars are on.
+  claim if succeeds {
+    (old db).pulls.row(result) is none
+      and db.pulls.differs_only_at((old db).pulls, result)
+      and db.pulls.row(result) is some(crew)
+      and if db.requests_in(result) returns keys {
+        keys.size >= 2 and db.are_tracks_for(crew.track_ids, db.cars_of(keys))
+      }
+  }
+
+  check_choice(staff, db, chosen)
+  check_all_waiting(staff, db, chosen)
   id = tx.new_id()
   set_statuses(staff, edit db, chosen, :in_pull(id))
-  track_ids = switch_list.tracks_for(db, pull_sheet.cars_of(staff, db, db.requests_in(id)))
+  members = db.requests_in(id)
+  prove members.has(chosen[0]) and members.has(chosen[1])
+  prove members.size >= 2
+  track_ids = switch_list.tracks_for(db, pull_sheet.cars_of(staff, db, members))
   for track_id in track_ids { tracks.check_not_worked(db, track_id) }
   db.pulls.insert(id, Work { started_at: tx.now, track_ids })
   id
@@ -93,17 +112,76 @@ export mutation stop(staff: Staff, edit db: State, id: Text) {
 
 // Takes the fetched cars off their tracks, and gives each request its own charge.
 export mutation finish(staff: Staff, edit db: State, edit tx: Tx, id: Text) {
+  spec was = old db
+  spec members = was.requests_in(id)
+
+  // Each request is charged by the rule, for the tracks as the crew found them.
+  claim if succeeds {
+    was.pulls.row(id) is some(held) and any found: List<List<RequestKey?>> {
+      pull_sheet.are_lines(was, members, held.track_ids, found)
+        and every key in members { is_charged(was, db, key, found, id, tx.now) }
+    }
+  }
+
   (crew, keys) = (resume(db, id), db.requests_in(id))
   lines = pull_sheet.lines_on(staff, db, keys, crew.track_ids)
   work.take_out(staff, edit db, edit tx, crew.track_ids, pull_sheet.cars_of(staff, db, keys))
-  for key in keys {
-    request = access.staff_request(staff, db, key)
-    moved = pull_sheet.count(lines, key)
-    receipt = Receipt { at: tx.now, moved, fee: request.terms.quote.fee_after(moved), pull_id: id }
-    db.requests.put(key, Private(key.0, Request { ..request, status: :done(receipt) }))
+  charge(staff, edit db, keys, lines, id, tx.now)
+  db.pulls.remove(id)
+  prove every key in members { is_charged(was, db, key, lines, id, tx.now) }
+}
+
+fn charge(
+  staff: Staff,
+  edit db: State,
+  keys: [RequestKey],
+  lines: [List<RequestKey?>],
+  id: Text,
+  now: Moment,
+) {
+  spec was = old db
+  claim if succeeds {
+    every key: RequestKey {
+      if keys.has(key) { is_charged(was, db, key, lines, id, now) } else { is_same(was, db, key) }
+    }
   }
 
-  db.pulls.remove(id)
+  for done, key in keys {
+    invariant every other: RequestKey {
+      if keys[..done].has(other) {
+        is_charged(was, db, other, lines, id, now)
+      } else {
+        is_same(was, db, other)
+      }
+    }
+
+    request = access.staff_request(staff, db, key)
+    moved = pull_sheet.count(lines, key)
+    receipt = Receipt { at: now, moved, fee: request.terms.quote.fee_after(moved), pull_id: id }
+    prove was.request(key) is some(asked) and identical(asked.terms, request.terms)
+    spec earlier = db
+    db.requests.put(key, Private(key.0, Request { ..request, status: :done(receipt) }))
+    prove is_charged(was, db, key, lines, id, now)
+    prove every other: RequestKey { other == key or is_same(earlier, db, other) }
+  }
+}
+
+spec fn is_charged(
+  before: State,
+  after: State,
+  key: RequestKey,
+  lines: [List<RequestKey?>],
+  id: Text,
+  now: Moment,
+) -> Bool {
+  request = after.request(key) else return false
+  :done(receipt) = request.status else return false
+  quote = request.terms.quote
+  keeps_terms(before, after, key)
+    and receipt.at == now
+    and receipt.pull_id == id
+    and receipt.moved == lines.sum(line => pull_counts.cars_counted(line, key))
+    and receipt.fee.units == quote.rate.units * min(quote.moved, receipt.moved)
 }
 
 // Finds the pull's work, and refuses if it's over.
@@ -120,25 +198,64 @@ fn resume(db: State, id: Text) -> Work {
 fn was_finished(db: State, id: Text) -> Bool { db.requests.count_by(it => it.done_in_pull, id) > 0 }
 
 fn set_statuses(staff: Staff, edit db: State, keys: [RequestKey], status: Status) {
-  for key in keys {
+  claim if succeeds { are_set((old db), db, keys, status) }
+
+  for done, key in keys {
+    invariant are_set((old db), db, keys[..done], status)
+
     request = access.staff_request(staff, db, key)
     db.requests.put(key, Private(key.0, Request { ..request, status }))
   }
 }
 
+spec fn are_set(before: State, after: State, keys: [RequestKey], status: Status) -> Bool {
+  every key: RequestKey {
+    if keys.has(key) {
+      keeps_terms(before, after, key) and after.request(key)?.status == status
+    } else {
+      is_same(before, after, key)
+    }
+  }
+}
+
+spec fn keeps_terms(before: State, after: State, key: RequestKey) -> Bool {
+  before.request(key) is some(was)
+    and after.request(key) is some(now)
+    and identical(now.terms, was.terms)
+    and after.requests.row(key)?.owner == key.0
+}
+
+spec fn is_same(before: State, after: State, key: RequestKey) -> Bool {
+  identical(after.requests.row(key), before.requests.row(key))
+}
+
 fn check_choice(staff: Staff, db: State, chosen: [RequestKey]) {
+  claim if succeeds { chosen.size >= 2 and chosen.all_distinct(key => key) }
+
   if chosen.size < 2 {
     fail calls.invalid("Choose two or more requests for a pull.")
   }
 
   var seen = Set<RequestKey>()
-  for key in chosen {
+  for done, key in chosen {
+    invariant chosen[..done].all_distinct(it => it) and every it in chosen[..done] { seen.has(it) }
+
     if not db.requests.has(key) { fail calls.not_found("There's no such request.") }
     if seen.has(key) {
       fail calls.invalid("{title(staff, db, key)} is listed twice.")
     }
 
     seen.add(key)
+  }
+}
+
+fn check_all_waiting(staff: Staff, db: State, chosen: [RequestKey]) {
+  claim if succeeds {
+    every key in chosen { db.request(key)?.status == some(:waiting) }
+  }
+
+  for key in chosen {
+    if why_not_waiting(staff, db, key) is some(reason) { fail calls.invalid(reason) }
   }
 }
 

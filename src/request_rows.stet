@@ -116,7 +116,17 @@ pub PullIndexes is store.Indexes<Text, Work> {
 
 // The requests of a pull that's under way.
 pub fn State.requests_in(self, pull_id: Text) -> List<RequestKey> {
+  claim every key: RequestKey {
+    result.has(key) == (@request(key)?.status == some(:in_pull(pull_id)))
+  }
+
   @requests.all_with_key(it => it.pull, pull_id).keys()
+}
+
+pub spec fn State.request(self, key: RequestKey) -> Request? { opened(try @requests.row(key)) }
+
+pub spec fn State.cars_of(self, keys: [RequestKey]) -> [Car] {
+  keys.flat_map(key => @request(key)?.terms.quote.cars else [])
 }
 
 pub fn State.is_requested(self, mark: Str) -> Bool {

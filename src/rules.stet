@@ -192,8 +192,9 @@ pub spec fn State.has_on(self, track_id: Str, mark: Str) -> Bool {
 
 fn clears_its_tracks(db: State, before: Private<Request>?, after: Private<Request>?) -> Bool {
   request = opened(after else return true)
-  if request.status is not :done(_) or pull_of(before) is not none { return true }
-  :working(work) = opened(before else return false).status else return false
+  if request.status is not :done(_) { return true }
+  previous = opened(before else return false).status
+  :working(work) = previous else return previous is :in_pull(_)
   are_clear_of(db, work.track_ids, request.terms.quote.cars)
 }
 
@@ -230,8 +231,8 @@ fn is_quoted_right(db: State, row: Private<Request>?) -> Bool {
 fn is_billed_right(db: State, before: Private<Request>?, after: Private<Request>?) -> Bool {
   request = opened(after else return true)
   :done(receipt) = request.status else return true
-  if pull_of(before) is not none { return true }
-  :working(work) = opened(before else return false).status else return false
+  previous = opened(before else return false).status
+  :working(work) = previous else return previous is :in_pull(_)
   quote = request.terms.quote
   receipt.moved == blockers_on(db, work.track_ids, quote.cars)
     and receipt.fee.units == quote.rate.units * min(quote.moved, receipt.moved)
@@ -269,6 +270,8 @@ pub spec fn wanted_on(cars: [StoredCar], fetched: [Car]) -> [Bool] {
 pub spec fn without(cars: [StoredCar], fetched: [Car]) -> [StoredCar] {
   cars.filter(stored => not is_fetched(stored, fetched))
 }
+
+pub spec fn mark_of(stored: StoredCar) -> Text { opened(stored).mark }
 
 pub spec fn quote_in(stored: Private<Request>) -> Quote { opened(stored).terms.quote }
 

@@ -42,7 +42,11 @@ view NewPull(keys: List<RequestKey>, on.start) {
     </hgroup>
     <div class="row screen-only">
       <a class="button" href="/work">"Change the choice"</a>
-      <button class="primary" disabled={@preview is not some(:ready(_))} on.click={await on.start()}>
+      <button
+        class="primary"
+        disabled={@preview is not some(:ready(_))}
+        on.click={await on.start()}
+      >
         "Start pull"
       </button>
     </div>
