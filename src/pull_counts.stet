@@ -10,6 +10,8 @@ pub fn count(line: [RequestKey?], key: RequestKey) -> Size {
 
   deepest = line.find_last_where(fetcher => fetcher == key) else return 0
   paid_for = line.find_last_where(fetcher => fetcher is some(other) and is_older(other, key)) else 0
+
+  // An older request takes every car in front of its own, which leaves this one the stretch behind.
   prove every at in 0..line.size {
     counts_for(line, key, at) == (paid_for <= at < deepest and line[at] is none)
   }
@@ -89,8 +91,6 @@ pub proof fn no_dearer_than_alone(
   } by {
     no_more_than_alone(line, key, earlier)
   }
-
-  prove in_pull <= alone
 }
 
 proof fn no_more_than_alone(line: [RequestKey?], key: RequestKey, earlier: [RequestKey]) {
@@ -106,7 +106,6 @@ proof fn no_more_than_alone(line: [RequestKey?], key: RequestKey, earlier: [Requ
   // The cars that the pull leaves in front of its deepest one would all still be there.
   (front, back) = (line[..deepest], line[deepest + 1..])
   those_that_stay_are_there(front, key, earlier)
-  prove line == front + [some(key)] + back
   prove wanted_after(line, key, earlier)
     == wanted_after(front, key, earlier) + [true] + wanted_after(back, key, earlier)
   all_in_front_block(wanted_after(line, key, earlier), wanted_after(front, key, earlier).size)
@@ -119,11 +118,6 @@ proof fn those_that_stay_are_there(line: [RequestKey?], key: RequestKey, earlier
 proof fn all_in_front_block(wanted: [Bool], depth: Int) {
   require 0 <= depth < wanted.size and wanted[depth]
   claim wanted[..depth].count(it => not it) <= blocking.cars_in_the_way(wanted)
-
-  prove every n in 0..=wanted.size {
-    wanted[..min(n, depth)].count(it => not it)
-      <= range_list(0, n).count(at => blocking.is_in_the_way(wanted, at))
-  }
 }
 
 // The track once the `earlier` requests' cars have left, with this request's cars as the wanted

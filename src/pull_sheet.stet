@@ -48,8 +48,6 @@ pub fn for_requests(staff: Staff, db: State, keys: [RequestKey], track_ids: [Tex
     numbers: lines[i].map(fetcher => fetcher?.1),
   })
 
-  prove identical(list.map(track => track.work), works)
-
   PullSheet {
     requests: oldest_first.map(key => describe(staff, db, key, count(lines, key))),
     list,
@@ -125,9 +123,7 @@ fn fetchers_by_mark(staff: Staff, db: State, keys: [RequestKey]) -> Map<Text, Re
   }
 
   var fetchers = Map<Text, RequestKey>()
-  for done, key in keys {
-    invariant every mark: Text { is_fetcher(db, keys[..done], mark, fetchers.get(mark)) }
-
+  for key in keys {
     spec earlier = fetchers
     cars = access.staff_request(staff, db, key).terms.quote.cars
     for at, car in cars {

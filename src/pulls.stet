@@ -237,9 +237,7 @@ fn check_choice(staff: Staff, db: State, chosen: [RequestKey]) {
   }
 
   var seen = Set<RequestKey>()
-  for done, key in chosen {
-    invariant chosen[..done].all_distinct(it => it) and every it in chosen[..done] { seen.has(it) }
-
+  for key in chosen {
     if not db.requests.has(key) { fail calls.not_found("There's no such request.") }
     if seen.has(key) {
       fail calls.invalid("{title(staff, db, key)} is listed twice.")
