@@ -82,8 +82,11 @@ There are none.
 - A request shows its types in the order that they were chosen. Cars that were kept count as picks.
 - A request is refused if its cars or fee have changed since the customer saw them.
 - Requests are listed oldest first, but a yardmaster may work them in any order.
-- The queue shows which waiting requests share a track. Taking a request with those that are linked
-  to it adds them all to the choice. A request that's being worked links nothing.
+- The queue shows which waiting requests share a track. A request names up to five of its shared
+  tracks, with five others on each, and counts the rest. Taking it with those that are linked to it
+  adds them all to the choice. A request that's being worked links nothing.
+- A choice is kept only in its tab, until a reload. A chosen request that stops waiting drops out
+  in the queue. On the new pull's screen it's named, and has to be left out before a start.
 - Choosing requests for a pull holds nothing. Its moves and fees follow the yard until it starts,
   and so does the count of cars that working them one by one, oldest first, would set aside.
 - A start is refused, and says why, if a request isn't waiting or is listed twice, or a crew holds
