@@ -1,7 +1,9 @@
 # Notes
 
 ## Open questions
-There are none.
+- **Should a customer's list of moved cars name other people's cars?** The ticket has each line say
+  which car it was, but customers see other people's cars only as unnamed spaces. That rule is kept,
+  so such a car's line reads "Someone else's car". A yardmaster's own screens name every car.
 
 ## Who may see and do what
 | Person | Sees | Does |
@@ -49,9 +51,16 @@ There are none.
 - A request names the person who made it, even a yardmaster who did so on a customer's behalf, and
   the one who canceled it. It has the times at which it was made and ended.
 
+**The cars that were moved**
+- A recorded list has just as many lines as its request's cars moved.
+- Each line is for a car that the crew really set aside, and no car is listed twice for me in one
+  request or one pull.
+- Finishing a request records its list, and that record is never edited. A request that isn't done
+  has none.
+
 **Customers**
 - I see other people's cars only as unnamed spaces: no mark, no type and no owner. That goes for my
-  log and my old requests too.
+  log, my old requests and their lists of moved cars too.
 - I never see anyone else's requests, even when we share a pull. Beyond my own fee and the spaces
   that are gone, I learn nothing of them, not even how many there were.
 - Only my own people and the yardmasters can ask for my cars, or see or cancel my requests.
@@ -79,6 +88,7 @@ There are none.
   that are nearest the front.
 - There's no quote while any "How many" holds anything but 1 to 200. If several types are short, the
   panel names the first in its list.
+- Choosing a type brings its "How many" into view.
 - A request shows its types in the order that they were chosen. Cars that were kept count as picks.
 - A request is refused if its cars or fee have changed since the customer saw them.
 - Requests are listed oldest first, but a yardmaster may work them in any order.
@@ -91,8 +101,19 @@ There are none.
   and so does the count of cars that working them one by one, oldest first, would set aside.
 - A start is refused, and says why, if a request isn't waiting or is listed twice, or a crew holds
   one of the tracks.
-- A request's cars moved, in a pull, are its own count. A car can count for several customers, so a
-  month's "Cars moved aside" for the whole yard can be more than the crews moved.
+- A request's cars moved, in a pull, are its own count. A car can count for several customers, so
+  the whole yard's sum for a month is called "Cars counted for fees", and can be more than the crews
+  moved. A customer's own sum is "Cars moved aside".
+- A done request's list of moved cars opens from its card and from its line in Charges, and is closed
+  until then. It goes by track, in the order that the crew set the cars aside, and leaves out a track
+  on which it has none.
+- The list has the cars that were really moved, whatever was quoted, and in a pull, those that count
+  for that request. Each car and track is as it was recorded on that day.
+- If no car was moved, the list says so. If some were, for a request that was finished before lists
+  were kept, it says that they weren't recorded.
+- In a customer's list, a car that was another's on that day is "Someone else's car", even if it's
+  theirs now. Their own are named as in their log, so a later correction or striking out can turn one
+  into "Recorded by mistake". It keeps its line.
 - A done request names its customer's own other requests in that pull.
 - The lead is taken to have room for all the cars of one track. A request's or a pull's tracks are
   worked one at a time, and each is put back before the next.
@@ -120,6 +141,6 @@ There are none.
 - "Any 1 tank car" would give such a car's type away. So a canceled request leaves out a type and
   its number once the cars that are still named don't make up that number. A note or a reason for
   canceling is shown as it was typed, even if it has the mark in it.
-- The yardmasters' log, and their own screen for a request, name every car. A yardmaster who opens a
-  customer's list of requests sees what the customer does.
+- The yardmasters' log, the yard's Charges and their own screen for a request name every car. A
+  yardmaster who opens a customer's requests or Charges sees what the customer does.
 - The charges and the log go by the yard's clock, and the times on a request go by the reader's.
