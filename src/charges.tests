@@ -5,6 +5,8 @@ import ./gate { bring_in }
 import ./main { play }
 import ./mixed_yard { mixed_yard }
 import ./portal { column }
+import ./pull_yard { pull_yard, the_four }
+import ./pulls { work_together }
 import ./requests { ask_for }
 import ./sample_yard { sample_yard }
 import ./work { begin, carry_out }
@@ -41,6 +43,19 @@ test "each month's charges add up, for the yard and for each customer" with scen
     expect column(own, 3) == ["PG 11", "PG 21, PG 22"] and own.is_disabled("Next month")
     own.click("Previous month")
     expect own.is_visible("February 2027") and own.is_visible("Nothing was fetched in this month.")
+  })
+}
+
+// The crew moves five cars, and three of them count for both Grain and Oil.
+test "the yard's sum is of the cars counted for fees, and a customer's of those moved aside"
+    with scenarios, test_tabs {
+  play(() => {
+    yard = pull_yard()
+    work_together(yard, the_four)
+    last_figure = css(".stats > :last-child > *")
+    expect yard.boss.open_tab("/charges").texts(last_figure) == ["Cars counted for fees", "8"]
+    own = yard.grain.clerk.open_tab("/customers/{yard.grain.id}/charges", browser: "office")
+    expect own.texts(last_figure) == ["Cars moved aside", "3"]
   })
 }
 

@@ -23,7 +23,7 @@ view CustomerCharges(
       </hgroup>
       <MonthSwitch page={@statement.page} on.change={@month = value}/>
     </header>
-    <Totals rows={@statement.charges}/>
+    <Totals rows={@statement.charges} count_label="Cars moved aside"/>
     <ChargesTable rows={@statement.charges} shows_customers={false}/>
   </main>
 }
@@ -45,7 +45,8 @@ view YardCharges(edit month: YearMonth? = none) at "/charges" in Shell {
       </hgroup>
       <MonthSwitch page={@statement.page} on.change={@month = value}/>
     </header>
-    <Totals rows={@statement.charges}/>
+    // In a pull, one car can count for several customers.
+    <Totals rows={@statement.charges} count_label="Cars counted for fees"/>
     <div class="beside">
       <ChargesTable rows={@statement.charges} shows_customers={true}/>
       if not @statement.charges.is_empty() { <ToBill rows={@statement.charges}/> }
@@ -56,11 +57,11 @@ view YardCharges(edit month: YearMonth? = none) at "/charges" in Shell {
   }
 }
 
-view Totals(rows: [Charge]) {
+view Totals(rows: [Charge], count_label: Str) {
   <dl class="stats">
     <Stat label="Total for the month" value={dollars(rows.sum(row => row.fee))}/>
     <Stat label="Requests done" value="{rows.size}"/>
-    <Stat label="Cars moved aside" value="{rows.sum(row => row.moved)}"/>
+    <Stat label={count_label} value="{rows.sum(row => row.moved)}"/>
   </dl>
 }
 
