@@ -270,6 +270,29 @@ test "the fee and its button stay in the window while types are chosen" with sce
   })
 }
 
+// A fourth type is refused, and the reason takes the fee's place.
+test "choosing one of eight types brings its number into view, clear of the fee"
+    with scenarios, test_tabs {
+  (width, height) = each((1280, 800), (390, 600))
+  play(() => {
+    sample = mixed_yard()
+    track_id = add_track(sample.boss, "Track 4", 8)
+    for i, kind in Kind.all {
+      bring_in(sample.boss, track_id, sample.grain.id, kind, ["PG {i}"])
+    }
+
+    tab = sample.grain.clerk.open_tab("/")
+    tab.resize(width, height)
+    for kind in [Kind.boxcar, Kind.autorack, Kind.tank_car, Kind.reefer] {
+      tab.click("Any {kind.label.lower_ascii()}")
+      field = tab.bounding_box("How many {kind.plural}")
+      expect 0.0 < field.y and field.y + field.height <= F64(height)
+      expect field.y + field.height <= tab.bounding_box(css(".outcome")).y
+      expect not field.overlaps(tab.bounding_box(css(".shell > header nav")))
+    }
+  })
+}
+
 test "dropping a type or changing its number chooses the whole set again"
     with scenarios, test_tabs {
   play(() => {

@@ -25,6 +25,11 @@
 .kinds span { display: grid; font-weight: 600; line-height: 1.3 }
 .kinds small { color: var(--muted-foreground); font-weight: 400 }
 
-.how-many { --gap: 0.25rem; flex-wrap: nowrap }
+.how-many { --gap: 0.25rem; flex-wrap: nowrap; scroll-margin-block: 0.75rem }
 .how-many input { flex: none; width: 3.25rem; text-align: center }
 .keep { display: grid; justify-items: start }
+
+/* On a phone, the links cover the bottom of the window. */
+@media (max-width: 48rem) {
+  .how-many { scroll-margin-block-end: 5rem }
+}

@@ -113,6 +113,7 @@ view KindButton(stored: Holdings, kind: Kind, available: Int, edit choice: Choic
         @choice.types.retain(chosen => chosen.kind != kind)
       } else {
         @choice.types.push(ChosenType { kind })
+        Window.scroll_into_view("how-many-{kind.name}")
       }
     }
   >
@@ -157,7 +158,7 @@ view HowMany(kind: Kind, available: Int, edit count: CarCount?, on.drop) {
   live fewer = CarCount.of((@count else 0) - 1)
   live more = CarCount.of((@count else 0) + 1)
 
-  <div class="row how-many" role="group" aria-label={kind.plural}>
+  <div id="how-many-{kind.name}" class="row how-many" role="group" aria-label={kind.plural}>
     <label for="count-{kind.name}">"How many {kind.plural}"</label>
     <button
       class="icon end"
