@@ -16,6 +16,7 @@ import ./sample_yard { Sample, sample_yard }
 import ./tracks { add_track }
 import ./work { begin, carry_out }
 import ./pulls
+import ./moved_cars
 
 // This fails if a customer can see or change what's another's, or use what's only for yardmasters.
 // It finds each export by itself.
@@ -247,7 +248,8 @@ const only_for_admins = """
 const only_for_yardmasters: List<Text> = [
   "/_calls/charges/of_yard", "/_calls/charges/rate", "/_calls/charges/set_rate",
   "/_calls/corrections/*", "/_calls/customers/*", "/_calls/gate/*", "/_calls/logbook/of_yard",
-  "/_calls/people/*", "/_calls/pulls/*", "/_calls/tracks/*", "/_calls/work/*", "/_calls/yard/*",
+  "/_calls/moved_cars/of_yard", "/_calls/people/*", "/_calls/pulls/*", "/_calls/tracks/*",
+  "/_calls/work/*", "/_calls/yard/*",
 ]
 
 // This is called for each of two customers, on one server.
@@ -288,6 +290,7 @@ fn use_the_yard(boss: TestClient, firm: Firm, name: Str) {
   boss.send(Server.work.tick(attempt, 1))
   boss.send(Server.work.untick(attempt, Seen.of(1), 0))
   boss.send(Server.work.finish(attempt))
+  _ = boss.send(Server.moved_cars.of_yard(firm.id, done))
   firm.clerk.send(
     Server.requests.cancel(firm.id, ask_for(firm, [copy marks[0]]), "{name} changed plans")
   )

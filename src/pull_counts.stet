@@ -8,21 +8,26 @@ import ./state { RequestKey }
 pub fn count(line: [RequestKey?], key: RequestKey) -> Size {
   claim result == cars_counted(line, key)
 
-  deepest = line.find_last_where(fetcher => fetcher == key) else return 0
-  paid_for = line.find_last_where(fetcher => fetcher is some(other) and is_older(other, key)) else 0
-
-  // An older request takes every car in front of its own, which leaves this one the stretch behind.
-  prove every at in 0..line.size {
-    counts_for(line, key, at) == (paid_for <= at < deepest and line[at] is none)
-  }
-
-  if paid_for > deepest { return 0 }
+  (from, to) = depths(line, key)
   prove every n in 0..=line.size {
     range_list(0, n).count(at => counts_for(line, key, at))
-      == line[paid_for..n.clamp(paid_for, deepest)].count(fetcher => fetcher is none)
+      == line[from..n.clamp(from, to)].count(fetcher => fetcher is none)
   }
 
-  line[paid_for..deepest].count(fetcher => fetcher is none)
+  line[from..to].count(fetcher => fetcher is none)
+}
+
+// The depths between which each car that stays counts for this request. An older request takes
+// every car in front of its own, which leaves this one the stretch behind.
+pub fn depths(line: [RequestKey?], key: RequestKey) -> (Size, Size) {
+  claim result.0 <= result.1 <= line.size
+  claim every at in 0..line.size {
+    counts_for(line, key, at) == (result.0 <= at < result.1 and line[at] is none)
+  }
+
+  deepest = line.find_last_where(fetcher => fetcher == key) else return (0, 0)
+  paid_for = line.find_last_where(fetcher => fetcher is some(other) and is_older(other, key)) else 0
+  (min(paid_for, deepest), deepest)
 }
 
 // A customer's requests are numbered in the order that they were made.

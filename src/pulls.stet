@@ -6,6 +6,7 @@ import ./access
 import ./customers
 import ./pull_counts
 import ./pull_sheet { PullSheet }
+import ./records
 import ./state { Receipt, Request, State, Status, Work }
 import ./switch_list
 import ./tracks
@@ -125,8 +126,9 @@ export mutation finish(staff: Staff, edit db: State, edit tx: Tx, id: Text) {
 
   (crew, keys) = (resume(db, id), db.requests_in(id))
   lines = pull_sheet.lines_on(staff, db, keys, crew.track_ids)
+  record_id = records.write(edit db, edit tx, crew.track_ids, lines)
   work.take_out(staff, edit db, edit tx, crew.track_ids, pull_sheet.cars_of(staff, db, keys))
-  charge(staff, edit db, keys, lines, id, tx.now)
+  charge(staff, edit db, keys, lines, id, record_id, tx.now)
   db.pulls.remove(id)
   prove every key in members { is_charged(was, db, key, lines, id, tx.now) }
 }
@@ -137,6 +139,7 @@ fn charge(
   keys: [RequestKey],
   lines: [List<RequestKey?>],
   id: Text,
+  record_id: Text,
   now: Moment,
 ) {
   spec was = old db
@@ -157,7 +160,8 @@ fn charge(
 
     request = access.staff_request(staff, db, key)
     moved = pull_sheet.count(lines, key)
-    receipt = Receipt { at: now, moved, fee: request.terms.quote.fee_after(moved), pull_id: id }
+    fee = request.terms.quote.fee_after(moved)
+    receipt = Receipt { at: now, moved, fee, pull_id: id, record_id }
     prove was.request(key) is some(asked) and identical(asked.terms, request.terms)
     spec earlier = db
     db.requests.put(key, Private(key.0, Request { ..request, status: :done(receipt) }))

@@ -36,8 +36,26 @@ pub data Cancellation { at: Moment, by: Text, reason: Note }
 pub data Work { started_at: Moment, track_ids: List<Text>, moves_done: Size = 0 }
 
 // `moved` is how many cars the crew set aside, or in a pull, how many of those count for this
-// request.
-pub data Receipt { at: Moment, moved: Size, fee: Usd, pull_id: Text? = none }
+// request. The record says which they were, unless this was saved before records were kept.
+pub data Receipt {
+  at: Moment,
+  moved: Size,
+  fee: Usd,
+  pull_id: Text? = none,
+  record_id: Text? = none,
+}
+
+// The cars that a crew set aside on one track, in the order that it moved them. `track` is the name
+// that the track had then. In a pull, a car can count for many customers, so it's saved once, and
+// each request has a stretch of the cars.
+pub data SetAside { track: TrackName, cars: List<StoredCar>, stretches: Map<RequestKey, Stretch> }
+
+pub data Stretch { from: Size, to: Size }
+
+pub fn SetAside.cars_for(self, key: RequestKey) -> [StoredCar] {
+  Stretch { from, to } = @stretches.get(key) else return []
+  @cars[from..to]
+}
 
 // A request that's worked alone has its own Work. One that's in a pull has the id of the pull's.
 pub type Status = waiting | working(Work) | in_pull(Text) | done(Receipt) | canceled(Cancellation)

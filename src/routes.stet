@@ -8,6 +8,7 @@ import ./charges
 import ./corrections
 import ./customers
 import ./logbook
+import ./moved_cars
 import ./people
 import ./portal
 import ./pulls
@@ -33,6 +34,7 @@ pub fn add(edit router: backend.Router) {
   corrections.add_routes(edit router)
   customers.add_routes(edit router)
   logbook.add_routes(edit router)
+  moved_cars.add_routes(edit router)
   people.add_routes(edit router)
   portal.add_routes(edit router)
   pulls.add_routes(edit router)

@@ -119,6 +119,9 @@ pub type State {
   // The pulls that are under way. Each try has a new id, so a late call about an earlier one
   // misses.
   pub pulls: store.Table<Text, Work, store.InMemory, PullIndexes> = store.Table(),
+
+  // What each crew set aside, track by track, for a request or a pull that it finished.
+  pub records: store.Table<Text, List<SetAside>> = store.Table(),
   pub log: store.Table<Text, Private<Entry>, store.InMemory, EntryIndexes> = store.Table(),
 }
 
@@ -143,7 +146,7 @@ pub State is saved_state.Stored {
   // This runs after every change, and if a rule is broken, nothing is saved. A rule that's followed
   // by `proved require` is also proved of every mutation. state.tests breaks each one on purpose.
   fn rules(before: State, after: State, edit tx: saved_state.Tx) {
-    State { rate, names, employers, customers, tracks, requests, pulls, log } = after
+    State { rate, names, employers, customers, tracks, requests, pulls, records, log } = after
     is_yardmaster = tx.role >= Role.yardmaster.rank()
 
     // ## Who may do what
@@ -157,6 +160,7 @@ pub State is saved_state.Stored {
       and tracks.all_changes(before.tracks, (_, _, _) => false)
       and customers.all_changes(before.customers, (_, _, _) => false)
       and employers.all_changes(before.employers, (_, _, _) => false)
+      and records.all_changes(before.records, (_, _, _) => false)
       and log.all_changes(before.log, (_, _, _) => false)
     kept_yard =
       tx.keeps_rule("only a yardmaster changes the yard", is_yardmaster or is_yard_unchanged)

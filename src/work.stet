@@ -6,6 +6,8 @@ import server/private_rows { Private }
 import /share/cars { Car }
 import ./access
 import ./logbook
+import ./pull_sheet
+import ./records
 import ./requests { ShownRequest, wrong_step }
 import ./state { Receipt, Request, State, StoredCar, Track, Work }
 import ./switch_list { TrackWork }
@@ -121,8 +123,10 @@ export mutation finish(staff: Staff, edit db: State, edit tx: Tx, attempt: Attem
   (request, crew) = resume(staff, db, attempt)
   quote = request.terms.quote
   moved = switch_list.set_aside_on(staff, db, crew.track_ids, quote.cars)
+  lines = pull_sheet.lines_on(staff, db, [(attempt.customer_id, attempt.number)], crew.track_ids)
+  record_id = records.write(edit db, edit tx, crew.track_ids, lines)
   take_out(staff, edit db, edit tx, crew.track_ids, quote.cars)
-  receipt = Receipt { at: tx.now, moved, fee: quote.fee_after(moved) }
+  receipt = Receipt { at: tx.now, moved, fee: quote.fee_after(moved), record_id }
   save(edit db, attempt, Request { ..request, status: :done(receipt) })
 }
 

@@ -1,0 +1,153 @@
+import calls { Edit, Seen }
+import server/scenarios { kill, wait }
+import ./account { signed_in }
+import ./customers { Firm, add_firm }
+import ./gate { bring_in }
+import ./main { play }
+import ./pull_yard { pull_yard, the_four }
+import ./pulls { work_together }
+import ./requests { ask_for, requests_of }
+import ./sample_yard { Sample }
+import ./tracks { TrackDetails, add_track }
+import ./work { begin, carry_out }
+
+// GR cars are Grain's, and OIL 1 is Oil's. GR 2 is a tank car, and the rest are boxcars.
+//
+//     Track 1   ← GR 1   GR 2   GR 3   GR 4   GR 5
+//     Track 2   ← GR 6   GR 7
+//     Track 3   ← OIL 1
+pub fn grain_yard() -> Sample {
+  boss = signed_in("admin")
+  (grain, oil) = (add_firm(boss, "Grain", "ann"), add_firm(boss, "Oil", "bo"))
+  tracks = [1, 2, 3].map(number => add_track(boss, "Track {number}", 12))
+  bring_in(boss, tracks[0], grain.id, :boxcar, ["GR 5", "GR 4", "GR 3"])
+  bring_in(boss, tracks[0], grain.id, :tank_car, ["GR 2"])
+  bring_in(boss, tracks[0], grain.id, :boxcar, ["GR 1"])
+  bring_in(boss, tracks[1], grain.id, :boxcar, ["GR 7", "GR 6"])
+  bring_in(boss, tracks[2], oil.id, :boxcar, ["OIL 1"])
+  Sample { boss, grain, oil, tracks }
+}
+
+// As in "Track 1: GR 1, GR 2; Track 2: GR 6".
+fn spelled(moved: MovedCars) -> Text {
+  :recorded(list) = moved else return "not recorded"
+  list.map(it => "{it.track}: {it.lines.map(spelled_line).join(", ")}").join("; ")
+}
+
+fn spelled_line(line: Line) -> Text {
+  match line {
+    :named(car) => copy car.mark
+  }
+}
+
+fn list_of(sample: Sample, number: Int) -> Text {
+  spelled(sample.boss.send(Server.moved_cars.of_yard(sample.grain.id, number)))
+}
+
+fn charge_of(firm: Firm, number: Int) -> Text {
+  request = requests_of(firm).ended.first_where(it => it.number == number) else panic("it ended")
+  :done(_, moved, fee) = request.progress else panic("it's done")
+  "{fee} for {moved}, and {request.quote.moved} quoted"
+}
+
+fn has_no_list(sample: Sample, number: Int) {
+  expect sample.boss.send(Server.moved_cars.of_yard(sample.grain.id, number)) fails e
+    and e.message == "That request isn't done."
+}
+
+test "a list goes by track, and stays as it was on the day" with scenarios {
+  play(() => {
+    sample = grain_yard()
+    (boss, grain) = (sample.boss, sample.grain)
+    carry_out(boss, grain, ask_for(grain, ["GR 3", "GR 5", "GR 7"]))
+    expect charge_of(grain, 1) == "300.00 for 4, and 4 quoted"
+    expect list_of(sample, 1) == "Track 1: GR 1, GR 2, GR 4; Track 2: GR 6"
+
+    boss.send(Server.gate.depart(sample.tracks[0], Seen.of("GR 1")))
+    bring_in(boss, sample.tracks[0], grain.id, :boxcar, ["GR 8"])
+    was = TrackDetails { name: "Track 2", capacity: 12 }
+    _ = boss.send(Server.tracks.change(sample.tracks[1], Edit.of(was, TrackDetails {
+      ..was,
+      name: "East",
+    })))
+
+    kill()
+    scenarios.start([])
+    expect list_of(sample, 1) == "Track 1: GR 1, GR 2, GR 4; Track 2: GR 6"
+
+    carry_out(boss, grain, ask_for(grain, ["GR 6"]))
+    boss.send(Server.tracks.remove(sample.tracks[1]))
+    expect list_of(sample, 1) == "Track 1: GR 1, GR 2, GR 4; Track 2: GR 6"
+  })
+}
+
+test "a list has the cars that were moved, though fewer were quoted" with scenarios {
+  play(() => {
+    sample = grain_yard()
+    number = ask_for(sample.grain, ["GR 7"])
+    bring_in(sample.boss, sample.tracks[1], sample.grain.id, :boxcar, ["GR 8", "GR 9"])
+    carry_out(sample.boss, sample.grain, number)
+    expect charge_of(sample.grain, number) == "75.00 for 3, and 1 quoted"
+    expect list_of(sample, number) == "Track 2: GR 9, GR 8, GR 6"
+  })
+}
+
+test "there's no list until the work is finished, and a try that was stopped isn't in it"
+    with scenarios {
+  play(() => {
+    sample = grain_yard()
+    (boss, grain) = (sample.boss, sample.grain)
+    number = ask_for(grain, ["GR 3"])
+    has_no_list(sample, number)
+    attempt = begin(boss, grain, number)
+    boss.send(Server.work.tick(attempt, 2))
+    has_no_list(sample, number)
+    boss.send(Server.work.stop(attempt))
+    boss.send(Server.gate.depart(sample.tracks[0], Seen.of("GR 1")))
+    carry_out(boss, grain, number)
+    expect charge_of(grain, number) == "75.00 for 1, and 2 quoted"
+    expect list_of(sample, number) == "Track 1: GR 2"
+  })
+}
+
+test "in a pull, a request lists the cars that count for it" with scenarios {
+  (marks, charges, lists): ([Str; 2], [Str; 2], [Str; 2]) = each(
+    (
+      ["GR 3", "GR 5"],
+      ["150.00 for 2, and 2 quoted", "75.00 for 1, and 4 quoted"],
+      ["Track 1: GR 1, GR 2", "Track 1: GR 4"],
+    ),
+    (
+      ["GR 5", "GR 3"],
+      ["225.00 for 3, and 4 quoted", "0.00 for 0, and 2 quoted"],
+      ["Track 1: GR 1, GR 2, GR 4", ""],
+    ),
+  )
+  play(() => {
+    sample = grain_yard()
+    chosen = marks.map(mark => (copy sample.grain.id, ask_for(sample.grain, ["{mark}"])))
+    id = sample.boss.send(Server.pulls.start(chosen))
+    has_no_list(sample, 1)
+    sample.boss.send(Server.pulls.finish(id))
+    for i in 0..2 {
+      expect charge_of(sample.grain, i + 1) == charges[i] and list_of(sample, i + 1) == lists[i]
+    }
+  })
+}
+
+test "a car that a pull sets aside is listed once for each customer behind it" with scenarios {
+  play(() => {
+    yard = pull_yard()
+    work_together(yard, the_four)
+    lists = yard.keys(the_four).map(((customer_id, number)) => {
+      spelled(yard.boss.send(Server.moved_cars.of_yard(customer_id, number)))
+    })
+
+    expect lists == [
+      "Track 1: LUM 1, LUM 2",
+      "Track 2: LUM 5",
+      "Track 1: LUM 1, LUM 2, OIL 1, LUM 3",
+      "Track 2: LUM 5",
+    ]
+  })
+}
