@@ -147,6 +147,7 @@ fn pull_and_then_fetch(yard: PullYard, chosen: Str, oils: [Int]) -> Reply {
 fn pry_at_pull(yard: PullYard) {
   (grain, clerk) = (yard.grain, yard.grain.clerk)
   for (customer_id, number) in yard.keys("G1 O1 O2") {
+    _ = clerk.post_call(Server.moved_cars.of_customer(customer_id, number))
     _ = clerk.post_call(Server.requests.cancel(customer_id, number, ""))
   }
 
@@ -204,6 +205,35 @@ fn record_wrongly(sample: Sample, car: Car) -> Reply {
     sample.boss.send(placing(on_behalf, Order { any_of: [AnyOf { kind: car.kind, count: 1 }] }))
   sample.boss.send(Server.requests.cancel(sample.grain.id, number, ""))
   was = CarDetails { mark: car.mark, kind: car.kind, customer_id: sample.grain.id }
+  change = Edit.of(was, CarDetails { ..was, customer_id: sample.oil.id })
+  sample.boss.post_call(Server.corrections.correct(sample.tracks[3], car.mark, change))
+}
+
+test "a customer can't tell which car was moved aside for them, even one that was put down to them"
+    with scenarios {
+  set_time_limit(5m)
+  is_mistaken = each(false, true)
+  two_worlds.run(play, worlds => {
+    sample = sample_yard()
+    _ = worlds.secretly_either(
+      owner: sample.oil.clerk,
+      outsiders: [copy sample.grain.clerk],
+      () => move_aside(sample, Car { mark: "DO 6", kind: :tank_car }, is_mistaken),
+      () => move_aside(sample, Car { mark: "DO 7", kind: :gondola }, is_mistaken),
+    )
+
+    _ = sample.grain.clerk.send(Server.moved_cars.of_customer(sample.grain.id, 1))
+    pry(sample, sample.tracks[3], "DO 6")
+  })
+}
+
+// Fetches PG 41 from behind one of Oil's cars, which may be down as Grain's until afterward.
+fn move_aside(sample: Sample, car: Car, is_mistaken: Bool) -> Reply {
+  customer_id = if is_mistaken { sample.grain.id } else { sample.oil.id }
+  bring_in(sample.boss, sample.tracks[3], customer_id, car.kind, [copy car.mark])
+  on_behalf = Firm { ..sample.grain, clerk: sample.boss }
+  carry_out(sample.boss, on_behalf, ask_for(on_behalf, ["PG 41"]))
+  was = CarDetails { mark: car.mark, kind: car.kind, customer_id }
   change = Edit.of(was, CarDetails { ..was, customer_id: sample.oil.id })
   sample.boss.post_call(Server.corrections.correct(sample.tracks[3], car.mark, change))
 }
@@ -291,6 +321,7 @@ fn use_the_yard(boss: TestClient, firm: Firm, name: Str) {
   boss.send(Server.work.untick(attempt, Seen.of(1), 0))
   boss.send(Server.work.finish(attempt))
   _ = boss.send(Server.moved_cars.of_yard(firm.id, done))
+  _ = firm.clerk.send(Server.moved_cars.of_customer(firm.id, done))
   firm.clerk.send(
     Server.requests.cancel(firm.id, ask_for(firm, [copy marks[0]]), "{name} changed plans")
   )

@@ -73,9 +73,10 @@ export query of_customer(
   LogPage { page: span.page, lines }
 }
 
-// Whether this entry or a later one has the car leaving as this customer's.
-fn has_left_since(db: State, viewer: Viewer, mark: Text, entry_id: Text) -> Bool {
-  last_departure(db, viewer, mark) is some(id) and id >= entry_id
+// Whether the car has left as this customer's since an entry or a record was given this id. Ids sort
+// in the order that they were made.
+pub fn has_left_since(db: State, viewer: Viewer, mark: Text, since_id: Text) -> Bool {
+  last_departure(db, viewer, mark) is some(id) and id >= since_id
 }
 
 // The same, for something that has a time but no place in the log.

@@ -1,6 +1,7 @@
 import calls { Edit, Seen }
-import server/scenarios { kill, wait }
+import server/scenarios { TestClient, kill }
 import ./account { signed_in }
+import ./corrections { CarDetails }
 import ./customers { Firm, add_firm }
 import ./gate { bring_in }
 import ./main { play }
@@ -37,11 +38,23 @@ fn spelled(moved: MovedCars) -> Text {
 fn spelled_line(line: Line) -> Text {
   match line {
     :named(car) => copy car.mark
+    :space => "space"
+    :mistake => "mistake"
   }
 }
 
+// What a customer is told, and what a yardmaster is.
+fn both_lists(boss: TestClient, firm: Firm, number: Int) -> (Text, Text) {
+  own = firm.clerk.send(Server.moved_cars.of_customer(firm.id, number))
+  expect boss.send(Server.moved_cars.of_customer(firm.id, number)) == own
+  (spelled(own), spelled(boss.send(Server.moved_cars.of_yard(firm.id, number))))
+}
+
+// A list of Grain's that has only its own cars, and so is the same for both.
 fn list_of(sample: Sample, number: Int) -> Text {
-  spelled(sample.boss.send(Server.moved_cars.of_yard(sample.grain.id, number)))
+  (own, yards) = both_lists(sample.boss, sample.grain, number)
+  expect own == yards
+  own
 }
 
 fn charge_of(firm: Firm, number: Int) -> Text {
@@ -52,6 +65,8 @@ fn charge_of(firm: Firm, number: Int) -> Text {
 
 fn has_no_list(sample: Sample, number: Int) {
   expect sample.boss.send(Server.moved_cars.of_yard(sample.grain.id, number)) fails e
+    and e.message == "That request isn't done."
+  expect sample.grain.clerk.send(Server.moved_cars.of_customer(sample.grain.id, number)) fails e
     and e.message == "That request isn't done."
 }
 
@@ -139,15 +154,63 @@ test "a car that a pull sets aside is listed once for each customer behind it" w
   play(() => {
     yard = pull_yard()
     work_together(yard, the_four)
-    lists = yard.keys(the_four).map(((customer_id, number)) => {
-      spelled(yard.boss.send(Server.moved_cars.of_yard(customer_id, number)))
-    })
+    expect both_lists(yard.boss, yard.grain, 1)
+      == ("Track 1: space, space", "Track 1: LUM 1, LUM 2")
+    expect both_lists(yard.boss, yard.oil, 1)
+      == ("Track 1: space, space, OIL 1, space", "Track 1: LUM 1, LUM 2, OIL 1, LUM 3")
+    expect both_lists(yard.boss, each(yard.grain, yard.oil), 2)
+      == ("Track 2: space", "Track 2: LUM 5")
+  })
+}
 
-    expect lists == [
-      "Track 1: LUM 1, LUM 2",
-      "Track 2: LUM 5",
-      "Track 1: LUM 1, LUM 2, OIL 1, LUM 3",
-      "Track 2: LUM 5",
-    ]
+test "another customer can't get my list" with scenarios {
+  play(() => {
+    sample = grain_yard()
+    carry_out(sample.boss, sample.grain, ask_for(sample.grain, ["GR 3"]))
+    expect sample.oil.clerk.send(Server.moved_cars.of_customer(sample.grain.id, each(1, 2))) fails e
+      and e.kind is :not_found
+      and e.message == calls.not_found().message
+    expect sample.grain.clerk.send(Server.moved_cars.of_yard(sample.grain.id, 1)) fails e
+      and e.kind is :forbidden
+  })
+}
+
+// Puts a boxcar down to another customer.
+fn hand_over(sample: Sample, track_id: Text, mark: Text, from: Firm, to: Firm) {
+  was = CarDetails { mark, kind: :boxcar, customer_id: from.id }
+  change = Edit.of(was, CarDetails { ..was, customer_id: to.id })
+  _ = sample.boss.send(Server.corrections.correct(track_id, mark, change))
+}
+
+test "a car that turns out not to be mine keeps its line, but not its name" with scenarios {
+  play(() => {
+    sample = grain_yard()
+    (boss, grain, track_id) = (sample.boss, sample.grain, sample.tracks[1])
+
+    // It did once leave as Grain's, but that was before this visit.
+    bring_in(boss, track_id, grain.id, :boxcar, ["GR 8"])
+    boss.send(Server.gate.depart(track_id, Seen.of("GR 8")))
+    bring_in(boss, track_id, grain.id, :boxcar, ["GR 8"])
+    carry_out(boss, grain, ask_for(grain, ["GR 7"]))
+    if each(true, false) {
+      hand_over(sample, track_id, "GR 8", grain, sample.oil)
+    } else {
+      boss.send(Server.corrections.strike_out(track_id, Seen.of("GR 8")))
+    }
+
+    expect both_lists(boss, grain, 1) == ("Track 2: mistake, GR 6", "Track 2: GR 8, GR 6")
+  })
+}
+
+test "a car that changes hands later is listed as it was on the day" with scenarios {
+  play(() => {
+    sample = grain_yard()
+    (boss, grain, oil, track_id) = (sample.boss, sample.grain, sample.oil, sample.tracks[1])
+    bring_in(boss, track_id, oil.id, :boxcar, ["OIL 2"])
+    carry_out(boss, grain, ask_for(grain, ["GR 7"]))
+    hand_over(sample, track_id, "OIL 2", oil, grain)
+    carry_out(boss, grain, ask_for(grain, ["GR 6"]))
+    bring_in(boss, track_id, oil.id, :tank_car, ["GR 6"])
+    expect both_lists(boss, grain, 1) == ("Track 2: space, GR 6", "Track 2: OIL 2, GR 6")
   })
 }
