@@ -1,6 +1,7 @@
 // What the server saves. Rows are held in memory, and each change is synced to a log on disk before
 // the reply is sent.
 part pull_rules
+part record_rules
 part request_rows
 part rules
 
@@ -310,6 +311,17 @@ pub State is saved_state.Stored {
     tx.guard_rule(
       "a car that a pull sets aside counts for each customer's oldest request behind it",
       pulls.all_changes(before.pulls, (id, _, _) => is_pull_billed_right(before, after, id)),
+    )
+
+    // ## The cars that were moved
+
+    are_records_kept = records.all_old_rows(before.records, _ => false)
+    kept_records = tx.keeps_rule("a record of moved cars is never edited", are_records_kept)
+    proved require kept_records
+
+    tx.guard_rule(
+      "a request lists as many cars as were moved for it, each set aside and none twice",
+      are_moves_recorded(before, after),
     )
   }
 

@@ -63,6 +63,7 @@ test "only a yardmaster changes the yard" {
   expect broken_rule("ann", db => db.tracks.remove("west")) == rule
   expect broken_rule("ann", db => { db.rate = 0 }) == rule
   expect broken_rule("ann", db => db.employers.put("ann", "oil")) == rule
+  expect broken_rule("ann", db => db.records.put("r", [])) == rule
   expect broken_rule("ann", db => db.customers.put("new", Private("new", Customer { name: "New" })))
     == rule
 }
@@ -271,11 +272,25 @@ fn working_on(track_ids: List<Text>) -> Status {
 
 const working = working_on(["east"])
 
-fn done(moved: Size, fee: Usd) -> Status { :done(Receipt { at: Moment.epoch(), moved, fee }) }
+fn done(moved: Size, fee: Usd, record_id: Text? = "r") -> Status {
+  :done(Receipt { at: Moment.epoch(), moved, fee, record_id })
+}
+
+// Each stretch is a place in `three_keys`, and then its two ends.
+fn set_aside(track: TrackName, marks: Str, stretches: [(Int, Size, Size)]) -> SetAside {
+  SetAside {
+    track,
+    cars: marks.words().list().map(car_marked),
+    stretches: Map.of(stretches, ((i, from, to)) => (copy three_keys[i], Stretch { from, to })),
+  }
+}
+
+fn moved_for_a3() -> SetAside { set_aside("east", "A1 B2", [(0, 0, 2)]) }
 
 // Finishes the request for A3, which was quoted at $150, and leaves these cars on East.
 fn finish(edit db: State, left: Str, moved: Size = 2, fee: Usd = 150) {
   set_request(edit db, "A3", status: done(moved, fee))
+  db.records.put("r", [moved_for_a3()])
   set_cars(edit db, left)
 }
 
@@ -403,6 +418,10 @@ test "a receipt counts each track, and no car that's fetched or that stays where
     )
     set_cars(edit db, "B2")
     set_cars(edit db, "B6 B8", track: "north")
+    db.records.put("r", [
+      set_aside("east", "B2", [(0, 0, 1)]),
+      set_aside("north", "B6", [(0, 0, 1)]),
+    ])
   }, before: before)
 
   expect broken == if moved == 2 { "" } else { billing }
@@ -507,19 +526,24 @@ test "a pull doesn't share a track with another crew" {
 }
 
 fn done_in_pull(moved: Size, fee: Usd, pull_id: Text? = "p") -> Status {
-  :done(Receipt { at: Moment.epoch(), moved, fee, pull_id })
+  :done(Receipt { at: Moment.epoch(), moved, fee, pull_id, record_id: "r" })
 }
 
 // B2 is in front of Grain's first request. B6 is in front of its second, and of Oil's.
 const one_each = done_in_pull(1, 75)
 
 // The rule that's broken by ending the pull of all three like this, with these cars left on East.
-fn broken_by_finish(statuses: [Status], left: Str = "B2") -> Text {
+fn broken_by_finish(
+  statuses: [Status],
+  left: Str = "B2",
+  on_north: [(Int, Size, Size)] = [(1, 0, 1), (2, 0, 1)],
+) -> Text {
   broken_rule("boss", db => {
     set_statuses(edit db, statuses)
     db.pulls.remove("p")
     set_cars(edit db, left)
     set_cars(edit db, "B6", track: "north")
+    db.records.put("r", [set_aside("east", "B2", [(0, 0, 1)]), set_aside("north", "B6", on_north)])
   }, before: with_statuses(all_pulled))
 }
 
@@ -547,4 +571,64 @@ test "a car that a pull sets aside counts for each customer's oldest request beh
   statuses[each(0..3)] = done_in_pull(moved, fee)
   expect broken_by_finish(statuses)
     == "a car that a pull sets aside counts for each customer's oldest request behind it"
+}
+
+// ## The cars that were moved
+
+const listing = "a request lists as many cars as were moved for it, each set aside and none twice"
+
+// The rule that's broken by finishing the request for A3 with this record.
+fn broken_by_record(record: List<SetAside>) -> Text {
+  broken_rule("boss", db => {
+    finish(edit db, "A1 B2")
+    db.records.put("r", record)
+  }, before: with_request("A3", working))
+}
+
+test "a record of moved cars is never edited" {
+  var before = sample_state()
+  before.records.put("r", [moved_for_a3()])
+  rule = "a record of moved cars is never edited"
+  expect broken_rule("boss", db => db.records.put("r", []), before: before) == rule
+  expect broken_rule("boss", db => db.records.remove("r"), before: before) == rule
+}
+
+test "a finished request has a new record, and nothing else does" {
+  var before = with_request("A3", working)
+  before.records.put("earlier", [moved_for_a3()])
+  record_id: Text? = each(none, "missing", "earlier")
+  expect broken_rule("boss", db => {
+    set_request(edit db, "A3", status: done(2, 150, record_id: record_id))
+    set_cars(edit db, "A1 B2")
+  }, before: before) == listing
+
+  expect broken_rule("boss", db => db.records.put("r", [moved_for_a3()])) == listing
+}
+
+test "a record has the cars that were set aside, in order, under their track's name" {
+  expect broken_by_record([moved_for_a3()]) == ""
+  marks = each("B2 A1", "A1 A1", "A1 A3", "A1 B6", "A1 B2 A3")
+  expect broken_by_record([set_aside("east", marks, [(0, 0, 2)])]) == listing
+  expect broken_by_record([set_aside("north", "A1 B2", [(0, 0, 2)])]) == listing
+  expect broken_by_record([]) == listing
+}
+
+test "a list has just as many lines as its request's cars moved" {
+  stretches: List<(Int, Size, Size)> =
+    each([], [(0, 0, 1)], [(0, 1, 3)], [(0, 2, 0)], [(0, 0, 2), (2, 0, 2)])
+  expect broken_by_record([set_aside("east", "A1 B2", stretches)]) == listing
+  expect broken_by_finish([one_each, one_each, one_each], on_north: [(1, 0, 1)]) == listing
+}
+
+test "a pull lists no car twice for one customer" {
+  expect broken_rule("boss", db => {
+    set_statuses(edit db, [one_each, one_each, one_each])
+    db.pulls.remove("p")
+    set_cars(edit db, "B2")
+    set_cars(edit db, "B6", track: "north")
+    db.records.put("r", [
+      set_aside("east", "B2", [(0, 0, 1), (1, 0, 1)]),
+      set_aside("north", "B6", [(2, 0, 1)]),
+    ])
+  }, before: with_statuses(all_pulled)) == listing
 }
