@@ -50,6 +50,7 @@
 .cards:empty { display: none }
 .stats { margin-block-end: 1.5rem }
 .month-switch strong { min-width: 8rem; text-align: center }
+.link.moved { display: inline-flex; align-items: center; gap: 0.375rem }
 .map-search { width: min(20rem, 100%) }
 .pickable { display: block; border-radius: 0.375rem }
 .pickable:hover { background: var(--muted) }

@@ -73,8 +73,8 @@ export query of_customer(
   LogPage { page: span.page, lines }
 }
 
-// Whether the car has left as this customer's since an entry or a record was given this id. Ids sort
-// in the order that they were made.
+// Whether the car has left as this customer's since an entry or a record was given this id. Ids
+// sort in the order that they were made.
 pub fn has_left_since(db: State, viewer: Viewer, mark: Text, since_id: Text) -> Bool {
   last_departure(db, viewer, mark) is some(id) and id >= since_id
 }

@@ -1,5 +1,6 @@
 // A month's charges, for one customer or for the whole yard.
 import editing { Draft }
+import icons { Icon }
 import locale
 import time { YearMonth }
 import extra/data_table
@@ -7,6 +8,7 @@ import ../../share/money { Rate }
 import ../../src/charges { Charge }
 import ./layout { Field, FormButtons, FormDialog, Shell, Stat, dollars }
 import ./month_switch { MonthSwitch }
+import ./moved_list { Audience, MovedCarsDialog }
 
 view CustomerCharges(
   customer_id: Text,
@@ -24,7 +26,7 @@ view CustomerCharges(
       <MonthSwitch page={@statement.page} on.change={@month = value}/>
     </header>
     <Totals rows={@statement.charges} count_label="Cars moved aside"/>
-    <ChargesTable rows={@statement.charges} shows_customers={false}/>
+    <ChargesTable rows={@statement.charges} audience={:customer}/>
   </main>
 }
 
@@ -48,7 +50,7 @@ view YardCharges(edit month: YearMonth? = none) at "/charges" in Shell {
     // In a pull, one car can count for several customers.
     <Totals rows={@statement.charges} count_label="Cars counted for fees"/>
     <div class="beside">
-      <ChargesTable rows={@statement.charges} shows_customers={true}/>
+      <ChargesTable rows={@statement.charges} audience={:yard}/>
       if not @statement.charges.is_empty() { <ToBill rows={@statement.charges}/> }
     </div>
   </main>
@@ -80,7 +82,7 @@ view ToBill(rows: [Charge]) {
   </aside>
 }
 
-view ChargesTable(rows: List<Charge>, shows_customers: Bool) {
+view ChargesTable(rows: List<Charge>, audience: Audience) {
   live columns = [
     data_table.column("day", "Date"),
     data_table.column("customer", "Customer", filter: true),
@@ -89,14 +91,24 @@ view ChargesTable(rows: List<Charge>, shows_customers: Bool) {
     data_table.column("moved", "Moved"),
     data_table.column("rate", "Per move"),
     data_table.column("fee", "Charged"),
-  ].filter(column => shows_customers or column.field != "customer")
+  ].filter(column => audience is :yard or column.field != "customer")
   live table = data_table.table(rows, row => "{row.customer_id} {row.number}", @columns)
+
+  // It's kept here, since a new charge can push its row to another page.
+  var opened: Charge? = none
 
   <div class="stack">
     <data_table.DataTable table={@table} label="Charges" empty="Nothing was fetched in this month.">
       view cell(row, field) {
         match field {
           "day" => "{locale.date(row.day)}"
+          "moved" => <button
+            class="link moved"
+            aria-label="Show the {row.moved.with_noun("car", "cars")} moved for {title_of(row, audience)}"
+            on.click={@opened = row}
+          >
+            "{row.moved}"<Icon name={icons.list}/>
+          </button>
           "rate" => "{dollars(row.rate)}"
           "fee" => {
             "{dollars(row.fee)}"
@@ -107,6 +119,22 @@ view ChargesTable(rows: List<Charge>, shows_customers: Bool) {
       }
     </data_table.DataTable>
   </div>
+  if @opened is some(charge) {
+    <MovedCarsDialog
+      customer_id={charge.customer_id}
+      number={charge.number}
+      audience={audience}
+      title={title_of(charge, audience)}
+      on.close={@opened = none}
+    />
+  }
+}
+
+fn title_of(charge: Charge, audience: Audience) -> Text {
+  match audience {
+    :customer => "request {charge.number}"
+    :yard => "{charge.customer}, request {charge.number}"
+  }
 }
 
 view RateEditor(rate: Rate, on.close) {

@@ -1,6 +1,7 @@
 // One customer's requests.
 import ../../src/requests
 import ./layout { Shell }
+import ./moved_list { MovedCarsButton }
 import ./request_card { CancelButton, RequestCard }
 
 view RequestsScreen(
@@ -27,7 +28,15 @@ view RequestsScreen(
       <h2>"Earlier"</h2>
       <ul class="cards" aria-label="Earlier requests">
         for request in @listed.ended key request.number {
-          <RequestCard request={request} title="Request {request.number}"></RequestCard>
+          <RequestCard request={request} title="Request {request.number}">
+            if request.progress is :done(..) {
+              <MovedCarsButton
+                customer_id={customer_id}
+                number={request.number}
+                audience={:customer}
+              />
+            }
+          </RequestCard>
         }
       </ul>
     }

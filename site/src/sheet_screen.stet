@@ -8,6 +8,7 @@ import widgets/toasts
 import ../../src/work { Attempt, Sheet }
 import ./layout { Shell, Stat, dollars }
 import ./move_list { TrackMoves }
+import ./moved_list { MovedCarsButton }
 import ./request_card { CancelButton, ProgressBadge, RequestCard }
 
 view SheetScreen(customer_id: Text, number: Int) at "/work/{customer_id}/{number}" in Shell {
@@ -43,7 +44,13 @@ view SheetScreen(customer_id: Text, number: Int) at "/work/{customer_id}/{number
       </p>
     }
     if @sheet.list.is_empty() {
-      <ul class="cards"><RequestCard request={@request} title="Request {number}"></RequestCard></ul>
+      <ul class="cards">
+        <RequestCard request={@request} title="Request {number}">
+          if @request.progress is :done(..) {
+            <MovedCarsButton customer_id={customer_id} number={number} audience={:yard}/>
+          }
+        </RequestCard>
+      </ul>
     } else {
       <OpenSheet sheet={@sheet}/>
     }
