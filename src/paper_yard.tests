@@ -12,6 +12,7 @@ import ./corrections { CarDetails }
 import ./customers { Firm, add_firm }
 import ./gate { bring_in }
 import ./main { play }
+import ./moved_cars { Line, MovedCars }
 import ./requests { requests_of }
 import ./tracks { add_track }
 import ./work
@@ -57,8 +58,11 @@ fn PaperCar.shown(self) -> Car { Car { mark: @mark, kind: @kind } }
 
 type Stage = waiting | working | done(moved: Int, dollars: Int) | canceled
 
-// `logged` is how many lines the log had when it was made. `pull` is the one that it's in, or was
-// done in.
+// A car that a crew set aside, and the track that it was on.
+data PaperMove { track: Int, car: PaperCar }
+
+// `logged` is how many lines the log had when it was made, and `logged_when_done` when it was done.
+// `pull` is the one that it's in, or was done in.
 data PaperRequest {
   firm: Int,
   number: Int,
@@ -67,6 +71,8 @@ data PaperRequest {
   logged: Int,
   stage: Stage = :waiting,
   pull: Text? = none,
+  moves: List<PaperMove> = [],
+  logged_when_done: Int = 0,
 }
 
 fn PaperRequest.marks(self) -> List<Text> { @quote.cars.map(car => copy car.mark) }
@@ -129,9 +135,9 @@ fn Paper.note(edit self, event: Str, car: PaperCar, track: Int) {
 }
 
 // Takes cars off each track until none of these is left on it, and puts the others back. Returns
-// how many others there were.
-fn Paper.fetch(edit self, marks: [Text]) -> Int {
-  var moved = 0
+// those others, in the order that they came off.
+fn Paper.fetch(edit self, marks: [Text]) -> List<PaperMove> {
+  var moved = List<PaperMove>()
   for track in 0..@tracks.size {
     var lead = List<PaperCar>()
     while @has_any(track, marks) {
@@ -139,7 +145,7 @@ fn Paper.fetch(edit self, marks: [Text]) -> Int {
       if marks.has(car.mark) { @note("Fetched", car, track) } else { lead.push(car) }
     }
 
-    moved += lead.size
+    moved.extend(lead.map(car => PaperMove { track, car }))
     while lead.pop() is some(car) { @tracks[track].insert(0, car) }
   }
 
@@ -148,18 +154,18 @@ fn Paper.fetch(edit self, marks: [Text]) -> Int {
 
 fn Paper.in_the_way(self, marks: [Text]) -> Int {
   var trial = Paper { tracks: @tracks }
-  trial.fetch(marks)
+  trial.fetch(marks).size
 }
 
 fn Paper.marks_of(self, members: [Int]) -> List<Text> {
   members.flat_map(at => @requests[at].marks())
 }
 
-// For each car that stays, each customer's oldest request with a car behind it gets one more.
+// Each car that stays goes on the list of each customer's oldest request with a car behind it.
 // `members` are places in `requests`, oldest first.
-fn Paper.counts(self, members: [Int]) -> List<Int> {
-  var counts = members.map(_ => 0)
-  for track in @tracks {
+fn Paper.lists(self, members: [Int]) -> List<List<PaperMove>> {
+  var lists = members.map(_ => List<PaperMove>())
+  for number, track in @tracks {
     for place, car in track {
       if @marks_of(members).has(car.mark) { continue }
       for firm in 0..2 {
@@ -168,18 +174,18 @@ fn Paper.counts(self, members: [Int]) -> List<Int> {
             and track[place..].any(it => @requests[at].marks().has(it.mark))
         })
 
-        if payer is some(i) { counts[i] += 1 }
+        if payer is some(i) { lists[i].push(PaperMove { track: number, car }) }
       }
     }
   }
 
-  counts
+  lists
 }
 
 // How many cars each of these would have set aside, if they were worked one by one in this order.
 fn Paper.one_by_one(self, members: [Int]) -> List<Int> {
   var trial = Paper { tracks: @tracks }
-  members.map(at => trial.fetch(@requests[at].marks()))
+  members.map(at => trial.fetch(@requests[at].marks()).size)
 }
 
 // The cars that a customer can ask for.
@@ -321,17 +327,23 @@ fn Paper.act(edit self, real: Real, at: Int, action: Action) {
   }
 
   if not is_done { return }
-  @requests[at].stage = match action {
-    :start => :working
-    :stop => :waiting
-    :cancel => :canceled
+  match action {
+    :start => @requests[at].stage = :working
+    :stop => @requests[at].stage = :waiting
+    :cancel => @requests[at].stage = :canceled
     :finish => {
-      moved = @fetch(request.marks())
-      dollars = request.dollars(moved)
-      @owed[request.firm] += dollars
-      :done(moved, dollars)
+      moves = @fetch(request.marks())
+      @charge(at, moves)
     }
   }
+}
+
+fn Paper.charge(edit self, at: Int, moves: List<PaperMove>) {
+  dollars = @requests[at].dollars(moves.size)
+  @owed[@requests[at].firm] += dollars
+  @requests[at].stage = :done(moves.size, dollars)
+  @requests[at].moves = moves
+  @requests[at].logged_when_done = @log.size
 }
 
 fn Paper.start_pull(edit self, real: Real, chosen: [Int]) {
@@ -357,7 +369,7 @@ fn Paper.start_pull(edit self, real: Real, chosen: [Int]) {
 
 fn Paper.check_preview(self, preview: pulls.Preview, members: [Int]) {
   :ready(sheet) = preview else panic("they're all waiting")
-  counts = @counts(members)
+  counts = @lists(members).map(moves => moves.size)
   expect sheet.requests.map(it => (copy it.customer, it.number, it.moved, it.fee.units / 100))
     == List.filled_by(members.size, i => {
       request = @requests[members[i]]
@@ -381,13 +393,22 @@ fn Paper.end_pull(edit self, real: Real, id: Text, is_finished: Bool) {
     .filter(at => @requests[at].pull == id and @requests[at].stage == :working)
   call = if is_finished { Server.pulls.finish(id) } else { Server.pulls.stop(id) }
   if not goes_through(not members.is_empty(), () => real.boss.send(call)) { return }
-  counts = @counts(members)
-  if is_finished { _ = @fetch(@marks_of(members)) }
+  lists = @lists(members)
+  if is_finished {
+    // Each line is for a car that the crew set aside, and no customer has one twice.
+    set_aside = @fetch(@marks_of(members))
+    var listed = Set<(Int, Text)>()
+    for i, at in members {
+      for move in lists[i] {
+        expect set_aside.has(move) and not listed.has((@requests[at].firm, move.car.mark))
+        listed.add((@requests[at].firm, copy move.car.mark))
+      }
+    }
+  }
+
   for i, at in members {
     if is_finished {
-      dollars = @requests[at].dollars(counts[i])
-      @owed[@requests[at].firm] += dollars
-      @requests[at].stage = :done(counts[i], dollars)
+      @charge(at, lists[i])
     } else {
       @requests[at].stage = :waiting
       @requests[at].pull = none
@@ -481,6 +502,32 @@ fn Paper.compare(self, real: Real) {
     statement = firm.clerk.send(Server.charges.of_customer(firm.id, none))
     expect statement.charges.sum(charge => charge.fee).units == @owed[at] * 100
     @compare_requests(firm, @requests.filter(request => request.firm == at))
+  }
+
+  for request in @requests {
+    if request.stage is :done(..) { @compare_lists(real, request) }
+  }
+}
+
+fn Paper.compare_lists(self, real: Real, request: PaperRequest) {
+  firm = real.firms[request.firm]
+  expect moved_lines(real.boss.send(Server.moved_cars.of_yard(firm.id, request.number)))
+    == request.moves.map(it => (copy track_names[it.track], Line.named(it.car.shown())))
+  expect moved_lines(firm.clerk.send(Server.moved_cars.of_customer(firm.id, request.number)))
+    == request.moves.map(it => (copy track_names[it.track], @line_shown(request, it.car)))
+}
+
+fn moved_lines(moved: MovedCars) -> List<(Text, Line)> {
+  :recorded(list) = moved else panic("every request here was finished by this build")
+  list.flat_map(shown => shown.lines.map(line => (copy shown.track, copy line)))
+}
+
+fn Paper.line_shown(self, request: PaperRequest, car: PaperCar) -> Line {
+  if car.firm != request.firm { return :space }
+  if @may_name(car.firm, car.mark, request.logged_when_done) {
+    :named(car.shown())
+  } else {
+    :mistake
   }
 }
 
