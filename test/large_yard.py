@@ -1,7 +1,8 @@
 #!/usr/bin/env python3
 """Fills the built server with 10,000 cars, and works the largest request by type, and then one for all the rest.
 
-Then it fills the yard again, and works a pull of 200 requests while other changes are made.
+Then it fills the yard again, and works a pull of 200 requests while other changes are made, for 4 customers and then for 200.
+It reads the lists of moved cars for those, and for one request that moves 9,950.
 Last, it adds short tracks of mixed cars, and makes the largest request for several types.
 """
 import itertools, json, os, random, subprocess, tempfile, threading, time, urllib.error, urllib.request, uuid
@@ -107,35 +108,42 @@ def check_several_types():
     assert timed("requests/list", customer_id=mill, before=None)["ended"][0]["any_of"] == order["any_of"]
 
 
-def fill_for_pull(blockers):
-    """Each track has that many cars that stay, and then a run of cars for each of four firms. Returns 200 requests, each on many tracks."""
-    stays, *firms = [call("customers/add", name=f"Firm {number}") for number in range(5)]
-    run, wanted = (LENGTH - blockers) // 4, [[] for _ in range(200)]
+def fill_for_pull(letters, firm_count, blockers):
+    """Each track has that many cars that stay, and then cars for 100 of 200 requests, which the firms share out. Returns those requests, each on many tracks."""
+    stays, *firms = [call("customers/add", name=f"Firm {letters} {number}") for number in range(firm_count + 1)]
+    owners, wanted = [firms[at * firm_count // 200] for at in range(200)], [[] for _ in range(200)]
     for number in range(TRACKS):
-        track_id, front = call("tracks/add", details={"name": f"Ladder {number}", "capacity": LENGTH}), None
-        runs = [(stays, range(blockers))] + [(firm, range(blockers + i * run, blockers + (i + 1) * run)) for i, firm in enumerate(firms)]
-        for firm, depths in reversed([(firm, depths) for firm, depths in runs if depths]):
-            marks = [f"PULL {number * 1000 + depth}" for depth in reversed(depths)]
+        track_id, front = call("tracks/add", details={"name": f"{letters} {number}", "capacity": LENGTH}), None
+        fetchers = [at // 25 * 50 + (number + at) % 50 for at in range(100)]
+        standing = [stays] * blockers + [owners[at] for at in fetchers]
+        for firm, depths in itertools.groupby(reversed(range(LENGTH)), key=lambda depth: standing[depth]):
+            marks = [f"{letters} {number * 1000 + depth}" for depth in depths]
             call("gate/arrive", track_id=track_id, front=front, arrival={"customer_id": firm, "kind": "boxcar", "marks": marks})
             front = marks[-1]
-        for i, depth in itertools.product(range(4), range(run)):
-            wanted[i * 50 + (number + depth) % 50].append((number, blockers + i * run + depth))
+        for depth, at in enumerate(fetchers, blockers):
+            wanted[at].append((number, depth))
 
     keys = []
-    for at, places in enumerate(wanted):
-        firm, marks = firms[at // 50], [f"PULL {number * 1000 + depth}" for number, depth in places]
+    for firm, places in zip(owners, wanted):
+        marks = [f"{letters} {number * 1000 + depth}" for number, depth in places]
         agreed = {"cars": [{"mark": mark, "kind": "boxcar"} for mark in marks], "moved": sum(depth for _, depth in places), "rate": 75}
         keys.append([firm, call("requests/place", customer_id=firm, order={"picks": marks}, agreed=agreed, note="")])
     return keys
 
 
-def check_pull(blockers=100):
-    keys, waits, is_over = fill_for_pull(blockers), [], threading.Event()
+def listed(path, customer_id, number, ask=call):
+    """The mark on each line of a request's moved cars, or what the line says in its place."""
+    tracks = ask(f"moved_cars/{path}", customer_id=customer_id, number=number)["recorded"]
+    return [line if isinstance(line, str) else line["named"]["mark"] for track in tracks for line in track["lines"]]
+
+
+def check_pull(letters, firm_count, blockers=100):
+    keys, waits, is_over = fill_for_pull(letters, firm_count, blockers), [], threading.Event()
 
     def make_other_changes():
         while not is_over.wait(0.01):
             began = time.monotonic()
-            call("customers/add", name=f"Bystander {len(waits)}")
+            call("customers/add", name=f"Bystander {letters} {len(waits)}")
             waits.append(time.monotonic() - began)
 
     bystander = threading.Thread(target=make_other_changes)
@@ -154,14 +162,35 @@ def check_pull(blockers=100):
         is_over.set()
         bystander.join()
 
-    # Each firm pays once for each car that stays.
+    # Each firm pays once for each car that stays on a track of theirs, and has it on one list.
+    each = 200 // firm_count
     for firm, _ in keys[::50]:
         charges = call("charges/of_customer", customer_id=firm, month=None)["charges"]
-        assert len(charges) == 50 and sum(charge["moved"] for charge in charges) == TRACKS * blockers
+        tracks = {int(mark.split()[1]) // 1000 for charge in charges for mark in charge["cars"].split(", ")}
+        assert len(tracks) == min(TRACKS, 25 * each)
+        assert len(charges) == each and sum(charge["moved"] for charge in charges) == len(tracks) * blockers
         assert [charge["fee"] for charge in charges] == [it["fee"] for it in shown["requests"] if it["customer_id"] == firm]
-    assert timed("requests/list", customer_id=firm, before=None)["ended"][0]["pulled_with"] == list(range(1, 50))
+        lists = [listed("of_yard", firm, charge["number"]) for charge in charges]
+        assert [len(marks) for marks in lists] == [charge["moved"] for charge in charges]
+        assert sorted(sum(lists, [])) == sorted(f"{letters} {number * 1000 + depth}" for number in tracks for depth in range(blockers))
+    assert listed("of_customer", firm, 1, ask=timed) == ["space"] * len(lists[0])
+    assert timed("requests/list", customer_id=firm, before=None)["ended"][0]["pulled_with"] == list(range(1, each))
     print(f"the longest of {len(waits)} other changes took {max(waits):.2f} s")
     assert max(waits) < 2
+
+
+def check_longest_list():
+    """One request for the deepest car on every track, behind 199 of the customer's own."""
+    firm, cars = call("customers/add", name="Deep"), [[f"DEEP {number * 1000 + depth}" for depth in range(LENGTH)] for number in range(TRACKS)]
+    for number, marks in enumerate(cars):
+        fill_mixed_track(f"Deep {number}", firm, [{"mark": mark, "kind": "boxcar"} for mark in marks])
+    picks, in_the_way = [marks[-1] for marks in cars], [mark for marks in cars for mark in marks[:-1]]
+    agreed = {"cars": [{"mark": mark, "kind": "boxcar"} for mark in picks], "moved": len(in_the_way), "rate": 75}
+    number = call("requests/place", customer_id=firm, order={"picks": picks}, agreed=agreed, note="")
+    call("work/start", customer_id=firm, number=number)
+    timed("work/finish", attempt=call("work/sheet", customer_id=firm, number=number)["attempt"])
+    for path in ["of_customer", "of_yard"]:
+        assert listed(path, firm, number, ask=timed) == in_the_way
 
 
 def check():
@@ -194,6 +223,7 @@ def check():
     assert sum(len(track["cars"]) for track in call("yard/all_tracks")) == tank_cars
     assert [charge["moved"] for charge in call("charges/of_yard", month=None)["charges"]][-1] == moved
     timed("logbook/of_yard", month=None)
+    assert len(listed("of_yard", grain, number, ask=timed)) == moved
 
 
 with tempfile.TemporaryDirectory() as folder:
@@ -202,7 +232,9 @@ with tempfile.TemporaryDirectory() as folder:
     try:
         wait_for_server()
         check()
-        check_pull()
+        check_pull("PULL", firm_count=4)
+        check_pull("MANY", firm_count=200)  # Their lists come to half a million lines.
+        check_longest_list()
         check_several_types()
     finally:
         server.terminate()
