@@ -1,10 +1,12 @@
 // The list of the cars that were moved aside for a request that's done.
 import calls
 import server/backend { Staff, User }
+import server/private_rows { Private }
 import /share/cars { Car }
 import ./access { Viewer }
 import ./logbook
 import ./portal
+import ./records
 import ./state { Receipt, Request, RequestKey, State, StoredCar }
 
 // A `space` was someone else's car. A `mistake` was put down to the customer, and may not be
@@ -18,6 +20,20 @@ pub data TrackLines { track: Text, lines: List<Line> }
 pub type MovedCars = recorded(List<TrackLines>) | not_recorded
 
 export query of_customer(user: User, db: State, customer_id: Text, number: Int) -> MovedCars {
+  claim if succeeds { access.may_view(db, user, customer_id) }
+  claim if succeeds { has_each_line(db, (customer_id, number), result) }
+
+  // It names only cars that were recorded as this customer's.
+  claim if succeeds and result is :recorded(list) {
+    every shown in list {
+      every line in shown.lines {
+        if line is :named(car) {
+          was_moved_for(db, (customer_id, number), Private(customer_id, car))
+        }
+      }
+    }
+  }
+
   viewer = access.viewer(db, user, customer_id)
   receipt = receipt_of(access.request(db, viewer, number))
   id = receipt.record_id else return without_record(receipt)
@@ -29,6 +45,9 @@ export query of_customer(user: User, db: State, customer_id: Text, number: Int) 
 
 // As in the log, a car is named only if it's the customer's now, or went on to leave as theirs.
 fn own_line(db: State, viewer: Viewer, standing: Set<Text>, id: Text, stored: StoredCar) -> Line {
+  claim (result is :space) == (stored.owner != viewer.customer_id)
+  claim if result is :named(car) { stored == Private(viewer.customer_id, car) }
+
   car = viewer.read(stored) else return :space
   is_theirs = standing.has(car.mark) or logbook.has_left_since(db, viewer, car.mark, id)
   if is_theirs { :named(car) } else { :mistake }
@@ -36,6 +55,8 @@ fn own_line(db: State, viewer: Viewer, standing: Set<Text>, id: Text, stored: St
 
 // This names every car, as it was recorded on the day.
 export query of_yard(staff: Staff, db: State, customer_id: Text, number: Int) -> MovedCars {
+  claim if succeeds { has_each_line(db, (customer_id, number), result) }
+
   receipt = receipt_of(access.staff_request(staff, db, (customer_id, number)))
   id = receipt.record_id else return without_record(receipt)
   :recorded(
@@ -62,4 +83,17 @@ fn listed(
   record
     .map(moved => TrackLines { track: moved.track, lines: moved.cars_for(key).map(line_for) })
     .filter(shown => not shown.lines.is_empty())
+}
+
+// Whether the request is done, and `shown` has as many lines as its record has for it.
+spec fn has_each_line(db: State, key: RequestKey, shown: MovedCars) -> Bool {
+  some(:done(receipt)) = db.request(key)?.status else return false
+  :recorded(list) = shown else return receipt.record_id is none and receipt.moved > 0
+  record = records.record_for(db, key) else return receipt.moved == 0 and list.is_empty()
+  list.sum(it => it.lines.size) == records.line_count(record, key)
+}
+
+spec fn was_moved_for(db: State, key: RequestKey, stored: StoredCar) -> Bool {
+  records.record_for(db, key) is some(record)
+    and any moved in record { moved.listed_for(key).has(stored) }
 }

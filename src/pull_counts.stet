@@ -21,6 +21,7 @@ pub fn count(line: [RequestKey?], key: RequestKey) -> Size {
 // every car in front of its own, which leaves this one the stretch behind.
 pub fn depths(line: [RequestKey?], key: RequestKey) -> (Size, Size) {
   claim result.0 <= result.1 <= line.size
+  claim if line.has(key) { result.1 < line.size and line[result.1] == key } else { result.1 == 0 }
   claim every at in 0..line.size {
     counts_for(line, key, at) == (result.0 <= at < result.1 and line[at] is none)
   }

@@ -116,19 +116,33 @@ export mutation finish(staff: Staff, edit db: State, edit tx: Tx, id: Text) {
   spec was = old db
   spec members = was.requests_in(id)
 
-  // Each request is charged by the rule, for the tracks as the crew found them.
+  // Each request is charged by the rule, and lists the cars that count for it, on the tracks as the
+  // crew found them.
   claim if succeeds {
     was.pulls.row(id) is some(held) and any found: List<List<RequestKey?>> {
       pull_sheet.are_lines(was, members, held.track_ids, found)
-        and every key in members { is_charged(was, db, key, found, id, tx.now) }
+        and (every key in members { is_charged(was, db, key, found, id, tx.now) })
+        and every key in members {
+          records.record_for(db, key) is some(saved)
+            and records.is_record(was, held.track_ids, found, saved)
+            and records.has_its_count(db, key, saved)
+        }
     }
   }
 
   (crew, keys) = (resume(db, id), db.requests_in(id))
   lines = pull_sheet.lines_on(staff, db, keys, crew.track_ids)
-  record_id = records.write(edit db, edit tx, crew.track_ids, lines)
+  record = records.for_tracks(db, crew.track_ids, lines)
+  prove every key: RequestKey {
+    records.line_count(record, key) == lines.sum(line => pull_counts.cars_counted(line, key))
+  } by {
+    records.as_many_as_counted(db, crew.track_ids, lines, record, key)
+  }
+
   work.take_out(staff, edit db, edit tx, crew.track_ids, pull_sheet.cars_of(staff, db, keys))
+  record_id = tx.new_id()
   charge(staff, edit db, keys, lines, id, record_id, tx.now)
+  db.records.insert(record_id, record)
   db.pulls.remove(id)
   prove every key in members { is_charged(was, db, key, lines, id, tx.now) }
 }
@@ -149,7 +163,12 @@ fn charge(
     }
   }
 
+  claim if succeeds {
+    every key in keys { names_record(db, key, record_id) }
+  }
+
   for done, key in keys {
+    invariant every i in 0..done { names_record(db, keys[i], record_id) }
     invariant every other: RequestKey {
       if keys[..done].has(other) {
         is_charged(was, db, other, lines, id, now)
@@ -186,6 +205,10 @@ spec fn is_charged(
     and receipt.pull_id == id
     and receipt.moved == lines.sum(line => pull_counts.cars_counted(line, key))
     and receipt.fee.units == quote.rate.units * min(quote.moved, receipt.moved)
+}
+
+spec fn names_record(db: State, key: RequestKey, record_id: Text) -> Bool {
+  db.request(key)?.status is some(:done(receipt)) and receipt.record_id == record_id
 }
 
 // Finds the pull's work, and refuses if it's over.

@@ -52,7 +52,14 @@ pub data SetAside { track: TrackName, cars: List<StoredCar>, stretches: Map<Requ
 
 pub data Stretch { from: Size, to: Size }
 
+pub spec fn SetAside.listed_for(self, key: RequestKey) -> [StoredCar] {
+  Stretch { from, to } = @stretches.get(key) else return []
+  if from <= to <= @cars.size { @cars[from..to] } else { [] }
+}
+
 pub fn SetAside.cars_for(self, key: RequestKey) -> [StoredCar] {
+  claim identical(result, @listed_for(key))
+
   Stretch { from, to } = @stretches.get(key) else return []
   @cars[from..to]
 }

@@ -6,10 +6,9 @@ import server/private_rows { Private }
 import /share/cars { Car }
 import ./access
 import ./logbook
-import ./pull_sheet
 import ./records
 import ./requests { ShownRequest, wrong_step }
-import ./state { Receipt, Request, State, StoredCar, Track, Work }
+import ./state { Receipt, Request, RequestKey, State, StoredCar, Track, Work }
 import ./switch_list { TrackWork }
 import ./tracks
 
@@ -120,14 +119,66 @@ export mutation stop(staff: Staff, edit db: State, attempt: Attempt) {
 
 // Takes the fetched cars off their tracks, and charges the customer.
 export mutation finish(staff: Staff, edit db: State, edit tx: Tx, attempt: Attempt) {
+  spec was = old db
+  spec own_key = (attempt.customer_id, attempt.number)
+
+  // Just this request is charged, and just its cars leave.
+  claim if succeeds {
+    was.request(own_key) is some(asked)
+      and asked.status is :working(held)
+      and is_charged(was, db, own_key, held, tx.now)
+      and db.are_clear(held.track_ids, asked.terms.quote.cars)
+      and every id: Text {
+        is_cleared(
+          was.tracks.row(id),
+          db.tracks.row(id),
+          held.track_ids.has(id),
+          asked.terms.quote.cars,
+        )
+      }
+  }
+
+  claim if succeeds { db.requests.differs_only_at(was.requests, own_key) }
+  claim if succeeds { logbook.only_grows(was, db) and records.only_grow(was, db) }
+
+  // Its list has the cars that were in the way on the tracks as the crew found them, and has as
+  // many lines as its receipt has cars moved.
+  claim if succeeds {
+    was.request(own_key)?.status is some(:working(held))
+      and records.record_for(db, own_key) is some(saved)
+      and records.is_record_alone(was, own_key, held.track_ids, saved)
+      and records.has_its_count(db, own_key, saved)
+  }
+
   (request, crew) = resume(staff, db, attempt)
+  prove identical(was.request(own_key), some(request)) and request.status == :working(crew)
   quote = request.terms.quote
   moved = switch_list.set_aside_on(staff, db, crew.track_ids, quote.cars)
-  lines = pull_sheet.lines_on(staff, db, [(attempt.customer_id, attempt.number)], crew.track_ids)
-  record_id = records.write(edit db, edit tx, crew.track_ids, lines)
+  record = records.for_request(staff, db, (attempt.customer_id, attempt.number), crew.track_ids)
+  spec made = record
   take_out(staff, edit db, edit tx, crew.track_ids, quote.cars)
+  record_id = tx.new_id()
+  db.records.insert(record_id, record)
   receipt = Receipt { at: tx.now, moved, fee: quote.fee_after(moved), record_id }
+  prove receipt.fee.units == quote.rate.units * min(quote.moved, receipt.moved)
+  spec charged = Request { ..request, status: :done(receipt) }
   save(edit db, attempt, Request { ..request, status: :done(receipt) })
+  prove identical(db.request(own_key), some(charged))
+  prove is_charged(was, db, own_key, crew, tx.now)
+  prove identical(records.record_for(db, own_key), some(made))
+}
+
+spec fn is_charged(before: State, after: State, key: RequestKey, crew: Work, now: Moment) -> Bool {
+  asked = before.request(key) else return false
+  request = after.request(key) else return false
+  :done(receipt) = request.status else return false
+  quote = asked.terms.quote
+  identical(request.terms, asked.terms)
+    and after.requests.row(key)?.owner == key.0
+    and receipt.at == now
+    and receipt.pull_id is none
+    and receipt.moved == before.blockers(crew.track_ids, quote.cars)
+    and receipt.fee.units == quote.rate.units * min(quote.moved, receipt.moved)
 }
 
 pub fn take_out(staff: Staff, edit db: State, edit tx: Tx, track_ids: [Text], cars: [Car]) {
