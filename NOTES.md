@@ -109,6 +109,8 @@
   on which it has none.
 - The list has the cars that were really moved, whatever was quoted, and in a pull, those that count
   for that request. Each car and track is as it was recorded on that day.
+- So a customer's list shows which of the spaces in front of their cars were gone by the finish,
+  but not whether those left in their pull or before it.
 - If no car was moved, the list says so. If some were, for a request that was finished before lists
   were kept, it says that they weren't recorded.
 - In a customer's list, a car that was another's on that day is "Someone else's car", even if it's

@@ -4,6 +4,7 @@ A portal for a rail storage yard. Cars stand on dead-end tracks, so one can leav
 
 - **Customers** see their own cars among unnamed spaces, with each one's depth and fee. They pick cars, or ask for any cars of up to three types, and the app names the set that's cheapest as a whole.
 - **Yardmasters** record arrivals and departures in track order. Each request gives them a list of moves to tick off or print, and finishing it charges the customer. They can work several requests as one **pull**, which digs each track only once.
+- A done request lists the **cars that were moved** for it, from its card or its line in Charges. A customer's list has other people's cars as unnamed lines.
 - Both have monthly charges and a log, and every screen follows changes as they happen.
 
 NOTES.md has the rules, and any question that's still open.
@@ -11,7 +12,8 @@ NOTES.md has the rules, and any question that's still open.
 ## Limits
 - An order can pick any number of cars by hand. On top of those, it can ask for 1 to 200 of one type, or for 30 in all of two or three types. It can't give a type twice.
 - For a larger order, the customer keeps the cars named so far and goes on. Those then count as picks and aren't chosen again, so this can cost more.
-- A pull can have any number of requests. With 200 in a yard of 10,000 cars, finishing it takes the server about 0.15 s, and no step stalls the page for much more than half a second. Printing is the exception: 15,000 moves take about five seconds to lay out.
+- A pull can have any number of requests. With 200 in a yard of 10,000 cars, finishing it takes the server 0.2 to 0.3 s, and no step stalls the page for much more than half a second. Printing is the exception: 15,000 moves take about five seconds to lay out.
+- A list of moved cars can be any length, and one of 9,950 opens in about half a second. The records are kept for good, in memory like the log.
 - There's no limit on a customer's requests, and canceled ones are kept for good. The yardmaster chooses who gets in, and can shut out anyone who abuses that.
 
 ## Starting it
@@ -45,6 +47,14 @@ The proofs are about calls that return, and take Stet's libraries on trust, incl
 
 That the fees shown beforehand are the ones that are charged is only tested, and so is the count for working them one by one.
 
+**The cars that were moved:**
+- Finishing a request or a pull saves a record of the crew's tracks, in order, under the names that they have then. For each request it has just the cars that count for it, from the front, and they're as many as its cars moved.
+- Each of those stood in the crew's way and wasn't fetched. If no car is on the track twice, none is listed twice for one customer in a request or a pull.
+- A list is given only for a request that's done. It has as many lines as the record has for that request, and says "not recorded" only if cars were moved and the receipt names no record.
+- A customer's list is given only to a yardmaster, an admin or one of its own people. It names only cars that the record has as that customer's.
+
+That the reply has each line under the right track and in the right order is only tested, and so is which of a customer's own cars are named, and that a yardmaster's list names the right cars.
+
 **Saved data,** for every mutation:
 - Only a yardmaster or an admin changes the tracks, the customers, who works for them or the rate, or works a request or a pull.
 - Only they and a customer's own people make or cancel that customer's requests.
@@ -56,7 +66,7 @@ That the fees shown beforehand are the ones that are charged is only tested, and
 - A pull starts with two or more waiting requests, and none joins or leaves it until it ends. They're then all waiting or all done.
 - For a request that's worked alone, a receipt counts the other cars that stood in front of the request's cars on those tracks, each once. The charge is the quoted rate times that count or the quoted one, whichever is less. Listing the charges by month is only tested.
 - No receipt, in a pull or not, is for more than its quote.
-- A track isn't removed while it holds cars, a customer isn't removed, and the log is never edited.
+- A track isn't removed while it holds cars, a customer isn't removed, and neither the log nor a record of moved cars is ever edited.
 
 A server that refused everything would keep those rules too. That valid arrivals, corrections and work are accepted, and do what was asked, is only tested.
 
@@ -74,6 +84,7 @@ These aren't proved. They're checked at every save, which is refused if one is b
 - A requested car is its customer's, stays in the yard and is in one open request. Once that's finished, the car is nowhere in the yard.
 - A new quote's count of cars in the way agrees with a second count from the tracks, and is at the yard's rate.
 - A pull's receipts agree with a second count from the tracks.
+- Each request that's finished has a new record, whose cars agree with a second look at the tracks. It has as many lines there as its cars moved, and no customer has a car twice.
 - No yardmaster or admin is given a company, or keeps one when they're promoted.
 - The log names each car that comes or goes, with its customer and track. Whether it says departed, fetched or struck out is only tested.
 
@@ -81,18 +92,19 @@ The proofs don't cover rows that another release saved. A new release checks tho
 
 ## What's only tested
 Everything else, including all that the page shows.
-- Generated days are played against a yard that's kept on paper, which tries every choice of cars. They have arrivals, departures, corrections, requests by mark and for one or several types, and their work, alone and in pulls. After each step, the two have to agree on the tracks, the log, and each customer's view, requests and charges.
-- Scenes are played twice, and a customer has to get the same replies in both. They differ in another's car, which arrives, is corrected, is struck out or was put down to them by mistake and asked for, or in another's request, which waits or is worked, finished or canceled on a shared track, or is in their pull. These don't try the password reset, and for some yardmasters' routes it's only tested that a customer is refused.
+- Generated days are played against a yard that's kept on paper, which tries every choice of cars. They have arrivals, departures, corrections, requests by mark and for one or several types, and their work, alone and in pulls. After each step, the two have to agree on the tracks, the log, and each customer's view, requests, charges and lists of moved cars.
+- Scenes are played twice, and a customer has to get the same replies in both. They differ in another's car, which arrives, is moved aside, is corrected, is struck out or was put down to them by mistake and asked for, or in another's request, which waits or is worked, finished or canceled on a shared track, or is in their pull. These don't try the password reset, and for some yardmasters' routes it's only tested that a customer is refused.
 - Generated runs of the arrival form have to record each mark that's entered, in order, even on a slow connection.
 - Each rule about saved data is broken on purpose, to see that it refuses.
-- Other tests try stale screens, races, lost replies, crashes and a yard of 10,000 cars, with a pull of 200 requests. The page's speed at that size was measured by hand.
+- The server is started on src/upgrade.journal, which the last build without lists of moved cars saved, with work done and under way.
+- Other tests try stale screens, races, lost replies, crashes and a yard of 10,000 cars, with a pull of 200 requests, for 4 customers and for 200. The page's speed at that size was measured by hand.
 
 ## Finding your way
 - share/ has the calculations, which the page and the server both run. Start at quotes.stet.
-- src/ is the server. state.stet has the data and its rules, access.stet says who may see what, privacy.stet proves that a view keeps secrets, and moves.stet makes the list of moves. pulls.stet works several requests together, and pull_counts.stet says who pays for what.
+- src/ is the server. state.stet has the data and its rules, access.stet says who may see what, privacy.stet proves that a view keeps secrets, and moves.stet makes the list of moves. pulls.stet works several requests together, and pull_counts.stet says who pays for what. records.stet records the cars that were moved, and moved_cars.stet lists them.
 - site/ is the page, which starts in site/src/app.stet.
 
-The page uses Stet's look, data tables, dialogs, toasts, tooltips and MultiSelect. It leaves out extra/sortable, since cars mustn't be reordered, and an arrival's order is the order of typing. It leaves out extra/zoomable too, since the yard's drawing has to keep the tracks' names in view as it scrolls.
+The page uses Stet's look, data tables, dialogs, toasts, tooltips and MultiSelect. It leaves out extra/sortable, since cars mustn't be reordered, and an arrival's order is the order of typing. It leaves out extra/zoomable too, since the yard's drawing has to keep the tracks' names in view as it scrolls. A list of moved cars is a plain numbered list and not a data table, since it has one column and its order is the record.
 
 ## Putting it online
 Stet's pages are experimental, and `stet doc KNOWN.pages` lists their known bugs.
@@ -100,7 +112,7 @@ Stet's pages are experimental, and `stet doc KNOWN.pages` lists their known bugs
 For a hosting service, run `stet release --verify --target x86_64-linux-gnu` and then `stet deploy docker`, which adds a Dockerfile and out/backup. Ship everything in out/, and give it these settings. `stet doc DEPLOY BACKUPS` has the rest.
 - HOST=0.0.0.0 serves other machines, and PORT is 8080 by default. HOSTS lists the names that people call it by, separated by commas, such as notes.example.com or a router's nas.lan or nas.fritz.box. The server refuses any other, apart from an address or a local name such as localhost.
 - STET_BEHIND_PROXY=https says that a proxy in front of it handles TLS. With no proxy, as on a local network, set it to `none`. Passwords and cookies then travel unencrypted.
-- DATA is the folder that it saves in, which has to be on a disk that lasts. After the first start, set DATA_THERE=1, so that it won't start empty if that disk is missing. Back it up with `out/backup --from FOLDER --to NEW_FOLDER`, and never with cp. Take a backup before each upgrade, since a release from before pulls may not start on this one's data.
+- DATA is the folder that it saves in, which has to be on a disk that lasts. After the first start, set DATA_THERE=1, so that it won't start empty if that disk is missing. Back it up with `out/backup --from FOLDER --to NEW_FOLDER`, and never with cp. Take a backup before each upgrade, since a release from before lists of moved cars won't start on this one's data.
 - ADMIN_EMAIL and ADMIN_PASSWORD add an admin. Use an address that's yours, since its mail can reset the password. If no admin can sign in, a new address adds another. Admins give roles, and can demote or disable each other.
 - TZ is the yard's time zone, such as America/Chicago. It decides which day and month a charge or a log entry falls in.
 - SMTP is the mail relay's HOST:PORT, and SMTP_LOGIN is user:password@HOST if it needs a login. MAIL_FROM is the sender's address, and SITE_URL is where a mail's links lead.
