@@ -37,6 +37,7 @@ export query of_customer(user: User, db: State, customer_id: Text, number: Int) 
   viewer = access.viewer(db, user, customer_id)
   receipt = receipt_of(access.request(db, viewer, number))
   id = receipt.record_id else return without_record(receipt)
+  prove identical(records.record_for(db, (customer_id, number)), db.records.row(id))
   standing = portal.marks_of(db, viewer)
   :recorded(
     listed(db, id, (customer_id, number), stored => own_line(db, viewer, standing, id, stored))
@@ -79,6 +80,9 @@ fn listed(
   key: RequestKey,
   line_for: fn(StoredCar) -> Line,
 ) -> List<TrackLines> {
+  claim db.records.row(id) is some(saved)
+    and result.sum(it => it.lines.size) == records.line_count(saved, key)
+
   record = db.records.get(id) else panic("the rules keep a receipt's record")
   record
     .map(moved => TrackLines { track: moved.track, lines: moved.cars_for(key).map(line_for) })
