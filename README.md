@@ -7,7 +7,7 @@ A portal for a rail storage yard. Cars stand on dead-end tracks, so one can leav
 - A done request lists the **cars that were moved** for it, from its card or its line in Charges. A customer's list has other people's cars as unnamed lines.
 - Both have monthly charges and a log, and every screen follows changes as they happen.
 
-NOTES.md has the rules, and any question that's still open.
+NOTES.md has the rules, and any question that's still open. REVIEWS.md has the known bugs.
 
 ## Limits
 - An order can pick any number of cars by hand. On top of those, it can ask for 1 to 200 of one type, or for 30 in all of two or three types. It can't give a type twice.
@@ -28,7 +28,7 @@ Open http://127.0.0.1:8081 and sign in as that admin. Add a track and a customer
     stet accept             # records the saved types, after they change
 
 ## What's proved
-The proofs are about calls that return, and take Stet's libraries on trust, including the store and its indexes. None is about the page.
+The proofs are about calls that return, and take Stet's libraries on trust, including the store and its indexes. None is about the page, or about signing in and giving out roles.
 
 **Quotes,** for every yard and order:
 - A quote counts each car that's in the way once, and never counts one that's being fetched.
@@ -36,36 +36,36 @@ The proofs are about calls that return, and take Stet's libraries on trust, incl
 - No other choice of the customer's available cars that fills the order would move fewer, given the cars that they picked. Which one wins a tie is only tested.
 - The same types in another order get the same cars and fee.
 - An order gets a quote unless it's empty, gives a type twice, is past the limits or asks for cars that aren't available. The reason that's given is only tested, and so is that the server then accepts the request.
-- A request is saved with the quote that the customer agreed to, and that's the cheapest for the tracks as they stand.
+- A request is saved with the quote that the customer agreed to, and that's the cheapest for the tracks as they stand. That the quote looks at each track only once is only tested.
 
 **The list of moves.** On each of a request's or a pull's tracks, a crew can make every move. That takes out just its cars, sets no car aside twice, and leaves the rest in their original order. Ticking a move never unticks another, and an untick goes through only if the person saw the ticks as they're saved. Putting the list and its ticks on the crew's sheet, and the order of its tracks, are only tested.
 
 **A pull's fees:**
 - Finishing a pull gives each of its requests a count, from the tracks as the crew found them. A car that stays counts for each customer's oldest request with a car behind it. The charge is the quoted rate times that count or the quoted one, whichever is less.
 - By that rule, only a car that's set aside counts, and never twice for one customer.
-- No request costs more than if it were worked alone, whichever of the others had gone before it.
+- No request costs more than if the same requests were worked one by one, in any order, with no other car coming or going meanwhile.
 
-That the fees shown beforehand are the ones that are charged is only tested, and so is the count for working them one by one.
+That the fees shown beforehand are the ones that are charged is only tested, and so is the figure "If worked one by one".
 
 **The cars that were moved:**
-- Finishing a request or a pull saves a record of the crew's tracks, in order, under the names that they have then. For each request it has just the cars that count for it, from the front, and they're as many as its cars moved.
-- Each of those stood in the crew's way and wasn't fetched. If no car is on the track twice, none is listed twice for one customer in a request or a pull.
-- A list is given only for a request that's done. It has as many lines as the record has for that request, and says "not recorded" only if cars were moved and the receipt names no record.
-- A customer's list is given only to a yardmaster, an admin or one of its own people. It names only cars that the record has as that customer's.
+- Finishing a request or a pull saves a record of the cars that count for each request, as many as its cars moved. They go by track and from the front, under the name that the track has then.
+- Each of those stood in the crew's way and wasn't fetched. None is recorded twice for one customer in a request or a pull, given that no mark is in the yard twice.
+- Only a done request has a list, with as many lines as were recorded for it. It says that the cars weren't recorded only if some were moved and there's no record.
+- A customer's list is given only to a yardmaster, an admin or one of its own people. It names only cars that were put down to that customer on the day, rightly or not.
 
-That the reply has each line under the right track and in the right order is only tested, and so is which of a customer's own cars are named, and that a yardmaster's list names the right cars.
+The rest of showing a list is only tested: that it opens at all, and that each line has the right car, under the right track and in the right order.
 
-**Saved data,** for every mutation:
+**Saved data,** for every change that the server makes:
 - Only a yardmaster or an admin changes the tracks, the customers, who works for them or the rate, or works a request or a pull.
 - Only they and a customer's own people make or cancel that customer's requests.
 - A request's cars and price never change, it can't be canceled while it's being worked, and once it has ended it stays as it is.
-- A request is saved with the user who made it and the time, and likewise when it's canceled. A receipt has the time at which its request was finished. Showing those names and times is only tested.
-- Cars come and go at the front of a track, or one car's record is replaced where it stands.
+- A request is saved with the user who made it and the time, and likewise when it's canceled. A charge has the time at which its request was finished. Showing those names and times is only tested.
+- On a track that no crew is working, cars come and go only at the front, or one car is corrected where it stands.
 - A crew takes the tracks that its request's or its pull's cars are on, and no others, and holds them until it stops or finishes.
 - A worked track stays as it is until the request or the pull is finished. It then loses just the cars that those asked for, and the rest keep their order.
 - A pull starts with two or more waiting requests, and none joins or leaves it until it ends. They're then all waiting or all done.
-- For a request that's worked alone, a receipt counts the other cars that stood in front of the request's cars on those tracks, each once. The charge is the quoted rate times that count or the quoted one, whichever is less. Listing the charges by month is only tested.
-- No receipt, in a pull or not, is for more than its quote.
+- A request that's worked alone counts each other car that stood in front of its cars, once. The charge is the quoted rate times that count or the quoted one, whichever is less. Listing the charges by month is only tested.
+- No charge, in a pull or not, is for more than its quote.
 - A track isn't removed while it holds cars, a customer isn't removed, and neither the log nor a record of moved cars is ever edited.
 
 A server that refused everything would keep those rules too. That valid arrivals, corrections and work are accepted, and do what was asked, is only tested.
@@ -75,7 +75,11 @@ A server that refused everything would keep those rules too. That valid arrivals
 - It has the tracks that the customer has a car on, with each of their cars in its place, and a space for every other car.
 - Giving another's car a different mark, type or owner changes none of the tracks in that view, nor a refusal of it.
 
-Those leave out the order of the view's tracks, that none is listed twice, and how long a reply takes. That no other reply gives a secret away is only tested, and that includes which cars a customer's log and canceled requests name, and that they learn nothing of the others in a pull. The compiler checks that only src/access.stet and the rules can look inside a customer's rows, but that doesn't cover the indexes, which hold copies of marks and customers' names.
+Those leave out the order of the view's tracks, that none is listed twice, and how long a reply takes. It's only tested that a customer's requests, charges and log are kept from other customers, that they learn nothing of the others in a pull, and that no other reply gives a secret away.
+
+Hiding a car that was put down to a customer by mistake isn't proved, and has a known bug. If a car of their own later arrives with the same mark, their log, canceled requests and lists of moved cars show the mistaken car again, with its type. REVIEWS.md has the steps.
+
+The compiler checks that only src/access.stet and the rules can look inside a customer's rows, but that doesn't cover the indexes, which hold copies of marks and customers' names.
 
 ## What's checked as it runs
 These aren't proved. They're checked at every save, which is refused if one is broken:
@@ -83,7 +87,7 @@ These aren't proved. They're checked at every save, which is refused if one is b
 - No track is over its capacity or has two crews, and each car's customer exists.
 - A requested car is its customer's, stays in the yard and is in one open request. Once that's finished, the car is nowhere in the yard.
 - A new quote's count of cars in the way agrees with a second count from the tracks, and is at the yard's rate.
-- A pull's receipts agree with a second count from the tracks.
+- A pull's charges agree with a second count from the tracks.
 - Each request that's finished has a new record, whose cars agree with a second look at the tracks. It has as many lines there as its cars moved, and no customer has a car twice.
 - No yardmaster or admin is given a company, or keeps one when they're promoted.
 - The log names each car that comes or goes, with its customer and track. Whether it says departed, fetched or struck out is only tested.
