@@ -42,3 +42,55 @@ All of it was on the built server, and the page was in Chromium.
 - **Stale screens:** a departure, a striking out, a correction, a quote, a cancel, a finish and a pull's choice, each changed by someone else meanwhile. A reload while ordering, and a list opened offline.
 - **Odd input:** names, fees, months, page cursors, request numbers, and marks pasted with tabs or line breaks.
 - **Size:** a pull of 9,950 requests, which finished in 1.7 s, an order of 1,000 cars, and printouts of long lists, which had every line. "How many" came into view with eight types at 1280 by 800.
+
+## 2027-01-09, a second look, at 1bd518c
+
+Three more bugs were found. The code hasn't changed since the review above, so its two still stand.
+
+### Bugs, worst first
+
+**1. Putting in a missed comma records an arrival in the wrong order.**
+
+1. On a track's screen, type `EE 1, EE 2 EE 3, EE 4` in "Reporting marks", and press "Record arrival". It's refused, since "EE 2 EE 3" isn't a mark.
+2. Click that entry to mend it, type a comma after `EE 2`, and press "Record arrival" again.
+
+*The right answer:* from the open end, EE 4, EE 3, EE 2, EE 1. That's the order in which they were written, and the form says "The last one ends up in front".
+
+*What it did:* it recorded EE 3, EE 4, EE 2, EE 1, with no warning. The only sign is that EE 3 jumps to the end of the field. Two cars then have the wrong depth, which fees and lists of moves go by. Retyping the entry as `EE 2, EE 3`, or pasting that over it, does the same.
+
+**2. A long link in one customer's note cuts another's note off a pull's printed sheet.**
+
+1. Grain's request has the note `Waybill: https://portal.example.com/waybills/view?token=`, followed by `7f3c9a1e5b2d4c6f` twelve times. That's within the 300 characters.
+2. Oil's has "Please have this car on the interchange track by 6 am on Tuesday, and call dispatch before the crew goes out. It is loaded and its top valve is leaking, so do not couple it at speed."
+3. Start the two as a pull, and print it on Letter paper.
+
+*The right answer:* the crew's sheet has Oil's whole note, and each request's cars and fee, as it does when Grain's note is plain words.
+
+*What it did:* Oil's note runs off the paper after "so do not couple", and the four columns of cars and fees are missing. The moves are all there. In the queue, at 1280 wide, the link also runs across "Open request".
+
+**3. Two customers, or two tracks, can have names that differ only in a space.**
+
+With a customer called `Prairie Grain`, add another, and paste that name with a no-break space (U+00A0), as text from a mail or a web page may have. With a `Track 1`, add a track by that name with a no-break space or a tab.
+
+*The right answer:* each is refused, as `Prairie  grain` is. NOTES.md says that two tracks, or two customers, can't have names that differ only in capitals or spaces.
+
+*What it did:* it took them all. Customers listed "Prairie Grain" twice, and the yard had "Track 1" three times. A car that was put down to the second Prairie Grain was hidden from the first one's people, and a customer can't be removed.
+
+**The first review's bug 1 needs no later arrival.** Grain's real GR 8 is already in the yard, mistyped as GR 88. Once the mistaken tank car has been corrected to Oil's, correcting GR 88 to GR 8 also turns "Recorded by mistake" in Grain's list back into GR 8, a tank car.
+
+### For the owner to decide
+Each was seen, and could hurt someone.
+
+- **A charge for a car that was never there stands.** GR 50 is recorded by mistake in front of OIL 1, and Oil pays $75 to have it moved. GR 50 is then struck out. Oil's charge stays, its list still has "Someone else's car", and nothing tells Oil or the yardmaster that the bill is wrong.
+- **A car can't be corrected once it has left.** Oil's tank car OIL 7 is put down to Grain, and departs before anyone notices. Grain's log names it and its type for good, and Oil's has nothing.
+- **The yard's search doesn't say where a car is.** It says "1 car found" for one that's far down a long track, but every car in view is faded, and it neither names the track nor scrolls there. `boxcars` finds none.
+- **An invitation that can't be delivered fails quietly.** The invitation is accepted, and when the relay then refuses the address, that's written only to the server's log.
+
+### What was tried
+All of it was on the built server, and the page was in Chromium. Fees weren't checked against a model again.
+
+- **A bad connection:** slow and lost replies to a request, slow ticks and one made offline, and a departure or a striking out that's confirmed while one's own last change is still being saved. Nothing was saved twice, and no wrong car left.
+- **Forms:** mending marks before they're recorded, swapping two cars' marks, Back, reloads and signing out with typing in hand, and fees typed in German and French browsers.
+- **Screens:** sorting, paging and filtering with odd names, a phone's width, printing in dark mode, and a reader a day behind the yard's clock. Scrolling showed all 60 requests and 884 moves of a pull. With 9,900 cars of one customer, choosing a type took under half a second.
+- **Accounts and mail:** a demotion with the yard open, a yardmaster inviting or withdrawing an admin, a changed password, and a restart with invitations unsent and the relay down. An invited person signed in and asked for a car over plain HTTP.
+- **Saved data:** an upgrade straight from 4eb8331, the first finished build, with work under way, which kept its requests, fees and log. A second server on the same folder was refused, and so was a journal that was emptied or altered. One that was cut short was refused after a clean stop, and after a kill it started with a warning.
