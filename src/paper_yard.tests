@@ -27,14 +27,17 @@ type OneOfThree = Int where 0 <= it <= 2
 type Few = Int where 1 <= it <= 3
 type Action = start | stop | finish | cancel
 
-// A corrected car keeps its mark, gets a new one, or is given that of some car in the yard.
-type Marking = same | fresh | like(car: u8)
+// A corrected car keeps its mark, gets a new one, or is given that of some car in the yard, or of
+// one that's gone.
+type Marking = same | fresh | like(car: u8) | former(car: u8)
 
 // The bits of `cars` choose from the customer's cars. `also` chooses from anyone's, `place` from a
 // track's, and `which` chooses a request. `counts` are for the types in turn, from `first`. The
-// bits of `open` choose from the open requests, and `extra` adds any request to those.
+// bits of `open` choose from the open requests, and `extra` adds any request to those. `again`
+// chooses the mark of a car that's gone, and it arrives for the same customer.
 type Step =
   | arrive(track: OneOfThree, firm: OneOfTwo, kind: OneOfThree)
+  | come_back(track: OneOfThree, again: u8, kind: OneOfThree)
   | depart(track: OneOfThree)
   | strike_out(track: OneOfThree)
   | correct(track: OneOfThree, place: u8, marking: Marking, firm: OneOfTwo, kind: OneOfThree)
@@ -52,7 +55,8 @@ const firm_names: List<Text> = ["Grain", "Oil"]
 const track_names: List<Text> = ["Track 2", "Track 9", "Track 10"]
 const kinds: List<Kind> = [:boxcar, :tank_car, :gondola]
 
-data PaperCar { mark: Text, kind: Kind, firm: Int }
+// `stay` tells cars apart, even those that have one mark. Only a correction of its type keeps it.
+data PaperCar { mark: Text, kind: Kind, firm: Int, stay: Int }
 
 fn PaperCar.shown(self) -> Car { Car { mark: @mark, kind: @kind } }
 
@@ -61,18 +65,16 @@ type Stage = waiting | working | done(moved: Int, dollars: Int) | canceled
 // A car that a crew set aside, and the track that it was on.
 data PaperMove { track: Int, car: PaperCar }
 
-// `logged` is how many lines the log had when it was made, and `logged_when_done` when it was done.
 // `pull` is the one that it's in, or was done in.
 data PaperRequest {
   firm: Int,
   number: Int,
   quote: Quote,
   rate: Int,
-  logged: Int,
+  cars: List<PaperCar>,
   stage: Stage = :waiting,
   pull: Text? = none,
   moves: List<PaperMove> = [],
-  logged_when_done: Int = 0,
 }
 
 fn PaperRequest.marks(self) -> List<Text> { @quote.cars.map(car => copy car.mark) }
@@ -87,10 +89,12 @@ type Paper {
   tracks: List<List<PaperCar>> = [[], [], []],
   requests: List<PaperRequest> = [],
   pulls: List<Text> = [],  // every one that was ever started
-  log: List<PaperLine> = [],
+  log: List<(PaperLine, PaperCar)> = [],
+  mistakes: Set<Int> = Set(),  // The stays that their customers are never shown again.
   rate: Int = 75,
   owed: List<Int> = [0, 0],
   marks_used: Int = 0,
+  stays: Int = 0,
 }
 
 type Real { boss: TestClient, firms: List<Firm>, tracks: List<Text> }
@@ -114,6 +118,18 @@ fn Paper.new_mark(edit self) -> Text {
   "CAR {@marks_used}"
 }
 
+fn Paper.new_stay(edit self) -> Int {
+  @stays += 1
+  @stays
+}
+
+// Some car whose mark is no longer in the yard.
+fn Paper.former_car(self, which: u8) -> PaperCar? {
+  standing = @tracks.flatten().map(car => copy car.mark)
+  gone = @log.map(it => copy it.1).filter(car => not standing.has(car.mark))
+  if gone.is_empty() { none } else { copy gone[Int(which) % gone.size] }
+}
+
 // The mark of some car in the yard, whoever's it is.
 fn Paper.some_mark(self, which: u8) -> Text? {
   standing = @tracks.flatten()
@@ -125,13 +141,15 @@ fn Paper.pick(self, also: u8?) -> List<Text> {
 }
 
 fn Paper.note(edit self, event: Str, car: PaperCar, track: Int) {
-  @log.push(PaperLine {
+  line = PaperLine {
     event,
     mark: car.mark,
     kind: car.kind.label,
     track: track_names[track],
     customer: firm_names[car.firm],
-  })
+  }
+
+  @log.push((line, copy car))
 }
 
 // Takes cars off each track until none of these is left on it, and puts the others back. Returns
@@ -241,14 +259,14 @@ fn goes_through(is_allowed: Bool, call: fn() fails calls.CallError) -> Bool {
   true
 }
 
-fn Paper.arrive(edit self, real: Real, track: Int, firm: Int, kind: Kind) {
-  mark = @new_mark()
+fn Paper.arrive(edit self, real: Real, track: Int, firm: Int, kind: Kind, mark: Text) {
   has_room = @tracks[track].size < capacity and not @is_worked(track)
   if goes_through(
     has_room,
     () => bring_in(real.boss, real.tracks[track], real.firms[firm].id, kind, [copy mark]),
   ) {
-    @tracks[track].insert(0, PaperCar { mark, kind, firm })
+    stay = @new_stay()
+    @tracks[track].insert(0, PaperCar { mark, kind, firm, stay })
     @note("Arrived", copy @tracks[track][0], track)
   }
 }
@@ -266,6 +284,7 @@ fn Paper.remove_front(edit self, real: Real, track: Int, was_there: Bool) {
   if goes_through(is_free, () => real.boss.send(call)) {
     car = @tracks[track].remove(0)
     @note(if was_there { "Departed" } else { "Struck out" }, car, track)
+    if not was_there { @mistakes.add(car.stay) }
   }
 }
 
@@ -277,9 +296,14 @@ fn Paper.correct(edit self, real: Real, track: Int, at: Int, right: PaperCar) {
   call = Server.corrections.correct(real.tracks[track], wrong.mark, change)
   if goes_through(right == wrong or (is_free and not is_taken), () => { _ = real.boss.send(call) })
       and right != wrong {
-    @note("Struck out", wrong, track)
-    @note("Entered as a correction", right, track)
     @tracks[track][at] = right
+    if right.mark != wrong.mark or right.firm != wrong.firm {
+      @mistakes.add(wrong.stay)
+      @tracks[track][at].stay = @new_stay()
+    }
+
+    @note("Struck out", wrong, track)
+    @note("Entered as a correction", copy @tracks[track][at], track)
   }
 }
 
@@ -292,8 +316,9 @@ fn Real.details(self, car: PaperCar) -> CarDetails {
 fn Paper.ask(edit self, real: Real, firm: Int, order: Order) {
   free = @free_cars(firm)
   marks = @cheapest(firm, order)
+  cars = @tracks.flatten().filter(car => marks.has(car.mark))
   quote = Quote {
-    cars: @tracks.flatten().filter(car => marks.has(car.mark)).map(car => car.shown()),
+    cars: cars.map(car => car.shown()),
     moved: @in_the_way(marks),
     rate: in_dollars(@rate),
   }
@@ -307,7 +332,7 @@ fn Paper.ask(edit self, real: Real, firm: Int, order: Order) {
     given = real.firms[firm].clerk.send(placing)
     expect given == number
   }) {
-    @requests.push(PaperRequest { firm, number, quote, rate: @rate, logged: @log.size })
+    @requests.push(PaperRequest { firm, number, quote, rate: @rate, cars })
   }
 }
 
@@ -343,7 +368,6 @@ fn Paper.charge(edit self, at: Int, moves: List<PaperMove>) {
   @owed[@requests[at].firm] += dollars
   @requests[at].stage = :done(moves.size, dollars)
   @requests[at].moves = moves
-  @requests[at].logged_when_done = @log.size
 }
 
 fn Paper.start_pull(edit self, real: Real, chosen: [Int]) {
@@ -422,7 +446,10 @@ fn Paper.open_requests(self) -> List<Int> {
 
 fn Paper.apply(edit self, real: Real, step: Step) {
   match step {
-    :arrive(track, firm, kind) => @arrive(real, track, firm, kinds[kind])
+    :arrive(track, firm, kind) => @arrive(real, track, firm, kinds[kind], @new_mark())
+    :come_back(track, again, kind) => if @former_car(again) is some(car) {
+      @arrive(real, track, car.firm, kinds[kind], car.mark)
+    }
     :depart(track) => @remove_front(real, track, was_there: true)
     :strike_out(track) => @remove_front(real, track, was_there: false)
     :correct(track, place, marking, firm, kind) => if not @tracks[track].is_empty() {
@@ -431,9 +458,15 @@ fn Paper.apply(edit self, real: Real, step: Step) {
         :same => copy @tracks[track][at].mark
         :fresh => @new_mark()
         :like(which) => @some_mark(which) else panic("this track has a car")
+        :former(which) => @former_car(which)?.mark else @new_mark()
       }
 
-      @correct(real, track, at, PaperCar { mark, kind: kinds[kind], firm })
+      @correct(real, track, at, PaperCar {
+        mark,
+        kind: kinds[kind],
+        firm,
+        stay: @tracks[track][at].stay,
+      })
     }
     :ask(firm, bits) => {
       var picks = List<Text>()
@@ -486,15 +519,15 @@ fn Paper.compare(self, real: Real) {
   expect real.boss.send(Server.yard.all_tracks()).map(
     track => (
       track.is_worked,
-      track.cars.map(car => PaperCar {
+      track.cars.map(car => CarDetails {
         mark: car.mark,
         kind: car.kind,
-        firm: real.firms.find_where(firm => firm.id == car.customer_id) else -1,
+        customer_id: car.customer_id,
       }),
     )
-  ) == [0, 1, 2].map(track => (@is_worked(track), copy @tracks[track]))
+  ) == [0, 1, 2].map(track => (@is_worked(track), @tracks[track].map(car => real.details(car))))
 
-  expect lines_of(real.boss.send(Server.logbook.of_yard(none))) == @log
+  expect lines_of(real.boss.send(Server.logbook.of_yard(none))) == @log.map(it => copy it.0)
 
   for at, firm in real.firms {
     expect lines_of(firm.clerk.send(Server.logbook.of_customer(firm.id, none))) == @log_of(at)
@@ -524,11 +557,7 @@ fn moved_lines(moved: MovedCars) -> List<(Text, Line)> {
 
 fn Paper.line_shown(self, request: PaperRequest, car: PaperCar) -> Line {
   if car.firm != request.firm { return :space }
-  if @may_name(car.firm, car.mark, request.logged_when_done) {
-    :named(car.shown())
-  } else {
-    :mistake
-  }
+  if @mistakes.has(car.stay) { :mistake } else { :named(car.shown()) }
 }
 
 fn lines_of(page: logbook.LogPage) -> List<PaperLine> {
@@ -541,27 +570,19 @@ fn lines_of(page: logbook.LogPage) -> List<PaperLine> {
   })
 }
 
-// A customer is told only about cars that are theirs today, or that went on to leave as theirs.
-// `since` is a line of the log.
-fn Paper.may_name(self, firm: Int, mark: Str, since: Int) -> Bool {
-  @tracks.flatten().any(car => car.firm == firm and car.mark == mark) or @log[since..].any(line => {
-    line.customer == firm_names[firm] and line.mark == mark and line.event is "Departed" | "Fetched"
-  })
-}
-
 fn Paper.log_of(self, firm: Int) -> List<PaperLine> {
   var lines = List<PaperLine>()
-  for at, line in @log {
-    if line.customer != firm_names[firm] { continue }
+  for (line, car) in @log {
+    if car.firm != firm { continue }
     unnamed = PaperLine { ..line, mark: "Recorded by mistake", kind: "" }
-    lines.push(if @may_name(firm, line.mark, at) { line } else { unnamed })
+    lines.push(if @mistakes.has(car.stay) { unnamed } else { copy line })
   }
 
   lines
 }
 
 fn Paper.quote_shown(self, request: PaperRequest) -> Quote {
-  cars = request.quote.cars.filter(car => @may_name(request.firm, car.mark, request.logged))
+  cars = request.cars.filter(car => not @mistakes.has(car.stay)).map(car => car.shown())
   Quote { ..request.quote, cars }
 }
 
@@ -611,18 +632,25 @@ fn stage_of(progress: requests.Progress) -> Stage {
   }
 }
 
+fn empty_yard() -> Real {
+  boss = signed_in("admin")
+  firms: List<Firm> = [add_firm(boss, firm_names[0], "ann"), add_firm(boss, firm_names[1], "bo")]
+
+  // The last track is added first, so that only their names can put them in order.
+  track_ids = track_names.reversed().map(name => add_track(boss, name, capacity)).reversed()
+  Real { tracks: track_ids, firms, boss }
+}
+
 test "the server agrees with a yard that's kept on paper" (steps: [Step; 66], last_pull: [u8; 6]?)
     with scenarios {
   set_time_limit(2m)
   play(() => {
-    boss = signed_in("admin")
-    firms: List<Firm> = [add_firm(boss, firm_names[0], "ann"), add_firm(boss, firm_names[1], "bo")]
-
-    // The last track is added first, so that only their names can put them in order.
-    track_ids = track_names.reversed().map(name => add_track(boss, name, capacity)).reversed()
-    real = Real { tracks: track_ids, firms, boss }
+    real = empty_yard()
     var paper = Paper {}
-    for i in 0..15 { paper.arrive(real, i % 3, i / 2 % 2, kinds[i % 5 / 2]) }
+    for i in 0..15 {
+      paper.arrive(real, i % 3, i / 2 % 2, kinds[i % 5 / 2], paper.new_mark())
+    }
+
     for step in steps {
       paper.apply(real, step)
       paper.compare(real)
@@ -642,5 +670,48 @@ test "the server agrees with a yard that's kept on paper" (steps: [Step; 66], la
     }
 
     paper.compare(real)
+  })
+}
+
+// One track's cars share three marks, so each mark is soon used again. A car is asked for at once,
+// and its request is canceled or done.
+type Mixup =
+  | arrive(mark: OneOfThree, firm: OneOfTwo, kind: OneOfThree)
+  | remove_front(was_there: Bool)
+  | correct(place: u8, mark: OneOfThree?, firm: OneOfTwo?, kind: OneOfThree)
+  | ask(car: u8, is_canceled: Bool)
+
+fn Paper.mix_up(edit self, real: Real, step: Mixup) {
+  match step {
+    :arrive(number, firm, kind) => if not @has_any(0, ["CAR {number}"]) {
+      @arrive(real, 0, firm, kinds[kind], "CAR {number}")
+    }
+    :remove_front(was_there) => @remove_front(real, 0, was_there)
+    :correct(place, number, firm, kind) => if not @tracks[0].is_empty() {
+      at = Int(place) % @tracks[0].size
+      car = copy @tracks[0][at]
+      mark = number.map(it => "CAR {it}") else copy car.mark
+      @correct(real, 0, at, PaperCar { ..car, mark, kind: kinds[kind], firm: firm else car.firm })
+    }
+    :ask(car, is_canceled) => if not @tracks[0].is_empty() {
+      @apply(real, :ask_one(car))
+      actions: List<Action> = if is_canceled { [:cancel] } else { [:start, :finish] }
+      for action in actions { @act(real, @requests.size - 1, action) }
+    }
+  }
+}
+
+test "a mistaken car is hidden for good, and no other is, however its mark is used again" (
+  steps: [Mixup; 40],
+) with scenarios {
+  set_time_limit(2m)
+  play(() => {
+    real = empty_yard()
+    var paper = Paper {}
+    for i in 0..3 { paper.arrive(real, 0, 0, kinds[i], "CAR {i}") }
+    for step in steps {
+      paper.mix_up(real, step)
+      paper.compare(real)
+    }
   })
 }
