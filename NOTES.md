@@ -61,6 +61,8 @@
 **Customers**
 - I see other people's cars only as unnamed spaces: no mark, no type and no owner. That goes for my
   log, my old requests and their lists of moved cars too.
+- Once a line reads "Recorded by mistake" to me, nothing that happens later shows me that car's mark
+  or type in it.
 - I never see anyone else's requests, even when we share a pull. Beyond my own fee and the spaces
   that are gone, I learn nothing of them, not even how many there were.
 - Only my own people and the yardmasters can ask for my cars, or see or cancel my requests.
@@ -137,9 +139,11 @@
   none after a change of role.
 - A customer sees only the tracks that its cars are on, but all the spaces on them, including those
   behind its cars. It also sees the name of the yardmaster who recorded each of its cars.
-- A customer's log and requests name a car only if it's theirs now, or went on to leave as theirs.
-  Any other is "Recorded by mistake", even one of their own that was struck out in error, or sold by
-  a correction. A request shows those after its named cars.
+- Once a car is struck out, or corrected to another mark or customer, what its customer was shown of
+  it until then reads "Recorded by mistake" for good, even if it's recorded again. That goes for
+  their log, their canceled requests and their lists of moved cars. Correcting only its type hides
+  nothing, and an earlier stay that ended in its leaving is still named. A request shows such cars
+  after its named ones.
 - "Any 1 tank car" would give such a car's type away. So a canceled request leaves out a type and
   its number once the cars that are still named don't make up that number. A note or a reason for
   canceling is shown as it was typed, even if it has the mark in it.

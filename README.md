@@ -14,6 +14,7 @@ NOTES.md has the rules, and any question that's still open. REVIEWS.md has the k
 - For a larger order, the customer keeps the cars named so far and goes on. Those then count as picks and aren't chosen again, so this can cost more.
 - A pull can have any number of requests. With 200 in a yard of 10,000 cars, finishing it takes the server 0.2 to 0.3 s, and no step stalls the page for much more than half a second. Printing is the exception: 15,000 moves take about five seconds to lay out.
 - A list of moved cars can be any length, and one of 9,950 opens in about half a second. The records are kept for good, in memory like the log.
+- Nobody can tell whether a later car with the same mark is the same car. So once a car is struck out, or corrected to another mark or customer, what its customer was shown of it until then reads "Recorded by mistake" for good. That holds even if it was their own and is recorded again, so mending a typo in a mark takes the car's name off a list that they were charged for. The yardmasters' own screens still name it.
 - There's no limit on a customer's requests, and canceled ones are kept for good. The yardmaster chooses who gets in, and can shut out anyone who abuses that.
 
 ## Starting it
@@ -77,7 +78,7 @@ A server that refused everything would keep those rules too. That valid arrivals
 
 Those leave out the order of the view's tracks, that none is listed twice, and how long a reply takes. It's only tested that a customer's requests, charges and log are kept from other customers, that they learn nothing of the others in a pull, and that no other reply gives a secret away.
 
-Hiding a car that was put down to a customer by mistake isn't proved, and has a known bug. If a car of their own later arrives with the same mark, their log, canceled requests and lists of moved cars show the mistaken car again, with its type. REVIEWS.md has the steps.
+Hiding a car that was put down to a customer by mistake is only tested.
 
 The compiler checks that only src/access.stet and the rules can look inside a customer's rows, but that doesn't cover the indexes, which hold copies of marks and customers' names.
 
@@ -96,16 +97,16 @@ The proofs don't cover rows that another release saved. A new release checks tho
 
 ## What's only tested
 Everything else, including all that the page shows.
-- Generated days are played against a yard that's kept on paper, which tries every choice of cars. They have arrivals, departures, corrections, requests by mark and for one or several types, and their work, alone and in pulls. After each step, the two have to agree on the tracks, the log, and each customer's view, requests, charges and lists of moved cars.
+- Generated days are played against a yard that's kept on paper, which tries every choice of cars. They have arrivals, departures, corrections, requests by mark and for one or several types, and their work, alone and in pulls. Marks are used again after their cars have left or been corrected. After each step, the two have to agree on the tracks, the log, and each customer's view, requests, charges and lists of moved cars.
 - Scenes are played twice, and a customer has to get the same replies in both. They differ in another's car, which arrives, is moved aside, is corrected, is struck out or was put down to them by mistake and asked for, or in another's request, which waits or is worked, finished or canceled on a shared track, or is in their pull. These don't try the password reset, and for some yardmasters' routes it's only tested that a customer is refused.
 - Generated runs of the arrival form have to record each mark that's entered, in order, even on a slow connection.
 - Each rule about saved data is broken on purpose, to see that it refuses.
-- The server is started on src/upgrade.journal, which the last build without lists of moved cars saved, with work done and under way.
+- The server is started on src/upgrade.journal, which the last build without lists of moved cars saved, with work done and under way. It's also started on src/upgrade_mistakes.journal, which has a mistaken car whose mark was used again.
 - Other tests try stale screens, races, lost replies, crashes and a yard of 10,000 cars, with a pull of 200 requests, for 4 customers and for 200. The page's speed at that size was measured by hand.
 
 ## Finding your way
 - share/ has the calculations, which the page and the server both run. Start at quotes.stet.
-- src/ is the server. state.stet has the data and its rules, access.stet says who may see what, privacy.stet proves that a view keeps secrets, and moves.stet makes the list of moves. pulls.stet works several requests together, and pull_counts.stet says who pays for what. records.stet records the cars that were moved, and moved_cars.stet lists them.
+- src/ is the server. state.stet has the data and its rules, access.stet says who may see what, privacy.stet proves that a view keeps secrets, and moves.stet makes the list of moves. pulls.stet works several requests together, and pull_counts.stet says who pays for what. records.stet records the cars that were moved, and moved_cars.stet lists them. mistakes.stet says which cars a customer is no longer shown.
 - site/ is the page, which starts in site/src/app.stet.
 
 The page uses Stet's look, data tables, dialogs, toasts, tooltips and MultiSelect. It leaves out extra/sortable, since cars mustn't be reordered, and an arrival's order is the order of typing. It leaves out extra/zoomable too, since the yard's drawing has to keep the tracks' names in view as it scrolls. A list of moved cars is a plain numbered list and not a data table, since it has one column and its order is the record.
@@ -116,7 +117,7 @@ Stet's pages are experimental, and `stet doc KNOWN.pages` lists their known bugs
 For a hosting service, run `stet release --verify --target x86_64-linux-gnu` and then `stet deploy docker`, which adds a Dockerfile and out/backup. Ship everything in out/, and give it these settings. `stet doc DEPLOY BACKUPS` has the rest.
 - HOST=0.0.0.0 serves other machines, and PORT is 8080 by default. HOSTS lists the names that people call it by, separated by commas, such as notes.example.com or a router's nas.lan or nas.fritz.box. The server refuses any other, apart from an address or a local name such as localhost.
 - STET_BEHIND_PROXY=https says that a proxy in front of it handles TLS. With no proxy, as on a local network, set it to `none`. Passwords and cookies then travel unencrypted.
-- DATA is the folder that it saves in, which has to be on a disk that lasts. After the first start, set DATA_THERE=1, so that it won't start empty if that disk is missing. Back it up with `out/backup --from FOLDER --to NEW_FOLDER`, and never with cp. Take a backup before each upgrade, since a release from before lists of moved cars won't start on this one's data.
+- DATA is the folder that it saves in, which has to be on a disk that lasts. After the first start, set DATA_THERE=1, so that it won't start empty if that disk is missing. Back it up with `out/backup --from FOLDER --to NEW_FOLDER`, and never with cp. Take a backup before each upgrade, since an earlier release may not start on this one's data.
 - ADMIN_EMAIL and ADMIN_PASSWORD add an admin. Use an address that's yours, since its mail can reset the password. If no admin can sign in, a new address adds another. Admins give roles, and can demote or disable each other.
 - TZ is the yard's time zone, such as America/Chicago. It decides which day and month a charge or a log entry falls in.
 - SMTP is the mail relay's HOST:PORT, and SMTP_LOGIN is user:password@HOST if it needs a login. MAIL_FROM is the sender's address, and SITE_URL is where a mail's links lead.

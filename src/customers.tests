@@ -9,7 +9,10 @@ import ./portal
 pub type Firm { pub id: Text, pub clerk: TestClient, pub clerk_id: Text }
 
 pub fn add_firm(boss: TestClient, name: Str, clerk_name: Str) -> Firm {
-  id = boss.send(Server.customers.add(name))
+  with_clerk(boss, boss.send(Server.customers.add(name)), clerk_name)
+}
+
+pub fn with_clerk(boss: TestClient, id: Text, clerk_name: Str) -> Firm {
   clerk = joined(clerk_name)
   clerk_id = id_of(boss, clerk_name)
   _ = boss.send(Server.people.set_employer(clerk_id, Edit.of(none, some(id))))

@@ -5,8 +5,8 @@ import server/backend { Now, ServerZone, Staff, Tx, User }
 import server/private_rows { Private }
 import ./access { Viewer }
 import ./account
+import ./mistakes
 import ./months { MonthPage }
-import ./portal
 import ./state { Entry, Event, State, StoredCar }
 
 pub fn write(
@@ -58,37 +58,14 @@ export query of_customer(
     .all_by(it => it.customer_at)
     .from((customer_id, span.start))
     .before((customer_id, span.end))
-  standing = portal.marks_of(db, viewer)
   var lines = List<Line>()
   for (id, stored) in rows.to_list() {
     named = line(db, viewer, zone, lines.size, stored)
-
-    // Any other car was struck out, and so may be someone else's.
-    is_theirs = standing.has(named.mark) or has_left_since(db, viewer, named.mark, id)
-    lines.push(
-      if is_theirs { named } else { Line { ..named, mark: "Recorded by mistake", kind: "" } }
-    )
+    is_mistake = mistakes.is_mistake(db, viewer, named.mark, id)
+    lines.push(if is_mistake { Line { ..named, mark: "Recorded by mistake", kind: "" } } else { named })
   }
 
   LogPage { page: span.page, lines }
-}
-
-// Whether the car has left as this customer's since an entry or a record was given this id. Ids
-// sort in the order that they were made.
-pub fn has_left_since(db: State, viewer: Viewer, mark: Text, since_id: Text) -> Bool {
-  last_departure(db, viewer, mark) is some(id) and id >= since_id
-}
-
-// The same, for something that has a time but no place in the log.
-pub fn has_left_after(db: State, viewer: Viewer, mark: Text, at: Moment) -> Bool {
-  id = last_departure(db, viewer, mark) else return false
-  db.log.get(id) is some(stored) and viewer.read(stored) is some(entry) and entry.at > at
-}
-
-// The id of the last entry that has the car leaving as this customer's.
-fn last_departure(db: State, viewer: Viewer, mark: Text) -> Text? {
-  departures = db.log.all_with_key(it => it.left, (viewer.customer_id, mark))
-  departures.reversed().limit(1).keys().first().map(id => copy id)
 }
 
 export query of_yard(

@@ -1,6 +1,7 @@
 // What a customer is shown of a car that was put down to them by mistake, once its mark is used
 // again.
 import calls { Edit, Seen }
+import time { YearMonth }
 import server/scenarios { move_clock }
 import /share/cars { Car, Kind }
 import /share/quotes { AnyOf, Order }
@@ -48,19 +49,19 @@ fn correct(sample: Sample, track: Int, was: CarDetails, now: CarDetails) {
 }
 
 // Grain's log, without the two lines for GR 7.
-fn log_of(grain: Firm) -> List<Text> {
-  lines = grain.clerk.send(Server.logbook.of_customer(grain.id, none)).lines
+pub fn log_of(grain: Firm, month: YearMonth? = none) -> List<Text> {
+  lines = grain.clerk.send(Server.logbook.of_customer(grain.id, month)).lines
   lines.filter(it => it.mark != "GR 7").map(it => "{it.event}|{it.mark}|{it.kind}|{it.track}")
 }
 
-const hidden_stay: List<Text> = [
+pub const hidden_stay: List<Text> = [
   "Arrived|Recorded by mistake||Track 1",
   "Struck out|Recorded by mistake||Track 1",
 ]
 
 // Grain's list and its canceled request say nothing of the tank car, and the yard's list still
 // does.
-fn expect_hidden(sample: Sample) {
+pub fn expect_hidden(sample: Sample) {
   grain = sample.grain
   expect grain.clerk.send(Server.moved_cars.of_customer(grain.id, 2))
     == :recorded([TrackLines { track: "Track 1", lines: [Line.mistake] }])

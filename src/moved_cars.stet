@@ -4,8 +4,7 @@ import server/backend { Staff, User }
 import server/private_rows { Private }
 import /share/cars { Car }
 import ./access { Viewer }
-import ./logbook
-import ./portal
+import ./mistakes
 import ./records
 import ./state { Receipt, Request, RequestKey, State, StoredCar }
 
@@ -38,20 +37,16 @@ export query of_customer(user: User, db: State, customer_id: Text, number: Int) 
   receipt = receipt_of(access.request(db, viewer, number))
   id = receipt.record_id else return without_record(receipt)
   prove identical(records.record_for(db, (customer_id, number)), db.records.row(id))
-  standing = portal.marks_of(db, viewer)
-  :recorded(
-    listed(db, id, (customer_id, number), stored => own_line(db, viewer, standing, id, stored))
-  )
+  :recorded(listed(db, id, (customer_id, number), stored => own_line(db, viewer, id, stored)))
 }
 
-// As in the log, a car is named only if it's the customer's now, or went on to leave as theirs.
-fn own_line(db: State, viewer: Viewer, standing: Set<Text>, id: Text, stored: StoredCar) -> Line {
+// `id` is the record's.
+fn own_line(db: State, viewer: Viewer, id: Text, stored: StoredCar) -> Line {
   claim (result is :space) == (stored.owner != viewer.customer_id)
   claim if result is :named(car) { stored == Private(viewer.customer_id, car) }
 
   car = viewer.read(stored) else return :space
-  is_theirs = standing.has(car.mark) or logbook.has_left_since(db, viewer, car.mark, id)
-  if is_theirs { :named(car) } else { :mistake }
+  if mistakes.is_mistake(db, viewer, car.mark, id) { :mistake } else { :named(car) }
 }
 
 // This names every car, as it was recorded on the day.

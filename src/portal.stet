@@ -22,12 +22,6 @@ pub fn holdings_of(db: State, viewer: Viewer) -> Holdings {
   Holdings { customer: viewer.customer_name, rate: db.rate, tracks }
 }
 
-// The marks of the cars that are the customer's now.
-pub fn marks_of(db: State, viewer: Viewer) -> Set<Text> {
-  spots = holdings_of(db, viewer).tracks.flat_map(track => copy track.spots)
-  Set.of(spots.filter_map(spot => spot.car()?.mark))
-}
-
 fn track_view(db: State, viewer: Viewer, track: Track) -> TrackView {
   claim shows_track(db, viewer.customer_id, track, result)
 

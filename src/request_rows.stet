@@ -30,7 +30,8 @@ data TermsV1 { quote: Quote, any_of: AnyOf?, note: Note, asked_by: Text, asked_a
 
 pub TermsV1 is store.Row
 
-pub data Cancellation { at: Moment, by: Text, reason: Note }
+// `id` sorts among the log's ids, whatever the clock does. Older releases didn't save one.
+pub data Cancellation { at: Moment, by: Text, reason: Note, id: Text? = none }
 
 // A crew has these tracks to itself.
 pub data Work { started_at: Moment, track_ids: List<Text>, moves_done: Size = 0 }

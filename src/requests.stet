@@ -7,7 +7,7 @@ import /share/money { Usd }
 import /share/quotes { AnyOf, Order, Quote }
 import ./access { Viewer }
 import ./account
-import ./logbook
+import ./mistakes
 import ./portal
 import ./state { Cancellation, Request, State, Terms }
 
@@ -54,41 +54,29 @@ export query list(user: User, db: State, customer_id: Text, before: Text?) -> Re
   newest_first = db.requests.all().under(customer_id).reversed()
   ended = newest_first.page(before else "", page_size, ((_, number), stored) => {
     request = try viewer.read(stored)
-    if request.is_open() { none } else { shown(db, viewer, number, request) }
+    if request.is_open() { none } else { shown_ended(db, viewer, number, request) }
   })
 
-  RequestList {
-    customer: viewer.customer_name,
-    open,
-    ended: without_mistakes(db, viewer, ended.items),
-    older: ended.next,
-  }
+  RequestList { customer: viewer.customer_name, open, ended: ended.items, older: ended.next }
 }
 
-// As in the log, a car is named only if it's the customer's now, or went on to leave as theirs. The
-// rules see to that for every request but a canceled one.
-fn without_mistakes(
-  db: State,
-  viewer: Viewer,
-  take ended: List<ShownRequest>,
-) -> List<ShownRequest> {
-  if not ended.any(request => request.progress is :canceled(..)) { return ended }
-  standing = portal.marks_of(db, viewer)
-  ended.map(request => {
-    if request.progress is not :canceled(..) { return copy request }
-    cars = request.quote.cars.filter(car => {
-      standing.has(car.mark) or logbook.has_left_after(db, viewer, car.mark, request.asked_at)
-    })
-
-    // "Any 1 tank car" would give the type of a car that's left out.
-    any_of =
-      request.any_of.filter(asked => cars.count(car => car.kind == asked.kind) >= asked.count)
-    mistakes = request.quote.cars.size - cars.size
-    ShownRequest { ..request, quote: Quote { ..request.quote, cars }, mistakes, any_of }
+// Leaves out the cars that were recorded by mistake. Only a canceled request can have any, since a
+// car can't be corrected or struck out while it's asked for.
+fn shown_ended(db: State, viewer: Viewer, number: Int, request: Request) -> ShownRequest {
+  whole = shown(db, viewer, number, request)
+  :canceled(cancellation) = request.status else return whole
+  cars = whole.quote.cars.filter(car => {
+    id = cancellation.id else mistakes.id_at(db, viewer, car.mark, cancellation.at)
+    not mistakes.is_mistake(db, viewer, car.mark, id)
   })
+
+  // "Any 1 tank car" would give the type of a car that's left out.
+  any_of = whole.any_of.filter(asked => cars.count(car => car.kind == asked.kind) >= asked.count)
+  left_out = whole.quote.cars.size - cars.size
+  ShownRequest { ..whole, quote: Quote { ..whole.quote, cars }, mistakes: left_out, any_of }
 }
 
-// This names every car, so a customer gets an ended request only by way of `without_mistakes`.
+// This names every car, so a customer gets an ended request only by way of `shown_ended`.
 pub fn shown(db: State, viewer: Viewer, number: Int, request: Request) -> ShownRequest {
   Terms { quote, any_of, note, asked_by, asked_at } = request.terms
   ShownRequest {
@@ -104,7 +92,7 @@ pub fn shown(db: State, viewer: Viewer, number: Int, request: Request) -> ShownR
       :waiting => :waiting
       :working(_) | :in_pull(_) => :working
       :done(receipt) => :done(receipt.at, receipt.moved, receipt.fee)
-      :canceled(Cancellation { at, by, reason }) => :canceled(at, account.name_of(db, by), reason)
+      :canceled(Cancellation { at, by, reason, .. }) => :canceled(at, account.name_of(db, by), reason)
     },
     pulled_with: done_together(db, viewer, request).filter(other => other != number),
   }
@@ -174,7 +162,7 @@ export mutation cancel(
 ) {
   var request = access.request(db, access.viewer(db, user, customer_id), number)
   if request.status is not :waiting { fail wrong_step(request) }
-  request.status = :canceled(Cancellation { at: tx.now, by: user.id, reason })
+  request.status = :canceled(Cancellation { at: tx.now, by: user.id, reason, id: tx.new_id() })
   db.requests.put((customer_id, number), Private(customer_id, request))
 }
 

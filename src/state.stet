@@ -91,7 +91,7 @@ pub data Entry { at: Moment, event: Event, car: Car, track: Text, by: Text }
 pub data EntryIndexes {
   at: store.Index<Moment>,
   customer_at: store.Index<(Text, Moment)>,
-  left: store.Index<(Text, Text)>,  // the customer and the mark, of a car that really left
+  customer_mark: store.Index<(Text, Text)>,
 }
 
 pub EntryIndexes is store.Indexes<Text, Private<Entry>> {
@@ -99,7 +99,7 @@ pub EntryIndexes is store.Indexes<Text, Private<Entry>> {
     entry = stored.read_for_index(@at)
     @at.add(entry.at)
     @customer_at.add((stored.owner, entry.at))
-    if entry.event is :departed | :fetched { @left.add((stored.owner, entry.car.mark)) }
+    @customer_mark.add((stored.owner, entry.car.mark))
   }
 }
 

@@ -1,16 +1,24 @@
-// Starts this build on the data of one that kept no record of moved cars.
+// Starts this build on data that earlier ones saved.
+import calls { Seen }
 import test_tabs { css }
+import time { YearMonth }
 import server/scenarios
 import ./account { signed_in }
-import ./customers
+import ./customers { with_clerk }
+import ./gate { bring_in }
 import ./main { play }
+import ./mistakes { expect_hidden, hidden_stay, log_of }
 import ./moved_cars_screens { read_list }
 import ./pulls
+import ./requests { requests_of }
+import ./sample_yard { Sample }
 import ./work
+import ./yard
+import ./corrections
 
-// That build saved this, in the yard that moved_cars.tests starts from. Grain's first request, for
-// GR 3, is done, and so is Oil's for OIL 1. Grain's second, for GR 7, is being worked. Its third
-// and fourth, for GR 2 and GR 5, are in a pull.
+// A build that kept no record of moved cars saved this, in the yard that moved_cars.tests starts
+// from. Grain's first request, for GR 3, is done, and so is Oil's for OIL 1. Grain's second, for
+// GR 7, is being worked. Its third and fourth, for GR 2 and GR 5, are in a pull.
 const journal: [u8] = embed "upgrade.journal"
 
 test "a request that was finished before the upgrade says so, and work under way gets its list"
@@ -43,5 +51,49 @@ test "a request that was finished before the upgrade says so, and work under way
     expect read_list(tab, "Oil, request 1") == ["No cars were moved."]
     tab.visit("/customers/{oil}/requests")
     expect read_list(tab, "request 1") == ["No cars were moved."]
+  })
+}
+
+// The last build that gave a cancellation no id saved this in January 2027, in the yard that
+// mistakes.tests starts from, where Grain is Prairie Grain. The tank car GR 8 became Oil's OIL 8,
+// and Grain's boxcar GR 8 came to Track 2 and departed.
+//
+// On Track 3, an OIL 1 was struck out. OIL 1, OIL 2 and OIL 3 then arrived, and Oil asked for them
+// and canceled. OIL 1 has since departed, and OIL 3's type has been corrected.
+//
+// Last, a second Prairie Grain and a second Track 1 were added, with no-break spaces.
+const mistakes_journal: [u8] = embed "upgrade_mistakes.journal"
+
+fn upgraded_yard() -> Sample {
+  boss = signed_in("admin")
+  (companies, tracks) = (boss.send(Server.customers.list()), boss.send(Server.yard.all_tracks()))
+  [grain, oil] = ["Prairie Grain", "Oil"].filter_map(
+    name => companies.first_where(it => it.name == name)?.id
+  ) else panic("it has both")
+  Sample {
+    grain: with_clerk(boss, grain, "ann"),
+    oil: with_clerk(boss, oil, "bo"),
+    tracks: [1, 2, 3].filter_map(
+      number => tracks.first_where(it => it.details.name == "Track {number}")?.id
+    ),
+    boss,
+  }
+}
+
+test "a mistake from before the upgrade is hidden for good, and no other car is" with scenarios {
+  play(files: [("data/state.1", mistakes_journal)], () => {
+    sample = upgraded_yard()
+    (boss, grain, oil) = (sample.boss, sample.grain, sample.oil)
+    expect_hidden(sample)
+    expect log_of(grain, month: YearMonth.parse("2027-01"))
+      == hidden_stay + ["Arrived|GR 8|Boxcar|Track 2", "Departed|GR 8|Boxcar|Track 2"]
+    bring_in(boss, sample.tracks[1], grain.id, :tank_car, ["GR 8"])
+    expect_hidden(sample)
+
+    expect requests_of(oil).ended[0].quote.cars.map(it => copy it.mark)
+      == ["OIL 1", "OIL 2", "OIL 3"]
+    boss.send(Server.corrections.strike_out(sample.tracks[2], Seen.of("OIL 2")))
+    bring_in(boss, sample.tracks[2], oil.id, :tank_car, ["OIL 2"])
+    expect requests_of(oil).ended[0].quote.cars.map(it => copy it.mark) == ["OIL 1", "OIL 3"]
   })
 }
