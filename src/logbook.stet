@@ -62,7 +62,9 @@ export query of_customer(
   for (id, stored) in rows.to_list() {
     named = line(db, viewer, zone, lines.size, stored)
     is_mistake = mistakes.is_mistake(db, viewer, named.mark, id)
-    lines.push(if is_mistake { Line { ..named, mark: "Recorded by mistake", kind: "" } } else { named })
+    lines.push(
+      if is_mistake { Line { ..named, mark: "Recorded by mistake", kind: "" } } else { named }
+    )
   }
 
   LogPage { page: span.page, lines }

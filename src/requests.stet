@@ -92,7 +92,8 @@ pub fn shown(db: State, viewer: Viewer, number: Int, request: Request) -> ShownR
       :waiting => :waiting
       :working(_) | :in_pull(_) => :working
       :done(receipt) => :done(receipt.at, receipt.moved, receipt.fee)
-      :canceled(Cancellation { at, by, reason, .. }) => :canceled(at, account.name_of(db, by), reason)
+      :canceled(Cancellation { at, by, reason, .. }) =>
+        :canceled(at, account.name_of(db, by), reason)
     },
     pulled_with: done_together(db, viewer, request).filter(other => other != number),
   }
