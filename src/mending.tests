@@ -80,3 +80,81 @@ test "two missed commas can be put in, the later one first" with scenarios, test
     expect desk.record() == ["EE 6", "EE 5", "EE 4", "EE 3", "EE 2"]
   })
 }
+
+type Few = Int where 0 <= it <= 3
+
+// Where a mended entry's own text goes among the new marks.
+type Kept = nowhere | first | last
+type Ending = enter | leave | comma_and_leave
+
+// `count` is how many new marks are written.
+data Writing { count: Few, is_pasted: Bool, ending: Ending }
+
+type Step = add(Writing) | mend(entry: u8, kept: Kept, writing: Writing) | remove(entry: u8)
+
+fn Desk.write(self, text: Str, writing: Writing) {
+  if writing.is_pasted and not text.is_empty() { @tab.paste(field, text) } else { @key_in(text) }
+  if writing.ending is :comma_and_leave {
+    @tab.press("end")
+    @key_in(",")
+  }
+
+  // Enter in an empty field would record the arrival.
+  @tab.press(
+    if writing.ending is :enter and not @tab.value(field).is_blank() { "enter" } else { "tab" }
+  )
+}
+
+// Returns what now stands in the entry's place.
+fn Desk.mend(self, entry: Text, kept: Kept, marks: [Text], writing: Writing) -> List<Text> {
+  @pick_up(entry)
+  match kept {
+    :nowhere => {
+      for _ in 0..entry.size { @tab.press("backspace") }
+      @write(marks.join(", "), writing)
+      copy marks
+    }
+    :first => {
+      @write(marks.map(mark => ", {mark}").join(""), writing)
+      [copy entry] + marks
+    }
+    :last => {
+      @tab.press("home")
+      @write(marks.map(mark => "{mark},").join(""), writing)
+      marks + [copy entry]
+    }
+  }
+}
+
+test "an arrival's cars stand in the order that they were written, however they were mended" (
+  steps: [Step; 10],
+) with scenarios, test_tabs {
+  set_time_limit(2m)
+  play(() => {
+    desk = open_desk()
+    var written: List<Text> = ["EE 1", "EE 2", "EE 3"]
+    desk.tab.paste(field, written.join(", "))
+    for number, step in steps {
+      fresh = List.filled_by(3, i => "EE {number + 1}{i}")
+      match step {
+        :add(writing) => {
+          desk.tab.focus(field)
+          desk.write(fresh[..writing.count].join(", "), writing)
+          written.extend(fresh[..writing.count])
+        }
+        :mend(entry, kept, writing) => if not written.is_empty() {
+          at = Int(entry) % written.size
+          mended = desk.mend(written[at], kept, fresh[..writing.count], writing)
+          written = written[..at] + mended + written[at + 1..]
+        }
+        :remove(entry) => if not written.is_empty() {
+          desk.tab.click("Remove: {written.remove(Int(entry) % written.size)}")
+        }
+      }
+
+      expect desk.tab.texts(css("[data-look=arriving] .mark")) == written.reversed()
+    }
+
+    expect desk.record() == written.reversed()
+  })
+}
