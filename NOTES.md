@@ -17,6 +17,7 @@
 ## Rules that always hold
 **Tracks**
 - Cars arrive at the open end of a track, in front of those that are there.
+- An arrival's cars stand in the order in which I wrote them, however I mended them before recording.
 - A car leaves only from the front, or by a request that moves the cars in front of it. A
   correction changes one car's record, and leaves it in its place.
 - Cars that are moved aside go back in their original order.
@@ -125,6 +126,9 @@
   after it, and is refused if the ticks have changed since they were shown.
 - A request or a pull can be finished with no move ticked. Stopping work clears the ticks and puts
   each request back in its place in the queue. A late tick or finish from an earlier try is refused.
+- Marks that replace an arrival's entry go in its place. After a comma, so does the next one, and the
+  field says which entry it will go before. Enter, leaving the field, or a paste of several that
+  doesn't end in a comma ends the mend, and later marks go at the end.
 - The page asks before it leaves an arrival whose marks haven't been recorded.
 - A front car that departs without a request costs nothing.
 - Only the front car can be struck out, and a missed car can't be slipped in. The cars in front have

@@ -81,6 +81,32 @@ test "two missed commas can be put in, the later one first" with scenarios, test
   })
 }
 
+test "a mend goes on after a comma, even across a look at another window, and says where"
+    with scenarios, test_tabs {
+  is_pasted = each(false, true)
+  play(() => {
+    desk = open_desk()
+    desk.tab.paste(field, "EE 1, EE 2 EE 3, EE 4")
+    desk.pick_up("EE 2 EE 3")
+    desk.tab.press("ctrl+a")
+    if is_pasted { desk.tab.paste(field, "EE 2,") } else { desk.key_in("EE 2,") }
+    desk.tab.fire_event(field, "blur")
+    expect desk.tab.attribute(field, "placeholder") == "Before EE 4"
+    desk.key_in("EE 3")
+    desk.tab.press("enter")
+    desk.key_in("EE 5")
+    expect desk.record() == ["EE 5", "EE 4", "EE 3", "EE 2", "EE 1"]
+  })
+}
+
+test "typing a mark that's already there doesn't start a mend of it" with scenarios, test_tabs {
+  play(() => {
+    desk = open_desk()
+    desk.tab.type(field, "EE 1, EE 2, EE 10, EE 1, EE 3")
+    expect desk.record() == ["EE 3", "EE 10", "EE 2", "EE 1"]
+  })
+}
+
 type Few = Int where 0 <= it <= 3
 
 // Where a mended entry's own text goes among the new marks.

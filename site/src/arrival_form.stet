@@ -3,11 +3,12 @@ import calls
 import router
 import widgets/combobox
 import widgets/toasts
-import ../../share/cars { Kind, parse_mark }
+import ../../share/cars { Kind }
 import ../../src/customers { ListedCustomer }
 import ../../src/gate { Arrival }
 import ../../src/yard { YardTrack }
 import ./customers_screen { CustomerOptions }
+import ./marks_field { MarksField }
 
 // The customer and the type stay as they are after a save, since the next cars are often the same.
 pub view ArrivalForm(
@@ -48,26 +49,7 @@ pub view ArrivalForm(
       </select>
     </label>
     <label>"Type of car" <select name="kind" value={edit @kind}><KindOptions/></select></label>
-    <div class="marks-field">
-      <label for="marks">"Reporting marks"</label>
-      <combobox.MultiSelect
-        id="marks"
-        name="marks"
-        placeholder="TILX 4021"
-        allows_custom={true}
-        options={[]}
-        no_options=""
-        chosen={@marks}
-        on.change={@marks = value}
-      >
-        view chip(typed) {
-          {parse_mark(typed.label) else "{typed.label} (not a mark)"}
-        }
-      </combobox.MultiSelect>
-      <small class="muted">
-        "Type or paste them in the order they went in, with commas between. The last one ends up in front."
-      </small>
-    </div>
+    <MarksField marks={edit @marks}/>
     if @buried > 0 {
       <p class="alert warning">
         "An arrival here buries {@buried.with_noun("requested car", "requested cars")}. The yard can't charge more than it quoted."
