@@ -1,16 +1,20 @@
 // Long notes, reasons and names, on screen and on paper.
-import calls { Seen }
+import calls { Edit, Seen }
 import test_tabs { BrowserTab, css }
-import server/scenarios
+import server/scenarios { TestClient, anonymous, checkpoint }
 import /share/cars { Car }
 import /share/quotes { Order, Quote }
-import ./account { signed_in }
+import ./account { mailed_code, signed_in }
 import ./customers { Firm, add_firm }
 import ./gate { bring_in }
 import ./main { play }
+import ./people { id_of }
 import ./pulls
+import ./reset
+import ./roles { Role }
 import ./requests
 import ./tracks { add_track }
+import ./work { begin, carry_out }
 
 // Letter paper, inside half-inch margins.
 const paper_width = 720
@@ -65,5 +69,94 @@ test "a long link stays in its card, and cuts nothing off a pull's sheet"
 
       expect fits(tab, "tbody td", width)
     }
+  })
+}
+
+// A text of this size, which ends in `last` so that it differs from the others.
+fn longest(pattern: Str, size: Int, last: Str) -> Text {
+  "{pattern.repeat(size).first_bytes(size - 1)}{last}"
+}
+
+// Someone whose name is as long as can be.
+fn invite_longest(pattern: Str, login: Str, role: Role, customer_id: Text? = none) -> TestClient {
+  since = checkpoint()
+  name = longest(pattern, 100, login.first_bytes(1))
+  signed_in("admin").send(Server.people.invite(name, "{login}@example.com", role, customer_id))
+  anonymous().send(Server.reset.set_password(mailed_code(login, since), "a-password"))
+  signed_in(login)
+}
+
+fn add_longest_firm(boss: TestClient, pattern: Str, login: Str) -> Firm {
+  id = boss.send(Server.customers.add(longest(pattern, 60, login.first_bytes(1))))
+  clerk = invite_longest(pattern, login, :customer, customer_id: id)
+  Firm { id, clerk, clerk_id: id_of(boss, login) }
+}
+
+// Whatever holds text, outside the drawing of the tracks, which is meant to scroll.
+const parts = ":is(main, dialog, .shell > header, h1, h2, h3, p, li, td, label, select, .card, .track-name):not(.map *:not(.track-name), .sr-only, .sr-only *)"
+
+test "the longest notes, reasons and names fit every screen, on a phone and on paper"
+    with scenarios, test_tabs {
+  set_time_limit(3m)
+  pattern = each("W", "Wide words ")
+  (width, is_printing) = each((1280, false), (800, false), (390, false), (paper_width, true))
+  play(() => {
+    boss = invite_longest(pattern, "cy", :yardmaster)
+    (grain, oil) = (add_longest_firm(boss, pattern, "ann"), add_longest_firm(boss, pattern, "bo"))
+    tracks = ["1", "2", "3"].map(last => add_track(boss, longest(pattern, 24, last), 8))
+    note = longest(pattern, 300, ".")
+    for i, track_id in tracks {
+      bring_in(boss, track_id, grain.id, :boxcar, ["GR {i}1", "GR {i}2"])
+      bring_in(boss, track_id, oil.id, :boxcar, ["OIL {i}"])
+    }
+
+    // Grain's first request is done, and its second canceled. Its third is in a pull, and its
+    // fourth and fifth are waiting.
+    carry_out(boss, grain, ask_with_note(grain, "GR 1", 2, note))
+    grain.clerk.send(Server.requests.cancel(grain.id, ask_with_note(grain, "GR 2", 1, note), note))
+    pull_id = boss.send(Server.pulls.start([
+      (copy grain.id, ask_with_note(grain, "GR 11", 2, note)),
+      (copy oil.id, ask_with_note(oil, "OIL 1", 0, note)),
+    ]))
+
+    _ = ask_with_note(grain, "GR 21", 2, note)
+    _ = ask_with_note(grain, "GR 22", 1, note)
+
+    // Each is an address, and a button to press there.
+    screens: List<(Text, Text?)> = [
+      ("/yard", none),
+      ("/tracks/{tracks[0]}", none),
+      ("/tracks/{tracks[0]}", "Correct GR 2"),
+      ("/work", none),
+      ("/work/{grain.id}/1", "Show cars moved for request 1"),
+      ("/work/{grain.id}/2", none),
+      ("/work/{grain.id}/4", none),
+      ("/pulls/{pull_id}", none),
+      ("/customers", none),
+      ("/customers/{grain.id}", "Pick GR 2"),
+      ("/customers/{grain.id}/requests", none),
+      ("/customers/{grain.id}/log", none),
+      ("/charges", none),
+      ("/charges", css("button.moved")),
+      ("/log", none),
+      ("/people", none),
+      ("/people", "Manage ann@example.com"),
+    ]
+
+    tab = boss.open_tab("/")
+    tab.resize(width, 800)
+    var too_wide = List<Text>()
+    for (address, button) in screens {
+      tab.visit(address)
+      if button is some(target) { tab.click(target) }
+      tab.set_printing(is_printing)
+      if tab.overflows_horizontally(css("html")) or not fits(tab, parts, width) {
+        too_wide.push("{address} {button else ""}")
+      }
+
+      tab.set_printing(false)
+    }
+
+    expect too_wide == []
   })
 }
