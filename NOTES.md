@@ -153,4 +153,7 @@
   canceling is shown as it was typed, even if it has the mark in it.
 - The yardmasters' log, the yard's Charges and their own screen for a request name every car. A
   yardmaster who opens a customer's requests or Charges sees what the customer does.
+- A note, a reason for canceling or a name wraps, even inside a long word, so that it covers nothing
+  and pushes nothing off the screen or the paper. Only the top bar and a closed list of choices cut a
+  name short.
 - The charges and the log go by the yard's clock, and the times on a request go by the reader's.

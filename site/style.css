@@ -3,6 +3,12 @@
 /* Boxcar red, on the warm gray of ballast. */
 @palette { color: #a8431f; gray: warm }
 
+/* A note or a name can be one long word, such as a link. In a table, only a column with the class
+   wrap breaks a word, so that marks and dates stay whole. */
+body { overflow-wrap: anywhere }
+table { overflow-wrap: normal }
+td.wrap { min-width: 6.5rem; overflow-wrap: anywhere }
+
 /* A yard is wide, so the screens get more of the window than usual. */
 @media (min-width: 60rem) {
   .shell > main:not(.narrow) { max-width: 90rem; padding-inline: 2rem }

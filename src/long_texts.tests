@@ -122,36 +122,44 @@ test "the longest notes, reasons and names fit every screen, on a phone and on p
     _ = ask_with_note(grain, "GR 21", 2, note)
     _ = ask_with_note(grain, "GR 22", 1, note)
 
-    // Each is an address, and a button to press there.
-    screens: List<(Text, Text?)> = [
-      ("/yard", none),
-      ("/tracks/{tracks[0]}", none),
-      ("/tracks/{tracks[0]}", "Correct GR 2"),
-      ("/work", none),
-      ("/work/{grain.id}/1", "Show cars moved for request 1"),
-      ("/work/{grain.id}/2", none),
-      ("/work/{grain.id}/4", none),
-      ("/pulls/{pull_id}", none),
-      ("/customers", none),
-      ("/customers/{grain.id}", "Pick GR 2"),
-      ("/customers/{grain.id}/requests", none),
-      ("/customers/{grain.id}/log", none),
-      ("/charges", none),
-      ("/charges", css("button.moved")),
-      ("/log", none),
-      ("/people", none),
-      ("/people", "Manage ann@example.com"),
+    // Each is an address, and what to click there.
+    screens: List<(Text, List<Text>)> = [
+      ("/yard", []),
+      ("/tracks/{tracks[0]}", []),
+      ("/tracks/{tracks[0]}", ["Correct GR 2"]),
+      ("/work", []),
+      ("/work/{grain.id}/1", ["Show cars moved for request 1"]),
+      ("/work/{grain.id}/2", []),
+      ("/work/{grain.id}/4", []),
+      ("/pulls/{pull_id}", []),
+      ("/customers", []),
+      ("/customers/{grain.id}", ["Pick GR 2"]),
+      ("/customers/{grain.id}/requests", []),
+      ("/customers/{grain.id}/log", []),
+      ("/charges", []),
+      ("/charges", [css("button.moved")]),
+      ("/log", []),
+      ("/people", []),
+      ("/people", ["Manage ann@example.com"]),
+      (
+        "/log",
+        [
+          css("main button:not(table *)", text: "Customer"),
+          css("label", showing: longest(pattern, 60, "a")),
+        ],
+      ),
+      ("/work/{grain.id}/5", ["Start work", "Finish request"]),
     ]
 
     tab = boss.open_tab("/")
     tab.resize(width, 800)
     var too_wide = List<Text>()
-    for (address, button) in screens {
+    for (address, targets) in screens {
       tab.visit(address)
-      if button is some(target) { tab.click(target) }
+      for target in targets { tab.click(target) }
       tab.set_printing(is_printing)
       if tab.overflows_horizontally(css("html")) or not fits(tab, parts, width) {
-        too_wide.push("{address} {button else ""}")
+        too_wide.push("{address} {targets.join(", ")}")
       }
 
       tab.set_printing(false)

@@ -85,7 +85,7 @@ view ToBill(rows: [Charge]) {
 view ChargesTable(rows: List<Charge>, audience: Audience) {
   live columns = [
     data_table.column("day", "Date"),
-    data_table.column("customer", "Customer", filter: true),
+    data_table.column("customer", "Customer", filter: true, cell_class: "wrap"),
     data_table.column("number", "Request"),
     data_table.column("cars", "Cars fetched", cell_class: "wrap"),
     data_table.column("moved", "Moved"),

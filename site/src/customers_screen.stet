@@ -12,7 +12,7 @@ view CustomersScreen() at "/customers" in Shell {
   live waiting =
     @everyone.count(it => it.role is :customer and it.employer_id is none and not it.is_disabled)
   live columns = [
-    data_table.column("name", "Customer"),
+    data_table.column("name", "Customer", cell_class: "wrap"),
     data_table.column("cars", "Cars stored"),
     data_table.column("people", "People"),
     data_table.actions_column("Actions", width: 110),

@@ -20,6 +20,7 @@
   left: 0;
   z-index: 1;
   display: grid;
+  grid-template-columns: minmax(0, 1fr);
   flex: none;
   align-content: center;
   width: var(--name-width);
@@ -27,8 +28,8 @@
   background: var(--ground);
   font-weight: 600;
   line-height: 1.25;
-  overflow-wrap: anywhere;
 }
+.track-name :global(.badge) { white-space: normal }
 .track-name :global(small) { color: var(--muted-foreground); font-weight: 400 }
 
 /* The rail and its ties are the list's background, and the buffer stop is its last item. */

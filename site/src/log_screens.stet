@@ -27,9 +27,9 @@ view LogTable(log: LogPage, shows_customers: Bool, on.change: YearMonth?) {
     data_table.column("event", "What happened", filter: true),
     data_table.column("number", "When", searchable: false),
     data_table.column("kind", "Type"),
-    data_table.column("track", "Track"),
-    data_table.column("customer", "Customer", filter: true),
-    data_table.column("by", "Recorded by", cell_class: "wide-only"),
+    data_table.column("track", "Track", cell_class: "wrap"),
+    data_table.column("customer", "Customer", filter: true, cell_class: "wrap"),
+    data_table.column("by", "Recorded by", cell_class: "wide-only wrap"),
   ].filter(column => shows_customers or column.field != "customer")
   live table =
     data_table.table(log.lines, line => "{line.number}", @columns, default_sort: "-number")

@@ -1,5 +1,5 @@
 :global(.moved-cars) { width: 26rem }
-.heading { display: flex; align-items: start; justify-content: space-between; gap: 1rem; overflow-wrap: anywhere }
+.heading { display: flex; align-items: start; justify-content: space-between; gap: 1rem }
 h3 { margin-block: 1rem 0.25rem }
 p { margin-block-start: 0.5rem }
 ol { margin: 0; padding-inline-start: 2.25rem }

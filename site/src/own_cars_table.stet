@@ -34,7 +34,7 @@ pub view OwnCarsTable(rows: List<OwnCar>, picks: [Text], on.toggle: Text) {
   live columns = [
     data_table.column("mark", "Car"),
     data_table.column("kind", "Type", filter: true),
-    data_table.column("track", "Track", cell_class: "wide-only"),
+    data_table.column("track", "Track", cell_class: "wide-only wrap"),
     data_table.column("in_front", "Cars in front"),
     data_table.column("fee", "Fee by itself"),
     data_table.actions_column("Fetch", width: 120),

@@ -14,10 +14,10 @@ view PeopleScreen() at "/people" in Shell {
   live companies = await Server.customers.list()
   live is_admin = await Server.account.is_admin()
   live columns = [
-    data_table.column("name", "Name"),
-    data_table.column("email", "Email"),
+    data_table.column("name", "Name", cell_class: "wrap"),
+    data_table.column("email", "Email", cell_class: "wrap"),
     data_table.column("role", "Role", filter: true),
-    data_table.column("employer", "Works for"),
+    data_table.column("employer", "Works for", cell_class: "wrap"),
     data_table.actions_column("Actions", width: 110),
   ]
   live table = data_table.table(@everyone, person => person.id, @columns, default_sort: "name")

@@ -48,7 +48,7 @@ pub fn total_fee(sheet: PullSheet) -> Usd { sheet.requests.sum(request => reques
 
 view FeesTable(rows: List<PulledRequest>) {
   live columns = [
-    data_table.column("customer", "Request"),
+    data_table.column("customer", "Request", cell_class: "wrap"),
     data_table.column("note", "Note", cell_class: "wrap"),
     data_table.column("cars", "Cars to fetch"),
     data_table.column("moved", "Cars moved"),

@@ -2,7 +2,7 @@
 .request > .stack { --gap: 0.5rem }
 .request-cars { display: flex; flex-wrap: wrap }
 .request-fee { justify-content: space-between }
-.fee { display: grid; overflow-wrap: anywhere }
+.fee { display: grid }
 .fee strong { font-size: 1.25rem; font-variant-numeric: tabular-nums }
 .fee small { color: var(--muted-foreground) }
 

@@ -127,7 +127,7 @@ view CarsTable(track: YardTrack, on.correct: Text) {
   live columns = [
     data_table.column("car.mark", "Car"),
     data_table.column("car.kind", "Type"),
-    data_table.column("car.customer", "Customer"),
+    data_table.column("car.customer", "Customer", cell_class: "wrap"),
     data_table.column("in_front", "Cars in front"),
     data_table.actions_column("Actions", width: 120),
   ]
