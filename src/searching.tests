@@ -1,6 +1,7 @@
 // Finding a car by its mark, in each search box.
 import test_tabs { BrowserTab, css }
 import server/scenarios
+import /share/cars { parse_mark }
 import ./account { signed_in }
 import ./customers { add_firm }
 import ./gate { bring_in }
@@ -41,5 +42,69 @@ test "each spelling of a mark finds its car, in the Yard, Cars, the logs and Cha
       tab.visit(address)
       for search in spellings { expect found(tab, search) == ["TILX 4021"] }
     }
+  })
+}
+
+type Screen = yard | cars | yard_log | own_log | yard_charges | own_charges
+
+// Opens a screen that lists these boxcars, each once.
+fn listing(screen: Screen, marks: List<Text>) -> BrowserTab {
+  boss = signed_in("admin")
+  grain = add_firm(boss, "Grain", "ann")
+  bring_in(boss, add_track(boss, "East", 8), grain.id, :boxcar, marks)
+  if screen is :yard_charges | :own_charges {
+    for mark in marks.reversed() { carry_out(boss, grain, ask_for(grain, [copy mark])) }
+  }
+
+  boss.open_tab(match screen {
+    :yard => "/yard"
+    :cars => "/customers/{grain.id}"
+    :yard_log => "/log"
+    :own_log => "/customers/{grain.id}/log"
+    :yard_charges => "/charges"
+    :own_charges => "/customers/{grain.id}/charges"
+  })
+}
+
+table Gap          | text: Str {
+  nothing          | ""
+  space            | " "
+  hyphen           | "-"
+  no_break_space   | "\u{a0}"
+  zero_width_space | "\u{200b}"
+  no_break_hyphen  | "\u{2011}"
+}
+
+data Stroke { gap: Gap, is_lower: Bool }
+
+type Zeros = Int where 0 <= it <= 2
+
+test "any spelling that an arrival accepts finds all that the usual one does" (
+  screen: Screen,
+  zeros: Zeros,
+  strokes: [Stroke; 10],
+) with scenarios, test_tabs {
+  set_time_limit(2m)
+  var spelling = ""
+  for at, c in "TILX{"0".repeat(zeros)}4021".bytes {
+    letter = "{Char(c)}"
+    spelling += "{strokes[at].gap.text}{if strokes[at].is_lower { letter.lower_ascii() } else { letter }}"
+  }
+
+  expect parse_mark(spelling) == "TILX 4021"
+  play(() => {
+    tab = listing(screen, ["TILX 4021", "TILX 40210", "TILX 14021", "GR 1"])
+    expect found(tab, spelling).sorted() == ["TILX 14021", "TILX 4021", "TILX 40210"]
+  })
+}
+
+test "a search that reads as a mark still finds what has it as it was typed"
+    with scenarios, test_tabs {
+  screen = each(Screen.all)
+  play(() => {
+    tab = listing(screen, ["GR 77", "GR 10077", "GR 3", "PG 77"])
+    expect found(tab, "0077") == ["GR 10077"]
+    expect found(tab, "GR 0077").sorted() == ["GR 10077", "GR 77"]
+    expect found(tab, "PG-77") == ["PG 77"]
   })
 }
