@@ -23,6 +23,7 @@
 - Cars that are moved aside go back in their original order.
 - A track never holds more cars than it has room for, and isn't removed while it holds any.
 - No two cars in the yard have the same reporting mark.
+- I can find a car by any spelling of its mark that an arrival accepts.
 - While a crew works a track, nothing else changes it, and no other crew works it.
 - A crew holds just the tracks that its request's cars are on, or its pull's. When it's done, those
   cars have left.
@@ -137,6 +138,8 @@
   or capacity be edited while it's worked.
 - A reporting mark is 2 to 4 letters and up to 6 digits. Capitals, spaces, hyphens and leading zeros
   make no difference.
+- A search finds what has each of its words. If the whole search is a mark, it also finds all that
+  the mark's usual spelling would, so `TILX-004021` finds TILX 40210 too.
 - There are eight types of car. A track holds 1 to 200 cars, whatever their lengths.
 - Two tracks, or two customers, can't have names that differ only in capitals or spaces.
 - A customer can be renamed but not removed. A person works for one customer at most, and for

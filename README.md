@@ -100,6 +100,7 @@ Everything else, including all that the page shows.
 - Generated days are played against a yard that's kept on paper, which tries every choice of cars. They have arrivals, departures, corrections, requests by mark and for one or several types, and their work, alone and in pulls. Marks are used again after their cars have left or been corrected. After each step, the two have to agree on the tracks, the log, and each customer's view, requests, charges and lists of moved cars.
 - Scenes are played twice, and a customer has to get the same replies in both. They differ in another's car, which arrives, is moved aside, is corrected, is struck out or was put down to them by mistake and asked for, or in another's request, which waits or is worked, finished or canceled on a shared track, or is in their pull. These don't try the password reset, and for some yardmasters' routes it's only tested that a customer is refused.
 - Generated runs of the arrival form have to record each mark that's entered, in order, even on a slow connection, and however its entries are mended.
+- Generated spellings of a mark have to find the same cars as the usual one, in each search box that lists cars.
 - The longest notes, reasons and names have to fit the screens and dialogs that show them, at three widths and with the styles for paper.
 - Each rule about saved data is broken on purpose, to see that it refuses.
 - The server is started on src/upgrade.journal, which the last build without lists of moved cars saved, with work done and under way. It's also started on src/upgrade_mistakes.journal, which has a mistaken car whose mark was used again.

@@ -102,9 +102,23 @@ test "a search that reads as a mark still finds what has it as it was typed"
     with scenarios, test_tabs {
   screen = each(Screen.all)
   play(() => {
-    tab = listing(screen, ["GR 77", "GR 10077", "GR 3", "PG 77"])
-    expect found(tab, "0077") == ["GR 10077"]
-    expect found(tab, "GR 0077").sorted() == ["GR 10077", "GR 77"]
+    tab = listing(screen, ["UP 77", "UP 10077", "UP 3", "PG 77"])
+    expect found(tab, "0077") == ["UP 10077"]
+    expect found(tab, "UP 0077").sorted() == ["UP 10077", "UP 77"]
     expect found(tab, "PG-77") == ["PG 77"]
+  })
+}
+
+test "a column that's hidden is searched the same way for each spelling" with scenarios, test_tabs {
+  play(() => {
+    tab = listing(:yard_charges, ["TILX 4021", "UP 1"])
+    tab.click("Columns")
+    tab.click(css("label", text: each("Customer", "Cars fetched")))
+    tab.press("escape")
+    tab.type(css("input[type=search]"), "TILX 4021")
+    usual = tab.texts(css("tbody td"))
+    expect usual.has("Mar 1, 2027")
+    tab.type(css("input[type=search]"), "TILX-004021")
+    expect tab.texts(css("tbody td")) == usual
   })
 }

@@ -6,6 +6,7 @@ import time { YearMonth }
 import extra/data_table
 import ../../share/money { Rate }
 import ../../src/charges { Charge }
+import ./car_table { CarTable }
 import ./layout { Field, FormButtons, FormDialog, Shell, Stat, dollars }
 import ./month_switch { MonthSwitch }
 import ./moved_list { Audience, MovedCarsDialog }
@@ -92,14 +93,19 @@ view ChargesTable(rows: List<Charge>, audience: Audience) {
     data_table.column("rate", "Per move"),
     data_table.column("fee", "Charged"),
   ].filter(column => audience is :yard or column.field != "customer")
-  live table = data_table.table(rows, row => "{row.customer_id} {row.number}", @columns)
 
   // It's kept here, since a new charge can push its row to another page.
   var opened: Charge? = none
 
   <div class="stack">
-    <data_table.DataTable table={@table} label="Charges" empty="Nothing was fetched in this month.">
-      view cell(row, field) {
+    <CarTable
+      rows={rows}
+      id_of={row => "{row.customer_id} {row.number}"}
+      columns={@columns}
+      label="Charges"
+      empty="Nothing was fetched in this month."
+    >
+      view cell(row, field, text) {
         match field {
           "day" => "{locale.date(row.day)}"
           "moved" => <button
@@ -114,10 +120,10 @@ view ChargesTable(rows: List<Charge>, audience: Audience) {
             "{dollars(row.fee)}"
             if row.fee < row.rate * row.moved { <small class="muted">" (as quoted)"</small> }
           }
-          else => "{@table.cell_text(row, field)}"
+          else => "{text}"
         }
       }
-    </data_table.DataTable>
+    </CarTable>
   </div>
   if @opened is some(charge) {
     <MovedCarsDialog

@@ -3,6 +3,7 @@ import locale
 import time { YearMonth }
 import extra/data_table
 import ../../src/logbook { LogPage }
+import ./car_table { CarTable }
 import ./layout { Shell }
 import ./month_switch { MonthSwitch }
 
@@ -31,8 +32,6 @@ view LogTable(log: LogPage, shows_customers: Bool, on.change: YearMonth?) {
     data_table.column("customer", "Customer", filter: true, cell_class: "wrap"),
     data_table.column("by", "Recorded by", cell_class: "wide-only wrap"),
   ].filter(column => shows_customers or column.field != "customer")
-  live table =
-    data_table.table(log.lines, line => "{line.number}", @columns, default_sort: "-number")
 
   <title>"Log"</title>
   <main class="flow">
@@ -42,13 +41,20 @@ view LogTable(log: LogPage, shows_customers: Bool, on.change: YearMonth?) {
       </hgroup>
       <MonthSwitch page={log.page} on.change={on.change(value)}/>
     </header>
-    <data_table.DataTable table={@table} label="Log" empty="No car came or went in this month.">
-      view cell(line, field) {
+    <CarTable
+      rows={log.lines}
+      id_of={line => "{line.number}"}
+      columns={@columns}
+      default_sort="-number"
+      label="Log"
+      empty="No car came or went in this month."
+    >
+      view cell(line, field, text) {
         match field {
           "number" => "{locale.date(line.day, :month_and_day)}, {locale.time(line.time)}"
-          else => "{@table.cell_text(line, field)}"
+          else => "{text}"
         }
       }
-    </data_table.DataTable>
+    </CarTable>
   </main>
 }

@@ -3,6 +3,7 @@ import fields
 import extra/data_table
 import ../../share/holdings { Holdings }
 import ../../share/money { Usd }
+import ./car_table { CarTable }
 import ./layout { dollars }
 
 // `fee` is for fetching this car and no other.
@@ -39,10 +40,15 @@ pub view OwnCarsTable(rows: List<OwnCar>, picks: [Text], on.toggle: Text) {
     data_table.column("fee", "Fee by itself"),
     data_table.actions_column("Fetch", width: 120),
   ]
-  live table = data_table.table(rows, row => row.mark, @columns, default_sort: "in_front")
 
-  <data_table.DataTable table={@table} label="Your cars">
-    view cell(row, field) {
+  <CarTable
+    rows={rows}
+    id_of={row => row.mark}
+    columns={@columns}
+    default_sort="in_front"
+    label="Your cars"
+  >
+    view cell(row, field, text) {
       match field {
         "fee" => "{dollars(row.fee)}"
         "actions" => if row.is_requested {
@@ -53,8 +59,8 @@ pub view OwnCarsTable(rows: List<OwnCar>, picks: [Text], on.toggle: Text) {
             {verb}
           </button>
         }
-        else => "{@table.cell_text(row, field)}"
+        else => "{text}"
       }
     }
-  </data_table.DataTable>
+  </CarTable>
 }

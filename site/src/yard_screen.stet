@@ -2,6 +2,7 @@
 import icons { Icon }
 import text_search
 import widgets/tooltips
+import ../../share/cars { parse_mark }
 import ../../src/yard { YardCar, YardTrack }
 import ./drawing { CarFigure, Legend, Look, TrackLine, YardMap }
 import ./layout { Shell, Stat }
@@ -11,7 +12,8 @@ view YardScreen(edit search: Text = "") at "/yard" in Shell {
   live all_tracks = await Server.yard.all_tracks()
   live car_count = @all_tracks.sum(track => track.cars.size)
   live capacity = @all_tracks.sum(track => Int(track.details.capacity))
-  live found = @all_tracks.sum(track => track.cars.count(car => is_match(car, @search)))
+  live searches = spellings_of(@search)
+  live found = @all_tracks.sum(track => track.cars.count(car => is_match(car, @searches)))
   var is_adding = false
 
   <title>"The yard"</title>
@@ -49,7 +51,7 @@ view YardScreen(edit search: Text = "") at "/yard" in Shell {
         </p>
       </div>
       <YardMap label="The yard">
-        for track in @all_tracks { <YardLine track={track} search={@search}/> }
+        for track in @all_tracks { <YardLine track={track} searches={@searches}/> }
       </YardMap>
       <Legend entries={[(:requested, "Requested")]}/>
     }
@@ -58,7 +60,7 @@ view YardScreen(edit search: Text = "") at "/yard" in Shell {
   if @is_adding { <NewTrack on.close={@is_adding = false}/> }
 }
 
-view YardLine(track: YardTrack, search: Str) {
+view YardLine(track: YardTrack, searches: [Text]) {
   <TrackLine label={track.details.name}>
     view heading() {
       <a href="/tracks/{track.id}">{track.details.name}</a>
@@ -66,7 +68,7 @@ view YardLine(track: YardTrack, search: Str) {
       if track.is_worked { <span class="badge hue-1">"Crew at work"</span> }
     }
     for car in track.cars {
-      look = if is_match(car, search) { usual_look(car) } else { Look.faded }
+      look = if is_match(car, searches) { usual_look(car) } else { Look.faded }
       <li data-tip="{car.kind.label}, {car.customer}">
         <CarFigure mark={car.mark} kind={car.kind} look={look}/>
       </li>
@@ -78,7 +80,12 @@ pub fn usual_look(car: YardCar) -> Look {
   if car.is_requested { :requested } else { :plain }
 }
 
-fn is_match(car: YardCar, search: Str) -> Bool {
+// What was typed, and then the usual spelling, if it's a mark.
+fn spellings_of(search: Text) -> List<Text> {
+  if parse_mark(search) is some(mark) { [copy search, copy mark] } else { [copy search] }
+}
+
+fn is_match(car: YardCar, searches: [Text]) -> Bool {
   described = "{car.mark} {car.mark.replace(" ", "")} {car.kind.label} {car.customer}"
-  search.words().list().all(word => text_search.contains(described, word))
+  searches.any(search => search.words().list().all(word => text_search.contains(described, word)))
 }
