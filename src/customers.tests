@@ -58,6 +58,19 @@ test "two customers can't share a name" with scenarios {
   })
 }
 
+test "a customer's name is taken whatever kind of space it's written with" with scenarios {
+  twin = "Prairie{each("\u{a0}", "\u{202f}", "\t")}Grain"
+  play(() => {
+    boss = signed_in("admin")
+    _ = boss.send(Server.customers.add("Prairie Grain"))
+    other = boss.send(Server.customers.add("Prairie Grains"))
+    taken = "There's already a customer with that name."
+    expect boss.send(Server.customers.add(twin)) fails e and e.message == taken
+    expect boss.send(Server.customers.rename(other, Edit.of("Prairie Grains", twin))) fails e
+      and e.message == taken
+  })
+}
+
 test "nobody chooses their own company, and someone who has left it sees nothing" with scenarios {
   play(() => {
     boss = signed_in("admin")

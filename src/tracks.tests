@@ -36,6 +36,19 @@ test "two tracks can't share a name, and a customer can't add one" with scenario
   })
 }
 
+test "a track's name is taken whatever kind of space it's written with" with scenarios {
+  twin = TrackDetails { name: "Track{each("\u{a0}", "\u{202f}", "\t")}1", capacity: 5 }
+  play(() => {
+    boss = signed_in("admin")
+    _ = add_track(boss, "Track 1", 5)
+    other = add_track(boss, "Track 11", 5)
+    taken = "There's already a track called Track 1."
+    expect boss.send(Server.tracks.add(twin)) fails e and e.message == taken
+    renaming = Edit.of(TrackDetails { name: "Track 11", capacity: 5 }, twin)
+    expect boss.send(Server.tracks.change(other, renaming)) fails e and e.message == taken
+  })
+}
+
 test "a track can't shrink below its cars, or be removed until it's empty"
     with scenarios, test_tabs {
   play(() => {
