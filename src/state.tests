@@ -76,6 +76,14 @@ test "a customer isn't removed, and can read its own name" {
   expect broken_rule("boss", db => db.customers.remove("grain")) == rule
 }
 
+test "a character makes no difference to a name just if it's some kind of space" {
+  for code in 0..=0xffff {
+    c = Char.of(code) else continue
+    is_space = c.is_space() or c is '\u{200b}'..='\u{200d}' | '\u{2060}' | '\u{feff}'
+    expect (code, name_key("{c}Track{c}{c}1{c}") == name_key("track 1")) == (code, is_space)
+  }
+}
+
 test "no yardmaster or admin works for a customer" {
   (role, had_company) = (each(Role.all), each(true, false))
   var tx = saved_state.fake_tx("boss", Moment.epoch(), Role.admin.rank())
