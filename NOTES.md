@@ -141,7 +141,9 @@
 - A search finds what has each of its words. If the whole search is a mark, it also finds all that
   the mark's usual spelling would, so `TILX-004021` finds TILX 40210 too.
 - There are eight types of car. A track holds 1 to 200 cars, whatever their lengths.
-- Two tracks, or two customers, can't have names that differ only in capitals or spaces.
+- A track or a customer can't be given a name that differs from another's only in capitals or spaces.
+  Tabs, line breaks and no-break or zero-width spaces all count as spaces. Twins that an older release
+  let in keep their names and work as usual, and either can be renamed.
 - A customer can be renamed but not removed. A person works for one customer at most, and for
   none after a change of role.
 - A customer sees only the tracks that its cars are on, but all the spaces on them, including those

@@ -90,6 +90,7 @@ These aren't proved. They're checked at every save, which is refused if one is b
 - A new quote's count of cars in the way agrees with a second count from the tracks, and is at the yard's rate.
 - A pull's charges agree with a second count from the tracks.
 - Each request that's finished has a new record, whose cars agree with a second look at the tracks. It has as many lines there as its cars moved, and no customer has a car twice.
+- No customer or track is given a name that another has.
 - No yardmaster or admin is given a company, or keeps one when they're promoted.
 - The log names each car that comes or goes, with its customer and track. Whether it says departed, fetched or struck out is only tested.
 
@@ -103,7 +104,7 @@ Everything else, including all that the page shows.
 - Generated spellings of a mark have to find the same cars as the usual one, in each search box that lists cars.
 - The longest notes, reasons and names have to fit the screens and dialogs that show them, at three widths and with the styles for paper.
 - Each rule about saved data is broken on purpose, to see that it refuses.
-- The server is started on src/upgrade.journal, which the last build without lists of moved cars saved, with work done and under way. It's also started on src/upgrade_mistakes.journal, which has a mistaken car whose mark was used again.
+- The server is started on src/upgrade.journal, which the last build without lists of moved cars saved, with work done and under way. It's also started on src/upgrade_mistakes.journal, which has a mistaken car whose mark was used again, and twin names.
 - Other tests try stale screens, races, lost replies, crashes and a yard of 10,000 cars, with a pull of 200 requests, for 4 customers and for 200. The page's speed at that size was measured by hand.
 
 ## Finding your way

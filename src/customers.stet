@@ -43,8 +43,11 @@ export mutation rename(
   id: Text,
   name: Edit<CustomerName>,
 ) -> CustomerName {
-  new_name = name.over(name_of(staff, db, id))
-  save(edit db, id, new_name)
+  old_name = name_of(staff, db, id)
+  new_name = name.over(old_name)
+
+  // It may have a twin from an older release.
+  if new_name != old_name { save(edit db, id, new_name) }
   new_name
 }
 
@@ -60,8 +63,10 @@ pub fn check_exists(db: State, id: Str) {
 }
 
 fn save(edit db: State, id: Str, name: CustomerName) {
-  if db.customers.find(it => it.name, state.name_key(name)) is some((other_id, _))
-      and other_id != id {
+  if db.customers
+      .all_with_key(it => it.name, state.name_key(name))
+      .keys()
+      .any(other => other != id) {
     fail calls.invalid("There's already a customer with that name.", field: "name")
   }
 

@@ -7,6 +7,19 @@ fn has_one_side(db: State, people: members.Members, id: Str) -> Bool {
   not db.employers.has(id) or (people.get(id)?.role else 0) < Role.yardmaster.rank()
 }
 
+// Twins that an older release saved can keep their names.
+fn are_new_names_free(before: State, after: State) -> Bool {
+  after.customers.all_changes(before.customers, (_, old_row, new_row) => {
+    name = opened(new_row else return true).name
+    old_row.map(row => opened(row).name) == name
+      or after.customers.count_by(it => it.name, name_key(name)) == 1
+  })
+    and after.tracks.all_changes(before.tracks, (_, old_track, new_track) => {
+      name = new_track?.name else return true
+      old_track?.name == name or after.tracks.count_by(it => it.name, name_key(name)) == 1
+    })
+}
+
 fn cars_on(track: Track?) -> List<StoredCar> { track?.cars else [] }
 
 fn keeps_track_order(before: State, after: State, id: Str) -> Bool {

@@ -20,8 +20,16 @@ import ./roles { Role }
 pub type UserName = Text
   where not it.is_blank() and it.char_count() <= 100, "Enter a name of up to 100 characters."
 
-// Names count as the same if they differ only in capitals or spaces.
-pub fn name_key(name: Str) -> Text { unicode.name_key(name).replace(" ", "") }
+// Names count as the same if they differ only in capitals or spaces, of any kind. Older releases
+// let some such twins in, so no index of these is unique, and a rule stops new ones.
+pub fn name_key(name: Str) -> Text {
+  var compact = ""
+  for c in name.chars {
+    if not "{c}".is_blank() { compact.push_char(c) }
+  }
+
+  unicode.name_key(compact)
+}
 
 // ## Customers
 
@@ -35,7 +43,7 @@ pub data CustomerIndexes { name: store.Index<Text> }
 
 pub CustomerIndexes is store.Indexes<Text, Private<Customer>> {
   fn add_keys(edit self, _id: Text, stored: Private<Customer>) {
-    @name.add_unique(name_key(stored.read_for_index(@name).name))
+    @name.add(name_key(stored.read_for_index(@name).name))
   }
 }
 
@@ -66,7 +74,7 @@ pub TrackIndexes is store.Indexes<Text, Track> {
       @owner.has(key) == ((old self).owner.has(key) or any car in track.cars { car.owner == key })
     }
 
-    @name.add_unique(name_key(track.name))
+    @name.add(name_key(track.name))
     for stored in track.cars {
       @mark.add_unique(stored.read_for_index(@mark).mark)
       @owner.add(stored.owner)
@@ -198,6 +206,8 @@ pub State is saved_state.Stored {
     are_staff_unattached = tx.members.new_roles().all(it => has_one_side(after, tx.members, it.id))
       and employers.all_changes(before.employers, (id, _, _) => has_one_side(after, tx.members, id))
     tx.guard_rule("no yardmaster or admin works for a customer", are_staff_unattached)
+
+    tx.guard_rule("no customer or track is given another's name", are_new_names_free(before, after))
 
     // ## Tracks
 

@@ -84,6 +84,24 @@ test "a character makes no difference to a name just if it's some kind of space"
   }
 }
 
+test "no customer or track is given another's name, but twins from before can keep theirs" {
+  rule = "no customer or track is given another's name"
+  (oil, west) = (Customer { name: "O\u{a0}il" }, Track { name: "We\tst", capacity: 9 })
+  id: Text = each("grain", "new")
+  expect broken_rule("boss", db => db.customers.put(id, Private(id, oil))) == rule
+  expect broken_rule("boss", db => db.tracks.put("new", west)) == rule
+
+  var twins = sample_state()
+  twins.tracks.put("new", west)
+  wider = Track { ..west, capacity: 10 }
+  expect broken_rule("boss", db => db.tracks.put("new", wider), before: twins) == ""
+  expect broken_rule(
+    "boss",
+    db => db.tracks.put("new", Track { ..west, name: "West" }),
+    before: twins,
+  ) == rule
+}
+
 test "no yardmaster or admin works for a customer" {
   (role, had_company) = (each(Role.all), each(true, false))
   var tx = saved_state.fake_tx("boss", Moment.epoch(), Role.admin.rank())

@@ -23,7 +23,9 @@ export mutation change(
   check_not_worked(db, id)  // The crew's list goes by the tracks' names.
   TrackDetails { name, capacity } =
     details.over(TrackDetails { name: track.name, capacity: track.capacity })
-  check_name_is_free(db, id, name)
+
+  // It may have a twin from an older release.
+  if name != track.name { check_name_is_free(db, id, name) }
   if capacity < track.cars.size {
     fail calls.invalid("It already holds {track.cars.size} cars.", field: "capacity")
   }
@@ -51,8 +53,9 @@ pub fn check_not_worked(db: State, id: Str) {
 }
 
 fn check_name_is_free(db: State, id: Str, name: Str) {
-  (other_id, other) = db.tracks.find(it => it.name, state.name_key(name)) else return
-  if other_id != id {
-    fail calls.invalid("There's already a track called {other.name}.", field: "name")
+  for (other_id, other) in db.tracks.all_with_key(it => it.name, state.name_key(name)).to_list() {
+    if other_id != id {
+      fail calls.invalid("There's already a track called {other.name}.", field: "name")
+    }
   }
 }

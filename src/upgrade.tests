@@ -1,5 +1,5 @@
 // Starts this build on data that earlier ones saved.
-import calls { Seen }
+import calls { Edit, Seen }
 import test_tabs { css }
 import time { YearMonth }
 import server/scenarios
@@ -10,11 +10,13 @@ import ./main { play }
 import ./mistakes { expect_hidden, hidden_stay, log_of }
 import ./moved_cars_screens { read_list }
 import ./pulls
-import ./requests { requests_of }
+import ./requests { ask_for, requests_of }
 import ./sample_yard { Sample }
-import ./work
+import ./tracks { TrackDetails }
+import ./work { carry_out }
 import ./yard
 import ./corrections
+import ./portal
 
 // A build that kept no record of moved cars saved this, in the yard that moved_cars.tests starts
 // from. Grain's first request, for GR 3, is done, and so is Oil's for OIL 1. Grain's second, for
@@ -95,5 +97,49 @@ test "a mistake from before the upgrade is hidden for good, and no other car is"
     boss.send(Server.corrections.strike_out(sample.tracks[2], Seen.of("OIL 2")))
     bring_in(boss, sample.tracks[2], oil.id, :tank_car, ["OIL 2"])
     expect requests_of(oil).ended[0].quote.cars.map(it => copy it.mark) == ["OIL 1", "OIL 3"]
+  })
+}
+
+test "twins from before the upgrade still work, and either can be renamed"
+    with scenarios, test_tabs {
+  renamed = each(0, 1)
+  play(files: [("data/state.1", mistakes_journal)], () => {
+    boss = signed_in("admin")
+    grains = boss.send(Server.customers.list()).filter(it => it.name.starts_with("Prairie"))
+    ones = boss.send(Server.yard.all_tracks()).filter(it => it.details.name.ends_with("1"))
+    expect grains.size == 2 and ones.size == 2
+    for i, track in ones {
+      for j, grain in grains {
+        bring_in(boss, track.id, grain.id, :boxcar, ["PG {i + 1}{j}"])
+      }
+    }
+
+    (grain, track) = (grains[renamed], ones[renamed])
+    firm = with_clerk(boss, grain.id, "ann")
+    number = ask_for(firm, ["PG 1{renamed}", "PG 2{renamed}"])
+    tab = boss.open_tab("/work/{grain.id}/{number}")
+    expect tab.count(css(".track-moves")) == 2
+    carry_out(boss, firm, number)
+
+    // One can be saved under the name that it has, but not under its twin's.
+    wider = TrackDetails { ..track.details, capacity: 9 }
+    _ = boss.send(Server.tracks.change(track.id, Edit.of(track.details, wider)))
+    _ = boss.send(Server.customers.rename(grain.id, Edit.of(grain.name, grain.name)))
+    twin = TrackDetails { ..wider, name: ones[1 - renamed].details.name }
+    expect boss.send(Server.tracks.change(track.id, Edit.of(wider, twin))) fails e
+      and e.kind is :invalid
+    expect boss.send(
+      Server.customers.rename(grain.id, Edit.of(grain.name, grains[1 - renamed].name))
+    ) fails e and e.kind is :invalid
+    expect boss.send(Server.customers.add("PrairieGrain")) fails e and e.kind is :invalid
+
+    _ = boss.send(Server.tracks.change(track.id, Edit.of(wider, TrackDetails {
+      ..wider,
+      name: "East",
+    })))
+
+    _ = boss.send(Server.customers.rename(grain.id, Edit.of(grain.name, "Corn")))
+    expect boss.send(Server.yard.track(track.id)).details.name == "East"
+    expect firm.clerk.send(Server.portal.view_of(grain.id)).customer == "Corn"
   })
 }
