@@ -192,6 +192,14 @@ def check_longest_list():
     for path in ["of_customer", "of_yard"]:
         assert listed(path, firm, number, ask=timed) == in_the_way
 
+    # The first car is struck out, and another with its mark arrives.
+    track_id = next(track["id"] for track in call("yard/all_tracks") if track["details"]["name"] == "Deep 0")
+    call("corrections/strike_out", track_id=track_id, front=cars[0][0])
+    call("gate/arrive", track_id=track_id, front=cars[0][1], arrival={"customer_id": firm, "kind": "reefer", "marks": cars[0][:1]})
+    assert listed("of_customer", firm, number, ask=timed) == ["mistake"] + in_the_way[1:]
+    log = timed("logbook/of_customer", customer_id=firm, month=None)["lines"]
+    assert [line["kind"] for line in log if line["mark"] == cars[0][0]] == ["Reefer"]
+
 
 def check():
     call("account/sign_in", email="admin@example.com", password="a-long-password")
