@@ -1,9 +1,7 @@
 # Notes
 
 ## Open questions
-- **Should a customer's list of moved cars name other people's cars?** The ticket has each line say
-  which car it was, but customers see other people's cars only as unnamed spaces. That rule is kept,
-  so such a car's line reads "Someone else's car". A yardmaster's own screens name every car.
+None.
 
 ## Who may see and do what
 | Person | Sees | Does |
@@ -63,6 +61,7 @@
 **Customers**
 - I see other people's cars only as unnamed spaces: no mark, no type and no owner. That goes for my
   log, my old requests and their lists of moved cars too.
+- My list of moved cars never names another's car. Its line reads "Someone else's car".
 - Once a line reads "Recorded by mistake" to me, nothing that happens later shows me that car's mark
   or type in it.
 - I never see anyone else's requests, even when we share a pull. Beyond my own fee and the spaces

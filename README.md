@@ -7,14 +7,22 @@ A portal for a rail storage yard. Cars stand on dead-end tracks, so one can leav
 - A done request lists the **cars that were moved** for it, from its card or its line in Charges. A customer's list has other people's cars as unnamed lines.
 - Both have monthly charges and a log, and every screen follows changes as they happen.
 
-NOTES.md has the rules, and any question that's still open. REVIEWS.md has the known bugs.
+NOTES.md has the rules, and any question that's still open. REVIEWS.md has what the reviews found.
 
 ## Limits
 - An order can pick any number of cars by hand. On top of those, it can ask for 1 to 200 of one type, or for 30 in all of two or three types. It can't give a type twice.
 - For a larger order, the customer keeps the cars named so far and goes on. Those then count as picks and aren't chosen again, so this can cost more.
-- A pull can have any number of requests. With 200 in a yard of 10,000 cars, finishing it takes the server 0.2 to 0.3 s, and no step stalls the page for much more than half a second. Printing is the exception: 15,000 moves take about five seconds to lay out.
+- A pull can have any number of requests. With 200 in a yard of 10,000 cars, finishing it takes the server 0.2 to 0.3 s, and no step stalls the page for much more than half a second. Printing is the exception: 15,000 moves take about five seconds to lay out, and saving them as a PDF over a minute.
+- A single request with a very long list of moves is slow in Chromium. One of 15,000 took 8 s to open, and about 2 s for each tick.
 - A list of moved cars can be any length, and one of 9,950 opens in about half a second. The records are kept for good, in memory like the log.
 - Nobody can tell whether a later car with the same mark is the same car. So once a car is struck out, or corrected to another mark or customer, what its customer was shown of it until then reads "Recorded by mistake" for good. That holds even if it was their own and is recorded again, so mending a typo in a mark takes the car's name off a list that they were charged for. The yardmasters' own screens still name it.
+- A request that was canceled under an earlier release is matched to its cars by time. So it could show a mistaken car, if the server's clock is set back to before that cancellation.
+- A customer can't check which of other people's cars they paid to have moved, since each reads "Someone else's car".
+- A charge can't be canceled or credited. It stands even if the request was finished by mistake, or a car that it was for is later struck out as never there, and nobody is told of that.
+- A car can't be corrected once it has left. If it was put down to the wrong customer, their log names it for good, and its owner's has nothing.
+- The arrival form drops a mark that's entered twice, with no warning.
+- The yard's search counts the cars that it finds and fades the rest, but doesn't name their tracks or scroll to them. It finds a type by its singular, so `boxcars` finds none.
+- An invitation that the mail relay refuses is reported only in the server's log.
 - There's no limit on a customer's requests, and canceled ones are kept for good. The yardmaster chooses who gets in, and can shut out anyone who abuses that.
 
 ## Starting it

@@ -1,5 +1,7 @@
 # Reviews
 
+The five bugs below have been fixed. Of the points for the owner, those that remain are among README.md's limits.
+
 ## 2027-01-09, at 4ee8209
 
 Two bugs were found. No fee, quote or track order was wrong, and no saved data was lost.
