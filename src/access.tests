@@ -12,11 +12,11 @@ import ./main { play }
 import ./people { invited }
 import ./pull_yard { PullYard, pull_yard }
 import ./requests { any_hoppers, ask_for, placing }
-import ./sample_yard { Sample, sample_yard }
 import ./tracks { add_track }
 import ./work { begin, carry_out }
 import ./pulls
 import ./moved_cars
+import ./yards { Sample, sample_yard }
 
 // This fails if a customer can see or change what's another's, or use what's only for yardmasters.
 // It finds each export by itself.

@@ -3,13 +3,12 @@ import server/scenarios { wait }
 import ./account { signed_in }
 import ./gate { bring_in }
 import ./main { play }
-import ./mixed_yard { mixed_yard }
 import ./portal { column }
 import ./pull_yard { pull_yard, the_four }
 import ./pulls { work_together }
 import ./requests { ask_for }
-import ./sample_yard { sample_yard }
 import ./work { begin, carry_out }
+import ./yards { mixed_yard, sample_yard }
 
 test "each month's charges add up, for the yard and for each customer" with scenarios, test_tabs {
   play(() => {

@@ -4,11 +4,10 @@ import /share/quotes { AnyOf, Order }
 import ./gate { bring_in, marks_on }
 import ./logbook
 import ./main { play }
-import ./mixed_yard { mixed_yard }
 import ./portal { column, drawn }
 import ./requests { ask_for, placing, requests_of }
-import ./sample_yard { Sample, sample_yard }
 import ./work { begin, carry_out }
+import ./yards { Sample, mixed_yard, sample_yard }
 
 test "a car that was put down to the wrong customer goes to the right one, in its place"
     with scenarios, test_tabs {

@@ -5,9 +5,9 @@ import ./account { signed_in }
 import ./main { play }
 import ./portal { column }
 import ./requests { ask_for }
-import ./sample_yard { sample_yard }
 import ./work { carry_out }
 import ./gate
+import ./yards { sample_yard }
 
 test "the log has each car that came or went, and a customer sees only their own"
     with scenarios, test_tabs {

@@ -15,6 +15,7 @@ import ./roles { Role }
 import ./requests
 import ./tracks { add_track }
 import ./work { begin, carry_out }
+import ./yards { Sample, yard_with }
 
 // Letter paper, inside half-inch margins.
 const paper_width = 720
@@ -40,11 +41,7 @@ const warning = "Please have this car on the interchange track by 6 am on Tuesda
 test "a long link stays in its card, and cuts nothing off a pull's sheet"
     with scenarios, test_tabs {
   play(() => {
-    boss = signed_in("admin")
-    (grain, oil) = (add_firm(boss, "Grain", "ann"), add_firm(boss, "Oil", "bo"))
-    track_id = add_track(boss, "Track 1", 8)
-    bring_in(boss, track_id, oil.id, :boxcar, ["OIL 1"])
-    bring_in(boss, track_id, grain.id, :boxcar, ["GR 1", "GR 2"])
+    Sample { boss, grain, oil, .. } = yard_with(["GR 2, GR 1, OIL 1"])
     chosen = [
       (copy grain.id, ask_with_note(grain, "GR 1", 1, link)),
       (copy oil.id, ask_with_note(oil, "OIL 1", 2, warning)),

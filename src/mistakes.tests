@@ -5,7 +5,6 @@ import time { YearMonth }
 import server/scenarios { move_clock }
 import /share/cars { Car, Kind }
 import /share/quotes { AnyOf, Order }
-import ./account { signed_in }
 import ./charges
 import ./corrections { CarDetails }
 import ./customers { Firm, add_firm }
@@ -14,22 +13,18 @@ import ./logbook
 import ./main { play }
 import ./moved_cars { Line, MovedCars, TrackLines }
 import ./requests { ask_for, placing, requests_of }
-import ./sample_yard { Sample }
-import ./tracks { add_track }
 import ./work { carry_out }
+import ./yards { Sample, yard_with }
 
 // Oil's tank car is recorded as Grain's GR 8, in front of GR 7 on Track 1. Grain's first request,
 // for any tank car, is canceled. Its second is for GR 7, and is done.
 fn mistaken_yard() -> Sample {
-  boss = signed_in("admin")
-  (grain, oil) = (add_firm(boss, "Grain", "ann"), add_firm(boss, "Oil", "bo"))
-  tracks = [1, 2].map(number => add_track(boss, "Track {number}", 8))
-  bring_in(boss, tracks[0], grain.id, :boxcar, ["GR 7"])
-  bring_in(boss, tracks[0], grain.id, :tank_car, ["GR 8"])
+  sample = yard_with(["GR 8 tank_car, GR 7", ""])
+  (boss, grain) = (sample.boss, sample.grain)
   number = grain.clerk.send(placing(grain, Order { any_of: [copy any_tank_car] }))
   grain.clerk.send(Server.requests.cancel(grain.id, number, ""))
   carry_out(boss, grain, ask_for(grain, ["GR 7"]))
-  Sample { boss, grain, oil, tracks }
+  sample
 }
 
 const any_tank_car = AnyOf { kind: :tank_car, count: 1 }

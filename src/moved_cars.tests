@@ -1,6 +1,5 @@
 import calls { Edit, Seen }
 import server/scenarios { TestClient, kill }
-import ./account { signed_in }
 import ./corrections { CarDetails }
 import ./customers { Firm, add_firm }
 import ./gate { bring_in }
@@ -8,26 +7,9 @@ import ./main { play }
 import ./pull_yard { pull_yard, the_four }
 import ./pulls { work_together }
 import ./requests { ask_for, requests_of }
-import ./sample_yard { Sample }
 import ./tracks { TrackDetails, add_track }
 import ./work { begin, carry_out }
-
-// GR cars are Grain's, and OIL 1 is Oil's. GR 2 is a tank car, and the rest are boxcars.
-//
-//     Track 1   ← GR 1   GR 2   GR 3   GR 4   GR 5
-//     Track 2   ← GR 6   GR 7
-//     Track 3   ← OIL 1
-pub fn grain_yard() -> Sample {
-  boss = signed_in("admin")
-  (grain, oil) = (add_firm(boss, "Grain", "ann"), add_firm(boss, "Oil", "bo"))
-  tracks = [1, 2, 3].map(number => add_track(boss, "Track {number}", 12))
-  bring_in(boss, tracks[0], grain.id, :boxcar, ["GR 5", "GR 4", "GR 3"])
-  bring_in(boss, tracks[0], grain.id, :tank_car, ["GR 2"])
-  bring_in(boss, tracks[0], grain.id, :boxcar, ["GR 1"])
-  bring_in(boss, tracks[1], grain.id, :boxcar, ["GR 7", "GR 6"])
-  bring_in(boss, tracks[2], oil.id, :boxcar, ["OIL 1"])
-  Sample { boss, grain, oil, tracks }
-}
+import ./yards { Sample, grain_yard }
 
 // As in "Track 1: GR 1, GR 2; Track 2: GR 6".
 fn spelled(moved: MovedCars) -> Text {

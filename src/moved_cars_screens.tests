@@ -5,10 +5,10 @@ import server/scenarios
 import ./corrections
 import ./gate { bring_in }
 import ./main { play }
-import ./moved_cars { grain_yard }
 import ./requests { ask_for }
 import ./tracks { add_track }
 import ./work { begin, carry_out }
+import ./yards { grain_yard }
 
 // Opens a request's list, reads it and closes it.
 pub fn read_list(tab: BrowserTab, request: Str) -> List<Text> {

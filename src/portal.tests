@@ -3,7 +3,7 @@ import server/scenarios { anonymous, becomes_true }
 import ./account { joined }
 import ./gate { bring_in }
 import ./main { play }
-import ./sample_yard { sample_yard }
+import ./yards { sample_yard }
 
 // The cells of one column of the screen's table, counting from 1.
 pub fn column(tab: BrowserTab, number: Int) -> List<Text> {

@@ -6,10 +6,9 @@ import ./charges
 import ./customers { Firm }
 import ./gate { bring_in }
 import ./main { play }
-import ./mixed_yard { mixed_yard }
-import ./sample_yard { Sample, sample_yard }
 import ./tracks { add_track }
 import ./work { carry_out }
+import ./yards { Sample, mixed_yard, sample_yard }
 
 pub fn any_hoppers(count: Int) -> Order {
   Order { any_of: [AnyOf { kind: :covered_hopper, count }] }

@@ -11,15 +11,15 @@ import ./mistakes { expect_hidden, hidden_stay, log_of }
 import ./moved_cars_screens { read_list }
 import ./pulls
 import ./requests { ask_for, requests_of }
-import ./sample_yard { Sample }
 import ./tracks { TrackDetails }
 import ./work { carry_out }
 import ./yard
 import ./corrections
 import ./portal
+import ./yards { Sample }
 
-// A build that kept no record of moved cars saved this, in the yard that moved_cars.tests starts
-// from. Grain's first request, for GR 3, is done, and so is Oil's for OIL 1. Grain's second, for
+// A build that kept no record of moved cars saved this, starting from `grain_yard`.
+// Grain's first request, for GR 3, is done, and so is Oil's for OIL 1. Grain's second, for
 // GR 7, is being worked. Its third and fourth, for GR 2 and GR 5, are in a pull.
 const journal: [u8] = embed "upgrade.journal"
 

@@ -5,10 +5,9 @@ import /share/money { Usd }
 import ./customers { Firm }
 import ./gate { bring_in, marks_on }
 import ./main { play }
-import ./mixed_yard { mixed_yard }
 import ./people { invited }
 import ./requests { ask_for, requests_of }
-import ./sample_yard { sample_yard }
+import ./yards { mixed_yard, sample_yard }
 
 pub fn begin(boss: TestClient, firm: Firm, number: Int) -> Attempt {
   boss.send(Server.work.start(firm.id, number))
