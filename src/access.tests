@@ -5,7 +5,7 @@ import server/two_worlds
 import /share/cars { Car, Kind }
 import /share/quotes { AnyOf, Order }
 import ./account { joined, signed_in }
-import ./corrections { CarDetails }
+import ./corrections { CarDetails, correcting }
 import ./customers { Firm, add_firm }
 import ./gate { Arrival, bring_in }
 import ./main { play }
@@ -166,14 +166,18 @@ test "a customer can't tell that another's car was given a new mark, type and ow
     sample = sample_yard()
     (boss, track_id) = (sample.boss, sample.tracks[0])
     lumber_id = boss.send(Server.customers.add("Northwoods Lumber"))
-    change = Edit.of(
-      CarDetails { mark: "DO 1", kind: :tank_car, customer_id: sample.oil.id },
-      CarDetails { mark: "NW 7", kind: :covered_hopper, customer_id: lumber_id },
+    call = correcting(
+      boss,
+      track_id,
+      "DO 1",
+      new_mark: "NW 7",
+      kind: :covered_hopper,
+      customer_id: lumber_id,
     )
     _ = worlds.secretly(
       owner: sample.oil.clerk,
       outsiders: [copy sample.grain.clerk],
-      () => boss.post_call(Server.corrections.correct(track_id, "DO 1", change)),
+      () => boss.post_call(call),
     )
 
     pry(sample, track_id, "NW 7")
@@ -204,9 +208,9 @@ fn record_wrongly(sample: Sample, car: Car) -> Reply {
   number =
     sample.boss.send(placing(on_behalf, Order { any_of: [AnyOf { kind: car.kind, count: 1 }] }))
   sample.boss.send(Server.requests.cancel(sample.grain.id, number, ""))
-  was = CarDetails { mark: car.mark, kind: car.kind, customer_id: sample.grain.id }
-  change = Edit.of(was, CarDetails { ..was, customer_id: sample.oil.id })
-  sample.boss.post_call(Server.corrections.correct(sample.tracks[3], car.mark, change))
+  sample.boss.post_call(
+    correcting(sample.boss, sample.tracks[3], car.mark, customer_id: sample.oil.id)
+  )
 }
 
 test "a customer can't tell which car was moved aside for them, even one that was put down to them"
@@ -233,9 +237,9 @@ fn move_aside(sample: Sample, car: Car, is_mistaken: Bool) -> Reply {
   bring_in(sample.boss, sample.tracks[3], customer_id, car.kind, [copy car.mark])
   on_behalf = Firm { ..sample.grain, clerk: sample.boss }
   carry_out(sample.boss, on_behalf, ask_for(on_behalf, ["PG 41"]))
-  was = CarDetails { mark: car.mark, kind: car.kind, customer_id }
-  change = Edit.of(was, CarDetails { ..was, customer_id: sample.oil.id })
-  sample.boss.post_call(Server.corrections.correct(sample.tracks[3], car.mark, change))
+  sample.boss.post_call(
+    correcting(sample.boss, sample.tracks[3], car.mark, customer_id: sample.oil.id)
+  )
 }
 
 // Grain's clerk goes after a car that may be at the front of this track, and after Oil's first
@@ -308,11 +312,7 @@ fn use_the_yard(boss: TestClient, firm: Firm, name: Str) {
   bring_in(boss, track_id, firm.id, :covered_hopper, marks)
   boss.send(Server.gate.depart(track_id, Seen.of(marks[6])))
   boss.send(Server.corrections.strike_out(track_id, Seen.of(marks[5])))
-  was = CarDetails { mark: marks[0], kind: :covered_hopper, customer_id: firm.id }
-  _ = boss.send(Server.corrections.correct(track_id, marks[0], Edit.of(was, CarDetails {
-    ..was,
-    kind: :reefer,
-  })))
+  _ = boss.send(correcting(boss, track_id, marks[0], kind: :reefer))
 
   done = ask_for(firm, [copy marks[3]])
   boss.send(Server.work.stop(begin(boss, firm, done)))

@@ -1,14 +1,27 @@
 import test_tabs { css }
-import server/scenarios { wait }
+import server/scenarios { TestClient, wait }
 import ./account { signed_in }
 import ./gate { bring_in }
 import ./main { play }
-import ./portal { column }
 import ./pull_yard { pull_yard, the_four }
 import ./pulls { work_together }
 import ./requests { ask_for }
+import ./screens { column }
 import ./work { begin, carry_out }
 import ./yards { mixed_yard, sample_yard }
+
+// A month's charges, sorted, as in "Grain 1: 150.00 for 2", where 2 is the cars moved. Each has to
+// be what its request says too.
+pub fn charged(boss: TestClient, month: YearMonth? = none) -> List<Text> {
+  charges = boss.send(Server.charges.of_yard(month)).charges
+  for charge in charges {
+    ended = boss.send(Server.requests.list(charge.customer_id, none)).ended
+    progress = ended.first_where(it => it.number == charge.number)?.progress
+    expect progress is some(:done(_, moved, fee)) and (moved, fee) == (charge.moved, charge.fee)
+  }
+
+  charges.map(it => "{it.customer} {it.number}: {it.fee} for {it.moved}").sorted()
+}
 
 test "each month's charges add up, for the yard and for each customer" with scenarios, test_tabs {
   play(() => {

@@ -1,13 +1,35 @@
 import test_tabs { css }
-import server/scenarios
+import server/scenarios { TestClient }
 import /share/quotes { AnyOf, Order }
 import ./gate { bring_in, marks_on }
 import ./logbook
 import ./main { play }
-import ./portal { column, drawn }
 import ./requests { ask_for, placing, requests_of }
+import ./screens { column, drawn }
 import ./work { begin, carry_out }
+import ./yard
 import ./yards { Sample, mixed_yard, sample_yard }
+
+// The call that the form would send, from the track as it is now. What isn't given stays as it is.
+pub fn correcting(
+  boss: TestClient,
+  track_id: Str,
+  mark: Str,
+  new_mark: Text? = none,
+  kind: Kind? = none,
+  customer_id: Text? = none,
+) -> calls.ExportCall<CarDetails> {
+  cars = boss.send(Server.yard.track(track_id)).cars
+  car = cars.first_where(it => it.mark == mark) else panic("it's on that track")
+  was = CarDetails { mark, kind: car.kind, customer_id: car.customer_id }
+  right = CarDetails {
+    mark: new_mark else was.mark,
+    kind: kind else was.kind,
+    customer_id: customer_id else was.customer_id,
+  }
+
+  Server.corrections.correct(track_id, mark, Edit.of(was, right))
+}
 
 test "a car that was put down to the wrong customer goes to the right one, in its place"
     with scenarios, test_tabs {
@@ -52,9 +74,7 @@ test "a customer's log doesn't name another's car that was put down to them by m
     sample = sample_yard()
     (boss, grain, track_id) = (sample.boss, sample.grain, sample.tracks[3])
     bring_in(boss, track_id, grain.id, :tank_car, ["DO 6"])
-    was = CarDetails { mark: "DO 6", kind: :tank_car, customer_id: grain.id }
-    change = Edit.of(was, CarDetails { ..was, customer_id: sample.oil.id })
-    _ = boss.send(Server.corrections.correct(track_id, "DO 6", change))
+    _ = boss.send(correcting(boss, track_id, "DO 6", customer_id: sample.oil.id))
 
     tab = grain.clerk.open_tab("/customers/{grain.id}/log", browser: "office")
     expect column(tab, 1)[..3] == ["Recorded by mistake", "Recorded by mistake", "PG 41"]
@@ -69,9 +89,7 @@ test "a mistake doesn't take a car's earlier stay, or one with a wrong type, out
   play(() => {
     sample = sample_yard()
     (boss, oil, track_id) = (sample.boss, sample.oil, sample.tracks[2])
-    was = CarDetails { mark: "DO 5", kind: :tank_car, customer_id: oil.id }
-    change = Edit.of(was, CarDetails { ..was, kind: :reefer })
-    _ = boss.send(Server.corrections.correct(track_id, "DO 5", change))
+    _ = boss.send(correcting(boss, track_id, "DO 5", kind: :reefer))
     boss.send(Server.gate.depart(track_id, Seen.of("DO 5")))
     bring_in(boss, track_id, oil.id, :reefer, ["DO 5"])
     boss.send(Server.corrections.strike_out(track_id, Seen.of("DO 5")))
@@ -84,13 +102,6 @@ test "a mistake doesn't take a car's earlier stay, or one with a wrong type, out
   })
 }
 
-// Corrects one of Grain's tank cars, in the mixed yard, to Oil.
-fn give_to_oil(sample: Sample, track: Int, mark: Text) {
-  was = CarDetails { mark, kind: :tank_car, customer_id: sample.grain.id }
-  change = Edit.of(was, CarDetails { ..was, customer_id: sample.oil.id })
-  _ = sample.boss.send(Server.corrections.correct(sample.tracks[track], mark, change))
-}
-
 test "a canceled request doesn't name a car that turned out to be another's"
     with scenarios, test_tabs {
   play(() => {
@@ -98,7 +109,7 @@ test "a canceled request doesn't name a car that turned out to be another's"
     (boss, grain) = (sample.boss, sample.grain)
     number = ask_for(grain, ["TILX 1", "BOX 1"])
     grain.clerk.send(Server.requests.cancel(grain.id, number, ""))
-    give_to_oil(sample, 0, "TILX 1")
+    _ = boss.send(correcting(boss, sample.tracks[0], "TILX 1", customer_id: sample.oil.id))
 
     reply = grain.clerk.post_call(Server.requests.list(grain.id, none))
     expect reply.contains("BOX 1") and not reply.contains("TILX 1") and not reply.contains("tank")
@@ -123,7 +134,7 @@ test "a car's earlier stay doesn't let a later request name it" with scenarios {
     carry_out(boss, grain, ask_for(grain, ["TILX 1"]))
     bring_in(boss, sample.tracks[0], grain.id, :tank_car, ["TILX 1"])
     boss.send(Server.requests.cancel(grain.id, ask_for(grain, ["TILX 1"]), ""))
-    give_to_oil(sample, 0, "TILX 1")
+    _ = boss.send(correcting(boss, sample.tracks[0], "TILX 1", customer_id: sample.oil.id))
     expect requests_of(grain).ended.map(it => (it.number, it.quote.cars.size, it.mistakes))
       == [(3, 0, 1), (2, 1, 0), (1, 1, 0)]
   })
@@ -133,12 +144,12 @@ test "a canceled request shows the type that was asked for, unless that gives a 
     with scenarios {
   play(() => {
     sample = mixed_yard()
-    grain = sample.grain
+    (boss, grain) = (sample.boss, sample.grain)
     order = Order { picks: ["TILX 1"], any_of: [AnyOf { kind: :tank_car, count: 1 }] }
     grain.clerk.send(Server.requests.cancel(grain.id, grain.clerk.send(placing(grain, order)), ""))
-    give_to_oil(sample, 0, "TILX 1")
+    _ = boss.send(correcting(boss, sample.tracks[0], "TILX 1", customer_id: sample.oil.id))
     expect requests_of(grain).ended[0].any_of == order.any_of
-    give_to_oil(sample, 1, "TILX 2")
+    _ = boss.send(correcting(boss, sample.tracks[1], "TILX 2", customer_id: sample.oil.id))
     expect not grain.clerk.post_call(Server.requests.list(grain.id, none)).contains("tank")
   })
 }
@@ -146,17 +157,10 @@ test "a canceled request shows the type that was asked for, unless that gives a 
 test "a car isn't corrected while it's requested, or its track is worked" with scenarios {
   play(() => {
     sample = sample_yard()
-    was = CarDetails { mark: "DO 1", kind: :tank_car, customer_id: sample.oil.id }
-    correcting = Server.corrections.correct(sample.tracks[0], "DO 1", Edit.of(was, CarDetails {
-      ..was,
-      kind: :reefer,
-    }))
-
+    call = correcting(sample.boss, sample.tracks[0], "DO 1", kind: :reefer)
     number = ask_for(sample.oil, ["DO 1"])
-    expect sample.boss.send(correcting) fails e
-      and e.message.starts_with("DO 1 has been asked for.")
+    expect sample.boss.send(call) fails e and e.message.starts_with("DO 1 has been asked for.")
     _ = begin(sample.boss, sample.oil, number)
-    expect sample.boss.send(correcting) fails e
-      and e.message.starts_with("A crew is working Track 1.")
+    expect sample.boss.send(call) fails e and e.message.starts_with("A crew is working Track 1.")
   })
 }

@@ -3,8 +3,8 @@ import test_tabs { css }
 import server/scenarios { wait }
 import ./account { signed_in }
 import ./main { play }
-import ./portal { column }
 import ./requests { ask_for }
+import ./screens { column }
 import ./work { carry_out }
 import ./gate
 import ./yards { sample_yard }

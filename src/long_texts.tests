@@ -2,8 +2,6 @@
 import calls { Edit, Seen }
 import test_tabs { BrowserTab, css }
 import server/scenarios { TestClient, anonymous, checkpoint }
-import /share/cars { Car }
-import /share/quotes { Order, Quote }
 import ./account { mailed_code, signed_in }
 import ./customers { Firm, add_firm }
 import ./gate { bring_in }
@@ -12,19 +10,13 @@ import ./people { id_of }
 import ./pulls
 import ./reset
 import ./roles { Role }
-import ./requests
+import ./requests { ask_for }
 import ./tracks { add_track }
 import ./work { begin, carry_out }
 import ./yards { Sample, yard_with }
 
 // Letter paper, inside half-inch margins.
 const paper_width = 720
-
-// Asks for a boxcar that has this many cars in front of it.
-fn ask_with_note(firm: Firm, mark: Text, moved: Size, note: Text) -> Int {
-  quote = Quote { cars: [Car { mark, kind: :boxcar }], moved, rate: 75 }
-  firm.clerk.send(Server.requests.place(firm.id, Order { picks: [mark] }, Seen.of(quote), note))
-}
 
 // Whether each match has room for what's in it, and is inside a window of this width.
 fn fits(tab: BrowserTab, selector: Str, width: Int) -> Bool {
@@ -43,8 +35,8 @@ test "a long link stays in its card, and cuts nothing off a pull's sheet"
   play(() => {
     Sample { boss, grain, oil, .. } = yard_with(["GR 2, GR 1, OIL 1"])
     chosen = [
-      (copy grain.id, ask_with_note(grain, "GR 1", 1, link)),
-      (copy oil.id, ask_with_note(oil, "OIL 1", 2, warning)),
+      (copy grain.id, ask_for(grain, ["GR 1"], note: link)),
+      (copy oil.id, ask_for(oil, ["OIL 1"], note: warning)),
     ]
 
     tab = boss.open_tab("/work")
@@ -109,15 +101,15 @@ test "the longest notes, reasons and names fit every screen, on a phone and on p
 
     // Grain's first request is done, and its second canceled. Its third is in a pull, and its
     // fourth and fifth are waiting.
-    carry_out(boss, grain, ask_with_note(grain, "GR 1", 2, note))
-    grain.clerk.send(Server.requests.cancel(grain.id, ask_with_note(grain, "GR 2", 1, note), note))
+    carry_out(boss, grain, ask_for(grain, ["GR 1"], note: note))
+    grain.clerk.send(Server.requests.cancel(grain.id, ask_for(grain, ["GR 2"], note: note), note))
     pull_id = boss.send(Server.pulls.start([
-      (copy grain.id, ask_with_note(grain, "GR 11", 2, note)),
-      (copy oil.id, ask_with_note(oil, "OIL 1", 0, note)),
+      (copy grain.id, ask_for(grain, ["GR 11"], note: note)),
+      (copy oil.id, ask_for(oil, ["OIL 1"], note: note)),
     ]))
 
-    _ = ask_with_note(grain, "GR 21", 2, note)
-    _ = ask_with_note(grain, "GR 22", 1, note)
+    _ = ask_for(grain, ["GR 21"], note: note)
+    _ = ask_for(grain, ["GR 22"], note: note)
 
     // Each is an address, and what to click there.
     screens: List<(Text, List<Text>)> = [

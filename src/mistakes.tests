@@ -6,7 +6,7 @@ import server/scenarios { move_clock }
 import /share/cars { Car, Kind }
 import /share/quotes { AnyOf, Order }
 import ./charges
-import ./corrections { CarDetails }
+import ./corrections { CarDetails, correcting }
 import ./customers { Firm, add_firm }
 import ./gate { bring_in }
 import ./logbook
@@ -33,14 +33,14 @@ const as_recorded = MovedCars.recorded([
   TrackLines { track: "Track 1", lines: [Line.named(Car { mark: "GR 8", kind: :tank_car })] },
 ])
 
-fn car_of(firm: Firm, mark: Text, kind: Kind) -> CarDetails {
-  CarDetails { mark, kind, customer_id: firm.id }
-}
-
-fn correct(sample: Sample, track: Int, was: CarDetails, now: CarDetails) {
-  _ = sample.boss.send(
-    Server.corrections.correct(sample.tracks[track], was.mark, Edit.of(was, now))
-  )
+// Puts the tank car right, by striking it out or by making it Oil's OIL 8.
+fn put_right(sample: Sample, is_struck_out: Bool) {
+  (boss, track_id) = (sample.boss, sample.tracks[0])
+  if is_struck_out {
+    boss.send(Server.corrections.strike_out(track_id, Seen.of("GR 8")))
+  } else {
+    _ = boss.send(correcting(boss, track_id, "GR 8", new_mark: "OIL 8", customer_id: sample.oil.id))
+  }
 }
 
 // Grain's log, without the two lines for GR 7.
@@ -72,12 +72,7 @@ test "a mistaken car stays hidden when my own car of that mark arrives, and when
   play(() => {
     sample = mistaken_yard()
     (boss, grain) = (sample.boss, sample.grain)
-    if is_struck_out {
-      boss.send(Server.corrections.strike_out(sample.tracks[0], Seen.of("GR 8")))
-    } else {
-      correct(sample, 0, car_of(grain, "GR 8", :tank_car), car_of(sample.oil, "OIL 8", :tank_car))
-    }
-
+    put_right(sample, is_struck_out)
     expect_hidden(sample)
     expect log_of(grain) == hidden_stay
 
@@ -100,13 +95,8 @@ test "a mistaken car stays hidden when another of my cars is corrected to its ma
     sample = mistaken_yard()
     (boss, grain) = (sample.boss, sample.grain)
     bring_in(boss, sample.tracks[1], grain.id, :boxcar, ["GR 88"])
-    if is_struck_out {
-      boss.send(Server.corrections.strike_out(sample.tracks[0], Seen.of("GR 8")))
-    } else {
-      correct(sample, 0, car_of(grain, "GR 8", :tank_car), car_of(sample.oil, "OIL 8", :tank_car))
-    }
-
-    correct(sample, 1, car_of(grain, "GR 88", :boxcar), car_of(grain, "GR 8", :boxcar))
+    put_right(sample, is_struck_out)
+    _ = boss.send(correcting(boss, sample.tracks[1], "GR 88", new_mark: "GR 8"))
     expect_hidden(sample)
     expect log_of(grain).filter(line => not line.contains("|Recorded by mistake||"))
       == ["Entered as a correction|GR 8|Boxcar|Track 2"]
@@ -118,16 +108,15 @@ test "correcting a car's type hides nothing, and correcting it back to me brings
   play(() => {
     sample = mistaken_yard()
     (boss, grain, track_id) = (sample.boss, sample.grain, sample.tracks[0])
-    (ours, theirs) = (car_of(grain, "GR 8", :gondola), car_of(sample.oil, "GR 8", :gondola))
-    correct(sample, 0, car_of(grain, "GR 8", :tank_car), ours)
+    _ = boss.send(correcting(boss, track_id, "GR 8", kind: :gondola))
     expect grain.clerk.send(Server.moved_cars.of_customer(grain.id, 2)) == as_recorded
     expect requests_of(grain).ended[1].any_of == [any_tank_car]
     entered = "Entered as a correction|GR 8|Gondola|Track 1"
     expect log_of(grain)
       == ["Arrived|GR 8|Tank car|Track 1", "Struck out|GR 8|Tank car|Track 1", entered]
 
-    correct(sample, 0, ours, theirs)
-    correct(sample, 0, theirs, ours)
+    _ = boss.send(correcting(boss, track_id, "GR 8", customer_id: sample.oil.id))
+    _ = boss.send(correcting(boss, track_id, "GR 8", customer_id: grain.id))
     expect_hidden(sample)
     hidden = hidden_stay + ["Entered as a correction|Recorded by mistake||Track 1", hidden_stay[1]]
     expect log_of(grain) == hidden + [entered]

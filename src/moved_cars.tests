@@ -1,6 +1,7 @@
 import calls { Edit, Seen }
 import server/scenarios { TestClient, kill }
-import ./corrections { CarDetails }
+import ./charges { charged }
+import ./corrections { CarDetails, correcting }
 import ./customers { Firm, add_firm }
 import ./gate { bring_in }
 import ./main { play }
@@ -39,11 +40,8 @@ fn list_of(sample: Sample, number: Int) -> Text {
   own
 }
 
-fn charge_of(firm: Firm, number: Int) -> Text {
-  request = requests_of(firm).ended.first_where(it => it.number == number) else panic("it ended")
-  :done(_, moved, fee) = request.progress else panic("it's done")
-  "{fee} for {moved}, and {request.quote.moved} quoted"
-}
+// How many cars each of the firm's ended requests was quoted for, from the oldest.
+fn quoted(firm: Firm) -> List<Size> { requests_of(firm).ended.reversed().map(it => it.quote.moved) }
 
 fn has_no_list(sample: Sample, number: Int) {
   expect sample.boss.send(Server.moved_cars.of_yard(sample.grain.id, number)) fails e
@@ -57,7 +55,7 @@ test "a list goes by track, and stays as it was on the day" with scenarios {
     sample = grain_yard()
     (boss, grain) = (sample.boss, sample.grain)
     carry_out(boss, grain, ask_for(grain, ["GR 3", "GR 5", "GR 7"]))
-    expect charge_of(grain, 1) == "300.00 for 4, and 4 quoted"
+    expect charged(boss) == ["Grain 1: 300.00 for 4"] and quoted(grain) == [4]
     expect list_of(sample, 1) == "Track 1: GR 1, GR 2, GR 4; Track 2: GR 6"
 
     boss.send(Server.gate.depart(sample.tracks[0], Seen.of("GR 1")))
@@ -84,7 +82,7 @@ test "a list has the cars that were moved, though fewer were quoted" with scenar
     number = ask_for(sample.grain, ["GR 7"])
     bring_in(sample.boss, sample.tracks[1], sample.grain.id, :boxcar, ["GR 8", "GR 9"])
     carry_out(sample.boss, sample.grain, number)
-    expect charge_of(sample.grain, number) == "75.00 for 3, and 1 quoted"
+    expect charged(sample.boss) == ["Grain 1: 75.00 for 3"] and quoted(sample.grain) == [1]
     expect list_of(sample, number) == "Track 2: GR 9, GR 8, GR 6"
   })
 }
@@ -102,21 +100,23 @@ test "there's no list until the work is finished, and a try that was stopped isn
     boss.send(Server.work.stop(attempt))
     boss.send(Server.gate.depart(sample.tracks[0], Seen.of("GR 1")))
     carry_out(boss, grain, number)
-    expect charge_of(grain, number) == "75.00 for 1, and 2 quoted"
+    expect charged(boss) == ["Grain 1: 75.00 for 1"] and quoted(grain) == [2]
     expect list_of(sample, number) == "Track 1: GR 2"
   })
 }
 
 test "in a pull, a request lists the cars that count for it" with scenarios {
-  (marks, charges, lists): ([Str; 2], [Str; 2], [Str; 2]) = each(
+  (marks, quotes, charges, lists): ([Str; 2], List<Size>, List<Text>, [Str; 2]) = each(
     (
       ["GR 3", "GR 5"],
-      ["150.00 for 2, and 2 quoted", "75.00 for 1, and 4 quoted"],
+      [2, 4],
+      ["Grain 1: 150.00 for 2", "Grain 2: 75.00 for 1"],
       ["Track 1: GR 1, GR 2", "Track 1: GR 4"],
     ),
     (
       ["GR 5", "GR 3"],
-      ["225.00 for 3, and 4 quoted", "0.00 for 0, and 2 quoted"],
+      [4, 2],
+      ["Grain 1: 225.00 for 3", "Grain 2: 0.00 for 0"],
       ["Track 1: GR 1, GR 2, GR 4", ""],
     ),
   )
@@ -126,9 +126,8 @@ test "in a pull, a request lists the cars that count for it" with scenarios {
     id = sample.boss.send(Server.pulls.start(chosen))
     has_no_list(sample, 1)
     sample.boss.send(Server.pulls.finish(id))
-    for i in 0..2 {
-      expect charge_of(sample.grain, i + 1) == charges[i] and list_of(sample, i + 1) == lists[i]
-    }
+    expect charged(sample.boss) == charges and quoted(sample.grain) == quotes
+    for i in 0..2 { expect list_of(sample, i + 1) == lists[i] }
   })
 }
 
@@ -157,13 +156,6 @@ test "another customer can't get my list" with scenarios {
   })
 }
 
-// Puts a boxcar down to another customer.
-fn hand_over(sample: Sample, track_id: Text, mark: Text, from: Firm, to: Firm) {
-  was = CarDetails { mark, kind: :boxcar, customer_id: from.id }
-  change = Edit.of(was, CarDetails { ..was, customer_id: to.id })
-  _ = sample.boss.send(Server.corrections.correct(track_id, mark, change))
-}
-
 test "a car that turns out not to be mine keeps its line, but not its name" with scenarios {
   play(() => {
     sample = grain_yard()
@@ -175,7 +167,7 @@ test "a car that turns out not to be mine keeps its line, but not its name" with
     bring_in(boss, track_id, grain.id, :boxcar, ["GR 8"])
     carry_out(boss, grain, ask_for(grain, ["GR 7"]))
     if each(true, false) {
-      hand_over(sample, track_id, "GR 8", grain, sample.oil)
+      _ = boss.send(correcting(boss, track_id, "GR 8", customer_id: sample.oil.id))
     } else {
       boss.send(Server.corrections.strike_out(track_id, Seen.of("GR 8")))
     }
@@ -190,7 +182,7 @@ test "a car that changes hands later is listed as it was on the day" with scenar
     (boss, grain, oil, track_id) = (sample.boss, sample.grain, sample.oil, sample.tracks[1])
     bring_in(boss, track_id, oil.id, :boxcar, ["OIL 2"])
     carry_out(boss, grain, ask_for(grain, ["GR 7"]))
-    hand_over(sample, track_id, "OIL 2", oil, grain)
+    _ = boss.send(correcting(boss, track_id, "OIL 2", customer_id: grain.id))
     carry_out(boss, grain, ask_for(grain, ["GR 6"]))
     bring_in(boss, track_id, oil.id, :tank_car, ["GR 6"])
     expect both_lists(boss, grain, 1) == ("Track 2: space, GR 6", "Track 2: OIL 2, GR 6")

@@ -3,17 +3,8 @@ import server/scenarios { anonymous, becomes_true }
 import ./account { joined }
 import ./gate { bring_in }
 import ./main { play }
+import ./screens { column, drawn }
 import ./yards { sample_yard }
-
-// The cells of one column of the screen's table, counting from 1.
-pub fn column(tab: BrowserTab, number: Int) -> List<Text> {
-  tab.texts(css("tbody td:nth-child({number})"))
-}
-
-// What's drawn on a track, from the front. Someone else's car has no text.
-pub fn drawn(tab: BrowserTab, track: Str) -> List<Text> {
-  tab.texts(css("ol[aria-label='{track}'] > li"))
-}
 
 test "a customer sees each car's depth and fee, and only spaces for the rest"
     with scenarios, test_tabs {

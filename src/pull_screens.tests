@@ -2,8 +2,6 @@
 import calls
 import test_tabs { BrowserTab, css }
 import server/scenarios { becomes_true, wait }
-import /share/cars
-import /share/quotes
 import ./gate { bring_in }
 import ./main { play }
 import ./pull_yard { pull_yard, the_four }
@@ -69,11 +67,7 @@ test "a pull's sheet has its customers' notes, and stopping it goes back to the 
     with scenarios, test_tabs {
   play(() => {
     yard = pull_yard()
-    quote = quotes.Quote { cars: [cars.Car { mark: "LUM 6", kind: :boxcar }], moved: 0, rate: 75 }
-    order = quotes.Order { picks: ["LUM 6"] }
-    _ = yard.lumber.clerk.send(
-      Server.requests.place(yard.lumber.id, order, calls.Seen.of(quote), "Mind the load")
-    )
+    _ = ask_for(yard.lumber, ["LUM 6"], note: "Mind the load")
     id = started(yard, "L1 G3")
     tab = yard.boss.open_tab("/pulls/{id}")
     expect tab.is_visible("Mind the load")

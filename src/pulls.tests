@@ -3,7 +3,7 @@ import tasks
 import test_tabs { css }
 import time { YearMonth }
 import server/scenarios { becomes_true, kill, wait }
-import ./charges
+import ./charges { charged }
 import ./customers { Firm }
 import ./gate { bring_in }
 import ./logbook
@@ -55,11 +55,6 @@ pub fn work_together(yard: PullYard, chosen: Str) {
   yard.boss.send(Server.pulls.finish(started(yard, chosen)))
 }
 
-fn charged(yard: PullYard, month: YearMonth? = none) -> List<Text> {
-  charges = yard.boss.send(Server.charges.of_yard(month)).charges
-  charges.map(it => "{it.customer} {it.number}: {it.fee} for {it.moved}").sorted()
-}
-
 fn fetched(yard: PullYard) -> List<Text> {
   lines = yard.boss.send(Server.logbook.of_yard(none)).lines.filter(line => line.event == "Fetched")
   lines.map(line => "{line.customer}'s {line.mark} from {line.track}")
@@ -103,7 +98,7 @@ test "a pull digs each track once, and nobody pays for a car that it fetches" wi
     expect sheet.requests.map(it => it.quoted_fee) == [150, 375, 450, 75]
 
     work_together(yard, chosen)
-    expect charged(yard) == fees_of_the_four and fetched(yard) == the_five
+    expect charged(yard.boss) == fees_of_the_four and fetched(yard) == the_five
     expect yard.standing() == without_the_five
     expect queued(yard) == "G3" and held(yard) == [false, false, false]
   })
@@ -117,10 +112,10 @@ test "a car in a request outside the pull is an ordinary blocker" with scenarios
     expect fees(sheet) == ["Grain 2: 375.00 for 5", "Oil 1: 375.00 for 5"]
 
     work_together(yard, "G2 O1")
-    expect charged(yard) == fees(sheet) and queued(yard) == "G1 O2 G3"
+    expect charged(yard.boss) == fees(sheet) and queued(yard) == "G1 O2 G3"
     expect yard.standing()[..2] == ["LUM 1, LUM 2, GR 1, OIL 1, LUM 3, LUM 4", "LUM 5, OIL 3"]
     carry_out(yard.boss, yard.grain, 1)
-    expect charged(yard)[0] == "Grain 1: 150.00 for 2"
+    expect charged(yard.boss)[0] == "Grain 1: 150.00 for 2"
   })
 }
 
@@ -134,7 +129,7 @@ test "a choice holds nothing, and what's over one quote doesn't pass to another"
     expect set_aside(sheet).size == 6
     expect fees(sheet) == ["Grain 1: 150.00 for 4", "Grain 2: 150.00 for 2"]
     work_together(yard, "G1 G2")
-    expect charged(yard) == fees(sheet)
+    expect charged(yard.boss) == fees(sheet)
   })
 }
 
@@ -146,7 +141,7 @@ test "a car counts for a customer's oldest request, whichever was chosen first" 
     expect set_aside(sheet).size == 5 and sheet.requests[1].quoted_fee == 300
     expect fees(sheet) == ["Oil 1: 375.00 for 5", "Oil 3: 0.00 for 0"]
     work_together(yard, "O3 O1")
-    expect charged(yard) == fees(sheet)
+    expect charged(yard.boss) == fees(sheet)
     expect pulled_with(yard.oil) == ["3: 1", "1: 3"]
   })
 }
@@ -261,7 +256,7 @@ test "ticks outlast a restart but not a stop, and nothing from an earlier try co
     expect boss.send(Server.pulls.sheet(first))?.requests == shown.requests
     expect moves_of(boss.send(Server.pulls.sheet(first)) else panic("it's on")) == moves_of(shown)
     boss.send(Server.pulls.stop(first))
-    expect queued(yard) == all_waiting and charged(yard) == []
+    expect queued(yard) == all_waiting and charged(yard.boss) == []
 
     second = started(yard, the_four)
     for late in [
@@ -305,8 +300,8 @@ test "two people who finish a pull at once charge once, in the month that it end
     replies = tasks.map_index(2, _ => yard.boss.post_call(Server.pulls.finish(id)))
     expect replies.count(reply => reply.status() == 200) == 1
     expect replies.count(reply => reply.contains("That pull is already done.")) == 1
-    expect charged(yard, month: YearMonth.parse("2028-02")) == fees_of_the_four
-    expect charged(yard, month: YearMonth.parse("2028-01")) == [] and fetched(yard) == the_five
+    expect charged(yard.boss, month: YearMonth.parse("2028-02")) == fees_of_the_four
+    expect charged(yard.boss, month: YearMonth.parse("2028-01")) == [] and fetched(yard) == the_five
 
     ended = requests_of(yard.grain).ended + requests_of(yard.oil).ended
     times = ended.filter_map(it => if it.progress is :done(at, _, _) { some(at) } else { none })
@@ -341,12 +336,12 @@ test "a pull is finished whole or not at all, even if the server crashes or its 
     _ = simulate(() => same_call.post_call(finishing))
     if queued(yard) != "G3" {
       expect queued(yard) == "G1* G2* O1* O2* G3" and yard.standing() == at_first
-      expect charged(yard) == [] and fetched(yard) == []
+      expect charged(yard.boss) == [] and fetched(yard) == []
       same_call.send(finishing)
     }
 
     expect queued(yard) == "G3" and yard.standing() == without_the_five
-    expect charged(yard) == fees_of_the_four and fetched(yard) == the_five
+    expect charged(yard.boss) == fees_of_the_four and fetched(yard) == the_five
   })
 }
 

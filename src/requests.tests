@@ -15,14 +15,14 @@ pub fn any_hoppers(count: Int) -> Order {
 }
 
 // The call that the firm's page would send for this order, as the yard is now.
-pub fn placing(firm: Firm, order: Order) -> calls.ExportCall<Int> {
+pub fn placing(firm: Firm, order: Order, note: Text = "") -> calls.ExportCall<Int> {
   stored = firm.clerk.send(Server.portal.view_of(firm.id))
   plan = quotes.plan(stored, order) catch problem { fail calls.invalid(problem.message()) }
-  Server.requests.place(firm.id, order, Seen.of(plan.quote), "")
+  Server.requests.place(firm.id, order, Seen.of(plan.quote), note)
 }
 
-pub fn ask_for(firm: Firm, picks: List<Text>) -> Int {
-  firm.clerk.send(placing(firm, Order { picks }))
+pub fn ask_for(firm: Firm, picks: List<Text>, note: Text = "") -> Int {
+  firm.clerk.send(placing(firm, Order { picks }, note: note))
 }
 
 pub fn requests_of(firm: Firm) -> RequestList {

@@ -6,8 +6,8 @@ import ./account { signed_in }
 import ./customers { add_firm }
 import ./gate { bring_in }
 import ./main { play }
-import ./portal { column }
 import ./requests { ask_for }
+import ./screens { column }
 import ./tracks { add_track }
 import ./work { carry_out }
 

@@ -1,7 +1,7 @@
 import tasks
 import test_tabs { css }
 import server/scenarios { TestClient, becomes_true, kill, wait }
-import /share/money { Usd }
+import ./charges { charged }
 import ./customers { Firm }
 import ./gate { bring_in, marks_on }
 import ./main { play }
@@ -18,13 +18,6 @@ pub fn carry_out(boss: TestClient, firm: Firm, number: Int) {
   boss.send(Server.work.finish(begin(boss, firm, number)))
 }
 
-// How many cars were moved for each request that's done, and what was charged, newest first.
-fn charges(firm: Firm) -> List<(Int, Usd)> {
-  requests_of(firm).ended.filter_map(request => {
-    if request.progress is :done(_, moved, fee) { (moved, fee) } else { none }
-  })
-}
-
 test "fetched cars leave, the rest keep their order, and each blocker is charged once"
     with scenarios {
   play(() => {
@@ -32,7 +25,7 @@ test "fetched cars leave, the rest keep their order, and each blocker is charged
     carry_out(sample.boss, sample.grain, ask_for(sample.grain, ["PG 11", "PG 12", "PG 22"]))
     expect marks_on(sample.boss, sample.tracks[0]) == ["DO 1", "DO 2"]
     expect marks_on(sample.boss, sample.tracks[1]) == ["DO 3", "DO 4", "PG 21", "PG 23"]
-    expect charges(sample.grain) == [(5, 375)]
+    expect charged(sample.boss) == ["Prairie Grain 1: 375.00 for 5"]
   })
 }
 
@@ -44,7 +37,11 @@ test "a car that's buried after the request costs no more, and one that's uncove
     bring_in(sample.boss, sample.tracks[0], sample.oil.id, :tank_car, ["DO 6", "DO 7"])
     carry_out(sample.boss, sample.oil, ask_for(sample.oil, ["DO 4"]))
     for number in [buried, uncovered] { carry_out(sample.boss, sample.grain, number) }
-    expect charges(sample.grain) == [(1, 75), (3, 75)]
+    expect charged(sample.boss) == [
+      "Delta Oil 1: 75.00 for 1",
+      "Prairie Grain 1: 75.00 for 3",
+      "Prairie Grain 2: 75.00 for 1",
+    ]
   })
 }
 
@@ -149,7 +146,7 @@ test "work outlasts a restart, and two people who finish it at once charge once"
     expect sample.boss.send(Server.work.sheet(sample.grain.id, 1)).moves_done == 2
     replies = tasks.map_index(2, _ => sample.boss.post_call(Server.work.finish(attempt)))
     expect replies.count(reply => reply.contains("That request is already done.")) == 1
-    expect charges(sample.grain) == [(1, 75)]
+    expect charged(sample.boss) == ["Prairie Grain 1: 75.00 for 1"]
   })
 }
 
@@ -162,7 +159,7 @@ test "a request is finished whole, and once, even if the server crashes or its d
     same_call = sample.boss.with_header("idempotency-key", "finish")
     _ = simulate(() => same_call.post_call(finishing))
     same_call.send(finishing)
-    expect charges(sample.grain) == [(1, 75)]
+    expect charged(sample.boss) == ["Prairie Grain 1: 75.00 for 1"]
     expect marks_on(sample.boss, sample.tracks[0]) == ["DO 1", "DO 2", "PG 12"]
   })
 }
