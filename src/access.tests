@@ -1,11 +1,11 @@
-import calls { Edit, Seen }
+import calls { Seen }
 import server/access_test { Customer }
 import server/scenarios { Reply, TestClient, anonymous }
 import server/two_worlds
 import /share/cars { Car, Kind }
 import /share/quotes { AnyOf, Order }
 import ./account { joined, signed_in }
-import ./corrections { CarDetails, correcting }
+import ./corrections { correcting }
 import ./customers { Firm, add_firm }
 import ./gate { Arrival, bring_in }
 import ./main { play }

@@ -1,14 +1,13 @@
 import test_tabs { css }
 import server/scenarios { TestClient }
-import /share/quotes { AnyOf, Order }
-import ./gate { bring_in, marks_on }
+import ./gate { marks_on }
 import ./logbook
 import ./main { play }
-import ./requests { ask_for, placing, requests_of }
+import ./requests { ask_for }
 import ./screens { column, drawn }
-import ./work { begin, carry_out }
+import ./work { begin }
 import ./yard
-import ./yards { Sample, mixed_yard, sample_yard }
+import ./yards { sample_yard }
 
 // The call that the form would send, from the track as it is now. What isn't given stays as it is.
 pub fn correcting(
@@ -65,92 +64,6 @@ test "a front car that was never there is struck out, and isn't logged as depart
     expect marks_on(sample.boss, sample.tracks[0]) == ["PG 11", "DO 2", "PG 12"]
     tab.click("Log")
     expect column(tab, 2)[0] == "Struck out"
-  })
-}
-
-test "a customer's log doesn't name another's car that was put down to them by mistake"
-    with scenarios, test_tabs {
-  play(() => {
-    sample = sample_yard()
-    (boss, grain, track_id) = (sample.boss, sample.grain, sample.tracks[3])
-    bring_in(boss, track_id, grain.id, :tank_car, ["DO 6"])
-    _ = boss.send(correcting(boss, track_id, "DO 6", customer_id: sample.oil.id))
-
-    tab = grain.clerk.open_tab("/customers/{grain.id}/log", browser: "office")
-    expect column(tab, 1)[..3] == ["Recorded by mistake", "Recorded by mistake", "PG 41"]
-    expect column(tab, 2)[..3] == ["Struck out", "Arrived", "Arrived"]
-    expect column(tab, 4)[..3] == ["", "", "Boxcar"]
-    expect column(boss.open_tab("/log"), 1)[..4] == ["DO 6", "DO 6", "DO 6", "PG 41"]
-  })
-}
-
-test "a mistake doesn't take a car's earlier stay, or one with a wrong type, out of the log"
-    with scenarios {
-  play(() => {
-    sample = sample_yard()
-    (boss, oil, track_id) = (sample.boss, sample.oil, sample.tracks[2])
-    _ = boss.send(correcting(boss, track_id, "DO 5", kind: :reefer))
-    boss.send(Server.gate.depart(track_id, Seen.of("DO 5")))
-    bring_in(boss, track_id, oil.id, :reefer, ["DO 5"])
-    boss.send(Server.corrections.strike_out(track_id, Seen.of("DO 5")))
-
-    lines = oil.clerk.send(Server.logbook.of_customer(oil.id, none)).lines
-    expect lines[4..].map(line => "{line.event}: {line.mark}") == [
-      "Arrived: DO 5", "Struck out: DO 5", "Entered as a correction: DO 5", "Departed: DO 5",
-      "Arrived: Recorded by mistake", "Struck out: Recorded by mistake",
-    ]
-  })
-}
-
-test "a canceled request doesn't name a car that turned out to be another's"
-    with scenarios, test_tabs {
-  play(() => {
-    sample = mixed_yard()
-    (boss, grain) = (sample.boss, sample.grain)
-    number = ask_for(grain, ["TILX 1", "BOX 1"])
-    grain.clerk.send(Server.requests.cancel(grain.id, number, ""))
-    _ = boss.send(correcting(boss, sample.tracks[0], "TILX 1", customer_id: sample.oil.id))
-
-    reply = grain.clerk.post_call(Server.requests.list(grain.id, none))
-    expect reply.contains("BOX 1") and not reply.contains("TILX 1") and not reply.contains("tank")
-    tab = grain.clerk.open_tab("/customers/{grain.id}/requests", browser: "office")
-    expect tab.texts(css(".request-cars .car")) == ["BOX 1", "Recorded by mistake"]
-    expect tab.count(css("svg.tank_car")) == 0
-    sheet = boss.open_tab("/work/{grain.id}/{number}")
-    expect sheet.texts(css(".request-cars .car")) == ["TILX 1", "BOX 1"]
-
-    carry_out(boss, grain, ask_for(grain, ["BOX 1"]))
-    tab.reload()
-    expect tab.texts(css("h3")) == ["Request 2", "Request 1"]
-    expect tab.texts(css(".request-cars .car")) == ["BOX 1", "BOX 1", "Recorded by mistake"]
-  })
-}
-
-test "a car's earlier stay doesn't let a later request name it" with scenarios {
-  play(() => {
-    sample = mixed_yard()
-    (boss, grain) = (sample.boss, sample.grain)
-    boss.send(Server.requests.cancel(grain.id, ask_for(grain, ["TILX 1"]), ""))
-    carry_out(boss, grain, ask_for(grain, ["TILX 1"]))
-    bring_in(boss, sample.tracks[0], grain.id, :tank_car, ["TILX 1"])
-    boss.send(Server.requests.cancel(grain.id, ask_for(grain, ["TILX 1"]), ""))
-    _ = boss.send(correcting(boss, sample.tracks[0], "TILX 1", customer_id: sample.oil.id))
-    expect requests_of(grain).ended.map(it => (it.number, it.quote.cars.size, it.mistakes))
-      == [(3, 0, 1), (2, 1, 0), (1, 1, 0)]
-  })
-}
-
-test "a canceled request shows the type that was asked for, unless that gives a mistake's away"
-    with scenarios {
-  play(() => {
-    sample = mixed_yard()
-    (boss, grain) = (sample.boss, sample.grain)
-    order = Order { picks: ["TILX 1"], any_of: [AnyOf { kind: :tank_car, count: 1 }] }
-    grain.clerk.send(Server.requests.cancel(grain.id, grain.clerk.send(placing(grain, order)), ""))
-    _ = boss.send(correcting(boss, sample.tracks[0], "TILX 1", customer_id: sample.oil.id))
-    expect requests_of(grain).ended[0].any_of == order.any_of
-    _ = boss.send(correcting(boss, sample.tracks[1], "TILX 2", customer_id: sample.oil.id))
-    expect not grain.clerk.post_call(Server.requests.list(grain.id, none)).contains("tank")
   })
 }
 

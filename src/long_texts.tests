@@ -1,9 +1,8 @@
 // Long notes, reasons and names, on screen and on paper.
-import calls { Edit, Seen }
 import test_tabs { BrowserTab, css }
 import server/scenarios { TestClient, anonymous, checkpoint }
 import ./account { mailed_code, signed_in }
-import ./customers { Firm, add_firm }
+import ./customers { Firm }
 import ./gate { bring_in }
 import ./main { play }
 import ./people { id_of }
@@ -12,7 +11,7 @@ import ./reset
 import ./roles { Role }
 import ./requests { ask_for }
 import ./tracks { add_track }
-import ./work { begin, carry_out }
+import ./work { carry_out }
 import ./yards { Sample, yard_with }
 
 // Letter paper, inside half-inch margins.

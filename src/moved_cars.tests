@@ -1,14 +1,13 @@
 import calls { Edit, Seen }
 import server/scenarios { TestClient, kill }
 import ./charges { charged }
-import ./corrections { CarDetails, correcting }
-import ./customers { Firm, add_firm }
+import ./customers { Firm }
 import ./gate { bring_in }
 import ./main { play }
 import ./pull_yard { pull_yard, the_four }
 import ./pulls { work_together }
 import ./requests { ask_for, requests_of }
-import ./tracks { TrackDetails, add_track }
+import ./tracks { TrackDetails }
 import ./work { begin, carry_out }
 import ./yards { Sample, grain_yard }
 
@@ -27,7 +26,7 @@ fn spelled_line(line: Line) -> Text {
 }
 
 // What a customer is told, and what a yardmaster is.
-fn both_lists(boss: TestClient, firm: Firm, number: Int) -> (Text, Text) {
+pub fn both_lists(boss: TestClient, firm: Firm, number: Int) -> (Text, Text) {
   own = firm.clerk.send(Server.moved_cars.of_customer(firm.id, number))
   expect boss.send(Server.moved_cars.of_customer(firm.id, number)) == own
   (spelled(own), spelled(boss.send(Server.moved_cars.of_yard(firm.id, number))))
@@ -153,38 +152,5 @@ test "another customer can't get my list" with scenarios {
       and e.message == calls.not_found().message
     expect sample.grain.clerk.send(Server.moved_cars.of_yard(sample.grain.id, 1)) fails e
       and e.kind is :forbidden
-  })
-}
-
-test "a car that turns out not to be mine keeps its line, but not its name" with scenarios {
-  play(() => {
-    sample = grain_yard()
-    (boss, grain, track_id) = (sample.boss, sample.grain, sample.tracks[1])
-
-    // It did once leave as Grain's, but that was before this visit.
-    bring_in(boss, track_id, grain.id, :boxcar, ["GR 8"])
-    boss.send(Server.gate.depart(track_id, Seen.of("GR 8")))
-    bring_in(boss, track_id, grain.id, :boxcar, ["GR 8"])
-    carry_out(boss, grain, ask_for(grain, ["GR 7"]))
-    if each(true, false) {
-      _ = boss.send(correcting(boss, track_id, "GR 8", customer_id: sample.oil.id))
-    } else {
-      boss.send(Server.corrections.strike_out(track_id, Seen.of("GR 8")))
-    }
-
-    expect both_lists(boss, grain, 1) == ("Track 2: mistake, GR 6", "Track 2: GR 8, GR 6")
-  })
-}
-
-test "a car that changes hands later is listed as it was on the day" with scenarios {
-  play(() => {
-    sample = grain_yard()
-    (boss, grain, oil, track_id) = (sample.boss, sample.grain, sample.oil, sample.tracks[1])
-    bring_in(boss, track_id, oil.id, :boxcar, ["OIL 2"])
-    carry_out(boss, grain, ask_for(grain, ["GR 7"]))
-    _ = boss.send(correcting(boss, track_id, "OIL 2", customer_id: grain.id))
-    carry_out(boss, grain, ask_for(grain, ["GR 6"]))
-    bring_in(boss, track_id, oil.id, :tank_car, ["GR 6"])
-    expect both_lists(boss, grain, 1) == ("Track 2: space, GR 6", "Track 2: OIL 2, GR 6")
   })
 }
