@@ -6,7 +6,7 @@ import server/scenarios
 import ./account { signed_in }
 import ./customers { with_clerk }
 import ./gate { bring_in }
-import ./main { play }
+import ./main { play_with_files }
 import ./mistakes { expect_hidden, hidden_stay, log_of }
 import ./moved_cars_screens { read_list }
 import ./pulls
@@ -25,7 +25,7 @@ const journal: [u8] = embed "upgrade.journal"
 
 test "a request that was finished before the upgrade says so, and work under way gets its list"
     with scenarios, test_tabs {
-  play(files: [("data/state.1", journal)], () => {
+  play_with_files([("data/state.1", journal)], () => {
     boss = signed_in("admin")
     [grain, oil] = boss.send(Server.customers.list()).map(it => copy it.id) else panic("it has two")
     boss.send(
@@ -83,7 +83,7 @@ fn upgraded_yard() -> Sample {
 }
 
 test "a mistake from before the upgrade is hidden for good, and no other car is" with scenarios {
-  play(files: [("data/state.1", mistakes_journal)], () => {
+  play_with_files([("data/state.1", mistakes_journal)], () => {
     sample = upgraded_yard()
     (boss, grain, oil) = (sample.boss, sample.grain, sample.oil)
     expect_hidden(sample)
@@ -103,7 +103,7 @@ test "a mistake from before the upgrade is hidden for good, and no other car is"
 test "twins from before the upgrade still work, and either can be renamed"
     with scenarios, test_tabs {
   renamed = each(0, 1)
-  play(files: [("data/state.1", mistakes_journal)], () => {
+  play_with_files([("data/state.1", mistakes_journal)], () => {
     boss = signed_in("admin")
     grains = boss.send(Server.customers.list()).filter(it => it.name.starts_with("Prairie"))
     ones = boss.send(Server.yard.all_tracks()).filter(it => it.details.name.ends_with("1"))
