@@ -3,6 +3,7 @@ import server/scenarios { TestClient }
 import ./gate { marks_on }
 import ./logbook
 import ./main { play }
+import ./pull_yard { pull_yard }
 import ./requests { ask_for }
 import ./screens { column, drawn }
 import ./work { begin }
@@ -75,5 +76,19 @@ test "a car isn't corrected while it's requested, or its track is worked" with s
     expect sample.boss.send(call) fails e and e.message.starts_with("DO 1 has been asked for.")
     _ = begin(sample.boss, sample.oil, number)
     expect sample.boss.send(call) fails e and e.message.starts_with("A crew is working Track 1.")
+  })
+}
+
+test "a car isn't corrected once it has left" with scenarios {
+  play(() => {
+    yard = pull_yard()
+    (boss, lumber, track_id) = (yard.boss, yard.lumber, yard.tracks[2])
+    stale = correcting(boss, track_id, "LUM 6", new_mark: "LUM 66")
+    boss.send(Server.gate.depart(track_id, Seen.of("LUM 6")))
+    expect boss.send(stale) fails e and e.message == "That car is no longer on Track 3."
+
+    lines = lumber.clerk.send(Server.logbook.of_customer(lumber.id, none)).lines
+    expect lines[5..].map(line => "{line.event}: {line.mark}")
+      == ["Arrived: LUM 6", "Departed: LUM 6"]
   })
 }

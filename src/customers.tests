@@ -4,6 +4,7 @@ import ./account { joined, signed_in }
 import ./main { play }
 import ./people { id_of, invited }
 import ./portal
+import ./pull_yard { pull_yard }
 
 // A customer, and someone who works for it.
 pub type Firm { pub id: Text, pub clerk: TestClient, pub clerk_id: Text }
@@ -68,6 +69,18 @@ test "a customer's name is taken whatever kind of space it's written with" with 
     expect boss.send(Server.customers.add(twin)) fails e and e.message == taken
     expect boss.send(Server.customers.rename(other, Edit.of("Prairie Grains", twin))) fails e
       and e.message == taken
+  })
+}
+
+test "a customer's name can be respelled, and is still taken" with scenarios {
+  play(() => {
+    yard = pull_yard()
+    expect yard.boss.send(Server.customers.rename(yard.grain.id, Edit.of("Grain", "GRAIN")))
+      == "GRAIN"
+    expect yard.boss.send(Server.customers.rename(yard.oil.id, Edit.of("Oil", "Grain"))) fails e
+      and e.message == "There's already a customer with that name."
+    expect yard.boss.send(Server.customers.list()).map(it => "{it.name}")
+      == ["GRAIN", "Lumber", "Oil"]
   })
 }
 

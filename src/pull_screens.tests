@@ -2,11 +2,13 @@
 import calls
 import test_tabs { BrowserTab, css }
 import server/scenarios { becomes_true, wait }
+import ./charges { charged }
 import ./gate { bring_in }
 import ./main { play }
 import ./pull_yard { pull_yard, the_four }
 import ./pulls { queued, started, work_together }
 import ./requests { ask_for }
+import ./screens { decline }
 import ./tracks { add_track }
 import ./work
 
@@ -77,6 +79,31 @@ test "a pull's sheet has its customers' notes, and stopping it goes back to the 
     expect tab.address() == "/work" and queued(yard) == "G1 G2 O1 O2 G3 L1"
     tab.visit("/pulls/{id}")
     expect tab.is_visible("This pull was stopped, and its requests went back to the queue.")
+  })
+}
+
+test "a stop or a finish that's declined leaves the pull as it was" with scenarios, test_tabs {
+  play(() => {
+    yard = pull_yard()
+    tab = yard.boss.open_tab("/pulls/{started(yard, "G1 O1")}")
+    tab.click("Move 4 is made")
+    tab.click("Stop pull")
+    expect decline(tab) == [
+      "Stop the pull?",
+      "Only do this if every car is back where it was. All 2 requests will wait in the queue.",
+    ]
+    tab.click("Finish pull")
+    expect decline(tab) == [
+      "Have all the moves been made?",
+      "This records 2 departures, and charges 2 requests $525.00 in all.",
+    ]
+    wait(5s)
+    expect tab.texts(css(".stats dd")) == ["2", "5", "7", "4 of 12", "$525.00"]
+
+    tab.click("Finish pull")
+    tab.click("Finish")
+    expect tab.is_visible("2 requests were charged $525.00 in all.")
+    expect charged(yard.boss) == ["Grain 1: 150.00 for 2", "Oil 1: 375.00 for 5"]
   })
 }
 
@@ -177,6 +204,30 @@ test "a chosen request that's canceled is named, and left out only when the yard
     expect tab.texts(css(".stats dd")) == ["4", "6", "10", "0 of 16", "$600.00"]
     tab.click("Start pull")
     expect queued(yard) == "G1* G2* O1* G3"
+  })
+}
+
+test "several chosen requests that are canceled are each named, and left out together"
+    with scenarios, test_tabs {
+  play(() => {
+    yard = pull_yard()
+    tab = yard.boss.open_tab("/work")
+    tab.click("Choose with all that are linked to Grain, request 1")
+    tab.click("See the pull")
+    for number in [1, 2] {
+      yard.oil.clerk.send(Server.requests.cancel(yard.oil.id, number, ""))
+    }
+
+    expect becomes_true(5s, () => tab.count(css(".alert p")) == 2)
+    expect tab.texts(css(".alert p"))
+      == ["Oil, request 1 has been canceled.", "Oil, request 2 has been canceled."]
+    wait(1s)
+    tab.click("Leave them out")
+    expect tab.texts(css(".stats dd")) == ["3", "4", "6", "0 of 11", "$300.00"]
+    expect fee_rows(tab) == [
+      "Grain, request 1 | 1 | 2 | $150.00 | $150.00",
+      "Grain, request 2 | 2 | 2 | $375.00 | $150.00",
+    ]
   })
 }
 

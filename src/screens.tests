@@ -10,3 +10,10 @@ pub fn column(tab: BrowserTab, number: Int) -> List<Text> {
 pub fn drawn(tab: BrowserTab, track: Str) -> List<Text> {
   tab.texts(css("ol[aria-label='{track}'] > li"))
 }
+
+// Says no to the question that's open, and returns it and its detail.
+pub fn decline(tab: BrowserTab) -> List<Text> {
+  question = tab.texts(css("dialog h2, dialog p"))
+  tab.click("Cancel")
+  question
+}

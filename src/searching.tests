@@ -1,11 +1,13 @@
 // Finding a car by its mark, in each search box.
 import test_tabs { BrowserTab, css }
-import server/scenarios
+import server/scenarios { wait }
 import /share/cars { parse_mark }
 import ./account { signed_in }
 import ./customers { add_firm }
 import ./gate { bring_in }
 import ./main { play }
+import ./pull_yard { pull_yard, the_four }
+import ./pulls { work_together }
 import ./requests { ask_for }
 import ./screens { column }
 import ./tracks { add_track }
@@ -120,5 +122,36 @@ test "a column that's hidden is searched the same way for each spelling" with sc
     expect usual.has("Mar 1, 2027")
     tab.type(css("input[type=search]"), "TILX-004021")
     expect tab.texts(css("tbody td")) == usual
+  })
+}
+
+// This is in April, since a search for GR 3 also finds GR 1 on a date that has a 3 in it.
+test "a search for a mark keeps the order that was chosen" with scenarios, test_tabs {
+  play(() => {
+    wait(24h * 31)
+    yard = pull_yard()
+    work_together(yard, the_four)
+    tab = yard.boss.open_tab("/charges")
+    tab.click("Charged")
+    sorted: List<Text> = ["$75.00", "$75.00", "$150.00", "$300.00"]
+    expect column(tab, 7) == sorted
+    expect found(tab, "gr-0003") == ["GR 2, GR 3"]
+    expect column(tab, 2) == ["Grain"] and column(tab, 3) == ["2"]
+    expect found(tab, "").size == 4 and column(tab, 7) == sorted
+  })
+}
+
+test "a search for a mark works beside a filter" with scenarios, test_tabs {
+  play(() => {
+    yard = pull_yard()
+    work_together(yard, the_four)
+    tab = yard.boss.open_tab("/log")
+    expect found(tab, "oil-003") == ["OIL 3", "OIL 3"] and column(tab, 2) == ["Fetched", "Arrived"]
+    tab.click(css("main button:not(table *)", text: "What happened"))
+    tab.click(css("label", showing: "Fetched"))
+    tab.press("escape")
+    expect column(tab, 1) == ["OIL 3"] and column(tab, 2) == ["Fetched"]
+    expect found(tab, "") == ["GR 3", "OIL 3", "OIL 2", "GR 2", "GR 1"]
+    expect column(tab, 2).all(event => event == "Fetched")
   })
 }

@@ -4,6 +4,7 @@ import ./account { joined, signed_in }
 import ./gate { bring_in }
 import ./main { play }
 import ./customers
+import ./pull_yard { PullYard, pull_yard }
 
 pub fn add_track(boss: TestClient, name: Str, capacity: Int) -> Text {
   boss.send(Server.tracks.add(TrackDetails { name, capacity }))
@@ -44,8 +45,22 @@ test "a track's name is taken whatever kind of space it's written with" with sce
     other = add_track(boss, "Track 11", 5)
     taken = "There's already a track called Track 1."
     expect boss.send(Server.tracks.add(twin)) fails e and e.message == taken
-    renaming = Edit.of(TrackDetails { name: "Track 11", capacity: 5 }, twin)
-    expect boss.send(Server.tracks.change(other, renaming)) fails e and e.message == taken
+    change = Edit.of(TrackDetails { name: "Track 11", capacity: 5 }, twin)
+    expect boss.send(Server.tracks.change(other, change)) fails e and e.message == taken
+  })
+}
+
+fn renaming(was: TrackName, name: TrackName) -> Edit<TrackDetails> {
+  Edit.of(TrackDetails { name: was, capacity: 12 }, TrackDetails { name, capacity: 12 })
+}
+
+test "a track's name can be respelled, and is still taken" with scenarios {
+  play(() => {
+    PullYard { boss, tracks, .. } = pull_yard()
+    expect boss.send(Server.tracks.change(tracks[0], renaming("Track 1", "track1"))).name
+      == "track1"
+    expect boss.send(Server.tracks.change(tracks[1], renaming("Track 2", "Track 1"))) fails e
+      and e.message == "There's already a track called track1."
   })
 }
 

@@ -6,7 +6,9 @@ import ./customers { Firm }
 import ./gate { bring_in, marks_on }
 import ./main { play }
 import ./people { invited }
+import ./pull_yard { pull_yard }
 import ./requests { ask_for, requests_of }
+import ./screens { decline }
 import ./yards { mixed_yard, sample_yard }
 
 pub fn begin(boss: TestClient, firm: Firm, number: Int) -> Attempt {
@@ -289,5 +291,46 @@ test "a fee that has fallen since the quote is shown as it's charged" with scena
     expect tab.is_visible("Nobody is waiting for a car.")
     tab.visit("/customers/{sample.grain.id}/requests")
     expect tab.texts(css(".fee > *"))[..2] == ["$75.00", "1 car moved, and 2 quoted"]
+  })
+}
+
+test "a stop or a finish that's declined changes nothing, and nor does a stale untick"
+    with scenarios, test_tabs {
+  play(() => {
+    yard = pull_yard()
+    attempt = begin(yard.boss, yard.grain, 2)
+    tab = yard.boss.open_tab("/work/{yard.grain.id}/2")
+    tab.click("Move 4 is made")
+    tab.click("Stop work")
+    expect decline(tab) == [
+      "Stop work?",
+      "Only do this if every car is back where it was. The request will wait in the queue.",
+    ]
+    tab.click("Finish request")
+    expect decline(tab)
+      == ["Have all the moves been made?", "This records 2 departures, and charges Grain $375.00."]
+    expect yard.boss.send(Server.work.untick(attempt, Seen.of(3), 2)) fails e
+      and e.message == "The ticks have just changed. Check them, and try again."
+    wait(5s)
+    expect tab.texts(css(".stats dd")) == ["2", "5", "4 of 12", "$375.00"]
+
+    tab.click("Finish request")
+    tab.click("Finish")
+    expect tab.is_visible("Grain was charged $375.00.")
+    expect charged(yard.boss) == ["Grain 2: 375.00 for 5"]
+  })
+}
+
+test "the queue's moves follow the yard, and its fees keep to the quotes"
+    with scenarios, test_tabs {
+  play(() => {
+    yard = pull_yard()
+    tab = yard.boss.open_tab("/work")
+    bring_in(yard.boss, yard.tracks[2], yard.lumber.id, :boxcar, ["LUM 7"])
+    carry_out(yard.boss, yard.grain, 1)
+    expect becomes_true(5s, () => tab.count(css(".request")) == 4)
+    expect tab.texts(css(".way-in + small"))
+      == ["10 moves on 2 tracks", "11 moves on Track 1", "3 moves on Track 2", "5 moves on Track 3"]
+    expect tab.texts(css(".fee > strong")) == ["$375.00", "$450.00", "$75.00", "$75.00"]
   })
 }
