@@ -117,7 +117,7 @@ Everything else, including all that the page shows.
 
 ## Finding your way
 - share/ has the calculations, which the page and the server both run. Start at quotes.stet.
-- src/ is the server. state.stet has the data and its rules, access.stet says who may see what, privacy.stet proves that a view keeps secrets, and moves.stet makes the list of moves. pulls.stet works several requests together, and pull_counts.stet says who pays for what. records.stet records the cars that were moved, and moved_cars.stet lists them. mistakes.stet says which cars a customer is no longer shown.
+- src/ is the server. state.stet has the data and its rules, access.stet says who may see what, privacy.stet proves that a view keeps secrets, and moves.stet makes the list of moves. pulls.stet works several requests together, and fee_counts.stet says who pays for what. records.stet records the cars that were moved, and moved_cars.stet lists them. mistakes.stet says which cars a customer is no longer shown.
 - site/ is the page, which starts in site/src/app.stet.
 
 The page uses Stet's look, data tables, dialogs, toasts, tooltips and MultiSelect. It leaves out extra/sortable, since cars mustn't be reordered, and an arrival's order is the order of typing. It leaves out extra/zoomable too, since the yard's drawing has to keep the tracks' names in view as it scrolls. A list of moved cars is a plain numbered list and not a data table, since it has one column and its order is the record.

@@ -76,7 +76,7 @@ fn listed(
   line_for: fn(StoredCar) -> Line,
 ) -> List<TrackLines> {
   claim db.records.row(id) is some(saved)
-    and result.sum(it => it.lines.size) == records.line_count(saved, key)
+    and result.sum(it => it.lines.size) == records.listed_count(saved, key)
 
   record = db.records.get(id) else panic("the rules keep a receipt's record")
   record
@@ -89,7 +89,7 @@ spec fn has_each_line(db: State, key: RequestKey, shown: MovedCars) -> Bool {
   some(:done(receipt)) = db.request(key)?.status else return false
   :recorded(list) = shown else return receipt.record_id is none and receipt.moved > 0
   record = records.record_for(db, key) else return receipt.moved == 0 and list.is_empty()
-  list.sum(it => it.lines.size) == records.line_count(record, key)
+  list.sum(it => it.lines.size) == records.listed_count(record, key)
 }
 
 spec fn was_moved_for(db: State, key: RequestKey, stored: StoredCar) -> Bool {

@@ -1,11 +1,12 @@
 // A pull's moves and fees, worked out from the tracks as they are now.
 import fields
 import server/backend { Staff }
-import /share/cars { Car }
+import /share/blocking
 import /share/money { Usd }
 import ./access
 import ./customers
-import ./pull_counts
+import ./fee_counts
+import ./fetching
 import ./state { RequestKey, State }
 import ./switch_list { TrackWork }
 import ./tracks
@@ -36,22 +37,22 @@ pub fn for_requests(staff: Staff, db: State, keys: [RequestKey], track_ids: [Tex
     switch_list.is_list_for(db, track_ids, db.cars_of(keys), result.list.map(track => track.work))
   }
 
-  lines = lines_on(staff, db, keys, track_ids)
+  by_track = fetching.fetchers_by_track(staff, db, keys, track_ids)
   oldest_first =
     keys.sorted_by(key => (access.staff_request(staff, db, key).terms.asked_at, copy key))
   var turns = Map<RequestKey, Int>()
   for turn, key in oldest_first { turns[key] = turn }
 
-  works = switch_list.on_tracks(staff, db, track_ids, cars_of(staff, db, keys))
+  works = switch_list.on_tracks(staff, db, track_ids, fetching.cars_of(staff, db, keys))
   list = List.filled_by(works.size, i => PullTrack {
     work: works[i],
-    numbers: lines[i].map(fetcher => fetcher?.1),
+    numbers: by_track[i].map(fetcher => fetcher?.1),
   })
 
   PullSheet {
-    requests: oldest_first.map(key => describe(staff, db, key, count(lines, key))),
+    requests: oldest_first.map(key => describe(staff, db, key, fee_counts.total(by_track, key))),
     list,
-    one_by_one: lines.sum(line => pull_counts.one_by_one(line.map(it => copy turns.get(try it)))),
+    one_by_one: by_track.sum(fetchers => one_by_one(fetchers.map(it => copy turns.get(try it)))),
   }
 }
 
@@ -69,97 +70,14 @@ fn describe(staff: Staff, db: State, key: RequestKey, moved: Size) -> PulledRequ
   }
 }
 
-pub fn cars_of(staff: Staff, db: State, keys: [RequestKey]) -> List<Car> {
-  claim if succeeds { identical(result, db.cars_of(keys)) }
-
-  var cars = List<Car>()
-  for done, key in keys {
-    invariant identical(cars, db.cars_of(keys[..done]))
-
-    cars.extend(access.staff_request(staff, db, key).terms.quote.cars)
+// How many cars would be set aside if the requests were worked one at a time. Here each car is
+// given as its request's turn.
+fn one_by_one(turns: [Int?]) -> Int {
+  var standing = turns.list(), total = 0
+  for turn in Set.of(turns.filter_map(it => it)).keys().sorted() {
+    total += blocking.count(standing.map(it => it == turn))
+    standing.retain(it => it != turn)
   }
 
-  cars
-}
-
-// How many of the cars that are set aside on these tracks count for this request.
-pub fn count(lines: [List<RequestKey?>], key: RequestKey) -> Size {
-  claim result == lines.sum(line => pull_counts.cars_counted(line, key))
-
-  lines.sum(line => pull_counts.count(line, key))
-}
-
-// Gives each car on each track as the one of these requests that fetches it.
-pub fn lines_on(
-  staff: Staff,
-  db: State,
-  keys: [RequestKey],
-  track_ids: [Text],
-) -> List<List<RequestKey?>> {
-  claim if succeeds { are_lines(db, keys, track_ids, result) }
-
-  fetchers = fetchers_by_mark(staff, db, keys)
-  track_ids.map(id => line_on(staff, db, id, fetchers))
-}
-
-fn line_on(
-  staff: Staff,
-  db: State,
-  id: Text,
-  fetchers: Map<Text, RequestKey>,
-) -> List<RequestKey?> {
-  claim if succeeds {
-    db.tracks.row(id) is some(track)
-      and result.size == track.cars.size
-      and every at in 0..result.size { result[at] == fetchers.get(state.mark_of(track.cars[at])) }
-  }
-
-  tracks.saved(db, id).cars.map(stored => copy fetchers.get(access.staff_read(staff, stored).mark))
-}
-
-fn fetchers_by_mark(staff: Staff, db: State, keys: [RequestKey]) -> Map<Text, RequestKey> {
-  claim if succeeds {
-    every mark: Text { is_fetcher(db, keys, mark, result.get(mark)) }
-  }
-
-  var fetchers = Map<Text, RequestKey>()
-  for key in keys {
-    spec earlier = fetchers
-    cars = access.staff_request(staff, db, key).terms.quote.cars
-    for at, car in cars {
-      invariant every mark: Text {
-        fetchers.get(mark)
-          == if any i in 0..at { cars[i].mark == mark } { some(key) } else { earlier.get(mark) }
-      }
-
-      fetchers[car.mark] = key
-    }
-  }
-
-  fetchers
-}
-
-pub spec fn are_lines(
-  db: State,
-  keys: [RequestKey],
-  track_ids: [Text],
-  lines: [List<RequestKey?>],
-) -> Bool {
-  lines.size == track_ids.size and every i in 0..lines.size {
-    db.tracks.row(track_ids[i]) is some(track)
-      and lines[i].size == track.cars.size
-      and every at in 0..track.cars.size {
-        is_fetcher(db, keys, state.mark_of(track.cars[at]), lines[i][at])
-      }
-  }
-}
-
-// Whether `fetcher` is the one of these requests that asks for this car, or is none if none does.
-spec fn is_fetcher(db: State, keys: [RequestKey], mark: Text, fetcher: RequestKey?) -> Bool {
-  if fetcher is some(key) { return keys.has(key) and names(db, key, mark) }
-  every key in keys { not names(db, key, mark) }
-}
-
-spec fn names(db: State, key: RequestKey, mark: Text) -> Bool {
-  db.request(key) is some(request) and any car in request.terms.quote.cars { car.mark == mark }
+  total
 }

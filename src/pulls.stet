@@ -4,13 +4,14 @@ import server/backend { Staff, Tx }
 import server/private_rows { Private }
 import ./access
 import ./customers
-import ./pull_counts
+import ./fee_counts
 import ./pull_sheet { PullSheet }
 import ./records
 import ./state { Receipt, Request, State, Status, Work }
 import ./switch_list
 import ./tracks
 import ./work
+import ./fetching { Fetchers }
 
 pub type RequestKey = state.RequestKey
 
@@ -25,7 +26,7 @@ export query preview(staff: Staff, db: State, chosen: List<RequestKey>) -> Previ
     return :outdated(reasons, chosen.filter(key => why_not_waiting(staff, db, key) is none))
   }
 
-  track_ids = switch_list.tracks_for(db, pull_sheet.cars_of(staff, db, chosen))
+  track_ids = switch_list.tracks_for(db, fetching.cars_of(staff, db, chosen))
   :ready(pull_sheet.for_requests(staff, db, chosen, track_ids))
 }
 
@@ -56,7 +57,7 @@ export mutation start(staff: Staff, edit db: State, edit tx: Tx, chosen: List<Re
   members = db.requests_in(id)
   prove members.has(chosen[0]) and members.has(chosen[1])
   prove members.size >= 2
-  track_ids = switch_list.tracks_for(db, pull_sheet.cars_of(staff, db, members))
+  track_ids = switch_list.tracks_for(db, fetching.cars_of(staff, db, members))
   for track_id in track_ids { tracks.check_not_worked(db, track_id) }
   db.pulls.insert(id, Work { started_at: tx.now, track_ids })
   id
@@ -82,7 +83,7 @@ export mutation tick(staff: Staff, edit db: State, id: Text, moves_done: Size) {
 
   crew = resume(db, id)
   if moves_done <= crew.moves_done { return }
-  cars = pull_sheet.cars_of(staff, db, db.requests_in(id))
+  cars = fetching.cars_of(staff, db, db.requests_in(id))
   if moves_done > switch_list.move_count(switch_list.on_tracks(staff, db, crew.track_ids, cars)) {
     fail calls.invalid("The list doesn't have that many moves.")
   }
@@ -119,8 +120,8 @@ export mutation finish(staff: Staff, edit db: State, edit tx: Tx, id: Text) {
   // Each request is charged by the rule, and lists the cars that count for it, on the tracks as the
   // crew found them.
   claim if succeeds {
-    was.pulls.row(id) is some(held) and any found: List<List<RequestKey?>> {
-      pull_sheet.are_lines(was, members, held.track_ids, found)
+    was.pulls.row(id) is some(held) and any found: List<Fetchers> {
+      fetching.are_fetchers_by_track(was, members, held.track_ids, found)
         and (every key in members { is_charged(was, db, key, found, id, tx.now) })
         and every key in members {
           records.record_for(db, key) is some(saved)
@@ -131,27 +132,28 @@ export mutation finish(staff: Staff, edit db: State, edit tx: Tx, id: Text) {
   }
 
   (crew, keys) = (resume(db, id), db.requests_in(id))
-  lines = pull_sheet.lines_on(staff, db, keys, crew.track_ids)
-  record = records.for_tracks(db, crew.track_ids, lines)
+  by_track = fetching.fetchers_by_track(staff, db, keys, crew.track_ids)
+  record = records.for_tracks(db, crew.track_ids, by_track)
   prove every key: RequestKey {
-    records.line_count(record, key) == lines.sum(line => pull_counts.cars_counted(line, key))
+    records.listed_count(record, key)
+      == by_track.sum(fetchers => fee_counts.cars_counted(fetchers, key))
   } by {
-    records.as_many_as_counted(db, crew.track_ids, lines, record, key)
+    records.as_many_as_counted(db, crew.track_ids, by_track, record, key)
   }
 
-  work.take_out(staff, edit db, edit tx, crew.track_ids, pull_sheet.cars_of(staff, db, keys))
+  work.take_out(staff, edit db, edit tx, crew.track_ids, fetching.cars_of(staff, db, keys))
   record_id = tx.new_id()
-  charge(staff, edit db, keys, lines, id, record_id, tx.now)
+  charge(staff, edit db, keys, by_track, id, record_id, tx.now)
   db.records.insert(record_id, record)
   db.pulls.remove(id)
-  prove every key in members { is_charged(was, db, key, lines, id, tx.now) }
+  prove every key in members { is_charged(was, db, key, by_track, id, tx.now) }
 }
 
 fn charge(
   staff: Staff,
   edit db: State,
   keys: [RequestKey],
-  lines: [List<RequestKey?>],
+  by_track: [Fetchers],
   id: Text,
   record_id: Text,
   now: Moment,
@@ -159,7 +161,11 @@ fn charge(
   spec was = old db
   claim if succeeds {
     every key: RequestKey {
-      if keys.has(key) { is_charged(was, db, key, lines, id, now) } else { is_same(was, db, key) }
+      if keys.has(key) {
+        is_charged(was, db, key, by_track, id, now)
+      } else {
+        is_same(was, db, key)
+      }
     }
   }
 
@@ -171,20 +177,20 @@ fn charge(
     invariant every i in 0..done { names_record(db, keys[i], record_id) }
     invariant every other: RequestKey {
       if keys[..done].has(other) {
-        is_charged(was, db, other, lines, id, now)
+        is_charged(was, db, other, by_track, id, now)
       } else {
         is_same(was, db, other)
       }
     }
 
     request = access.staff_request(staff, db, key)
-    moved = pull_sheet.count(lines, key)
+    moved = fee_counts.total(by_track, key)
     fee = request.terms.quote.fee_after(moved)
     receipt = Receipt { at: now, moved, fee, pull_id: id, record_id }
     prove was.request(key) is some(asked) and identical(asked.terms, request.terms)
     spec earlier = db
     db.requests.put(key, Private(key.0, Request { ..request, status: :done(receipt) }))
-    prove is_charged(was, db, key, lines, id, now)
+    prove is_charged(was, db, key, by_track, id, now)
     prove every other: RequestKey { other == key or is_same(earlier, db, other) }
   }
 }
@@ -193,7 +199,7 @@ spec fn is_charged(
   before: State,
   after: State,
   key: RequestKey,
-  lines: [List<RequestKey?>],
+  by_track: [Fetchers],
   id: Text,
   now: Moment,
 ) -> Bool {
@@ -203,7 +209,7 @@ spec fn is_charged(
   keeps_terms(before, after, key)
     and receipt.at == now
     and receipt.pull_id == id
-    and receipt.moved == lines.sum(line => pull_counts.cars_counted(line, key))
+    and receipt.moved == by_track.sum(fetchers => fee_counts.cars_counted(fetchers, key))
     and receipt.fee.units == quote.rate.units * min(quote.moved, receipt.moved)
 }
 

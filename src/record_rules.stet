@@ -18,7 +18,7 @@ fn are_moves_recorded(before: State, after: State) -> Bool {
       record = after.records.get(id) else return false
       not before.records.has(id)
         and is_record_of(before, moved.keys(), record)
-        and has_lines(record, moved)
+        and lists_each_once(record, moved)
     })
 }
 
@@ -43,8 +43,8 @@ fn crew_of(db: State, key: RequestKey) -> Work? {
   }
 }
 
-// Whether each request has as many lines as its cars moved, and no customer has a car twice.
-fn has_lines(record: [SetAside], moved: Map<RequestKey, Size>) -> Bool {
+// Whether each request lists as many cars as were moved for it, and no customer has a car twice.
+fn lists_each_once(record: [SetAside], moved: Map<RequestKey, Size>) -> Bool {
   var unlisted = Map<RequestKey, Int>()
   for key, count in moved { unlisted[key] = count }
   for set_aside in record {

@@ -1,4 +1,5 @@
-// A request's moves, worked out from the tracks as they are now.
+// The moves that fetch some cars, worked out from the tracks as they are now. A request's sheet and
+// a pull's list them, and the queue counts them.
 import extra/text_order
 import server/backend { Staff }
 import /share/blocking
@@ -120,13 +121,13 @@ pub fn in_brief(places: Map<Text, Place>, cars: [Car]) -> (List<Text>, Size) {
   var wanted = Map<Text, List<Bool>>()
   for car in cars {
     Place { track, depth } = places[car.mark]
-    edit line = wanted.get_or_insert(track, [])
-    if depth >= line.size { line.grow_by(depth + 1 - line.size, false) }
-    line[depth] = true
+    edit on_track = wanted.get_or_insert(track, [])
+    if depth >= on_track.size { on_track.grow_by(depth + 1 - on_track.size, false) }
+    on_track[depth] = true
   }
 
   (
     wanted.keys().sorted_by(text_order.sort_key),
-    wanted.values().sum(line => moves.for_track(line).size),
+    wanted.values().sum(on_track => moves.for_track(on_track).size),
   )
 }

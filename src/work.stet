@@ -142,7 +142,7 @@ export mutation finish(staff: Staff, edit db: State, edit tx: Tx, attempt: Attem
   claim if succeeds { logbook.only_grows(was, db) and records.only_grow(was, db) }
 
   // Its list has the cars that were in the way on the tracks as the crew found them, and has as
-  // many lines as its receipt has cars moved.
+  // many of them as its receipt says were moved.
   claim if succeeds {
     was.request(own_key)?.status is some(:working(held))
       and records.record_for(db, own_key) is some(saved)
