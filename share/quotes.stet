@@ -56,28 +56,28 @@ pub fn Problem.message(self) -> Text {
   }
 }
 
-pub fn plan(stored: Holdings, order: Order) -> Plan fails Problem {
+pub fn plan(holdings: Holdings, order: Order) -> Plan fails Problem {
   spec counts = counts_of(order)
-  spec tracks = parts_of(stored, order.picks, counts)
+  spec tracks = parts_of(holdings, order.picks, counts)
 
   // An order is refused if it's empty, breaks a limit or asks for cars that aren't available, and
   // never otherwise.
-  claim succeeds == (is_within_limits(order) and can_be_met(stored, order))
+  claim succeeds == (is_within_limits(order) and can_be_met(holdings, order))
 
   // The quote charges for just the cars that are in the way, at the yard's rate.
   claim if succeeds {
     cheapest.meets(tracks, counts, result.wanted)
       and result.quote.moved == result.wanted.sum(blocking.cars_in_the_way)
-      and result.quote.rate == stored.rate
+      and result.quote.rate == holdings.rate
   }
 
   // The cars that it names are the ones whose blockers it counted.
   claim if succeeds {
-    result.quote.cars == cars_in(stored.tracks, result.wanted, stored.tracks.size)
+    result.quote.cars == cars_in(holdings.tracks, result.wanted, holdings.tracks.size)
   }
 
   // The customer gets each car that they picked, as many more as they asked for, and no others.
-  claim if succeeds { fills(stored, order, result.quote.cars) }
+  claim if succeeds { fills(holdings, order, result.quote.cars) }
 
   // No other choice of the customer's cars would cost less.
   claim if succeeds {
@@ -90,14 +90,14 @@ pub fn plan(stored: Holdings, order: Order) -> Plan fails Problem {
 
   if order.picks.is_empty() and order.any_of.is_empty() { fail Problem.nothing_asked }
   check_limits(order.any_of)
-  check_picks(stored, order.picks)
+  check_picks(holdings, order.picks)
   asked = counts_of(order)
-  parts = parts_of(stored, order.picks, asked)
-  proof candidates_would_do(stored, order, parts)
+  parts = parts_of(holdings, order.picks, asked)
+  proof candidates_would_do(holdings, order, parts)
   wanted = cheapest.choose(parts, asked) else fail shortage(parts, asked)
   moved = wanted.sum(track => Int(blocking.count(track)))
-  proof choice_fills_order(stored, order, asked, parts, wanted)
-  Plan { quote: Quote { cars: cars_at(stored, wanted), moved, rate: stored.rate }, wanted }
+  proof choice_fills_order(holdings, order, asked, parts, wanted)
+  Plan { quote: Quote { cars: cars_at(holdings, wanted), moved, rate: holdings.rate }, wanted }
 }
 
 fn check_limits(any_of: [AnyOf]) fails Problem {
@@ -106,10 +106,10 @@ fn check_limits(any_of: [AnyOf]) fails Problem {
   if any_of.size > 1 and any_of.sum(it => it.count) > max_of_several { fail Problem.too_many_cars }
 }
 
-fn check_picks(stored: Holdings, picks: [Text]) fails Problem {
-  claim succeeds == every mark in picks { is_available(stored, mark) }
+fn check_picks(holdings: Holdings, picks: [Text]) fails Problem {
+  claim succeeds == every mark in picks { is_available(holdings, mark) }
 
-  available = Set.of(stored.available().map(car => copy car.mark))
+  available = Set.of(holdings.available().map(car => copy car.mark))
   for mark in picks {
     if not available.has(mark) { fail Problem.unavailable(mark) }
   }
@@ -126,13 +126,15 @@ fn counts_of(order: Order) -> Counts {
   counts
 }
 
-fn parts_of(stored: Holdings, picks: [Text], asked: Counts) -> List<List<Part>> {
+fn parts_of(holdings: Holdings, picks: [Text], asked: Counts) -> List<List<Part>> {
   claim every order: Order {
-    if order.picks == picks and are_counts_of(order, asked) { are_parts_of(stored, order, result) }
+    if order.picks == picks and are_counts_of(order, asked) {
+      are_parts_of(holdings, order, result)
+    }
   }
 
   marks = Set.of(picks)
-  stored.tracks.map(track => track.spots.map(spot => part_of(spot, marks, asked)))
+  holdings.tracks.map(track => track.spots.map(spot => part_of(spot, marks, asked)))
 }
 
 fn part_of(spot: Spot, picks: Set<Text>, asked: Counts) -> Part {
@@ -159,16 +161,16 @@ fn shortage(parts: [List<Part>], asked: Counts) -> Problem {
   panic("with enough of each type, there's a choice")
 }
 
-fn cars_at(stored: Holdings, wanted: [List<Bool>]) -> List<Car> {
-  claim result == cars_in(stored.tracks, wanted, stored.tracks.size)
+fn cars_at(holdings: Holdings, wanted: [List<Bool>]) -> List<Car> {
+  claim result == cars_in(holdings.tracks, wanted, holdings.tracks.size)
 
   var found = List<Car>()
-  for t, track in stored.tracks {
-    invariant found == cars_in(stored.tracks, wanted, t)
+  for t, track in holdings.tracks {
+    invariant found == cars_in(holdings.tracks, wanted, t)
 
     for at, spot in track.spots {
       invariant found
-        == cars_in(stored.tracks, wanted, t) + cars_on(track.spots, wanted.get(t) else [], at)
+        == cars_in(holdings.tracks, wanted, t) + cars_on(track.spots, wanted.get(t) else [], at)
 
       if wanted[t][at] and spot is :own(car) { found.push(car) }
     }
@@ -182,7 +184,7 @@ fn cars_at(stored: Holdings, wanted: [List<Bool>]) -> List<Car> {
 // The same types in another sequence get the same cars and fee, or no quote either way. Nothing
 // calls this.
 pub fn sequence_changes_no_quote(
-  stored: Holdings,
+  holdings: Holdings,
   order: Order,
   turned: List<AnyOf>,
 ) -> ProofOnly<Bool> fails nothing {
@@ -192,9 +194,9 @@ pub fn sequence_changes_no_quote(
   other = Order { ..order, any_of: turned }
   prove every kind: Kind { asked_for(order, kind) == asked_for(other, kind) }
   prove identical(counts_of(order), counts_of(other))
-  prove can_be_met(stored, order) == can_be_met(stored, other)
-  first = some(plan(stored, order)) catch _ { none }
-  second = some(plan(stored, other)) catch _ { none }
+  prove can_be_met(holdings, order) == can_be_met(holdings, other)
+  first = some(plan(holdings, order)) catch _ { none }
+  second = some(plan(holdings, other)) catch _ { none }
   prove (first is none) == (second is none)
   prove first?.wanted == second?.wanted
   proof_only(first == second)
@@ -202,8 +204,8 @@ pub fn sequence_changes_no_quote(
 
 // ## What an order means
 
-pub spec fn is_available(stored: Holdings, mark: Str) -> Bool {
-  any track in stored.tracks {
+pub spec fn is_available(holdings: Holdings, mark: Str) -> Bool {
+  any track in holdings.tracks {
     any spot in track.spots { spot is :own(car) and car.mark == mark }
   }
 }
@@ -235,22 +237,22 @@ pub spec fn would_do(order: Order, car: Car, kind: Kind) -> Bool {
   car.kind == kind and asked_for(order, kind) > 0 and not order.picks.has(car.mark)
 }
 
-spec fn to_choose_from(stored: Holdings, order: Order, kind: Kind) -> Int {
-  stored.tracks.sum(
+spec fn to_choose_from(holdings: Holdings, order: Order, kind: Kind) -> Int {
+  holdings.tracks.sum(
     track => track.spots.count(spot => spot is :own(car) and would_do(order, car, kind))
   )
 }
 
-pub spec fn can_be_met(stored: Holdings, order: Order) -> Bool {
+pub spec fn can_be_met(holdings: Holdings, order: Order) -> Bool {
   (order.picks.size > 0 or order.any_of.size > 0)
-    and (every mark in order.picks { is_available(stored, mark) })
+    and (every mark in order.picks { is_available(holdings, mark) })
     and every kind: Kind {
-      asked_for(order, kind) <= to_choose_from(stored, order, kind)
+      asked_for(order, kind) <= to_choose_from(holdings, order, kind)
     }
 }
 
 // Whether `named` has each picked car, as many others of each type as asked for, and nothing else.
-pub spec fn fills(stored: Holdings, order: Order, named: [Car]) -> Bool {
+pub spec fn fills(holdings: Holdings, order: Order, named: [Car]) -> Bool {
   (every mark in order.picks {
     any car in named { car.mark == mark }
   })
@@ -259,25 +261,30 @@ pub spec fn fills(stored: Holdings, order: Order, named: [Car]) -> Bool {
     })
     and every car in named {
       (order.picks.has(car.mark) or would_do(order, car, car.kind))
-        and any track in stored.tracks { track.spots.has(:own(car)) }
+        and any track in holdings.tracks { track.spots.has(:own(car)) }
     }
 }
 
 // Whether `quote` fills the order, counts its own cars' blockers, and has no cheaper rival.
-pub spec fn is_best(stored: Holdings, order: Order, quote: Quote) -> Bool {
-  fills(stored, order, quote.cars)
-    and quote.rate == stored.rate
+pub spec fn is_best(holdings: Holdings, order: Order, quote: Quote) -> Bool {
+  fills(holdings, order, quote.cars)
+    and quote.rate == holdings.rate
     and any tracks: List<List<Part>>, asked: Counts {
-      are_parts_of(stored, order, tracks)
+      are_parts_of(holdings, order, tracks)
         and are_counts_of(order, asked)
-        and moves_fewest(stored, tracks, asked, quote)
+        and moves_fewest(holdings, tracks, asked, quote)
     }
 }
 
-spec fn moves_fewest(stored: Holdings, tracks: [List<Part>], asked: Counts, quote: Quote) -> Bool {
+spec fn moves_fewest(
+  holdings: Holdings,
+  tracks: [List<Part>],
+  asked: Counts,
+  quote: Quote,
+) -> Bool {
   (any wanted: List<List<Bool>> {
     cheapest.meets(tracks, asked, wanted)
-      and quote.cars == cars_in(stored.tracks, wanted, stored.tracks.size)
+      and quote.cars == cars_in(holdings.tracks, wanted, holdings.tracks.size)
       and quote.moved == wanted.sum(blocking.cars_in_the_way)
   })
     and every rival: List<List<Bool>> {
@@ -304,9 +311,9 @@ pub spec fn cars_on(spots: [Spot], wanted: [Bool], end: Int) -> [Car] {
 
 // ## Why a plan fills its order
 
-spec fn are_parts_of(stored: Holdings, order: Order, parts: [List<Part>]) -> Bool {
-  parts.size == stored.tracks.size
-    and every t in 0..parts.size { are_parts_on(stored.tracks[t].spots, order, parts[t]) }
+spec fn are_parts_of(holdings: Holdings, order: Order, parts: [List<Part>]) -> Bool {
+  parts.size == holdings.tracks.size
+    and every t in 0..parts.size { are_parts_on(holdings.tracks[t].spots, order, parts[t]) }
 }
 
 spec fn are_parts_on(spots: [Spot], order: Order, parts: [Part]) -> Bool {
@@ -319,11 +326,11 @@ spec fn are_parts_on(spots: [Spot], order: Order, parts: [Part]) -> Bool {
   }
 }
 
-proof fn candidates_would_do(stored: Holdings, order: Order, parts: [List<Part>]) {
-  require are_parts_of(stored, order, parts)
+proof fn candidates_would_do(holdings: Holdings, order: Order, parts: [List<Part>]) {
+  require are_parts_of(holdings, order, parts)
   claim every kind: Kind {
     parts.sum(track => track.count(part => part == :candidate(kind)))
-      == to_choose_from(stored, order, kind)
+      == to_choose_from(holdings, order, kind)
   }
 }
 
@@ -350,20 +357,20 @@ proof fn track_is_filled(spots: [Spot], order: Order, parts: [Part], wanted: [Bo
 }
 
 proof fn tracks_are_filled(
-  stored: Holdings,
+  holdings: Holdings,
   order: Order,
   parts: [List<Part>],
   wanted: [List<Bool>],
   end: Int,
 ) {
-  require are_parts_of(stored, order, parts)
+  require are_parts_of(holdings, order, parts)
     and wanted.size == parts.size
     and 0 <= end <= parts.size
   require every t in 0..parts.size { cheapest.fits(parts[t], wanted[t]) }
 
-  spec named = cars_in(stored.tracks, wanted, end)
+  spec named = cars_in(holdings.tracks, wanted, end)
   claim every t in 0..end {
-    every spot in stored.tracks[t].spots {
+    every spot in holdings.tracks[t].spots {
       if spot is :own(car) and order.picks.has(car.mark) { named.has(car) }
     }
   }
@@ -375,13 +382,13 @@ proof fn tracks_are_filled(
 
   claim every car in named {
     (order.picks.has(car.mark) or would_do(order, car, car.kind))
-      and any track in stored.tracks { track.spots.has(:own(car)) }
+      and any track in holdings.tracks { track.spots.has(:own(car)) }
   }
 
   if end > 0 {
-    tracks_are_filled(stored, order, parts, wanted, end - 1)
+    tracks_are_filled(holdings, order, parts, wanted, end - 1)
     track_is_filled(
-      stored.tracks[end - 1].spots,
+      holdings.tracks[end - 1].spots,
       order,
       parts[end - 1],
       wanted[end - 1],
@@ -391,16 +398,16 @@ proof fn tracks_are_filled(
 }
 
 proof fn choice_fills_order(
-  stored: Holdings,
+  holdings: Holdings,
   order: Order,
   asked: Counts,
   parts: [List<Part>],
   wanted: [List<Bool>],
 ) {
-  require are_parts_of(stored, order, parts) and are_counts_of(order, asked)
+  require are_parts_of(holdings, order, parts) and are_counts_of(order, asked)
   require cheapest.meets(parts, asked, wanted)
-  require every mark in order.picks { is_available(stored, mark) }
-  claim fills(stored, order, cars_in(stored.tracks, wanted, stored.tracks.size))
+  require every mark in order.picks { is_available(holdings, mark) }
+  claim fills(holdings, order, cars_in(holdings.tracks, wanted, holdings.tracks.size))
 
-  tracks_are_filled(stored, order, parts, wanted, parts.size)
+  tracks_are_filled(holdings, order, parts, wanted, parts.size)
 }

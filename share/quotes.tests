@@ -21,30 +21,30 @@ fn any_tanks(count: CarCount, picks: List<Text> = []) -> Order {
   Order { picks, any_of: [AnyOf { kind: :tank_car, count }] }
 }
 
-fn quoted(stored: Holdings, order: Order) -> Text {
-  quote = plan(stored, order).quote
+fn quoted(holdings: Holdings, order: Order) -> Text {
+  quote = plan(holdings, order).quote
   "{quote.cars.map(car => copy car.mark).join(" ")} for {quote.fee()}"
 }
 
 test "a blocking car is charged once, and not if it's fetched too" {
-  stored = yard([". B1 . B2 ."])
-  expect quoted(stored, Order { picks: ["B1"] }) == "B1 for 10.00"
-  expect quoted(stored, Order { picks: ["B2"] }) == "B2 for 30.00"
-  expect quoted(stored, Order { picks: ["B2", "B1", "B2"] }) == "B1 B2 for 20.00"
+  holdings = yard([". B1 . B2 ."])
+  expect quoted(holdings, Order { picks: ["B1"] }) == "B1 for 10.00"
+  expect quoted(holdings, Order { picks: ["B2"] }) == "B2 for 30.00"
+  expect quoted(holdings, Order { picks: ["B2", "B1", "B2"] }) == "B1 B2 for 20.00"
 }
 
 test "any car of a type is the cheapest one, given what else is fetched" {
-  stored = yard([". T1", ". . B1 T2", "B2"])
-  expect quoted(stored, any_tanks(1)) == "T1 for 10.00"
-  expect quoted(stored, any_tanks(1, picks: ["B1"])) == "B1 T2 for 20.00"
-  expect quoted(stored, any_tanks(1, picks: ["T1"])) == "T1 T2 for 40.00"
+  holdings = yard([". T1", ". . B1 T2", "B2"])
+  expect quoted(holdings, any_tanks(1)) == "T1 for 10.00"
+  expect quoted(holdings, any_tanks(1, picks: ["B1"])) == "B1 T2 for 20.00"
+  expect quoted(holdings, any_tanks(1, picks: ["T1"])) == "T1 T2 for 40.00"
 }
 
 test "an order that can't be met says why" {
-  stored = yard([". T1 T2"])
-  expect plan(stored, Order {}) fails :nothing_asked
-  expect plan(stored, Order { picks: ["T9"] }) fails e and e == :unavailable("T9")
-  expect plan(stored, any_tanks(2, picks: ["T1"])) fails e
+  holdings = yard([". T1 T2"])
+  expect plan(holdings, Order {}) fails :nothing_asked
+  expect plan(holdings, Order { picks: ["T9"] }) fails e and e == :unavailable("T9")
+  expect plan(holdings, any_tanks(2, picks: ["T1"])) fails e
     and e.message() == "You have 1 tank car left to ask for."
 }
 
@@ -53,20 +53,22 @@ fn asking(types: [(Kind, Int)]) -> Order {
 }
 
 test "one type allows 200 cars, and two or three allow 30 besides the picks" {
-  stored = yard(
+  holdings = yard(
     ["T", "B", "F"]
       .map(letter => List.filled_by(200, n => "{letter}{n}").join(" "))
       .map(track => track[..])
   )
-  expect plan(stored, any_tanks(200)).quote.cars.size == 200
+  expect plan(holdings, any_tanks(200)).quote.cars.size == 200
   for (tanks, boxcars) in [(1, 28), (10, 10)] {
     order = asking([(:tank_car, tanks), (:boxcar, boxcars), (:flatcar, 30 - tanks - boxcars)])
-    expect plan(stored, Order { ..order, picks: ["T0", "F0"] }).quote.cars.size == 32
+    expect plan(holdings, Order { ..order, picks: ["T0", "F0"] }).quote.cars.size == 32
   }
 
-  expect plan(stored, asking([(:tank_car, 10), (:boxcar, 10), (:flatcar, 11)])) fails :too_many_cars
-  expect plan(stored, asking([(:tank_car, 30), (:boxcar, 1)])) fails :too_many_cars
-  expect plan(stored, asking([(:tank_car, 1), (:boxcar, 1), (:tank_car, 1)])) fails :repeated_type
+  expect plan(holdings, asking([
+    (:tank_car, 10), (:boxcar, 10), (:flatcar, 11),
+  ])) fails :too_many_cars
+  expect plan(holdings, asking([(:tank_car, 30), (:boxcar, 1)])) fails :too_many_cars
+  expect plan(holdings, asking([(:tank_car, 1), (:boxcar, 1), (:tank_car, 1)])) fails :repeated_type
 }
 
 test "a tie for several types stops soonest on the last track, and takes all that it can there" {
@@ -81,9 +83,9 @@ test "a tie for several types stops soonest on the last track, and takes all tha
 type Drawn = space | boxcar | tank_car | picked_tank_car
 
 // How many cars have to be moved to get these out, as a crew would find them.
-fn moved_by_hand(stored: Holdings, marks: [Text]) -> Int {
+fn moved_by_hand(holdings: Holdings, marks: [Text]) -> Int {
   var moved = Set<(Int, Int)>()
-  for t, track in stored.tracks {
+  for t, track in holdings.tracks {
     is_fetched = track.spots.map(spot => spot is :own(car) and marks.has(car.mark))
     for at in 0..track.spots.size {
       for ahead in 0..at {
@@ -119,17 +121,17 @@ test "the named cars are the cheapest of all that would do" (
     if spot is :picked_tank_car { picks.push(mark) } else if spot is :tank_car { tanks.push(mark) }
   }
 
-  stored = yard(tracks.map(track => track[..]))
+  holdings = yard(tracks.map(track => track[..]))
   choices =
     subsets(tanks).filter(choice => choice.size == count).map(choice => (choice + picks).sorted())
-  least = choices.map(choice => moved_by_hand(stored, choice)).min() else {
-    expect plan(stored, any_tanks(count, picks)) fails e and e == :too_few(:tank_car, tanks.size)
+  least = choices.map(choice => moved_by_hand(holdings, choice)).min() else {
+    expect plan(holdings, any_tanks(count, picks)) fails e and e == :too_few(:tank_car, tanks.size)
     return
   }
 
-  quote = plan(stored, any_tanks(count, picks)).quote
+  quote = plan(holdings, any_tanks(count, picks)).quote
   named = quote.cars.map(car => copy car.mark).sorted()
-  expect choices.has(named) and quote.moved == least and moved_by_hand(stored, named) == least
+  expect choices.has(named) and quote.moved == least and moved_by_hand(holdings, named) == least
 }
 
 type OneOfThree = Int where 0 <= it < 3
@@ -156,18 +158,18 @@ test "several types cost the least that they can, in whichever order they're cho
   }
 
   if asked.is_empty() { return }
-  stored = yard(tracks.map(track => track[..]))
+  holdings = yard(tracks.map(track => track[..]))
   choices = subsets(free)
     .filter(choice => choice.size == asked.sum(it => it.count))
     .filter(choice => asked.all(it => choice.count(mark => kind_of(mark) == it.kind) == it.count))
     .map(choice => (choice + picks).sorted())
-  quote = plan(stored, Order { picks, any_of: asked }).quote
+  quote = plan(holdings, Order { picks, any_of: asked }).quote
   named = quote.cars.map(car => copy car.mark).sorted()
-  expect choices.has(named) and quote.moved == moved_by_hand(stored, named)
-  expect choices.map(choice => moved_by_hand(stored, choice)).min() == quote.moved
+  expect choices.has(named) and quote.moved == moved_by_hand(holdings, named)
+  expect choices.map(choice => moved_by_hand(holdings, choice)).min() == quote.moved
   for first in 0..asked.size {
     turned = asked[first..] + asked[..first]
-    expect plan(stored, Order { picks, any_of: turned }).quote == quote
-    expect plan(stored, Order { picks, any_of: turned.reversed() }).quote == quote
+    expect plan(holdings, Order { picks, any_of: turned }).quote == quote
+    expect plan(holdings, Order { picks, any_of: turned.reversed() }).quote == quote
   }
 }

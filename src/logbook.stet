@@ -28,7 +28,7 @@ pub spec fn only_grows(before: State, after: State) -> Bool {
 }
 
 // `number` counts through the month's lines, and `day` and `time` are by the yard's clock.
-pub data Line {
+pub data ShownEntry {
   number: Int,
   day: time.Date,
   time: time.TimeOfDay,
@@ -40,9 +40,9 @@ pub data Line {
   by: Text,
 }
 
-pub Line is fields.Fields
+pub ShownEntry is fields.Fields
 
-pub data LogPage { page: MonthPage, lines: List<Line> }
+pub data LogPage { page: MonthPage, lines: List<ShownEntry> }
 
 export query of_customer(
   user: User,
@@ -58,12 +58,16 @@ export query of_customer(
     .all_by(it => it.customer_at)
     .from((customer_id, span.start))
     .before((customer_id, span.end))
-  var lines = List<Line>()
+  var lines = List<ShownEntry>()
   for (id, stored) in rows.to_list() {
-    named = line(db, viewer, zone, lines.size, stored)
+    named = shown(db, viewer, zone, lines.size, stored)
     is_mistake = mistakes.is_mistake(db, viewer, named.mark, id)
     lines.push(
-      if is_mistake { Line { ..named, mark: "Recorded by mistake", kind: "" } } else { named }
+      if is_mistake {
+        ShownEntry { ..named, mark: "Recorded by mistake", kind: "" }
+      } else {
+        named
+      }
     )
   }
 
@@ -78,19 +82,25 @@ export query of_yard(
   month: YearMonth?,
 ) -> LogPage {
   span = months.span(zone, now, month)
-  var lines = List<Line>()
+  var lines = List<ShownEntry>()
   for stored in db.log.all_by(it => it.at).from(span.start).before(span.end).values() {
     viewer = access.viewer(db, User.of_staff(staff), stored.owner)
-    lines.push(line(db, viewer, zone, lines.size, stored))
+    lines.push(shown(db, viewer, zone, lines.size, stored))
   }
 
   LogPage { page: span.page, lines }
 }
 
-fn line(db: State, viewer: Viewer, zone: ServerZone, number: Int, stored: Private<Entry>) -> Line {
+fn shown(
+  db: State,
+  viewer: Viewer,
+  zone: ServerZone,
+  number: Int,
+  stored: Private<Entry>,
+) -> ShownEntry {
   entry = viewer.read(stored) else panic("the row was found by its owner")
   local = zone.to_local(entry.at)
-  Line {
+  ShownEntry {
     number,
     day: local.date,
     time: local.time,

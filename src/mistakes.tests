@@ -11,7 +11,7 @@ import ./customers { Firm }
 import ./gate { bring_in }
 import ./logbook
 import ./main { play }
-import ./moved_cars { Line, MovedCars, TrackLines, both_lists }
+import ./moved_cars { MovedCar, MovedCars, MovedOnTrack, both_lists }
 import ./requests { ask_for, placing, requests_of }
 import ./screens { column }
 import ./work { carry_out }
@@ -158,7 +158,7 @@ fn mistaken_yard() -> Sample {
 const any_tank_car = AnyOf { kind: :tank_car, count: 1 }
 
 const as_recorded = MovedCars.recorded([
-  TrackLines { track: "Track 1", lines: [Line.named(Car { mark: "GR 8", kind: :tank_car })] },
+  MovedOnTrack { track: "Track 1", lines: [MovedCar.named(Car { mark: "GR 8", kind: :tank_car })] },
 ])
 
 // Puts the tank car right, by striking it out or by making it Oil's OIL 8.
@@ -187,7 +187,7 @@ pub const hidden_stay: List<Text> = [
 pub fn expect_hidden(sample: Sample) {
   grain = sample.grain
   expect grain.clerk.send(Server.moved_cars.of_customer(grain.id, 2))
-    == :recorded([TrackLines { track: "Track 1", lines: [Line.mistake] }])
+    == :recorded([MovedOnTrack { track: "Track 1", lines: [MovedCar.mistake] }])
   canceled = copy requests_of(grain).ended[1]
   expect canceled.quote.cars.is_empty() and canceled.any_of.is_empty() and canceled.mistakes == 1
 

@@ -10,17 +10,17 @@ import ./state { Receipt, Request, RequestKey, State, StoredCar }
 
 // A `space` was someone else's car. A `mistake` was put down to the customer, and may not be
 // theirs.
-pub type Line = named(Car) | space | mistake
+pub type MovedCar = named(Car) | space | mistake
 
 // `lines` are in the order that the crew set the cars aside.
-pub data TrackLines { track: Text, lines: List<Line> }
+pub data MovedOnTrack { track: Text, lines: List<MovedCar> }
 
 // `recorded` leaves out a track that has no lines, so it's empty if no car was moved.
-pub type MovedCars = recorded(List<TrackLines>) | not_recorded
+pub type MovedCars = recorded(List<MovedOnTrack>) | not_recorded
 
 export query of_customer(user: User, db: State, customer_id: Text, number: Int) -> MovedCars {
   claim if succeeds { access.may_view(db, user, customer_id) }
-  claim if succeeds { has_each_line(db, (customer_id, number), result) }
+  claim if succeeds { lists_each_car(db, (customer_id, number), result) }
 
   // It names only cars that were recorded as this customer's.
   claim if succeeds and result is :recorded(list) {
@@ -37,11 +37,13 @@ export query of_customer(user: User, db: State, customer_id: Text, number: Int) 
   receipt = receipt_of(access.request(db, viewer, number))
   id = receipt.record_id else return without_record(receipt)
   prove identical(records.record_for(db, (customer_id, number)), db.records.row(id))
-  :recorded(listed(db, id, (customer_id, number), stored => own_line(db, viewer, id, stored)))
+  :recorded(
+    listed(db, id, (customer_id, number), stored => shown_to_customer(db, viewer, id, stored))
+  )
 }
 
 // `id` is the record's.
-fn own_line(db: State, viewer: Viewer, id: Text, stored: StoredCar) -> Line {
+fn shown_to_customer(db: State, viewer: Viewer, id: Text, stored: StoredCar) -> MovedCar {
   claim (result is :space) == (stored.owner != viewer.customer_id)
   claim if result is :named(car) { stored == Private(viewer.customer_id, car) }
 
@@ -51,7 +53,7 @@ fn own_line(db: State, viewer: Viewer, id: Text, stored: StoredCar) -> Line {
 
 // This names every car, as it was recorded on the day.
 export query of_yard(staff: Staff, db: State, customer_id: Text, number: Int) -> MovedCars {
-  claim if succeeds { has_each_line(db, (customer_id, number), result) }
+  claim if succeeds { lists_each_car(db, (customer_id, number), result) }
 
   receipt = receipt_of(access.staff_request(staff, db, (customer_id, number)))
   id = receipt.record_id else return without_record(receipt)
@@ -73,19 +75,19 @@ fn listed(
   db: State,
   id: Text,
   key: RequestKey,
-  line_for: fn(StoredCar) -> Line,
-) -> List<TrackLines> {
+  show: fn(StoredCar) -> MovedCar,
+) -> List<MovedOnTrack> {
   claim db.records.row(id) is some(saved)
     and result.sum(it => it.lines.size) == records.listed_count(saved, key)
 
   record = db.records.get(id) else panic("the rules keep a receipt's record")
   record
-    .map(moved => TrackLines { track: moved.track, lines: moved.cars_for(key).map(line_for) })
+    .map(moved => MovedOnTrack { track: moved.track, lines: moved.cars_for(key).map(show) })
     .filter(shown => not shown.lines.is_empty())
 }
 
 // Whether the request is done, and `shown` has as many lines as its record has for it.
-spec fn has_each_line(db: State, key: RequestKey, shown: MovedCars) -> Bool {
+spec fn lists_each_car(db: State, key: RequestKey, shown: MovedCars) -> Bool {
   some(:done(receipt)) = db.request(key)?.status else return false
   :recorded(list) = shown else return receipt.record_id is none and receipt.moved > 0
   record = records.record_for(db, key) else return receipt.moved == 0 and list.is_empty()

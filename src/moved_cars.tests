@@ -17,7 +17,7 @@ fn spelled(moved: MovedCars) -> Text {
   list.map(it => "{it.track}: {it.lines.map(spelled_line).join(", ")}").join("; ")
 }
 
-fn spelled_line(line: Line) -> Text {
+fn spelled_line(line: MovedCar) -> Text {
   match line {
     :named(car) => copy car.mark
     :space => "space"

@@ -12,7 +12,7 @@ import ./corrections { CarDetails }
 import ./customers { Firm, add_firm }
 import ./gate { bring_in }
 import ./main { play }
-import ./moved_cars { Line, MovedCars }
+import ./moved_cars { MovedCar, MovedCars }
 import ./requests { requests_of }
 import ./tracks { add_track }
 import ./work
@@ -545,17 +545,17 @@ fn Paper.compare(self, real: Real) {
 fn Paper.compare_lists(self, real: Real, request: PaperRequest) {
   firm = real.firms[request.firm]
   expect moved_lines(real.boss.send(Server.moved_cars.of_yard(firm.id, request.number)))
-    == request.moves.map(it => (copy track_names[it.track], Line.named(it.car.shown())))
+    == request.moves.map(it => (copy track_names[it.track], MovedCar.named(it.car.shown())))
   expect moved_lines(firm.clerk.send(Server.moved_cars.of_customer(firm.id, request.number)))
     == request.moves.map(it => (copy track_names[it.track], @line_shown(request, it.car)))
 }
 
-fn moved_lines(moved: MovedCars) -> List<(Text, Line)> {
+fn moved_lines(moved: MovedCars) -> List<(Text, MovedCar)> {
   :recorded(list) = moved else panic("every request here was finished by this build")
   list.flat_map(shown => shown.lines.map(line => (copy shown.track, copy line)))
 }
 
-fn Paper.line_shown(self, request: PaperRequest, car: PaperCar) -> Line {
+fn Paper.line_shown(self, request: PaperRequest, car: PaperCar) -> MovedCar {
   if car.firm != request.firm { return :space }
   if @mistakes.has(car.stay) { :mistake } else { :named(car.shown()) }
 }

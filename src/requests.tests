@@ -13,8 +13,8 @@ pub fn any_hoppers(count: Int) -> Order {
 
 // The call that the firm's page would send for this order, as the yard is now.
 pub fn placing(firm: Firm, order: Order, note: Text = "") -> calls.ExportCall<Int> {
-  stored = firm.clerk.send(Server.portal.view_of(firm.id))
-  plan = quotes.plan(stored, order) catch problem { fail calls.invalid(problem.message()) }
+  holdings = firm.clerk.send(Server.portal.view_of(firm.id))
+  plan = quotes.plan(holdings, order) catch problem { fail calls.invalid(problem.message()) }
   Server.requests.place(firm.id, order, Seen.of(plan.quote), note)
 }
 

@@ -4,17 +4,17 @@ import ../../share/blocking
 import ../../share/holdings { Spot, TrackView }
 import ../../src/account
 import ../../src/portal
-import ./drawing { CarFigure, Legend, Look, Space, TrackLine, YardMap }
+import ./drawing { CarFigure, Legend, Look, Space, TrackFigure, YardMap }
 import ./layout { Shell, dollars }
 import ./order_panel { Choice, OrderPanel, outcome_of }
 import ./own_cars_table { OwnCarsTable, own_cars }
 
 view CarsScreen(customer_id: Text) at "/customers/{customer_id}" in Shell {
-  live stored = await Server.portal.view_of(customer_id)
+  live holdings = await Server.portal.view_of(customer_id)
   live standing = await Server.account.standing()
-  live rows = own_cars(@stored)
+  live rows = own_cars(@holdings)
   var choice = Choice {}
-  live outcome = outcome_of(@stored, @choice)
+  live outcome = outcome_of(@holdings, @choice)
   live wanted = if @outcome is :planned(_, plan) { copy plan.wanted } else { [] }
 
   fn toggle(mark: Str) {
@@ -25,13 +25,13 @@ view CarsScreen(customer_id: Text) at "/customers/{customer_id}" in Shell {
     }
   }
 
-  <title>"{@stored.customer}'s cars"</title>
+  <title>"{@holdings.customer}'s cars"</title>
   <main class="flow">
     <header>
       <hgroup>
-        <h1>{@stored.customer}</h1>
+        <h1>{@holdings.customer}</h1>
         <p>
-          "{@rows.size.with_noun("car", "cars")} in the yard. A fetch costs {dollars(@stored.rate)} for each car that has to be moved out of the way."
+          "{@rows.size.with_noun("car", "cars")} in the yard. A fetch costs {dollars(@holdings.rate)} for each car that has to be moved out of the way."
         </p>
       </hgroup>
       if @standing is :yardmaster {
@@ -46,8 +46,8 @@ view CarsScreen(customer_id: Text) at "/customers/{customer_id}" in Shell {
       <div class="beside">
         <div class="stack">
           <YardMap label="Your tracks">
-            for t, track in @stored.tracks {
-              <OwnLine
+            for t, track in @holdings.tracks {
+              <OwnTrack
                 track={track}
                 wanted={@wanted.get(t) else []}
                 picks={@choice.picks}
@@ -67,7 +67,7 @@ view CarsScreen(customer_id: Text) at "/customers/{customer_id}" in Shell {
         <aside class="follows">
           <OrderPanel
             customer_id={customer_id}
-            stored={@stored}
+            holdings={@holdings}
             outcome={@outcome}
             choice={edit @choice}
           />
@@ -78,8 +78,8 @@ view CarsScreen(customer_id: Text) at "/customers/{customer_id}" in Shell {
 }
 
 // `wanted` is empty while there's no quote.
-view OwnLine(track: TrackView, wanted: [Bool], picks: [Text], on.toggle: Text) {
-  <TrackLine label={track.name}>
+view OwnTrack(track: TrackView, wanted: [Bool], picks: [Text], on.toggle: Text) {
+  <TrackFigure label={track.name}>
     view heading() { {track.name} }
     for at, spot in track.spots key at {
       look = look_of(spot, wanted, at)
@@ -98,7 +98,7 @@ view OwnLine(track: TrackView, wanted: [Bool], picks: [Text], on.toggle: Text) {
         }
       </li>
     }
-  </TrackLine>
+  </TrackFigure>
 }
 
 fn look_of(spot: Spot, wanted: [Bool], at: Int) -> Look {

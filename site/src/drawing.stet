@@ -15,7 +15,7 @@ pub view YardMap(label: Str, children: view()) {
 }
 
 // `heading` names the track, and `children` are its cars, each in an <li>.
-pub view TrackLine(label: Str, heading: view(), children: view()) {
+pub view TrackFigure(label: Str, heading: view(), children: view()) {
   <div class="track">
     <div class="track-name">heading()</div>
     <ol aria-label={label}>children()</ol>

@@ -1,7 +1,7 @@
 // The moves on one track, under a drawing of how far they've got.
 import ../../src/moves { Step }
 import ../../src/switch_list { TrackWork }
-import ./drawing { CarFigure, Look, TrackLine, YardMap }
+import ./drawing { CarFigure, Look, TrackFigure, YardMap }
 
 // The moves are numbered through the whole list, and `earlier` of them are on other tracks.
 // `moves_done` is none until work starts, and each handler gets the number of moves to leave
@@ -20,12 +20,12 @@ pub view TrackMoves(
 
   <div class="stack track-moves">
     <YardMap label="{@name}, with the cars to move">
-      <TrackLine label={@name}>
+      <TrackFigure label={@name}>
         view heading() { <a href="/tracks/{work.track.id}">{@name}</a> }
         for at, car in work.track.cars {
           <li><CarFigure mark={car.mark} kind={car.kind} look={look_of(work, at, @done_here)}/></li>
         }
-      </TrackLine>
+      </TrackFigure>
     </YardMap>
     <ol class="moves" aria-label="Moves on {@name}">
       for i, move in work.moves key i {

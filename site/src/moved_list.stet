@@ -3,7 +3,7 @@
 import calls { CallError }
 import icons { Icon }
 import widgets/dialog
-import ../../src/moved_cars { Line, MovedCars }
+import ../../src/moved_cars { MovedCar, MovedCars }
 
 // The yard's own screens name every car. A customer's screens are the same for a yardmaster.
 pub type Audience = customer | yard
@@ -84,7 +84,7 @@ view MovedList(moved: MovedCars?, failure: CallError?) {
   }
 }
 
-fn words_for(line: Line) -> Text {
+fn words_for(line: MovedCar) -> Text {
   match line {
     :named(car) => "{car.mark}, {car.kind.label}"
     :space => "Someone else's car"

@@ -15,18 +15,18 @@ pub data Choice { picks: List<Text> = [], types: List<ChosenType> = [] }
 
 pub type Outcome = planned(Order, Plan) | refused(Problem) | no_count
 
-pub fn outcome_of(stored: Holdings, choice: Choice) -> Outcome {
+pub fn outcome_of(holdings: Holdings, choice: Choice) -> Outcome {
   var order = Order { picks: choice.picks }
   for chosen in choice.types {
     order.any_of.push(AnyOf { kind: chosen.kind, count: chosen.count else return :no_count })
   }
 
-  plan = quotes.plan(stored, order) catch problem { return :refused(problem) }
+  plan = quotes.plan(holdings, order) catch problem { return :refused(problem) }
   :planned(order, plan)
 }
 
-pub view OrderPanel(customer_id: Str, stored: Holdings, outcome: Outcome, edit choice: Choice) {
-  live unpicked = stored.available().filter(car => not @choice.picks.has(car.mark))
+pub view OrderPanel(customer_id: Str, holdings: Holdings, outcome: Outcome, edit choice: Choice) {
+  live unpicked = holdings.available().filter(car => not @choice.picks.has(car.mark))
   live fetched = if outcome is :planned(_, plan) {
     plan.quote.cars.map(car => copy car.mark)
   } else {
@@ -45,7 +45,7 @@ pub view OrderPanel(customer_id: Str, stored: Holdings, outcome: Outcome, edit c
       <div class="kinds" role="group" aria-label="Any car of a type">
         for kind in Kind.all {
           <KindButton
-            stored={stored}
+            holdings={holdings}
             kind={kind}
             available={@unpicked.count(car => car.kind == kind)}
             choice={edit @choice}
@@ -60,7 +60,7 @@ pub view OrderPanel(customer_id: Str, stored: Holdings, outcome: Outcome, edit c
           on.drop={@choice.types.retain(other => other.kind != chosen.kind)}
         />
       }
-      <ChosenCars stored={stored} named={@named} picks={edit @choice.picks}/>
+      <ChosenCars holdings={holdings} named={@named} picks={edit @choice.picks}/>
       if 0 < @named.size < @unpicked.size {
         <div class="keep">
           <button class="link" on.click={@choice = Choice { picks: @choice.picks + @named }}>
@@ -99,7 +99,7 @@ pub view OrderPanel(customer_id: Str, stored: Holdings, outcome: Outcome, edit c
   </div>
 }
 
-view KindButton(stored: Holdings, kind: Kind, available: Int, edit choice: Choice) {
+view KindButton(holdings: Holdings, kind: Kind, available: Int, edit choice: Choice) {
   live is_chosen = @choice.types.any(chosen => chosen.kind == kind)
   live is_alone = @choice.picks.is_empty() and @choice.types.all(chosen => chosen.kind == kind)
 
@@ -124,7 +124,7 @@ view KindButton(stored: Holdings, kind: Kind, available: Int, edit choice: Choic
         "{available} available"
         // Beside other cars, this wouldn't be what one more costs.
         if @is_alone
-            and outcome_of(stored, Choice { types: [ChosenType { kind }] }) is :planned(_, plan) {
+            and outcome_of(holdings, Choice { types: [ChosenType { kind }] }) is :planned(_, plan) {
           ", from {dollars(plan.quote.fee())}"
         }
       </small>
@@ -133,12 +133,12 @@ view KindButton(stored: Holdings, kind: Kind, available: Int, edit choice: Choic
 }
 
 // `named` are the marks of the cars that the app has chosen.
-view ChosenCars(stored: Holdings, named: [Text], edit picks: List<Text>) {
+view ChosenCars(holdings: Holdings, named: [Text], edit picks: List<Text>) {
   if named.is_empty() and @picks.is_empty() { return }
   <ul class="list chosen" aria-label="Cars to fetch">
     for mark in @picks {
       <li>
-        <Place stored={stored} mark={mark}/>
+        <Place holdings={holdings} mark={mark}/>
         <button
           class="ghost icon small"
           aria-label="Leave out {mark}"
@@ -149,7 +149,7 @@ view ChosenCars(stored: Holdings, named: [Text], edit picks: List<Text>) {
       </li>
     }
     for mark in named {
-      <li><Place stored={stored} mark={mark}/><span class="badge success">"Cheapest"</span></li>
+      <li><Place holdings={holdings} mark={mark}/><span class="badge success">"Cheapest"</span></li>
     }
   </ul>
 }
@@ -184,10 +184,10 @@ view HowMany(kind: Kind, available: Int, edit count: CarCount?, on.drop) {
 }
 
 // A car's mark, and where it stands.
-view Place(stored: Holdings, mark: Str) {
+view Place(holdings: Holdings, mark: Str) {
   <div>
     <strong>{mark}</strong>
-    for track in stored.tracks {
+    for track in holdings.tracks {
       in_front = track.spots.find_where(spot => spot.car()?.mark == mark) else continue
       <small>
         "{track.name}, {if in_front == 0 { "at the front" } else { "behind {in_front}" }}"

@@ -11,12 +11,12 @@ pub data OwnCar { mark: Text, kind: Text, track: Text, in_front: Int, fee: Usd, 
 
 pub OwnCar is fields.Fields
 
-pub fn own_cars(stored: Holdings) -> List<OwnCar> {
+pub fn own_cars(holdings: Holdings) -> List<OwnCar> {
   var rows = List<OwnCar>()
-  for track in stored.tracks {
+  for track in holdings.tracks {
     for in_front, spot in track.spots {
       car = spot.car() else continue
-      fee = money.fee(stored.rate, in_front)
+      fee = money.fee(holdings.rate, in_front)
       rows.push(OwnCar {
         mark: car.mark,
         kind: car.kind.label,

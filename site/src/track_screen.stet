@@ -12,7 +12,7 @@ import ../../src/gate
 import ../../src/yard { YardCar, YardTrack }
 import ./arrival_form { ArrivalForm }
 import ./correction_form { CorrectionForm }
-import ./drawing { CarFigure, TrackLine, YardMap }
+import ./drawing { CarFigure, TrackFigure, YardMap }
 import ./layout { Shell }
 import ./track_forms { RemoveTrack, TrackEditor }
 import ./yard_screen { usual_look }
@@ -43,7 +43,7 @@ view TrackScreen(id: Text) at "/tracks/{id}" in Shell {
       </button>
     </header>
     <YardMap label="The track">
-      <TrackLine label={@name}>
+      <TrackFigure label={@name}>
         view heading() { <strong>{@name}</strong> }
         for typed in @marks.reversed() key typed.value {
           <li>
@@ -53,7 +53,7 @@ view TrackScreen(id: Text) at "/tracks/{id}" in Shell {
         for car in @track.cars {
           <li><CarFigure mark={car.mark} kind={car.kind} look={usual_look(car)}/></li>
         }
-      </TrackLine>
+      </TrackFigure>
     </YardMap>
     <div class="beside">
       <CarsTable track={@track} on.correct={@corrected_mark = value}/>

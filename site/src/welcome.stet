@@ -1,6 +1,6 @@
 // What a visitor sees: the sign-in form, beside a picture of what the app is for.
 import icons { Icon }
-import ./drawing { CarFigure, Legend, Space, TrackLine, YardMap }
+import ./drawing { CarFigure, Legend, Space, TrackFigure, YardMap }
 import ./sign_in { SignInForm }
 
 pub view Welcome() {
@@ -12,18 +12,18 @@ pub view Welcome() {
         "See how deep each of your cars is buried, and what it costs to fetch. Ask for any car of a type, and we'll name the one with the fewest in its way."
       </p>
       <YardMap label="An example">
-        <TrackLine label="Track 1">
+        <TrackFigure label="Track 1">
           view heading() { "Track 1" }
           for i in 0..3 { <li><Space/></li> }
           <li><CarFigure mark="ABCX 1207" kind={:covered_hopper}/></li>
-        </TrackLine>
-        <TrackLine label="Track 2">
+        </TrackFigure>
+        <TrackFigure label="Track 2">
           view heading() { "Track 2" }
           <li><Space look={:blocking}/></li>
           <li><CarFigure mark="ABCX 3385" kind={:covered_hopper} look={:fetched}/></li>
           <li><CarFigure mark="ABCX 7740" kind={:boxcar}/></li>
           <li><Space/></li>
-        </TrackLine>
+        </TrackFigure>
       </YardMap>
       <Legend
         entries={[(:fetched, "The cheapest hopper"), (:blocking, "Moved aside and put back")]}

@@ -4,7 +4,7 @@ import text_search
 import widgets/tooltips
 import ../../share/cars { parse_mark }
 import ../../src/yard { YardCar, YardTrack }
-import ./drawing { CarFigure, Legend, Look, TrackLine, YardMap }
+import ./drawing { CarFigure, Legend, Look, TrackFigure, YardMap }
 import ./layout { Shell, Stat }
 import ./track_forms { NewTrack }
 
@@ -51,7 +51,7 @@ view YardScreen(edit search: Text = "") at "/yard" in Shell {
         </p>
       </div>
       <YardMap label="The yard">
-        for track in @all_tracks { <YardLine track={track} searches={@searches}/> }
+        for track in @all_tracks { <TrackInYard track={track} searches={@searches}/> }
       </YardMap>
       <Legend entries={[(:requested, "Requested")]}/>
     }
@@ -60,8 +60,8 @@ view YardScreen(edit search: Text = "") at "/yard" in Shell {
   if @is_adding { <NewTrack on.close={@is_adding = false}/> }
 }
 
-view YardLine(track: YardTrack, searches: [Text]) {
-  <TrackLine label={track.details.name}>
+view TrackInYard(track: YardTrack, searches: [Text]) {
+  <TrackFigure label={track.details.name}>
     view heading() {
       <a href="/tracks/{track.id}">{track.details.name}</a>
       <small>"{track.cars.size} of {track.details.capacity}"</small>
@@ -73,7 +73,7 @@ view YardLine(track: YardTrack, searches: [Text]) {
         <CarFigure mark={car.mark} kind={car.kind} look={look}/>
       </li>
     }
-  </TrackLine>
+  </TrackFigure>
 }
 
 pub fn usual_look(car: YardCar) -> Look {
