@@ -3,6 +3,7 @@ import calls { Seen }
 import server/backend { Staff, Tx }
 import server/private_rows { Private }
 import ./access
+import ./crews
 import ./customers
 import ./fee_counts
 import ./pull_sheet { PullSheet }
@@ -81,26 +82,18 @@ export mutation tick(staff: Staff, edit db: State, id: Text, moves_done: Size) {
   // However late it comes, it ticks these moves and takes nobody's tick away.
   claim if succeeds { ticks(db, id) == max(ticks((old db), id), moves_done) }
 
-  crew = resume(db, id)
-  if moves_done <= crew.moves_done { return }
-  cars = fetching.cars_of(staff, db, db.requests_in(id))
-  if moves_done > switch_list.move_count(switch_list.on_tracks(staff, db, crew.track_ids, cars)) {
-    fail calls.invalid("The list doesn't have that many moves.")
-  }
-
-  db.pulls.put(id, Work { ..crew, moves_done })
+  ticked = crews.ticked(staff, db, db.requests_in(id), resume(db, id), moves_done) else return
+  db.pulls.put(id, ticked)
 }
 
-// Goes back to `moves_done`, from the number that the screen showed as made.
 export mutation untick(_: Staff, edit db: State, id: Text, shown: Seen<Int>, moves_done: Size) {
   // It takes away only ticks that the person saw.
   claim if succeeds {
     ticks((old db), id) == shown.value and ticks(db, id) == min(shown.value, moves_done)
   }
 
-  crew = resume(db, id)
-  shown.check_unchanged(crew.moves_done, "The ticks have just changed. Check them, and try again.")
-  db.pulls.put(id, Work { ..crew, moves_done: min(crew.moves_done, moves_done) })
+  unticked = crews.unticked(resume(db, id), shown, moves_done)
+  db.pulls.put(id, unticked)
 }
 
 spec fn ticks(db: State, id: Text) -> Int { db.pulls.row(id)?.moves_done else 0 }
@@ -141,7 +134,7 @@ export mutation finish(staff: Staff, edit db: State, edit tx: Tx, id: Text) {
     records.as_many_as_counted(db, crew.track_ids, by_track, record, key)
   }
 
-  work.take_out(staff, edit db, edit tx, crew.track_ids, fetching.cars_of(staff, db, keys))
+  crews.take_out(staff, edit db, edit tx, crew.track_ids, fetching.cars_of(staff, db, keys))
   record_id = tx.new_id()
   charge(staff, edit db, keys, by_track, id, record_id, tx.now)
   db.records.insert(record_id, record)

@@ -3,12 +3,12 @@
 import calls { Seen }
 import server/backend { Staff, Tx, User }
 import server/private_rows { Private }
-import /share/cars { Car }
 import ./access
+import ./crews
 import ./logbook
 import ./records
 import ./requests { ShownRequest, wrong_step }
-import ./state { Receipt, Request, RequestKey, State, StoredCar, Track, Work }
+import ./state { Receipt, Request, RequestKey, State, Work }
 import ./switch_list { TrackWork }
 import ./tracks
 
@@ -39,6 +39,8 @@ export query open_count(_: Staff, db: State) -> Int {
 // One try at a request. A late tick or finish from an earlier try mustn't count, since the tracks
 // may have changed between the two.
 pub data Attempt { customer_id: Text, number: Int, started_at: Moment }
+
+fn Attempt.key(self) -> RequestKey { (copy @customer_id, @number) }
 
 // `attempt` is there while the request is being worked alone, and `pull_id` while it's in a pull.
 pub data Sheet {
@@ -79,15 +81,10 @@ export mutation tick(staff: Staff, edit db: State, attempt: Attempt, moves_done:
   }
 
   (request, work) = resume(staff, db, attempt)
-  if moves_done <= work.moves_done { return }
-  if moves_done > switch_list.move_count(switch_list.for_request(staff, db, request)) {
-    fail calls.invalid("The list doesn't have that many moves.")
-  }
-
-  save(edit db, attempt, Request { ..request, status: :working(Work { ..work, moves_done }) })
+  ticked = crews.ticked(staff, db, [attempt.key()], work, moves_done) else return
+  save(edit db, attempt, Request { ..request, status: :working(ticked) })
 }
 
-// Goes back to `moves_done`, from the number that the screen showed as made.
 export mutation untick(
   staff: Staff,
   edit db: State,
@@ -101,8 +98,7 @@ export mutation untick(
   }
 
   (request, work) = resume(staff, db, attempt)
-  shown.check_unchanged(work.moves_done, "The ticks have just changed. Check them, and try again.")
-  unticked = Work { ..work, moves_done: min(work.moves_done, moves_done) }
+  unticked = crews.unticked(work, shown, moves_done)
   save(edit db, attempt, Request { ..request, status: :working(unticked) })
 }
 
@@ -129,7 +125,7 @@ export mutation finish(staff: Staff, edit db: State, edit tx: Tx, attempt: Attem
       and is_charged(was, db, own_key, held, tx.now)
       and db.are_clear(held.track_ids, asked.terms.quote.cars)
       and every id: Text {
-        is_cleared(
+        crews.is_cleared(
           was.tracks.row(id),
           db.tracks.row(id),
           held.track_ids.has(id),
@@ -154,9 +150,9 @@ export mutation finish(staff: Staff, edit db: State, edit tx: Tx, attempt: Attem
   prove identical(was.request(own_key), some(request)) and request.status == :working(crew)
   quote = request.terms.quote
   moved = switch_list.set_aside_on(staff, db, crew.track_ids, quote.cars)
-  record = records.for_request(staff, db, (attempt.customer_id, attempt.number), crew.track_ids)
+  record = records.for_request(staff, db, attempt.key(), crew.track_ids)
   spec made = record
-  take_out(staff, edit db, edit tx, crew.track_ids, quote.cars)
+  crews.take_out(staff, edit db, edit tx, crew.track_ids, quote.cars)
   record_id = tx.new_id()
   db.records.insert(record_id, record)
   receipt = Receipt { at: tx.now, moved, fee: quote.fee_after(moved), record_id }
@@ -181,72 +177,9 @@ spec fn is_charged(before: State, after: State, key: RequestKey, crew: Work, now
     and receipt.fee.units == quote.rate.units * min(quote.moved, receipt.moved)
 }
 
-pub fn take_out(staff: Staff, edit db: State, edit tx: Tx, track_ids: [Text], cars: [Car]) {
-  spec was = (old db).tracks
-  claim if succeeds {
-    every id: Text {
-      is_cleared(was.row(id), db.tracks.row(id), track_ids.has(id), cars)
-    }
-  }
-
-  claim if succeeds { db.are_clear(track_ids, cars) }
-  claim if succeeds { logbook.only_grows((old db), db) }
-
-  for done, id in track_ids {
-    invariant every other: Text {
-      is_cleared(was.row(other), db.tracks.row(other), track_ids[..done].has(other), cars)
-    }
-
-    invariant logbook.only_grows((old db), db)
-
-    track = tracks.saved(db, id)
-    (fetched, staying) = sort_out(staff, track.cars, cars)
-    for stored in fetched {
-      invariant logbook.only_grows((old db), db)
-
-      logbook.write(staff, edit db, edit tx, :fetched, stored, track.name)
-    }
-
-    proof filter_all(staying, stored => not state.is_fetched(stored, cars))
-    db.tracks.put(id, Track { ..track, cars: staying })
-  }
-}
-
-// Splits a track's cars into those that are fetched and those that stay.
-fn sort_out(
-  staff: Staff,
-  standing: [StoredCar],
-  cars: [Car],
-) -> (List<StoredCar>, List<StoredCar>) {
-  claim identical(result.1, state.without(standing, cars))
-
-  marks = Set.of(cars.map(car => copy car.mark))
-  var fetched = List<StoredCar>(), staying = List<StoredCar>()
-  for at, stored in standing {
-    invariant identical(staying, state.without(standing[..at], cars))
-
-    if marks.has(access.staff_read(staff, stored).mark) {
-      fetched.push(stored)
-    } else {
-      staying.push(stored)
-    }
-  }
-
-  (fetched, staying)
-}
-
-pub spec fn is_cleared(before: Track?, after: Track?, is_worked: Bool, cars: [Car]) -> Bool {
-  if not is_worked { return identical(after, before) }
-  before is some(was)
-    and after is some(now)
-    and now.name == was.name
-    and now.capacity == was.capacity
-    and identical(now.cars, state.without(was.cars, cars))
-}
-
 // Finds the work that `attempt` is about, and refuses if it's over.
 fn resume(staff: Staff, db: State, attempt: Attempt) -> (Request, Work) {
-  request = access.staff_request(staff, db, (attempt.customer_id, attempt.number))
+  request = access.staff_request(staff, db, attempt.key())
   if request.status is :in_pull(_) {
     fail calls.invalid("That request is in a pull, and can't be worked alone.")
   }
@@ -260,5 +193,5 @@ fn resume(staff: Staff, db: State, attempt: Attempt) -> (Request, Work) {
 }
 
 fn save(edit db: State, attempt: Attempt, request: Request) {
-  db.requests.put((attempt.customer_id, attempt.number), Private(attempt.customer_id, request))
+  db.requests.put(attempt.key(), Private(attempt.customer_id, request))
 }
