@@ -3,11 +3,14 @@
 // where it's saved.
 import calls { Seen }
 import server/backend { Staff, Tx }
+import server/private_rows { Private }
 import /share/cars { Car }
 import ./access
-import ./fetching
+import ./fee_counts
+import ./fetching { Fetchers }
 import ./logbook
-import ./state { RequestKey, State, StoredCar, Track, Work }
+import ./records
+import ./state { Receipt, Request, RequestKey, SetAside, State, StoredCar, Track, Work }
 import ./switch_list
 import ./tracks
 
@@ -32,7 +35,87 @@ pub fn unticked(work: Work, shown: Seen<Int>, moves_done: Size) -> Work {
 
 // ## Finishing
 
-pub fn take_out(staff: Staff, edit db: State, edit tx: Tx, track_ids: [Text], cars: [Car]) {
+// Takes the requests' cars off their tracks, records the cars that were set aside, and charges each
+// request for those that the record lists for it.
+pub fn finish(
+  staff: Staff,
+  edit db: State,
+  edit tx: Tx,
+  keys: [RequestKey],
+  track_ids: [Text],
+  pull_id: Text?,
+) {
+  spec was = old db
+  claim if succeeds {
+    any found: List<Fetchers> {
+      fetching.are_fetchers_by_track(was, keys, track_ids, found)
+        and every key in keys { is_settled(was, db, key, track_ids, found, pull_id, tx.now) }
+    }
+  }
+
+  by_track = fetching.fetchers_by_track(staff, db, keys, track_ids)
+  record = records.for_tracks(db, track_ids, by_track)
+  prove every key: RequestKey {
+    records.listed_count(record, key)
+      == by_track.sum(fetchers => fee_counts.cars_counted(fetchers, key))
+  } by {
+    records.as_many_as_counted(db, track_ids, by_track, record, key)
+  }
+
+  take_out(staff, edit db, edit tx, track_ids, fetching.cars_of(staff, db, keys))
+  record_id = tx.new_id()
+  charge(staff, edit db, keys, record, record_id, pull_id, tx.now)
+  db.records.insert(record_id, record)
+  prove every key in keys { is_settled(was, db, key, track_ids, by_track, pull_id, tx.now) }
+}
+
+fn charge(
+  staff: Staff,
+  edit db: State,
+  keys: [RequestKey],
+  record: [SetAside],
+  record_id: Text,
+  pull_id: Text?,
+  now: Moment,
+) {
+  spec was = old db
+  claim if succeeds {
+    every key: RequestKey {
+      if keys.has(key) {
+        is_charged(was, db, key, records.listed_count(record, key), pull_id, now)
+      } else {
+        is_same(was, db, key)
+      }
+    }
+  }
+
+  claim if succeeds {
+    every key in keys { names_record(db, key, record_id) }
+  }
+
+  for done, key in keys {
+    invariant every i in 0..done { names_record(db, keys[i], record_id) }
+    invariant every other: RequestKey {
+      if keys[..done].has(other) {
+        is_charged(was, db, other, records.listed_count(record, other), pull_id, now)
+      } else {
+        is_same(was, db, other)
+      }
+    }
+
+    request = access.staff_request(staff, db, key)
+    moved = records.count_for(record, key)
+    fee = request.terms.quote.fee_after(moved)
+    receipt = Receipt { at: now, moved, fee, pull_id, record_id }
+    prove was.request(key) is some(asked) and identical(asked.terms, request.terms)
+    spec earlier = db
+    db.requests.put(key, Private(key.0, Request { ..request, status: :done(receipt) }))
+    prove is_charged(was, db, key, moved, pull_id, now)
+    prove every other: RequestKey { other == key or is_same(earlier, db, other) }
+  }
+}
+
+fn take_out(staff: Staff, edit db: State, edit tx: Tx, track_ids: [Text], cars: [Car]) {
   spec was = (old db).tracks
   claim if succeeds {
     every id: Text {
@@ -84,6 +167,58 @@ fn sort_out(
   }
 
   (fetched, staying)
+}
+
+// ## What finishing should do
+
+// The request is charged for the cars that count for it, and its record lists just those.
+pub spec fn is_settled(
+  before: State,
+  after: State,
+  key: RequestKey,
+  track_ids: [Text],
+  by_track: [Fetchers],
+  pull_id: Text?,
+  now: Moment,
+) -> Bool {
+  moved = by_track.sum(fetchers => fee_counts.cars_counted(fetchers, key))
+  is_charged(before, after, key, moved, pull_id, now)
+    and records.record_for(after, key) is some(saved)
+    and records.is_record(before, track_ids, by_track, saved)
+    and records.has_its_count(after, key, saved)
+}
+
+pub spec fn is_charged(
+  before: State,
+  after: State,
+  key: RequestKey,
+  moved: Int,
+  pull_id: Text?,
+  now: Moment,
+) -> Bool {
+  request = after.request(key) else return false
+  :done(receipt) = request.status else return false
+  quote = request.terms.quote
+  keeps_terms(before, after, key)
+    and receipt.at == now
+    and receipt.pull_id == pull_id
+    and receipt.moved == moved
+    and receipt.fee.units == quote.rate.units * min(quote.moved, receipt.moved)
+}
+
+spec fn names_record(db: State, key: RequestKey, record_id: Text) -> Bool {
+  db.request(key)?.status is some(:done(receipt)) and receipt.record_id == record_id
+}
+
+pub spec fn keeps_terms(before: State, after: State, key: RequestKey) -> Bool {
+  before.request(key) is some(was)
+    and after.request(key) is some(now)
+    and identical(now.terms, was.terms)
+    and after.requests.row(key)?.owner == key.0
+}
+
+pub spec fn is_same(before: State, after: State, key: RequestKey) -> Bool {
+  identical(after.requests.row(key), before.requests.row(key))
 }
 
 pub spec fn is_cleared(before: Track?, after: Track?, is_worked: Bool, cars: [Car]) -> Bool {

@@ -8,7 +8,7 @@ import ./customers
 import ./fee_counts
 import ./pull_sheet { PullSheet }
 import ./records
-import ./state { Receipt, Request, State, Status, Work }
+import ./state { Request, State, Status, Work }
 import ./switch_list
 import ./tracks
 import ./work
@@ -114,100 +114,15 @@ export mutation finish(staff: Staff, edit db: State, edit tx: Tx, id: Text) {
   // crew found them.
   claim if succeeds {
     was.pulls.row(id) is some(held) and any found: List<Fetchers> {
-      fetching.are_fetchers_by_track(was, members, held.track_ids, found)
-        and (every key in members { is_charged(was, db, key, found, id, tx.now) })
-        and every key in members {
-          records.record_for(db, key) is some(saved)
-            and records.is_record(was, held.track_ids, found, saved)
-            and records.has_its_count(db, key, saved)
-        }
+      fetching.are_fetchers_by_track(was, members, held.track_ids, found) and every key in members {
+        crews.is_settled(was, db, key, held.track_ids, found, id, tx.now)
+      }
     }
   }
 
-  (crew, keys) = (resume(db, id), db.requests_in(id))
-  by_track = fetching.fetchers_by_track(staff, db, keys, crew.track_ids)
-  record = records.for_tracks(db, crew.track_ids, by_track)
-  prove every key: RequestKey {
-    records.listed_count(record, key)
-      == by_track.sum(fetchers => fee_counts.cars_counted(fetchers, key))
-  } by {
-    records.as_many_as_counted(db, crew.track_ids, by_track, record, key)
-  }
-
-  crews.take_out(staff, edit db, edit tx, crew.track_ids, fetching.cars_of(staff, db, keys))
-  record_id = tx.new_id()
-  charge(staff, edit db, keys, by_track, id, record_id, tx.now)
-  db.records.insert(record_id, record)
+  crew = resume(db, id)
+  crews.finish(staff, edit db, edit tx, db.requests_in(id), crew.track_ids, id)
   db.pulls.remove(id)
-  prove every key in members { is_charged(was, db, key, by_track, id, tx.now) }
-}
-
-fn charge(
-  staff: Staff,
-  edit db: State,
-  keys: [RequestKey],
-  by_track: [Fetchers],
-  id: Text,
-  record_id: Text,
-  now: Moment,
-) {
-  spec was = old db
-  claim if succeeds {
-    every key: RequestKey {
-      if keys.has(key) {
-        is_charged(was, db, key, by_track, id, now)
-      } else {
-        is_same(was, db, key)
-      }
-    }
-  }
-
-  claim if succeeds {
-    every key in keys { names_record(db, key, record_id) }
-  }
-
-  for done, key in keys {
-    invariant every i in 0..done { names_record(db, keys[i], record_id) }
-    invariant every other: RequestKey {
-      if keys[..done].has(other) {
-        is_charged(was, db, other, by_track, id, now)
-      } else {
-        is_same(was, db, other)
-      }
-    }
-
-    request = access.staff_request(staff, db, key)
-    moved = fee_counts.total(by_track, key)
-    fee = request.terms.quote.fee_after(moved)
-    receipt = Receipt { at: now, moved, fee, pull_id: id, record_id }
-    prove was.request(key) is some(asked) and identical(asked.terms, request.terms)
-    spec earlier = db
-    db.requests.put(key, Private(key.0, Request { ..request, status: :done(receipt) }))
-    prove is_charged(was, db, key, by_track, id, now)
-    prove every other: RequestKey { other == key or is_same(earlier, db, other) }
-  }
-}
-
-spec fn is_charged(
-  before: State,
-  after: State,
-  key: RequestKey,
-  by_track: [Fetchers],
-  id: Text,
-  now: Moment,
-) -> Bool {
-  request = after.request(key) else return false
-  :done(receipt) = request.status else return false
-  quote = request.terms.quote
-  keeps_terms(before, after, key)
-    and receipt.at == now
-    and receipt.pull_id == id
-    and receipt.moved == by_track.sum(fetchers => fee_counts.cars_counted(fetchers, key))
-    and receipt.fee.units == quote.rate.units * min(quote.moved, receipt.moved)
-}
-
-spec fn names_record(db: State, key: RequestKey, record_id: Text) -> Bool {
-  db.request(key)?.status is some(:done(receipt)) and receipt.record_id == record_id
 }
 
 // Finds the pull's work, and refuses if it's over.
@@ -237,22 +152,11 @@ fn set_statuses(staff: Staff, edit db: State, keys: [RequestKey], status: Status
 spec fn are_set(before: State, after: State, keys: [RequestKey], status: Status) -> Bool {
   every key: RequestKey {
     if keys.has(key) {
-      keeps_terms(before, after, key) and after.request(key)?.status == status
+      crews.keeps_terms(before, after, key) and after.request(key)?.status == status
     } else {
-      is_same(before, after, key)
+      crews.is_same(before, after, key)
     }
   }
-}
-
-spec fn keeps_terms(before: State, after: State, key: RequestKey) -> Bool {
-  before.request(key) is some(was)
-    and after.request(key) is some(now)
-    and identical(now.terms, was.terms)
-    and after.requests.row(key)?.owner == key.0
-}
-
-spec fn is_same(before: State, after: State, key: RequestKey) -> Bool {
-  identical(after.requests.row(key), before.requests.row(key))
 }
 
 fn check_choice(staff: Staff, db: State, chosen: [RequestKey]) {

@@ -1,5 +1,4 @@
 // The record of the cars that a crew has set aside, and of which count for each of its requests.
-import server/backend { Staff }
 import /share/blocking
 import /share/cars { Car }
 import ./fee_counts
@@ -9,18 +8,6 @@ import ./tracks
 import ./fetching { Fetchers }
 
 // `db` has the tracks as the crew found them.
-pub fn for_request(staff: Staff, db: State, key: RequestKey, track_ids: [Text]) -> List<SetAside> {
-  spec cars = db.request(key)?.terms.quote.cars else []
-  claim if succeeds { is_record_alone(db, key, track_ids, result) }
-  claim if succeeds { listed_count(result, key) == db.blockers(track_ids, cars) }
-
-  by_track = fetching.fetchers_by_track(staff, db, [copy key], track_ids)
-  record = for_tracks(db, track_ids, by_track)
-  proof as_many_as_counted(db, track_ids, by_track, record, key)
-  proof all_count_when_alone(db, track_ids, by_track, key, cars)
-  record
-}
-
 pub fn for_tracks(db: State, track_ids: [Text], by_track: [Fetchers]) -> List<SetAside> {
   claim if succeeds { is_record(db, track_ids, by_track, result) }
 
@@ -83,6 +70,13 @@ fn staying(cars: [StoredCar], fetchers: [RequestKey?], end: Size) -> List<Stored
   }
 
   found
+}
+
+// How many cars the record lists for this request.
+pub fn count_for(record: [SetAside], key: RequestKey) -> Size {
+  claim result == listed_count(record, key)
+
+  record.sum(moved => moved.cars_for(key).size)
 }
 
 // ## What a record should have
@@ -204,7 +198,7 @@ pub proof fn as_many_as_counted(
 }
 
 // Every car in the way counts for a request that's worked alone.
-proof fn all_count_when_alone(
+pub proof fn all_count_when_alone(
   db: State,
   track_ids: [Text],
   by_track: [Fetchers],

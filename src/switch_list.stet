@@ -94,13 +94,6 @@ fn track_of(db: State, mark: Str) -> Text {
 
 pub fn move_count(list: [TrackWork]) -> Size { list.sum(work => work.moves.size) }
 
-// How many cars the moves on these tracks set aside.
-pub fn set_aside_on(staff: Staff, db: State, ids: [Text], cars: [Car]) -> Size {
-  claim if succeeds { result == db.blockers(ids, cars) }
-
-  on_tracks(staff, db, ids, cars).sum(work => work.moves.count(move => move.step is :set_aside))
-}
-
 // Where a car stands: its track's name, and how many cars are in front of it.
 pub data Place { track: Text, depth: Size }
 

@@ -5,10 +5,12 @@ import server/backend { Staff, Tx, User }
 import server/private_rows { Private }
 import ./access
 import ./crews
+import ./fee_counts
+import ./fetching { Fetchers }
 import ./logbook
 import ./records
 import ./requests { ShownRequest, wrong_step }
-import ./state { Receipt, Request, RequestKey, State, Work }
+import ./state { Request, RequestKey, State, Work }
 import ./switch_list { TrackWork }
 import ./tracks
 
@@ -122,7 +124,14 @@ export mutation finish(staff: Staff, edit db: State, edit tx: Tx, attempt: Attem
   claim if succeeds {
     was.request(own_key) is some(asked)
       and asked.status is :working(held)
-      and is_charged(was, db, own_key, held, tx.now)
+      and crews.is_charged(
+        was,
+        db,
+        own_key,
+        was.blockers(held.track_ids, asked.terms.quote.cars),
+        none,
+        tx.now,
+      )
       and db.are_clear(held.track_ids, asked.terms.quote.cars)
       and every id: Text {
         crews.is_cleared(
@@ -147,34 +156,16 @@ export mutation finish(staff: Staff, edit db: State, edit tx: Tx, attempt: Attem
   }
 
   (request, crew) = resume(staff, db, attempt)
-  prove identical(was.request(own_key), some(request)) and request.status == :working(crew)
-  quote = request.terms.quote
-  moved = switch_list.set_aside_on(staff, db, crew.track_ids, quote.cars)
-  record = records.for_request(staff, db, attempt.key(), crew.track_ids)
-  spec made = record
-  crews.take_out(staff, edit db, edit tx, crew.track_ids, quote.cars)
-  record_id = tx.new_id()
-  db.records.insert(record_id, record)
-  receipt = Receipt { at: tx.now, moved, fee: quote.fee_after(moved), record_id }
-  prove receipt.fee.units == quote.rate.units * min(quote.moved, receipt.moved)
-  spec charged = Request { ..request, status: :done(receipt) }
-  save(edit db, attempt, Request { ..request, status: :done(receipt) })
-  prove identical(db.request(own_key), some(charged))
-  prove is_charged(was, db, own_key, crew, tx.now)
-  prove identical(records.record_for(db, own_key), some(made))
-}
-
-spec fn is_charged(before: State, after: State, key: RequestKey, crew: Work, now: Moment) -> Bool {
-  asked = before.request(key) else return false
-  request = after.request(key) else return false
-  :done(receipt) = request.status else return false
-  quote = asked.terms.quote
-  identical(request.terms, asked.terms)
-    and after.requests.row(key)?.owner == key.0
-    and receipt.at == now
-    and receipt.pull_id is none
-    and receipt.moved == before.blockers(crew.track_ids, quote.cars)
-    and receipt.fee.units == quote.rate.units * min(quote.moved, receipt.moved)
+  crews.finish(staff, edit db, edit tx, [attempt.key()], crew.track_ids, none)
+  spec cars = request.terms.quote.cars
+  prove every found: List<Fetchers> {
+    if fetching.are_fetchers_by_track(was, [own_key], crew.track_ids, found) {
+      found.sum(fetchers => fee_counts.cars_counted(fetchers, own_key))
+        == was.blockers(crew.track_ids, cars)
+    }
+  } by {
+    records.all_count_when_alone(was, crew.track_ids, found, own_key, cars)
+  }
 }
 
 // Finds the work that `attempt` is about, and refuses if it's over.
