@@ -66,7 +66,9 @@ pub fn finish(
   record_id = tx.new_id()
   charge(staff, edit db, keys, record, record_id, pull_id, tx.now)
   db.records.insert(record_id, record)
-  prove every key in keys { is_settled(was, db, key, track_ids, by_track, pull_id, tx.now) }
+  prove every key in keys {
+    is_settled(was, db, key, track_ids, by_track, pull_id, tx.now)
+  }
 }
 
 fn charge(

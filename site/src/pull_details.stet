@@ -2,22 +2,22 @@
 import extra/data_table
 import ../../share/money { Usd }
 import ../../src/pull_sheet { PullSheet, PulledRequest }
-import ./layout { Stat, dollars }
+import ./crew_sheet { Figures, tally_of }
+import ./layout { dollars }
 import ./move_list { TrackMoves }
 
 // `moves_done` is none until the pull has started. Each handler gets the number of moves to leave
 // ticked.
 pub view PullDetails(sheet: PullSheet, moves_done: Int?, on.tick: Size, on.untick: Size) {
-  live starts = moves_before_each(sheet)
-  live set_aside = sheet.list.sum(track => track.work.moves.count(move => move.step is :set_aside))
+  live tally = tally_of(sheet.list.map(track => track.work))
 
-  <dl class="stats">
-    <Stat label="Cars to fetch" value="{cars_fetched(sheet)}"/>
-    <Stat label="Cars to move aside" value="{@set_aside}"/>
-    <Stat label="If worked one by one" value="{sheet.one_by_one}"/>
-    <Stat label="Moves made" value="{moves_done else 0} of {@starts[sheet.list.size]}"/>
-    <Stat label="Fees" value={dollars(total_fee(sheet))}/>
-  </dl>
+  <Figures
+    tally={@tally}
+    moves_done={moves_done else 0}
+    fee_label="Fees"
+    fee={dollars(total_fee(sheet))}
+    one_by_one={sheet.one_by_one}
+  />
   <FeesTable rows={sheet.requests}/>
   <div>
     // Only the tracks near the window are drawn. A row is a whole track, and not a move, since a
@@ -26,7 +26,7 @@ pub view PullDetails(sheet: PullSheet, moves_done: Int?, on.tick: Size, on.untic
       <TrackMoves
         work={track.work}
         numbers={track.numbers}
-        earlier={@starts[i]}
+        earlier={@tally.earlier[i]}
         moves_done={moves_done}
         on.tick={await on.tick(value)}
         on.untick={await on.untick(value)}
@@ -34,15 +34,6 @@ pub view PullDetails(sheet: PullSheet, moves_done: Int?, on.tick: Size, on.untic
     }
   </div>
 }
-
-// How many moves come before each track's, and then how many there are in all.
-fn moves_before_each(sheet: PullSheet) -> List<Int> {
-  var starts: List<Int> = [0]
-  for i, track in sheet.list { starts.push(starts[i] + track.work.moves.size) }
-  starts
-}
-
-pub fn cars_fetched(sheet: PullSheet) -> Int { sheet.requests.sum(request => request.cars) }
 
 pub fn total_fee(sheet: PullSheet) -> Usd { sheet.requests.sum(request => request.fee) }
 

@@ -1,14 +1,13 @@
 // A pull that has started, which a yardmaster ticks off and then stops or finishes.
 import browser
 import calls { Seen }
-import icons { Icon }
 import router
-import widgets/dialog
 import widgets/toasts
 import ../../src/pull_sheet { PullSheet }
 import ../../src/pulls
+import ./crew_sheet { CrewButtons, confirm_finish, confirm_stop }
 import ./layout { Shell, dollars }
-import ./pull_details { PullDetails, cars_fetched, total_fee }
+import ./pull_details { PullDetails, total_fee }
 
 view PullScreen(id: Text) at "/pulls/{id}" in Shell {
   live sheet = await Server.pulls.sheet(id)
@@ -54,8 +53,7 @@ view PullScreen(id: Text) at "/pulls/{id}" in Shell {
 
 view PullButtons(id: Text, sheet: PullSheet) {
   fn stop() {
-    detail = "Only do this if every car is back where it was. All {sheet.requests.size} requests will wait in the queue."
-    if await dialog.confirm("Stop the pull?", detail: detail, accept: "Stop") {
+    if await confirm_stop("Stop the pull?", "All {sheet.requests.size} requests") {
       await Server.pulls.stop(id)
       router.push("/work")
     }
@@ -63,9 +61,7 @@ view PullButtons(id: Text, sheet: PullSheet) {
 
   fn finish() {
     (count, fees) = (sheet.requests.size, dollars(total_fee(sheet)))
-    detail =
-      "This records {cars_fetched(sheet)} departures, and charges {count} requests {fees} in all."
-    if await dialog.confirm("Have all the moves been made?", detail: detail, accept: "Finish") {
+    if await confirm_finish(sheet.requests.sum(it => it.cars), "{count} requests {fees} in all") {
       await Server.pulls.finish(id)
       toasts.show("{count} requests were charged {fees} in all.", kind: :success)
       router.push("/work")
@@ -73,8 +69,11 @@ view PullButtons(id: Text, sheet: PullSheet) {
   }
 
   <div class="row screen-only">
-    <button class="ghost" on.click={window.print()}><Icon name={icons.printer}/>"Print"</button>
-    <button on.click={await stop()}>"Stop pull"</button>
-    <button class="primary" on.click={await finish()}>"Finish pull"</button>
+    <CrewButtons
+      stop_label="Stop pull"
+      finish_label="Finish pull"
+      on.stop={await stop()}
+      on.finish={await finish()}
+    />
   </div>
 }

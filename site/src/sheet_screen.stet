@@ -1,12 +1,11 @@
 // One request's list of moves, which a yardmaster starts, ticks off and finishes.
 import browser
 import calls { Seen }
-import icons { Icon }
 import router
-import widgets/dialog
 import widgets/toasts
 import ../../src/work { Attempt, Sheet }
-import ./layout { Shell, Stat, dollars }
+import ./crew_sheet { CrewButtons, Figures, confirm_finish, confirm_stop, tally_of }
+import ./layout { Shell, dollars }
 import ./move_list { TrackMoves }
 import ./moved_list { MovedCarsButton }
 import ./request_card { CancelButton, ProgressBadge, RequestCard }
@@ -59,7 +58,7 @@ view SheetScreen(customer_id: Text, number: Int) at "/work/{customer_id}/{number
 
 view OpenSheet(sheet: Sheet) {
   live quote = sheet.request.quote
-  live moved = cars_set_aside(sheet)
+  live tally = tally_of(sheet.list)
 
   if not sheet.request.note.is_blank() { <p class="alert">"“{sheet.request.note}”"</p> }
   if sheet.attempt is none {
@@ -67,22 +66,22 @@ view OpenSheet(sheet: Sheet) {
       "These moves are for the tracks as they are now. Start work before the crew goes out, so that nothing else changes them."
     </p>
   }
-  <dl class="stats">
-    <Stat label="Cars to fetch" value="{@quote.cars.size}"/>
-    <Stat label="Cars to move aside" value="{@moved}"/>
-    <Stat
-      label="Moves made"
-      value="{sheet.moves_done} of {sheet.list.sum(work => work.moves.size)}"
-    />
-    <Stat
-      label={if @moved == @quote.moved { "Fee" } else { "Fee (quoted at {dollars(@quote.fee())})" }}
-      value={dollars(@quote.fee_after(@moved))}
-    />
-  </dl>
+  <Figures
+    tally={@tally}
+    moves_done={sheet.moves_done}
+    fee_label={
+      if @tally.set_aside == @quote.moved {
+        "Fee"
+      } else {
+        "Fee (quoted at {dollars(@quote.fee())})"
+      }
+    }
+    fee={dollars(@quote.fee_after(@tally.set_aside))}
+  />
   for i, work in sheet.list key work.track.id {
     <TrackMoves
       work={work}
-      earlier={sheet.list[..i].sum(it => it.moves.size)}
+      earlier={@tally.earlier[i]}
       moves_done={sheet.attempt.map(_ => sheet.moves_done)}
       on.tick={await Server.work.tick(sheet.attempt else return, value)}
       on.untick={
@@ -93,32 +92,27 @@ view OpenSheet(sheet: Sheet) {
   }
 }
 
-fn cars_set_aside(sheet: Sheet) -> Size {
-  sheet.list.sum(work => work.moves.count(move => move.step is :set_aside))
-}
-
 // Each question is about the attempt that was on the screen when it was asked.
 view WorkButtons(attempt: Attempt, sheet: Sheet) {
   fn stop() {
     asked = copy attempt
-    detail = "Only do this if every car is back where it was. The request will wait in the queue."
-    if await dialog.confirm("Stop work?", detail: detail, accept: "Stop") {
-      await Server.work.stop(asked)
-    }
+    if await confirm_stop("Stop work?", "The request") { await Server.work.stop(asked) }
   }
 
   fn finish() {
     (asked, request) = (copy attempt, copy sheet.request)
-    fee = dollars(request.quote.fee_after(cars_set_aside(sheet)))
-    detail = "This records {request.quote.cars.size.with_noun("departure", "departures")}, and charges {request.customer} {fee}."
-    if await dialog.confirm("Have all the moves been made?", detail: detail, accept: "Finish") {
+    fee = dollars(request.quote.fee_after(tally_of(sheet.list).set_aside))
+    if await confirm_finish(request.quote.cars.size, "{request.customer} {fee}") {
       await Server.work.finish(asked)
       toasts.show("{request.customer} was charged {fee}.", kind: :success)
       router.push("/work")
     }
   }
 
-  <button class="ghost" on.click={window.print()}><Icon name={icons.printer}/>"Print"</button>
-  <button on.click={await stop()}>"Stop work"</button>
-  <button class="primary" on.click={await finish()}>"Finish request"</button>
+  <CrewButtons
+    stop_label="Stop work"
+    finish_label="Finish request"
+    on.stop={await stop()}
+    on.finish={await finish()}
+  />
 }
