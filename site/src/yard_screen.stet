@@ -2,18 +2,18 @@
 import icons { Icon }
 import text_search
 import widgets/tooltips
-import ../../share/cars { parse_mark }
 import ../../src/yard { YardCar, YardTrack }
 import ./drawing { CarFigure, Legend, Look, TrackFigure, YardMap }
 import ./layout { Shell, Stat }
+import ./mark_search { usual_spelling }
 import ./track_forms { NewTrack }
 
 view YardScreen(edit search: Text = "") at "/yard" in Shell {
   live all_tracks = await Server.yard.all_tracks()
   live car_count = @all_tracks.sum(track => track.cars.size)
   live capacity = @all_tracks.sum(track => Int(track.details.capacity))
-  live searches = spellings_of(@search)
-  live found = @all_tracks.sum(track => track.cars.count(car => is_match(car, @searches)))
+  live mark = usual_spelling(@search)
+  live found = @all_tracks.sum(track => track.cars.count(car => is_found(car, @search, @mark)))
   var is_adding = false
 
   <title>"The yard"</title>
@@ -51,7 +51,7 @@ view YardScreen(edit search: Text = "") at "/yard" in Shell {
         </p>
       </div>
       <YardMap label="The yard">
-        for track in @all_tracks { <TrackInYard track={track} searches={@searches}/> }
+        for track in @all_tracks { <TrackInYard track={track} search={@search} mark={@mark}/> }
       </YardMap>
       <Legend entries={[(:requested, "Requested")]}/>
     }
@@ -60,7 +60,7 @@ view YardScreen(edit search: Text = "") at "/yard" in Shell {
   if @is_adding { <NewTrack on.close={@is_adding = false}/> }
 }
 
-view TrackInYard(track: YardTrack, searches: [Text]) {
+view TrackInYard(track: YardTrack, search: Str, mark: Text?) {
   <TrackFigure label={track.details.name}>
     view heading() {
       <a href="/tracks/{track.id}">{track.details.name}</a>
@@ -68,7 +68,7 @@ view TrackInYard(track: YardTrack, searches: [Text]) {
       if track.is_worked { <span class="badge hue-1">"Crew at work"</span> }
     }
     for car in track.cars {
-      look = if is_match(car, searches) { usual_look(car) } else { Look.faded }
+      look = if is_found(car, search, mark) { usual_look(car) } else { Look.faded }
       <li data-tip="{car.kind.label}, {car.customer}">
         <CarFigure mark={car.mark} kind={car.kind} look={look}/>
       </li>
@@ -80,12 +80,12 @@ pub fn usual_look(car: YardCar) -> Look {
   if car.is_requested { :requested } else { :plain }
 }
 
-// What was typed, and then the usual spelling, if it's a mark.
-fn spellings_of(search: Text) -> List<Text> {
-  if parse_mark(search) is some(mark) { [copy search, copy mark] } else { [copy search] }
+// `mark` is the search's usual spelling.
+fn is_found(car: YardCar, search: Str, mark: Text?) -> Bool {
+  described = "{car.mark} {car.mark.replace(" ", "")} {car.kind.label} {car.customer}"
+  has_words(described, search) or (mark is some(usual) and has_words(described, usual))
 }
 
-fn is_match(car: YardCar, searches: [Text]) -> Bool {
-  described = "{car.mark} {car.mark.replace(" ", "")} {car.kind.label} {car.customer}"
-  searches.any(search => search.words().list().all(word => text_search.contains(described, word)))
+fn has_words(text: Str, search: Str) -> Bool {
+  search.words().list().all(word => text_search.contains(text, word))
 }
