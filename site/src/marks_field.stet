@@ -1,41 +1,44 @@
 // The field for an arrival's marks, which keeps them in the order that they were written.
 //
-// When an entry is retyped as several, MultiSelect puts only the first in its place, and the others
-// at the end. So this keeps the entries that followed it behind them, until the mend is over.
+// A click on an entry puts it back in the field, to be mended. If it's retyped as several,
+// MultiSelect puts only the first in its place, and the others at the end. So this keeps the
+// entries that followed it behind them, until the mend is over.
+//
+// MultiSelect doesn't say when a mend begins or ends, but at both it sets the field's text itself:
+// to the entry, or to nothing. So the first change after that says where the writing goes. If the
+// text was an entry's, that entry is being mended, and otherwise new marks go at the end.
 import browser
 import widgets/combobox
 import ../../share/cars { parse_mark }
 
 pub view MarksField(edit marks: List<combobox.Option>) {
   var text = ""
+  var has_typed = false                    // since MultiSelect last set the text
+  var following = List<combobox.Option>()  // the entries behind the one that's being mended
 
-  // Whether MultiSelect put that text there. It does so with an entry that's to be mended, and it
-  // empties the field when the writing is over. Either way, that's the place for what comes next.
-  var is_new_place = true
-  var following = List<combobox.Option>()
-
+  // This hears every change of the text, whoever made it.
   fn follow_text(new_text: Str) {
-    if @is_new_place {
+    if not @has_typed {
       at = @marks.find_where(entry => entry.value == @text)
       @following = if at is some(mended) { copy @marks[mended + 1..] } else { [] }
     }
 
     @text = new_text
-    @is_new_place = true  // If it was typed, on.input comes next and takes this back.
+    @has_typed = false  // If the person made this change, on.input comes next and says so.
   }
 
-  // MultiSelect says nothing if the writing ends with the field already empty.
+  // Enter or leaving the field ends a mend, even if there's no text for MultiSelect to clear.
   fn end_if_empty() {
-    if @text.is_blank() { @is_new_place = true }
+    if @text.is_blank() { @has_typed = false }
   }
 
-  <div class="marks-field" on.input={@is_new_place = false}>
+  <div class="marks-field" on.input={@has_typed = true}>
     <label for="marks">"Reporting marks"</label>
     <combobox.MultiSelect
       id="marks"
       name="marks"
       placeholder={
-        if not @is_new_place and @following.first() is some(next) {
+        if @has_typed and @following.first() is some(next) {
           "Before {next.label}"
         } else {
           "TILX 4021"
@@ -47,7 +50,10 @@ pub view MarksField(edit marks: List<combobox.Option>) {
       chosen={@marks}
       on.search={follow_text(value)}
       on.change={@marks = value.sorted_by(entry => @following.has(entry))}
-      on.paste={if event.text.trim().ends_with(",") { @is_new_place = false }}
+      on.paste={
+        // MultiSelect clears the field after such a paste, but the comma says that more follow.
+        if event.text.trim().ends_with(",") { @has_typed = true }
+      }
       on.keydown.enter={end_if_empty()}
       on.blur={
         // The field stays active while someone looks up the next mark in another window.
