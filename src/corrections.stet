@@ -40,8 +40,7 @@ export mutation correct(
   customers.check_exists(db, details.customer_id)
   if details.mark != mark { gate.check_not_in_yard(db, details.mark, "mark") }
 
-  logbook.write(staff, edit db, edit tx, :struck_out, wrong, track.name)
-  logbook.write(staff, edit db, edit tx, :entered, right, track.name)
+  logbook.write_correction(staff, edit db, edit tx, wrong, right, track.name)
   track.cars[at] = right
   db.tracks.put(track_id, track)
   details

@@ -5,6 +5,7 @@ import extra/text_order
 import server/backend { Staff, Tx }
 import server/private_rows { Private }
 import ./access
+import ./names
 import ./state { Customer, State }
 
 pub type CustomerName = state.CustomerName
@@ -33,7 +34,8 @@ fn car_count(db: State, id: Str) -> Int {
 // Returns the new customer's id.
 export mutation add(_: Staff, edit db: State, edit tx: Tx, name: CustomerName) -> Text {
   id = tx.new_id()
-  save(edit db, id, name)
+  check_name_is_free(db, id, name, none)
+  db.customers.insert(id, Private(id, Customer { name }))
   id
 }
 
@@ -45,9 +47,8 @@ export mutation rename(
 ) -> CustomerName {
   old_name = name_of(staff, db, id)
   new_name = name.over(old_name)
-
-  // It may have a twin from an older release.
-  if new_name != old_name { save(edit db, id, new_name) }
+  check_name_is_free(db, id, new_name, old_name)
+  db.customers.put(id, Private(id, Customer { name: new_name }))
   new_name
 }
 
@@ -62,13 +63,10 @@ pub fn check_exists(db: State, id: Str) {
   }
 }
 
-fn save(edit db: State, id: Str, name: CustomerName) {
-  if db.customers
-      .all_with_key(it => it.name, state.name_key(name))
-      .keys()
-      .any(other => other != id) {
+fn check_name_is_free(db: State, id: Str, name: Str, old_name: Text?) {
+  other_id =
+    names.taken_by(id, name, old_name, key => db.customers.all_with_key(it => it.name, key).keys())
+  if other_id is not none {
     fail calls.invalid("There's already a customer with that name.", field: "name")
   }
-
-  db.customers.put(id, Private(id, Customer { name }))
 }

@@ -21,6 +21,20 @@ pub fn write(
   db.log.insert(tx.new_id(), Private(stored.owner, entry))
 }
 
+// Nothing else ties these two entries together, so keep them next to each other and in this order.
+// That's how `mistakes.corrects_only_type` tells a corrected type from a car that was never there.
+pub fn write_correction(
+  staff: Staff,
+  edit db: State,
+  edit tx: Tx,
+  wrong: StoredCar,
+  right: StoredCar,
+  track: Str,
+) {
+  write(staff, edit db, edit tx, :struck_out, wrong, track)
+  write(staff, edit db, edit tx, :entered, right, track)
+}
+
 pub spec fn only_grows(before: State, after: State) -> Bool {
   every id: Text {
     before.log.row(id) is none or identical(after.log.row(id), before.log.row(id))

@@ -65,10 +65,8 @@ export query list(user: User, db: State, customer_id: Text, before: Text?) -> Re
 fn shown_ended(db: State, viewer: Viewer, number: Int, request: Request) -> ShownRequest {
   whole = shown(db, viewer, number, request)
   :canceled(cancellation) = request.status else return whole
-  cars = whole.quote.cars.filter(car => {
-    id = cancellation.id else mistakes.id_at(db, viewer, car.mark, cancellation.at)
-    not mistakes.is_mistake(db, viewer, car.mark, id)
-  })
+  cars =
+    whole.quote.cars.filter(car => not mistakes.is_mistake_in(db, viewer, car.mark, cancellation))
 
   // "Any 1 tank car" would give the type of a car that's left out.
   any_of = whole.any_of.filter(asked => cars.count(car => car.kind == asked.kind) >= asked.count)

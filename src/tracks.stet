@@ -1,6 +1,7 @@
 // The yardmaster's list of tracks.
 import calls { Edit }
 import server/backend { Staff, Tx }
+import ./names
 import ./state { Capacity, State, Track, TrackName }
 
 pub data TrackDetails { name: TrackName, capacity: Capacity }
@@ -8,7 +9,7 @@ pub data TrackDetails { name: TrackName, capacity: Capacity }
 // Returns the new track's id.
 export mutation add(_: Staff, edit db: State, edit tx: Tx, details: TrackDetails) -> Text {
   id = tx.new_id()
-  check_name_is_free(db, id, details.name)
+  check_name_is_free(db, id, details.name, none)
   db.tracks.insert(id, Track { name: details.name, capacity: details.capacity })
   id
 }
@@ -23,9 +24,7 @@ export mutation change(
   check_not_worked(db, id)  // The crew's list goes by the tracks' names.
   TrackDetails { name, capacity } =
     details.over(TrackDetails { name: track.name, capacity: track.capacity })
-
-  // It may have a twin from an older release.
-  if name != track.name { check_name_is_free(db, id, name) }
+  check_name_is_free(db, id, name, track.name)
   if capacity < track.cars.size {
     fail calls.invalid("It already holds {track.cars.size} cars.", field: "capacity")
   }
@@ -52,10 +51,10 @@ pub fn check_not_worked(db: State, id: Str) {
   }
 }
 
-fn check_name_is_free(db: State, id: Str, name: Str) {
-  for (other_id, other) in db.tracks.all_with_key(it => it.name, state.name_key(name)).to_list() {
-    if other_id != id {
-      fail calls.invalid("There's already a track called {other.name}.", field: "name")
-    }
+fn check_name_is_free(db: State, id: Str, name: Str, old_name: Text?) {
+  other_id =
+    names.taken_by(id, name, old_name, key => db.tracks.all_with_key(it => it.name, key).keys())
+  if other_id is some(other) {
+    fail calls.invalid("There's already a track called {saved(db, other).name}.", field: "name")
   }
 }

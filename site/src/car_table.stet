@@ -48,9 +48,7 @@ pub view CarTable<T: fields.Fields + Owned + Copy>(
   )
 
   <data_table.DataTable table={@table} label={label} empty={empty}>
-    view cell(it, field) {
-      cell(it.row.value, field, @table.cell_text(it, field))
-    }
+    view cell(it, field) { cell(it.row.value, field, @table.cell_text(it, field)) }
   </data_table.DataTable>
 }
 

@@ -51,7 +51,9 @@ view YardScreen(edit search: Text = "") at "/yard" in Shell {
         </p>
       </div>
       <YardMap label="The yard">
-        for track in @all_tracks { <TrackInYard track={track} search={@search} mark={@mark}/> }
+        for track in @all_tracks {
+          <TrackInYard track={track} search={@search} mark={@mark}/>
+        }
       </YardMap>
       <Legend entries={[(:requested, "Requested")]}/>
     }
