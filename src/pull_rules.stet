@@ -1,6 +1,12 @@
-// The tests that State's `rules` applies to pulls. Like the others, they share no code with the
-// mutations that they check.
+// The tests for the rules in rules.stet that are only about pulls.
 part of state
+
+fn are_pulls_whole(before: State, after: State) -> Bool {
+  after.requests.all_changes(
+    before.requests,
+    (_, old_row, new_row) => keeps_with_its_pull(before, after, old_row, new_row),
+  ) and after.pulls.all_changes(before.pulls, (id, _, _) => is_whole(before, after, id))
+}
 
 fn pull_of(row: Private<Request>?) -> Text? {
   if opened(try row).status is :in_pull(id) { copy id } else { none }
@@ -47,28 +53,10 @@ fn cars_asked_in(db: State, keys: [RequestKey]) -> List<Car> {
   keys.flat_map(key => db.requests.get(key).map(stored => opened(stored).terms.quote.cars) else [])
 }
 
-fn pull_takes_its_tracks(db: State, id: Text, before: Work?, after: Work?) -> Bool {
-  work = after else return true
-  if before is some(earlier) { return work.track_ids == earlier.track_ids }
-  are_tracks_of(db, work.track_ids, cars_asked_in(db, db.requests_in(id)))
-}
+// ## Fees
 
-// The indexes keep two requests off one track, and two pulls, but not one of each.
-fn keeps_crews_apart(before: State, after: State) -> Bool {
-  are_pulls_alone = after.pulls.all_changes(before.pulls, (_, _, work) => {
-    (work?.track_ids else []).all(id => after.requests.count_by(it => it.worked_track, id) == 0)
-  })
-
-  are_pulls_alone and after.requests.all_changes(before.requests, (_, _, row) => {
-    :working(work) = opened(row else return true).status else return true
-    work.track_ids.all(id => after.pulls.count_by(it => it.worked_track, id) == 0)
-  })
-}
-
-fn pull_clears_its_tracks(before: State, after: State, id: Text) -> Bool {
-  work = before.pulls.get(id) else return true
-  not is_finished(before, after, id)
-    or are_clear_of(after, work.track_ids, cars_asked_in(before, before.requests_in(id)))
+fn are_pulls_billed_right(before: State, after: State) -> Bool {
+  after.pulls.all_changes(before.pulls, (id, _, _) => is_pull_billed_right(before, after, id))
 }
 
 fn is_pull_billed_right(before: State, after: State, id: Text) -> Bool {

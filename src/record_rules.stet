@@ -1,6 +1,9 @@
-// The tests that State's `rules` applies to the records of moved cars. Like the others, they share
-// no code with the mutations that they check.
+// The tests for the rules in rules.stet about the records of moved cars.
 part of state
+
+fn keeps_records(before: State, after: State) -> Bool {
+  after.records.all_old_rows(before.records, _ => false)
+}
 
 // Each request that this change finishes has a new record, and there are no other new ones. A
 // pull's requests share theirs, so it's read only once.
