@@ -53,6 +53,20 @@ pub fn finish(
     }
   }
 
+  // No other request changes, and just these requests' cars leave.
+  claim if succeeds {
+    db.requests.has_same_origin(was.requests)
+      and every key: RequestKey { keys.has(key) or is_same(was, db, key) }
+  }
+
+  claim if succeeds {
+    db.are_clear(track_ids, was.cars_of(keys)) and every id: Text {
+      is_cleared(was.tracks.row(id), db.tracks.row(id), track_ids.has(id), was.cars_of(keys))
+    }
+  }
+
+  claim if succeeds { logbook.only_grows(was, db) and records.only_grow(was, db) }
+
   by_track = fetching.fetchers_by_track(staff, db, keys, track_ids)
   record = records.for_tracks(db, track_ids, by_track)
   prove every key: RequestKey {
@@ -94,6 +108,8 @@ fn charge(
   claim if succeeds {
     every key in keys { names_record(db, key, record_id) }
   }
+
+  claim if succeeds { db.requests.has_same_origin(was.requests) }
 
   for done, key in keys {
     invariant every i in 0..done { names_record(db, keys[i], record_id) }
