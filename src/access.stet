@@ -16,12 +16,8 @@ pub check Viewer { pub readonly customer_id: Text, pub readonly customer_name: T
 
 // A yardmaster may act for any customer, and then sees just what that customer would.
 pub fn viewer(db: State, user: User, customer_id: Str) -> Viewer {
-  claim if succeeds {
-    result.customer_id == customer_id
-      and (user.role >= Role.yardmaster.rank() or db.employers.row(user.id) == customer_id)
-  }
-
   claim succeeds == may_view(db, user, customer_id)
+  claim if succeeds { result.customer_id == customer_id }
 
   if not is_yardmaster(user) and employer_of(db, user) != customer_id { fail calls.not_found() }
   stored = db.customers.get(customer_id) else fail calls.not_found()

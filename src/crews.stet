@@ -46,6 +46,8 @@ pub fn finish(
   pull_id: Text?,
 ) {
   spec was = old db
+
+  // Each request is settled by the tracks as the crew found them.
   claim if succeeds {
     any found: List<Fetchers> {
       fetching.are_fetchers_by_track(was, keys, track_ids, found)
@@ -141,6 +143,7 @@ fn take_out(staff: Staff, edit db: State, edit tx: Tx, track_ids: [Text], cars: 
     }
   }
 
+  // This follows from the claim above, but the rules' proofs need it said.
   claim if succeeds { db.are_clear(track_ids, cars) }
   claim if succeeds { logbook.only_grows((old db), db) }
 

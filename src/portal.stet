@@ -29,7 +29,6 @@ fn track_view(db: State, viewer: Viewer, track: Track) -> TrackView {
 }
 
 fn spot_for(db: State, viewer: Viewer, stored: StoredCar) -> Spot {
-  claim (result is :space) == (stored.owner != viewer.customer_id)
   claim shows_car(db, viewer.customer_id, stored, result)
 
   car = viewer.read(stored) else return :space

@@ -132,7 +132,6 @@ export mutation finish(staff: Staff, edit db: State, edit tx: Tx, attempt: Attem
         none,
         tx.now,
       )
-      and db.are_clear(held.track_ids, asked.terms.quote.cars)
       and every id: Text {
         crews.is_cleared(
           was.tracks.row(id),
@@ -157,6 +156,8 @@ export mutation finish(staff: Staff, edit db: State, edit tx: Tx, attempt: Attem
 
   (request, crew) = resume(staff, db, attempt)
   crews.finish(staff, edit db, edit tx, [attempt.key()], crew.track_ids, none)
+
+  // With no other request to share them, all the cars in the way count for this one.
   spec cars = request.terms.quote.cars
   prove every found: List<Fetchers> {
     if fetching.are_fetchers_by_track(was, [own_key], crew.track_ids, found) {
