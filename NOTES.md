@@ -81,7 +81,7 @@
   after a change of role.
 
 **Quotes and fees**
-- The fee for each car moved aside starts at $75, and can be from $0 to $10,000 (US). Storage is free,
+- The fee for each car moved aside is in US dollars, and can be from $0 to $10,000. Storage is free,
   and so is a front car, whether it's fetched or departs without a request.
 - A customer's own car is charged like any other if it's in the way, even if another request asks
   for it, unless the two are in one pull. To be sure of not paying, they ask for both cars together.
