@@ -57,14 +57,24 @@ pub fn lay_out(boss: TestClient, firms: [Firm], layout: [Text], capacity: Int) -
   tracks = List.filled_by(layout.size, i => add_track(boss, "Track {i + 1}", capacity))
   for i, cars in layout {
     if cars.is_empty() { continue }
-    for car in cars.split_text(", ").list().reversed() {
-      words = car.words().list()
-      kind = Kind.from_name(words.get(2) else "boxcar") else panic("that's a type of car")
-      bring_in(boss, tracks[i], firms[firm_of(words[0])].id, kind, ["{words[0]} {words[1]}"])
+    from_back = cars.split_text(", ").list().reversed().map(car => car_of(car))
+
+    // Cars alike arrive together, since a short set-up lets a simulation try more orders of a race.
+    for run in from_back.chunks_by(car => (car.firm, car.kind)) {
+      bring_in(boss, tracks[i], firms[run[0].firm].id, run[0].kind, run.map(car => copy car.mark))
     }
   }
 
   tracks
+}
+
+// `firm` is the owner's place in `firms`.
+type LaidCar { mark: Text, firm: Int, kind: Kind }
+
+fn car_of(text: Str) -> LaidCar {
+  words = text.words().list()
+  kind = Kind.from_name(words.get(2) else "boxcar") else panic("that's a type of car")
+  LaidCar { mark: "{words[0]} {words[1]}", firm: firm_of(words[0]), kind }
 }
 
 table firm_of(letters: Str) -> Int {
